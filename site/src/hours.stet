@@ -1,0 +1,57 @@
+// The hours in which the baker is unavailable, and whether a step runs into them.
+import json { Json }
+import ./zone { Zone, day_of, minute_of_day, minutes_per_day, weekday }
+
+pub type MinuteOfDay = Int where 0 <= it < minutes_per_day
+pub type Weekday = Int where 0 <= it < 7
+
+// A weekly absence, such as sleep or work. It begins on each of `days`, and runs into the next day
+// unless `to` is later than `from`.
+pub data Absence { label: Text, from: MinuteOfDay, to: MinuteOfDay, days: List<Weekday> }
+pub Absence is Json
+
+pub fn Absence.length(self) -> Int {
+  claim 1 <= result <= minutes_per_day
+  claim (@from + result) % minutes_per_day == @to
+
+  if @from < @to { @to - @from } else { @to - @from + minutes_per_day }
+}
+
+fn Absence.begins_on(self, day: Int) -> Bool { @days.any(chosen => chosen == weekday(day)) }
+
+pub fn Absence.covers(self, local: Int) -> Bool {
+  claim result == any day: Int {
+    @begins_on(day) and 0 <= local - (day * minutes_per_day + @from) < @length()
+  }
+
+  (today, minute) = (day_of(local), minute_of_day(local))
+  if minute >= @from {
+    @begins_on(today) and minute - @from < @length()
+  } else {
+    @begins_on(today - 1) and minute + minutes_per_day - @from < @length()
+  }
+}
+
+pub data Hours { absences: List<Absence>, zone: Zone = Zone {} }
+
+pub fn Hours.is_away(self, minute: Int) -> Bool {
+  local = @zone.local(minute)
+  @absences.any(absence => absence.covers(local))
+}
+
+// Names the first absence that's met in the minutes from `from` up to, but not including, `to`.
+pub fn Hours.clash(self, from: Int, to: Int) -> Text? {
+  claim (result is not none) == any minute in from..to { @is_away(minute) }
+
+  for minute in from..to {
+    local = @zone.local(minute)
+    if @absences.first_where(absence => absence.covers(local)) is some(met) { return met.label }
+  }
+
+  none
+}
+
+pub const usual_absences: List<Absence> = [
+  Absence { label: "Sleep", from: 23 * 60, to: 7 * 60, days: [0, 1, 2, 3, 4, 5, 6] },
+  Absence { label: "Work", from: 9 * 60, to: 17 * 60, days: [0, 1, 2, 3, 4] },
+]

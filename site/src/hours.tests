@@ -1,0 +1,34 @@
+import ./week { friday, monday, saturday, sunday, tuesday }
+import ./zone { Shift }
+
+const usual = Hours { absences: usual_absences }
+
+test "a step may end as an absence begins, and begin as it ends" {
+  expect usual.clash(monday(22, 15), monday(23)) is none
+  expect usual.clash(monday(22, 16), monday(23, 1)) == "Sleep"
+  expect usual.clash(tuesday(6, 59), tuesday(7, 4)) == "Sleep"
+  expect usual.clash(tuesday(7), tuesday(9)) is none
+}
+
+test "a step clashes with an absence that's wholly inside it" {
+  expect usual.clash(monday(8), monday(18)) == "Work"
+  expect usual.clash(saturday(8), saturday(18)) is none
+}
+
+test "a night belongs to the day on which it begins" {
+  shift = Absence { label: "Night shift", from: 22 * 60, to: 6 * 60, days: [4] }
+  expect shift.covers(friday(22)) and shift.covers(saturday(5, 59))
+  expect not shift.covers(friday(5)) and not shift.covers(saturday(22))
+}
+
+test "an absence that ends when it begins lasts a whole day" {
+  trip = Absence { label: "Trip", from: 0, to: 0, days: [5] }
+  expect trip.covers(saturday(0)) and trip.covers(saturday(23, 59))
+  expect not trip.covers(friday(23, 59)) and not trip.covers(sunday(0))
+}
+
+test "sleep ends by the kitchen clock on the night that it goes forward" {
+  hours = Hours { ..usual, zone: Zone { shifts: [Shift { at: sunday(1), offset: 60 }] } }
+  expect not hours.is_away(saturday(22, 59)) and hours.is_away(saturday(23))
+  expect hours.is_away(sunday(5, 59)) and not hours.is_away(sunday(6))
+}

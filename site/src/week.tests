@@ -1,0 +1,9 @@
+// Times for tests, in UTC, in the week that begins on Monday, January 4, 2027.
+
+const first_day = 20_822
+
+pub fn monday(hour: Int, minute: Int = 0) -> Int { (first_day * 24 + hour) * 60 + minute }
+pub fn tuesday(hour: Int, minute: Int = 0) -> Int { monday(24 + hour, minute) }
+pub fn friday(hour: Int, minute: Int = 0) -> Int { monday(4 * 24 + hour, minute) }
+pub fn saturday(hour: Int, minute: Int = 0) -> Int { monday(5 * 24 + hour, minute) }
+pub fn sunday(hour: Int, minute: Int = 0) -> Int { monday(6 * 24 + hour, minute) }
