@@ -1,0 +1,160 @@
+// What has really happened to one batch of dough. Nothing here knows about the forecast.
+import json { Json }
+import ./recipe { Recipe }
+
+// Folds are numbered from 0 in each stage.
+pub type Chore = begin | fold(Int) | chill | take_out
+
+// One thing for the baker to do. `stage` is a position in the recipe.
+pub data Step { stage: Int, chore: Chore }
+
+pub type Millimeters = Int where 5 <= it <= 500, "Enter a whole number from 5 to 500."
+pub data Reading { at: Int, height: Millimeters }
+
+// The times that were recorded in one stage.
+pub data StageLog {
+  began: Int,
+  folds: List<Int> = [],
+  chilled: Int? = none,
+  taken_out: Int? = none,
+  readings: List<Reading> = [],
+}
+
+pub fn StageLog.time_of(self, chore: Chore) -> Int? {
+  match chore {
+    :begin => @began
+    :fold(number) => @folds.get(number)
+    :chill => @chilled
+    :take_out => @taken_out
+  }
+}
+
+pub fn StageLog.is_in_fridge(self) -> Bool { @chilled is not none and @taken_out is none }
+
+fn StageLog.last_chore(self) -> Chore {
+  if @taken_out is not none { return :take_out }
+  if @chilled is not none { return :chill }
+  if @folds.is_empty() { :begin } else { :fold(@folds.size - 1) }
+}
+
+// A bake has its own copy of the recipe, and a log for each stage that has begun.
+pub type Bake { pub readonly recipe: Recipe, pub readonly logs: List<StageLog> }
+  claim @logs.size <= @recipe.stages.size
+  claim every index, log in @logs { log.folds.size <= @recipe.stages[index].folds }
+  // No stage is left, and no dough is chilled, before all of that stage's folds are done.
+  claim every index, log in @logs {
+    if index < @logs.size - 1 or log.chilled is not none {
+      log.folds.size == @recipe.stages[index].folds
+    }
+  }
+  claim every index, log in @logs { log.chilled is none or @recipe.stages[index].can_chill }
+  claim every log in @logs { log.taken_out is none or log.chilled is not none }
+
+pub Bake is Json
+
+pub fn Bake.new(recipe: Recipe) -> Bake { Bake { recipe, logs: [] } }
+
+pub fn Bake.has_begun(self) -> Bool { not @logs.is_empty() }
+
+pub fn Bake.time_of(self, step: Step) -> Int? { (try @logs.get(step.stage)).time_of(step.chore) }
+
+pub fn Bake.last_step(self) -> Step? {
+  Step { stage: @logs.size - 1, chore: (try @logs.last()).last_chore() }
+}
+
+pub fn Bake.last_time(self) -> Int? { @time_of(try @last_step()) }
+
+// The steps that the baker could do now, whether or not the plan proposes them.
+pub fn Bake.open_steps(self) -> List<Step> {
+  log = @logs.last() else return [Step { stage: 0, chore: :begin }]
+  stage = @logs.size - 1
+  nearby = [
+    Step { stage, chore: :fold(log.folds.size) },
+    Step { stage, chore: :take_out },
+    Step { stage: stage + 1, chore: :begin },
+    Step { stage, chore: :chill },
+  ]
+  nearby.filter(step => @is_open(step))
+}
+
+fn Bake.is_open(self, step: Step) -> Bool {
+  log = @logs.last() else return step == Step { stage: 0, chore: :begin }
+  current = @logs.size - 1
+  stage = @recipe.stages[current]
+  is_folded = log.folds.size == stage.folds
+  match step.chore {
+    :begin => step.stage == current + 1
+      and step.stage < @recipe.stages.size
+      and is_folded
+      and not log.is_in_fridge()
+    :fold(number) => step.stage == current and not is_folded and number == log.folds.size
+    :chill => step.stage == current and is_folded and stage.can_chill and log.chilled is none
+    :take_out => step.stage == current and log.is_in_fridge()
+  }
+}
+
+// Refuses a step that isn't open, such as one that's pressed twice, and a time before the last one.
+pub fn Bake.record(edit self, step: Step, at: Int) -> Bool {
+  claim result == ((old self).is_open(step) and at >= ((old self).last_time() else at))
+  claim if result {
+    @time_of(step) == at and (old self).time_of(step) is none
+  } else {
+    identical(self, old self)
+  }
+
+  claim every other: Step {
+    other == step or @time_of(other) == (old self).time_of(other)
+  }
+
+  claim @recipe == old @recipe
+
+  if not @is_open(step) or at < (@last_time() else at) { return false }
+  match step.chore {
+    :begin => @logs.push(StageLog { began: at })
+    :fold(_) => @logs[step.stage].folds.push(at)
+    :chill => @logs[step.stage].chilled = at
+    :take_out => @logs[step.stage].taken_out = at
+  }
+
+  true
+}
+
+// Takes back the last step. If that began a stage, its readings go too.
+pub fn Bake.undo(edit self) {
+  claim every step: Step {
+    @time_of(step) == if (old self).last_step() == step { none } else { (old self).time_of(step) }
+  }
+
+  claim @recipe == old @recipe
+
+  step = @last_step() else return
+  match step.chore {
+    :begin => _ = @logs.pop()
+    :fold(_) => _ = @logs[step.stage].folds.pop()
+    :chill => @logs[step.stage].chilled = none
+    :take_out => @logs[step.stage].taken_out = none
+  }
+}
+
+pub fn Bake.is_rising(self) -> Bool {
+  @has_begun() and @recipe.stages[@logs.size - 1].wait == :rise
+}
+
+// A second reading in the same minute corrects the first.
+pub fn Bake.measure(edit self, reading: Reading) {
+  claim every step: Step { @time_of(step) == (old self).time_of(step) }
+  claim @recipe == old @recipe
+
+  if not @is_rising() { return }
+  edit readings = @logs[@logs.size - 1].readings
+  readings.retain(other => other.at != reading.at)
+  readings.push(reading)
+  readings.sort_by(other => other.at)
+}
+
+pub fn Bake.remove_reading(edit self, stage: Int, at: Int) {
+  claim every step: Step { @time_of(step) == (old self).time_of(step) }
+  claim @recipe == old @recipe
+
+  if 0 <= stage < @logs.size { @logs[stage].readings.retain(reading => reading.at != at) }
+}
