@@ -1,0 +1,52 @@
+// What the jar says about a rise, and what that means for the stages after it.
+import ./bake { Bake, Reading }
+import ./rise { Curve, Marks, Sample }
+import ./warmth { Chill, Warmth }
+
+pub data Jar { stage: Int, readings: List<Reading>, expected: Curve, curve: Curve, marks: Marks? }
+
+fn jar_in(bake: Bake, index: Int) -> Jar {
+  stage = bake.recipe.stages[index]
+  expected = Curve { percent: stage.target_percent, minutes: stage.wait_minutes }
+  log = bake.logs.get(index)
+    else return Jar { stage: index, readings: [], expected, curve: expected, marks: none }
+
+  samples = log.readings.map(reading => {
+    chill = log.chilled.map(from => Chill { from, to: log.taken_out else reading.at })
+    warmth = Warmth { start: log.began + stage.work_minutes, chill }
+    Sample { minutes: warmth.by(reading.at), height: reading.height }
+  })
+
+  fit = rise.fit(expected, samples)
+  Jar { stage: index, readings: log.readings, expected, curve: fit.curve, marks: fit.marks }
+}
+
+// The jar of the latest rise that has begun, or else of the first one to come.
+pub fn current_jar(bake: Bake) -> Jar? {
+  stages = bake.recipe.stages
+  begun = stages[..bake.logs.size].find_last_where(stage => stage.wait == :rise)
+  jar_in(bake, begun else try stages.find_where(stage => stage.wait == :rise))
+}
+
+// The warm minutes that each stage's wait needs. A proof stretches or shrinks as the last rise that
+// was measured did, but by no more than a factor of two.
+pub fn warm_minutes(bake: Bake) -> List<Int> {
+  claim result.size == bake.recipe.stages.size
+
+  var needs = List<Int>(), pace_percent = 100
+  for index, stage in bake.recipe.stages {
+    match stage.wait {
+      :rest => needs.push(stage.wait_minutes)
+      :proof => needs.push(stage.wait_minutes * pace_percent / 100)
+      :rise => {
+        jar = jar_in(bake, index)
+        needs.push(jar.curve.minutes)
+        if jar.readings.size >= 2 {
+          pace_percent = (100 * jar.curve.minutes / max(stage.wait_minutes, 1)).clamp(50, 200)
+        }
+      }
+    }
+  }
+
+  needs
+}

@@ -1,0 +1,109 @@
+// The schedule that the page shows. The four rules of the spec are claimed here, on `lay_out`.
+import ./bake { Bake, Step }
+import ./hours { Hours }
+import ./timing { Outlook, Timing, hands_on_minutes }
+import ./warmth { Chill }
+
+// A step and its time. `warning` names the absence that it runs into.
+pub data Entry { step: Step, at: Int, minutes: Int, is_done: Bool, warning: Text? = none }
+
+// There's a timing for each stage, and the entries are in the order in which they're done.
+pub data Plan { timings: List<Timing>, entries: List<Entry> }
+
+pub fn Plan.warnings(self) -> List<Entry> { @entries.filter(entry => entry.warning is not none) }
+
+pub fn Plan.next(self) -> Entry? { @entries.first_where(entry => not entry.is_done) }
+
+pub fn Plan.finish(self) -> Int { @timings[@timings.size - 1].end }
+
+pub spec fn keeps_the_rules(plan: Plan, bake: Bake, hours: Hours) -> Bool {
+  plan.entries.all(entry => is_sound(entry, bake, hours))
+    and count_folds(plan.entries) == bake.recipe.stages.sum(stage => Int(stage.folds))
+    and every step: Step { is_listed_if_recorded(step, plan.entries, bake) }
+}
+
+spec fn is_sound(entry: Entry, bake: Bake, hours: Hours) -> Bool {
+  stage = bake.recipe.stages.get(entry.step.stage) else return false
+  minutes = if entry.step.chore == :begin { stage.work_minutes } else { 5 }
+  lands_badly = any minute: Int {
+    entry.at <= minute < entry.at + minutes and hours.is_away(minute)
+  }
+
+  is_warned_of = (entry.warning is not none) == (lands_badly and not entry.is_done)
+  is_allowed = stage.can_chill or entry.step.chore is not :chill | :take_out
+  keeps_its_time = bake.time_of(entry.step) == if entry.is_done { some(entry.at) } else { none }
+  is_warned_of and is_allowed and keeps_its_time
+}
+
+spec fn count_folds(entries: [Entry]) -> Int {
+  entries.count(entry => entry.step.chore is :fold(_))
+}
+
+spec fn is_listed_if_recorded(step: Step, entries: [Entry], bake: Bake) -> Bool {
+  bake.time_of(step) is none or entries.any(entry => entry.step == step)
+}
+
+// Lays out a bake that begins at `start`, with a wish for the fridge in each stage. The rules hold
+// whatever the wishes and the forecast are.
+pub fn lay_out(outlook: Outlook, hours: Hours, start: Int, wishes: [Chill?]) -> Plan {
+  claim keeps_the_rules(result, outlook.bake, hours)
+
+  bake = outlook.bake
+  var timings = List<Timing>(), entries = List<Entry>()
+  for index in 0..bake.recipe.stages.size {
+    invariant entries.all(entry => is_sound(entry, bake, hours))
+    invariant every step: Step {
+      step.stage >= index or is_listed_if_recorded(step, entries, bake)
+    }
+
+    invariant count_folds(entries) == bake.recipe.stages[..index].sum(stage => Int(stage.folds))
+
+    wish = if index < wishes.size { wishes[index] } else { none }
+    timing = outlook.time_stage(index, timings.last()?.end else start, wish)
+    entries.append(stage_entries(bake, hours, index, timing))
+    timings.push(timing)
+  }
+
+  Plan { timings, entries }
+}
+
+fn stage_entries(bake: Bake, hours: Hours, stage: Int, timing: Timing) -> List<Entry> {
+  proved require 0 <= stage < bake.recipe.stages.size
+  proved require timing.suits(bake, stage)
+  claim result.all(entry => is_sound(entry, bake, hours))
+  claim every step: Step {
+    step.stage != stage or is_listed_if_recorded(step, result, bake)
+  }
+
+  claim count_folds(result) == bake.recipe.stages[stage].folds
+
+  var entries: List<Entry> = [entry_for(bake, hours, Step { stage, chore: :begin }, timing.begin)]
+  for number, at in timing.folds {
+    invariant entries.all(entry => is_sound(entry, bake, hours))
+    invariant entries.size == number + 1 and count_folds(entries) == number
+    invariant entries[0].step == Step { stage, chore: :begin }
+    invariant every fold in 0..number {
+      entries[fold + 1].step == Step { stage, chore: :fold(fold) }
+    }
+
+    entries.push(entry_for(bake, hours, Step { stage, chore: :fold(number) }, at))
+  }
+
+  if timing.warmth.chill is some(chill) {
+    entries.push(entry_for(bake, hours, Step { stage, chore: :chill }, chill.from))
+    entries.push(entry_for(bake, hours, Step { stage, chore: :take_out }, chill.to))
+  }
+
+  entries
+}
+
+fn entry_for(bake: Bake, hours: Hours, step: Step, forecast: Int) -> Entry {
+  proved require 0 <= step.stage < bake.recipe.stages.size
+  proved require bake.recipe.stages[step.stage].can_chill or step.chore is not :chill | :take_out
+  claim result.step == step and is_sound(result, bake, hours)
+
+  minutes = hands_on_minutes(bake.recipe.stages[step.stage], step.chore)
+  if bake.time_of(step) is some(at) { return Entry { step, at, minutes, is_done: true } }
+  warning = hours.clash(forecast, forecast + minutes)
+  Entry { step, at: forecast, minutes, is_done: false, warning }
+}

@@ -1,0 +1,81 @@
+// Works out the times within one stage, going on from whatever has been recorded.
+import ./bake { Bake, Chore, StageLog }
+import ./recipe { Stage }
+import ./warmth { Chill, Warmth }
+
+// A fold, or a trip to the fridge.
+pub const quick_minutes = 5
+
+// Dough has to relax between folds, even when they're hurried.
+const shortest_fold_gap = 15
+
+pub fn hands_on_minutes(stage: Stage, chore: Chore) -> Int {
+  claim result >= 1
+
+  if chore == :begin { stage.work_minutes } else { quick_minutes }
+}
+
+// `warmth` starts when the hands-on work is over. At `end`, the next stage can begin.
+pub data Timing { begin: Int, folds: List<Int>, warmth: Warmth, end: Int }
+
+// When the stage's first work and all of its folds are over.
+pub fn Timing.folded(self) -> Int { (@folds.last() else return @warmth.start) + quick_minutes }
+
+// A timing has all of its stage's folds, any chill that was recorded, and no forbidden one.
+pub spec fn Timing.suits(self, bake: Bake, index: Int) -> Bool {
+  stage = bake.recipe.stages.get(index) else return false
+  was_chilled = bake.logs.get(index)?.chilled is not none
+  @folds.size == stage.folds
+    and if @warmth.chill is none { not was_chilled } else { stage.can_chill }
+}
+
+// A bake as it stands now, with the warm minutes that each of its stages needs.
+pub data Outlook { bake: Bake, needs: List<Int>, now: Int }
+
+// Times a stage that can begin at `earliest`. `wish` is a stay in the fridge, which is followed as
+// far as the recipe and the log allow.
+pub fn Outlook.time_stage(self, index: Int, earliest: Int, wish: Chill?) -> Timing {
+  require 0 <= index < @bake.recipe.stages.size
+  claim result.suits(@bake, index)
+
+  begin = @bake.logs.get(index)?.began else max(earliest, @now)
+  start = begin + @bake.recipe.stages[index].work_minutes
+  granted = if @can_chill(index) { wish } else { none }
+  folds = @time_folds(index, start, granted?.from else (start + @needs[index]))
+  var timing = Timing { begin, folds, warmth: Warmth { start }, end: start }
+  timing.warmth.chill = @time_chill(index, timing.folded(), granted)
+  hands_free = timing.warmth.chill.map(chill => chill.to + quick_minutes) else timing.folded()
+  ready = max(timing.warmth.reaches(@needs[index]), hands_free)
+  timing.end = @bake.logs.get(index + 1)?.began else ready
+  timing
+}
+
+// Whether the recipe lets this stage be chilled, and the stage isn't over.
+pub fn Outlook.can_chill(self, index: Int) -> Bool {
+  @bake.recipe.stages[index].can_chill and index >= @bake.logs.size - 1
+}
+
+// Folds that wouldn't be over by the deadline move closer together. None is ever dropped.
+fn Outlook.time_folds(self, index: Int, start: Int, deadline: Int) -> List<Int> {
+  require 0 <= index < @bake.recipe.stages.size
+  claim result.size == @bake.recipe.stages[index].folds
+
+  stage = @bake.recipe.stages[index]
+  var folds = List<Int>()
+  if @bake.logs.get(index) is some(log) { folds.extend(log.folds) }
+  while folds.size < stage.folds {
+    previous = folds.last() else start
+    room = (deadline - quick_minutes - previous) / (stage.folds - folds.size)
+    gap = min(max(room, shortest_fold_gap), stage.fold_gap)
+    folds.push(max(previous + gap, @now))
+  }
+
+  folds
+}
+
+fn Outlook.time_chill(self, index: Int, folded: Int, wish: Chill?) -> Chill? {
+  log: read StageLog? = @bake.logs.get(index)
+  from = log?.chilled else max((try wish).from, max(folded, @now))
+  to = log?.taken_out else max(wish?.to else @now, max(from + quick_minutes, @now))
+  Chill { from, to }
+}
