@@ -1,0 +1,40 @@
+// Puts the forecast, the search and the schedule together.
+import ./bake { Bake }
+import ./fridge { best_wishes }
+import ./hours { Hours }
+import ./jar { warm_minutes }
+import ./plan { Entry, Plan, keeps_the_rules, lay_out }
+import ./timing { Outlook }
+
+// `avoided` has the steps that the plan's chills move out of unavailable hours, as they would
+// have landed.
+pub data Advice { plan: Plan, avoided: List<Entry> = [] }
+
+// `start` only matters until the bake has begun.
+pub fn advise(bake: Bake, hours: Hours, now: Int, start: Int, uses_fridge: Bool) -> Advice {
+  claim keeps_the_rules(result.plan, bake, hours)
+
+  outlook = Outlook { bake, needs: warm_minutes(bake), now }
+  plain = lay_out(outlook, hours, start, best_wishes(outlook, hours, start, adds_chills: false))
+  clashes = plain.warnings()
+  if clashes.is_empty() or not uses_fridge { return Advice { plan: plain } }
+
+  chilled = lay_out(outlook, hours, start, best_wishes(outlook, hours, start, adds_chills: true))
+  remaining = chilled.warnings()
+  if remaining.size >= clashes.size { return Advice { plan: plain } }
+  avoided = clashes.filter(clash => not remaining.any(entry => entry.step == clash.step))
+  Advice { plan: chilled, avoided }
+}
+
+// The first half hour in the day from `now` at which a bake could start without any warning.
+pub fn clear_start(bake: Bake, hours: Hours, now: Int, uses_fridge: Bool) -> Int? {
+  start_times(now).first_where(start => {
+    hours.clash(start, start + bake.recipe.stages[0].work_minutes) is none
+      and advise(bake, hours, now, start, uses_fridge).plan.warnings().is_empty()
+  })
+}
+
+// The starts that can be chosen: now, and each half hour of the next day.
+pub fn start_times(now: Int) -> List<Int> {
+  List.filled_by(49, index => max(now, (now / 30 + index) * 30))
+}

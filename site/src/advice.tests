@@ -1,0 +1,118 @@
+import ./bake { Reading, Step }
+import ./cookbook { country_loaf, usual_recipes }
+import ./hours { Absence, usual_absences }
+import ./recipe { Recipe, Stage }
+import ./week { friday, monday, saturday, sunday }
+
+const usual = Hours { absences: usual_absences }
+
+fn advice_at(bake: Bake, now: Int) -> Advice { advise(bake, usual, now, now, uses_fridge: true) }
+
+fn chilled_stages(plan: Plan) -> List<Int> {
+  plan.entries.filter(entry => entry.step.chore == :chill).map(entry => entry.step.stage)
+}
+
+fn loaf_chilled_in(allowed: [Int]) -> Bake {
+  var recipe = country_loaf
+  for index in 0..4 {
+    recipe.put_stage(Stage { ..recipe.stages[index], can_chill: allowed.has(index) })
+  }
+
+  Bake(recipe)
+}
+
+test "the fridge is left alone when everything fits" {
+  expect chilled_stages(advice_at(Bake(country_loaf), saturday(9)).plan).is_empty()
+}
+
+test "an afternoon's dough spends the night in whichever stage allows it" {
+  stage = each(0, 1)
+  advice = advice_at(loaf_chilled_in([stage]), saturday(16))
+  expect chilled_stages(advice.plan) == [stage] and advice.plan.warnings().is_empty()
+  expect advice.avoided.map(entry => entry.at) == [saturday(23, 30), sunday(0, 15)]
+}
+
+test "with no stage to chill, or the fridge turned down, there are warnings instead" {
+  forbidden = advice_at(loaf_chilled_in([]), saturday(16)).plan
+  expect chilled_stages(forbidden).is_empty() and forbidden.warnings().size == 2
+  expect advise(Bake(country_loaf), usual, saturday(16), saturday(16), uses_fridge: false).plan
+    == forbidden
+}
+
+test "all four folds are fitted in before bed" {
+  plan = advice_at(Bake(country_loaf), friday(21, 15)).plan
+  expect plan.warnings().is_empty()
+  expect plan.timings[0].folds.size == 4 and plan.timings[0].folded() <= friday(22, 55)
+}
+
+test "dough that's been forgotten in the fridge comes out now" {
+  var bake = loaf_chilled_in([1])
+  for entry in advice_at(bake, saturday(16)).plan.entries[..7] {
+    _ = bake.record(entry.step, entry.at)
+  }
+
+  next = advice_at(bake, sunday(60)).plan.next()
+  expect next?.step == Step { stage: 1, chore: :take_out } and next?.at == sunday(60)
+}
+
+test "the first clear start on a workday is after work, and someone who's never home has none" {
+  expect clear_start(Bake(country_loaf), usual, monday(10, 10), uses_fridge: true) == monday(17)
+  gone = Hours {
+    absences: [Absence { label: "Gone", from: 0, to: 0, days: [0, 1, 2, 3, 4, 5, 6] }],
+  }
+
+  expect clear_start(Bake(country_loaf), gone, monday(10), uses_fridge: true) is none
+}
+
+test "someone who follows a clear plan on time is never warned later" {
+  set_time_limit(120s)
+  var bake = Bake(usual_recipes[each(0..3)])
+  var now = each(monday(17), monday(19, 7), friday(20, 40), saturday(15, 20), sunday(17, 45))
+  loop {
+    plan = advice_at(bake, now).plan
+    expect plan.warnings().is_empty()
+    next = plan.next() else break
+    now = next.at
+    expect bake.record(next.step, now)
+  }
+}
+
+type Move = pass(u8) | follow | stray(u8) | measure(bake.Millimeters) | undo
+
+test "whatever the baker does, the plan is one that she could follow" (
+  first: Stage,
+  second: Stage,
+  third: Stage,
+  absence: Absence,
+  moves: List<Move>,
+) {
+  set_time_limit(120s)
+  var bake = Bake(Recipe { id: 1, name: "Any", stages: [first, second, third] }), now = friday(18)
+  for move in moves {
+    open = bake.open_steps()
+    match move {
+      :pass(minutes) => now += minutes
+      :follow => _ = bake.record(open.first() else continue, now)
+      :stray(choice) => _ = bake.record(open.get(choice % 2) else continue, now)
+      :measure(height) => bake.measure(Reading { at: now, height })
+      :undo => bake.undo()
+    }
+  }
+
+  plan =
+    advise(bake, Hours { absences: [usual_absences[0], absence] }, now, now, uses_fridge: true).plan
+  if plan.next() is some(next) { expect bake.open_steps().has(next.step) }
+  var hands_free = now
+  for entry in plan.entries {
+    if not entry.is_done { expect entry.at >= hands_free }
+    hands_free = max(entry.at + entry.minutes, now)
+  }
+
+  for index, timing in plan.timings {
+    stage = bake.recipe.stages[index]
+    expect plan.entries.count(entry => entry.step.stage == index and entry.step.chore is :fold(_))
+      == stage.folds
+    chill = timing.warmth.chill else continue
+    expect chill.to <= max(chill.from + stage.max_fridge_hours * 60, now)
+  }
+}
