@@ -1,0 +1,35 @@
+// The real time, in the minutes that the rules count in.
+import locale
+import ./zone { Zone, minutes_per_day }
+
+const ms_per_minute = 60_000
+
+pub var now = read_clock()
+
+// A hidden tab's timers are slowed or stopped, so the clock is also read when the tab comes back.
+task tick {
+  loop {
+    await sleep(Duration.from_ms(ms_per_minute - Clock.now().ms().floor_mod(ms_per_minute)))
+    catch_up()
+  }
+}
+
+task wake {
+  loop {
+    await Window.wait_for(["focus", "visibilitychange"])
+    catch_up()
+  }
+}
+
+pub fn catch_up() { @now = read_clock() }
+
+fn read_clock() -> Int { Clock.now().ms().floor_div(ms_per_minute) }
+
+pub fn moment(minute: Int) -> Moment { Moment.from_ms(minute * ms_per_minute) }
+
+// The device's time zone, for some months on either side of a day.
+pub fn zone_around(day: Int) -> Zone {
+  zone.survey((day - 100) * minutes_per_day, (day + 100) * minutes_per_day, minute => {
+    (locale.utc_offset(moment(minute)) else 0s).ms() / ms_per_minute
+  })
+}

@@ -1,0 +1,27 @@
+// What the page knows, and all that it works out from that.
+import storage
+import ./advice { advise }
+import ./clock
+import ./hours { Hours }
+import ./kitchen { Batch, Kitchen }
+import ./zone { day_of }
+
+live saved_kitchen = storage.slot("kitchen", Kitchen {})
+live saved_batch = storage.slot("batch", Batch {})
+
+pub live kitchen = @saved_kitchen.value
+pub live batch = @saved_batch.value
+pub live now = clock.now
+
+live utc_day = day_of(@now)
+live zone = clock.zone_around(@utc_day)
+
+pub live hours = Hours { absences: @kitchen.absences, zone: @zone }
+pub live bake = @batch.bake(@kitchen.recipe())
+pub live start = max(@batch.planned_start else @now, @now)
+pub live advice = advise(@bake, @hours, @now, @start, @batch.uses_fridge)
+pub live plan = @advice.plan
+
+pub fn change_kitchen(make_change: pure fn(edit Kitchen)) { @saved_kitchen.change(make_change) }
+
+pub fn change_batch(make_change: pure fn(edit Batch)) { @saved_batch.change(make_change) }

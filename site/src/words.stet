@@ -1,0 +1,42 @@
+// How the page writes steps, times and lengths of time.
+import locale
+import ./bake { Step }
+import ./clock { moment }
+import ./recipe { Recipe }
+import ./zone { Zone, day_of }
+
+pub fn title(recipe: Recipe, step: Step) -> Text {
+  stage = recipe.stages[step.stage]
+  match step.chore {
+    :begin => stage.name
+    :fold(number) => "Fold {number + 1} of {stage.folds}"
+    :chill => "Into the fridge"
+    :take_out => "Out of the fridge"
+  }
+}
+
+pub fn clock_time(minute: Int) -> Text { locale.moment_time(moment(minute)) }
+
+pub fn day_name(minute: Int, now: Int, zone: Zone) -> Text {
+  match day_of(zone.local(minute)) - day_of(zone.local(now)) {
+    -1 => "yesterday"
+    0 => "today"
+    1 => "tomorrow"
+    2..=6 => locale.moment_date(moment(minute), :weekday)
+    else => locale.moment_date(moment(minute), :month_and_day)
+  }
+}
+
+pub fn time_and_day(minute: Int, now: Int, zone: Zone) -> Text {
+  "{clock_time(minute)} {day_name(minute, now, zone)}"
+}
+
+pub fn span(minutes: Int) -> Text {
+  match (minutes / 60, minutes % 60) {
+    (0, rest) => "{rest} min"
+    (hours, 0) => "{hours} h"
+    (hours, rest) => "{hours} h {rest} min"
+  }
+}
+
+expect [0, 59, 60, 135].map(span) == ["0 min", "59 min", "1 h", "2 h 15 min"]
