@@ -47,6 +47,13 @@ body { background: var(--linen) }
 .panel h2 { margin: 0; font-size: 1.25rem }
 .panel p { margin: 0 }
 
+.bake { display: grid; grid-template-columns: minmax(0, 1fr) 25rem; gap: 1.1rem; align-items: start }
+.bake > .stack { --gap: 1.1rem; min-width: 0 }
+
+@media (max-width: 62rem) {
+  .bake { grid-template-columns: minmax(0, 1fr) }
+}
+
 @media (max-width: 40rem) {
   .page { padding: 0.9rem 0.7rem 3rem }
   .panel { padding: 1.1rem 1rem }

@@ -1,5 +1,7 @@
 import icons { Icon }
 import site
+import widgets/dialog
+import ./prompt { Prompt }
 import ./schedule { Schedule }
 
 const config = site.Config { base: "./" }
@@ -9,6 +11,10 @@ view Page() {
     <header class="masthead">
       <h1><Icon name={icons.wheat}/>"Sourdough Day Guide"</h1>
     </header>
-    <main><Schedule/></main>
+    <main class="bake">
+      <div class="stack"><Prompt/></div>
+      <Schedule/>
+    </main>
+    <dialog.ConfirmDialog/>
   </div>
 }

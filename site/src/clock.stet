@@ -4,7 +4,7 @@ import ./zone { Zone, minutes_per_day }
 
 const ms_per_minute = 60_000
 
-pub var now = read_clock()
+pub var now = minute_of(Clock.now())
 
 // A hidden tab's timers are slowed or stopped, so the clock is also read when the tab comes back.
 task tick {
@@ -21,9 +21,9 @@ task wake {
   }
 }
 
-pub fn catch_up() { @now = read_clock() }
+fn catch_up() { @now = minute_of(Clock.now()) }
 
-fn read_clock() -> Int { Clock.now().ms().floor_div(ms_per_minute) }
+pub fn minute_of(at: Moment) -> Int { at.ms().floor_div(ms_per_minute) }
 
 pub fn moment(minute: Int) -> Moment { Moment.from_ms(minute * ms_per_minute) }
 

@@ -1,6 +1,6 @@
 // The two things that the page saves: the baker's standing choices, and the batch in hand.
 import json { Json }
-import ./bake { Bake }
+import ./bake { Bake, Step }
 import ./cookbook { usual_recipes }
 import ./hours { Absence, usual_absences }
 import ./recipe { Recipe }
@@ -26,3 +26,21 @@ pub data Batch { begun: Bake? = none, planned_start: Int? = none, uses_fridge: B
 pub Batch is Json
 
 pub fn Batch.bake(self, recipe: Recipe) -> Bake { @begun else Bake(recipe) }
+
+pub fn Batch.record(edit self, recipe: Recipe, step: Step, at: Int) {
+  // Once a bake has begun, neither a new step nor an edited recipe changes what it has recorded.
+  claim if (old @begun) is some(before) {
+    @begun is some(after) and after.recipe == before.recipe and every done: Step {
+      before.time_of(done) is none or after.time_of(done) == before.time_of(done)
+    }
+  }
+
+  var bake = @bake(recipe)
+  if bake.record(step, at) { @begun = bake }
+}
+
+// Does nothing unless `step` is still the last one, since another tab may have gone on.
+pub fn Batch.undo(edit self, step: Step) {
+  if edit @begun is some(bake) and bake.last_step() == step { bake.undo() }
+  if @begun?.has_begun() == false { @begun = none }
+}

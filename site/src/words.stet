@@ -15,6 +15,27 @@ pub fn title(recipe: Recipe, step: Step) -> Text {
   }
 }
 
+// The words on the button that records a step.
+pub fn button_label(recipe: Recipe, step: Step) -> Text {
+  match step.chore {
+    :begin => "{recipe.stages[step.stage].name} now"
+    :fold(_) => "Fold now"
+    :chill => "Chill it now"
+    :take_out => "Take it out now"
+  }
+}
+
+pub fn instructions(recipe: Recipe, step: Step) -> Text {
+  stage = recipe.stages[step.stage]
+  dough = if stage.wait == :rise { "the dough and its jar" } else { "the dough" }
+  match step.chore {
+    :begin => stage.note
+    :fold(_) => "With a wet hand, stretch each side of the dough up and over the middle."
+    :chill => "Cover {dough} well. The cold slows the rise to a crawl until you're back."
+    :take_out => "Set {dough} on the counter, still covered."
+  }
+}
+
 pub fn clock_time(minute: Int) -> Text { locale.moment_time(moment(minute)) }
 
 pub fn day_name(minute: Int, now: Int, zone: Zone) -> Text {

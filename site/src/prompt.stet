@@ -1,0 +1,64 @@
+// The card that says what to do next.
+import ./plan { Entry }
+import ./recording { Corrections, StepButtons, clear_batch }
+import ./state
+import ./words { clock_time, instructions, span, time_and_day, title }
+
+pub view Prompt() {
+  <section class="panel prompt" aria-label="What to do">
+    <UnderWay/>
+    if state.plan.next() is some(next) { <NextStep next={next}/> } else { <Finished/> }
+    <Corrections/>
+  </section>
+}
+
+// A stage's note stays in sight while the baker is working through it.
+view UnderWay() {
+  entry = state.plan.entries.last_where(entry => entry.is_done) else return
+
+  if entry.step.chore != :begin or state.now >= entry.at + entry.minutes { return }
+  <p class="under-way">
+    <strong>
+      "{title(state.bake.recipe, entry.step)}, until about {clock_time(entry.at + entry.minutes)}. "
+    </strong>
+    {instructions(state.bake.recipe, entry.step)}
+  </p>
+}
+
+fn countdown(at: Int) -> Text {
+  if at <= state.now {
+    return if state.bake.has_begun() { "Due now" } else { "First step" }
+  }
+
+  "In {span(at - state.now)}, at {time_and_day(at, state.now, state.hours.zone)}"
+}
+
+view NextStep(next: Entry) {
+  <hgroup>
+    <p class="when">{countdown(next.at)}</p>
+    <h2>{title(state.bake.recipe, next.step)}</h2>
+  </hgroup>
+  <p>{instructions(state.bake.recipe, next.step)}</p>
+  <StepButtons next={next}/>
+}
+
+view Finished() {
+  finish = state.plan.finish()
+
+  <hgroup>
+    <p class="when">
+      if finish > state.now { {countdown(finish)} } else { "All done" }
+    </p>
+    <h2>
+      if finish > state.now { "Nearly there" } else { "Ready to eat" }
+    </h2>
+  </hgroup>
+  <p>
+    "{state.bake.recipe.name}: {span(finish - state.plan.timings[0].begin)} from flour to table."
+  </p>
+  if finish <= state.now {
+    <div class="row">
+      <button class="primary" on.click={clear_batch()}>"Plan another bake"</button>
+    </div>
+  }
+}

@@ -1,0 +1,136 @@
+// The controls that record a step, take one back, or end the bake.
+import icons { Icon }
+import widgets/dialog
+import ./bake { Step }
+import ./clock
+import ./kitchen { Batch }
+import ./plan { Entry }
+import ./state
+import ./words { button_label, span, time_and_day, title }
+import ./zone { minutes_per_day }
+
+// A step that's pressed earlier than this may be a slip, such as a double click.
+const early_minutes = 4
+
+fn record(step: Step, at: Int) {
+  recipe = state.kitchen.recipe()
+  state.change_batch(it => it.record(recipe, step, at))
+}
+
+// Why the baker might not mean to do a step now.
+fn doubt_about(step: Step) -> Text? {
+  planned = state.plan.entries.first_where(entry => entry.step == step)
+    else return "The plan doesn't call for it."
+
+  if planned.at - state.now <= early_minutes { return none }
+  "It isn't due for another {span(planned.at - state.now)}."
+}
+
+action record_now(step: Step) {
+  skip if running
+
+  if doubt_about(step) is some(doubt) {
+    question = "{button_label(state.bake.recipe, step)}?"
+    if not await dialog.confirm(question, detail: doubt, accept: "Go ahead") { return }
+  }
+
+  // The device's clock may have been put back since the last step.
+  record(step, max(state.now, state.bake.last_time() else state.now))
+}
+
+action undo(step: Step) {
+  skip if running
+
+  readings = state.bake.logs.get(step.stage)?.readings.size else 0
+  if step.chore == :begin and readings > 0 {
+    detail = "That also deletes {readings.with_noun("jar reading", "jar readings")}."
+    if not await dialog.confirm("Undo this step?", detail: detail, accept: "Undo it") { return }
+  }
+
+  state.change_batch(it => it.undo(step))
+}
+
+pub fn clear_batch() { state.change_batch(it => it = Batch {}) }
+
+action abandon() {
+  skip if running
+
+  detail = "Its times and readings will be deleted."
+  if await dialog.confirm(
+    "Abandon this bake?",
+    detail: detail,
+    accept: "Abandon",
+    is_destructive: true,
+  ) {
+    clear_batch()
+  }
+}
+
+pub view StepButtons(next: Entry) {
+  var backdated: Step? = none
+
+  <div class="row" tabindex="-1">
+    for step in state.bake.open_steps().sorted_by(step => step != next.step) key step {
+      <button
+        class.primary={step == next.step and next.at <= state.now}
+        on.click={record_now(step)}
+      >
+        {button_label(state.bake.recipe, step)}
+      </button>
+    }
+    <button class="ghost" on.click={@backdated = next.step}>"I did it earlier…"</button>
+  </div>
+  if @backdated is some(step) { <Backdate proposed={step} on.close={@backdated = none}/> }
+}
+
+// The plan may have changed while she was away, so she can pick any step that's open.
+view Backdate(proposed: Step, on.close) {
+  var step = proposed
+  var when: Moment? = clock.moment(state.now)
+  var problem = ""
+
+  fn submit() {
+    at = clock.minute_of(@when else return)
+    if at > state.now {
+      @problem = "That time hasn't come yet."
+    } else if state.bake.last_time() is some(last) and at < last {
+      @problem = "The step before it was at {time_and_day(last, state.now, state.hours.zone)}."
+    } else if at < state.now - 7 * minutes_per_day {
+      @problem = "That's more than a week ago."
+    } else {
+      record(@step, at)
+      on.close()
+    }
+  }
+
+  <dialog.Dialog aria-label="Record an earlier step" on.close={on.close()}>
+    <form on.submit={submit()}>
+      <h2>"What did you do?"</h2>
+      for open in state.bake.open_steps() key open {
+        <label>
+          <input type="radio" name="step" checked={open == @step} on.change={@step = open}/>
+          {title(state.bake.recipe, open)}
+        </label>
+      }
+      <label>"Started at" <input type="datetime-local" required value={edit @when}/></label>
+      if not @problem.is_empty() { <p role="alert" class="danger">{@problem}</p> }
+      <footer>
+        <button type="button" on.click={on.close()}>"Cancel"</button>
+        <button class="primary">"Record it"</button>
+      </footer>
+    </form>
+  </dialog.Dialog>
+}
+
+pub view Corrections() {
+  last = state.bake.last_step() else return
+
+  <div class="row corrections">
+    <button class="ghost small" on.click={undo(last)}>
+      <Icon name={icons.undo_2}/>"Undo “{title(state.bake.recipe, last)}”"
+    </button>
+    if state.plan.finish() > state.now {
+      <button class="ghost small end" on.click={abandon()}>"Abandon this bake"</button>
+    }
+  </div>
+}

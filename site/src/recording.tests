@@ -1,0 +1,87 @@
+import test_tabs { css, role, wait }
+import ./baker { open_after_work, shown, steps }
+
+with test_tabs
+
+test "a finished step keeps its time, through a late fold and a reload" {
+  tab = open_after_work()
+  tab.click("Mix now")
+  expect shown(tab, ".under-way strong") == ["Mix, until about 6:15 PM."]
+  wait(55m)
+  expect tab.is_visible("Due now") and tab.count(css(".under-way")) == 0
+  tab.click("Fold now")
+  wait(3m)
+  tab.reload()
+  expect steps(tab, ".done") == ["6:00 PM Mix", "6:55 PM Fold 1 of 4"]
+  expect shown(tab, ".when") == ["In 27 min, at 7:25 PM today"]
+}
+
+test "a double click records one fold, and asks about the second" {
+  tab = open_after_work()
+  tab.click("Mix now")
+  wait(45m)
+  tab.click("Fold now")
+  tab.click("Fold now")
+  expect tab.is_visible("It isn't due for another 30 min.")
+  tab.click("Cancel")
+  expect tab.count(css(".done")) == 2
+  tab.click("Fold now")
+  tab.click("Go ahead")
+  expect tab.count(css(".done")) == 3
+  tab.click("Undo “Fold 2 of 4”")
+  expect steps(tab, ".done") == ["6:00 PM Mix", "6:45 PM Fold 1 of 4"]
+}
+
+test "a step can be recorded afterward, at a time that makes sense" {
+  tab = open_after_work()
+  tab.click("Mix now")
+  wait(1h)
+  tab.click("I did it earlier…")
+  tab.type("Started at", "2027-03-01T19:01")
+  tab.click("Record it")
+  expect tab.texts(role(:alert)).has("That time hasn't come yet.")
+  tab.type("Started at", "2027-03-01T17:59")
+  tab.click("Record it")
+  expect shown(tab, "dialog p") == ["The step before it was at 6:00 PM today."]
+  tab.type("Started at", "2027-03-01T18:40")
+  tab.click("Record it")
+  expect steps(tab)[1..3] == ["6:40 PM Fold 1 of 4", "7:10 PM Fold 2 of 4"]
+}
+
+test "two tabs that record the same fold count it once" {
+  (phone, laptop) = (open_after_work(), open_after_work())
+  phone.click("Mix now")
+  wait(50m)
+  laptop.click("I did it earlier…")
+  laptop.type("Started at", "2027-03-01T18:50")
+  phone.click("Fold now")
+  laptop.click("Record it")
+  expect steps(laptop, ".done") == ["6:00 PM Mix", "6:50 PM Fold 1 of 4"]
+}
+
+test "a bake is only abandoned once that's confirmed" {
+  tab = open_after_work()
+  tab.click("Mix now")
+  tab.click("Abandon this bake")
+  tab.press("escape")
+  expect tab.count(css(".done")) == 1
+  tab.click("Abandon this bake")
+  tab.click("Abandon")
+  expect tab.count(css(".done")) == 0 and tab.is_visible("Mix now")
+}
+
+test "following every prompt gives the bread that was planned" {
+  set_time_limit(120s)
+  tab = open_after_work()
+  planned = steps(tab)
+  for minutes in [0, 45, 30, 30, 30, 90, 555, 30, 60, 510, 5, 45] {
+    wait(1m * minutes)
+    tab.click(css(".prompt .row > .primary"))
+  }
+
+  expect steps(tab) == planned and tab.is_visible("Nearly there")
+  wait(105m)
+  expect tab.is_visible("Country loaf: 25 h 35 min from flour to table.")
+  tab.click("Plan another bake")
+  expect tab.count(css(".done")) == 0
+}
