@@ -44,7 +44,7 @@ body { background: var(--linen) }
   border-radius: 18px;
   background: var(--paper);
 }
-.panel h2 { margin: 0; font-size: 1.25rem }
+.panel h2 { margin: 0; font-family: var(--font-heading); font-size: 1.35rem }
 .panel p { margin: 0 }
 
 .bake { display: grid; grid-template-columns: minmax(0, 1fr) 25rem; gap: 1.1rem; align-items: start }
@@ -52,6 +52,11 @@ body { background: var(--linen) }
 
 @media (max-width: 62rem) {
   .bake { grid-template-columns: minmax(0, 1fr) }
+
+  /* In one column, the warnings come straight after the prompt. */
+  .bake > .stack { display: contents }
+  .bake .prompt { order: -2 }
+  .bake .warnings { order: -1 }
 }
 
 @media (max-width: 40rem) {

@@ -34,6 +34,17 @@ pub fn clear_start(bake: Bake, hours: Hours, now: Int, uses_fridge: Bool) -> Int
   })
 }
 
+// The start that's offered until the baker picks one. It's the first that's clear until the fridge
+// could take over, which is cheap enough to work out every minute.
+pub fn likely_start(bake: Bake, hours: Hours, now: Int) -> Int {
+  if bake.has_begun() { return now }
+  outlook = Outlook { bake, needs: warm_minutes(bake), now }
+  first_cold = bake.recipe.stages.find_where(stage => stage.can_chill) else bake.recipe.stages.size
+  start_times(now).first_where(start => {
+    lay_out(outlook, hours, start, []).warnings().all(entry => entry.step.stage > first_cold)
+  }) else now
+}
+
 // The starts that can be chosen: now, and each half hour of the next day.
 pub fn start_times(now: Int) -> List<Int> {
   List.filled_by(49, index => max(now, (now / 30 + index) * 30))

@@ -1,6 +1,7 @@
 import icons { Icon }
 import site
 import widgets/dialog
+import ./notices { FridgeAdvice, Warnings }
 import ./prompt { Prompt }
 import ./schedule { Schedule }
 
@@ -12,8 +13,8 @@ view Page() {
       <h1><Icon name={icons.wheat}/>"Sourdough Day Guide"</h1>
     </header>
     <main class="bake">
-      <div class="stack"><Prompt/></div>
-      <Schedule/>
+      <div class="stack"><Prompt/><FridgeAdvice/></div>
+      <div class="stack"><Warnings/><Schedule/></div>
     </main>
     <dialog.ConfirmDialog/>
   </div>

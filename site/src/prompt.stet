@@ -1,6 +1,7 @@
 // The card that says what to do next.
 import ./plan { Entry }
 import ./recording { Corrections, StepButtons, clear_batch }
+import ./start_picker { StartPicker }
 import ./state
 import ./words { clock_time, instructions, span, time_and_day, title }
 
@@ -39,6 +40,7 @@ view NextStep(next: Entry) {
     <h2>{title(state.bake.recipe, next.step)}</h2>
   </hgroup>
   <p>{instructions(state.bake.recipe, next.step)}</p>
+  if not state.bake.has_begun() { <StartPicker/> }
   <StepButtons next={next}/>
 }
 

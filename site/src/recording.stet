@@ -19,6 +19,7 @@ fn record(step: Step, at: Int) {
 
 // Why the baker might not mean to do a step now.
 fn doubt_about(step: Step) -> Text? {
+  if not state.bake.has_begun() { return none }
   planned = state.plan.entries.first_where(entry => entry.step == step)
     else return "The plan doesn't call for it."
 

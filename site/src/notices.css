@@ -1,0 +1,17 @@
+.notice {
+  display: grid;
+  grid-template-columns: auto minmax(0, 1fr);
+  gap: 0.8rem;
+  padding: 1rem 1.3rem;
+  border: 1px solid color-mix(in srgb, var(--tone) 35%, transparent);
+  border-radius: 18px;
+  background: color-mix(in srgb, var(--tone) 11%, light-dark(white, #17171a));
+}
+.notice > :global(svg) { margin-top: 0.1rem; color: var(--tone); font-size: 1.3rem }
+.notice > div { display: grid; gap: 0.2rem }
+.notice p, .notice ul { margin: 0; padding: 0; list-style: none }
+.notice li { margin: 0 }
+.notice label { margin-top: 0.4rem; font-size: 0.9rem }
+
+.warnings { --tone: var(--alarm) }
+.fridge { --tone: var(--cold) }

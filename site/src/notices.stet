@@ -1,0 +1,71 @@
+// Warnings of steps that land badly, and what the fridge is doing about them.
+import icons { Icon }
+import locale
+import ./plan { Entry }
+import ./state
+import ./words { time_and_day, title }
+
+fn when(at: Int) -> Text { time_and_day(at, state.now, state.hours.zone) }
+
+pub view Warnings() {
+  warnings = state.plan.warnings()
+
+  if warnings.is_empty() { return }
+  <section class="notice warnings" aria-label="Warnings">
+    <Icon name={icons.triangle_alert}/>
+    <div>
+      <strong role="alert">
+        "{warnings.size.with_noun("step lands", "steps land")} when you're unavailable"
+      </strong>
+      <ul>
+        for entry in warnings key entry.step {
+          <li>
+            "{title(state.bake.recipe, entry.step)} at {when(entry.at)} runs into {entry.warning else ""}."
+          </li>
+        }
+      </ul>
+    </div>
+  </section>
+}
+
+// A sentence for each stay in the fridge that isn't over.
+fn fridge_directions() -> List<Text> {
+  state.plan.entries.filter_map(entry => {
+    if entry.is_done or entry.step.chore != :take_out { return none }
+    chill = try state.plan.timings[entry.step.stage].warmth.chill
+    if state.bake.logs.get(entry.step.stage)?.chilled is not none {
+      return "Leave the dough in the fridge until {when(chill.to)}."
+    }
+
+    "Chill the dough from {when(chill.from)} until {when(chill.to)}."
+  })
+}
+
+fn reason(avoided: [Entry]) -> Text? {
+  first = try avoided.first()
+  names = locale.list(avoided.map(entry => title(state.bake.recipe, entry.step)))
+  "Otherwise {names} would land when you're unavailable, from {when(first.at)}."
+}
+
+pub view FridgeAdvice() {
+  directions = fridge_directions()
+  uses_fridge = state.batch.uses_fridge
+
+  if directions.is_empty() and uses_fridge { return }
+  <section class="notice fridge" aria-label="The fridge">
+    <Icon name={icons.snowflake}/>
+    <div>
+      for index, direction in directions key index { <strong>{direction}</strong> }
+      if reason(state.advice.avoided) is some(why) { <p>{why}</p> }
+      <label>
+        <input
+          type="checkbox"
+          role="switch"
+          checked={uses_fridge}
+          on.change={state.change_batch(it => it.uses_fridge = checked)}
+        />
+        "Propose chilling when it helps"
+      </label>
+    </div>
+  </section>
+}

@@ -1,0 +1,58 @@
+import test_tabs { css, wait }
+import ./baker { open_after_work, open_in, shown, steps }
+
+with test_tabs
+
+test "the page says when to chill the dough, and why" {
+  tab = open_after_work()
+  expect shown(tab, ".fridge strong") == [
+    "Chill the dough from 9:45 PM today until 7:00 AM tomorrow.",
+    "Chill the dough from 8:30 AM tomorrow until 5:00 PM tomorrow.",
+  ]
+  expect shown(tab, ".fridge p") == [
+    "Otherwise Shape, Preheat, and Bake would land when you're unavailable, from 11:15 PM today.",
+  ]
+  expect tab.count(css(".warnings")) == 0
+}
+
+test "without the fridge, each step in the night is warned of, in a notice and in its row" {
+  tab = open_after_work()
+  tab.click("Propose chilling when it helps")
+  expect shown(tab, ".warnings li") == [
+    "Shape at 11:15 PM today runs into Sleep.",
+    "Preheat at 1:30 AM tomorrow runs into Sleep.",
+    "Bake at 2:15 AM tomorrow runs into Sleep.",
+  ]
+  expect steps(tab, ".step.clash") == ["11:15 PM Shape", "1:30 AM Preheat", "2:15 AM Bake"]
+  expect tab.count(css(".badge", text: "Runs into Sleep")) == 3 and steps(tab, ".step.cold") == []
+  tab.click("Propose chilling when it helps")
+  expect tab.count(css(".warnings")) == 0
+}
+
+test "a warning appears by itself when neglected folds slide into the night" {
+  tab = open_after_work()
+  tab.click("Mix now")
+  wait(270m)
+  expect shown(tab, ".warnings li")[0] == "Fold 3 of 4 at 11:00 PM today runs into Sleep."
+  expect tab.count(css(".step.minor")) == 4
+}
+
+test "someone at work is offered the first start that fits" {
+  tab = open_in("UTC")
+  expect steps(tab)[0] == "5:00 PM Mix"
+  tab.type("Start time", "0")
+  expect shown(tab, ".warnings li")[0] == "Mix at 9:00 AM today runs into Work."
+  tab.click("Find a start that fits my hours")
+  expect shown(tab, ".when") == ["In 8 h, at 5:00 PM today"] and tab.count(css(".warnings")) == 0
+}
+
+test "a start that's chosen stays put until it has passed" {
+  tab = open_after_work()
+  expect shown(tab, ".start-picker p") == ["Start now, and the bread is ready at 7:35 PM tomorrow."]
+  tab.type("Start time", "2")
+  wait(40m)
+  tab.reload()
+  expect steps(tab)[0] == "7:00 PM Mix" and tab.value("Start time") == "1"
+  wait(25m)
+  expect steps(tab)[0] == "7:05 PM Mix"
+}

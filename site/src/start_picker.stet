@@ -1,0 +1,55 @@
+// Before a bake begins, the baker can try out the times at which it might.
+import ./advice { clear_start, start_times }
+import ./state
+import ./words { time_and_day }
+
+fn start_at(at: Int) { state.change_batch(it => it.planned_start = at) }
+
+pub view StartPicker() {
+  var has_no_clear_start = false
+  live times = start_times(state.now)
+  live position: Int = @times.count(at => at < state.start)
+  live start_words = if state.start == state.now {
+    "now"
+  } else {
+    "at {time_and_day(state.start, state.now, state.hours.zone)}"
+  }
+
+  fn find_clear_start() {
+    found = clear_start(state.bake, state.hours, state.now, state.batch.uses_fridge)
+    if found is some(at) { start_at(at) } else { @has_no_clear_start = true }
+  }
+
+  task forget_search {
+    restart on state.bake, state.hours, state.batch.uses_fridge
+
+    @has_no_clear_start = false
+  }
+
+  <div class="start-picker">
+    <p>
+      "Start " <strong>{@start_words}</strong> ", and the bread is ready at "
+      <strong>{time_and_day(state.plan.finish(), state.now, state.hours.zone)}</strong> "."
+    </p>
+    <input
+      type="range"
+      aria-label="Start time"
+      aria-valuetext={@start_words}
+      min="0"
+      max={@times.size - 1}
+      value={@position}
+      on.input={start_at(@times.get(value) else return)}
+    />
+    if not state.plan.warnings().is_empty() {
+      if @has_no_clear_start {
+        <p role="status">
+          "No start in the next day is clear. Try allowing the fridge in more stages."
+        </p>
+      } else {
+        <button class="small" on.click={find_clear_start()}>
+          "Find a start that fits my hours"
+        </button>
+      }
+    }
+  </div>
+}
