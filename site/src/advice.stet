@@ -2,7 +2,7 @@
 import ./bake { Bake }
 import ./fridge { best_wishes }
 import ./hours { Hours }
-import ./jar { warm_minutes }
+import ./jar { Jar, warm_minutes }
 import ./plan { Entry, Plan, keeps_the_rules, lay_out }
 import ./timing { Outlook }
 
@@ -48,4 +48,21 @@ pub fn likely_start(bake: Bake, hours: Hours, now: Int) -> Int {
 // The starts that can be chosen: now, and each half hour of the next day.
 pub fn start_times(now: Int) -> List<Int> {
   List.filled_by(49, index => max(now, (now / 30 + index) * 30))
+}
+
+// When to ask for the jar's height: after mixing, then hourly, and once more when the dough should
+// be ready. A reading can wait, so it's put off while the baker is away or the jar is in the
+// fridge.
+pub fn next_reading(jar: Jar, plan: Plan, hours: Hours, now: Int) -> Int? {
+  claim if result is some(at) { at >= now and not hours.is_away(at) }
+
+  if jar.is_ready() { return none }
+  timing = plan.timings[jar.stage]
+  due = jar.readings.last().map(last => min(last.at + 60, timing.end)) else timing.warmth.start
+  for minute in max(due, now)..=max(timing.end, now) {
+    is_cold = timing.warmth.chill is some(chill) and chill.from < minute < chill.to
+    if not is_cold and not hours.is_away(minute) { return minute }
+  }
+
+  none
 }

@@ -1,6 +1,7 @@
 import icons { Icon }
 import site
 import widgets/dialog
+import widgets/toasts
 import ./notices { FridgeAdvice, Warnings }
 import ./prompt { Prompt }
 import ./schedule { Schedule }
@@ -17,5 +18,6 @@ view Page() {
       <div class="stack"><Warnings/><Schedule/></div>
     </main>
     <dialog.ConfirmDialog/>
+    <toasts.ToastList/>
   </div>
 }

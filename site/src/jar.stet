@@ -5,6 +5,11 @@ import ./warmth { Chill, Warmth }
 
 pub data Jar { stage: Int, readings: List<Reading>, expected: Curve, curve: Curve, marks: Marks? }
 
+pub fn Jar.is_ready(self) -> Bool {
+  marks = @marks else return false
+  @readings.any(reading => reading.height >= marks.target)
+}
+
 fn jar_in(bake: Bake, index: Int) -> Jar {
   stage = bake.recipe.stages[index]
   expected = Curve { percent: stage.target_percent, minutes: stage.wait_minutes }

@@ -5,7 +5,7 @@
   padding: 1rem 1.3rem;
   border: 1px solid color-mix(in srgb, var(--tone) 35%, transparent);
   border-radius: 18px;
-  background: color-mix(in srgb, var(--tone) 11%, light-dark(white, #17171a));
+  background: color-mix(in srgb, var(--tone) 11%, var(--background));
 }
 .notice > :global(svg) { margin-top: 0.1rem; color: var(--tone); font-size: 1.3rem }
 .notice > div { display: grid; gap: 0.2rem }

@@ -1,4 +1,6 @@
 // The card that says what to do next.
+import ./jar_picture { JarPicture }
+import ./measuring { Measure }
 import ./plan { Entry }
 import ./recording { Corrections, StepButtons, clear_batch }
 import ./start_picker { StartPicker }
@@ -7,8 +9,16 @@ import ./words { clock_time, instructions, span, time_and_day, title }
 
 pub view Prompt() {
   <section class="panel prompt" aria-label="What to do">
-    <UnderWay/>
-    if state.plan.next() is some(next) { <NextStep next={next}/> } else { <Finished/> }
+    <div class="beside-jar">
+      <div class="stack">
+        <UnderWay/>
+        if state.plan.next() is some(next) { <NextStep next={next}/> } else { <Finished/> }
+        if state.bake.is_rising() and state.jar is some(jar) {
+          <Measure jar={jar} key={jar.stage}/>
+        }
+      </div>
+      if state.jar is some(jar) { <JarPicture jar={jar}/> }
+    </div>
     <Corrections/>
   </section>
 }

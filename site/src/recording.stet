@@ -70,7 +70,7 @@ action abandon() {
 pub view StepButtons(next: Entry) {
   var backdated: Step? = none
 
-  <div class="row" tabindex="-1">
+  <div class="row step-buttons" tabindex="-1">
     for step in state.bake.open_steps().sorted_by(step => step != next.step) key step {
       <button
         class.primary={step == next.step and next.at <= state.now}

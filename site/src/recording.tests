@@ -76,7 +76,7 @@ test "following every prompt gives the bread that was planned" {
   planned = steps(tab)
   for minutes in [0, 45, 30, 30, 30, 90, 555, 30, 60, 510, 5, 45] {
     wait(1m * minutes)
-    tab.click(css(".prompt .row > .primary"))
+    tab.click(css(".step-buttons .primary"))
   }
 
   expect steps(tab) == planned and tab.is_visible("Nearly there")

@@ -1,8 +1,9 @@
 // What the page knows, and all that it works out from that.
 import storage
-import ./advice { advise, likely_start }
+import ./advice { advise, likely_start, next_reading }
 import ./clock
 import ./hours { Hours }
+import ./jar { current_jar }
 import ./kitchen { Batch, Kitchen }
 import ./zone { day_of }
 
@@ -21,6 +22,13 @@ pub live bake = @batch.bake(@kitchen.recipe())
 pub live start = max(@batch.planned_start else likely_start(@bake, @hours, @now), @now)
 pub live advice = advise(@bake, @hours, @now, @start, @batch.uses_fridge)
 pub live plan = @advice.plan
+pub live jar = current_jar(@bake)
+
+pub live reading_due = if @bake.is_rising() and @jar is some(jar) {
+  next_reading(jar, @plan, @hours, @now)
+} else {
+  none
+}
 
 pub fn change_kitchen(make_change: pure fn(edit Kitchen)) { @saved_kitchen.change(make_change) }
 

@@ -61,3 +61,7 @@ pub fn span(minutes: Int) -> Text {
 }
 
 expect [0, 59, 60, 135].map(span) == ["0 min", "59 min", "1 h", "2 h 15 min"]
+
+pub fn growth(percent: Int) -> Text {
+  if percent < 0 { "−{-percent}%" } else { "+{percent}%" }
+}

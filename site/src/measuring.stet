@@ -1,0 +1,81 @@
+// Asks for the height of the dough in the jar.
+import widgets/dialog
+import widgets/toasts
+import ./bake { Millimeters, Reading }
+import ./jar { Jar }
+import ./state
+import ./words { time_and_day }
+
+fn request(jar: Jar) -> Text {
+  if jar.is_ready() { return "The dough has reached its mark." }
+  due = state.reading_due else return "Measure the jar whenever you can."
+  if due > state.now {
+    return "Measure the jar at {time_and_day(due, state.now, state.hours.zone)}."
+  }
+
+  if jar.readings.is_empty() {
+    "Measure the jar now, to mark the start."
+  } else {
+    "Measure the jar now."
+  }
+}
+
+// A slip of the finger would throw the whole plan off.
+fn is_surprising(height: Int, previous: Int) -> Bool {
+  height * 5 < previous * 4 or height > previous * 2
+}
+
+// The next stage and the time at which it begins, or else the end of the bake.
+fn what_follows(stage: Int) -> Text {
+  name = state.bake.recipe.stages.get(stage + 1)?.name else "The finish"
+  at = max(state.plan.timings[stage].end, state.now)
+  "{name} is at {time_and_day(at, state.now, state.hours.zone)}"
+}
+
+pub view Measure(jar: Jar) {
+  var typed: Millimeters? = none
+  live is_due = state.reading_due is some(due) and due <= state.now
+
+  action log_height() {
+    skip if running
+
+    height = @typed else return
+    if jar.readings.last() is some(previous) and is_surprising(height, previous.height) {
+      detail = "The last reading was {previous.height} mm."
+      if not await dialog.confirm(
+        "Is it really {height} mm?",
+        detail: detail,
+        accept: "Yes, log it",
+      ) {
+        return
+      }
+    }
+
+    reading = Reading { at: state.now, height }
+    state.change_batch(it => if edit it.begun is some(bake) { bake.measure(reading) })
+    @typed = none
+    toasts.show("Logged {height} mm. {what_follows(jar.stage)}.")
+  }
+
+  <form class="measure" class.due={@is_due} on.submit={log_height()}>
+    <p>
+      <strong>{request(jar)}</strong>
+      if not jar.is_ready() and jar.marks is some(marks) {
+        <span>" It's ready at {marks.target} mm."</span>
+      }
+    </p>
+    <div class="row">
+      <span class="input">
+        <input
+          inputmode="numeric"
+          required
+          aria-label="Height in the jar"
+          placeholder="Height"
+          value={edit @typed}
+        />
+        "mm"
+      </span>
+      <button class.primary={@is_due}>"Log height"</button>
+    </div>
+  </form>
+}

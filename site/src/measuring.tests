@@ -1,0 +1,55 @@
+import test_tabs { css, wait }
+import ./baker { log_height, open_after_folds, open_after_work, shown, steps }
+
+with test_tabs
+
+test "the jar is asked for after mixing, and then hourly" {
+  tab = open_after_work()
+  tab.click("Mix now")
+  expect shown(tab, ".measure p") == ["Measure the jar at 6:15 PM today."]
+  wait(15m)
+  expect shown(tab, ".measure.due p") == ["Measure the jar now, to mark the start."]
+  log_height(tab, 40)
+  expect shown(tab, ".measure p") == ["Measure the jar at 7:15 PM today. It's ready at 70 mm."]
+}
+
+test "nobody is asked to measure in the night" {
+  tab = open_after_folds()
+  wait(90m)
+  log_height(tab, 54)
+  tab.click("Chill it now")
+  expect shown(tab, ".measure strong") == ["Measure the jar at 7:00 AM tomorrow."]
+  expect shown(tab, ".fridge strong")[0] == "Leave the dough in the fridge until 7:00 AM tomorrow."
+}
+
+test "dough at its mark is shaped once the last fold is over, and finished steps stay put" {
+  tab = open_after_folds()
+  finished = steps(tab, ".done")
+  log_height(tab, 70)
+  expect steps(tab)[..6] == finished + ["8:20 PM Shape"]
+  expect shown(tab, ".toast").any(text => text.contains("Logged 70 mm. Shape is at 8:20 PM today."))
+  expect shown(tab, ".jar figcaption") == ["+75% at 70 mm"]
+  mark = tab.attribute(css(".jar .mark"), "y1") else ""
+  expect tab.attribute(css(".jar .dough"), "d")?.starts_with("M22 {mark}q") == true
+}
+
+test "an unlikely height is questioned, and an impossible one is refused" {
+  tab = open_after_folds()
+  log_height(tab, 450)
+  expect tab.is_visible("Is it really 450 mm?")
+  tab.click("Cancel")
+  log_height(tab, 0)
+  expect shown(tab, ".jar figcaption") == ["+0% at 40 mm"]
+  log_height(tab, 45)
+  expect shown(tab, ".jar figcaption") == ["+13% at 45 mm"]
+}
+
+test "undoing the mix asks before it deletes readings" {
+  tab = open_after_work()
+  tab.click("Mix now")
+  log_height(tab, 40)
+  tab.click("Undo “Mix”")
+  expect tab.is_visible("That also deletes 1 jar reading.")
+  tab.click("Undo it")
+  expect shown(tab, ".jar figcaption") == ["Ready at +75%"]
+}
