@@ -47,6 +47,18 @@ body { background: var(--linen) }
 .panel h2 { margin: 0; font-family: var(--font-heading); font-size: 1.35rem }
 .panel p { margin: 0 }
 
+.legend {
+  display: flex;
+  flex-wrap: wrap;
+  gap: 0.2rem 1.1rem;
+  margin: 0;
+  padding: 0;
+  color: var(--muted-foreground);
+  font-size: 0.85rem;
+}
+.legend li { display: flex; align-items: center; gap: 0.4rem; margin: 0 }
+:where(.legend li)::before { content: ""; box-sizing: border-box; width: 1.1rem; height: 0.75rem; border-radius: 3px }
+
 .bake { display: grid; grid-template-columns: minmax(0, 1fr) 25rem; gap: 1.1rem; align-items: start }
 .bake > .stack { --gap: 1.1rem; min-width: 0 }
 

@@ -4,7 +4,9 @@ import widgets/dialog
 import widgets/toasts
 import ./notices { FridgeAdvice, Warnings }
 import ./prompt { Prompt }
+import ./rise_chart { RiseChart }
 import ./schedule { Schedule }
+import ./state
 
 const config = site.Config { base: "./" }
 
@@ -14,7 +16,9 @@ view Page() {
       <h1><Icon name={icons.wheat}/>"Sourdough Day Guide"</h1>
     </header>
     <main class="bake">
-      <div class="stack"><Prompt/><FridgeAdvice/></div>
+      <div class="stack">
+        <Prompt/><FridgeAdvice/> if state.jar is some(jar) { <RiseChart jar={jar}/> }
+      </div>
       <div class="stack"><Warnings/><Schedule/></div>
     </main>
     <dialog.ConfirmDialog/>

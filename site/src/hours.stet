@@ -55,3 +55,20 @@ pub const usual_absences: List<Absence> = [
   Absence { label: "Sleep", from: 23 * 60, to: 7 * 60, days: [0, 1, 2, 3, 4, 5, 6] },
   Absence { label: "Work", from: 9 * 60, to: 17 * 60, days: [0, 1, 2, 3, 4] },
 ]
+
+// A stretch of one absence, for drawing.
+pub data Spell { label: Text, from: Int, to: Int }
+
+pub fn Hours.spells(self, from: Int, to: Int) -> List<Spell> {
+  var spells = List<Spell>()
+  for minute in from..to {
+    label = @clash(minute, minute + 1) else continue
+    if spells.last() is some(last) and last.to == minute and last.label == label {
+      spells[spells.size - 1].to += 1
+    } else {
+      spells.push(Spell { label, from: minute, to: minute + 1 })
+    }
+  }
+
+  spells
+}
