@@ -2,6 +2,7 @@ import icons { Icon }
 import site
 import widgets/dialog
 import widgets/toasts
+import ./days { Days }
 import ./notices { FridgeAdvice, Warnings }
 import ./prompt { Prompt }
 import ./rise_chart { RiseChart }
@@ -17,7 +18,7 @@ view Page() {
     </header>
     <main class="bake">
       <div class="stack">
-        <Prompt/><FridgeAdvice/> if state.jar is some(jar) { <RiseChart jar={jar}/> }
+        <Prompt/><Days/><FridgeAdvice/> if state.jar is some(jar) { <RiseChart jar={jar}/> }
       </div>
       <div class="stack"><Warnings/><Schedule/></div>
     </main>

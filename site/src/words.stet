@@ -1,5 +1,6 @@
 // How the page writes steps, times and lengths of time.
 import locale
+import time
 import ./bake { Step }
 import ./clock { moment }
 import ./recipe { Recipe }
@@ -39,12 +40,17 @@ pub fn instructions(recipe: Recipe, step: Step) -> Text {
 pub fn clock_time(minute: Int) -> Text { locale.moment_time(moment(minute)) }
 
 pub fn day_name(minute: Int, now: Int, zone: Zone) -> Text {
-  match day_of(zone.local(minute)) - day_of(zone.local(now)) {
+  local_day_name(day_of(zone.local(minute)), day_of(zone.local(now)))
+}
+
+pub fn local_day_name(day: Int, today: Int) -> Text {
+  date = time.Date.from_day_number(day)
+  match day - today {
     -1 => "yesterday"
     0 => "today"
     1 => "tomorrow"
-    2..=6 => locale.moment_date(moment(minute), :weekday)
-    else => locale.moment_date(moment(minute), :month_and_day)
+    2..=6 => locale.date(date, :weekday)
+    else => locale.date(date, :month_and_day)
   }
 }
 

@@ -1,0 +1,99 @@
+// The bake at a glance, as a strip for each day. Everything here is in local minutes.
+import locale
+import time
+import ./hours { Hours }
+import ./plan { Plan }
+import ./state
+import ./words { clock_time, local_day_name, title }
+import ./zone { Zone, day_of, minutes_per_day }
+
+// A bake that's been forgotten for weeks only shows its latest days.
+const most_days = 7
+
+type Layer = away | counter | fridge
+
+data Bar { layer: Layer, from: Int, to: Int, label: Text = "" }
+
+// The bars that fall in a day, cut to fit it, in minutes from its midnight.
+fn bars_in(day: Int, plan: Plan, hours: Hours) -> List<Bar> {
+  (midnight, zone) = (day * minutes_per_day, hours.zone)
+  spells = Hours { ..hours, zone: Zone {} }.spells(midnight, midnight + minutes_per_day)
+  var bars =
+    spells.map(spell => Bar { layer: :away, from: spell.from, to: spell.to, label: spell.label })
+  bars.push(Bar {
+    layer: :counter,
+    from: zone.local(plan.timings[0].begin),
+    to: zone.local(plan.finish()),
+  })
+
+  for timing in plan.timings {
+    chill = timing.warmth.chill else continue
+    bars.push(Bar { layer: :fridge, from: zone.local(chill.from), to: zone.local(chill.to) })
+  }
+
+  for edit bar in bars {
+    bar.from = max(bar.from - midnight, 0)
+    bar.to = min(bar.to - midnight, minutes_per_day)
+  }
+
+  bars.filter(bar => bar.from < bar.to)
+}
+
+fn percent_of_day(minutes: Int) -> F64 { F64(minutes * 10_000 / minutes_per_day) / 100.0 }
+
+pub view Days() {
+  live last = day_of(state.hours.zone.local(state.plan.finish()))
+  live first =
+    max(day_of(state.hours.zone.local(state.plan.timings[0].begin)), @last - most_days + 1)
+
+  <section class="panel" aria-label="At a glance">
+    <div class="days">
+      <div class="scale" aria-hidden="true">
+        for hour in [6, 12, 18] {
+          <span>{locale.time(time.TimeOfDay { hour, minute: 0, second: 0, ms: 0 })}</span>
+        }
+      </div>
+      for day in @first..=@last {
+        <span class="name">{local_day_name(day, day_of(state.hours.zone.local(state.now)))}</span>
+        <Strip day={day}/>
+      }
+    </div>
+    <ul class="legend">
+      <li class="key-pin">"Hands-on"</li>
+      <li class="key-counter">"On the counter"</li>
+      <li class="key-fridge">"In the fridge"</li>
+      <li class="key-away">"Unavailable"</li>
+    </ul>
+  </section>
+}
+
+view Strip(day: Int) {
+  now = state.hours.zone.local(state.now) - day * minutes_per_day
+
+  <div class="strip" aria-hidden="true">
+    for index, bar in bars_in(day, state.plan, state.hours) key index {
+      <span
+        class="bar in-{bar.layer.name}"
+        style.left="{percent_of_day(bar.from)}%"
+        style.width="{percent_of_day(bar.to - bar.from)}%"
+      >
+        if bar.to - bar.from >= 180 { {bar.label} }
+      </span>
+    }
+    for entry in state.plan.entries key entry.step {
+      at = state.hours.zone.local(entry.at) - day * minutes_per_day
+      if not (0 <= at < minutes_per_day) { continue }
+      <span
+        class="pin"
+        class.finished={entry.is_done}
+        class.warned={entry.warning is not none}
+        style.left="{percent_of_day(at)}%"
+        style.width="{percent_of_day(min(entry.minutes, minutes_per_day - at))}%"
+        title="{title(state.bake.recipe, entry.step)}, {clock_time(entry.at)}"
+      ></span>
+    }
+    if 0 <= now < minutes_per_day {
+      <span class="now" style.left="{percent_of_day(now)}%"></span>
+    }
+  </div>
+}
