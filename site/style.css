@@ -59,16 +59,16 @@ body { background: var(--linen) }
 .legend li { display: flex; align-items: center; gap: 0.4rem; margin: 0 }
 :where(.legend li)::before { content: ""; box-sizing: border-box; width: 1.1rem; height: 0.75rem; border-radius: 3px }
 
-.bake { display: grid; grid-template-columns: minmax(0, 1fr) 25rem; gap: 1.1rem; align-items: start }
-.bake > .stack { --gap: 1.1rem; min-width: 0 }
+.two-columns { display: grid; grid-template-columns: minmax(0, 1fr) 25rem; gap: 1.1rem; align-items: start }
+.two-columns > .stack { --gap: 1.1rem; min-width: 0 }
 
 @media (max-width: 62rem) {
-  .bake { grid-template-columns: minmax(0, 1fr) }
+  .two-columns { grid-template-columns: minmax(0, 1fr) }
 
-  /* In one column, the warnings come straight after the prompt. */
-  .bake > .stack { display: contents }
-  .bake .prompt { order: -2 }
-  .bake .warnings { order: -1 }
+  /* In one column, the warnings come straight after the first panel. */
+  .two-columns > .stack { display: contents }
+  .two-columns .lead { order: -2 }
+  .two-columns .warnings { order: -1 }
 }
 
 @media (max-width: 40rem) {

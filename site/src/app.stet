@@ -1,8 +1,10 @@
 import icons { Icon }
 import site
 import widgets/dialog
+import widgets/tabs
 import widgets/toasts
 import ./days { Days }
+import ./hours_editor { HoursEditor }
 import ./notices { FridgeAdvice, Warnings }
 import ./prompt { Prompt }
 import ./rise_chart { RiseChart }
@@ -11,18 +13,44 @@ import ./state
 
 const config = site.Config { base: "./" }
 
+table Screen | label: Str {
+  bake       | "My bake"
+  hours      | "My hours"
+}
+
+var screen = Screen.bake
+
 view Page() {
   <div class="page">
     <header class="masthead">
       <h1><Icon name={icons.wheat}/>"Sourdough Day Guide"</h1>
+      <tabs.Tabs
+        id="screens"
+        aria-label="Screens"
+        items={Screen.all}
+        selected={@screen}
+        on.select={@screen = value}
+      >
+        view label(tab) { {tab.label} }
+      </tabs.Tabs>
     </header>
-    <main class="bake">
-      <div class="stack">
-        <Prompt/><Days/><FridgeAdvice/> if state.jar is some(jar) { <RiseChart jar={jar}/> }
-      </div>
-      <div class="stack"><Warnings/><Schedule/></div>
+    <main>
+      <tabs.Panel id="screens" class="two-columns">
+        <div class="stack"><MainColumn/></div>
+        // The schedule is on every screen, so that an edit shows its effect at once.
+        <div class="stack"><Warnings/><FridgeAdvice/><Schedule/></div>
+      </tabs.Panel>
     </main>
     <dialog.ConfirmDialog/>
     <toasts.ToastList/>
   </div>
+}
+
+view MainColumn() {
+  match @screen {
+    :bake => <Prompt/>
+    :hours => <HoursEditor/>
+  }
+  <Days/>
+  if @screen == :bake and state.jar is some(jar) { <RiseChart jar={jar}/> }
 }

@@ -8,7 +8,7 @@ import ./state
 import ./words { clock_time, instructions, span, time_and_day, title }
 
 pub view Prompt() {
-  <section class="panel prompt" aria-label="What to do">
+  <section class="panel lead prompt" aria-label="What to do">
     <div class="beside-jar">
       <div class="stack">
         <UnderWay/>
