@@ -7,6 +7,7 @@ import ./days { Days }
 import ./hours_editor { HoursEditor }
 import ./notices { FridgeAdvice, Warnings }
 import ./prompt { Prompt }
+import ./recipe_editor { RecipeEditor }
 import ./rise_chart { RiseChart }
 import ./schedule { Schedule }
 import ./state
@@ -15,6 +16,7 @@ const config = site.Config { base: "./" }
 
 table Screen | label: Str {
   bake       | "My bake"
+  recipe     | "Recipe"
   hours      | "My hours"
 }
 
@@ -49,6 +51,7 @@ view Page() {
 view MainColumn() {
   match @screen {
     :bake => <Prompt/>
+    :recipe => <RecipeEditor/>
     :hours => <HoursEditor/>
   }
   <Days/>

@@ -21,6 +21,19 @@ fn Kitchen.chosen_index(self) -> Int {
 
 pub fn Kitchen.recipe(self) -> Recipe { @recipes[@chosen_index()] }
 
+pub fn Kitchen.copy_recipe(edit self) {
+  id = (@recipes.map(recipe => recipe.id).max() else 0) + 1
+  original = @recipe()
+  @recipes = @recipes + [Recipe { ..original, id, name: "Copy of {original.name}" }]
+  @chosen_id = id
+}
+
+// The only recipe can't be removed.
+pub fn Kitchen.remove_recipe(edit self, id: Int) {
+  rest = @recipes.filter(recipe => recipe.id != id)
+  if not rest.is_empty() { @recipes = rest }
+}
+
 // Until its first step is recorded, a batch has no bake, and follows whichever recipe is chosen.
 pub data Batch { begun: Bake? = none, planned_start: Int? = none, uses_fridge: Bool = true }
 pub Batch is Json

@@ -6,7 +6,7 @@ import ./words { clock_time, day_name, span, title }
 
 pub view Schedule() {
   <section class="panel" aria-label="Schedule">
-    <h2>"Schedule"</h2>
+    <h2>{state.bake.recipe.name}</h2>
     <ol class="schedule">
       entries = state.plan.entries
       for index, entry in entries key index {
