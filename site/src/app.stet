@@ -6,6 +6,7 @@ import widgets/toasts
 import ./days { Days }
 import ./hours_editor { HoursEditor }
 import ./notices { FridgeAdvice, Warnings }
+import ./practice_bar { PracticeBar }
 import ./prompt { Prompt }
 import ./recipe_editor { RecipeEditor }
 import ./rise_chart { RiseChart }
@@ -36,6 +37,7 @@ view Page() {
         view label(tab) { {tab.label} }
       </tabs.Tabs>
     </header>
+    <PracticeBar/>
     <main>
       <tabs.Panel id="screens" class="two-columns">
         <div class="stack"><MainColumn/></div>

@@ -1,6 +1,6 @@
 // The two things that the page saves: the baker's standing choices, and the batch in hand.
 import json { Json }
-import ./bake { Bake, Step }
+import ./bake { Bake, Reading, Step }
 import ./cookbook { usual_recipes }
 import ./hours { Absence, usual_absences }
 import ./recipe { Recipe }
@@ -56,4 +56,8 @@ pub fn Batch.record(edit self, recipe: Recipe, step: Step, at: Int) {
 pub fn Batch.undo(edit self, step: Step) {
   if edit @begun is some(bake) and bake.last_step() == step { bake.undo() }
   if @begun?.has_begun() == false { @begun = none }
+}
+
+pub fn Batch.measure(edit self, reading: Reading) {
+  if edit @begun is some(bake) { bake.measure(reading) }
 }

@@ -52,7 +52,7 @@ pub view Measure(jar: Jar) {
     }
 
     reading = Reading { at: state.now, height }
-    state.change_batch(it => if edit it.begun is some(bake) { bake.measure(reading) })
+    state.change_batch(it => it.measure(reading))
     @typed = none
     toasts.show("Logged {height} mm. {what_follows(jar.stage)}.")
   }

@@ -130,7 +130,7 @@ pub view Corrections() {
     <button class="ghost small" on.click={undo(last)}>
       <Icon name={icons.undo_2}/>"Undo “{title(state.bake.recipe, last)}”"
     </button>
-    if state.plan.finish() > state.now {
+    if not state.is_finished {
       <button class="ghost small end" on.click={abandon()}>"Abandon this bake"</button>
     }
   </div>

@@ -5,14 +5,18 @@ import ./clock
 import ./hours { Hours }
 import ./jar { current_jar }
 import ./kitchen { Batch, Kitchen }
+import ./practice { Practice }
 import ./zone { day_of }
 
 live saved_kitchen = storage.slot("kitchen", Kitchen {})
 live saved_batch = storage.slot("batch", Batch {})
 
+// A practice bake stands in for the saved batch and the real clock.
+pub var practice: Practice? = none
+
 pub live kitchen = @saved_kitchen.value
-pub live batch = @saved_batch.value
-pub live now = clock.now
+pub live batch = @practice?.batch else @saved_batch.value
+pub live now = @practice?.now else clock.now
 
 live utc_day = day_of(@now)
 live zone = clock.zone_around(@utc_day)
@@ -22,6 +26,7 @@ pub live bake = @batch.bake(@kitchen.recipe())
 pub live start = max(@batch.planned_start else likely_start(@bake, @hours, @now), @now)
 pub live advice = advise(@bake, @hours, @now, @start, @batch.uses_fridge)
 pub live plan = @advice.plan
+pub live is_finished = @plan.next() is none and @plan.finish() <= @now
 pub live jar = current_jar(@bake)
 
 pub live reading_due = if @bake.is_rising() and @jar is some(jar) {
@@ -32,4 +37,19 @@ pub live reading_due = if @bake.is_rising() and @jar is some(jar) {
 
 pub fn change_kitchen(make_change: pure fn(edit Kitchen)) { @saved_kitchen.change(make_change) }
 
-pub fn change_batch(make_change: pure fn(edit Batch)) { @saved_batch.change(make_change) }
+pub fn change_batch(make_change: pure fn(edit Batch)) {
+  if edit @practice is some(practice) {
+    make_change(edit practice.batch)
+  } else {
+    @saved_batch.change(make_change)
+  }
+}
+
+pub fn begin_practice() { @practice = Practice { batch: @batch, now: @start } }
+
+pub fn advance_practice() {
+  (recipe, away) = (@kitchen.recipe(), @hours)
+  if edit @practice is some(practice) { practice.advance(recipe, away) }
+}
+
+pub fn end_practice() { @practice = none }
