@@ -9,6 +9,7 @@ import ./notices { FridgeAdvice, Warnings }
 import ./practice_bar { PracticeBar }
 import ./prompt { Prompt }
 import ./recipe_editor { RecipeEditor }
+import ./reminders { TabTitle }
 import ./rise_chart { RiseChart }
 import ./schedule { Schedule }
 import ./state
@@ -24,6 +25,7 @@ table Screen | label: Str {
 var screen = Screen.bake
 
 view Page() {
+  <TabTitle/>
   <div class="page">
     <header class="masthead">
       <h1><Icon name={icons.wheat}/>"Sourdough Day Guide"</h1>

@@ -11,6 +11,7 @@ pub data Kitchen {
   recipes: Recipes = usual_recipes,
   chosen_id: Int = 1,
   absences: List<Absence> = usual_absences,
+  has_reminders: Bool = false,
 }
 
 pub Kitchen is Json

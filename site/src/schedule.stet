@@ -1,6 +1,7 @@
 // Every step of the bake, in a list.
 import icons { Icon }
 import ./plan { Entry }
+import ./reminders { ReminderSwitch }
 import ./state
 import ./words { clock_time, day_name, span, title }
 
@@ -20,6 +21,7 @@ pub view Schedule() {
         <div><strong>"Ready to eat"</strong></div>
       </li>
     </ol>
+    <ReminderSwitch/>
   </section>
 }
 
