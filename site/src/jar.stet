@@ -10,6 +10,8 @@ pub fn Jar.is_ready(self) -> Bool {
   @readings.any(reading => reading.height >= marks.target)
 }
 
+pub fn Jar.is_over(self, bake: Bake) -> Bool { @stage < bake.logs.size - 1 }
+
 fn jar_in(bake: Bake, index: Int) -> Jar {
   stage = bake.recipe.stages[index]
   expected = Curve { percent: stage.target_percent, minutes: stage.wait_minutes }

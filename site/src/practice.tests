@@ -1,4 +1,4 @@
-import test_tabs { css }
+import test_tabs { css, role }
 import ./baker { open_after_work, shown, steps }
 import ./cookbook { usual_recipes }
 import ./hours { usual_absences }
@@ -33,6 +33,7 @@ test "a practice bake runs to the end, and leaves the real one alone" with test_
   }
 
   expect tab.is_visible("All done") and shown(tab, ".verdict")[0].contains("running slow")
+  expect tab.is_visible(role(:img, "A baked loaf"))
   expect tab.stored(:local, "batch") is none
   tab.click("End practice")
   expect steps(tab) == before

@@ -1,5 +1,6 @@
 // The card that says what to do next.
 import ./jar_picture { JarPicture }
+import ./loaf_picture { LoafPicture }
 import ./measuring { Measure }
 import ./plan { Entry }
 import ./recording { Corrections, StepButtons, clear_batch }
@@ -17,10 +18,19 @@ pub view Prompt() {
           <Measure jar={jar} key={jar.stage}/>
         }
       </div>
-      if state.jar is some(jar) { <JarPicture jar={jar}/> }
+      <Picture/>
     </div>
     <Corrections/>
   </section>
+}
+
+// The jar gives way to the loaf once its rise is over.
+view Picture() {
+  if state.jar is some(jar) and not jar.is_over(state.bake) {
+    <JarPicture jar={jar}/>
+  } else {
+    <LoafPicture is_baked={state.plan.next() is none}/>
+  }
 }
 
 // A stage's note stays in sight while the baker is working through it.
