@@ -13,9 +13,11 @@
   --dough: light-dark(#f1d5a0, #c9a468);
   --cold: light-dark(#21709b, #7cc3e8);
   --frost: light-dark(#bfe2f3, #2f5d75);
-  --night: light-dark(#4a478a21, #a9a4ff24);
+  --night: light-dark(#5a62e029, #a9a4ff24);
   --night-text: light-dark(#55528c, #b9b5f0);
   --leaf: light-dark(#53762f, #a0c47a);
+  --secondary: light-dark(#f2e4cd, #3a3128);
+  --accent: light-dark(#eddbbd, #40362c);
   --alarm: light-dark(#c2261f, #ff8a80);
 }
 
@@ -45,7 +47,7 @@ body { background: var(--linen) }
   background: var(--paper);
 }
 .panel h2 { margin: 0; font-family: var(--font-heading); font-size: 1.35rem }
-.panel p { margin: 0 }
+.panel p { max-width: none; margin: 0 }
 
 .legend {
   display: flex;
@@ -65,10 +67,11 @@ body { background: var(--linen) }
 @media (max-width: 62rem) {
   .two-columns { grid-template-columns: minmax(0, 1fr) }
 
-  /* In one column, the warnings come straight after the first panel. */
+  /* In one column, the notices come straight after the first panel, and the chart comes last. */
   .two-columns > .stack { display: contents }
   .two-columns .lead { order: -2 }
-  .two-columns .warnings { order: -1 }
+  .two-columns .notice { order: -1 }
+  .two-columns .rise { order: 1 }
 }
 
 @media (max-width: 40rem) {

@@ -13,7 +13,7 @@ pub fn open_after_work() -> BrowserTab { open_in("Asia/Tokyo") }
 
 // Browsers differ in the kind of space that they put before AM and PM.
 pub fn shown(tab: BrowserTab, selector: Str) -> List<Text> {
-  tab.texts(css(selector)).map(text => text.replace("\u{202f}", " "))
+  tab.texts(css(selector)).map(text => text.replace("\u{202f}", " ").replace("\u{a0}", " "))
 }
 
 // The steps that match a selector, as in "6:00 PM Mix".

@@ -37,6 +37,7 @@
 .in-fridge, .key-fridge::before { background: light-dark(#8fcbea, #4a93ba) }
 .key-away::before { background: var(--night) }
 .key-pin::before { width: 0.3rem; background: var(--crust) }
+.key-done::before { width: 0.3rem; background: var(--leaf) }
 
 .pin { top: 1.05rem; height: 1.55rem; min-width: 3px; border-radius: 3px; background: var(--crust) }
 .pin.finished { background: var(--leaf) }

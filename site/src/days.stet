@@ -60,6 +60,7 @@ pub view Days() {
     </div>
     <ul class="legend">
       <li class="key-pin">"Hands-on"</li>
+      if state.bake.has_begun() { <li class="key-done">"Done"</li> }
       <li class="key-counter">"On the counter"</li>
       <li class="key-fridge">"In the fridge"</li>
       <li class="key-away">"Unavailable"</li>

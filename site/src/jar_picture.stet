@@ -38,7 +38,7 @@ pub view JarPicture(jar: Jar) {
       }
       <line class="band" x1="15" x2="129" y1={start} y2={start}/>
       <line class="mark" x1="17" x2="127" y1={mark} y2={mark}/>
-      <text x="120" y={mark - 6}>"ready"</text>
+      <text x="120" y={mark - 10}>"ready"</text>
       <path class="shine" d="M28 78v88"/>
       <rect class="lid" x="22" y="6" width="100" height="16" rx="5"/>
     </svg>

@@ -7,4 +7,4 @@
 }
 .measure.due { box-shadow: inset 0 0 0 2px var(--crust) }
 
-.input { width: 8rem }
+.input { width: 8rem; padding-right: 0.3rem }

@@ -73,7 +73,7 @@ pub view Measure(jar: Jar) {
           placeholder="Height"
           value={edit @typed}
         />
-        "mm"
+        <span>"mm"</span>
       </span>
       <button class.primary={@is_due}>"Log height"</button>
     </div>

@@ -7,8 +7,8 @@
   border-radius: 18px;
   background: color-mix(in srgb, var(--tone) 11%, var(--background));
 }
-.notice > :global(svg) { margin-top: 0.1rem; color: var(--tone); font-size: 1.3rem }
-.notice > div { display: grid; gap: 0.2rem }
+.notice > :global(svg) { color: var(--tone); font-size: 1.3rem }
+.notice > div { display: grid; gap: 0.3rem; font-size: 0.93rem; line-height: 1.4 }
 .notice p, .notice ul { margin: 0; padding: 0; list-style: none }
 .notice li { margin: 0 }
 .notice label { margin-top: 0.4rem; font-size: 0.9rem }

@@ -55,6 +55,7 @@ pub view FridgeAdvice() {
   <section class="notice fridge" aria-label="The fridge">
     <Icon name={icons.snowflake}/>
     <div>
+      if directions.is_empty() { <strong>"The dough stays on the counter."</strong> }
       for index, direction in directions key index { <strong>{direction}</strong> }
       if reason(state.advice.avoided) is some(why) { <p>{why}</p> }
       <label>

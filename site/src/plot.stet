@@ -27,7 +27,7 @@ pub fn Plot.new(jar: Jar, timing: Timing) -> Plot {
 
 pub fn Plot.x(self, at: Int) -> F64 { 100.0 * F64(at.clamp(@from, @to) - @from) / F64(@to - @from) }
 
-pub fn Plot.y(self, percent: F64) -> F64 { (100.0 - 100.0 * percent / F64(@top)).clamp(0.0, 100.0) }
+pub fn Plot.y(self, percent: F64) -> F64 { 100.0 - 100.0 * max(percent, 0.0) / F64(@top) }
 
 pub fn Plot.line(self, curve: Curve) -> Text {
   points = List.filled_by(points_per_line + 1, index => {

@@ -32,7 +32,7 @@ test "a practice bake runs to the end, and leaves the real one alone" with test_
     expect tab.count(css(".step.minor")) == 4
   }
 
-  expect tab.is_visible("All done") and shown(tab, ".verdict")[0].contains("running slow")
+  expect tab.is_visible("All done") and shown(tab, ".verdict")[0].contains("ran slow")
   expect tab.is_visible(role(:img, "A baked loaf"))
   expect tab.stored(:local, "batch") is none
   tab.click("End practice")

@@ -12,14 +12,15 @@ fn verdict(jar: Jar) -> Text {
   }
 
   gap = jar.curve.minutes - jar.expected.minutes
-  pace = if gap.abs() <= 15 { "on time" } else if gap > 0 { "running slow" } else { "running fast" }
-  "Your dough is {pace}: {span(jar.curve.minutes)} on the counter, where the recipe says {expected}."
+  pace = if gap.abs() <= 15 { "on time" } else if gap > 0 { "slow" } else { "fast" }
+  runs = if jar.is_over(state.bake) { "ran" } else { "is running" }
+  "Your dough {runs} {pace}: {span(jar.curve.minutes)} on the counter, where the recipe says {expected}."
 }
 
 pub view RiseChart(jar: Jar) {
   live plot = Plot(jar, state.plan.timings[jar.stage])
 
-  <section class="panel" aria-label="The rise">
+  <section class="panel rise" aria-label="The rise">
     <h2>"The rise"</h2>
     <p class="verdict">{verdict(jar)}</p>
     <div class="frame">
@@ -64,7 +65,7 @@ view Axes(plot: Plot) {
   for level in plot.levels() {
     y = plot.y(F64(level))
     <line class="level" x2="100%" y1="{y}%" y2="{y}%"/>
-    <text class="level-label" x="-8" y="{y}%" dy="4">"{level}%"</text>
+    <text class="level-label" x="-10" y="{y}%" dy="4">"{level}%"</text>
   }
   for at in plot.ticks(state.hours.zone) {
     <text class="tick" x="{plot.x(at)}%" y="100%" dy="20">{clock_time(at)}</text>
@@ -79,10 +80,14 @@ view Points(plot: Plot, jar: Jar) {
     <line class="now" x1="{plot.x(state.now)}%" x2="{plot.x(state.now)}%" y2="100%"/>
   }
   <line class="target" x2="100%" y1="{y}%" y2="{y}%"/>
-  <circle class="ready" cx="{x}%" cy="{y}%" r="6"/>
-  <text class="ready-label" class.leads={plot.x(ready) > 50.0} x="{x}%" y="{y}%" dy="-12">
-    "Ready at {clock_time(ready)}"
-  </text>
+
+  // If the baker went on long before the dough was ready, that point is off the chart.
+  if ready <= plot.to {
+    <circle class="ready" cx="{x}%" cy="{y}%" r="6"/>
+    <text class="ready-label" class.leads={plot.x(ready) > 50.0} x="{x}%" y="{y}%" dy="-12">
+      "Ready at {clock_time(ready)}"
+    </text>
+  }
   for reading in jar.readings key reading.at {
     percent = jar.marks?.percent_of(reading.height) else continue
     <circle

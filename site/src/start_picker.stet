@@ -27,10 +27,8 @@ pub view StartPicker() {
   }
 
   <div class="start-picker">
-    <p>
-      "Start " <strong>{@start_words}</strong> ", and the bread is ready at "
-      <strong>{time_and_day(state.plan.finish(), state.now, state.hours.zone)}</strong> "."
-    </p>
+    <small class="muted">"Slide to try another start"</small>
+    // The slider is above the times, so that it stays under the finger when they wrap.
     <input
       type="range"
       aria-label="Start time"
@@ -40,6 +38,10 @@ pub view StartPicker() {
       value={@position}
       on.input={start_at(@times.get(value) else return)}
     />
+    <p>
+      "Start " <strong>{@start_words}</strong> ", and the bread is ready at "
+      <strong>{time_and_day(state.plan.finish(), state.now, state.hours.zone)}</strong> "."
+    </p>
     if not state.plan.warnings().is_empty() {
       if @has_no_clear_start {
         <p role="status">

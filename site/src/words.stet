@@ -37,7 +37,8 @@ pub fn instructions(recipe: Recipe, step: Step) -> Text {
   }
 }
 
-pub fn clock_time(minute: Int) -> Text { locale.moment_time(moment(minute)) }
+// The space before AM or PM never breaks a line.
+pub fn clock_time(minute: Int) -> Text { locale.moment_time(moment(minute)).replace(" ", "\u{a0}") }
 
 pub fn day_name(minute: Int, now: Int, zone: Zone) -> Text {
   local_day_name(day_of(zone.local(minute)), day_of(zone.local(now)))
