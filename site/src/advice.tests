@@ -77,6 +77,17 @@ test "someone who follows a clear plan on time is never warned later" {
   }
 }
 
+test "a step that has come due is still due two minutes later" {
+  var bake = Bake(usual_recipes[each(0..3)])
+  var now = each(monday(17), monday(18), monday(19, 7), friday(20, 10), saturday(15, 20))
+  while advice_at(bake, now).plan.next() is some(next) {
+    now = next.at + 2
+    expect advice_at(bake, now).plan.next()?.step == next.step
+    expect advice_at(bake, now).plan.next()?.at == now
+    expect bake.record(next.step, now)
+  }
+}
+
 type Move = pass(u8) | follow | stray(u8) | measure(bake.Millimeters) | undo
 
 test "whatever the baker does, the plan is one that she could follow" (

@@ -1,5 +1,13 @@
-import test_tabs { wait }
-import ./baker { open_after_work, shown, steps }
+import json
+import test_tabs { css, wait }
+import time
+import ./bake { Step }
+import ./baker { open_after_work, open_in, shown, steps }
+import ./clock { minute_of }
+import ./cookbook { country_loaf }
+import ./kitchen { Batch, Kitchen }
+import ./recipe { Recipe, Stage }
+import ./week { monday }
 
 with test_tabs
 
@@ -30,4 +38,58 @@ test "the schedule keeps up with the clock" {
   tab = open_after_work()
   wait(7m)
   expect steps(tab)[..2] == ["6:07 PM Mix", "6:52 PM Fold 1 of 4"]
+}
+
+test "the longest recipe that can be entered is planned in full" {
+  set_time_limit(120s)
+  stages = List.filled_by(12, id => Stage {
+    id,
+    name: "Stage {id}",
+    work_minutes: 180,
+    wait: :rise,
+    wait_minutes: 1440,
+    folds: 10,
+    can_chill: true,
+    max_fridge_hours: 48,
+  })
+
+  tab = open_after_work()
+  tab.store(:local, "kitchen", json.encode(Kitchen {
+    recipes: [Recipe { id: 1, name: "Saga", stages }],
+  }))
+
+  expect tab.count(css(".step.minor")) == 120
+}
+
+test "sleep follows the device's clock when that goes forward" {
+  tab = open_in("America/New_York")
+
+  // That's 6:30 AM on the first morning of summer time, so the first fold is after she wakes.
+  start = minute_of(time.parse("2027-03-14T10:30:00Z") else panic("it's a valid time"))
+  tab.store(:local, "batch", json.encode(Batch { planned_start: start }))
+  expect steps(tab, ".step.clash") == ["6:30 AM Mix"]
+}
+
+test "a bake from last year, or from a clock that was wrong, can still be carried on" {
+  tab = open_after_work()
+  var batch = Batch {}
+  batch.record(country_loaf, Step { stage: 0, chore: :begin }, monday(each(-365, 365) * 24))
+  tab.store(:local, "batch", json.encode(batch))
+  tab.click("Fold now")
+  if tab.is_visible("Go ahead") { tab.click("Go ahead") }
+  expect tab.count(css(".step.done")) == 2 and tab.count(css(".strip")) <= 7
+}
+
+test "every screen fits a phone" {
+  tab = open_after_work()
+  tab.resize(340, 700)
+  for screen in ["My bake", "Recipe", "My hours"] {
+    tab.click(screen)
+    expect not tab.overflows_horizontally(css("html"))
+  }
+}
+
+test "clicking at random never breaks the page" {
+  set_time_limit(120s)
+  open_after_work().run_random_steps(150)
 }

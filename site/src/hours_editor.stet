@@ -94,7 +94,7 @@ view AbsenceFields(index: Int, absence: Absence) {
     <div class="row">
       <div class="weekdays">
         for day in 0..7 {
-          is_on = absence.days.has(day)
+          is_on = absence.days.has(Weekday(day))
           <button
             class="small"
             aria-label="{name} on {locale.weekday_name(day + 1)}"
