@@ -64,6 +64,11 @@ pub view Measure(jar: Jar) {
         <span>" It's ready at {marks.target} mm."</span>
       }
     </p>
+    if jar.marks is some(marks) and marks.is_guess {
+      <small>
+        "Your first reading came late, so the start of {marks.start} mm is a guess. Go by the dough's look too."
+      </small>
+    }
     <div class="row">
       <span class="input">
         <input

@@ -53,3 +53,13 @@ test "undoing the mix asks before it deletes readings" {
   tab.click("Undo it")
   expect shown(tab, ".jar figcaption") == ["Ready at +75%"]
 }
+
+test "the page owns up to guessing the start after a late first reading" {
+  tab = open_after_work()
+  tab.click("Mix now")
+
+  // The recipe's curve is at +15% after two and a half hours.
+  wait(165m)
+  log_height(tab, 46)
+  expect shown(tab, ".measure small")[0].contains("the start of 40 mm is a guess")
+}

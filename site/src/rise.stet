@@ -30,8 +30,9 @@ fn Curve.baseline(self, first: Sample) -> F64 {
   F64(first.height) / (1.0 + @percent_at(first.minutes) / 100.0)
 }
 
-// The two marks on the jar: where the dough started, and where it's ready.
-pub data Marks { start: Int, target: Int }
+// The two marks on the jar: where the dough started, and where it's ready. They're a guess if the
+// first reading came late.
+pub data Marks { start: Int, target: Int, is_guess: Bool = false }
 
 pub fn Marks.percent_of(self, height: Int) -> Int {
   (200 * (height - @start) + @start).floor_div(2 * @start)
@@ -39,7 +40,11 @@ pub fn Marks.percent_of(self, height: Int) -> Int {
 
 fn Curve.marks(self, first: Sample) -> Marks {
   start = @baseline(first).round().to_int_clamped(1, max(first.height, 1))
-  Marks { start, target: (start * (100 + @percent)).ceil_div(100) }
+  Marks {
+    start,
+    target: (start * (100 + @percent)).ceil_div(100),
+    is_guess: first.minutes > fresh_minutes,
+  }
 }
 
 // There are no marks until the jar has been read.

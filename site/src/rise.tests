@@ -43,7 +43,8 @@ test "a dough that climbs in a straight line is forecast to within half an hour"
 }
 
 test "a late first reading isn't mistaken for the starting height" {
-  expect fit(five_hours, watch(five_hours, 150)).marks == Marks { start: 40, target: 70 }
+  expect fit(five_hours, watch(five_hours, 150)).marks
+    == Marks { start: 40, target: 70, is_guess: true }
 }
 
 test "a millimeter's wobble early on moves the forecast by under half an hour" {
