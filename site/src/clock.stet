@@ -21,7 +21,8 @@ task wake {
   }
 }
 
-fn catch_up() { @now = minute_of(Clock.now()) }
+// A device that has just woken may not have ticked yet, so call this before recording a time.
+pub fn catch_up() { @now = minute_of(Clock.now()) }
 
 pub fn minute_of(at: Moment) -> Int { at.ms().floor_div(ms_per_minute) }
 

@@ -2,6 +2,7 @@
 import widgets/dialog
 import widgets/toasts
 import ./bake { Millimeters, Reading }
+import ./clock
 import ./jar { Jar }
 import ./state
 import ./words { time_and_day }
@@ -51,6 +52,7 @@ pub view Measure(jar: Jar) {
       }
     }
 
+    clock.catch_up()
     reading = Reading { at: state.now, height }
     state.change_batch(it => it.measure(reading))
     @typed = none

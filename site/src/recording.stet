@@ -30,6 +30,7 @@ fn doubt_about(step: Step) -> Text? {
 action record_now(step: Step) {
   skip if running
 
+  clock.catch_up()
   if doubt_about(step) is some(doubt) {
     question = "{button_label(state.bake.recipe, step)}?"
     if not await dialog.confirm(question, detail: doubt, accept: "Go ahead") { return }
