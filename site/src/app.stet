@@ -39,6 +39,11 @@ view Page() {
         view label(tab) { {tab.label} }
       </tabs.Tabs>
     </header>
+    if state.has_lost_data {
+      <p class="alert warning">
+        "Some of what this browser had saved couldn't be read. Check your bake, recipe and hours."
+      </p>
+    }
     <PracticeBar/>
     <main>
       <tabs.Panel id="screens" class="two-columns">

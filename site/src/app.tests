@@ -93,3 +93,10 @@ test "clicking at random never breaks the page" {
   set_time_limit(120s)
   open_after_work().run_random_steps(150)
 }
+
+test "saved data that can't be read is owned up to" {
+  tab = open_after_work()
+  expect tab.count(css(".alert")) == 0
+  tab.store(:local, each("kitchen", "batch"), "crumbs")
+  expect tab.has_text(css(".alert"), "couldn't be read") and tab.is_visible("Mix now")
+}

@@ -17,6 +17,7 @@ pub var practice: Practice? = none
 pub live kitchen = @saved_kitchen.value
 pub live batch = @practice?.batch else @saved_batch.value
 pub live now = @practice?.now else clock.now
+pub live has_lost_data = @saved_kitchen.is_unreadable or @saved_batch.is_unreadable
 
 live utc_day = day_of(@now)
 live zone = clock.zone_around(@utc_day)
