@@ -1,8 +1,9 @@
 // The two things that the page saves: the baker's standing choices, and the batch in hand.
 import json { Json }
+import ./advice { likely_start }
 import ./bake { Bake, Reading, Step }
 import ./cookbook { usual_recipes }
-import ./hours { Absence, usual_absences }
+import ./hours { Absence, Hours, usual_absences }
 import ./recipe { Recipe }
 
 pub type Recipes = List<Recipe> where it.size >= 1
@@ -40,6 +41,10 @@ pub data Batch { begun: Bake? = none, planned_start: Int? = none, uses_fridge: B
 pub Batch is Json
 
 pub fn Batch.bake(self, recipe: Recipe) -> Bake { @begun else Bake(recipe) }
+
+pub fn Batch.start(self, recipe: Recipe, hours: Hours, now: Int) -> Int {
+  max(@planned_start else likely_start(@bake(recipe), hours, now), now)
+}
 
 pub fn Batch.record(edit self, recipe: Recipe, step: Step, at: Int) {
   // Once a bake has begun, neither a new step nor an edited recipe changes what it has recorded.

@@ -1,5 +1,5 @@
 // A pretend bake with a clock of its own, so that a day's baking can be tried in a minute.
-import ./advice { advise, likely_start, next_reading }
+import ./advice { advise, next_reading }
 import ./bake { Millimeters, Reading }
 import ./hours { Hours }
 import ./jar { Jar, current_jar }
@@ -12,7 +12,7 @@ pub data Practice { batch: Batch, now: Int }
 // Skips to the next thing that the page would ask for, and does it.
 pub fn Practice.advance(edit self, recipe: Recipe, hours: Hours) {
   bake = @batch.bake(recipe)
-  start = max(@batch.planned_start else likely_start(bake, hours, @now), @now)
+  start = @batch.start(recipe, hours, @now)
   plan = advise(bake, hours, @now, start, @batch.uses_fridge).plan
   next_time = plan.next()?.at else max(plan.finish(), @now)
   if bake.is_rising()

@@ -1,6 +1,6 @@
 // What the page knows, and all that it works out from that.
 import storage
-import ./advice { advise, likely_start, next_reading }
+import ./advice { advise, next_reading }
 import ./clock
 import ./hours { Hours }
 import ./jar { current_jar }
@@ -24,7 +24,7 @@ live zone = clock.zone_around(@utc_day)
 
 pub live hours = Hours { absences: @kitchen.absences, zone: @zone }
 pub live bake = @batch.bake(@kitchen.recipe())
-pub live start = max(@batch.planned_start else likely_start(@bake, @hours, @now), @now)
+pub live start = @batch.start(@kitchen.recipe(), @hours, @now)
 pub live advice = advise(@bake, @hours, @now, @start, @batch.uses_fridge)
 pub live plan = @advice.plan
 pub live is_finished = @plan.next() is none and @plan.finish() <= @now
