@@ -17,7 +17,6 @@
   --night-text: light-dark(#55528c, #b9b5f0);
   --leaf: light-dark(#53762f, #a0c47a);
   --secondary: light-dark(#f6e9d2, #352d25);
-  --accent: light-dark(#f4e4c9, #40362c);
   --alarm: light-dark(#c2261f, #ff8a80);
 }
 

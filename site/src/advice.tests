@@ -39,6 +39,17 @@ test "with no stage to chill, or the fridge turned down, there are warnings inst
     == forbidden
 }
 
+test "a chill that would spoil the dough isn't proposed, even to save a night's sleep" {
+  var bake = Bake(country_loaf)
+  for entry in advice_at(bake, saturday(14)).plan.entries[..6] {
+    _ = bake.record(entry.step, entry.at)
+  }
+
+  // The proof was over at 9:30 PM, and she's an hour late.
+  plan = advice_at(bake, saturday(22, 30)).plan
+  expect chilled_stages(plan).is_empty() and plan.warnings().size == 1
+}
+
 test "all four folds are fitted in before bed" {
   plan = advice_at(Bake(country_loaf), friday(21, 15)).plan
   expect plan.warnings().is_empty()

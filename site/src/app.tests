@@ -34,6 +34,15 @@ test "an evening's loaf is scheduled round sleep and work" {
   expect shown(tab, ".step .badge").is_empty()
 }
 
+test "the schedule names each day once, and says how long things take" {
+  tab = open_after_work()
+  expect shown(tab, ".schedule .day").map(day => day.lower_ascii()) == ["today", "tomorrow"]
+  expect shown(tab, ".step small").filter(detail => not detail.is_empty()) == [
+    "15 min hands-on", "for 9 h 15 min", "15 min hands-on", "for 8 h 30 min", "5 min hands-on",
+    "45 min hands-on",
+  ]
+}
+
 test "the schedule keeps up with the clock" {
   tab = open_after_work()
   wait(7m)

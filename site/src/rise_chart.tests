@@ -33,3 +33,21 @@ test "a slow reading bends the curve and moves shaping and baking, until it's re
   tab.click("Remove the reading of 42 mm")
   expect steps(tab) == before
 }
+
+test "the curve flattens while the dough is in the fridge" {
+  tab = open_after_work()
+
+  // The chart spans 894 minutes, and the chill begins 210 in. Halfway across, the dough has had
+  // only 271 warm minutes, which is a rise of 62.3%.
+  expect tab.attribute(css(".chilled"), "x")?.starts_with("23.4") == true
+  expect tab.attribute(css(".fitted"), "points")?.contains(" 50.0,37.7 ") == true
+}
+
+test "the chart follows a dough that was ready in two hours" {
+  tab = open_after_folds()
+  log_height(tab, 70)
+  expect shown(tab, ".ready-label") == ["Ready at 8:15 PM"]
+  expect tab.is_visible(
+    "Your dough is running fast: 2 h on the counter, where the recipe says 5 h."
+  )
+}
