@@ -16,12 +16,15 @@ pub fn Plan.next(self) -> Entry? { @entries.first_where(entry => not entry.is_do
 
 pub fn Plan.finish(self) -> Int { @timings[@timings.size - 1].end }
 
+// Each entry is sound, there are as many folds as the recipe has, and no finished step is left out.
 pub spec fn keeps_the_rules(plan: Plan, bake: Bake, hours: Hours) -> Bool {
   plan.entries.all(entry => is_sound(entry, bake, hours))
     and count_folds(plan.entries) == bake.recipe.stages.sum(stage => Int(stage.folds))
     and every step: Step { is_listed_if_recorded(step, plan.entries, bake) }
 }
 
+// The rules about one entry. Its length is worked out afresh, so that a slip in the code can't
+// hide.
 spec fn is_sound(entry: Entry, bake: Bake, hours: Hours) -> Bool {
   stage = bake.recipe.stages.get(entry.step.stage) else return false
   minutes = if entry.step.chore == :begin { stage.work_minutes } else { 5 }
@@ -56,8 +59,6 @@ pub fn lay_out(outlook: Outlook, hours: Hours, start: Int, wishes: [Chill?]) -> 
       step.stage >= index or is_listed_if_recorded(step, entries, bake)
     }
 
-    invariant count_folds(entries) == bake.recipe.stages[..index].sum(stage => Int(stage.folds))
-
     wish = if index < wishes.size { wishes[index] } else { none }
     timing = outlook.time_stage(index, timings.last()?.end else start, wish)
     entries.append(stage_entries(bake, hours, index, timing))
@@ -79,12 +80,8 @@ fn stage_entries(bake: Bake, hours: Hours, stage: Int, timing: Timing) -> List<E
 
   var entries: List<Entry> = [entry_for(bake, hours, Step { stage, chore: :begin }, timing.begin)]
   for number, at in timing.folds {
-    invariant entries.all(entry => is_sound(entry, bake, hours))
     invariant entries.size == number + 1 and count_folds(entries) == number
     invariant entries[0].step == Step { stage, chore: :begin }
-    invariant every fold in 0..number {
-      entries[fold + 1].step == Step { stage, chore: :fold(fold) }
-    }
 
     entries.push(entry_for(bake, hours, Step { stage, chore: :fold(number) }, at))
   }
