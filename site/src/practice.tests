@@ -24,6 +24,7 @@ test "a slow dough is learned and baked without one step in unavailable hours" {
 }
 
 test "a practice bake runs to the end, and leaves the real one alone" with test_tabs {
+  set_time_limit(120s)
   tab = open_after_work()
   before = steps(tab)
   tab.click("Try a practice bake")
