@@ -2,6 +2,7 @@ import ./bake { Reading, Step }
 import ./cookbook { country_loaf, usual_recipes }
 import ./hours { Absence, usual_absences }
 import ./recipe { Recipe, Stage }
+import ./warmth { Chill }
 import ./week { friday, monday, saturday, sunday }
 
 const usual = Hours { absences: usual_absences }
@@ -137,4 +138,13 @@ test "whatever the baker does, the plan is one that she could follow" (
     chill = timing.warmth.chill else continue
     expect chill.to <= max(chill.from + stage.max_fridge_hours * 60, now)
   }
+}
+
+fn chills(plan: Plan) -> List<Chill> { plan.timings.filter_map(timing => timing.warmth.chill) }
+
+test "a clear plan at round times is kept, though a trip at the edge of an absence would be quicker" {
+  var hours = usual
+  hours.absences[0].to = 6 * 60 + 40
+  plan = advise(Bake(country_loaf), hours, saturday(20), saturday(20), uses_fridge: true).plan
+  expect chills(plan) == [Chill { from: saturday(22, 45), to: sunday(7) }]
 }
