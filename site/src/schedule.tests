@@ -19,6 +19,40 @@ fn open_starting_at(hour: Int, minute: Int = 0, day: Int = 0) -> BrowserTab {
 
 fn after_folds(tab: BrowserTab) -> List<Text> { steps(tab)[5..] }
 
+const chilled_at_bedtime: List<Text> = [
+  "10:55 PM Into the fridge",
+  "7:00 AM Out of the fridge",
+  "8:40 AM Shape",
+  "8:55 AM Into the fridge",
+  "5:00 PM Out of the fridge",
+  "6:20 PM Preheat",
+  "7:05 PM Bake",
+  "8:50 PM Ready to eat",
+]
+
+test "dough that's mixed at eight goes into the fridge on the way to bed" {
+  tab = open_starting_at(20)
+  expect after_folds(tab) == chilled_at_bedtime and tab.count(css(".warnings")) == 0
+}
+
+test "a seven-hour rise that's mixed at six goes in then too" {
+  tab = open_after_work()
+  tab.click("Recipe")
+  tab.click("Edit Mix")
+  tab.type("Minutes to wait", "420")
+  tab.click("Save stage")
+  expect steps(tab)[0] == "6:00 PM Mix"
+  expect after_folds(tab) == chilled_at_bedtime and tab.count(css(".warnings")) == 0
+}
+
+test "someone who gets up at 6:40 takes the dough out then" {
+  tab = open_starting_at(20, 15)
+  tab.click("My hours")
+  tab.type("Sleep until", "06:40")
+  tab.press("enter")
+  expect after_folds(tab)[1] == "6:40 AM Out of the fridge" and tab.count(css(".warnings")) == 0
+}
+
 test "a rise that may not be chilled ends in the night, with a warning" {
   tab = open_starting_at(20)
   tab.click("Recipe")
