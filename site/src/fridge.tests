@@ -1,0 +1,91 @@
+// Compares the advice with a slow list of the plans that a baker would think of by herself.
+import random
+import ./advice { advise }
+import ./bake { Bake, Step }
+import ./cookbook { country_loaf }
+import ./hours { Hours, usual_absences }
+import ./jar { warm_minutes }
+import ./plan { Plan, lay_out }
+import ./recipe { Stage }
+import ./week { monday }
+
+// She'd go to the fridge on the hour, on her way out, or as soon as she's back.
+fn handy_times(hours: Hours, from: Int, to: Int) -> List<Int> {
+  List.filled_by(max(to - from + 1, 0), minute => from + minute).filter(at => {
+    (at % 60 == 0 or hours.is_away(at + 5) or hours.is_away(at - 1))
+      and hours.clash(at, at + 5) is none
+  })
+}
+
+// Each stay lasts from an hour up to the recipe's limit, and over-ripens by 45 minutes at most.
+fn handy_chills(outlook: Outlook, hours: Hours, index: Int, earliest: Int) -> List<Chill> {
+  stage = outlook.bake.recipe.stages[index]
+  longest = stage.max_fridge_hours * 60
+  if not stage.can_chill { return [] }
+  if outlook.bake.time_of(Step { stage: index, chore: :chill }) is some(from) {
+    return handy_times(hours, outlook.now, from + longest).map(to => Chill { from, to })
+  }
+
+  counter = outlook.time_stage(index, earliest, none)
+  soonest = max(counter.folded(), outlook.now)
+  ([soonest] + handy_times(hours, soonest, counter.end))
+    .flat_map(from => handy_times(hours, from + 60, from + longest).map(to => Chill { from, to }))
+    .filter(chill => {
+      cold = outlook.time_stage(index, earliest, chill)
+      cold.warmth.by(cold.end) <= outlook.needs[index] + 45
+    })
+}
+
+fn handy_plans(bake: Bake, hours: Hours, now: Int, wishes: List<Chill?> = []) -> List<Plan> {
+  outlook = Outlook { bake, needs: warm_minutes(bake), now }
+  plan = lay_out(outlook, hours, now, wishes)
+  var plans: List<Plan> = [plan], earlier = wishes
+  for index in wishes.size..plan.timings.size {
+    for chill in handy_chills(outlook, hours, index, plan.timings[index].begin) {
+      plans.append(handy_plans(bake, hours, now, earlier + [some(chill)]))
+    }
+
+    earlier.push(none)
+  }
+
+  plans
+}
+
+fn expect_none_better(bake: Bake, hours: Hours, now: Int) {
+  shown = advise(bake, hours, now, now, uses_fridge: true).plan
+  if handy_plans(bake, hours, now).any(plan => plan.warnings().is_empty()) {
+    expect shown.warnings() == []
+  }
+}
+
+test "with one stage to chill, no handy plan beats the advice, whatever the hours" (seed: u64) {
+  set_time_limit(120s)
+  var draw = random.new(seed), hours = Hours { absences: usual_absences }
+  for edit absence in hours.absences {
+    absence.from = absence.from - 90 + draw.below(150)
+    absence.to = absence.to - 90 + draw.below(180)
+  }
+
+  var recipe = country_loaf
+  cold = draw.below(2)
+  recipe.put_stage(Stage { ..recipe.stages[0], wait_minutes: 180 + draw.below(480) })
+  recipe.put_stage(Stage { ..recipe.stages[1 - cold], can_chill: false })
+  var bake = Bake(recipe), now = monday(24 * draw.below(7) + 14, draw.below(8 * 60))
+  expect_none_better(bake, hours, now)
+
+  // She follows the advice until the dough is in the fridge, if it ever is.
+  while advise(bake, hours, now, now, uses_fridge: true).plan.next() is some(next) {
+    now = next.at
+    expect bake.record(next.step, now)
+    if next.step.chore == :chill { return expect_none_better(bake, hours, now) }
+  }
+}
+
+test "with two stages to chill, no handy plan beats the advice on a Monday evening" {
+  set_time_limit(120s)
+  expect_none_better(
+    Bake(country_loaf),
+    Hours { absences: usual_absences },
+    monday(17, 10 * each(0..36)),
+  )
+}
