@@ -34,6 +34,15 @@ These are only tested:
 
 The proofs assume that the code returns, and so say nothing of times so large that their sums overflow.
 
+## How it chooses the chills
+
+The page first looks for a plan with no warnings at round times, and shows that if it finds one.
+
+- **In:** straight after the stage's folds, hurried or not, or now if they're done. After that, each free quarter hour until the dough is ready, or each free hour if that's over six hours away.
+- **Out:** each free half hour, from an hour later up to the recipe's limit. Dough that's already in the fridge can come out sooner, or now.
+
+Before it settles for a warning, it also tries going in or out in the last five free minutes before each absence, and in the first five after it, whether or not those are round times.
+
 ## What the spec left open
 
 - A bake keeps the recipe that it began with. Changes to your hours apply at once.

@@ -1,6 +1,6 @@
 // Puts the forecast, the search and the schedule together.
 import ./bake { Bake }
-import ./fridge { best_wishes }
+import ./fridge { Search }
 import ./hours { Hours }
 import ./jar { Jar, warm_minutes }
 import ./plan { Entry, Plan, keeps_the_rules, lay_out }
@@ -15,11 +15,12 @@ pub fn advise(bake: Bake, hours: Hours, now: Int, start: Int, uses_fridge: Bool)
   claim keeps_the_rules(result.plan, bake, hours)
 
   outlook = Outlook { bake, needs: warm_minutes(bake), now }
-  plain = lay_out(outlook, hours, start, best_wishes(outlook, hours, start, adds_chills: false))
+  search = Search(outlook, hours, start)
+  plain = lay_out(outlook, hours, start, search.best_wishes(adds_chills: false))
   clashes = plain.warnings()
   if clashes.is_empty() or not uses_fridge { return Advice { plan: plain } }
 
-  chilled = lay_out(outlook, hours, start, best_wishes(outlook, hours, start, adds_chills: true))
+  chilled = lay_out(outlook, hours, start, search.best_wishes(adds_chills: true))
   remaining = chilled.warnings()
   if remaining.size >= clashes.size { return Advice { plan: plain } }
   avoided = clashes.filter(clash => not remaining.any(entry => entry.step == clash.step))

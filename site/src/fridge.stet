@@ -1,9 +1,10 @@
 // Searches for the stays in the fridge that suit the baker best. It only makes wishes, and
 // `plan.lay_out` keeps the rules whatever they are, so nothing here needs a proof.
+import ./bake { StageLog }
+import ./diary { Diary }
 import ./hours { Hours }
 import ./timing { Outlook, Timing, quick_minutes }
 import ./warmth { Chill }
-import ./zone { minutes_per_day }
 
 // Costs are in minutes of waiting for the bread.
 const cost_of_clash = 100_000
@@ -18,25 +19,58 @@ const shortest_chill = 60
 // The search goes a stage at a time, and carries this many routes on to the next.
 const routes_kept = 24
 
-// A way through the stages so far.
-data Route { wishes: List<Chill?> = [], end: Int, cost: Int = 0 }
+// What's held against a route. Finished steps don't count.
+data Tally { clashes: Int = 0, cost: Int = 0 }
 
-fn Route.score(self) -> Int { @cost + @end }
+fn Tally.add_step(edit self, diary: Diary, at: Int, minutes: Int) {
+  if diary.clashes(at, minutes) { @clashes += 1 }
+}
+
+// The lowest is the best.
+fn Tally.score(self, end: Int) -> Int { @clashes * cost_of_clash + @cost + end }
+
+// A way through the stages so far.
+data Route { wishes: List<Chill?> = [], end: Int, tally: Tally }
+
+fn Route.score(self) -> Int { @tally.score(@end) }
+
+// The first pass only takes a clear plan at round times. If it finds none, the second tries the
+// edges of each absence too, and settles for the best that it can get.
+type Pass = round_and_clear | with_edges
+
+pub type Search { outlook: Outlook, start: Int, diary: Diary }
+
+pub fn Search.new(outlook: Outlook, hours: Hours, start: Int) -> Search {
+  // A chill delays the bake by no more than its own length and the trip that ends it.
+  var latest = start
+  for index, stage in outlook.bake.recipe.stages {
+    latest = max(outlook.time_stage(index, latest, none).end, outlook.now)
+    if outlook.can_chill(index) { latest += stage.max_fridge_hours * 60 + quick_minutes }
+  }
+
+  soonest = max(outlook.bake.last_time() else start, outlook.now)
+  Search { outlook, start, diary: Diary(hours, soonest, latest) }
+}
 
 // Gives a wish for each stage. Without `adds_chills`, it only ends a stay that has already begun.
-pub fn best_wishes(outlook: Outlook, hours: Hours, start: Int, adds_chills: Bool) -> List<Chill?> {
-  diary = Diary(hours, start)
-  var routes: List<Route> = [Route { end: start }]
-  for index in 0..outlook.needs.size {
+pub fn Search.best_wishes(self, adds_chills: Bool) -> List<Chill?> {
+  if @best_route(adds_chills, :round_and_clear) is some(route) { return route.wishes }
+  @best_route(adds_chills, :with_edges)?.wishes else panic("a wish of none is never refused")
+}
+
+fn Search.best_route(self, adds_chills: Bool, pass: Pass) -> Route? {
+  var routes: List<Route> = [Route { end: @start, tally: @tally_beginning(Tally {}, 0, @start) }]
+  for index in 0..@outlook.needs.size {
     // Routes that end in the same half hour have much the same future, so only the best goes on.
     var best = Map<Int, Route>()
     for route in routes {
-      for wish in choices(outlook, diary, index, route.end, adds_chills) {
-        timing = outlook.time_stage(index, route.end, wish)
-        cost = route.cost + (stage_cost(outlook, diary, index, timing) else continue)
-        half_hour = timing.end / 30
-        if best.get(half_hour) is some(rival) and rival.score() <= cost + timing.end { continue }
-        best[half_hour] = Route { wishes: route.wishes + [wish], end: timing.end, cost }
+      for wish in @choices(index, route.end, adds_chills, has_edges: pass == :with_edges) {
+        timing = @outlook.time_stage(index, route.end, wish)
+        tally = @tally_stage(route.tally, index, timing) else continue
+        if pass == :round_and_clear and tally.clashes > 0 { continue }
+        slot = timing.end / 30
+        if best.get(slot) is some(rival) and rival.score() <= tally.score(timing.end) { continue }
+        best[slot] = Route { wishes: route.wishes + [wish], end: timing.end, tally }
       }
     }
 
@@ -44,26 +78,28 @@ pub fn best_wishes(outlook: Outlook, hours: Hours, start: Int, adds_chills: Bool
     routes.truncate(routes_kept)
   }
 
-  routes[0].wishes
+  routes.first()
 }
 
-fn choices(
-  outlook: Outlook,
-  diary: Diary,
+fn Search.choices(
+  self,
   index: Int,
   earliest: Int,
   adds_chills: Bool,
+  has_edges: Bool,
 ) -> List<Chill?> {
   var found: List<Chill?> = [none]
-  if not outlook.can_chill(index) { return found }
-  longest = outlook.bake.recipe.stages[index].max_fridge_hours * 60
-  if outlook.bake.logs.get(index) is some(log) and log.chilled is some(from) {
+  if not @outlook.can_chill(index) { return found }
+  longest = @outlook.bake.recipe.stages[index].max_fridge_hours * 60
+  if @outlook.bake.logs.get(index) is some(log) and log.chilled is some(from) {
     if log.is_in_fridge() {
-      for to in diary.free_times(outlook.now, from + longest, 30) { found.push(Chill { from, to }) }
+      for to in @diary.trip_times(@outlook.now, from + longest, 30, has_edges) {
+        found.push(Chill { from, to })
+      }
     }
   } else if adds_chills {
-    for from in times_to_chill(outlook, diary, index, earliest) {
-      for to in diary.free_times(from + shortest_chill, from + longest, 30) {
+    for from in @times_to_chill(index, earliest, has_edges) {
+      for to in @diary.trip_times(from + shortest_chill, from + longest, 30, has_edges) {
         found.push(Chill { from, to })
       }
     }
@@ -72,72 +108,49 @@ fn choices(
   found
 }
 
-// Dough can go in straight after its folds, whether or not they're hurried, or later at a round
-// time.
-fn times_to_chill(outlook: Outlook, diary: Diary, index: Int, earliest: Int) -> Set<Int> {
-  unhurried = outlook.time_stage(index, earliest, none)
-  hurried = outlook.time_stage(index, earliest, Chill { from: outlook.now, to: outlook.now })
-  soonest = max(hurried.folded(), outlook.now)
+// Dough can go in straight after its folds, whether or not they're hurried, or later when she's
+// free.
+fn Search.times_to_chill(self, index: Int, earliest: Int, has_edges: Bool) -> Set<Int> {
+  now = @outlook.now
+  unhurried = @outlook.time_stage(index, earliest, none)
+  hurried = @outlook.time_stage(index, earliest, Chill { from: now, to: now })
+  soonest = max(hurried.folded(), now)
   spacing = if unhurried.end - soonest <= 6 * 60 { 15 } else { 60 }
-  Set.of(
-    diary.free_times(soonest, unhurried.end, spacing) + [soonest, max(unhurried.folded(), soonest)]
-  )
+  later = @diary.trip_times(soonest, unhurried.end, spacing, has_edges)
+  Set.of(later + [soonest, max(unhurried.folded(), soonest)])
 }
 
-// The cost of a stage, and of beginning the next one when it ends. It's none for a chill that would
-// spoil the dough.
-fn stage_cost(outlook: Outlook, diary: Diary, index: Int, timing: Timing) -> Int? {
-  stages = outlook.bake.recipe.stages
-  var clashes = timing.folds.count(at => diary.clashes(at, quick_minutes)), cost = 0
-  if stages.get(index + 1) is some(next)
-      and diary.clashes(max(timing.end, outlook.now), next.work_minutes) {
-    clashes += 1
+// Adds what's still to do in a stage, and the beginning of the next one. It's none for a chill that
+// would spoil the dough.
+fn Search.tally_stage(self, take tally: Tally, index: Int, timing: Timing) -> Tally? {
+  stage = @outlook.bake.recipe.stages[index]
+  log: read StageLog? = @outlook.bake.logs.get(index)
+  if timing.warmth.chill is some(chill) {
+    overripe = max(timing.warmth.by(timing.end) - @outlook.needs[index], 0)
+    if log?.chilled is none {
+      if overripe > most_overripe { return none }
+      tally.add_step(@diary, chill.from, quick_minutes)
+    }
+
+    if log?.taken_out is none { tally.add_step(@diary, chill.to, quick_minutes) }
+    tally.cost += cost_of_chill + overripe * cost_of_overripe_minute
   }
 
-  if timing.warmth.chill is some(chill) {
-    overripe = max(timing.warmth.by(timing.end) - outlook.needs[index], 0)
-    if overripe > most_overripe and outlook.bake.logs.get(index)?.chilled is none { return none }
-    clashes += [chill.from, chill.to].count(at => diary.clashes(at, quick_minutes))
-    cost += cost_of_chill + overripe * cost_of_overripe_minute
-  }
+  folds_done = log?.folds.size else 0
+  for at in timing.folds[folds_done..] { tally.add_step(@diary, at, quick_minutes) }
 
   if timing.folds.last() is some(last) {
-    unhurried = timing.warmth.start + stages[index].folds * stages[index].fold_gap
-    cost += max(unhurried - last, 0) * cost_of_hurried_minute
+    unhurried = timing.warmth.start + stage.folds * stage.fold_gap
+    tally.cost += max(unhurried - last, 0) * cost_of_hurried_minute
   }
 
-  cost + clashes * cost_of_clash
+  @tally_beginning(tally, index + 1, timing.end)
 }
 
-// The baker's hours, with a running count of the unavailable minutes in the days after `start`,
-// which answers most of the search's questions in two lookups.
-type Diary { hours: Hours, start: Int, away_before: List<Int> }
-
-fn Diary.new(hours: Hours, start: Int) -> Diary {
-  var away_before: List<Int> = [0], count = 0
-  for minute in start..start + 4 * minutes_per_day {
-    if hours.is_away(minute) { count += 1 }
-    away_before.push(count)
+fn Search.tally_beginning(self, take tally: Tally, index: Int, earliest: Int) -> Tally {
+  if index >= @outlook.bake.logs.size and @outlook.bake.recipe.stages.get(index) is some(stage) {
+    tally.add_step(@diary, max(earliest, @outlook.now), stage.work_minutes)
   }
 
-  Diary { hours, start, away_before }
-}
-
-fn Diary.clashes(self, at: Int, minutes: Int) -> Bool {
-  offset = at - @start
-  if offset < 0 or offset + minutes >= @away_before.size {
-    return @hours.clash(at, at + minutes) is not none
-  }
-
-  @away_before[offset + minutes] > @away_before[offset]
-}
-
-// The times are multiples of `spacing`, so that a proposal doesn't creep as the clock ticks.
-fn Diary.free_times(self, from: Int, to: Int, spacing: Int) -> List<Int> {
-  var times = List<Int>()
-  for slot in from.ceil_div(spacing)..=to.floor_div(spacing) {
-    if not @clashes(slot * spacing, quick_minutes) { times.push(slot * spacing) }
-  }
-
-  times
+  tally
 }

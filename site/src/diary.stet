@@ -1,0 +1,52 @@
+// The baker's free time over the days of a bake, in a form that the search can consult quickly.
+import ./hours { Hours }
+import ./timing { quick_minutes }
+import ./zone { minutes_per_day }
+
+// She's free from `from` up to, but not including, `to`.
+data Stretch { from: Int, to: Int }
+
+// The stretches are in order, with an absence between each and the next.
+pub type Diary { free: List<Stretch> }
+
+// It answers for steps that lie between `first` and `last`. It runs on for a day each way, so that
+// its own ends aren't taken for an absence's.
+pub fn Diary.new(hours: Hours, first: Int, last: Int) -> Diary {
+  (start, end) = (first - minutes_per_day, last + minutes_per_day)
+  var free = List<Stretch>(), from = start
+  for minute in start..=end {
+    if minute < end and not hours.is_away(minute) { continue }
+    if from < minute { free.push(Stretch { from, to: minute }) }
+    from = minute + 1
+  }
+
+  Diary { free }
+}
+
+pub fn Diary.clashes(self, at: Int, minutes: Int) -> Bool {
+  stretch = @free_after(at).first() else return true
+  at < stretch.from or stretch.to < at + minutes
+}
+
+// The times from `from` to `to` at which she's free for a trip to the fridge, in order. They're the
+// multiples of `spacing`, and with `has_edges`, the first five minutes after each absence and the
+// last five before it. None of those creeps as the clock ticks.
+pub fn Diary.trip_times(self, from: Int, to: Int, spacing: Int, has_edges: Bool) -> List<Int> {
+  var times = List<Int>()
+  for stretch in @free_after(from) {
+    if stretch.from > to { break }
+    (first, last) = (stretch.from, stretch.to - quick_minutes)
+    if has_edges and from <= first < last and first % spacing != 0 { times.push(first) }
+    for slot in max(from, first).ceil_div(spacing)..=min(to, last).floor_div(spacing) {
+      times.push(slot * spacing)
+    }
+
+    if has_edges and max(from, first) <= last <= to and last % spacing != 0 { times.push(last) }
+  }
+
+  times
+}
+
+fn Diary.free_after(self, at: Int) -> [Stretch] {
+  @free[@free.partition_point(stretch => stretch.to <= at)..]
+}
