@@ -1,8 +1,8 @@
 // What the page plans for a Country loaf that's begun in the evening.
 import json
-import test_tabs { BrowserTab, css }
+import test_tabs { BrowserTab, css, wait }
 import time
-import ./baker { open_after_work, steps }
+import ./baker { log_height, open_after_work, shown, steps }
 import ./clock { minute_of }
 import ./kitchen { Batch }
 
@@ -51,6 +51,58 @@ test "someone who gets up at 6:40 takes the dough out then" {
   tab.type("Sleep until", "06:40")
   tab.press("enter")
   expect after_folds(tab)[1] == "6:40 AM Out of the fridge" and tab.count(css(".warnings")) == 0
+}
+
+test "dough that turns out a little slow is still chilled at bedtime" {
+  set_time_limit(120s)
+  tab = open_after_work()
+  wait(90m)
+  tab.click("Mix now")
+  wait(15m)
+  log_height(tab, 40)
+  for height in [41, 43] {
+    for _ in 0..2 {
+      wait(30m)
+      tab.click("Fold now")
+    }
+
+    log_height(tab, height)
+  }
+
+  wait(60m)
+  log_height(tab, 47)
+  expect after_folds(tab) == [
+    "10:55 PM Into the fridge",
+    "7:00 AM Out of the fridge",
+    "8:48 AM Shape",
+    "9:03 AM Into the fridge",
+    "5:00 PM Out of the fridge",
+    "6:35 PM Preheat",
+    "7:20 PM Bake",
+    "9:05 PM Ready to eat",
+  ]
+  expect shown(tab, ".warnings li") == [
+    "Shape at 8:48 AM tomorrow runs into Work.",
+    "Into the fridge at 9:03 AM tomorrow runs into Work.",
+  ]
+}
+
+test "a start at 8:30 makes her late for work, and lets her sleep" {
+  tab = open_starting_at(20, 30)
+  expect after_folds(tab) == [
+    "10:55 PM Into the fridge",
+    "7:00 AM Out of the fridge",
+    "9:10 AM Shape",
+    "9:25 AM Into the fridge",
+    "5:00 PM Out of the fridge",
+    "6:23 PM Preheat",
+    "7:08 PM Bake",
+    "8:53 PM Ready to eat",
+  ]
+  expect shown(tab, ".warnings li") == [
+    "Shape at 9:10 AM tomorrow runs into Work.",
+    "Into the fridge at 9:25 AM tomorrow runs into Work.",
+  ]
 }
 
 test "a rise that may not be chilled ends in the night, with a warning" {
