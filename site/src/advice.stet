@@ -27,6 +27,13 @@ pub fn advise(bake: Bake, hours: Hours, now: Int, start: Int, uses_fridge: Bool)
   Advice { plan: chilled, avoided }
 }
 
+// The fridge only changes the plan if that lessens its total overrun.
+pub proof fn chills_lessen_the_overrun(bake: Bake, hours: Hours, now: Int, start: Int) {
+  spec shown = advise(bake, hours, now, start, uses_fridge: true).plan
+  spec plain = advise(bake, hours, now, start, uses_fridge: false).plan
+  claim shown == plain or shown.overrun(hours) < plain.overrun(hours)
+}
+
 // The first half hour in the day from `now` at which a bake could start without any warning.
 pub fn clear_start(bake: Bake, hours: Hours, now: Int, uses_fridge: Bool) -> Int? {
   start_times(now).first_where(start => {

@@ -53,9 +53,9 @@ fn handy_plans(bake: Bake, hours: Hours, now: Int, wishes: List<Chill?> = []) ->
 
 fn expect_none_better(bake: Bake, hours: Hours, now: Int) {
   shown = advise(bake, hours, now, now, uses_fridge: true).plan
-  if handy_plans(bake, hours, now).any(plan => plan.warnings().is_empty()) {
-    expect shown.warnings() == []
-  }
+  overrun = shown.overrun(hours)
+  expect shown.warnings().is_empty() == (overrun == 0)
+  for plan in handy_plans(bake, hours, now) { expect overrun <= plan.overrun(hours) }
 }
 
 test "with one stage to chill, no handy plan beats the advice, whatever the hours" (seed: u64) {

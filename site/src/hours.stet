@@ -51,6 +51,34 @@ pub fn Hours.clash(self, from: Int, to: Int) -> Text? {
   none
 }
 
+pub const most_overrun = minutes_per_day
+
+// The fewest minutes that a step would have to move, earlier or later, to be wholly outside the
+// unavailable hours, counted up to a day at most.
+pub fn Hours.overrun(self, at: Int, minutes: Int) -> Int {
+  claim 0 <= result <= minutes_per_day
+  claim result == minutes_per_day
+    or @is_free(at - result, minutes)
+    or @is_free(at + result, minutes)
+  claim every other: Int {
+    if at - result < other < at + result { not @is_free(other, minutes) }
+  }
+
+  for shift in 0..most_overrun {
+    if @fits(at - shift, minutes) or @fits(at + shift, minutes) { return shift }
+  }
+
+  most_overrun
+}
+
+spec fn Hours.is_free(self, at: Int, minutes: Int) -> Bool {
+  every minute: Int {
+    if at <= minute < at + minutes { not @is_away(minute) }
+  }
+}
+
+fn Hours.fits(self, at: Int, minutes: Int) -> Bool { @clash(at, at + minutes) is none }
+
 pub const usual_absences: List<Absence> = [
   Absence { label: "Sleep", from: 23 * 60, to: 7 * 60, days: [0, 1, 2, 3, 4, 5, 6] },
   Absence { label: "Work", from: 9 * 60, to: 17 * 60, days: [0, 1, 2, 3, 4] },

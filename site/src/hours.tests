@@ -32,3 +32,16 @@ test "sleep ends by the kitchen clock on the night that it goes forward" {
   expect not hours.is_away(saturday(22, 59)) and hours.is_away(saturday(23))
   expect hours.is_away(sunday(5, 59)) and not hours.is_away(sunday(6))
 }
+
+test "a step's overrun is its shortest way out of the unavailable hours" {
+  expect usual.overrun(tuesday(1, 15), 15) == 150 and usual.overrun(tuesday(8, 48), 15) == 3
+  expect usual.overrun(tuesday(6, 59), 15) == 1 and usual.overrun(tuesday(8, 45), 15) == 0
+
+  // The two hours before work are too short for this one.
+  expect usual.overrun(tuesday(7), 121) == 600
+}
+
+test "an overrun is counted up to a day" {
+  trip = Hours { absences: [Absence { label: "Trip", from: 0, to: 0, days: [4, 5, 6] }] }
+  expect trip.overrun(friday(23, 54), 5) == 1439 and trip.overrun(saturday(12), 5) == 1440
+}

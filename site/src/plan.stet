@@ -12,6 +12,11 @@ pub data Plan { timings: List<Timing>, entries: List<Entry> }
 
 pub fn Plan.warnings(self) -> List<Entry> { @entries.filter(entry => entry.warning is not none) }
 
+// The total overrun of the steps that are still to do.
+pub fn Plan.overrun(self, hours: Hours) -> Int {
+  @entries.sum(entry => if entry.is_done { 0 } else { hours.overrun(entry.at, entry.minutes) })
+}
+
 pub fn Plan.next(self) -> Entry? { @entries.first_where(entry => not entry.is_done) }
 
 pub fn Plan.finish(self) -> Int { @timings[@timings.size - 1].end }

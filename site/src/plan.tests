@@ -36,6 +36,13 @@ test "a step that only ends in the night has a warning too" {
   expect late.map(entry => (entry.step.stage, entry.at)) == [(3, saturday(22, 16))]
 }
 
+test "a plan's overrun is the sum of its steps', and a finished step has none" {
+  var bake = Bake(country_loaf)
+  expect plan_at(bake, saturday(6)).overrun(Hours { absences: usual_absences }) == 60 + 15
+  _ = bake.record(Step { stage: 0, chore: :begin }, saturday(6))
+  expect plan_at(bake, saturday(6)).overrun(Hours { absences: usual_absences }) == 15
+}
+
 test "an overdue fold is due now, and pushes back the folds after it" {
   plan = plan_at(mixed_at_nine(), saturday(10, 5))
   expect clock_times(plan) == "9:00 10:05 10:35 11:05 11:35 14:15 16:30 17:15"
