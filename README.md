@@ -43,13 +43,15 @@ The page first looks for a plan with no warnings at round times, and shows that 
 
 Before it settles for a warning, it also tries going in or out in the last five free minutes before each absence, and in the first five after it, whether or not those are round times.
 
+A step's **overrun** is the fewest minutes that it would have to move, earlier or later, to be wholly outside your unavailable hours, counted up to a day at most. Finished steps have none. When the page finds no clear plan, it shows the one with the least total overrun of those that it tries, however many warnings that has. So a chill is proposed when it lessens the total. A tie goes to the plan with no proposed chills, then to fewer warnings, and then to the earlier bread, with penalties for each chill, for hurried folds and for over-ripening.
+
 ## What the spec left open
 
 - A bake keeps the recipe that it began with. Changes to your hours apply at once.
 - Unavailable hours repeat weekly, and belong to the day on which they begin. Equal start and end times mean 24 hours.
 - A recorded time is when the step began. An overdue step is due now, and pushes back those that follow.
 - A fold or a trip to the fridge takes five minutes. Folds can't be skipped. They close up to 15 minutes apart if the dough races or has to be chilled.
-- Dough is chilled at most once in a stage, after its folds. Chills are only proposed if they leave fewer warnings, and take the dough no more than 45 counter minutes past ready.
+- Dough is chilled at most once in a stage, after its folds. A proposed chill takes the dough no more than 45 counter minutes past ready.
 - Chilled dough rises at a twelfth of its pace, and takes 45 minutes to go cold or to wake up. Those are rules of thumb, and weren't measured.
 - A proof stretches or shrinks as the last measured rise did, by up to a factor of two.
 - If the first reading comes over half an hour after mixing, the starting height is a guess, and the page says so.

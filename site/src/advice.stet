@@ -21,8 +21,8 @@ pub fn advise(bake: Bake, hours: Hours, now: Int, start: Int, uses_fridge: Bool)
   if clashes.is_empty() or not uses_fridge { return Advice { plan: plain } }
 
   chilled = lay_out(outlook, hours, start, search.best_wishes(adds_chills: true))
+  if chilled.overrun(hours) >= plain.overrun(hours) { return Advice { plan: plain } }
   remaining = chilled.warnings()
-  if remaining.size >= clashes.size { return Advice { plan: plain } }
   avoided = clashes.filter(clash => not remaining.any(entry => entry.step == clash.step))
   Advice { plan: chilled, avoided }
 }

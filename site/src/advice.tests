@@ -3,7 +3,7 @@ import ./cookbook { country_loaf, usual_recipes }
 import ./hours { Absence, usual_absences }
 import ./recipe { Recipe, Stage }
 import ./warmth { Chill }
-import ./week { friday, monday, saturday, sunday }
+import ./week { friday, monday, saturday, sunday, tuesday }
 
 const usual = Hours { absences: usual_absences }
 
@@ -147,4 +147,10 @@ test "a clear plan at round times is kept, though a trip at the edge of an absen
   hours.absences[0].to = 6 * 60 + 40
   plan = advise(Bake(country_loaf), hours, saturday(20), saturday(20), uses_fridge: true).plan
   expect chills(plan) == [Chill { from: saturday(22, 45), to: sunday(7) }]
+}
+
+test "five minutes past bedtime are better than ten more past nine, though that's a third warning" {
+  plan = advice_at(Bake(country_loaf), monday(20, 40)).plan
+  expect plan.warnings().map(entry => entry.at) == [monday(23), tuesday(9, 15), tuesday(9, 30)]
+  expect plan.overrun(usual) == 5 + 30 + 35
 }

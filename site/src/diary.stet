@@ -1,7 +1,6 @@
 // The baker's free time over the days of a bake, in a form that the search can consult quickly.
-import ./hours { Hours }
+import ./hours { Hours, most_overrun }
 import ./timing { quick_minutes }
-import ./zone { minutes_per_day }
 
 // She's free from `from` up to, but not including, `to`.
 data Stretch { from: Int, to: Int }
@@ -9,10 +8,10 @@ data Stretch { from: Int, to: Int }
 // The stretches are in order, with an absence between each and the next.
 pub type Diary { free: List<Stretch> }
 
-// It answers for steps that lie between `first` and `last`. It runs on for a day each way, so that
-// its own ends aren't taken for an absence's.
+// It answers for steps that lie between `first` and `last`, and looks as far beyond those as an
+// overrun is counted.
 pub fn Diary.new(hours: Hours, first: Int, last: Int) -> Diary {
-  (start, end) = (first - minutes_per_day, last + minutes_per_day)
+  (start, end) = (first - most_overrun, last + most_overrun)
   var free = List<Stretch>(), from = start
   for minute in start..=end {
     if minute < end and not hours.is_away(minute) { continue }
@@ -23,9 +22,18 @@ pub fn Diary.new(hours: Hours, first: Int, last: Int) -> Diary {
   Diary { free }
 }
 
-pub fn Diary.clashes(self, at: Int, minutes: Int) -> Bool {
-  stretch = @free_after(at).first() else return true
-  at < stretch.from or stretch.to < at + minutes
+// The same as `Hours.overrun`.
+pub fn Diary.overrun(self, at: Int, minutes: Int) -> Int {
+  var least = most_overrun
+  for stretch in @free_after(at - most_overrun) {
+    if stretch.from - at >= least { break }
+    latest = stretch.to - minutes
+    if stretch.from <= latest {
+      least = min(least, (at.clamp(stretch.from, latest) - at).abs())
+    }
+  }
+
+  least
 }
 
 // The times from `from` to `to` at which she's free for a trip to the fridge, in order. They're the

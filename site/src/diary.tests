@@ -1,4 +1,5 @@
 import ./hours { Absence, usual_absences }
+import ./recipe { WorkMinutes }
 import ./week { monday, saturday, sunday, tuesday }
 import ./zone { Shift, Zone }
 
@@ -22,16 +23,21 @@ test "a diary agrees with the hours, even across a change of the clocks" (
   jump: i8,
   first: u8,
   length: u8,
+  minutes: WorkMinutes,
 ) {
   zone = Zone { offset, shifts: [Shift { at: sunday(1), offset: Int(offset) + jump }] }
   hours = Hours { absences: usual_absences + absences, zone }
   from = saturday(12, Int(first) * 5)
   to = from + Int(length) * 7
   diary = Diary(hours, from, to)
+  for at in from..=to - minutes by 37 {
+    expect diary.overrun(at, minutes) == hours.overrun(at, minutes)
+  }
+
   var trips = List<Int>()
   for at in from..=to {
     is_free = hours.clash(at, at + 5) is none
-    expect diary.clashes(at, 5) == not is_free
+    expect (diary.overrun(at, 5) == 0) == is_free
     if is_free and (at % 15 == 0 or hours.is_away(at - 1) or hours.is_away(at + 5)) {
       trips.push(at)
     }

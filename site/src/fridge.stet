@@ -6,7 +6,7 @@ import ./hours { Hours }
 import ./timing { Outlook, Timing, quick_minutes }
 import ./warmth { Chill }
 
-// Costs are in minutes of waiting for the bread.
+// Costs are in minutes of waiting for the bread. They only decide between equal overruns.
 const cost_of_clash = 100_000
 const cost_of_chill = 180
 const cost_of_hurried_minute = 2
@@ -19,23 +19,25 @@ const shortest_chill = 60
 // The search goes a stage at a time, and carries this many routes on to the next.
 const routes_kept = 24
 
-// What's held against a route. Finished steps don't count.
-data Tally { clashes: Int = 0, cost: Int = 0 }
+// What's held against a route: the total overrun of its steps, and its costs.
+data Tally { overrun: Int = 0, cost: Int = 0 }
 
 fn Tally.add_step(edit self, diary: Diary, at: Int, minutes: Int) {
-  if diary.clashes(at, minutes) { @clashes += 1 }
+  overrun = diary.overrun(at, minutes)
+  @overrun += overrun
+  if overrun > 0 { @cost += cost_of_clash }
 }
 
 // The lowest is the best.
-fn Tally.score(self, end: Int) -> Int { @clashes * cost_of_clash + @cost + end }
+fn Tally.score(self, end: Int) -> (Int, Int) { (@overrun, @cost + end) }
 
 // A way through the stages so far.
 data Route { wishes: List<Chill?> = [], end: Int, tally: Tally }
 
-fn Route.score(self) -> Int { @tally.score(@end) }
+fn Route.score(self) -> (Int, Int) { @tally.score(@end) }
 
 // The first pass only takes a clear plan at round times. If it finds none, the second tries the
-// edges of each absence too, and settles for the best that it can get.
+// edges of each absence too, and settles for the least overrun.
 type Pass = round_and_clear | with_edges
 
 pub type Search { outlook: Outlook, start: Int, diary: Diary }
@@ -61,24 +63,42 @@ pub fn Search.best_wishes(self, adds_chills: Bool) -> List<Chill?> {
 fn Search.best_route(self, adds_chills: Bool, pass: Pass) -> Route? {
   var routes: List<Route> = [Route { end: @start, tally: @tally_beginning(Tally {}, 0, @start) }]
   for index in 0..@outlook.needs.size {
-    // Routes that end in the same half hour have much the same future, so only the best goes on.
+    // Routes that end together have the same future, so only the best goes on. For the first pass,
+    // the same half hour is near enough.
     var best = Map<Int, Route>()
     for route in routes {
       for wish in @choices(index, route.end, adds_chills, has_edges: pass == :with_edges) {
         timing = @outlook.time_stage(index, route.end, wish)
         tally = @tally_stage(route.tally, index, timing) else continue
-        if pass == :round_and_clear and tally.clashes > 0 { continue }
-        slot = timing.end / 30
+        if pass == :round_and_clear and tally.overrun > 0 { continue }
+        slot = if pass == :round_and_clear { timing.end / 30 } else { timing.end }
         if best.get(slot) is some(rival) and rival.score() <= tally.score(timing.end) { continue }
         best[slot] = Route { wishes: route.wishes + [wish], end: timing.end, tally }
       }
     }
 
     routes = best.values().sorted_by(route => route.score())
-    routes.truncate(routes_kept)
+    if pass == :round_and_clear {
+      routes.truncate(routes_kept)
+    } else if adds_chills and @outlook.bake.recipe.stages.get(index + 1)?.can_chill == true {
+      routes = most_promising(routes)
+    }
   }
 
   routes.first()
+}
+
+// Thins sorted routes before they branch again. The best are often minutes apart and may all meet
+// the same trouble, so it also keeps the best from each of the leading half hours.
+fn most_promising(routes: [Route]) -> List<Route> {
+  var kept = List<Route>(), half_hours = Set<Int>()
+  for rank, route in routes {
+    if half_hours.size == routes_kept { break }
+    if rank < routes_kept or not half_hours.has(route.end / 30) { kept.push(route) }
+    half_hours.add(route.end / 30)
+  }
+
+  kept
 }
 
 fn Search.choices(
