@@ -7,8 +7,8 @@ import ./plan { Entry, Plan, keeps_the_rules, lay_out }
 import ./timing { Outlook }
 
 // `avoided` has the steps that the plan's chills move out of unavailable hours, as they would
-// have landed.
-pub data Advice { plan: Plan, avoided: List<Entry> = [] }
+// have landed. `overrun_saved` is the minutes by which those chills lessen the total overrun.
+pub data Advice { plan: Plan, avoided: List<Entry> = [], overrun_saved: Int = 0 }
 
 // `start` only matters until the bake has begun.
 pub fn advise(bake: Bake, hours: Hours, now: Int, start: Int, uses_fridge: Bool) -> Advice {
@@ -21,10 +21,11 @@ pub fn advise(bake: Bake, hours: Hours, now: Int, start: Int, uses_fridge: Bool)
   if clashes.is_empty() or not uses_fridge { return Advice { plan: plain } }
 
   chilled = lay_out(outlook, hours, start, search.best_wishes(adds_chills: true))
-  if chilled.overrun(hours) >= plain.overrun(hours) { return Advice { plan: plain } }
+  overrun_saved = plain.overrun(hours) - chilled.overrun(hours)
+  if overrun_saved <= 0 { return Advice { plan: plain } }
   remaining = chilled.warnings()
   avoided = clashes.filter(clash => not remaining.any(entry => entry.step == clash.step))
-  Advice { plan: chilled, avoided }
+  Advice { plan: chilled, avoided, overrun_saved }
 }
 
 // The fridge only changes the plan if that lessens its total overrun.

@@ -3,7 +3,7 @@ import icons { Icon }
 import locale
 import ./plan { Entry }
 import ./state
-import ./words { time_and_day, title }
+import ./words { span, time_and_day, title }
 
 fn when(at: Int) -> Text { time_and_day(at, state.now, state.hours.zone) }
 
@@ -50,6 +50,7 @@ fn reason(avoided: [Entry]) -> Text? {
 pub view FridgeAdvice() {
   directions = fridge_directions()
   uses_fridge = state.batch.uses_fridge
+  saved = state.advice.overrun_saved
 
   if directions.is_empty() and uses_fridge { return }
   <section class="notice fridge" aria-label="The fridge">
@@ -58,6 +59,10 @@ pub view FridgeAdvice() {
       if directions.is_empty() { <strong>"The dough stays on the counter."</strong> }
       for index, direction in directions key index { <strong>{direction}</strong> }
       if reason(state.advice.avoided) is some(why) { <p>{why}</p> }
+      // A chill may be worth it though it clears no step, or brings a new warning.
+      if saved > 0 and not state.plan.warnings().is_empty() {
+        <p>"Chilling cuts the overrun into your unavailable hours by {span(saved)} in all."</p>
+      }
       <label>
         <input
           type="checkbox"

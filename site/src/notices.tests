@@ -15,6 +15,34 @@ test "the page says when to chill the dough, and why" {
   expect tab.count(css(".warnings")) == 0
 }
 
+test "a chill that only brings a step nearer to free time says how much it saves" {
+  tab = open_after_work()
+  tab.click("Recipe")
+  tab.click("Edit Mix")
+  tab.type("Minutes to wait", "630")
+  tab.type("Most hours in the fridge", "2")
+  tab.click("Save stage")
+  tab.click("My bake")
+  expect shown(tab, ".warnings li") == ["Shape at 6:35 AM tomorrow runs into Sleep."]
+  expect shown(tab, ".fridge p")
+    == ["Chilling cuts the overrun into your unavailable hours by 1 h 50 min in all."]
+  tab.click("Propose chilling when it helps")
+  expect shown(tab, ".warnings li") == ["Shape at 4:45 AM tomorrow runs into Sleep."]
+  expect shown(tab, ".fridge p") == []
+}
+
+test "chills that leave warnings name only the steps that they clear" {
+  tab = open_after_work()
+  tab.type("Start time", "5")
+
+  // From 8:30 PM, the overruns are 180, 180 and 135 minutes on the counter, and 25 and 30 if
+  // chilled.
+  expect shown(tab, ".fridge p") == [
+    "Otherwise Preheat and Bake would land when you're unavailable, from 4:00 AM tomorrow.",
+    "Chilling cuts the overrun into your unavailable hours by 7 h 20 min in all.",
+  ]
+}
+
 test "without the fridge, each step in the night is warned of, in a notice and in its row" {
   tab = open_after_work()
   tab.click("Propose chilling when it helps")
