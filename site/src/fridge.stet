@@ -67,9 +67,12 @@ fn Search.best_route(self, adds_chills: Bool, pass: Pass) -> Route? {
     // the same half hour is near enough.
     var best = Map<Int, Route>()
     for route in routes {
+      // Stays that begin together come shortest first, so once one spoils the dough, the rest do.
+      var spoiled_from: Int? = none
       for wish in @choices(index, route.end, adds_chills, has_edges: pass == :with_edges) {
+        if wish is some(chill) and spoiled_from == chill.from { continue }
         timing = @outlook.time_stage(index, route.end, wish)
-        tally = @tally_stage(route.tally, index, timing) else continue
+        tally = @tally_stage(route.tally, index, timing) else { spoiled_from = wish?.from; continue }
         if pass == :round_and_clear and tally.overrun > 0 { continue }
         slot = if pass == :round_and_clear { timing.end / 30 } else { timing.end }
         if best.get(slot) is some(rival) and rival.score() <= tally.score(timing.end) { continue }
