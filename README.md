@@ -47,6 +47,7 @@ A step's **overrun** is the fewest minutes that it would have to move, earlier o
 
 ## What the spec left open
 
+- If dough that's in the fridge could come out at the edge of an absence with no warnings, that comes before a clear plan at round times that needs another chill, since the chill would lessen nothing.
 - A bake keeps the recipe that it began with. Changes to your hours apply at once.
 - Unavailable hours repeat weekly, and belong to the day on which they begin. Equal start and end times mean 24 hours.
 - A recorded time is when the step began. An overdue step is due now, and pushes back those that follow.

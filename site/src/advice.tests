@@ -1,6 +1,7 @@
 import ./bake { Reading, Step }
 import ./cookbook { country_loaf, usual_recipes }
 import ./hours { Absence, usual_absences }
+import ./jar { warm_minutes }
 import ./recipe { Recipe, Stage }
 import ./warmth { Chill }
 import ./week { friday, monday, saturday, sunday, tuesday }
@@ -79,7 +80,8 @@ test "the first clear start on a workday is after work, and someone who's never 
 test "someone who follows a clear plan on time is never warned later" {
   set_time_limit(120s)
   var bake = Bake(usual_recipes[each(0..3)])
-  var now = each(monday(17), monday(19, 7), friday(20, 40), saturday(15, 20), sunday(17, 45))
+  var now =
+    each(monday(17), monday(19, 7), monday(20), friday(20, 40), saturday(15, 20), sunday(17, 45))
   loop {
     plan = advice_at(bake, now).plan
     expect plan.warnings().is_empty()
@@ -122,12 +124,19 @@ test "whatever the baker does, the plan is one that she could follow" (
     }
   }
 
-  plan =
-    advise(bake, Hours { absences: [usual_absences[0], absence] }, now, now, uses_fridge: true).plan
+  hours = Hours { absences: [usual_absences[0], absence] }
+  advice = advise(bake, hours, now, now, uses_fridge: true)
+  plan = advice.plan
   if plan.next() is some(next) { expect bake.open_steps().has(next.step) }
   var hands_free = now
   for entry in plan.entries {
     if not entry.is_done { expect entry.at >= hands_free }
+
+    // A trip is only in unavailable hours straight after another step, or when it's due now.
+    if entry.warning is not none and entry.step.chore is :chill | :take_out {
+      expect entry.at == hands_free
+    }
+
     hands_free = max(entry.at + entry.minutes, now)
   }
 
@@ -137,7 +146,15 @@ test "whatever the baker does, the plan is one that she could follow" (
       == stage.folds
     chill = timing.warmth.chill else continue
     expect chill.to <= max(chill.from + stage.max_fridge_hours * 60, now)
+    if bake.time_of(Step { stage: index, chore: :chill }) is none {
+      expect chill.to - chill.from >= 60
+      expect timing.warmth.by(timing.end) <= warm_minutes(bake)[index] + 45
+    }
   }
+
+  // The fridge notice has a reason exactly when a chill is proposed.
+  is_proposed = plan.entries.any(entry => entry.step.chore == :chill and not entry.is_done)
+  expect is_proposed == (advice.overrun_saved > 0)
 }
 
 fn chills(plan: Plan) -> List<Chill> { plan.timings.filter_map(timing => timing.warmth.chill) }
@@ -153,4 +170,24 @@ test "five minutes past bedtime are better than ten more past nine, though that'
   plan = advice_at(Bake(country_loaf), monday(20, 40)).plan
   expect plan.warnings().map(entry => entry.at) == [monday(23), tuesday(9, 15), tuesday(9, 30)]
   expect plan.overrun(usual) == 5 + 30 + 35
+}
+
+test "no second chill is proposed if taking the dough out as soon as she's home is enough" {
+  var hours = usual, bake = Bake(country_loaf)
+  hours.absences[1].to = 17 * 60 + 10
+  _ = bake.record(Step { stage: 0, chore: :begin }, monday(7))
+  for number in 0..4 {
+    _ = bake.record(Step { stage: 0, chore: :fold(number) }, monday(7, 30 + 15 * number))
+  }
+
+  // Out at 5:30, the bake would end at 11:16 PM unless the loaf were chilled overnight.
+  _ = bake.record(Step { stage: 0, chore: :chill }, monday(9, 35))
+  plan = advise(bake, hours, monday(10), monday(10), uses_fridge: true).plan
+  expect chills(plan) == [Chill { from: monday(9, 35), to: monday(17, 10) }]
+  expect plan.warnings().is_empty()
+}
+
+test "a chill that leaves the overrun as it was isn't proposed" {
+  plan = advice_at(Bake(country_loaf), saturday(6, 50)).plan
+  expect plan.overrun(usual) == 10 and chills(plan) == []
 }
