@@ -3,7 +3,7 @@ import ./bake { Bake }
 import ./fridge { Search }
 import ./hours { Hours }
 import ./jar { Jar, warm_minutes }
-import ./plan { Entry, Plan, keeps_the_rules, lay_out }
+import ./plan { Entry, Plan, keeps_the_rules, lay_out, proposes_chills }
 import ./timing { Outlook }
 
 // `avoided` has the steps that the plan's chills move out of unavailable hours, as they would
@@ -14,13 +14,18 @@ pub data Advice { plan: Plan, avoided: List<Entry> = [], overrun_saved: Int = 0 
 pub fn advise(bake: Bake, hours: Hours, now: Int, start: Int, uses_fridge: Bool) -> Advice {
   claim keeps_the_rules(result.plan, bake, hours)
 
-  outlook = Outlook { bake, needs: warm_minutes(bake), now }
-  search = Search(outlook, hours, start)
-  plain = lay_out(outlook, hours, start, search.best_wishes(adds_chills: false))
+  // A plan with proposed chills has less total overrun than the plan without them.
+  spec without = Search(outlook_for(bake, now), hours, start).best_plan(adds_chills: false)
+  claim not proposes_chills(without)
+  claim result.plan == without or (uses_fridge and result.overrun_saved > 0)
+  claim result.overrun_saved == without.overrun(hours) - result.plan.overrun(hours)
+
+  search = Search(outlook_for(bake, now), hours, start)
+  plain = search.best_plan(adds_chills: false)
   clashes = plain.warnings()
   if clashes.is_empty() or not uses_fridge { return Advice { plan: plain } }
 
-  chilled = lay_out(outlook, hours, start, search.best_wishes(adds_chills: true))
+  chilled = search.best_plan(adds_chills: true)
   overrun_saved = plain.overrun(hours) - chilled.overrun(hours)
   if overrun_saved <= 0 { return Advice { plan: plain } }
   remaining = chilled.warnings()
@@ -28,12 +33,7 @@ pub fn advise(bake: Bake, hours: Hours, now: Int, start: Int, uses_fridge: Bool)
   Advice { plan: chilled, avoided, overrun_saved }
 }
 
-// The fridge only changes the plan if that lessens its total overrun.
-pub proof fn chills_lessen_the_overrun(bake: Bake, hours: Hours, now: Int, start: Int) {
-  spec shown = advise(bake, hours, now, start, uses_fridge: true).plan
-  spec plain = advise(bake, hours, now, start, uses_fridge: false).plan
-  claim shown == plain or shown.overrun(hours) < plain.overrun(hours)
-}
+fn outlook_for(bake: Bake, now: Int) -> Outlook { Outlook { bake, needs: warm_minutes(bake), now } }
 
 // The first half hour in the day from `now` at which a bake could start without any warning.
 pub fn clear_start(bake: Bake, hours: Hours, now: Int, uses_fridge: Bool) -> Int? {
@@ -47,7 +47,7 @@ pub fn clear_start(bake: Bake, hours: Hours, now: Int, uses_fridge: Bool) -> Int
 // could take over, which is cheap enough to work out every minute.
 pub fn likely_start(bake: Bake, hours: Hours, now: Int) -> Int {
   if bake.has_begun() { return now }
-  outlook = Outlook { bake, needs: warm_minutes(bake), now }
+  outlook = outlook_for(bake, now)
   first_cold = bake.recipe.stages.find_where(stage => stage.can_chill) else bake.recipe.stages.size
   start_times(now).first_where(start => {
     lay_out(outlook, hours, start, []).warnings().all(entry => entry.step.stage > first_cold)

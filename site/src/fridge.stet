@@ -1,8 +1,9 @@
 // Searches for the stays in the fridge that suit the baker best. It only makes wishes, and
-// `plan.lay_out` keeps the rules whatever they are, so nothing here needs a proof.
+// `plan.lay_out` keeps the spec's rules whatever they are.
 import ./bake { StageLog }
 import ./diary { Diary }
 import ./hours { Hours }
+import ./plan { Plan, lay_out, only_ends_stays }
 import ./timing { Outlook, Timing, quick_minutes }
 import ./warmth { Chill }
 
@@ -40,7 +41,7 @@ fn Route.score(self) -> (Int, Int) { @tally.score(@end) }
 // edges of each absence too, and settles for the least overrun.
 type Pass = round_and_clear | with_edges
 
-pub type Search { outlook: Outlook, start: Int, diary: Diary }
+pub type Search { outlook: Outlook, hours: Hours, start: Int, diary: Diary }
 
 pub fn Search.new(outlook: Outlook, hours: Hours, start: Int) -> Search {
   // A chill delays the bake by no more than its own length and the trip that ends it.
@@ -51,28 +52,42 @@ pub fn Search.new(outlook: Outlook, hours: Hours, start: Int) -> Search {
   }
 
   soonest = max(outlook.bake.last_time() else start, outlook.now)
-  Search { outlook, start, diary: Diary(hours, soonest, latest) }
+  Search { outlook, hours, start, diary: Diary(hours, soonest, latest) }
 }
 
-// Gives a wish for each stage. Without `adds_chills`, it only ends a stay that has already begun.
-pub fn Search.best_wishes(self, adds_chills: Bool) -> List<Chill?> {
-  if @best_route(adds_chills, :round_and_clear) is some(route) { return route.wishes }
-  @best_route(adds_chills, :with_edges)?.wishes else panic("a wish of none is never refused")
+// Without `adds_chills`, it only chooses when to end a stay that has already begun.
+pub fn Search.best_plan(self, adds_chills: Bool) -> Plan {
+  var routes = @routes(adds_chills, :round_and_clear)
+  if routes.is_empty() { routes = @routes(adds_chills, :with_edges) }
+  lay_out(@outlook, @hours, @start, routes[0].wishes)
 }
 
-fn Search.best_route(self, adds_chills: Bool, pass: Pass) -> Route? {
+// Routes through the whole bake, with the best first.
+fn Search.routes(self, adds_chills: Bool, pass: Pass) -> List<Route> {
+  claim adds_chills or result.all(route => only_ends_stays(route.wishes, @outlook.bake))
+
   var routes: List<Route> = [Route { end: @start, tally: @tally_beginning(Tally {}, 0, @start) }]
   for index in 0..@outlook.needs.size {
+    invariant routes.all(route => @has_wishes_for(route, index, adds_chills))
+
     // Routes that end together have the same future, so only the best goes on. For the first pass,
     // the same half hour is near enough.
     var best = Map<Int, Route>()
     for route in routes {
+      invariant every _, kept in best { @has_wishes_for(kept, index + 1, adds_chills) }
+
       // Stays that begin together come shortest first, so once one spoils the dough, the rest do.
       var spoiled_from: Int? = none
       for wish in @choices(index, route.end, adds_chills, has_edges: pass == :with_edges) {
+        invariant every _, kept in best { @has_wishes_for(kept, index + 1, adds_chills) }
+
         if wish is some(chill) and spoiled_from == chill.from { continue }
         timing = @outlook.time_stage(index, route.end, wish)
-        tally = @tally_stage(route.tally, index, timing) else { spoiled_from = wish?.from; continue }
+        tally = @tally_stage(route.tally, index, timing) else {
+          spoiled_from = wish?.from
+          continue
+        }
+
         if pass == :round_and_clear and tally.overrun > 0 { continue }
         slot = if pass == :round_and_clear { timing.end / 30 } else { timing.end }
         if best.get(slot) is some(rival) and rival.score() <= tally.score(timing.end) { continue }
@@ -88,7 +103,11 @@ fn Search.best_route(self, adds_chills: Bool, pass: Pass) -> Route? {
     }
   }
 
-  routes.first()
+  routes
+}
+
+spec fn Search.has_wishes_for(self, route: Route, stages: Int, adds_chills: Bool) -> Bool {
+  route.wishes.size == stages and (adds_chills or only_ends_stays(route.wishes, @outlook.bake))
 }
 
 // Thins sorted routes before they branch again. The best are often minutes apart and may all meet

@@ -51,10 +51,20 @@ spec fn is_listed_if_recorded(step: Step, entries: [Entry], bake: Bake) -> Bool 
   bake.time_of(step) is none or entries.any(entry => entry.step == step)
 }
 
+pub spec fn proposes_chills(plan: Plan) -> Bool { plan.entries.any(is_proposed_chill) }
+
+spec fn is_proposed_chill(entry: Entry) -> Bool { entry.step.chore == :chill and not entry.is_done }
+
+// Each wish is for a stay that has already begun.
+pub spec fn only_ends_stays(wishes: [Chill?], bake: Bake) -> Bool {
+  every index, wish in wishes { wish is none or bake.logs.get(index)?.chilled is not none }
+}
+
 // Lays out a bake that begins at `start`, with a wish for the fridge in each stage. The rules hold
 // whatever the wishes and the forecast are.
 pub fn lay_out(outlook: Outlook, hours: Hours, start: Int, wishes: [Chill?]) -> Plan {
   claim keeps_the_rules(result, outlook.bake, hours)
+  claim if only_ends_stays(wishes, outlook.bake) { not proposes_chills(result) }
 
   bake = outlook.bake
   var timings = List<Timing>(), entries = List<Entry>()
