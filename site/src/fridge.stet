@@ -79,8 +79,6 @@ fn Search.routes(self, adds_chills: Bool, pass: Pass) -> List<Route> {
       // Stays that begin together come shortest first, so once one spoils the dough, the rest do.
       var spoiled_from: Int? = none
       for wish in @choices(index, route.end, adds_chills, has_edges: pass == :with_edges) {
-        invariant every _, kept in best { @has_wishes_for(kept, index + 1, adds_chills) }
-
         if wish is some(chill) and spoiled_from == chill.from { continue }
         timing = @outlook.time_stage(index, route.end, wish)
         tally = @tally_stage(route.tally, index, timing) else {

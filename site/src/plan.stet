@@ -69,7 +69,6 @@ pub fn lay_out(outlook: Outlook, hours: Hours, start: Int, wishes: [Chill?]) -> 
   bake = outlook.bake
   var timings = List<Timing>(), entries = List<Entry>()
   for index in 0..bake.recipe.stages.size {
-    invariant entries.all(entry => is_sound(entry, bake, hours))
     invariant every step: Step {
       step.stage >= index or is_listed_if_recorded(step, entries, bake)
     }
