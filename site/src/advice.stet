@@ -26,7 +26,7 @@ pub fn advise(bake: Bake, hours: Hours, now: Int, start: Int, uses_fridge: Bool)
   if clashes.is_empty() or not uses_fridge { return Advice { plan: plain } }
 
   chilled = search.best_plan(adds_chills: true)
-  overrun_saved = plain.overrun(hours) - chilled.overrun(hours)
+  overrun_saved = if chilled == plain { 0 } else { plain.overrun(hours) - chilled.overrun(hours) }
   if overrun_saved <= 0 { return Advice { plan: plain } }
   remaining = chilled.warnings()
   avoided = clashes.filter(clash => not remaining.any(entry => entry.step == clash.step))
@@ -38,8 +38,10 @@ fn outlook_for(bake: Bake, now: Int) -> Outlook { Outlook { bake, needs: warm_mi
 // The first half hour in the day from `now` at which a bake could start without any warning.
 pub fn clear_start(bake: Bake, hours: Hours, now: Int, uses_fridge: Bool) -> Int? {
   start_times(now).first_where(start => {
-    hours.clash(start, start + bake.recipe.stages[0].work_minutes) is none
-      and advise(bake, hours, now, start, uses_fridge).plan.warnings().is_empty()
+    if hours.clash(start, start + bake.recipe.stages[0].work_minutes) is not none { return false }
+    search = Search(outlook_for(bake, now), hours, start)
+    search.best_plan(adds_chills: false).warnings().is_empty()
+      or (uses_fridge and search.best_plan(adds_chills: true).warnings().is_empty())
   })
 }
 

@@ -77,6 +77,12 @@ test "the first clear start on a workday is after work, and someone who's never 
   expect clear_start(Bake(country_loaf), gone, monday(10), uses_fridge: true) is none
 }
 
+test "a start that's only clear with a chill at bedtime is found, if the fridge may be used" {
+  expect clear_start(Bake(country_loaf), usual, monday(20), uses_fridge: true) == monday(20)
+  expect clear_start(Bake(country_loaf), usual, monday(20), uses_fridge: false) is none
+  expect clear_start(Bake(country_loaf), usual, friday(20), uses_fridge: false) == saturday(7)
+}
+
 test "someone who follows a clear plan on time is never warned later" {
   set_time_limit(120s)
   var bake = Bake(usual_recipes[each(0..3)])
