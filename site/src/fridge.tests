@@ -58,8 +58,7 @@ fn expect_none_better(bake: Bake, hours: Hours, now: Int) {
   for plan in handy_plans(bake, hours, now) { expect overrun <= plan.overrun(hours) }
 }
 
-test "with one stage to chill, no handy plan beats the advice, whatever the hours" (seed: u64) {
-  set_time_limit(120s)
+fn try_a_drawn_bake(seed: u64) {
   var draw = random.new(seed), hours = Hours { absences: usual_absences }
   for edit absence in hours.absences {
     absence.from = absence.from - 90 + draw.below(150)
@@ -79,6 +78,15 @@ test "with one stage to chill, no handy plan beats the advice, whatever the hour
     expect bake.record(next.step, now)
     if next.step.chore == :chill { return expect_none_better(bake, hours, now) }
   }
+}
+
+test "with one stage to chill, no handy plan beats the advice, whatever the hours" (seed: u64) {
+  set_time_limit(120s)
+  try_a_drawn_bake(seed)
+}
+
+test "no handy plan beats the advice for three drawn bakes that a cruder search gets wrong" {
+  try_a_drawn_bake(each(1381, 3, 1_036_090_355_612_916_554))
 }
 
 test "with two stages to chill, no handy plan beats the advice on a Monday evening" {
