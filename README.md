@@ -15,10 +15,11 @@ A web page that fits a sourdough bake round your sleep and your work. It forecas
 
 ## The rules that it keeps
 
-These are proved of every plan, for any recipe, hours, readings and forecast. The main claims are in [plan.stet](site/src/plan.stet) and [bake.stet](site/src/bake.stet).
+These are proved of every plan, for any recipe, hours, readings and forecast. The main claims are in [plan.stet](site/src/plan.stet), [advice.stet](site/src/advice.stet) and [bake.stet](site/src/bake.stet).
 
-- **No step lands in unavailable hours without a warning.** A step that's still to do has a warning exactly when some minute of it is unavailable. A jar reading is never scheduled for an unavailable minute. Finding the local time, and drawing the warning, are only tested.
+- **No step lands in unavailable hours without a warning.** A step that's still to do has a warning exactly when some minute of it is unavailable, however small its overrun. A jar reading is never scheduled for an unavailable minute. Finding the local time, and drawing the warning, are only tested.
 - **Chilling is proposed only in stages that the recipe allows.** It can't be recorded in any other, either.
+- **A plan with proposed chills has less total overrun than the plan without them,** which is the one that you get by turning off "Propose chilling when it helps". Each step's overrun is as defined below. Adding them up is only tested.
 - **Finished steps keep their recorded times.** Each is in the plan at that time. Recording another step or a reading doesn't change it, and Undo takes back only the last one.
 - **The number of folds never changes when the forecast does.** A plan has as many folds in all as the bake's recipe. That each stage keeps its own is tested.
 
@@ -26,8 +27,9 @@ It's also proved that the fitted curve agrees with the jar: it reaches its targe
 
 These are only tested:
 
-- that the plan has every stage, in order, with nothing still to do in the past, and no proposed chill longer than the recipe allows
-- that the search finds good chills. It doesn't try every plan, so it may warn where a cleverer one wouldn't need to
+- that the plan has every stage, in order, with nothing still to do in the past
+- that a proposed chill keeps to the limits on its length and on over-ripening, and that a trip to the fridge is in unavailable hours only straight after another step, or when it's due now
+- that the search finds the least overrun, which is compared with a slow list of plans for one or two chills
 - how well the curve forecasts, and that only on made-up doughs
 - that editing a recipe leaves a bake that's under way alone
 - all that the page draws, its controls, saving and reminders
@@ -38,10 +40,10 @@ The proofs assume that the code returns, and so say nothing of times so large th
 
 The page first looks for a plan with no warnings at round times, and shows that if it finds one.
 
-- **In:** straight after the stage's folds, hurried or not, or now if they're done. After that, each free quarter hour until the dough is ready, or each free hour if that's over six hours away.
+- **In:** straight after the stage's folds, hurried or not, or now if they're done. After that, each free quarter hour until the dough is ready, or each free hour if that takes over six hours.
 - **Out:** each free half hour, from an hour later up to the recipe's limit. Dough that's already in the fridge can come out sooner, or now.
 
-Before it settles for a warning, it also tries going in or out in the last five free minutes before each absence, and in the first five after it, whether or not those are round times.
+Before it settles for a warning, it also tries going in or out in the last five free minutes before each absence, and in the first five after it, whether or not those are round times. It still doesn't try every plan. Where several stages can be chilled, it carries only the most promising from one to the next, so it may warn where a cleverer search wouldn't need to.
 
 A step's **overrun** is the fewest minutes that it would have to move, earlier or later, to be wholly outside your unavailable hours, counted up to a day at most. Finished steps have none. When the page finds no clear plan, it shows the one with the least total overrun of those that it tries, however many warnings that has. So a chill is proposed when it lessens the total, and if warnings remain, the fridge notice says by how much. A tie goes to the plan with no proposed chills, then to fewer warnings, and then to the earlier bread, with penalties for each chill, for hurried folds and for over-ripening.
 

@@ -17,7 +17,8 @@ const cost_of_overripe_minute = 3
 const most_overripe = 45
 const shortest_chill = 60
 
-// The search goes a stage at a time, and carries this many routes on to the next.
+// The search goes a stage at a time, and carries this many routes on to the next. The second pass
+// keeps up to twice as many, and all of them where they won't branch.
 const routes_kept = 24
 
 // What's held against a route: the total overrun of its steps, and its costs.
