@@ -22,6 +22,8 @@ pub fn steps(tab: BrowserTab, selector: Str = ".step") -> List<Text> {
   List.filled_by(times.size, index => "{times[index]} {titles[index]}")
 }
 
+pub fn steps_to_do(tab: BrowserTab) -> List<Text> { steps(tab, ".step:not(.done):not(.finish)") }
+
 pub fn log_height(tab: BrowserTab, height: Int) {
   tab.type("Height in the jar", "{height}")
   tab.click("Log height")
@@ -40,3 +42,23 @@ pub fn open_after_folds() -> BrowserTab {
 
   tab
 }
+
+// From 8:00 PM on a Monday, waits this long to mix and then for each fold, due or not. It chills
+// the dough at 10:55.
+pub fn open_chilled_at_bedtime(minutes_to_mix: Int, minutes_to_folds: [Int]) -> BrowserTab {
+  tab = open_in("Pacific/Noumea")
+  wait(1m * minutes_to_mix)
+  tab.click("Mix now")
+  for minutes in minutes_to_folds {
+    wait(1m * minutes)
+    tab.click("Fold now")
+    if tab.is_visible("Go ahead") { tab.click("Go ahead") }
+  }
+
+  wait(2h + 55m - 1m * (minutes_to_mix + minutes_to_folds.sum()))
+  tab.click("Chill it now")
+  tab
+}
+
+// Mixes at 8:30 PM on a Monday, folds on time, and chills the dough at 10:55.
+pub fn put_to_bed() -> BrowserTab { open_chilled_at_bedtime(30, [45, 30, 30, 30]) }

@@ -2,7 +2,9 @@
 import json
 import test_tabs { BrowserTab, css, wait }
 import time
-import ./baker { log_height, open_after_work, shown, steps }
+import ./baker {
+  log_height, open_after_work, open_chilled_at_bedtime, put_to_bed, shown, steps, steps_to_do,
+}
 import ./clock { minute_of }
 import ./kitchen { Batch }
 
@@ -131,4 +133,57 @@ test "a Saturday's dough needs just one chill, at round times" {
     "11:49 AM Bake",
   ]
   expect tab.count(css(".warnings")) == 0
+}
+
+test "a late start stays in the fridge until she's up, though it's then shaped in her work hours" {
+  set_time_limit(120s)
+  tab = open_chilled_at_bedtime(90, [31, 16, 16, 17])
+  wait(5h + 10m)
+  expect shown(tab, ".fridge strong")[0] == "Leave the dough in the fridge until 7:00 AM today."
+  expect steps(tab, ".step.clash")[0] == "10:10 AM Shape"
+}
+
+test "dough stays in the fridge until she's up, even with further chills turned down" {
+  set_time_limit(120s)
+  tab = put_to_bed()
+  tab.click("Propose chilling when it helps")
+  wait(2h + 35m)
+  expect steps_to_do(tab)
+    == ["7:00 AM Out of the fridge", "9:10 AM Shape", "11:25 AM Preheat", "12:10 PM Bake"]
+  expect steps(tab, ".step.clash") == steps_to_do(tab)[1..]
+}
+
+test "someone who's up at 6:10 can take the dough out then" {
+  set_time_limit(120s)
+  tab = put_to_bed()
+  wait(7h + 15m)
+  tab.click("Take it out now")
+  expect tab.is_visible("It isn't due for another 50 min.")
+  tab.click("Go ahead")
+  expect steps(tab, ".done").last() == "6:10 AM Out of the fridge"
+  expect steps_to_do(tab) == [
+    "8:24 AM Shape",
+    "8:45 AM Into the fridge",
+    "5:00 PM Out of the fridge",
+    "6:13 PM Preheat",
+    "6:58 PM Bake",
+  ]
+  expect tab.count(css(".warnings")) == 0
+}
+
+test "dough waits for her to come home up to the last minute of its limit, and is otherwise due now" {
+  set_time_limit(120s)
+  tab = put_to_bed()
+  wait(10h + 35m)
+  due_now = "Out of the fridge at 9:30 AM today runs into Work."
+  expect tab.is_visible("Due now") and shown(tab, ".warnings li")[0] == due_now
+  tab.click("My hours")
+  tab.type("Work until", "14:55")
+  tab.press("enter")
+  expect steps_to_do(tab)
+    == ["2:55 PM Out of the fridge", "4:25 PM Shape", "6:40 PM Preheat", "7:25 PM Bake"]
+  expect tab.count(css(".warnings")) == 0
+  tab.type("Work until", "15:00")
+  tab.press("enter")
+  expect shown(tab, ".warnings li")[0] == due_now
 }
