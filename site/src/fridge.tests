@@ -3,10 +3,10 @@ import random
 import ./advice { advise }
 import ./bake { Bake, Step }
 import ./cookbook { country_loaf }
-import ./hours { Hours, usual_absences }
+import ./hours { Absence, Hours, usual_absences }
 import ./jar { warm_minutes }
 import ./plan { Plan, lay_out }
-import ./recipe { Stage }
+import ./recipe { FridgeHours, Stage }
 import ./week { monday }
 
 // She'd go to the fridge on the hour, on her way out, or as soon as she's back.
@@ -23,7 +23,8 @@ fn handy_chills(outlook: Outlook, hours: Hours, index: Int, earliest: Int) -> Li
   longest = stage.max_fridge_hours * 60
   if not stage.can_chill { return [] }
   if outlook.bake.time_of(Step { stage: index, chore: :chill }) is some(from) {
-    return handy_times(hours, outlook.now, from + longest).map(to => Chill { from, to })
+    return handy_times(hours, max(from + 5, outlook.now), from + longest)
+      .map(to => Chill { from, to })
   }
 
   counter = outlook.time_stage(index, earliest, none)
@@ -51,11 +52,29 @@ fn handy_plans(bake: Bake, hours: Hours, now: Int, wishes: List<Chill?> = []) ->
   plans
 }
 
+// Dough that's in the fridge comes out at a free time within its limit, or at once if none is left.
+fn waits_for_her(plan: Plan, bake: Bake, hours: Hours, now: Int) -> Bool {
+  log = bake.logs.last() else return true
+  (some(chilled), none) = (log.chilled, log.taken_out) else return true
+  out = plan.next()?.at else return false
+  soonest = max(chilled + 5, now)
+  limit = chilled + bake.recipe.stages[bake.logs.size - 1].max_fridge_hours * 60
+  for at in soonest..=limit {
+    if hours.clash(at, at + 5) is none {
+      return at <= out <= limit and hours.clash(out, out + 5) is none
+    }
+  }
+
+  out == soonest
+}
+
 fn expect_none_better(bake: Bake, hours: Hours, now: Int) {
   shown = advise(bake, hours, now, now, uses_fridge: true).plan
   overrun = shown.overrun(hours)
   expect shown.warnings().is_empty() == (overrun == 0)
-  for plan in handy_plans(bake, hours, now) { expect overrun <= plan.overrun(hours) }
+  for plan in handy_plans(bake, hours, now) {
+    if waits_for_her(plan, bake, hours, now) { expect overrun <= plan.overrun(hours) }
+  }
 }
 
 fn try_a_drawn_bake(seed: u64) {
@@ -96,4 +115,39 @@ test "with two stages to chill, no handy plan beats the advice on a Monday eveni
     Hours { absences: usual_absences },
     monday(17, 10 * each(0..36)),
   )
+}
+
+// A Country loaf that went into the fridge at `at`, in the only stage that allows it.
+fn chilled_loaf(stage: Int, at: Int, max_fridge_hours: FridgeHours) -> Bake {
+  var recipe = country_loaf
+  recipe.put_stage(Stage { ..recipe.stages[stage], max_fridge_hours })
+  recipe.put_stage(Stage { ..recipe.stages[1 - stage], can_chill: false })
+  var bake = Bake(recipe), earlier = at - 210
+  while not bake.record(Step { stage, chore: :chill }, at) {
+    expect bake.record(bake.open_steps()[0], earlier)
+    earlier += 30
+  }
+
+  bake
+}
+
+test "all through a stay, the dough waits for the best of her free times, whatever the hours" (
+  absence: Absence,
+  limit: FridgeHours,
+  seed: u64,
+) {
+  set_time_limit(120s)
+  var draw = random.new(seed)
+  hours = Hours { absences: usual_absences + [absence] }
+  chilled = monday(0, draw.below(7 * 24 * 60))
+  bake = chilled_loaf(draw.below(2), chilled, limit)
+  drawn = List.filled_by(6, _ => draw.below(limit * 60))
+  for minutes in drawn + [0, limit * 60, limit * 60 + 1] {
+    now = chilled + minutes
+    for uses_fridge in [true, false] {
+      expect waits_for_her(advise(bake, hours, now, now, uses_fridge).plan, bake, hours, now)
+    }
+
+    expect_none_better(bake, hours, now)
+  }
 }

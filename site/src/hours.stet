@@ -71,7 +71,7 @@ pub fn Hours.overrun(self, at: Int, minutes: Int) -> Int {
   most_overrun
 }
 
-spec fn Hours.is_free(self, at: Int, minutes: Int) -> Bool {
+pub spec fn Hours.is_free(self, at: Int, minutes: Int) -> Bool {
   every minute: Int {
     if at <= minute < at + minutes { not @is_away(minute) }
   }
