@@ -134,9 +134,7 @@ fn Search.choices(
   longest = @outlook.bake.recipe.stages[index].max_fridge_hours * 60
   if @outlook.bake.logs.get(index) is some(log) and log.chilled is some(from) {
     if log.is_in_fridge() {
-      for to in @diary.trip_times(@outlook.now, from + longest, 30, has_edges) {
-        found.push(Chill { from, to })
-      }
+      return @times_to_take_out(from, from + longest, has_edges).map(to => some(Chill { from, to }))
     }
   } else if adds_chills {
     for from in @times_to_chill(index, earliest, has_edges) {
@@ -147,6 +145,17 @@ fn Search.choices(
   }
 
   found
+}
+
+// Dough that's in the fridge waits until she's free, whatever that adds to the overrun. Only if no
+// free time is left by its limit does it come out at once.
+fn Search.times_to_take_out(self, chilled: Int, limit: Int, has_edges: Bool) -> List<Int> {
+  soonest = max(chilled + quick_minutes, @outlook.now)
+  later = @diary.trip_times(soonest + 1, limit, 30, has_edges)
+
+  // Without the edges, a short stretch of free time may have been missed.
+  is_last_resort = has_edges and later.is_empty()
+  if is_last_resort or @hours.fits(soonest, quick_minutes) { [soonest] + later } else { later }
 }
 
 // Dough can go in straight after its folds, whether or not they're hurried, or later when she's

@@ -7,7 +7,7 @@ import ./hours { Absence, Hours, usual_absences }
 import ./jar { warm_minutes }
 import ./plan { Plan, lay_out }
 import ./recipe { FridgeHours, Stage }
-import ./week { monday }
+import ./week { monday, tuesday }
 
 // She'd go to the fridge on the hour, on her way out, or as soon as she's back.
 fn handy_times(hours: Hours, from: Int, to: Int) -> List<Int> {
@@ -150,4 +150,24 @@ test "all through a stay, the dough waits for the best of her free times, whatev
 
     expect_none_better(bake, hours, now)
   }
+}
+
+fn time_out(bake: Bake, hours: Hours, now: Int) -> Int? {
+  advise(bake, hours, now, now, uses_fridge: true).plan.next()?.at
+}
+
+test "dough that has just gone in isn't called straight out again, once she's in bed" {
+  (hours, now) = (Hours { absences: usual_absences }, monday(22, each(51..=59)))
+  expect time_out(chilled_loaf(1, now, 16), hours, now) == tuesday(7)
+  expect time_out(chilled_loaf(1, now, 8), hours, now) == now + 5
+}
+
+test "five free minutes between two absences are waited for, and four aren't" {
+  var hours = Hours { absences: usual_absences }
+  bake = chilled_loaf(0, monday(22, 55), 16)
+  hours.absences[0].to = 7 * 60 + 2
+  hours.absences[1].from = 7 * 60 + 7
+  expect time_out(bake, hours, tuesday(5)) == tuesday(7, 2)
+  hours.absences[1].from = 7 * 60 + 6
+  expect time_out(bake, hours, tuesday(5)) == tuesday(5)
 }

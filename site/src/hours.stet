@@ -77,7 +77,7 @@ pub spec fn Hours.is_free(self, at: Int, minutes: Int) -> Bool {
   }
 }
 
-fn Hours.fits(self, at: Int, minutes: Int) -> Bool { @clash(at, at + minutes) is none }
+pub fn Hours.fits(self, at: Int, minutes: Int) -> Bool { @clash(at, at + minutes) is none }
 
 pub const usual_absences: List<Absence> = [
   Absence { label: "Sleep", from: 23 * 60, to: 7 * 60, days: [0, 1, 2, 3, 4, 5, 6] },
