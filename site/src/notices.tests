@@ -1,5 +1,5 @@
 import test_tabs { css, wait }
-import ./baker { open_after_work, open_in, shown, steps }
+import ./baker { open_after_work, open_in, put_to_bed, shown, steps, steps_to_do }
 
 with test_tabs
 
@@ -83,4 +83,26 @@ test "a start that's chosen stays put until it has passed" {
   expect steps(tab)[0] == "7:00 PM Mix" and tab.value("Start time") == "1"
   wait(25m)
   expect steps(tab)[0] == "7:05 PM Mix"
+}
+
+test "someone who oversleeps is told to take the dough out, and later that it's past its limit" {
+  set_time_limit(120s)
+  tab = put_to_bed()
+  wait(8h + 25m)
+  expect tab.is_visible("Due now") and steps_to_do(tab)[0] == "7:20 AM Out of the fridge"
+  expect steps(tab, ".step.clash")[0] == "9:28 AM Shape"
+  expect shown(tab, ".fridge strong")[0] == "Take the dough out of the fridge now."
+  wait(2h + 10m)
+  expect tab.is_visible("Due now")
+  expect shown(tab, ".warnings li")[0] == "Out of the fridge at 9:30 AM today runs into Work."
+  wait(5h + 25m)
+  expect steps_to_do(tab)[0] == "2:55 PM Out of the fridge"
+  expect shown(tab, ".fridge strong")[0] == "Take the dough out of the fridge now."
+
+  // That's 2:56 PM, and then 5:00.
+  for time in [1m, 2h + 4m] {
+    wait(time)
+    expect shown(tab, ".fridge strong")[0]
+      == "Take the dough out of the fridge now. It has been in longer than the recipe's 16 hours."
+  }
 }
