@@ -5,6 +5,7 @@ import ./bake { Bake, Step }
 import ./cookbook { country_loaf }
 import ./hours { Absence, Hours, usual_absences }
 import ./jar { warm_minutes }
+import ./loaves { chilled_loaf }
 import ./plan { Plan, lay_out }
 import ./recipe { FridgeHours, Stage }
 import ./week { monday, tuesday }
@@ -115,20 +116,6 @@ test "with two stages to chill, no handy plan beats the advice on a Monday eveni
     Hours { absences: usual_absences },
     monday(17, 10 * each(0..36)),
   )
-}
-
-// A Country loaf that went into the fridge at `at`, in the only stage that allows it.
-fn chilled_loaf(stage: Int, at: Int, max_fridge_hours: FridgeHours) -> Bake {
-  var recipe = country_loaf
-  recipe.put_stage(Stage { ..recipe.stages[stage], max_fridge_hours })
-  recipe.put_stage(Stage { ..recipe.stages[1 - stage], can_chill: false })
-  var bake = Bake(recipe), earlier = at - 210
-  while not bake.record(Step { stage, chore: :chill }, at) {
-    expect bake.record(bake.open_steps()[0], earlier)
-    earlier += 30
-  }
-
-  bake
 }
 
 test "all through a stay, the dough waits for the best of her free times, whatever the hours" (

@@ -1,5 +1,10 @@
+import json
 import test_tabs { css, wait }
 import ./baker { open_after_work, open_in, put_to_bed, shown, steps, steps_to_do }
+import ./kitchen { Batch }
+import ./loaves { chilled_loaf }
+import ./recipe { FridgeHours }
+import ./week { monday }
 
 with test_tabs
 
@@ -104,5 +109,31 @@ test "someone who oversleeps is told to take the dough out, and later that it's 
     wait(time)
     expect shown(tab, ".fridge strong")[0]
       == "Take the dough out of the fridge now. It has been in longer than the recipe's 16 hours."
+  }
+}
+
+// The page tests' clock starts eight weeks after the other tests' Monday.
+const opened_at = monday(8 * 7 * 24 + 9)
+
+test "all through a stay, the notice agrees with the prompt and with that stage's own limit" (
+  is_shaped: Bool,
+  limit: FridgeHours,
+  drawn: u16,
+  uses_fridge: Bool,
+) {
+  set_time_limit(120s)
+
+  // She's at home, at work, or asleep.
+  tab = open_in(each("Asia/Tokyo", "UTC", "America/New_York"))
+  for minutes in [0, drawn % (limit * 60), limit * 60, limit * 60 + 1, limit * 60 + drawn] {
+    bake = chilled_loaf(if is_shaped { 1 } else { 0 }, opened_at - minutes, limit)
+    tab.store(:local, "batch", json.encode(Batch { begun: bake, uses_fridge }))
+    expected = match shown(tab, ".when")[0].cut_text(", at ") {
+      (_, some(time)) => "Leave the dough in the fridge until {time}."
+      _ if minutes <= limit * 60 => "Take the dough out of the fridge now."
+      else => "Take the dough out of the fridge now. It has been in longer than the recipe's {limit} hours."
+    }
+
+    expect shown(tab, ".fridge strong") == [expected]
   }
 }

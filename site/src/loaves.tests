@@ -1,0 +1,18 @@
+// Bakes that are under way, for tests.
+import ./bake { Bake, Step }
+import ./cookbook { country_loaf }
+import ./recipe { FridgeHours, Stage }
+
+// A Country loaf that went into the fridge at `at`, in the only stage that allows it.
+pub fn chilled_loaf(stage: Int, at: Int, max_fridge_hours: FridgeHours) -> Bake {
+  var recipe = country_loaf
+  recipe.put_stage(Stage { ..recipe.stages[stage], max_fridge_hours })
+  recipe.put_stage(Stage { ..recipe.stages[1 - stage], can_chill: false })
+  var bake = Bake(recipe), earlier = at - 210
+  while not bake.record(Step { stage, chore: :chill }, at) {
+    expect bake.record(bake.open_steps()[0], earlier)
+    earlier += 30
+  }
+
+  bake
+}
