@@ -3,6 +3,7 @@ import icons { Icon }
 import locale
 import ./plan { Entry }
 import ./state
+import ./warmth { Chill }
 import ./words { span, time_and_day, title }
 
 fn when(at: Int) -> Text { time_and_day(at, state.now, state.hours.zone) }
@@ -28,17 +29,30 @@ pub view Warnings() {
   </section>
 }
 
-// A sentence for each stay in the fridge that isn't over.
+// What to do about each stay in the fridge that isn't over.
 fn fridge_directions() -> List<Text> {
   state.plan.entries.filter_map(entry => {
     if entry.is_done or entry.step.chore != :take_out { return none }
     chill = try state.plan.timings[entry.step.stage].warmth.chill
     if state.bake.logs.get(entry.step.stage)?.chilled is not none {
-      return "Leave the dough in the fridge until {when(chill.to)}."
+      return direction_while_cold(
+        chill,
+        state.bake.recipe.stages[entry.step.stage].max_fridge_hours,
+      )
     }
 
     "Chill the dough from {when(chill.from)} until {when(chill.to)}."
   })
+}
+
+fn direction_while_cold(stay: Chill, most_hours: Int) -> Text {
+  if state.now < stay.to {
+    return "Leave the dough in the fridge until {when(stay.to)}."
+  }
+
+  take_out = "Take the dough out of the fridge now."
+  if state.now <= stay.from + most_hours * 60 { return take_out }
+  "{take_out} It has been in longer than the recipe's {most_hours} hours."
 }
 
 fn reason(avoided: [Entry]) -> Text? {
