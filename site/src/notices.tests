@@ -115,25 +115,41 @@ test "someone who oversleeps is told to take the dough out, and later that it's 
 // The page tests' clock starts eight weeks after the other tests' Monday.
 const opened_at = monday(8 * 7 * 24 + 9)
 
+// The page opens at 6:00 PM, 9:00 AM or 4:00 AM there.
+table Whereabouts | zone: Str {
+  at_home         | "Asia/Tokyo"
+  at_work         | "UTC"
+  asleep          | "America/New_York"
+}
+
+type Progress = just_in | partway | at_limit | just_over | long_over
+
 test "all through a stay, the notice agrees with the prompt and with that stage's own limit" (
+  baker: Whereabouts,
   is_shaped: Bool,
   limit: FridgeHours,
+  progress: Progress,
   drawn: u16,
   uses_fridge: Bool,
 ) {
   set_time_limit(120s)
-
-  // She's at home, at work, or asleep.
-  tab = open_in(each("Asia/Tokyo", "UTC", "America/New_York"))
-  for minutes in [0, drawn % (limit * 60), limit * 60, limit * 60 + 1, limit * 60 + drawn] {
-    bake = chilled_loaf(if is_shaped { 1 } else { 0 }, opened_at - minutes, limit)
-    tab.store(:local, "batch", json.encode(Batch { begun: bake, uses_fridge }))
-    expected = match shown(tab, ".when")[0].cut_text(", at ") {
-      (_, some(time)) => "Leave the dough in the fridge until {time}."
-      _ if minutes <= limit * 60 => "Take the dough out of the fridge now."
-      else => "Take the dough out of the fridge now. It has been in longer than the recipe's {limit} hours."
-    }
-
-    expect shown(tab, ".fridge strong") == [expected]
+  minutes = match progress {
+    :just_in => 0
+    :partway => drawn % (limit * 60)
+    :at_limit => limit * 60
+    :just_over => limit * 60 + 1
+    :long_over => limit * 60 + drawn
   }
+
+  tab = open_in(baker.zone)
+  bake = chilled_loaf(if is_shaped { 1 } else { 0 }, opened_at - minutes, limit)
+  tab.store(:local, "batch", json.encode(Batch { begun: bake, uses_fridge }))
+  expected = match shown(tab, ".when")[0].cut_text(", at ") {
+    (_, some(time)) => "Leave the dough in the fridge until {time}."
+    _ if minutes <= limit * 60 => "Take the dough out of the fridge now."
+    else =>
+      "Take the dough out of the fridge now. It has been in longer than the recipe's {limit} hours."
+  }
+
+  expect shown(tab, ".fridge strong") == [expected]
 }
