@@ -3,7 +3,7 @@ import ./bake { Bake }
 import ./fridge { Search }
 import ./hours { Hours }
 import ./jar { Jar, warm_minutes }
-import ./plan { Entry, Plan, keeps_the_rules, lay_out, proposes_chills }
+import ./plan { Entry, Plan, ends_its_stay_well, keeps_the_rules, lay_out, proposes_chills }
 import ./timing { Outlook }
 
 // `avoided` has the steps that the plan's chills move out of unavailable hours, as they would
@@ -13,7 +13,7 @@ pub data Advice { plan: Plan, avoided: List<Entry> = [], overrun_saved: Int = 0 
 // `start` only matters until the bake has begun.
 pub fn advise(bake: Bake, hours: Hours, now: Int, start: Int, uses_fridge: Bool) -> Advice {
   claim keeps_the_rules(result.plan, bake, hours)
-  claim result.plan.entries.all(entry => ends_its_stay_well(entry, bake, hours, now))
+  claim every entry in result.plan.entries { ends_its_stay_well(entry, bake, hours, now) }
 
   // A plan with proposed chills has less total overrun than the plan without them.
   spec without = Search(outlook_for(bake, now), hours, start).best_plan(adds_chills: false)
@@ -32,17 +32,6 @@ pub fn advise(bake: Bake, hours: Hours, now: Int, start: Int, uses_fridge: Bool)
   remaining = chilled.warnings()
   avoided = clashes.filter(clash => not remaining.any(entry => entry.step == clash.step))
   Advice { plan: chilled, avoided, overrun_saved }
-}
-
-// The rules about taking out dough that's in the fridge. Any other entry keeps them.
-spec fn ends_its_stay_well(entry: Entry, bake: Bake, hours: Hours, now: Int) -> Bool {
-  if entry.is_done or entry.step.chore != :take_out { return true }
-  chilled = bake.logs.get(entry.step.stage)?.chilled else return true
-  stage = bake.recipe.stages.get(entry.step.stage) else return false
-  (soonest, limit) = (max(chilled + 5, now), chilled + stage.max_fridge_hours * 60)
-  has_free_time = any at: Int { soonest <= at <= limit and hours.is_free(at, 5) }
-  is_in_time = soonest <= entry.at <= max(limit, now)
-  is_in_time and if has_free_time { hours.is_free(entry.at, 5) } else { entry.at == soonest }
 }
 
 fn outlook_for(bake: Bake, now: Int) -> Outlook { Outlook { bake, needs: warm_minutes(bake), now } }

@@ -7,13 +7,40 @@ data Stretch { from: Int, to: Int }
 
 // The stretches are in order, with an absence between each and the next.
 pub type Diary { free: List<Stretch> }
+  claim are_in_order(@free)
+
+spec fn are_in_order(free: [Stretch]) -> Bool {
+  every later, stretch in free {
+    stretch.from < stretch.to and every earlier in 0..later { free[earlier].to < stretch.from }
+  }
+}
+
+spec fn Stretch.has_trip_at(self, at: Int) -> Bool { @from <= at <= @to - quick_minutes }
+
+pub spec fn Diary.has_trip_at(self, at: Int) -> Bool {
+  @free.any(stretch => stretch.has_trip_at(at))
+}
 
 // It answers for steps that lie between `first` and `last`, and looks as far beyond those as an
 // overrun is counted.
 pub fn Diary.new(hours: Hours, first: Int, last: Int) -> Diary {
+  claim every at: Int {
+    if first <= at <= last { result.has_trip_at(at) == hours.is_free(at, quick_minutes) }
+  }
+
   (start, end) = (first - most_overrun, last + most_overrun)
   var free = List<Stretch>(), from = start
   for minute in start..=end {
+    invariant start <= from <= minute and are_in_order(free)
+    invariant free.all(stretch => stretch.to < from)
+    invariant hours.is_free(from, minute - from)
+    invariant free.all(stretch => hours.is_free(stretch.from, stretch.to - stretch.from))
+    invariant every at: Int {
+      if start <= at < from and at <= last and hours.is_free(at, quick_minutes) {
+        free.any(stretch => stretch.has_trip_at(at))
+      }
+    }
+
     if minute < end and not hours.is_away(minute) { continue }
     if from < minute { free.push(Stretch { from, to: minute }) }
     from = minute + 1
@@ -40,6 +67,15 @@ pub fn Diary.overrun(self, at: Int, minutes: Int) -> Int {
 // multiples of `spacing`, and with `has_edges`, the first five minutes after each absence and the
 // last five before it. None of those creeps as the clock ticks.
 pub fn Diary.trip_times(self, from: Int, to: Int, spacing: Int, has_edges: Bool) -> List<Int> {
+  claim result.all(at => from <= at <= to and @has_trip_at(at))
+
+  // With the edges, it can only miss free time that had already begun.
+  claim if has_edges and result.is_empty() and not @has_trip_at(from - 1) {
+    every at: Int {
+      if from <= at <= to { not @has_trip_at(at) }
+    }
+  }
+
   var times = List<Int>()
   for stretch in @free_after(from) {
     if stretch.from > to { break }
@@ -56,5 +92,8 @@ pub fn Diary.trip_times(self, from: Int, to: Int, spacing: Int, has_edges: Bool)
 }
 
 fn Diary.free_after(self, at: Int) -> [Stretch] {
+  claim are_in_order(result)
+  claim every stretch in @free { stretch.to <= at or result.has(stretch) }
+
   @free[@free.partition_point(stretch => stretch.to <= at)..]
 }

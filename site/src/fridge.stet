@@ -3,7 +3,7 @@
 import ./bake { StageLog }
 import ./diary { Diary }
 import ./hours { Hours }
-import ./plan { Plan, lay_out, only_ends_stays }
+import ./plan { Plan, ends_its_stay_well, lay_out, only_ends_stays, rest_of_stay }
 import ./timing { Outlook, Timing, quick_minutes }
 import ./warmth { Chill }
 
@@ -43,11 +43,21 @@ fn Route.score(self) -> (Int, Int) { @tally.score(@end) }
 type Pass = round_and_clear | with_edges
 
 pub type Search { outlook: Outlook, hours: Hours, start: Int, diary: Diary }
+  claim every index: Int, at: Int {
+    if rest_of_stay(@outlook.bake, index, @outlook.now) is some((soonest, limit))
+        and soonest <= at <= limit {
+      @diary.has_trip_at(at) == @hours.is_free(at, quick_minutes)
+    }
+  }
 
 pub fn Search.new(outlook: Outlook, hours: Hours, start: Int) -> Search {
   // A chill delays the bake by no more than its own length and the trip that ends it.
   var latest = start
   for index, stage in outlook.bake.recipe.stages {
+    invariant every earlier in 0..index {
+      if rest_of_stay(outlook.bake, earlier, outlook.now) is some((_, limit)) { limit <= latest }
+    }
+
     latest = max(outlook.time_stage(index, latest, none).end, outlook.now)
     if outlook.can_chill(index) { latest += stage.max_fridge_hours * 60 + quick_minutes }
   }
@@ -58,6 +68,12 @@ pub fn Search.new(outlook: Outlook, hours: Hours, start: Int) -> Search {
 
 // Without `adds_chills`, it only chooses when to end a stay that has already begun.
 pub fn Search.best_plan(self, adds_chills: Bool) -> Plan {
+  claim if @outlook.needs.size == @outlook.bake.recipe.stages.size {
+    every entry in result.entries {
+      ends_its_stay_well(entry, @outlook.bake, @hours, @outlook.now)
+    }
+  }
+
   var routes = @routes(adds_chills, :round_and_clear)
   if routes.is_empty() { routes = @routes(adds_chills, :with_edges) }
   lay_out(@outlook, @hours, @start, routes[0].wishes)
@@ -65,7 +81,7 @@ pub fn Search.best_plan(self, adds_chills: Bool) -> Plan {
 
 // Routes through the whole bake, with the best first.
 fn Search.routes(self, adds_chills: Bool, pass: Pass) -> List<Route> {
-  claim adds_chills or result.all(route => only_ends_stays(route.wishes, @outlook.bake))
+  claim result.all(route => @has_wishes_for(route, @outlook.needs.size, adds_chills))
 
   var routes: List<Route> = [Route { end: @start, tally: @tally_beginning(Tally {}, 0, @start) }]
   for index in 0..@outlook.needs.size {
@@ -106,12 +122,26 @@ fn Search.routes(self, adds_chills: Bool, pass: Pass) -> List<Route> {
 }
 
 spec fn Search.has_wishes_for(self, route: Route, stages: Int, adds_chills: Bool) -> Bool {
-  route.wishes.size == stages and (adds_chills or only_ends_stays(route.wishes, @outlook.bake))
+  route.wishes.size == stages
+    and (adds_chills or only_ends_stays(route.wishes, @outlook.bake))
+    and every index, wish in route.wishes { @is_good_wish(wish, index) }
+}
+
+// If this stage's dough is in the fridge, the wish keeps `ends_its_stay_well`, going by the diary.
+spec fn Search.is_good_wish(self, wish: Chill?, index: Int) -> Bool {
+  (soonest, limit) = rest_of_stay(@outlook.bake, index, @outlook.now) else return true
+  to = wish?.to else return false
+  has_free_time = any at: Int { soonest <= at <= limit and @diary.has_trip_at(at) }
+  if has_free_time { soonest <= to <= limit and @diary.has_trip_at(to) } else { to == soonest }
 }
 
 // Thins sorted routes before they branch again. The best are often minutes apart and may all meet
 // the same trouble, so it also keeps the best from each of the leading half hours.
 fn most_promising(routes: [Route]) -> List<Route> {
+  claim every kept in result {
+    any route in routes { identical(kept, route) }
+  }
+
   var kept = List<Route>(), half_hours = Set<Int>()
   for rank, route in routes {
     if half_hours.size == routes_kept { break }
@@ -129,6 +159,8 @@ fn Search.choices(
   adds_chills: Bool,
   has_edges: Bool,
 ) -> List<Chill?> {
+  claim result.all(wish => @is_good_wish(wish, index))
+
   var found: List<Chill?> = [none]
   if not @outlook.can_chill(index) { return found }
   longest = @outlook.bake.recipe.stages[index].max_fridge_hours * 60

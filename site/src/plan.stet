@@ -60,11 +60,35 @@ pub spec fn only_ends_stays(wishes: [Chill?], bake: Bake) -> Bool {
   every index, wish in wishes { wish is none or bake.logs.get(index)?.chilled is not none }
 }
 
+// The first and last minutes at which dough that's in the fridge could come out within its limit.
+pub spec fn rest_of_stay(bake: Bake, index: Int, now: Int) -> (Int, Int)? {
+  (log, stage) = (try bake.logs.get(index), try bake.recipe.stages.get(index))
+  if index != bake.logs.size - 1 or log.taken_out is not none { return none }
+  chilled = try log.chilled
+  (max(chilled + 5, now), chilled + stage.max_fridge_hours * 60)
+}
+
+// Dough that's in the fridge comes out at a free time within its limit, or at once if none is left.
+pub spec fn ends_its_stay_well(entry: Entry, bake: Bake, hours: Hours, now: Int) -> Bool {
+  if entry.step.chore != :take_out { return true }
+  (soonest, limit) = rest_of_stay(bake, entry.step.stage, now) else return true
+  has_free_time = any at: Int { soonest <= at <= limit and hours.is_free(at, 5) }
+  is_in_time = soonest <= entry.at <= max(limit, now)
+  is_in_time and if has_free_time { hours.is_free(entry.at, 5) } else { entry.at == soonest }
+}
+
+spec fn ends_its_stay_as_wished(entry: Entry, wishes: [Chill?], outlook: Outlook) -> Bool {
+  (soonest, _) = rest_of_stay(outlook.bake, entry.step.stage, outlook.now) else return true
+  some(some(wish)) = wishes.get(entry.step.stage) else return true
+  entry.step.chore != :take_out or entry.at == max(wish.to, soonest)
+}
+
 // Lays out a bake that begins at `start`, with a wish for the fridge in each stage. The rules hold
 // whatever the wishes and the forecast are.
 pub fn lay_out(outlook: Outlook, hours: Hours, start: Int, wishes: [Chill?]) -> Plan {
   claim keeps_the_rules(result, outlook.bake, hours)
   claim if only_ends_stays(wishes, outlook.bake) { not proposes_chills(result) }
+  claim result.entries.all(entry => ends_its_stay_as_wished(entry, wishes, outlook))
 
   bake = outlook.bake
   var timings = List<Timing>(), entries = List<Entry>()
@@ -91,10 +115,15 @@ fn stage_entries(bake: Bake, hours: Hours, stage: Int, timing: Timing) -> List<E
   }
 
   claim count_folds(result) == bake.recipe.stages[stage].folds
+  claim every entry in result {
+    entry.step.stage == stage
+      and (entry.is_done or entry.step.chore != :take_out or timing.warmth.chill?.to == entry.at)
+  }
 
   var entries: List<Entry> = [entry_for(bake, hours, Step { stage, chore: :begin }, timing.begin)]
   for number, at in timing.folds {
     invariant entries.size == number + 1 and count_folds(entries) == number
+    invariant entries.all(entry => entry.step.stage == stage and entry.step.chore != :take_out)
     invariant entries[0].step == Step { stage, chore: :begin }
 
     entries.push(entry_for(bake, hours, Step { stage, chore: :fold(number) }, at))
