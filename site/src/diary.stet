@@ -77,7 +77,12 @@ pub fn Diary.trip_times(self, from: Int, to: Int, spacing: Int, has_edges: Bool)
   }
 
   var times = List<Int>()
-  for stretch in @free_after(from) {
+  ahead = @free_after(from)
+  for index, stretch in ahead {
+    invariant if has_edges and times.is_empty() {
+      every seen in ahead[..index] { seen.from < from or not seen.has_trip_at(seen.from) }
+    }
+
     if stretch.from > to { break }
     (first, last) = (stretch.from, stretch.to - quick_minutes)
     if has_edges and from <= first < last and first % spacing != 0 { times.push(first) }
@@ -86,6 +91,7 @@ pub fn Diary.trip_times(self, from: Int, to: Int, spacing: Int, has_edges: Bool)
     }
 
     if has_edges and max(from, first) <= last <= to and last % spacing != 0 { times.push(last) }
+    prove if has_edges and from <= first <= last { not times.is_empty() }
   }
 
   times

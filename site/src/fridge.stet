@@ -85,6 +85,7 @@ fn Search.routes(self, adds_chills: Bool, pass: Pass) -> List<Route> {
 
   var routes: List<Route> = [Route { end: @start, tally: @tally_beginning(Tally {}, 0, @start) }]
   for index in 0..@outlook.needs.size {
+    // Each route has one of the choices for each stage so far.
     invariant routes.all(route => @has_wishes_for(route, index, adds_chills))
 
     // Routes that end together have the same future, so only the best goes on. For the first pass,
