@@ -20,7 +20,9 @@ These are proved of every plan, for any recipe, hours, readings and forecast. Th
 - **No step lands in unavailable hours without a warning.** A step that's still to do has a warning exactly when some minute of it is unavailable, however small its overrun. A jar reading is never scheduled for an unavailable minute. Finding the local time, and drawing the warning, are only tested.
 - **Chilling is proposed only in stages that the recipe allows.** It can't be recorded in any other, either.
 - **A plan with proposed chills has less total overrun than the plan without them,** which is the one that you get by turning off "Propose chilling when it helps". Each step's overrun is as defined below. Adding them up is only tested.
-- **Finished steps keep their recorded times.** Each is in the plan at that time. Recording another step or a reading doesn't change it, and Undo takes back only the last one.
+- **Dough that's in the fridge is never asked to come out in your unavailable hours while a free five minutes is left within its limit.** If none is left, it's due at once. The fridge notice and the reminder that follow from the plan are only tested.
+- **The plan never keeps that dough in past its limit,** unless the limit has already passed, and then it's due now.
+- **Finished steps keep their recorded times.** Each is in the plan at that time, even if that was in your unavailable hours. Recording another step or a reading doesn't change it, and Undo takes back only the last one.
 - **The number of folds never changes when the forecast does.** A plan has as many folds in all as the bake's recipe. That each stage keeps its own is tested.
 
 It's also proved that the fitted curve agrees with the jar: it reaches its target no later than the first reading at the mark, and otherwise after the last reading.
@@ -41,15 +43,22 @@ The proofs assume that the code returns, and so say nothing of times so large th
 The page first looks for a plan with no warnings at round times, and shows that if it finds one.
 
 - **In:** straight after the stage's folds, hurried or not, or now if they're done. After that, each free quarter hour until the dough is ready, or each free hour if that takes over six hours.
-- **Out:** each free half hour, from an hour later up to the recipe's limit. Dough that's already in the fridge can come out sooner, or now.
+- **Out:** each free half hour, from an hour later up to the recipe's limit. Dough that's already in the fridge can come out sooner, or now if you're free.
 
 Before it settles for a warning, it also tries going in or out in the last five free minutes before each absence, and in the first five after it, whether or not those are round times. It still doesn't try every plan. Where several stages can be chilled, it carries only the most promising from one to the next, so it may warn where a cleverer search wouldn't need to.
 
 A step's **overrun** is the fewest minutes that it would have to move, earlier or later, to be wholly outside your unavailable hours, counted up to a day at most. Finished steps have none. When the page finds no clear plan, it shows the one with the least total overrun of those that it tries, however many warnings that has. So a chill is proposed when it lessens the total, and if warnings remain, the fridge notice says by how much. A tie goes to the plan with no proposed chills, then to fewer warnings, and then to the earlier bread, with penalties for each chill, for hurried folds and for over-ripening.
 
+## Dough that's in the fridge
+
+It's asked to come out only when you're free for the whole five minutes, as long as such a time is left that begins within the stage's limit, its last minute included. That comes before lessening the overrun, in any absence, and whether or not "Propose chilling when it helps" is on. Among the free times, the page chooses as above. Only when none is left is the step due now in your unavailable hours, with its warning. You can press "Take it out now" at any time.
+
+Until the step is due, the fridge notice says how long to leave the dough in. Then it says "Take the dough out of the fridge now." Once the stay is past that stage's limit, it adds, say, "It has been in longer than the recipe's 16 hours."
+
 ## What the spec left open
 
 - If dough that's in the fridge could come out at the edge of an absence with no warnings, that comes before a clear plan at round times that needs another chill, since the chill would lessen nothing.
+- The five minutes in which you put the dough in don't count as a free time to take it out, so "at once" is never before they're over.
 - A bake keeps the recipe that it began with. Changes to your hours apply at once.
 - Unavailable hours repeat weekly, and belong to the day on which they begin. Equal start and end times mean 24 hours.
 - A recorded time is when the step began. An overdue step is due now, and pushes back those that follow.
