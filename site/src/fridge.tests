@@ -118,14 +118,8 @@ test "with two stages to chill, no handy plan beats the advice on a Monday eveni
   )
 }
 
-test "all through a stay, the dough waits for the best of her free times, whatever the hours" (
-  absence: Absence,
-  limit: FridgeHours,
-  seed: u64,
-) {
-  set_time_limit(120s)
+fn try_a_drawn_stay(hours: Hours, limit: FridgeHours, seed: u64) {
   var draw = random.new(seed)
-  hours = Hours { absences: usual_absences + [absence] }
   chilled = monday(0, draw.below(7 * 24 * 60))
   bake = chilled_loaf(draw.below(2), chilled, limit)
   drawn = List.filled_by(6, _ => draw.below(limit * 60))
@@ -137,6 +131,19 @@ test "all through a stay, the dough waits for the best of her free times, whatev
 
     expect_none_better(bake, hours, now)
   }
+}
+
+test "all through a stay, the dough waits for the best of her free times, whatever the hours" (
+  absence: Absence,
+  limit: FridgeHours,
+  seed: u64,
+) {
+  set_time_limit(120s)
+  try_a_drawn_stay(Hours { absences: usual_absences + [absence] }, limit, seed)
+}
+
+test "the dough waits in a drawn stay that a search by overrun alone gets wrong" {
+  try_a_drawn_stay(Hours { absences: usual_absences }, 5, 11_242_827_593_838_759_427)
 }
 
 fn time_out(bake: Bake, hours: Hours, now: Int) -> Int? {

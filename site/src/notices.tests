@@ -115,6 +115,15 @@ test "someone who oversleeps is told to take the dough out, and later that it's 
 // The page tests' clock starts eight weeks after the other tests' Monday.
 const opened_at = monday(8 * 7 * 24 + 9)
 
+test "a shaped loaf is held to its own stage's limit, to the minute" {
+  tab = open_after_work()
+  tab.store(:local, "batch", json.encode(Batch { begun: chilled_loaf(1, opened_at - 120, 2) }))
+  expect shown(tab, ".fridge strong") == ["Take the dough out of the fridge now."]
+  wait(1m)
+  expect shown(tab, ".fridge strong")
+    == ["Take the dough out of the fridge now. It has been in longer than the recipe's 2 hours."]
+}
+
 // The page opens at 6:00 PM, 9:00 AM or 4:00 AM there.
 table Whereabouts | zone: Str {
   at_home         | "Asia/Tokyo"
