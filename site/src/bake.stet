@@ -49,6 +49,8 @@ pub type Bake { pub readonly recipe: Recipe, pub readonly logs: List<StageLog> }
   }
   claim every index, log in @logs { log.chilled is none or @recipe.stages[index].can_chill }
   claim every log in @logs { log.taken_out is none or log.chilled is not none }
+  // No stage is left with its dough still in the fridge.
+  claim every index, log in @logs { index == @logs.size - 1 or not log.is_in_fridge() }
 
 pub Bake is Json
 

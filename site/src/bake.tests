@@ -54,3 +54,12 @@ test "a saved bake reads back, unless it breaks a rule" {
   expect json.try_decode<Bake>(saved) == folded()
   expect json.try_decode<Bake>(saved.replace("105,135]", "105,135,165]")) is none
 }
+
+test "a saved bake that went on to the next stage with its dough in the fridge isn't read" {
+  var bake = folded()
+  expect bake.record(step(0, :chill), 200) and bake.record(step(0, :take_out), 700)
+  expect bake.record(step(1, :begin), 800)
+  saved = json.encode(bake)
+  expect json.try_decode<Bake>(saved) == bake
+  expect json.try_decode<Bake>(saved.replace("700", "null")) is none
+}
