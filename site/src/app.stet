@@ -3,6 +3,7 @@ import site
 import widgets/dialog
 import widgets/tabs
 import widgets/toasts
+import ./clock { DeviceClock, WallClock }
 import ./days { Days }
 import ./hours_editor { HoursEditor }
 import ./notices { FridgeAdvice, Warnings }
@@ -15,6 +16,8 @@ import ./schedule { Schedule }
 import ./state
 
 const config = site.Config { base: "./" }
+
+with WallClock = DeviceClock {}
 
 table Screen | label: Str {
   bake       | "My bake"

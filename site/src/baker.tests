@@ -1,5 +1,9 @@
 // Helpers for the page tests. The simulated clock starts at 9:00 UTC on Monday, March 1, 2027.
 import test_tabs { BrowserTab, css, open_blank_tab, wait }
+import ./week { monday }
+
+// The page tests' clock starts eight weeks after the other tests' Monday.
+pub const opened_at = monday(8 * 7 * 24 + 9)
 
 pub fn open_in(zone: Str) -> BrowserTab {
   tab = open_blank_tab()

@@ -4,12 +4,24 @@ import ./zone { Zone, minutes_per_day }
 
 const ms_per_minute = 60_000
 
-pub var now = minute_of(Clock.now())
+// The date and time are behind a port, so that a test can move them on while no timer runs, as
+// happens when a device sleeps.
+pub port WallClock {
+  now() -> Moment
+}
+
+pub data DeviceClock {}
+
+pub DeviceClock is WallClock {
+  fn now(self) -> Moment { Clock.now() }
+}
+
+pub var now = minute_of(WallClock.now())
 
 // A hidden tab's timers are slowed or stopped, so the clock is also read when the tab comes back.
 task tick {
   loop {
-    await sleep(Duration.from_ms(ms_per_minute - Clock.now().ms().floor_mod(ms_per_minute)))
+    await sleep(Duration.from_ms(ms_per_minute - WallClock.now().ms().floor_mod(ms_per_minute)))
     catch_up()
   }
 }
@@ -22,7 +34,7 @@ task wake {
 }
 
 // A device that has just woken may not have ticked yet, so call this before recording a time.
-pub fn catch_up() { @now = minute_of(Clock.now()) }
+pub fn catch_up() { @now = minute_of(WallClock.now()) }
 
 pub fn minute_of(at: Moment) -> Int { at.ms().floor_div(ms_per_minute) }
 

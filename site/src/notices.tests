@@ -1,10 +1,9 @@
 import json
 import test_tabs { css, wait }
-import ./baker { open_after_work, open_in, put_to_bed, shown, steps, steps_to_do }
+import ./baker { open_after_work, open_in, opened_at, put_to_bed, shown, steps, steps_to_do }
 import ./kitchen { Batch }
 import ./loaves { chilled_loaf }
 import ./recipe { FridgeHours }
-import ./week { monday }
 
 with test_tabs
 
@@ -111,9 +110,6 @@ test "someone who oversleeps is told to take the dough out, and later that it's 
       == "Take the dough out of the fridge now. It has been in longer than the recipe's 16 hours."
   }
 }
-
-// The page tests' clock starts eight weeks after the other tests' Monday.
-const opened_at = monday(8 * 7 * 24 + 9)
 
 test "a shaped loaf is held to its own stage's limit, to the minute" {
   tab = open_after_work()

@@ -34,6 +34,9 @@ action record_now(step: Step) {
   if doubt_about(step) is some(doubt) {
     question = "{button_label(state.bake.recipe, step)}?"
     if not await dialog.confirm(question, detail: doubt, accept: "Go ahead") { return }
+
+    // The device may have slept while the question was open.
+    clock.catch_up()
   }
 
   // The device's clock may have been put back since the last step.
@@ -71,6 +74,11 @@ action abandon() {
 pub view StepButtons(next: Entry) {
   var backdated: Step? = none
 
+  fn backdate() {
+    clock.catch_up()
+    @backdated = next.step
+  }
+
   <div class="row step-buttons" tabindex="-1">
     for step in state.bake.open_steps().sorted_by(step => step != next.step) key step {
       <button
@@ -80,7 +88,7 @@ pub view StepButtons(next: Entry) {
         {button_label(state.bake.recipe, step)}
       </button>
     }
-    <button class="ghost" on.click={@backdated = next.step}>"I did it earlier…"</button>
+    <button class="ghost" on.click={backdate()}>"I did it earlier…"</button>
   </div>
   if @backdated is some(step) { <Backdate proposed={step} on.close={@backdated = none}/> }
 }
@@ -93,6 +101,7 @@ view Backdate(proposed: Step, on.close) {
 
   fn submit() {
     at = clock.minute_of(@when else return)
+    clock.catch_up()
     if at > state.now {
       @problem = "That time hasn't come yet."
     } else if state.bake.last_time() is some(last) and at < last {

@@ -1,0 +1,86 @@
+// A device that sleeps runs no timers, so it wakes with the page still showing the old time.
+import test_tabs { BrowserTab, css, role, wait }
+import ./baker { log_height, open_after_work, opened_at, shown, steps }
+
+with test_tabs, WallClock = JumpingClock {}
+
+// Only a test moves it, so the page's timers can run while it stands still, and the other way
+// round.
+shared type JumpingClock { jump: Duration = 0s }
+
+JumpingClock is WallClock {
+  fn now(self) -> Moment { moment(opened_at) + @jump }
+}
+
+fn mixed_at_six() -> BrowserTab {
+  tab = open_after_work()
+  tab.click("Mix now")
+  tab
+}
+
+test "a step that's pressed as the device wakes is recorded at the real time" {
+  tab = mixed_at_six()
+  WallClock.jump += 50m
+  expect shown(tab, ".when") == ["In 45 min, at 6:45 PM today"]
+  tab.click("Fold now")
+  expect steps(tab, ".done") == ["6:00 PM Mix", "6:50 PM Fold 1 of 4"]
+}
+
+test "so is a step that's confirmed after the device slept with the question open" {
+  tab = mixed_at_six()
+  tab.click("Fold now")
+  expect tab.is_visible("It isn't due for another 45 min.")
+  WallClock.jump += 50m
+  tab.click("Go ahead")
+  expect steps(tab, ".done") == ["6:00 PM Mix", "6:50 PM Fold 1 of 4"]
+}
+
+test "a step can be backdated to a time at which the device was asleep" {
+  tab = mixed_at_six()
+  tab.click("I did it earlier…")
+  WallClock.jump += 50m
+  tab.type("Started at", "2027-03-01T18:51")
+  tab.click("Record it")
+  expect tab.texts(role(:alert)).has("That time hasn't come yet.")
+  tab.type("Started at", "2027-03-01T18:40")
+  tab.click("Record it")
+  expect steps(tab, ".done") == ["6:00 PM Mix", "6:40 PM Fold 1 of 4"]
+}
+
+test "backdating starts from the real time" {
+  tab = mixed_at_six()
+  WallClock.jump += 50m
+  tab.click("I did it earlier…")
+  tab.click("Record it")
+  expect steps(tab, ".done") == ["6:00 PM Mix", "6:50 PM Fold 1 of 4"]
+}
+
+test "a height is logged at the real time, whether or not it's questioned" {
+  is_questioned = each(false, true)
+  tab = mixed_at_six()
+  WallClock.jump += 15m
+  log_height(tab, 40)
+  if is_questioned { log_height(tab, 90) }
+  WallClock.jump += 50m
+  if is_questioned { tab.click("Yes, log it") } else { log_height(tab, 41) }
+  tab.click("2 readings")
+  expect shown(tab, "td:first-child") == ["6:15 PM today", "7:05 PM today"]
+}
+
+test "the page catches up when it's looked at again, or else within a minute" {
+  is_looked_at = each(true, false)
+  tab = mixed_at_six()
+  tab.hide()
+  WallClock.jump += 10m
+  expect tab.title() == "45 min: Fold 1 of 4"
+  if is_looked_at { tab.show() } else { wait(1m) }
+  expect tab.title() == "35 min: Fold 1 of 4"
+}
+
+test "after the clock is put back, a step is recorded no earlier than the one before" {
+  tab = mixed_at_six()
+  WallClock.jump -= 1h
+  tab.click("Fold now")
+  tab.click("Go ahead")
+  expect steps(tab, ".done") == ["6:00 PM Mix", "6:00 PM Fold 1 of 4"]
+}
