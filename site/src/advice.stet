@@ -3,7 +3,8 @@ import ./bake { Bake }
 import ./fridge { Search }
 import ./hours { Hours }
 import ./jar { Jar, warm_minutes }
-import ./plan { Entry, Plan, ends_its_stay_well, keeps_the_rules, lay_out, proposes_chills }
+import ./plan { Entry, Plan, lay_out }
+import ./promises { ends_its_stay_well, keeps_the_rules, proposes_chills }
 import ./timing { Outlook }
 
 // `avoided` has the steps that the plan's chills move out of unavailable hours, as they would

@@ -3,7 +3,8 @@
 import ./bake { StageLog }
 import ./diary { Diary }
 import ./hours { Hours }
-import ./plan { Plan, ends_its_stay_well, lay_out, only_ends_stays, rest_of_stay }
+import ./plan { Plan, lay_out, only_ends_stays }
+import ./promises { ends_its_stay_well, rest_of_stay }
 import ./timing { Outlook, Timing, quick_minutes }
 import ./warmth { Chill }
 

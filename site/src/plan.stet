@@ -1,6 +1,9 @@
-// The schedule that the page shows. The four rules of the spec are claimed here, on `lay_out`.
+// The schedule that the page shows. `lay_out` claims the rules that are in promises.stet.
 import ./bake { Bake, Step }
 import ./hours { Hours }
+import ./promises {
+  count_folds, is_listed_if_recorded, is_sound, keeps_the_rules, proposes_chills, rest_of_stay,
+}
 import ./timing { Outlook, Timing, hands_on_minutes }
 import ./warmth { Chill }
 
@@ -21,60 +24,9 @@ pub fn Plan.next(self) -> Entry? { @entries.first_where(entry => not entry.is_do
 
 pub fn Plan.finish(self) -> Int { @timings[@timings.size - 1].end }
 
-// Each entry is sound, there are as many folds as the recipe has, and no finished step is left out.
-pub spec fn keeps_the_rules(plan: Plan, bake: Bake, hours: Hours) -> Bool {
-  plan.entries.all(entry => is_sound(entry, bake, hours))
-    and count_folds(plan.entries) == bake.recipe.stages.sum(stage => Int(stage.folds))
-    and every step: Step { is_listed_if_recorded(step, plan.entries, bake) }
-}
-
-// The rules about one entry. Its length is worked out afresh, so that a slip in the code can't
-// hide.
-spec fn is_sound(entry: Entry, bake: Bake, hours: Hours) -> Bool {
-  stage = bake.recipe.stages.get(entry.step.stage) else return false
-  minutes = if entry.step.chore == :begin { stage.work_minutes } else { 5 }
-  lands_badly = any minute: Int {
-    entry.at <= minute < entry.at + minutes and hours.is_away(minute)
-  }
-
-  is_warned_of = (entry.warning is not none) == (lands_badly and not entry.is_done)
-  is_allowed = stage.can_chill or entry.step.chore is not :chill | :take_out
-  keeps_its_time = bake.time_of(entry.step) == if entry.is_done { some(entry.at) } else { none }
-  is_warned_of and is_allowed and keeps_its_time
-}
-
-spec fn count_folds(entries: [Entry]) -> Int {
-  entries.count(entry => entry.step.chore is :fold(_))
-}
-
-spec fn is_listed_if_recorded(step: Step, entries: [Entry], bake: Bake) -> Bool {
-  bake.time_of(step) is none or entries.any(entry => entry.step == step)
-}
-
-pub spec fn proposes_chills(plan: Plan) -> Bool { plan.entries.any(is_proposed_chill) }
-
-spec fn is_proposed_chill(entry: Entry) -> Bool { entry.step.chore == :chill and not entry.is_done }
-
 // Each wish is for a stay that has already begun.
 pub spec fn only_ends_stays(wishes: [Chill?], bake: Bake) -> Bool {
   every index, wish in wishes { wish is none or bake.logs.get(index)?.chilled is not none }
-}
-
-// The first and last minutes at which dough that's in the fridge could come out within its limit.
-pub spec fn rest_of_stay(bake: Bake, index: Int, now: Int) -> (Int, Int)? {
-  (log, stage) = (try bake.logs.get(index), try bake.recipe.stages.get(index))
-  if index != bake.logs.size - 1 or log.taken_out is not none { return none }
-  chilled = try log.chilled
-  (max(chilled + 5, now), chilled + stage.max_fridge_hours * 60)
-}
-
-// Dough that's in the fridge comes out at a free time within its limit, or at once if none is left.
-pub spec fn ends_its_stay_well(entry: Entry, bake: Bake, hours: Hours, now: Int) -> Bool {
-  if entry.step.chore != :take_out { return true }
-  (soonest, limit) = rest_of_stay(bake, entry.step.stage, now) else return true
-  has_free_time = any at: Int { soonest <= at <= limit and hours.is_free(at, 5) }
-  is_in_time = soonest <= entry.at <= max(limit, now)
-  is_in_time and if has_free_time { hours.is_free(entry.at, 5) } else { entry.at == soonest }
 }
 
 spec fn ends_its_stay_as_wished(entry: Entry, wishes: [Chill?], outlook: Outlook) -> Bool {
