@@ -2,7 +2,8 @@
 import ./bake { Bake, Step }
 import ./hours { Hours }
 import ./promises {
-  count_folds, is_listed_if_recorded, is_sound, keeps_the_rules, proposes_chills, rest_of_stay,
+  are_in_order, count_folds, count_folds_in, has_chore, is_called_for, is_listed,
+  is_listed_if_recorded, is_sound, keeps_the_rules, proposes_chills, rest_of_stay,
 }
 import ./timing { Outlook, Timing, hands_on_minutes }
 import ./warmth { Chill }
@@ -49,6 +50,16 @@ pub fn lay_out(outlook: Outlook, hours: Hours, start: Int, wishes: [Chill?]) -> 
       step.stage >= index or is_listed_if_recorded(step, entries, bake)
     }
 
+    invariant timings.size == index and entries.all(entry => entry.step.stage < index)
+    invariant every step: Step {
+      is_listed(step, entries) == is_called_for(step, timings, bake)
+    }
+
+    invariant are_in_order(entries)
+    invariant every stage in 0..index {
+      count_folds_in(stage, entries) == bake.recipe.stages[stage].folds
+    }
+
     wish = if index < wishes.size { wishes[index] } else { none }
     timing = outlook.time_stage(index, timings.last()?.end else start, wish)
     entries.append(stage_entries(bake, hours, index, timing))
@@ -66,7 +77,14 @@ fn stage_entries(bake: Bake, hours: Hours, stage: Int, timing: Timing) -> List<E
     step.stage != stage or is_listed_if_recorded(step, result, bake)
   }
 
+  claim every step: Step {
+    is_listed(step, result)
+      == (step.stage == stage and has_chore(step.chore, bake.recipe.stages[stage], timing))
+  }
+
+  claim are_in_order(result)
   claim count_folds(result) == bake.recipe.stages[stage].folds
+  claim count_folds_in(stage, result) == bake.recipe.stages[stage].folds
   claim every entry in result {
     entry.step.stage == stage
       and (entry.is_done or entry.step.chore != :take_out or timing.warmth.chill?.to == entry.at)
@@ -77,6 +95,11 @@ fn stage_entries(bake: Bake, hours: Hours, stage: Int, timing: Timing) -> List<E
     invariant entries.size == number + 1 and count_folds(entries) == number
     invariant entries.all(entry => entry.step.stage == stage and entry.step.chore != :take_out)
     invariant entries[0].step == Step { stage, chore: :begin }
+    invariant every fold in 0..number {
+      entries[fold + 1].step == Step { stage, chore: :fold(fold) }
+    }
+
+    invariant count_folds_in(stage, entries) == number
 
     entries.push(entry_for(bake, hours, Step { stage, chore: :fold(number) }, at))
   }

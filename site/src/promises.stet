@@ -1,13 +1,24 @@
 // What a plan promises the baker. Nothing here runs: `lay_out` and `advise` are proved against it.
-import ./bake { Bake, Step }
+import ./bake { Bake, Chore, Step }
 import ./hours { Hours }
 import ./plan { Entry, Plan }
+import ./recipe { Stage }
+import ./timing { Timing }
 
-// Each entry is sound, there are as many folds as the recipe has, and no finished step is left out.
+// Each entry is sound, no step is dropped, made up, repeated or out of order, and the bake and each
+// of its stages have as many folds as the recipe says.
 pub spec fn keeps_the_rules(plan: Plan, bake: Bake, hours: Hours) -> Bool {
   plan.entries.all(entry => is_sound(entry, bake, hours))
-    and count_folds(plan.entries) == bake.recipe.stages.sum(stage => Int(stage.folds))
+    and plan.timings.size == bake.recipe.stages.size
+    and every step: Step {
+      is_listed(step, plan.entries) == is_called_for(step, plan.timings, bake)
+    }
     and every step: Step { is_listed_if_recorded(step, plan.entries, bake) }
+    and are_in_order(plan.entries)
+    and count_folds(plan.entries) == bake.recipe.stages.sum(stage => Int(stage.folds))
+    and every index, stage in bake.recipe.stages {
+      count_folds_in(index, plan.entries) == stage.folds
+    }
 }
 
 // The rules about one entry. Its length is worked out afresh, so that a slip in the code can't
@@ -29,8 +40,49 @@ pub spec fn count_folds(entries: [Entry]) -> Int {
   entries.count(entry => entry.step.chore is :fold(_))
 }
 
+pub spec fn count_folds_in(stage: Int, entries: [Entry]) -> Int {
+  entries.count(entry => entry.step.stage == stage and entry.step.chore is :fold(_))
+}
+
+pub spec fn is_listed(step: Step, entries: [Entry]) -> Bool {
+  entries.any(entry => entry.step == step)
+}
+
 pub spec fn is_listed_if_recorded(step: Step, entries: [Entry], bake: Bake) -> Bool {
-  bake.time_of(step) is none or entries.any(entry => entry.step == step)
+  bake.time_of(step) is none or is_listed(step, entries)
+}
+
+// Each stage begins and has its folds. If it has a stay in the fridge, it has both of the trips.
+pub spec fn is_called_for(step: Step, timings: [Timing], bake: Bake) -> Bool {
+  stage = bake.recipe.stages.get(step.stage) else return false
+  timing = timings.get(step.stage) else return false
+  has_chore(step.chore, stage, timing)
+}
+
+pub spec fn has_chore(chore: Chore, stage: Stage, timing: Timing) -> Bool {
+  match chore {
+    :begin => true
+    :fold(number) => 0 <= number < stage.folds
+    :chill | :take_out => timing.warmth.chill is not none
+  }
+}
+
+// No step comes before itself, so this also rules out a repeat.
+pub spec fn are_in_order(entries: [Entry]) -> Bool {
+  every later, entry in entries {
+    every earlier in 0..later { comes_before(entries[earlier].step, entry.step) }
+  }
+}
+
+pub spec fn comes_before(first: Step, second: Step) -> Bool {
+  if first.stage != second.stage { return first.stage < second.stage }
+  match (first.chore, second.chore) {
+    (:begin, :fold(_) | :chill | :take_out) => true
+    (:fold(earlier), :fold(later)) => earlier < later
+    (:fold(_), :chill | :take_out) => true
+    (:chill, :take_out) => true
+    else => false
+  }
 }
 
 pub spec fn proposes_chills(plan: Plan) -> Bool { plan.entries.any(is_proposed_chill) }
