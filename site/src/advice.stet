@@ -4,7 +4,9 @@ import ./fridge { Search }
 import ./hours { Hours }
 import ./jar { Jar, warm_minutes }
 import ./plan { Entry, Plan, lay_out }
-import ./promises { ends_its_stay_well, keeps_the_rules, proposes_chills }
+import ./promises {
+  agrees_with_timings, can_be_followed, ends_its_stay_well, keeps_the_rules, proposes_chills,
+}
 import ./timing { Outlook }
 
 // `avoided` has the steps that the plan's chills move out of unavailable hours, as they would
@@ -14,6 +16,8 @@ pub data Advice { plan: Plan, avoided: List<Entry> = [], overrun_saved: Int = 0 
 // `start` only matters until the bake has begun.
 pub fn advise(bake: Bake, hours: Hours, now: Int, start: Int, uses_fridge: Bool) -> Advice {
   claim keeps_the_rules(result.plan, bake, hours)
+  claim can_be_followed(result.plan.entries, now)
+  claim agrees_with_timings(result.plan.entries, result.plan.timings)
   claim every entry in result.plan.entries { ends_its_stay_well(entry, bake, hours, now) }
 
   // A plan with proposed chills has less total overrun than the plan without them.

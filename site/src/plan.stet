@@ -2,11 +2,12 @@
 import ./bake { Bake, Step }
 import ./hours { Hours }
 import ./promises {
-  are_in_order, count_folds, count_folds_in, has_chore, is_called_for, is_listed,
-  is_listed_if_recorded, is_sound, keeps_the_rules, proposes_chills, rest_of_stay,
+  agrees_with_timings, can_be_followed, is_sound, keeps_the_rules, proposes_chills, rest_of_stay,
 }
 import ./timing { Outlook, Timing, hands_on_minutes }
 import ./warmth { Chill }
+
+part proofs/plan
 
 // A step and its time. `warning` names the absence that it runs into.
 pub data Entry { step: Step, at: Int, minutes: Int, is_done: Bool, warning: Text? = none }
@@ -40,66 +41,41 @@ spec fn ends_its_stay_as_wished(entry: Entry, wishes: [Chill?], outlook: Outlook
 // whatever the wishes and the forecast are.
 pub fn lay_out(outlook: Outlook, hours: Hours, start: Int, wishes: [Chill?]) -> Plan {
   claim keeps_the_rules(result, outlook.bake, hours)
+  claim can_be_followed(result.entries, outlook.now)
+  claim agrees_with_timings(result.entries, result.timings)
   claim if only_ends_stays(wishes, outlook.bake) { not proposes_chills(result) }
   claim result.entries.all(entry => ends_its_stay_as_wished(entry, wishes, outlook))
 
   bake = outlook.bake
   var timings = List<Timing>(), entries = List<Entry>()
   for index in 0..bake.recipe.stages.size {
-    invariant every step: Step {
-      step.stage >= index or is_listed_if_recorded(step, entries, bake)
-    }
-
-    invariant timings.size == index and entries.all(entry => entry.step.stage < index)
-    invariant every step: Step {
-      is_listed(step, entries) == is_called_for(step, timings, bake)
-    }
-
-    invariant are_in_order(entries)
-    invariant every stage in 0..index {
-      count_folds_in(stage, entries) == bake.recipe.stages[stage].folds
-    }
+    invariant timings.size == index and lists_stages(entries, timings, bake, hours, outlook.now)
+    invariant if only_ends_stays(wishes, bake) { adds_no_chills(timings, bake) }
+    invariant entries.all(entry => ends_its_stay_as_wished(entry, wishes, outlook))
 
     wish = if index < wishes.size { wishes[index] } else { none }
     timing = outlook.time_stage(index, timings.last()?.end else start, wish)
-    entries.append(stage_entries(bake, hours, index, timing))
+    entries.append(stage_entries(bake, hours, index, timing, proof_only(outlook.now)))
     timings.push(timing)
   }
 
   Plan { timings, entries }
 }
 
-fn stage_entries(bake: Bake, hours: Hours, stage: Int, timing: Timing) -> List<Entry> {
+fn stage_entries(
+  bake: Bake,
+  hours: Hours,
+  stage: Int,
+  timing: Timing,
+  now: ProofOnly<Int>,
+) -> List<Entry> {
   proved require 0 <= stage < bake.recipe.stages.size
-  proved require timing.suits(bake, stage)
-  claim result.all(entry => is_sound(entry, bake, hours))
-  claim every step: Step {
-    step.stage != stage or is_listed_if_recorded(step, result, bake)
-  }
-
-  claim every step: Step {
-    is_listed(step, result)
-      == (step.stage == stage and has_chore(step.chore, bake.recipe.stages[stage], timing))
-  }
-
-  claim are_in_order(result)
-  claim count_folds(result) == bake.recipe.stages[stage].folds
-  claim count_folds_in(stage, result) == bake.recipe.stages[stage].folds
-  claim every entry in result {
-    entry.step.stage == stage
-      and (entry.is_done or entry.step.chore != :take_out or timing.warmth.chill?.to == entry.at)
-  }
+  proved require timing.suits(bake, stage) and timing.goes_on_from(bake, stage, now)
+  claim lists_stage(result, stage, timing, bake, hours, now)
 
   var entries: List<Entry> = [entry_for(bake, hours, Step { stage, chore: :begin }, timing.begin)]
   for number, at in timing.folds {
-    invariant entries.size == number + 1 and count_folds(entries) == number
-    invariant entries.all(entry => entry.step.stage == stage and entry.step.chore != :take_out)
-    invariant entries[0].step == Step { stage, chore: :begin }
-    invariant every fold in 0..number {
-      entries[fold + 1].step == Step { stage, chore: :fold(fold) }
-    }
-
-    invariant count_folds_in(stage, entries) == number
+    invariant lists_first_folds(entries, number, stage, timing, bake, hours, now)
 
     entries.push(entry_for(bake, hours, Step { stage, chore: :fold(number) }, at))
   }

@@ -33,7 +33,7 @@ pub spec fn is_sound(entry: Entry, bake: Bake, hours: Hours) -> Bool {
   is_warned_of = (entry.warning is not none) == (lands_badly and not entry.is_done)
   is_allowed = stage.can_chill or entry.step.chore is not :chill | :take_out
   keeps_its_time = bake.time_of(entry.step) == if entry.is_done { some(entry.at) } else { none }
-  is_warned_of and is_allowed and keeps_its_time
+  entry.minutes == minutes and is_warned_of and is_allowed and keeps_its_time
 }
 
 pub spec fn count_folds(entries: [Entry]) -> Int {
@@ -74,7 +74,7 @@ pub spec fn are_in_order(entries: [Entry]) -> Bool {
   }
 }
 
-pub spec fn comes_before(first: Step, second: Step) -> Bool {
+spec fn comes_before(first: Step, second: Step) -> Bool {
   if first.stage != second.stage { return first.stage < second.stage }
   match (first.chore, second.chore) {
     (:begin, :fold(_) | :chill | :take_out) => true
@@ -82,6 +82,33 @@ pub spec fn comes_before(first: Step, second: Step) -> Bool {
     (:fold(_), :chill | :take_out) => true
     (:chill, :take_out) => true
     else => false
+  }
+}
+
+// The baker could carry out the plan: nothing that's still to do is in the past, or begins before
+// the step ahead of it is over, and the finished steps come first.
+pub spec fn can_be_followed(entries: [Entry], now: Int) -> Bool {
+  entries.all(entry => entry.is_done or entry.at >= now)
+    and every index in 1..entries.size { can_follow(entries[index - 1], entries[index]) }
+}
+
+spec fn can_follow(ahead: Entry, entry: Entry) -> Bool {
+  if entry.is_done { ahead.is_done } else { entry.at >= ahead.at + ahead.minutes }
+}
+
+// The schedule is drawn from the entries, and the fridge notice and the chart from the timings.
+pub spec fn agrees_with_timings(entries: [Entry], timings: [Timing]) -> Bool {
+  every entry in entries {
+    timings.get(entry.step.stage) is some(timing) and time_in(timing, entry.step.chore) == entry.at
+  }
+}
+
+pub spec fn time_in(timing: Timing, chore: Chore) -> Int? {
+  match chore {
+    :begin => timing.begin
+    :fold(number) => timing.folds.get(number)
+    :chill => timing.warmth.chill?.from
+    :take_out => timing.warmth.chill?.to
   }
 }
 

@@ -29,6 +29,43 @@ pub spec fn Timing.suits(self, bake: Bake, index: Int) -> Bool {
     and if @warmth.chill is none { not was_chilled } else { stage.can_chill }
 }
 
+// Each time is the recorded one, or else it's neither in the past nor before the work ahead of it
+// is over.
+pub spec fn Timing.goes_on_from(self, bake: Bake, index: Int, now: Int) -> Bool {
+  stage = bake.recipe.stages.get(index) else return false
+  log = bake.logs.get(index)
+  folded = if @folds.is_empty() { @warmth.start } else { @folds[@folds.size - 1] + 5 }
+  hands_free = if @warmth.chill is some(chill) { chill.to + 5 } else { folded }
+
+  goes_on(@begin, log?.began, now, now)
+    and @warmth.start == @begin + stage.work_minutes
+    and folds_go_on(@folds, bake, index, @warmth.start, now)
+    and if @warmth.chill is some(stay) {
+      goes_on(stay.from, log?.chilled, folded, now)
+        and goes_on(stay.to, log?.taken_out, stay.from + 5, now)
+    }
+    and if bake.logs.get(index + 1) is some(next) {
+      @end == next.began and @warmth.chill?.to == log?.taken_out
+    } else {
+      @end >= hands_free
+    }
+}
+
+spec fn folds_go_on(folds: [Int], bake: Bake, index: Int, start: Int, now: Int) -> Bool {
+  every number, at in folds {
+    goes_on(
+      at,
+      bake.logs.get(index)?.folds.get(number),
+      if number == 0 { start } else { folds[number - 1] + 5 },
+      now,
+    )
+  }
+}
+
+spec fn goes_on(at: Int, recorded: Int?, hands_free: Int, now: Int) -> Bool {
+  if recorded is none { at >= max(hands_free, now) } else { recorded == at }
+}
+
 // A bake as it stands now, with the warm minutes that each of its stages needs.
 pub data Outlook { bake: Bake, needs: List<Int>, now: Int }
 
@@ -36,7 +73,8 @@ pub data Outlook { bake: Bake, needs: List<Int>, now: Int }
 // far as the recipe and the log allow.
 pub fn Outlook.time_stage(self, index: Int, earliest: Int, wish: Chill?) -> Timing {
   require 0 <= index < @bake.recipe.stages.size
-  claim result.suits(@bake, index)
+  claim result.suits(@bake, index) and result.goes_on_from(@bake, index, @now)
+  claim index < @bake.logs.size or result.begin == max(earliest, @now)
 
   begin = @bake.logs.get(index)?.began else max(earliest, @now)
   start = begin + @bake.recipe.stages[index].work_minutes
@@ -59,6 +97,7 @@ pub fn Outlook.can_chill(self, index: Int) -> Bool {
 fn Outlook.time_folds(self, index: Int, start: Int, deadline: Int) -> List<Int> {
   require 0 <= index < @bake.recipe.stages.size
   claim result.size == @bake.recipe.stages[index].folds
+  claim folds_go_on(result, @bake, index, start, @now)
 
   stage = @bake.recipe.stages[index]
   var folds = List<Int>()
