@@ -5,7 +5,8 @@ import ./hours { Hours }
 import ./jar { Jar, warm_minutes }
 import ./plan { Entry, Plan, lay_out }
 import ./promises {
-  agrees_with_timings, can_be_followed, ends_its_stay_well, keeps_the_rules, proposes_chills,
+  agrees_with_timings, can_be_followed, is_right_to_ask_for, ends_its_stay_well, keeps_the_rules,
+  proposes_chills,
 }
 import ./timing { Outlook }
 
@@ -17,6 +18,7 @@ pub data Advice { plan: Plan, avoided: List<Entry> = [], overrun_saved: Int = 0 
 pub fn advise(bake: Bake, hours: Hours, now: Int, start: Int, uses_fridge: Bool) -> Advice {
   claim keeps_the_rules(result.plan, bake, hours)
   claim can_be_followed(result.plan.entries, now)
+  claim is_right_to_ask_for(result.plan.next()?.step, bake)
   claim agrees_with_timings(result.plan.entries, result.plan.timings)
   claim every entry in result.plan.entries { ends_its_stay_well(entry, bake, hours, now) }
 

@@ -68,6 +68,8 @@ pub fn Bake.last_time(self) -> Int? { @time_of(try @last_step()) }
 
 // The steps that the baker could do now, whether or not the plan proposes them.
 pub fn Bake.open_steps(self) -> List<Step> {
+  claim every step: Step { result.has(step) == @is_open(step) }
+
   log = @logs.last() else return [Step { stage: 0, chore: :begin }]
   stage = @logs.size - 1
   nearby = [
@@ -79,7 +81,7 @@ pub fn Bake.open_steps(self) -> List<Step> {
   nearby.filter(step => @is_open(step))
 }
 
-fn Bake.is_open(self, step: Step) -> Bool {
+pub fn Bake.is_open(self, step: Step) -> Bool {
   log = @logs.last() else return step == Step { stage: 0, chore: :begin }
   current = @logs.size - 1
   stage = @recipe.stages[current]

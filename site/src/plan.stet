@@ -2,7 +2,8 @@
 import ./bake { Bake, Step }
 import ./hours { Hours }
 import ./promises {
-  agrees_with_timings, can_be_followed, is_sound, keeps_the_rules, proposes_chills, rest_of_stay,
+  agrees_with_timings, can_be_followed, is_right_to_ask_for, is_sound, keeps_the_rules,
+  proposes_chills, rest_of_stay,
 }
 import ./timing { Outlook, Timing, hands_on_minutes }
 import ./warmth { Chill }
@@ -15,7 +16,13 @@ pub data Entry { step: Step, at: Int, minutes: Int, is_done: Bool, warning: Text
 // There's a timing for each stage, and the entries are in the order in which they're done.
 pub data Plan { timings: List<Timing>, entries: List<Entry> }
 
-pub fn Plan.warnings(self) -> List<Entry> { @entries.filter(entry => entry.warning is not none) }
+pub fn Plan.warnings(self) -> List<Entry> {
+  claim every entry: Entry {
+    result.has(entry) == (@entries.has(entry) and entry.warning is not none)
+  }
+
+  @entries.filter(entry => entry.warning is not none)
+}
 
 // The total overrun of the steps that are still to do.
 pub fn Plan.overrun(self, hours: Hours) -> Int {
@@ -42,6 +49,7 @@ spec fn ends_its_stay_as_wished(entry: Entry, wishes: [Chill?], outlook: Outlook
 pub fn lay_out(outlook: Outlook, hours: Hours, start: Int, wishes: [Chill?]) -> Plan {
   claim keeps_the_rules(result, outlook.bake, hours)
   claim can_be_followed(result.entries, outlook.now)
+  claim is_right_to_ask_for(result.next()?.step, outlook.bake)
   claim agrees_with_timings(result.entries, result.timings)
   claim if only_ends_stays(wishes, outlook.bake) { not proposes_chills(result) }
   claim result.entries.all(entry => ends_its_stay_as_wished(entry, wishes, outlook))
@@ -59,7 +67,9 @@ pub fn lay_out(outlook: Outlook, hours: Hours, start: Int, wishes: [Chill?]) -> 
     timings.push(timing)
   }
 
-  Plan { timings, entries }
+  plan = Plan { timings, entries }
+  proof next_step_is_open(plan, bake, hours, outlook.now)
+  plan
 }
 
 fn stage_entries(

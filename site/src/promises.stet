@@ -74,7 +74,7 @@ pub spec fn are_in_order(entries: [Entry]) -> Bool {
   }
 }
 
-spec fn comes_before(first: Step, second: Step) -> Bool {
+pub spec fn comes_before(first: Step, second: Step) -> Bool {
   if first.stage != second.stage { return first.stage < second.stage }
   match (first.chore, second.chore) {
     (:begin, :fold(_) | :chill | :take_out) => true
@@ -94,6 +94,19 @@ pub spec fn can_be_followed(entries: [Entry], now: Int) -> Bool {
 
 spec fn can_follow(ahead: Entry, entry: Entry) -> Bool {
   if entry.is_done { ahead.is_done } else { entry.at >= ahead.at + ahead.minutes }
+}
+
+// The page asks for a step that it would record, and for none only when the last stage is folded
+// and out of the fridge. Dough that's in the fridge is never forgotten there.
+pub spec fn is_right_to_ask_for(next: Step?, bake: Bake) -> Bool {
+  step = next else return is_all_done(bake)
+  bake.is_open(step) and (step.chore == :take_out) == (bake.logs.last()?.is_in_fridge() == true)
+}
+
+spec fn is_all_done(bake: Bake) -> Bool {
+  every index, stage in bake.recipe.stages {
+    bake.logs.get(index) is some(log) and log.folds.size == stage.folds and not log.is_in_fridge()
+  }
 }
 
 // The schedule is drawn from the entries, and the fridge notice and the chart from the timings.

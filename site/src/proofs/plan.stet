@@ -101,3 +101,59 @@ spec fn adds_no_chills(timings: [Timing], bake: Bake) -> Bool {
     timing.warmth.chill is none or bake.logs.get(index)?.chilled is not none
   }
 }
+
+// The steps that have been recorded are just those of the plan that come before its next one.
+proof fn next_step_is_open(plan: Plan, bake: Bake, hours: Hours, now: Int) {
+  require keeps_the_rules(plan, bake, hours) and can_be_followed(plan.entries, now)
+  claim is_right_to_ask_for(plan.next()?.step, bake)
+
+  finished_steps_come_first(plan.entries, now)
+  next = plan.next()?.step
+  prove every step: Step {
+    (bake.time_of(step) is not none)
+      == (promises.is_called_for(step, plan.timings, bake) and is_before(step, next))
+  }
+
+  first_unrecorded_step_is_open(bake, plan.timings, next)
+}
+
+spec fn is_before(step: Step, next: Step?) -> Bool {
+  if next is some(later) { promises.comes_before(step, later) } else { true }
+}
+
+proof fn finished_steps_come_first(entries: [Entry], now: Int) {
+  require can_be_followed(entries, now)
+  claim every later, entry in entries {
+    every earlier in 0..later { entries[earlier].is_done or not entry.is_done }
+  }
+
+  if not entries.is_empty() { finished_steps_come_first(entries[..entries.size - 1], now) }
+}
+
+proof fn first_unrecorded_step_is_open(bake: Bake, timings: [Timing], next: Step?) {
+  require timings.size == bake.recipe.stages.size
+  require if next is some(step) {
+    promises.is_called_for(step, timings, bake)
+      and (step.chore != :chill or bake.recipe.stages[step.stage].can_chill)
+  }
+
+  require every step: Step {
+    (bake.time_of(step) is not none)
+      == (promises.is_called_for(step, timings, bake) and is_before(step, next))
+  }
+
+  claim is_right_to_ask_for(next, bake)
+
+  // These are the steps that could be open, and the one that began this stage.
+  prove bake.time_of(Step { stage: bake.logs.size, chore: :begin }) is none
+
+  if bake.logs.last() is some(log) {
+    stage = bake.logs.size - 1
+    prove bake.time_of(Step { stage, chore: :begin }) == log.began
+    prove bake.time_of(Step { stage, chore: :fold(log.folds.size) }) is none
+    prove bake.time_of(Step { stage, chore: :chill }) == log.chilled
+    prove bake.time_of(Step { stage, chore: :take_out }) == log.taken_out
+  }
+
+  if next is some(step) { prove bake.time_of(step) is none }
+}
