@@ -73,7 +73,7 @@ pub fn start_times(now: Int) -> List<Int> {
 // be ready. A reading can wait, so it's put off while the baker is away or the jar is in the
 // fridge.
 pub fn next_reading(jar: Jar, plan: Plan, hours: Hours, now: Int) -> Int? {
-  claim if result is some(at) { at >= now and not hours.is_away(at) }
+  claim if result is some(at) { at >= now and not hours.is_unavailable(at) }
 
   if jar.is_ready() { return none }
   timing = plan.timings[jar.stage]

@@ -24,6 +24,8 @@ pub fn Absence.covers(self, local: Int) -> Bool {
     @begins_on(day) and 0 <= local - (day * minutes_per_day + @from) < @length()
   }
 
+  claim result == @includes(local)
+
   (today, minute) = (day_of(local), minute_of_day(local))
   if minute >= @from {
     @begins_on(today) and minute - @from < @length()
@@ -32,16 +34,32 @@ pub fn Absence.covers(self, local: Int) -> Bool {
   }
 }
 
+// It last began on `day`, if that's one of its weekdays. Day 0 was a Thursday.
+spec fn Absence.includes(self, local: Int) -> Bool {
+  (day, minutes_in) = ((local - @from).floor_div(1440), (local - @from).floor_mod(1440))
+  @days.any(chosen => chosen == (day + 3).floor_mod(7))
+    and (@from == @to or minutes_in < (@to - @from).floor_mod(1440))
+}
+
 pub data Hours { absences: List<Absence>, zone: Zone = Zone {} }
 
+// What the claims mean by unavailable. It shares no code with the page, so a slip there can't hide.
+pub spec fn Hours.is_unavailable(self, minute: Int) -> Bool {
+  opaque
+  offset = @zone.shifts.last_where(shift => shift.at <= minute)?.offset else @zone.offset
+  @absences.any(absence => absence.includes(minute + offset))
+}
+
 pub fn Hours.is_away(self, minute: Int) -> Bool {
+  claim result == @is_unavailable(minute)
+
   local = @zone.local(minute)
   @absences.any(absence => absence.covers(local))
 }
 
 // Names the first absence that's met in the minutes from `from` up to, but not including, `to`.
 pub fn Hours.clash(self, from: Int, to: Int) -> Text? {
-  claim (result is not none) == any minute in from..to { @is_away(minute) }
+  claim (result is not none) == any minute in from..to { @is_unavailable(minute) }
 
   for minute in from..to {
     local = @zone.local(minute)
@@ -73,7 +91,7 @@ pub fn Hours.overrun(self, at: Int, minutes: Int) -> Int {
 
 pub spec fn Hours.is_free(self, at: Int, minutes: Int) -> Bool {
   every minute: Int {
-    if at <= minute < at + minutes { not @is_away(minute) }
+    if at <= minute < at + minutes { not @is_unavailable(minute) }
   }
 }
 

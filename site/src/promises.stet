@@ -27,7 +27,7 @@ pub spec fn is_sound(entry: Entry, bake: Bake, hours: Hours) -> Bool {
   stage = bake.recipe.stages.get(entry.step.stage) else return false
   minutes = if entry.step.chore == :begin { stage.work_minutes } else { 5 }
   lands_badly = any minute: Int {
-    entry.at <= minute < entry.at + minutes and hours.is_away(minute)
+    entry.at <= minute < entry.at + minutes and hours.is_unavailable(minute)
   }
 
   is_warned_of = (entry.warning is not none) == (lands_badly and not entry.is_done)
