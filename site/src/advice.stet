@@ -6,7 +6,7 @@ import ./jar { Jar, warm_minutes }
 import ./plan { Entry, Plan, lay_out }
 import ./promises {
   agrees_with_timings, can_be_followed, is_right_to_ask_for, ends_its_stay_well, keeps_the_rules,
-  proposes_chills,
+  proposes_chills, total_overrun,
 }
 import ./timing { Outlook }
 
@@ -26,7 +26,16 @@ pub fn advise(bake: Bake, hours: Hours, now: Int, start: Int, uses_fridge: Bool)
   spec without = Search(outlook_for(bake, now), hours, start).best_plan(adds_chills: false)
   claim not proposes_chills(without)
   claim result.plan == without or (uses_fridge and result.overrun_saved > 0)
-  claim result.overrun_saved == without.overrun(hours) - result.plan.overrun(hours)
+  claim result.overrun_saved
+    == total_overrun(without, bake, hours) - total_overrun(result.plan, bake, hours)
+
+  // The notice names a step as avoided exactly when the chills took its warning away.
+  claim every entry: Entry {
+    result.avoided.has(entry)
+      == (without.entries.has(entry)
+        and entry.warning is not none
+        and result.plan.entries.all(kept => kept.step != entry.step or kept.warning is none))
+  }
 
   search = Search(outlook_for(bake, now), hours, start)
   plain = search.best_plan(adds_chills: false)

@@ -82,11 +82,27 @@ pub fn Hours.overrun(self, at: Int, minutes: Int) -> Int {
     if at - result < other < at + result { not @is_free(other, minutes) }
   }
 
+  claim result == @shortest_way_out(at, minutes)
+
   for shift in 0..most_overrun {
+    invariant @shortest_way_out(at, minutes) == @way_out_from(shift, at, minutes)
+
     if @fits(at - shift, minutes) or @fits(at + shift, minutes) { return shift }
   }
 
   most_overrun
+}
+
+// A step's overrun, for claims that add overruns up.
+pub spec fn Hours.shortest_way_out(self, at: Int, minutes: Int) -> Int {
+  opaque
+  @way_out_from(0, at, minutes)
+}
+
+spec fn Hours.way_out_from(self, shift: Int, at: Int, minutes: Int) -> Int {
+  if shift >= 1440 { return 1440 }
+  if @is_free(at - shift, minutes) or @is_free(at + shift, minutes) { return shift }
+  @way_out_from(shift + 1, at, minutes)
 }
 
 pub spec fn Hours.is_free(self, at: Int, minutes: Int) -> Bool {

@@ -3,7 +3,7 @@ import ./bake { Bake, Step }
 import ./hours { Hours }
 import ./promises {
   agrees_with_timings, can_be_followed, is_right_to_ask_for, is_sound, keeps_the_rules,
-  proposes_chills, rest_of_stay,
+  proposes_chills, rest_of_stay, total_overrun,
 }
 import ./timing { Outlook, Timing, hands_on_minutes }
 import ./warmth { Chill }
@@ -26,6 +26,12 @@ pub fn Plan.warnings(self) -> List<Entry> {
 
 // The total overrun of the steps that are still to do.
 pub fn Plan.overrun(self, hours: Hours) -> Int {
+  claim every bake: Bake {
+    if @entries.all(entry => is_sound(entry, bake, hours)) {
+      result == total_overrun(self, bake, hours)
+    }
+  }
+
   @entries.sum(entry => if entry.is_done { 0 } else { hours.overrun(entry.at, entry.minutes) })
 }
 

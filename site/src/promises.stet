@@ -25,7 +25,7 @@ pub spec fn keeps_the_rules(plan: Plan, bake: Bake, hours: Hours) -> Bool {
 // hide.
 pub spec fn is_sound(entry: Entry, bake: Bake, hours: Hours) -> Bool {
   stage = bake.recipe.stages.get(entry.step.stage) else return false
-  minutes = if entry.step.chore == :begin { stage.work_minutes } else { 5 }
+  minutes = length_of(entry.step.chore, stage)
   lands_badly = any minute: Int {
     entry.at <= minute < entry.at + minutes and hours.is_unavailable(minute)
   }
@@ -34,6 +34,10 @@ pub spec fn is_sound(entry: Entry, bake: Bake, hours: Hours) -> Bool {
   is_allowed = stage.can_chill or entry.step.chore is not :chill | :take_out
   keeps_its_time = bake.time_of(entry.step) == if entry.is_done { some(entry.at) } else { none }
   entry.minutes == minutes and is_warned_of and is_allowed and keeps_its_time
+}
+
+spec fn length_of(chore: Chore, stage: Stage) -> Int {
+  if chore == :begin { stage.work_minutes } else { 5 }
 }
 
 pub spec fn count_folds(entries: [Entry]) -> Int {
@@ -123,6 +127,17 @@ pub spec fn time_in(timing: Timing, chore: Chore) -> Int? {
     :chill => timing.warmth.chill?.from
     :take_out => timing.warmth.chill?.to
   }
+}
+
+// The overruns of the steps that haven't been recorded, with their lengths taken from the recipe.
+pub spec fn total_overrun(plan: Plan, bake: Bake, hours: Hours) -> Int {
+  plan.entries.sum(entry => overrun_of(entry, bake, hours))
+}
+
+spec fn overrun_of(entry: Entry, bake: Bake, hours: Hours) -> Int {
+  stage = bake.recipe.stages.get(entry.step.stage) else return 0
+  if bake.time_of(entry.step) is not none { return 0 }
+  hours.shortest_way_out(entry.at, length_of(entry.step.chore, stage))
 }
 
 pub spec fn proposes_chills(plan: Plan) -> Bool { plan.entries.any(is_proposed_chill) }
