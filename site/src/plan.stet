@@ -2,8 +2,8 @@
 import ./bake { Bake, Step }
 import ./hours { Hours }
 import ./promises {
-  agrees_with_timings, can_be_followed, is_right_to_ask_for, is_sound, keeps_the_rules,
-  proposes_chills, rest_of_stay, total_overrun,
+  agrees_with_timings, can_be_followed, follows_the_forecast, is_right_to_ask_for, is_sound,
+  keeps_the_rules, proposes_chills, rest_of_stay, total_overrun,
 }
 import ./timing { Outlook, Timing, hands_on_minutes }
 import ./warmth { Chill }
@@ -57,6 +57,7 @@ pub fn lay_out(outlook: Outlook, hours: Hours, start: Int, wishes: [Chill?]) -> 
   claim can_be_followed(result.entries, outlook.now)
   claim is_right_to_ask_for(result.next()?.step, outlook.bake)
   claim agrees_with_timings(result.entries, result.timings)
+  claim follows_the_forecast(result.timings, outlook.bake, outlook.needs, start, outlook.now)
   claim if only_ends_stays(wishes, outlook.bake) { not proposes_chills(result) }
   claim result.entries.all(entry => ends_its_stay_as_wished(entry, wishes, outlook))
 
@@ -64,6 +65,7 @@ pub fn lay_out(outlook: Outlook, hours: Hours, start: Int, wishes: [Chill?]) -> 
   var timings = List<Timing>(), entries = List<Entry>()
   for index in 0..bake.recipe.stages.size {
     invariant timings.size == index and lists_stages(entries, timings, bake, hours, outlook.now)
+    invariant follows_the_forecast(timings, bake, outlook.needs, start, outlook.now)
     invariant if only_ends_stays(wishes, bake) { adds_no_chills(timings, bake) }
     invariant entries.all(entry => ends_its_stay_as_wished(entry, wishes, outlook))
 

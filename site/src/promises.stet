@@ -129,6 +129,34 @@ pub spec fn time_in(timing: Timing, chore: Chore) -> Int? {
   }
 }
 
+// Each stage that isn't over lasts until the dough is ready by the forecast, `needs`. It ends as
+// soon as the dough is ready and the stage's own steps are over, and then the next one begins.
+pub spec fn follows_the_forecast(
+  timings: [Timing],
+  bake: Bake,
+  needs: [Int],
+  start: Int,
+  now: Int,
+) -> Bool {
+  every index, timing in timings {
+    earliest = if index == 0 { start } else { timings[index - 1].end }
+    timing.begin == (bake.logs.get(index)?.began else max(earliest, now))
+      and ends_when_ready(timing, index, bake, needs)
+  }
+}
+
+pub spec fn ends_when_ready(timing: Timing, index: Int, bake: Bake, needs: [Int]) -> Bool {
+  stage = bake.recipe.stages.get(index) else return false
+  need = needs.get(index) else return false
+  if timing.warmth.start != timing.begin + stage.work_minutes { return false }
+  if bake.logs.get(index + 1) is some(next) { return timing.end == next.began }
+  timing.end >= timing.hands_free()
+    and timing.warmth.ripeness(timing.end) >= need
+    and (timing.end == timing.hands_free()
+      or timing.end == timing.warmth.start
+      or timing.warmth.ripeness(timing.end - 1) < need)
+}
+
 // The overruns of the steps that haven't been recorded, with their lengths taken from the recipe.
 pub spec fn total_overrun(plan: Plan, bake: Bake, hours: Hours) -> Int {
   plan.entries.sum(entry => overrun_of(entry, bake, hours))

@@ -1,5 +1,6 @@
 // Works out the times within one stage, going on from whatever has been recorded.
 import ./bake { Bake, Chore, StageLog }
+import ./promises { ends_when_ready }
 import ./recipe { Stage }
 import ./warmth { Chill, Warmth }
 
@@ -21,6 +22,15 @@ pub data Timing { begin: Int, folds: List<Int>, warmth: Warmth, end: Int }
 // When the stage's first work and all of its folds are over.
 pub fn Timing.folded(self) -> Int { (@folds.last() else return @warmth.start) + quick_minutes }
 
+spec fn Timing.end_of_folds(self) -> Int {
+  if @folds.is_empty() { @warmth.start } else { @folds[@folds.size - 1] + 5 }
+}
+
+// When the last of the stage's steps is over.
+pub spec fn Timing.hands_free(self) -> Int {
+  if @warmth.chill is some(chill) { chill.to + 5 } else { @end_of_folds() }
+}
+
 // A timing has all of its stage's folds, any chill that was recorded, and no forbidden one.
 pub spec fn Timing.suits(self, bake: Bake, index: Int) -> Bool {
   stage = bake.recipe.stages.get(index) else return false
@@ -34,20 +44,18 @@ pub spec fn Timing.suits(self, bake: Bake, index: Int) -> Bool {
 pub spec fn Timing.goes_on_from(self, bake: Bake, index: Int, now: Int) -> Bool {
   stage = bake.recipe.stages.get(index) else return false
   log = bake.logs.get(index)
-  folded = if @folds.is_empty() { @warmth.start } else { @folds[@folds.size - 1] + 5 }
-  hands_free = if @warmth.chill is some(chill) { chill.to + 5 } else { folded }
 
   goes_on(@begin, log?.began, now, now)
     and @warmth.start == @begin + stage.work_minutes
     and folds_go_on(@folds, bake, index, @warmth.start, now)
     and if @warmth.chill is some(stay) {
-      goes_on(stay.from, log?.chilled, folded, now)
+      goes_on(stay.from, log?.chilled, @end_of_folds(), now)
         and goes_on(stay.to, log?.taken_out, stay.from + 5, now)
     }
     and if bake.logs.get(index + 1) is some(next) {
       @end == next.began and @warmth.chill?.to == log?.taken_out
     } else {
-      @end >= hands_free
+      @end >= @hands_free()
     }
 }
 
@@ -75,6 +83,7 @@ pub fn Outlook.time_stage(self, index: Int, earliest: Int, wish: Chill?) -> Timi
   require 0 <= index < @bake.recipe.stages.size
   claim result.suits(@bake, index) and result.goes_on_from(@bake, index, @now)
   claim index < @bake.logs.size or result.begin == max(earliest, @now)
+  claim ends_when_ready(result, index, @bake, @needs)
 
   begin = @bake.logs.get(index)?.began else max(earliest, @now)
   start = begin + @bake.recipe.stages[index].work_minutes

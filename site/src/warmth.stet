@@ -18,8 +18,22 @@ fn Warmth.cold_spell(self) -> (Int, Int) {
   (onset, max(chill.to + lag_minutes - @start - onset, 0))
 }
 
+// What the claims mean by warm minutes. The dough is cold from 45 minutes after it goes in until 45
+// minutes after it comes out, and those minutes count for a twelfth.
+pub spec fn Warmth.ripeness(self, at: Int) -> Int {
+  cold = if @chill is some(chill) {
+    max(min(at, chill.to + 45) - max(@start, chill.from + 45), 0)
+  } else {
+    0
+  }
+
+  max(at - @start, 0) - cold + cold / 12
+}
+
 // The warm minutes that the dough has had by a time.
 pub fn Warmth.by(self, at: Int) -> Int {
+  claim result == @ripeness(at)
+
   (onset, length) = @cold_spell()
   elapsed = max(at - @start, 0)
   cold = (elapsed - onset).clamp(0, length)
@@ -28,8 +42,8 @@ pub fn Warmth.by(self, at: Int) -> Int {
 
 // The first time by which the dough has had this many warm minutes.
 pub fn Warmth.reaches(self, warm_minutes: Int) -> Int {
-  claim result >= @start and @by(result) >= warm_minutes
-  claim result == @start or @by(result - 1) < warm_minutes
+  claim result >= @start and @ripeness(result) >= warm_minutes
+  claim result == @start or @ripeness(result - 1) < warm_minutes
 
   (onset, length) = @cold_spell()
   if warm_minutes <= onset { return @start + max(warm_minutes, 0) }
