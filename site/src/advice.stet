@@ -5,8 +5,8 @@ import ./hours { Hours }
 import ./jar { Jar, warm_minutes }
 import ./plan { Entry, Plan, lay_out }
 import ./promises {
-  agrees_with_timings, can_be_followed, is_right_to_ask_for, ends_its_stay_well,
-  follows_the_forecast, keeps_the_rules, proposes_chills, total_overrun,
+  agrees_with_timings, can_be_followed, chills_within_limits, is_right_to_ask_for,
+  ends_its_stay_well, follows_the_forecast, keeps_the_rules, proposes_chills, total_overrun,
 }
 import ./timing { Outlook }
 
@@ -21,6 +21,7 @@ pub fn advise(bake: Bake, hours: Hours, now: Int, start: Int, uses_fridge: Bool)
   claim is_right_to_ask_for(result.plan.next()?.step, bake)
   claim agrees_with_timings(result.plan.entries, result.plan.timings)
   claim follows_the_forecast(result.plan.timings, bake, warm_minutes(bake), start, now)
+  claim chills_within_limits(result.plan.timings, bake, warm_minutes(bake))
   claim every entry in result.plan.entries { ends_its_stay_well(entry, bake, hours, now) }
 
   // A plan with proposed chills has less total overrun than the plan without them.

@@ -4,7 +4,7 @@ import ./bake { StageLog }
 import ./diary { Diary }
 import ./hours { Hours }
 import ./plan { Plan, lay_out, only_ends_stays }
-import ./promises { ends_its_stay_well, rest_of_stay }
+import ./promises { chill_is_within_limits, chills_within_limits, ends_its_stay_well, rest_of_stay }
 import ./timing { Outlook, Timing, quick_minutes }
 import ./warmth { Chill }
 
@@ -34,8 +34,13 @@ fn Tally.add_step(edit self, diary: Diary, at: Int, minutes: Int) {
 // The lowest is the best.
 fn Tally.score(self, end: Int) -> (Int, Int) { (@overrun, @cost + end) }
 
-// A way through the stages so far.
-data Route { wishes: List<Chill?> = [], end: Int, tally: Tally }
+// A way through the stages so far. Only the proofs keep its timings.
+data Route {
+  wishes: List<Chill?> = [],
+  end: Int,
+  tally: Tally,
+  timings: ProofOnly<List<Timing>> = proof_only([]),
+}
 
 fn Route.score(self) -> (Int, Int) { @tally.score(@end) }
 
@@ -75,9 +80,15 @@ pub fn Search.best_plan(self, adds_chills: Bool) -> Plan {
     }
   }
 
+  claim if @outlook.needs.size == @outlook.bake.recipe.stages.size {
+    chills_within_limits(result.timings, @outlook.bake, @outlook.needs)
+  }
+
   var routes = @routes(adds_chills, :round_and_clear)
   if routes.is_empty() { routes = @routes(adds_chills, :with_edges) }
-  lay_out(@outlook, @hours, @start, routes[0].wishes)
+  plan = lay_out(@outlook, @hours, @start, routes[0].wishes)
+  proof wishes_decide_timings(@outlook, plan.timings, routes[0].timings, @start, routes[0].wishes)
+  plan
 }
 
 // Routes through the whole bake, with the best first.
@@ -98,6 +109,8 @@ fn Search.routes(self, adds_chills: Bool, pass: Pass) -> List<Route> {
       // Stays that begin together come shortest first, so once one spoils the dough, the rest do.
       var spoiled_from: Int? = none
       for wish in @choices(index, route.end, adds_chills, has_edges: pass == :with_edges) {
+        invariant every _, kept in best { @has_wishes_for(kept, index + 1, adds_chills) }
+
         if wish is some(chill) and spoiled_from == chill.from { continue }
         timing = @outlook.time_stage(index, route.end, wish)
         tally = @tally_stage(route.tally, index, timing) else {
@@ -105,10 +118,17 @@ fn Search.routes(self, adds_chills: Bool, pass: Pass) -> List<Route> {
           continue
         }
 
+        prove chill_is_within_limits(timing, index, @outlook.bake, @outlook.needs)
+        prove @outlook.gives(route.timings + [timing], @start, route.wishes + [wish])
         if pass == :round_and_clear and tally.overrun > 0 { continue }
         slot = if pass == :round_and_clear { timing.end / 30 } else { timing.end }
         if best.get(slot) is some(rival) and rival.score() <= tally.score(timing.end) { continue }
-        best[slot] = Route { wishes: route.wishes + [wish], end: timing.end, tally }
+        best[slot] = Route {
+          wishes: route.wishes + [wish],
+          end: timing.end,
+          tally,
+          timings: proof_only(route.timings + [timing]),
+        }
       }
     }
 
@@ -127,6 +147,22 @@ spec fn Search.has_wishes_for(self, route: Route, stages: Int, adds_chills: Bool
   route.wishes.size == stages
     and (adds_chills or only_ends_stays(route.wishes, @outlook.bake))
     and every index, wish in route.wishes { @is_good_wish(wish, index) }
+    and route.timings.size == stages
+    and route.end == (route.timings.last()?.end else @start)
+    and @outlook.gives(route.timings, @start, route.wishes)
+    and chills_within_limits(route.timings, @outlook.bake, @outlook.needs)
+}
+
+// So the plan that's laid out has the timings that the search judged.
+proof fn wishes_decide_timings(
+  outlook: Outlook,
+  laid_out: [Timing],
+  judged: [Timing],
+  start: Int,
+  wishes: [Chill?],
+) {
+  require outlook.gives(laid_out, start, wishes) and outlook.gives(judged, start, wishes)
+  claim every index in 0..min(laid_out.size, judged.size) { laid_out[index] == judged[index] }
 }
 
 // If this stage's dough is in the fridge, the wish keeps `ends_its_stay_well`, going by the diary.
@@ -162,6 +198,11 @@ fn Search.choices(
   has_edges: Bool,
 ) -> List<Chill?> {
   claim result.all(wish => @is_good_wish(wish, index))
+  claim every wish in result {
+    if wish is some(chill) and @outlook.bake.logs.get(index)?.chilled is none {
+      chill.to - chill.from <= @outlook.bake.recipe.stages[index].max_fridge_hours * 60
+    }
+  }
 
   var found: List<Chill?> = [none]
   if not @outlook.can_chill(index) { return found }
@@ -207,6 +248,11 @@ fn Search.times_to_chill(self, index: Int, earliest: Int, has_edges: Bool) -> Se
 // Adds what's still to do in a stage, and the beginning of the next one. It's none for a chill that
 // would spoil the dough.
 fn Search.tally_stage(self, take tally: Tally, index: Int, timing: Timing) -> Tally? {
+  claim (result is none)
+    == (timing.warmth.chill is not none
+      and @outlook.bake.logs.get(index)?.chilled is none
+      and timing.warmth.ripeness(timing.end) > @outlook.needs[index] + 45)
+
   stage = @outlook.bake.recipe.stages[index]
   log: read StageLog? = @outlook.bake.logs.get(index)
   if timing.warmth.chill is some(chill) {

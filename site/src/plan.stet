@@ -58,6 +58,7 @@ pub fn lay_out(outlook: Outlook, hours: Hours, start: Int, wishes: [Chill?]) -> 
   claim is_right_to_ask_for(result.next()?.step, outlook.bake)
   claim agrees_with_timings(result.entries, result.timings)
   claim follows_the_forecast(result.timings, outlook.bake, outlook.needs, start, outlook.now)
+  claim outlook.gives(result.timings, start, wishes)
   claim if only_ends_stays(wishes, outlook.bake) { not proposes_chills(result) }
   claim result.entries.all(entry => ends_its_stay_as_wished(entry, wishes, outlook))
 
@@ -66,6 +67,7 @@ pub fn lay_out(outlook: Outlook, hours: Hours, start: Int, wishes: [Chill?]) -> 
   for index in 0..bake.recipe.stages.size {
     invariant timings.size == index and lists_stages(entries, timings, bake, hours, outlook.now)
     invariant follows_the_forecast(timings, bake, outlook.needs, start, outlook.now)
+    invariant outlook.gives(timings, start, wishes)
     invariant if only_ends_stays(wishes, bake) { adds_no_chills(timings, bake) }
     invariant entries.all(entry => ends_its_stay_as_wished(entry, wishes, outlook))
 

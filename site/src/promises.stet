@@ -157,6 +157,21 @@ pub spec fn ends_when_ready(timing: Timing, index: Int, bake: Bake, needs: [Int]
       or timing.warmth.ripeness(timing.end - 1) < need)
 }
 
+// A proposed chill lasts no longer than its stage allows, and leaves the dough at most 45 warm
+// minutes past ready when the stage ends.
+pub spec fn chills_within_limits(timings: [Timing], bake: Bake, needs: [Int]) -> Bool {
+  every index, timing in timings { chill_is_within_limits(timing, index, bake, needs) }
+}
+
+pub spec fn chill_is_within_limits(timing: Timing, index: Int, bake: Bake, needs: [Int]) -> Bool {
+  chill = timing.warmth.chill else return true
+  if bake.logs.get(index)?.chilled is not none { return true }
+  stage = bake.recipe.stages.get(index) else return false
+  need = needs.get(index) else return false
+  chill.to - chill.from <= stage.max_fridge_hours * 60
+    and timing.warmth.ripeness(timing.end) <= need + 45
+}
+
 // The overruns of the steps that haven't been recorded, with their lengths taken from the recipe.
 pub spec fn total_overrun(plan: Plan, bake: Bake, hours: Hours) -> Int {
   plan.entries.sum(entry => overrun_of(entry, bake, hours))

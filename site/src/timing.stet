@@ -97,6 +97,15 @@ pub fn Outlook.time_stage(self, index: Int, earliest: Int, wish: Chill?) -> Timi
   timing
 }
 
+// Each stage is timed by its wish, from the end of the stage before it.
+pub spec fn Outlook.gives(self, timings: [Timing], start: Int, wishes: [Chill?]) -> Bool {
+  every index, timing in timings {
+    earliest = if index == 0 { start } else { timings[index - 1].end }
+    wish = if index < wishes.size { wishes[index] } else { none }
+    index < @bake.recipe.stages.size and @time_stage(index, earliest, wish) == timing
+  }
+}
+
 // Whether the recipe lets this stage be chilled, and the stage isn't over.
 pub fn Outlook.can_chill(self, index: Int) -> Bool {
   @bake.recipe.stages[index].can_chill and index >= @bake.logs.size - 1
