@@ -200,7 +200,8 @@ fn Search.choices(
   claim result.all(wish => @is_good_wish(wish, index))
   claim every wish in result {
     if wish is some(chill) and @outlook.bake.logs.get(index)?.chilled is none {
-      chill.to - chill.from <= @outlook.bake.recipe.stages[index].max_fridge_hours * 60
+      60 <= chill.to - chill.from <= @outlook.bake.recipe.stages[index].max_fridge_hours * 60
+        and @is_late_enough(chill.from, index, earliest)
     }
   }
 
@@ -236,6 +237,8 @@ fn Search.times_to_take_out(self, chilled: Int, limit: Int, has_edges: Bool) -> 
 // Dough can go in straight after its folds, whether or not they're hurried, or later when she's
 // free.
 fn Search.times_to_chill(self, index: Int, earliest: Int, has_edges: Bool) -> Set<Int> {
+  claim every from in result { @is_late_enough(from, index, earliest) }
+
   now = @outlook.now
   unhurried = @outlook.time_stage(index, earliest, none)
   hurried = @outlook.time_stage(index, earliest, Chill { from: now, to: now })
@@ -243,6 +246,13 @@ fn Search.times_to_chill(self, index: Int, earliest: Int, has_edges: Bool) -> Se
   spacing = if unhurried.end - soonest <= 6 * 60 { 15 } else { 60 }
   later = @diary.trip_times(soonest, unhurried.end, spacing, has_edges)
   Set.of(later + [soonest, max(unhurried.folded(), soonest)])
+}
+
+// A chill that's wished for at `from` needn't be put off.
+spec fn Search.is_late_enough(self, from: Int, index: Int, earliest: Int) -> Bool {
+  stage = @outlook.bake.recipe.stages.get(index) else return false
+  begin = @outlook.bake.logs.get(index)?.began else max(earliest, @outlook.now)
+  from >= max(@outlook.soonest_folded(index, begin + stage.work_minutes), @outlook.now)
 }
 
 // Adds what's still to do in a stage, and the beginning of the next one. It's none for a chill that

@@ -157,7 +157,7 @@ pub spec fn ends_when_ready(timing: Timing, index: Int, bake: Bake, needs: [Int]
       or timing.warmth.ripeness(timing.end - 1) < need)
 }
 
-// A proposed chill lasts no longer than its stage allows, and leaves the dough at most 45 warm
+// A proposed chill lasts from an hour up to its stage's limit, and leaves the dough at most 45 warm
 // minutes past ready when the stage ends.
 pub spec fn chills_within_limits(timings: [Timing], bake: Bake, needs: [Int]) -> Bool {
   every index, timing in timings { chill_is_within_limits(timing, index, bake, needs) }
@@ -168,7 +168,7 @@ pub spec fn chill_is_within_limits(timing: Timing, index: Int, bake: Bake, needs
   if bake.logs.get(index)?.chilled is not none { return true }
   stage = bake.recipe.stages.get(index) else return false
   need = needs.get(index) else return false
-  chill.to - chill.from <= stage.max_fridge_hours * 60
+  60 <= chill.to - chill.from <= stage.max_fridge_hours * 60
     and timing.warmth.ripeness(timing.end) <= need + 45
 }
 

@@ -22,8 +22,10 @@ pub data Timing { begin: Int, folds: List<Int>, warmth: Warmth, end: Int }
 // When the stage's first work and all of its folds are over.
 pub fn Timing.folded(self) -> Int { (@folds.last() else return @warmth.start) + quick_minutes }
 
-spec fn Timing.end_of_folds(self) -> Int {
-  if @folds.is_empty() { @warmth.start } else { @folds[@folds.size - 1] + 5 }
+pub spec fn Timing.end_of_folds(self) -> Int { end_of(@folds, @warmth.start) }
+
+spec fn end_of(folds: [Int], start: Int) -> Int {
+  if folds.is_empty() { start } else { folds[folds.size - 1] + 5 }
 }
 
 // When the last of the stage's steps is over.
@@ -85,6 +87,13 @@ pub fn Outlook.time_stage(self, index: Int, earliest: Int, wish: Chill?) -> Timi
   claim index < @bake.logs.size or result.begin == max(earliest, @now)
   claim ends_when_ready(result, index, @bake, @needs)
 
+  // The folds are hurried for a chill, so it's only put off if they couldn't be over in time.
+  spec soonest = @soonest_folded(index, result.warmth.start)
+  claim result.end_of_folds() >= soonest
+  claim if wish is some(chill) and @can_chill(index) and chill.from >= soonest {
+    result.end_of_folds() <= chill.from
+  }
+
   begin = @bake.logs.get(index)?.began else max(earliest, @now)
   start = begin + @bake.recipe.stages[index].work_minutes
   granted = if @can_chill(index) { wish } else { none }
@@ -116,11 +125,19 @@ fn Outlook.time_folds(self, index: Int, start: Int, deadline: Int) -> List<Int> 
   require 0 <= index < @bake.recipe.stages.size
   claim result.size == @bake.recipe.stages[index].folds
   claim folds_go_on(result, @bake, index, start, @now)
+  claim end_of(result, start) >= @soonest_folded(index, start)
+  claim if deadline >= @soonest_folded(index, start) { end_of(result, start) <= deadline }
 
   stage = @bake.recipe.stages[index]
   var folds = List<Int>()
   if @bake.logs.get(index) is some(log) { folds.extend(log.folds) }
   while folds.size < stage.folds {
+    invariant folds.size <= stage.folds and folds_go_on(folds, @bake, index, start, @now)
+    invariant hurried_end(stage, folds, start, @now) >= @soonest_folded(index, start)
+    invariant if deadline >= @soonest_folded(index, start) {
+      hurried_end(stage, folds, start, @now) <= deadline
+    }
+
     previous = folds.last() else start
     room = (deadline - quick_minutes - previous) / (stage.folds - folds.size)
     gap = min(max(room, shortest_fold_gap), stage.fold_gap)
@@ -128,6 +145,19 @@ fn Outlook.time_folds(self, index: Int, start: Int, deadline: Int) -> List<Int> 
   }
 
   folds
+}
+
+// When a stage's folds would be over if all that haven't been recorded were hurried.
+pub spec fn Outlook.soonest_folded(self, index: Int, start: Int) -> Int {
+  stage = @bake.recipe.stages.get(index) else return start
+  log = @bake.logs.get(index) else return hurried_end(stage, [], start, @now)
+  hurried_end(stage, log.folds, start, @now)
+}
+
+spec fn hurried_end(stage: Stage, folds: [Int], start: Int, now: Int) -> Int {
+  if folds.size >= stage.folds { return end_of(folds, start) }
+  gap = min(15, stage.fold_gap)
+  max((folds.last() else start) + gap, now) + (stage.folds - folds.size - 1) * gap + 5
 }
 
 fn Outlook.time_chill(self, index: Int, folded: Int, wish: Chill?) -> Chill? {
