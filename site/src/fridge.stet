@@ -95,20 +95,31 @@ pub fn Search.best_plan(self, adds_chills: Bool) -> Plan {
 fn Search.routes(self, adds_chills: Bool, pass: Pass) -> List<Route> {
   claim result.all(route => @has_wishes_for(route, @outlook.needs.size, adds_chills))
 
+  // The second pass never gives up, so there's always a plan to show.
+  claim pass == :round_and_clear or not result.is_empty()
+
   var routes: List<Route> = [Route { end: @start, tally: @tally_beginning(Tally {}, 0, @start) }]
   for index in 0..@outlook.needs.size {
     // Each route has one of the choices for each stage so far.
     invariant routes.all(route => @has_wishes_for(route, index, adds_chills))
+    invariant pass == :round_and_clear or not routes.is_empty()
 
     // Routes that end together have the same future, so only the best goes on. For the first pass,
     // the same half hour is near enough.
     var best = Map<Int, Route>()
-    for route in routes {
+    for routes_tried, route in routes {
+      invariant pass == :round_and_clear or routes_tried == 0 or best.size > 0
       invariant every _, kept in best { @has_wishes_for(kept, index + 1, adds_chills) }
 
       // Stays that begin together come shortest first, so once one spoils the dough, the rest do.
       var spoiled_from: Int? = none
-      for wish in @choices(index, route.end, adds_chills, has_edges: pass == :with_edges) {
+      for tried, wish in @choices(index, route.end, adds_chills, has_edges: pass == :with_edges) {
+        invariant if tried == 0 {
+          spoiled_from is none
+        } else {
+          pass == :round_and_clear or best.size > 0
+        }
+
         invariant every _, kept in best { @has_wishes_for(kept, index + 1, adds_chills) }
 
         if wish is some(chill) and spoiled_from == chill.from { continue }
@@ -180,6 +191,8 @@ fn most_promising(routes: [Route]) -> List<Route> {
     any route in routes { identical(kept, route) }
   }
 
+  claim result.is_empty() == routes.is_empty()
+
   var kept = List<Route>(), half_hours = Set<Int>()
   for rank, route in routes {
     if half_hours.size == routes_kept { break }
@@ -198,6 +211,13 @@ fn Search.choices(
   has_edges: Bool,
 ) -> List<Chill?> {
   claim result.all(wish => @is_good_wish(wish, index))
+
+  // With the edges, there's a first choice, and it proposes no chill that could be turned down.
+  claim if has_edges {
+    result.first() is some(wish)
+      and (wish is none or @outlook.bake.logs.get(index)?.chilled is not none)
+  }
+
   claim every wish in result {
     if wish is some(chill) and @outlook.bake.logs.get(index)?.chilled is none {
       60 <= chill.to - chill.from <= @outlook.bake.recipe.stages[index].max_fridge_hours * 60
