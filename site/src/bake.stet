@@ -1,5 +1,6 @@
 // What has really happened to one batch of dough. Nothing here knows about the forecast.
 import json { Json }
+import ./promises { comes_before }
 import ./recipe { Recipe }
 
 // Folds are numbered from 0 in each stage.
@@ -61,6 +62,12 @@ pub fn Bake.has_begun(self) -> Bool { not @logs.is_empty() }
 pub fn Bake.time_of(self, step: Step) -> Int? { (try @logs.get(step.stage)).time_of(step.chore) }
 
 pub fn Bake.last_step(self) -> Step? {
+  claim (result is none) == @logs.is_empty()
+  claim if result is some(last) {
+    @time_of(last) is not none
+      and every step: Step { @time_of(step) is none or not comes_before(last, step) }
+  }
+
   Step { stage: @logs.size - 1, chore: (try @logs.last()).last_chore() }
 }
 

@@ -40,7 +40,17 @@ pub fn Kitchen.remove_recipe(edit self, id: Int) {
 pub data Batch { begun: Bake? = none, planned_start: Int? = none, uses_fridge: Bool = true }
 pub Batch is Json
 
-pub fn Batch.bake(self, recipe: Recipe) -> Bake { @begun else Bake(recipe) }
+pub fn Batch.bake(self, recipe: Recipe) -> Bake {
+  claim if @begun is some(bake) {
+    result == bake
+  } else {
+    result.recipe == recipe and not result.has_begun()
+  }
+
+  @begun else Bake(recipe)
+}
+
+spec fn Batch.time_of(self, step: Step) -> Int? { (try @begun).time_of(step) }
 
 pub fn Batch.start(self, recipe: Recipe, hours: Hours, now: Int) -> Int {
   max(@planned_start else likely_start(@bake(recipe), hours, now), now)
@@ -54,16 +64,36 @@ pub fn Batch.record(edit self, recipe: Recipe, step: Step, at: Int) {
     }
   }
 
+  // A step that's open is recorded at that time, and nothing else is.
+  spec so_far = (old self).bake(recipe)
+  spec is_accepted = so_far.is_open(step) and at >= (so_far.last_time() else at)
+  claim every other: Step {
+    @time_of(other)
+      == if is_accepted and other == step { some(at) } else { (old self).time_of(other) }
+  }
+
+  claim if is_accepted { @begun?.recipe == so_far.recipe }
+
   var bake = @bake(recipe)
   if bake.record(step, at) { @begun = bake }
 }
 
 // Does nothing unless `step` is still the last one, since another tab may have gone on.
 pub fn Batch.undo(edit self, step: Step) {
+  spec is_last = (old @begun)?.last_step() == step
+  claim every other: Step {
+    @time_of(other) == if is_last and other == step { none } else { (old self).time_of(other) }
+  }
+
+  claim @begun is none or @begun?.recipe == (old @begun)?.recipe
+
   if edit @begun is some(bake) and bake.last_step() == step { bake.undo() }
   if @begun?.has_begun() == false { @begun = none }
 }
 
 pub fn Batch.measure(edit self, reading: Reading) {
+  claim every step: Step { @time_of(step) == (old self).time_of(step) }
+  claim @begun?.recipe == (old @begun)?.recipe
+
   if edit @begun is some(bake) { bake.measure(reading) }
 }

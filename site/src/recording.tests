@@ -1,5 +1,5 @@
 import test_tabs { css, role, wait }
-import ./baker { open_after_work, shown, steps }
+import ./baker { log_height, open_after_work, shown, steps }
 
 with test_tabs
 
@@ -57,6 +57,17 @@ test "two tabs that record the same fold count it once" {
   phone.click("Fold now")
   laptop.click("Record it")
   expect steps(laptop, ".done") == ["6:00 PM Mix", "6:50 PM Fold 1 of 4"]
+}
+
+test "an undo that's confirmed after another tab has gone on takes back nothing" {
+  (phone, laptop) = (open_after_work(), open_after_work())
+  phone.click("Mix now")
+  wait(45m)
+  log_height(phone, 40)
+  laptop.click("Undo “Mix”")
+  phone.click("Fold now")
+  laptop.click("Undo it")
+  expect steps(laptop, ".done") == ["6:00 PM Mix", "6:45 PM Fold 1 of 4"]
 }
 
 test "a bake is only abandoned once that's confirmed" {
