@@ -1,5 +1,6 @@
 // What the jar says about a rise, and what that means for the stages after it.
-import ./bake { Bake, Reading }
+import ./bake { Bake, Reading, StageLog }
+import ./recipe { Stage }
 import ./rise { Curve, Marks, Sample }
 import ./warmth { Chill, Warmth }
 
@@ -12,7 +13,34 @@ pub fn Jar.is_ready(self) -> Bool {
 
 pub fn Jar.is_over(self, bake: Bake) -> Bool { @stage < bake.logs.size - 1 }
 
+// The warm minutes that the dough had had when a reading was taken.
+spec fn ripeness_at(reading: Reading, log: StageLog, stage: Stage) -> Int {
+  start = log.began + stage.work_minutes
+  cold = if log.chilled is some(from) {
+    max(min(reading.at, (log.taken_out else reading.at) + 45) - max(start, from + 45), 0)
+  } else {
+    0
+  }
+
+  max(reading.at - start, 0) - cold + cold / 12
+}
+
 fn jar_in(bake: Bake, index: Int) -> Jar {
+  // The recipe's time stands until the jar is read. Then the rise is over by the first reading at
+  // the mark, and otherwise goes on past the last one.
+  claim match (bake.logs.get(index), result.marks) {
+    (some(log), some(marks)) => match log.readings.first_where(
+      reading => reading.height >= marks.target
+    ) {
+      some(ready) => result.curve.minutes <= ripeness_at(ready, log, bake.recipe.stages[index])
+      none => log.readings.last() is some(last)
+        and result.curve.minutes > ripeness_at(last, log, bake.recipe.stages[index])
+    }
+    (some(log), none) =>
+      log.readings.is_empty() and result.curve.minutes == bake.recipe.stages[index].wait_minutes
+    (none, _) => result.curve.minutes == bake.recipe.stages[index].wait_minutes
+  }
+
   stage = bake.recipe.stages[index]
   expected = Curve { percent: stage.target_percent, minutes: stage.wait_minutes }
   log = bake.logs.get(index)
@@ -39,9 +67,13 @@ pub fn current_jar(bake: Bake) -> Jar? {
 // was measured did, but by no more than a factor of two.
 pub fn warm_minutes(bake: Bake) -> List<Int> {
   claim result.size == bake.recipe.stages.size
+  claim every index, need in result { is_forecast(need, bake, index) }
 
   var needs = List<Int>(), pace_percent = 100
   for index, stage in bake.recipe.stages {
+    invariant needs.size == index and 50 <= pace_percent <= 200
+    invariant every earlier, need in needs { is_forecast(need, bake, earlier) }
+
     match stage.wait {
       :rest => needs.push(stage.wait_minutes)
       :proof => needs.push(stage.wait_minutes * pace_percent / 100)
@@ -56,4 +88,13 @@ pub fn warm_minutes(bake: Bake) -> List<Int> {
   }
 
   needs
+}
+
+spec fn is_forecast(need: Int, bake: Bake, index: Int) -> Bool {
+  stage = bake.recipe.stages.get(index) else return false
+  match stage.wait {
+    :rest => need == stage.wait_minutes
+    :proof => stage.wait_minutes / 2 <= need <= stage.wait_minutes * 2
+    :rise => need == jar_in(bake, index).curve.minutes
+  }
 }

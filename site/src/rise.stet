@@ -53,6 +53,7 @@ pub data Fit { curve: Curve, marks: Marks? = none }
 // Fits a curve to samples that are in order, leaning on the recipe's while they say little.
 pub fn fit(expected: Curve, samples: [Sample]) -> Fit {
   claim (result.marks is none) == samples.is_empty()
+  claim if samples.is_empty() { result.curve.minutes == expected.minutes }
 
   // Whatever the curve says, the jar has the last word on whether the dough is ready.
   claim if result.marks is some(marks) {
