@@ -5,8 +5,9 @@ import ./hours { Hours }
 import ./jar { Jar, warm_minutes }
 import ./plan { Entry, Plan, lay_out }
 import ./promises {
-  agrees_with_timings, can_be_followed, chills_within_limits, is_right_to_ask_for,
-  ends_its_stay_well, follows_the_forecast, keeps_the_rules, proposes_chills, total_overrun,
+  agrees_with_timings, can_be_followed, names_what_is_avoided, chills_within_limits,
+  is_right_to_ask_for, ends_its_stay_well, follows_the_forecast, keeps_the_rules, proposes_chills,
+  total_overrun,
 }
 import ./timing { Outlook }
 
@@ -31,26 +32,27 @@ pub fn advise(bake: Bake, hours: Hours, now: Int, start: Int, uses_fridge: Bool)
   claim result.overrun_saved
     == total_overrun(without, bake, hours) - total_overrun(result.plan, bake, hours)
 
-  // The notice names a step as avoided exactly when the chills took its warning away.
-  claim every entry: Entry {
-    result.avoided.has(entry)
-      == (without.entries.has(entry)
-        and entry.warning is not none
-        and result.plan.entries.all(kept => kept.step != entry.step or kept.warning is none))
-  }
+  claim names_what_is_avoided(result.avoided, without, result.plan)
 
   search = Search(outlook_for(bake, now), hours, start)
   plain = search.best_plan(adds_chills: false)
-  clashes = plain.warnings()
-  if clashes.is_empty() or not uses_fridge { return Advice { plan: plain } }
+  proof nothing_is_avoided(plain)
+  if plain.warnings().is_empty() or not uses_fridge { return Advice { plan: plain } }
 
   chilled = search.best_plan(adds_chills: true)
   overrun_saved = if chilled == plain { 0 } else { plain.overrun(hours) - chilled.overrun(hours) }
   if overrun_saved <= 0 { return Advice { plan: plain } }
-  remaining = chilled.warnings()
-  avoided = clashes.filter(clash => not remaining.any(entry => entry.step == clash.step))
-  Advice { plan: chilled, avoided, overrun_saved }
+  Advice { plan: chilled, avoided: avoided_by(chilled, plain), overrun_saved }
 }
+
+fn avoided_by(chilled: Plan, plain: Plan) -> List<Entry> {
+  claim names_what_is_avoided(result, plain, chilled)
+
+  remaining = chilled.warnings()
+  plain.warnings().filter(clash => not remaining.any(entry => entry.step == clash.step))
+}
+
+proof fn nothing_is_avoided(plan: Plan) { claim names_what_is_avoided([], plan, plan) }
 
 fn outlook_for(bake: Bake, now: Int) -> Outlook { Outlook { bake, needs: warm_minutes(bake), now } }
 

@@ -183,6 +183,18 @@ spec fn overrun_of(entry: Entry, bake: Bake, hours: Hours) -> Int {
   hours.shortest_way_out(entry.at, length_of(entry.step.chore, stage))
 }
 
+// The notice names a step as avoided exactly when the chills took its warning away.
+pub spec fn names_what_is_avoided(avoided: [Entry], without: Plan, plan: Plan) -> Bool {
+  opaque
+  avoided.all(entry => without.entries.has(entry) and has_lost_its_warning(entry, plan))
+    and without.entries.all(entry => avoided.has(entry) or not has_lost_its_warning(entry, plan))
+}
+
+spec fn has_lost_its_warning(entry: Entry, plan: Plan) -> Bool {
+  entry.warning is not none
+    and plan.entries.all(kept => kept.step != entry.step or kept.warning is none)
+}
+
 pub spec fn proposes_chills(plan: Plan) -> Bool { plan.entries.any(is_proposed_chill) }
 
 spec fn is_proposed_chill(entry: Entry) -> Bool { entry.step.chore == :chill and not entry.is_done }
