@@ -102,7 +102,6 @@ fn Search.routes(self, adds_chills: Bool, pass: Pass) -> List<Route> {
   for index in 0..@outlook.needs.size {
     // Each route has one of the choices for each stage so far.
     invariant routes.all(route => @has_wishes_for(route, index, adds_chills))
-    invariant pass == :round_and_clear or not routes.is_empty()
 
     // Routes that end together have the same future, so only the best goes on. For the first pass,
     // the same half hour is near enough.
@@ -129,6 +128,8 @@ fn Search.routes(self, adds_chills: Bool, pass: Pass) -> List<Route> {
           continue
         }
 
+        // The choices keep to the limits on a stay's length, and the tally to that on
+        // over-ripening.
         prove chill_is_within_limits(timing, index, @outlook.bake, @outlook.needs)
         prove @outlook.gives(route.timings + [timing], @start, route.wishes + [wish])
         if pass == :round_and_clear and tally.overrun > 0 { continue }

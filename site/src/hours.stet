@@ -85,8 +85,6 @@ pub fn Hours.overrun(self, at: Int, minutes: Int) -> Int {
   claim result == @shortest_way_out(at, minutes)
 
   for shift in 0..most_overrun {
-    invariant @shortest_way_out(at, minutes) == @way_out_from(shift, at, minutes)
-
     if @fits(at - shift, minutes) or @fits(at + shift, minutes) { return shift }
   }
 

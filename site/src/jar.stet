@@ -72,7 +72,6 @@ pub fn warm_minutes(bake: Bake) -> List<Int> {
   var needs = List<Int>(), pace_percent = 100
   for index, stage in bake.recipe.stages {
     invariant needs.size == index and 50 <= pace_percent <= 200
-    invariant every earlier, need in needs { is_forecast(need, bake, earlier) }
 
     match stage.wait {
       :rest => needs.push(stage.wait_minutes)

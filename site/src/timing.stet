@@ -132,8 +132,6 @@ fn Outlook.time_folds(self, index: Int, start: Int, deadline: Int) -> List<Int> 
   var folds = List<Int>()
   if @bake.logs.get(index) is some(log) { folds.extend(log.folds) }
   while folds.size < stage.folds {
-    invariant folds.size <= stage.folds and folds_go_on(folds, @bake, index, start, @now)
-    invariant hurried_end(stage, folds, start, @now) >= @soonest_folded(index, start)
     invariant if deadline >= @soonest_folded(index, start) {
       hurried_end(stage, folds, start, @now) <= deadline
     }

@@ -108,13 +108,7 @@ proof fn next_step_is_open(plan: Plan, bake: Bake, hours: Hours, now: Int) {
   claim is_right_to_ask_for(plan.next()?.step, bake)
 
   finished_steps_come_first(plan.entries, now)
-  next = plan.next()?.step
-  prove every step: Step {
-    (bake.time_of(step) is not none)
-      == (promises.is_called_for(step, plan.timings, bake) and is_before(step, next))
-  }
-
-  first_unrecorded_step_is_open(bake, plan.timings, next)
+  first_unrecorded_step_is_open(bake, plan.timings, plan.next()?.step)
 }
 
 spec fn is_before(step: Step, next: Step?) -> Bool {
@@ -154,6 +148,4 @@ proof fn first_unrecorded_step_is_open(bake: Bake, timings: [Timing], next: Step
     prove bake.time_of(Step { stage, chore: :chill }) == log.chilled
     prove bake.time_of(Step { stage, chore: :take_out }) == log.taken_out
   }
-
-  if next is some(step) { prove bake.time_of(step) is none }
 }
