@@ -5,9 +5,9 @@ import ./hours { Hours }
 import ./jar { Jar, warm_minutes }
 import ./plan { Entry, Plan, lay_out }
 import ./promises {
-  agrees_with_timings, can_be_followed, names_what_is_avoided, chills_within_limits,
-  is_right_to_ask_for, ends_its_stay_well, follows_the_forecast, keeps_the_rules, proposes_chills,
-  total_overrun,
+  agrees_with_timings, can_be_followed, chills_within_limits, ends_its_stay_well,
+  follows_the_forecast, is_right_to_ask_for, keeps_the_rules, names_what_is_avoided,
+  proposes_chills, total_overrun,
 }
 import ./timing { Outlook }
 

@@ -1,5 +1,5 @@
 // Searches for the stays in the fridge that suit the baker best. It only makes wishes, and
-// `plan.lay_out` keeps the spec's rules whatever they are.
+// `plan.lay_out` keeps the spec's rules whatever they are. The limits on a stay are kept here.
 import ./bake { StageLog }
 import ./diary { Diary }
 import ./hours { Hours }
@@ -7,6 +7,8 @@ import ./plan { Plan, lay_out, only_ends_stays }
 import ./promises { chill_is_within_limits, chills_within_limits, ends_its_stay_well, rest_of_stay }
 import ./timing { Outlook, Timing, quick_minutes }
 import ./warmth { Chill }
+
+part proofs/fridge
 
 // Costs are in minutes of waiting for the bread. They only decide between equal overruns.
 const cost_of_clash = 100_000
@@ -155,36 +157,6 @@ fn Search.routes(self, adds_chills: Bool, pass: Pass) -> List<Route> {
   routes
 }
 
-spec fn Search.has_wishes_for(self, route: Route, stages: Int, adds_chills: Bool) -> Bool {
-  route.wishes.size == stages
-    and (adds_chills or only_ends_stays(route.wishes, @outlook.bake))
-    and every index, wish in route.wishes { @is_good_wish(wish, index) }
-    and route.timings.size == stages
-    and route.end == (route.timings.last()?.end else @start)
-    and @outlook.gives(route.timings, @start, route.wishes)
-    and chills_within_limits(route.timings, @outlook.bake, @outlook.needs)
-}
-
-// So the plan that's laid out has the timings that the search judged.
-proof fn wishes_decide_timings(
-  outlook: Outlook,
-  laid_out: [Timing],
-  judged: [Timing],
-  start: Int,
-  wishes: [Chill?],
-) {
-  require outlook.gives(laid_out, start, wishes) and outlook.gives(judged, start, wishes)
-  claim every index in 0..min(laid_out.size, judged.size) { laid_out[index] == judged[index] }
-}
-
-// If this stage's dough is in the fridge, the wish keeps `ends_its_stay_well`, going by the diary.
-spec fn Search.is_good_wish(self, wish: Chill?, index: Int) -> Bool {
-  (soonest, limit) = rest_of_stay(@outlook.bake, index, @outlook.now) else return true
-  to = wish?.to else return false
-  has_free_time = any at: Int { soonest <= at <= limit and @diary.has_trip_at(at) }
-  if has_free_time { soonest <= to <= limit and @diary.has_trip_at(to) } else { to == soonest }
-}
-
 // Thins sorted routes before they branch again. The best are often minutes apart and may all meet
 // the same trouble, so it also keeps the best from each of the leading half hours.
 fn most_promising(routes: [Route]) -> List<Route> {
@@ -267,13 +239,6 @@ fn Search.times_to_chill(self, index: Int, earliest: Int, has_edges: Bool) -> Se
   spacing = if unhurried.end - soonest <= 6 * 60 { 15 } else { 60 }
   later = @diary.trip_times(soonest, unhurried.end, spacing, has_edges)
   Set.of(later + [soonest, max(unhurried.folded(), soonest)])
-}
-
-// A chill that's wished for at `from` needn't be put off.
-spec fn Search.is_late_enough(self, from: Int, index: Int, earliest: Int) -> Bool {
-  stage = @outlook.bake.recipe.stages.get(index) else return false
-  begin = @outlook.bake.logs.get(index)?.began else max(earliest, @outlook.now)
-  from >= max(@outlook.soonest_folded(index, begin + stage.work_minutes), @outlook.now)
 }
 
 // Adds what's still to do in a stage, and the beginning of the next one. It's none for a chill that
