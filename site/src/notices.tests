@@ -1,7 +1,8 @@
 import json
 import test_tabs { css, wait }
 import ./baker { open_after_work, open_in, opened_at, put_to_bed, shown, steps, steps_to_do }
-import ./kitchen { Batch }
+import ./hours { Absence }
+import ./kitchen { Batch, Kitchen }
 import ./loaves { chilled_loaf }
 import ./recipe { FridgeHours }
 
@@ -109,6 +110,26 @@ test "someone who oversleeps is told to take the dough out, and later that it's 
     expect shown(tab, ".fridge strong")[0]
       == "Take the dough out of the fridge now. It has been in longer than the recipe's 16 hours."
   }
+}
+
+test "someone who's never free sees a warning on every kind of step that's left, and on no other" {
+  tab = open_after_work()
+  gone = Absence { label: "Gone", from: 0, to: 0, days: [0, 1, 2, 3, 4, 5, 6] }
+  tab.store(:local, "kitchen", json.encode(Kitchen { absences: [gone] }))
+  is_chilled = each(false, true)
+  left: List<Text> = if is_chilled {
+    tab.store(:local, "batch", json.encode(Batch { begun: chilled_loaf(0, opened_at - 60, 16) }))
+    ["Out of the fridge", "Shape", "Preheat", "Bake"]
+  } else {
+    tab.click("Mix now")
+    ["Fold 1 of 4", "Fold 2 of 4", "Fold 3 of 4", "Fold 4 of 4", "Shape", "Preheat", "Bake"]
+  }
+
+  expect shown(tab, ".step.clash strong") == left
+  expect shown(tab, ".step .badge") == List<Text>.filled(left.size, "Runs into Gone")
+  expect shown(tab, ".warnings li").map(line => copy line.cut_text(" at ").0) == left
+  expect shown(tab, ".warnings strong") == ["{left.size} steps land when you're unavailable"]
+  expect tab.count(css(".pin.warned")) == left.size
 }
 
 test "a shaped loaf is held to its own stage's limit, to the minute" {

@@ -2,6 +2,7 @@ import ./bake { Reading }
 import ./cookbook { country_loaf }
 import ./hours { usual_absences }
 import ./jar { warm_minutes }
+import ./recipe { Recipe, Stage }
 import ./week { saturday }
 
 fn plan_at(bake: Bake, now: Int, wishes: [Chill?] = []) -> Plan {
@@ -53,6 +54,19 @@ test "dough that races keeps all its folds, closer together, and gets a shorter 
   _ = bake.record(Step { stage: 0, chore: :fold(0) }, saturday(9, 50))
   bake.measure(Reading { at: saturday(10), height: 70 })
   expect clock_times(plan_at(bake, saturday(10))) == "9:00 9:50 10:05 10:20 10:35 10:40 11:55 12:40"
+}
+
+test "folds keep the recipe's gap while there's time, and otherwise close up to 15 minutes" (
+  stage: Stage,
+) {
+  plan = plan_at(Bake(Recipe { id: 1, name: "Any", stages: [stage] }), saturday(9))
+  has_time = stage.folds * stage.fold_gap + 5 <= stage.wait_minutes
+  var previous = saturday(9, stage.work_minutes)
+  for fold in plan.entries[1..] {
+    expect min(15, stage.fold_gap) <= fold.at - previous <= stage.fold_gap
+    if has_time { expect fold.at - previous == stage.fold_gap }
+    previous = fold.at
+  }
 }
 
 test "a wish for the fridge is followed only in a stage that allows it" {
