@@ -15,28 +15,36 @@ A web page that fits a sourdough bake round your sleep and your work. It forecas
 
 ## The rules that it keeps
 
-These are proved of every plan, for any recipe, hours, readings and forecast. The main claims are in [plan.stet](site/src/plan.stet), [advice.stet](site/src/advice.stet) and [bake.stet](site/src/bake.stet).
+These are proved of every plan, for any recipe, hours, readings and forecast. They're defined in [promises.stet](site/src/promises.stet), and claimed in [advice.stet](site/src/advice.stet). Those about recording are in [bake.stet](site/src/bake.stet) and [kitchen.stet](site/src/kitchen.stet).
 
-- **No step lands in unavailable hours without a warning.** A step that's still to do has a warning exactly when some minute of it is unavailable, however small its overrun. A jar reading is never scheduled for an unavailable minute. Finding the local time, and drawing the warning, are only tested.
+- **No step lands in unavailable hours without a warning.** A step that's still to do has a warning exactly when some minute of it is unavailable, however small its overrun. A jar reading is never scheduled for an unavailable minute. Learning the device's time zone, naming the absence, drawing the warning, and asking for readings at all are only tested.
+- **The plan has every step once, in order, and you can follow it.** Each stage has its first work, its folds, and both trips to the fridge or neither. Nothing that's still to do is in the past, or begins before the step ahead of it is over. The next step is always one that can be recorded, and there's none only when every stage is done.
+- **A stage ends when the forecast says that the dough is ready,** or when its own steps are over, if that's later. The next one begins then, or now if that has passed.
 - **Chilling is proposed only in stages that the recipe allows.** It can't be recorded in any other, either.
-- **A plan with proposed chills has less total overrun than the plan without them,** which is the one that you get by turning off "Propose chilling when it helps". Each step's overrun is as defined below. Adding them up is only tested.
-- **Dough that's in the fridge is never asked to come out in your unavailable hours while a free five minutes is left within its limit.** If none is left, it's due at once. The fridge notice and the reminder that follow from the plan are only tested.
+- **A proposed chill lasts from an hour up to its stage's limit,** and by the forecast it leaves the dough no more than 45 counter minutes past ready.
+- **A plan with proposed chills has less total overrun than the plan without them,** which is the one that you get by turning off "Propose chilling when it helps". The minutes saved are the difference between the two totals, with each step's overrun as defined below, and the steps that count as avoided are just those that lost their warning. That a chill is found when one would help is only tested.
+- **Dough that's in the fridge is never forgotten.** Its trip out is always the next step.
+- **That dough is never asked to come out in your unavailable hours while a free five minutes is left within its limit.** If none is left, it's due at once. The fridge notice and the reminder that follow from the plan are only tested.
 - **The plan never keeps that dough in past its limit,** unless the limit has already passed, and then it's due now.
-- **Finished steps keep their recorded times.** Each is in the plan at that time, even if that was in your unavailable hours. Recording another step or a reading doesn't change it, and Undo takes back only the last one.
-- **The number of folds never changes when the forecast does.** A plan has as many folds in all as the bake's recipe. That each stage keeps its own is tested.
+- **Finished steps keep their recorded times.** Each is in the plan at that time, even if that was in your unavailable hours. Recording another step or a reading doesn't change it, and Undo takes back only the last one. Which time a button records is only tested.
+- **The number of folds never changes when the forecast does.** Each stage has as many as the bake's recipe gives it, and recording, measuring and Undo leave that recipe alone, until you undo the first step.
 
-It's also proved that the fitted curve agrees with the jar: it reaches its target no later than the first reading at the mark, and otherwise after the last reading.
+It's also proved that the forecast agrees with the jar. A rise takes the recipe's time until the jar is read. Then it's over no later than the first reading at the mark, and otherwise after the last reading. A rest takes the recipe's time, and a proof from half of it to double.
 
 These are only tested:
 
-- that the plan has every stage, in order, with nothing still to do in the past
-- that a proposed chill keeps to the limits on its length and on over-ripening, and that a trip to the fridge is in unavailable hours only straight after another step, or when it's due now
+- that a proposed trip to the fridge is in unavailable hours only straight after another step, or when it's due now
 - that the search finds the least overrun, which is compared with a slow list of plans for one or two chills
-- how well the curve forecasts, and that only on made-up doughs
+- the gaps between folds, the starts that are offered, and that readings are kept in order
+- how well the curve forecasts, and that only on made-up doughs; where the jar's marks go; and how far a proof stretches
+- that a step or a height is recorded at the real time, even if the device has just slept, or slept with a question open
 - that editing a recipe leaves a bake that's under way alone
-- all that the page draws, its controls, saving and reminders
+- that the page plans from the saved bake, your hours and the clock
+- all that the page draws, its controls, saving, two tabs at once, and reminders
 
-The proofs assume that the code returns, and so say nothing of times so large that their sums overflow.
+A saved bake is checked each time that it's read. One that breaks a rule, such as by chilling where it mustn't or by leaving a stage with the dough in the fridge, is set aside, and the page says so.
+
+The proofs assume that the code returns, and so say nothing of times so large that their sums overflow. It's proved that the search itself never comes up empty.
 
 ## How it chooses the chills
 
@@ -61,7 +69,7 @@ Until the step is due, the fridge notice says how long to leave the dough in. Th
 - The five minutes in which you put the dough in don't count as a free time to take it out, so "at once" is never before they're over.
 - A bake keeps the recipe that it began with. Changes to your hours apply at once.
 - Unavailable hours repeat weekly, and belong to the day on which they begin. Equal start and end times mean 24 hours.
-- A recorded time is when the step began. An overdue step is due now, and pushes back those that follow.
+- A recorded time is when the step began. If the page asks whether you mean it, that's when you answer. An overdue step is due now, and pushes back those that follow.
 - A fold or a trip to the fridge takes five minutes. Folds can't be skipped. They close up to 15 minutes apart if the dough races or has to be chilled.
 - Dough is chilled at most once in a stage, after its folds. A proposed chill takes the dough no more than 45 counter minutes past ready.
 - Chilled dough rises at a twelfth of its pace, and takes 45 minutes to go cold or to wake up. Those are rules of thumb, and weren't measured.
