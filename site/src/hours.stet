@@ -62,7 +62,12 @@ pub fn Hours.clash(self, from: Int, to: Int) -> Text? {
   claim (result is not none) == any minute in from..to { @is_unavailable(minute) }
 
   for minute in from..to {
+    invariant every earlier in from..minute { not @is_unavailable(earlier) }
+
     local = @zone.local(minute)
+
+    // Without this step, the proof takes a long search.
+    prove @is_unavailable(minute) == @absences.any(absence => absence.includes(local))
     if @absences.first_where(absence => absence.covers(local)) is some(met) { return met.label }
   }
 
