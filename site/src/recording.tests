@@ -32,6 +32,18 @@ test "a double click records one fold, and asks about the second" {
   expect steps(tab, ".done") == ["6:00 PM Mix", "6:45 PM Fold 1 of 4"]
 }
 
+test "a double click on Undo takes back one step" {
+  tab = open_after_work()
+  tab.click("Mix now")
+  wait(45m)
+  tab.click("Fold now")
+  wait(30m)
+  tab.click("Fold now")
+  wait(1m)
+  tab.double_click("Undo “Fold 2 of 4”")
+  expect steps(tab, ".done") == ["6:00 PM Mix", "6:45 PM Fold 1 of 4"]
+}
+
 test "a step can be recorded afterward, at a time that makes sense" {
   tab = open_after_work()
   tab.click("Mix now")
