@@ -1,5 +1,8 @@
+import json
 import test_tabs { css, role, wait }
 import ./baker { log_height, open_after_work, shown, steps }
+import ./kitchen { Kitchen }
+import ./recipe { Recipe, Stage }
 
 with test_tabs
 
@@ -42,6 +45,38 @@ test "a double click on Undo takes back one step" {
   wait(1m)
   tab.double_click("Undo “Fold 2 of 4”")
   expect steps(tab, ".done") == ["6:00 PM Mix", "6:45 PM Fold 1 of 4"]
+}
+
+test "all through a bake and back, a double click records or takes back just one step" {
+  set_time_limit(120s)
+
+  // The last two stages are too close together for an early press to be questioned.
+  stages: List<Stage> = [
+    Stage { id: 1, name: "Mix", folds: 2, can_chill: true },
+    Stage { id: 2, name: "Score", work_minutes: 1, wait_minutes: 0 },
+    Stage { id: 3, name: "Bake" },
+  ]
+  tab = open_after_work()
+  tab.store(:local, "kitchen", json.encode(Kitchen {
+    recipes: [Recipe { id: 1, name: "Quick", stages }],
+  }))
+
+  labels = ["Mix", "Fold", "Fold", "Chill it", "Take it out", "Score", "Bake"]
+  var history = List<List<Text>>()
+  for done, label in labels {
+    history.push(steps(tab, ".done"))
+    tab.double_click("{label} now")
+    wait(1s)
+    if label == "Chill it" { tab.double_click("Go ahead") }
+    expect tab.count(css(".done")) == done + 1 and tab.count(role(:dialog)) == 0
+    wait(40m)
+  }
+
+  for before in reverse history {
+    tab.double_click(css(".corrections button:first-child"))
+    expect steps(tab, ".done") == before
+    wait(1s)
+  }
 }
 
 test "a step can be recorded afterward, at a time that makes sense" {
