@@ -136,8 +136,9 @@ view Backdate(proposed: Step, on.close) {
 pub view Corrections() {
   last = state.bake.last_step() else return
 
-  <div class="row corrections">
-    <button class="ghost small" on.click={undo(last)}>
+  <div class="row corrections" tabindex="-1">
+    // Each step has a button of its own, so the second half of a double click is dropped.
+    <button class="ghost small" key={last} on.click={undo(last)}>
       <Icon name={icons.undo_2}/>"Undo “{title(state.bake.recipe, last)}”"
     </button>
     if not state.is_finished {

@@ -47,6 +47,16 @@ test "a double click on Undo takes back one step" {
   expect steps(tab, ".done") == ["6:00 PM Mix", "6:45 PM Fold 1 of 4"]
 }
 
+test "after an Undo by the keyboard, the next one is a Tab away" {
+  tab = open_after_work()
+  tab.click("Mix now")
+  wait(45m)
+  tab.click("Fold now")
+  tab.press_in("Undo “Fold 1 of 4”", "enter")
+  tab.press("tab")
+  expect tab.is_focused("Undo “Mix”")
+}
+
 test "all through a bake and back, a double click records or takes back just one step" {
   set_time_limit(120s)
 
