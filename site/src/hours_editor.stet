@@ -35,9 +35,7 @@ action remove(absence: Absence) {
   skip if running
 
   if await dialog.confirm("Remove {absence.label}?", accept: "Remove", is_destructive: true) {
-    state.change_kitchen(it => if it.absences.find(absence) is some(index) {
-      _ = it.absences.remove(index)
-    })
+    state.change_kitchen_as_seen(it => it.remove_absence(absence))
   }
 }
 

@@ -30,10 +30,38 @@ pub fn Kitchen.copy_recipe(edit self) {
   @chosen_id = id
 }
 
+// These three take what the baker was shown, since ids and positions get reused. They refuse if
+// that has been changed or removed since.
+pub fn Kitchen.replace_recipe(edit self, seen: Recipe, changed: Recipe) -> Bool {
+  claim result == (old @recipes).has(seen)
+  claim if result { @recipes.has(changed) } else { identical(self, old self) }
+  claim every recipe in old @recipes { recipe == seen or @recipes.has(recipe) }
+
+  index = @recipes.find(seen) else return false
+  @recipes[index] = changed
+  true
+}
+
 // The only recipe can't be removed.
-pub fn Kitchen.remove_recipe(edit self, id: Int) {
-  rest = @recipes.filter(recipe => recipe.id != id)
-  if not rest.is_empty() { @recipes = rest }
+pub fn Kitchen.remove_recipe(edit self, seen: Recipe) -> Bool {
+  claim result == ((old @recipes).has(seen) and (old @recipes).any(recipe => recipe != seen))
+  claim if result { not @recipes.has(seen) } else { identical(self, old self) }
+  claim every recipe in old @recipes { recipe == seen or @recipes.has(recipe) }
+
+  rest = @recipes.filter(recipe => recipe != seen)
+  if rest.is_empty() or not @recipes.has(seen) { return false }
+  @recipes = rest
+  true
+}
+
+pub fn Kitchen.remove_absence(edit self, seen: Absence) -> Bool {
+  claim result == (old @absences).has(seen)
+  claim if result { @absences.size == old @absences.size - 1 } else { identical(self, old self) }
+  claim every absence in old @absences { absence == seen or @absences.has(absence) }
+
+  index = @absences.find(seen) else return false
+  _ = @absences.remove(index)
+  true
 }
 
 // Until its first step is recorded, a batch has no bake, and follows whichever recipe is chosen.

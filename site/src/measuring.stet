@@ -41,6 +41,7 @@ pub view Measure(jar: Jar) {
     skip if running
 
     height = @typed else return
+    seen = state.bake
     if jar.readings.last() is some(previous) and is_surprising(height, previous.height) {
       detail = "The last reading was {previous.height} mm."
       if not await dialog.confirm(
@@ -54,7 +55,7 @@ pub view Measure(jar: Jar) {
 
     clock.catch_up()
     reading = Reading { at: state.now, height }
-    state.change_batch(it => it.measure(reading))
+    if not state.change_bake_as_seen(seen, it => it.measure(reading)) { return }
     @typed = none
     toasts.show("Logged {height} mm. {what_follows(jar.stage)}.")
   }

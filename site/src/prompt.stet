@@ -80,7 +80,7 @@ view Finished() {
   </p>
   if finish <= state.now {
     <div class="row">
-      <button class="primary" on.click={clear_batch()}>"Plan another bake"</button>
+      <button class="primary" on.click={clear_batch(state.bake)}>"Plan another bake"</button>
     </div>
   }
 }

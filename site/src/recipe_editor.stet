@@ -9,19 +9,18 @@ import ./words { growth, span }
 
 live recipe = state.kitchen.recipe()
 
-fn change(make_change: pure fn(edit Recipe)) {
-  id = @recipe.id
-  state.change_kitchen(it => if it.recipes.find_where(other => other.id == id) is some(index) {
-    make_change(edit it.recipes[index])
-  })
+fn change(seen: Recipe, make_change: fn(edit Recipe)) -> ignorable Bool {
+  var changed = seen
+  make_change(edit changed)
+  state.change_kitchen_as_seen(it => it.replace_recipe(seen, changed))
 }
 
 fn rename(name: Str) {
-  if not name.is_blank() { change(it => it.name = name.trim()) }
+  if not name.is_blank() { change(@recipe, it => it.name = name.trim()) }
 }
 
 fn move_stage(move: Move<Int>) {
-  change(it => {
+  change(@recipe, it => {
     var stages: List<Stage> = it.stages
     move.apply(edit stages, stage => stage.id)
     it.stages = stages
@@ -31,21 +30,22 @@ fn move_stage(move: Move<Int>) {
 action remove_stage(stage: Stage) {
   skip if running
 
+  seen = @recipe
   if await dialog.confirm(
     "Remove the stage {stage.name}?",
     accept: "Remove",
     is_destructive: true,
   ) {
-    change(it => it.remove_stage(stage.id))
+    change(seen, it => it.remove_stage(stage.id))
   }
 }
 
 action remove_recipe() {
   skip if running
 
-  id = @recipe.id
-  if await dialog.confirm("Delete {@recipe.name}?", accept: "Delete", is_destructive: true) {
-    state.change_kitchen(it => it.remove_recipe(id))
+  seen = @recipe
+  if await dialog.confirm("Delete {seen.name}?", accept: "Delete", is_destructive: true) {
+    state.change_kitchen_as_seen(it => it.remove_recipe(seen))
   }
 }
 
@@ -59,6 +59,9 @@ fn summary(stage: Stage) -> Text {
 }
 
 pub view RecipeEditor() {
+  // The form keeps to the recipe that it was opened on, and stays open if that can't be changed.
+  var edited: (Recipe, Stage)? = none
+
   <section class="panel lead" aria-label="Your recipe" tabindex="-1">
     <h2>"What are you baking?"</h2>
     if state.bake.has_begun() {
@@ -78,13 +81,19 @@ pub view RecipeEditor() {
         </button>
       }
     </div>
-    <Stages key={@recipe.id}/>
+    <Stages key={@recipe.id} on.open={@edited = (@recipe, value)}/>
+    if @edited is some((seen, stage)) {
+      <StageForm
+        key={stage.id}
+        stage={stage}
+        on.save={if change(seen, it => it.put_stage(value)) { @edited = none }}
+        on.close={@edited = none}
+      />
+    }
   </section>
 }
 
-view Stages() {
-  var edited: Stage? = none
-
+view Stages(on.open: Stage) {
   <label>
     "Recipe name" <input maxlength="60" value={@recipe.name} on.change={rename(value)}/>
   </label>
@@ -96,12 +105,12 @@ view Stages() {
     by_handle_only
     on.move={move_stage(value)}
   >
-    view row(stage) { <StageRow stage={stage} on.open={@edited = stage}/> }
+    view row(stage) { <StageRow stage={stage} on.open={on.open(stage)}/> }
   </Sortable>
   <div class="row">
     <button
       disabled={@recipe.stages.size == max_stages}
-      on.click={@edited = Stage { id: @recipe.unused_stage_id(), name: "" }}
+      on.click={on.open(Stage { id: @recipe.unused_stage_id(), name: "" })}
     >
       <Icon name={icons.plus}/>"Add a stage"
     </button>
@@ -112,14 +121,6 @@ view Stages() {
       "Delete recipe"
     </button>
   </div>
-  if @edited is some(stage) {
-    <StageForm
-      key={stage.id}
-      stage={stage}
-      on.save={change(it => it.put_stage(value))}
-      on.close={@edited = none}
-    />
-  }
 }
 
 view StageRow(stage: Stage, on.open) {

@@ -1,7 +1,7 @@
 // The controls that record a step, take one back, or end the bake.
 import icons { Icon }
 import widgets/dialog
-import ./bake { Step }
+import ./bake { Bake, Step }
 import ./clock
 import ./kitchen { Batch }
 import ./plan { Entry }
@@ -12,9 +12,8 @@ import ./zone { minutes_per_day }
 // A step that's pressed earlier than this may be a slip, such as a double click.
 const early_minutes = 4
 
-fn record(step: Step, at: Int) {
-  recipe = state.kitchen.recipe()
-  state.change_batch(it => it.record(recipe, step, at))
+fn record(seen: Bake, step: Step, at: Int) {
+  state.change_bake_as_seen(seen, it => it.record(seen.recipe, step, at))
 }
 
 // Why the baker might not mean to do a step now.
@@ -31,8 +30,9 @@ action record_now(step: Step) {
   skip if running
 
   clock.catch_up()
+  seen = state.bake
   if doubt_about(step) is some(doubt) {
-    question = "{button_label(state.bake.recipe, step)}?"
+    question = "{button_label(seen.recipe, step)}?"
     if not await dialog.confirm(question, detail: doubt, accept: "Go ahead") { return }
 
     // The device may have slept while the question was open.
@@ -40,26 +40,28 @@ action record_now(step: Step) {
   }
 
   // The device's clock may have been put back since the last step.
-  record(step, max(state.now, state.bake.last_time() else state.now))
+  record(seen, step, max(state.now, seen.last_time() else state.now))
 }
 
 action undo(step: Step) {
   skip if running
 
-  readings = state.bake.logs.get(step.stage)?.readings.size else 0
+  seen = state.bake
+  readings = seen.logs.get(step.stage)?.readings.size else 0
   if step.chore == :begin and readings > 0 {
     detail = "That also deletes {readings.with_noun("jar reading", "jar readings")}."
     if not await dialog.confirm("Undo this step?", detail: detail, accept: "Undo it") { return }
   }
 
-  state.change_batch(it => it.undo(step))
+  state.change_bake_as_seen(seen, it => it.undo(step))
 }
 
-pub fn clear_batch() { state.change_batch(it => it = Batch {}) }
+pub fn clear_batch(seen: Bake) { state.change_bake_as_seen(seen, it => it = Batch {}) }
 
 action abandon() {
   skip if running
 
+  seen = state.bake
   detail = "Its times and readings will be deleted."
   if await dialog.confirm(
     "Abandon this bake?",
@@ -67,7 +69,7 @@ action abandon() {
     accept: "Abandon",
     is_destructive: true,
   ) {
-    clear_batch()
+    clear_batch(seen)
   }
 }
 
@@ -95,6 +97,7 @@ pub view StepButtons(next: Entry) {
 
 // The plan may have changed while she was away, so she can pick any step that's open.
 view Backdate(proposed: Step, on.close) {
+  var seen = state.bake
   var step = proposed
   var when: Moment? = clock.moment(state.now)
   var problem = ""
@@ -104,12 +107,12 @@ view Backdate(proposed: Step, on.close) {
     clock.catch_up()
     if at > state.now {
       @problem = "That time hasn't come yet."
-    } else if state.bake.last_time() is some(last) and at < last {
+    } else if @seen.last_time() is some(last) and at < last {
       @problem = "The step before it was at {time_and_day(last, state.now, state.hours.zone)}."
     } else if at < state.now - 7 * minutes_per_day {
       @problem = "That's more than a week ago."
     } else {
-      record(@step, at)
+      record(@seen, @step, at)
       on.close()
     }
   }
@@ -117,10 +120,10 @@ view Backdate(proposed: Step, on.close) {
   <dialog.Dialog aria-label="Record an earlier step" on.close={on.close()}>
     <form on.submit={submit()}>
       <h2>"What did you do?"</h2>
-      for open in state.bake.open_steps() key open {
+      for open in @seen.open_steps() key open {
         <label>
           <input type="radio" name="step" checked={open == @step} on.change={@step = open}/>
-          {title(state.bake.recipe, open)}
+          {title(@seen.recipe, open)}
         </label>
       }
       <label>"Started at" <input type="datetime-local" required value={edit @when}/></label>

@@ -38,8 +38,6 @@ pub view StageForm(stage: Stage, on.save: Stage, on.close) {
       can_chill: @can_chill,
       max_fridge_hours: @max_fridge_hours else stage.max_fridge_hours,
     })
-
-    on.close()
   }
 
   <dialog.AlertDialog aria-label="Stage" on.close={on.close()}>

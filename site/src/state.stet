@@ -1,6 +1,8 @@
 // What the page knows, and all that it works out from that.
 import storage
+import widgets/toasts
 import ./advice { advise, next_reading }
+import ./bake { Bake }
 import ./clock
 import ./hours { Hours }
 import ./jar { current_jar }
@@ -38,12 +40,35 @@ pub live reading_due = if @bake.is_rising() and @jar is some(jar) {
 
 pub fn change_kitchen(make_change: pure fn(edit Kitchen)) { @saved_kitchen.change(make_change) }
 
-pub fn change_batch(make_change: pure fn(edit Batch)) {
+pub fn change_batch<R: Owned>(make_change: pure fn(edit Batch) -> R) -> R {
   if edit @practice is some(practice) {
     make_change(edit practice.batch)
   } else {
     @saved_batch.change(make_change)
   }
+}
+
+// A dialog can stay open while another tab goes on, so its answer goes through one of these two.
+// Here, `try_change` returns false if what she was asked about is no longer there.
+pub fn change_kitchen_as_seen(try_change: pure fn(edit Kitchen) -> Bool) -> ignorable Bool {
+  tell_if_refused(@saved_kitchen.change(try_change))
+}
+
+pub fn change_bake_as_seen(seen: Bake, make_change: pure fn(edit Batch)) -> ignorable Bool {
+  recipe = @kitchen.recipe()
+  tell_if_refused(change_batch(it => {
+    if it.bake(recipe) != seen { return false }
+    make_change(edit it)
+    true
+  }))
+}
+
+fn tell_if_refused(is_done: Bool) -> Bool {
+  if not is_done {
+    toasts.show("That has changed in another tab, so nothing was done.")
+  }
+
+  is_done
 }
 
 pub fn begin_practice() { @practice = Practice { batch: @batch, now: @start } }
