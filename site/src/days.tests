@@ -1,9 +1,12 @@
+import json
 import test_tabs { css }
 import ./advice { advise }
 import ./bake { Bake }
 import ./baker { open_after_work, shown }
 import ./cookbook { country_loaf }
 import ./hours { usual_absences }
+import ./kitchen { Kitchen }
+import ./recipe { Recipe, Stage }
 import ./week { monday }
 
 test "a night in the fridge is cut at the kitchen's midnight" {
@@ -21,4 +24,15 @@ test "each step has a pin at its time of day, which is marked if it lands badly"
   expect tab.attribute(css(".pin[title^=Mix]"), "style")?.contains("left: 75%") == true
   tab.click("Propose chilling when it helps")
   expect tab.count(css(".warned")) == 3 and tab.count(css(".in-fridge")) == 0
+}
+
+test "a recipe that takes ten days is shown from today" with test_tabs {
+  stages = List.filled_by(10, id => Stage { id, name: "Feed", wait_minutes: 1430 })
+  tab = open_after_work()
+  tab.store(:local, "kitchen", json.encode(Kitchen {
+    recipes: [Recipe { id: 1, name: "Starter", stages }],
+  }))
+
+  expect shown(tab, ".days .name").map(name => name.lower_ascii())
+    == ["today", "tomorrow", "wednesday", "thursday", "friday", "saturday", "sunday"]
 }
