@@ -7,8 +7,20 @@ import ./state
 import ./words { clock_time, local_day_name, title }
 import ./zone { Zone, day_of, minutes_per_day }
 
-// A bake that's been forgotten for weeks only shows its latest days.
 const most_days = 7
+
+// The first and last days to show of a bake that runs from the day `begins` to the day `ends`.
+fn days_to_show(begins: Int, ends: Int, today: Int) -> (Int, Int) {
+  // It's as much of the bake as fits in a week, with today or else the nearest day to it.
+  claim begins <= result.0 and result.1 <= ends
+  claim result.1 - result.0 + 1 == min(ends - begins + 1, 7)
+  claim if begins <= ends { result.0 <= max(begins, min(today, ends)) <= result.1 }
+
+  // No day that's gone takes the place of one to come.
+  claim result.0 >= today or result.1 == ends
+
+  (max(begins, ends - most_days + 1), ends)
+}
 
 type Layer = away | counter | fridge
 
@@ -42,9 +54,13 @@ fn bars_in(day: Int, plan: Plan, hours: Hours) -> List<Bar> {
 fn percent_of_day(minutes: Int) -> F64 { F64(minutes * 10_000 / minutes_per_day) / 100.0 }
 
 pub view Days() {
-  live last = day_of(state.hours.zone.local(state.plan.finish()))
-  live first =
-    max(day_of(state.hours.zone.local(state.plan.timings[0].begin)), @last - most_days + 1)
+  zone = state.hours.zone
+  today = day_of(zone.local(state.now))
+  (first, last) = days_to_show(
+    day_of(zone.local(state.plan.timings[0].begin)),
+    day_of(zone.local(state.plan.finish())),
+    today,
+  )
 
   <section class="panel" aria-label="At a glance">
     <div class="days">
@@ -53,8 +69,8 @@ pub view Days() {
           <span>{locale.time(time.TimeOfDay { hour, minute: 0, second: 0, ms: 0 })}</span>
         }
       </div>
-      for day in @first..=@last {
-        <span class="name">{local_day_name(day, day_of(state.hours.zone.local(state.now)))}</span>
+      for day in first..=last {
+        <span class="name">{local_day_name(day, today)}</span>
         <Strip day={day}/>
       }
     </div>
