@@ -19,7 +19,8 @@ fn days_to_show(begins: Int, ends: Int, today: Int) -> (Int, Int) {
   // No day that's gone takes the place of one to come.
   claim result.0 >= today or result.1 == ends
 
-  (max(begins, ends - most_days + 1), ends)
+  first = max(begins, min(today, ends - most_days + 1))
+  (first, min(first + most_days - 1, ends))
 }
 
 type Layer = away | counter | fridge
