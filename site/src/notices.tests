@@ -79,6 +79,14 @@ test "someone at work is offered the first start that fits" {
   expect shown(tab, ".when") == ["In 8 h, at 5:00 PM today"] and tab.count(css(".warnings")) == 0
 }
 
+test "if no start is clear because chilling is turned off, the page says to turn it on" {
+  tab = open_after_work()
+  tab.click("Propose chilling when it helps")
+  tab.click("Find a start that fits my hours")
+  expect shown(tab, ".start-picker [role=status]")
+    == ["No start in the next day is clear. Try turning on “Propose chilling when it helps”."]
+}
+
 test "a start that's chosen stays put until it has passed" {
   tab = open_after_work()
   expect shown(tab, ".start-picker p") == ["Start now, and the bread is ready at 7:35 PM tomorrow."]
