@@ -4,7 +4,7 @@ import ./baker { open_after_work, open_in, opened_at, put_to_bed, shown, steps, 
 import ./hours { Absence }
 import ./kitchen { Batch, Kitchen }
 import ./loaves { chilled_loaf }
-import ./recipe { FridgeHours }
+import ./recipe { FridgeHours, Recipe, Stage }
 
 with test_tabs
 
@@ -85,6 +85,31 @@ test "if no start is clear because chilling is turned off, the page says to turn
   tab.click("Find a start that fits my hours")
   expect shown(tab, ".start-picker [role=status]")
     == ["No start in the next day is clear. Try turning on “Propose chilling when it helps”."]
+}
+
+test "when no start is clear, each hint lets the fridge do more, until it can't do any more" {
+  tab = open_after_work()
+  gone = Absence { label: "Gone", from: 0, to: 0, days: [0, 1, 2, 3, 4, 5, 6] }
+  var uses_fridge = each(false, true), allowed = each(0..=2)
+  loop {
+    stages = List.filled_by(2, id => Stage { id, name: "Stage {id}", can_chill: id < allowed })
+    kitchen = Kitchen { recipes: [Recipe { id: 1, name: "Any", stages }], absences: [gone] }
+    tab.store(:local, "kitchen", json.encode(kitchen))
+    tab.store(:local, "batch", json.encode(Batch { uses_fridge }))
+    tab.click("Find a start that fits my hours")
+    hint = shown(tab, ".start-picker [role=status]")[0]
+    if hint.contains("turning on") {
+      expect not uses_fridge
+      uses_fridge = true
+    } else if hint.contains("more stages") {
+      expect uses_fridge and allowed < 2
+      allowed += 1
+    } else {
+      break
+    }
+  }
+
+  expect uses_fridge and allowed == 2
 }
 
 test "a start that's chosen stays put until it has passed" {
