@@ -5,6 +5,12 @@ import ./words { time_and_day }
 
 fn start_at(at: Int) { state.change_batch(it => it.planned_start = at) }
 
+fn hint() -> Str {
+  if not state.batch.uses_fridge { return "Try turning on “Propose chilling when it helps”." }
+  if state.bake.recipe.stages.all(stage => stage.can_chill) { return "Try again another day." }
+  "Try allowing the fridge in more stages."
+}
+
 pub view StartPicker() {
   var has_no_clear_start = false
   live times = start_times(state.now)
@@ -44,9 +50,7 @@ pub view StartPicker() {
     </p>
     if not state.plan.warnings().is_empty() {
       if @has_no_clear_start {
-        <p role="status">
-          "No start in the next day is clear. Try allowing the fridge in more stages."
-        </p>
+        <p role="status">"No start in the next day is clear. {hint()}"</p>
       } else {
         <button class="small" on.click={find_clear_start()}>
           "Find a start that fits my hours"
