@@ -61,6 +61,10 @@ pub fn Bake.has_begun(self) -> Bool { not @logs.is_empty() }
 
 pub fn Bake.time_of(self, step: Step) -> Int? { (try @logs.get(step.stage)).time_of(step.chore) }
 
+spec fn Bake.has_reading(self, stage: Int, reading: Reading) -> Bool {
+  @logs.get(stage) is some(log) and log.readings.has(reading)
+}
+
 pub fn Bake.last_step(self) -> Step? {
   claim (result is none) == @logs.is_empty()
   claim if result is some(last) {
@@ -118,6 +122,9 @@ pub fn Bake.record(edit self, step: Step, at: Int) -> Bool {
   }
 
   claim @recipe == old @recipe
+  claim every stage: Int, reading: Reading {
+    @has_reading(stage, reading) == (old self).has_reading(stage, reading)
+  }
 
   if not @is_open(step) or at < (@last_time() else at) { return false }
   match step.chore {
@@ -137,6 +144,9 @@ pub fn Bake.undo(edit self) {
   }
 
   claim @recipe == old @recipe
+  claim every stage: Int, reading: Reading {
+    @has_reading(stage, reading) == ((old self).has_reading(stage, reading) and stage < @logs.size)
+  }
 
   step = @last_step() else return
   match step.chore {
@@ -155,6 +165,11 @@ pub fn Bake.is_rising(self) -> Bool {
 pub fn Bake.measure(edit self, reading: Reading) {
   claim every step: Step { @time_of(step) == (old self).time_of(step) }
   claim @recipe == old @recipe
+  claim every stage: Int, other: Reading {
+    is_logged = (old self).is_rising() and stage == @logs.size - 1 and other.at == reading.at
+    @has_reading(stage, other)
+      == if is_logged { other == reading } else { (old self).has_reading(stage, other) }
+  }
 
   if not @is_rising() { return }
   edit readings = @logs[@logs.size - 1].readings
@@ -166,6 +181,10 @@ pub fn Bake.measure(edit self, reading: Reading) {
 pub fn Bake.remove_reading(edit self, stage: Int, at: Int) {
   claim every step: Step { @time_of(step) == (old self).time_of(step) }
   claim @recipe == old @recipe
+  claim every index: Int, reading: Reading {
+    @has_reading(index, reading)
+      == ((old self).has_reading(index, reading) and (index, reading.at) != (stage, at))
+  }
 
   if 0 <= stage < @logs.size { @logs[stage].readings.retain(reading => reading.at != at) }
 }
