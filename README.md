@@ -13,23 +13,44 @@ A web page that fits a sourdough bake round your sleep and your work. It forecas
     stet prove          # proves the claims
     stet release        # writes the site to site/dist
 
+## Questions for the owner
+
+The first five can harm a bake or a night's sleep. Each example has the Country loaf and the usual hours.
+
+1. **Should a trip into the fridge wait until you're free, as a trip out does?** Mix at 10:45 PM on a Monday, and fold as asked. At 12:15 AM the next step is Shape, at 4:00. By 1:00, "Into the fridge" has come due instead, since that now lessens the overrun, and its reminder wakes you. Never proposing that would cost some overrun.
+2. **Should dough that's in the fridge keep to the 45 minutes of over-ripening?** That only limits a chill that's proposed. Mix at 2:30 PM on a Saturday and chill it yourself at 7:15, and the plan shapes it 70 minutes past ready without saying so. It could say so, or take the dough out sooner.
+3. **If no free time is left for the dough to come out, should it be due at once, or at its limit?** Today it's at once, so dough that's chilled at 10:55 PM with a limit of 8 hours is called out at 11:00, and not at 6:55 AM.
+4. **Should a step that's under way keep its warning?** It counts as finished once it's pressed, so a Mix at 10:50 PM runs into Sleep with none from then on. Nor does the question about an early step mention your hours.
+5. **Should one late reading be enough to call the dough ready?** If the first is well past the recipe's time, any height has "reached its mark", beside the note that it's a guess. The page could ask for a second.
+6. Should the start that you chose have a reminder? They only begin after the first step.
+7. Should the last stage have "Chill it now" if the recipe allows it? There are no step buttons once the last step is recorded.
+8. Should an overdue chill say "now"? Today its time creeps with the clock, as in "Chill the dough from 9:55 PM".
+9. Should round times go by your own clock? They go by UTC, so in Nepal the dough comes out at 5:15 PM and not 5:00. Changing that would change plans that are clear today.
+10. What should a reading do once the device's clock has been put back? It's sorted in by its time, so it can become the starting height and move the mark.
+
 ## The rules that it keeps
 
 These are proved of every plan, for any recipe, hours, readings and forecast. They're defined in [promises.stet](site/src/promises.stet), and claimed in [advice.stet](site/src/advice.stet). Those about recording are in [bake.stet](site/src/bake.stet) and [kitchen.stet](site/src/kitchen.stet).
 
-- **No step lands in unavailable hours without a warning.** A step that's still to do has a warning exactly when some minute of it is unavailable, however small its overrun. A jar reading is never scheduled for an unavailable minute. Learning the device's time zone, naming the absence, drawing the warning, and asking for readings at all are only tested.
+- **No step lands in unavailable hours without a warning.** A step that you haven't begun has a warning exactly when some minute of it is unavailable, however small its overrun. A jar reading is never scheduled for an unavailable minute. Learning the device's time zone, naming the absence, drawing the warning, and asking for readings at all are only tested.
 - **The plan has every step once, in order, and you can follow it.** Each stage has its first work, its folds, and both trips to the fridge or neither. Nothing that's still to do is in the past, or begins before the step ahead of it is over. The next step is always one that can be recorded, and there's none only when every stage is done.
 - **A stage ends when the forecast says that the dough is ready,** or when its own steps are over, if that's later. The next one begins then, or now if that has passed.
 - **Chilling is proposed only in stages that the recipe allows.** It can't be recorded in any other, either.
-- **A proposed chill lasts from an hour up to its stage's limit,** and by the forecast it leaves the dough no more than 45 counter minutes past ready.
+- **A proposed chill lasts from an hour up to its stage's limit,** and by the forecast it leaves the dough no more than 45 counter minutes past ready. Once the dough is in, only the stage's limit still applies.
 - **A plan with proposed chills has less total overrun than the plan without them,** which is the one that you get by turning off "Propose chilling when it helps". The minutes saved are the difference between the two totals, with each step's overrun as defined below, and the steps that count as avoided are just those that lost their warning. That a chill is found when one would help is only tested.
 - **Dough that's in the fridge is never forgotten.** Its trip out is always the next step.
 - **That dough is never asked to come out in your unavailable hours while a free five minutes is left within its limit.** If none is left, it's due at once. The fridge notice and the reminder that follow from the plan are only tested.
 - **The plan never keeps that dough in past its limit,** unless the limit has already passed, and then it's due now.
-- **Finished steps keep their recorded times.** Each is in the plan at that time, even if that was in your unavailable hours. Recording another step or a reading doesn't change it, and Undo takes back only the last one. Which time a button records is only tested.
+- **Finished steps keep their recorded times.** Each is in the plan at that time, even if that was in your unavailable hours. Recording another step or a reading doesn't change it, and Undo takes back only the last one. Which time a button records, and that a double click counts once, are only tested.
 - **The number of folds never changes when the forecast does.** Each stage has as many as the bake's recipe gives it, and recording, measuring and Undo leave that recipe alone, until you undo the first step.
 
 It's also proved that the forecast agrees with the jar. A rise takes the recipe's time until the jar is read. Then it's over no later than the first reading at the mark, and otherwise after the last reading. A rest takes the recipe's time, and a proof from half of it to double.
+
+Three smaller things are proved of the rules, though only tests show that the page uses them:
+
+- A bake loses a reading only if it's removed, corrected in the same minute, or undone with its stage.
+- Saving or deleting a recipe, or removing some hours, is refused unless they're still as you saw them, and loses no other recipe or hours.
+- The strips show as much of the bake as fits in a week, with today or the nearest day to it.
 
 These are only tested:
 
@@ -39,10 +60,11 @@ These are only tested:
 - how well the curve forecasts, and that only on made-up doughs; where the jar's marks go; and how far a proof stretches
 - that a step or a height is recorded at the real time, even if the device has just slept, or slept with a question open
 - that editing a recipe leaves a bake that's under way alone
+- that each question and form changes only what it was about, whatever another tab has done
 - that the page plans from the saved bake, your hours and the clock
 - all that the page draws, its controls, saving, two tabs at once, and reminders
 
-A saved bake is checked each time that it's read. One that breaks a rule, such as by chilling where it mustn't or by leaving a stage with the dough in the fridge, is set aside, and the page says so.
+A saved bake is checked each time that it's read. One that breaks a rule, such as by chilling where it mustn't or by leaving a stage with the dough in the fridge, is set aside, and the page says so. The order of its times isn't checked.
 
 The proofs assume that the code returns, and so say nothing of times so large that their sums overflow. It's proved that the search itself never comes up empty.
 
@@ -75,6 +97,9 @@ Until the step is due, the fridge notice says how long to leave the dough in. Th
 - Chilled dough rises at a twelfth of its pace, and takes 45 minutes to go cold or to wake up. Those are rules of thumb, and weren't measured.
 - A proof stretches or shrinks as the last measured rise did, by up to a factor of two.
 - If the first reading comes over half an hour after mixing, the starting height is a guess, and the page says so.
+- If another tab changes a bake, a recipe or some hours while a question or a form about them is open, the answer does nothing, and the page says so. A stage that you were writing stays in its form until you cancel.
+- If the device changes its time zone, the times and the warnings follow together, within a minute. That was only tried by hand, in Chromium.
+- A browser that's killed can lose the last minute of what was saved.
 - Reminders only come while the page is open, and a phone may put it to sleep.
 
 ## Stet's parts
