@@ -13,21 +13,6 @@ A web page that fits a sourdough bake round your sleep and your work. It forecas
     stet prove          # proves the claims
     stet release        # writes the site to site/dist
 
-## Questions for the owner
-
-The first five can harm a bake or a night's sleep. Each example has the Country loaf and the usual hours.
-
-1. **Should a trip into the fridge wait until you're free, as a trip out does?** Mix at 10:45 PM on a Monday, and fold as asked. At 12:15 AM the next step is Shape, at 4:00. By 1:00, "Into the fridge" has come due instead, since that now lessens the overrun, and its reminder wakes you. Never proposing that would cost some overrun.
-2. **Should dough that's in the fridge keep to the 45 minutes of over-ripening?** That only limits a chill that's proposed. Mix at 2:30 PM on a Saturday and chill it yourself at 7:15, and the plan shapes it 70 minutes past ready without saying so. It could say so, or take the dough out sooner.
-3. **If no free time is left for the dough to come out, should it be due at once, or at its limit?** Today it's at once, so dough that's chilled at 10:55 PM with a limit of 8 hours is called out at 11:00, and not at 6:55 AM.
-4. **Should a step that's under way keep its warning?** It counts as finished once it's pressed, so a Mix at 10:50 PM runs into Sleep with none from then on. Nor does the question about an early step mention your hours.
-5. **Should one late reading be enough to call the dough ready?** If the first is well past the recipe's time, any height has "reached its mark", beside the note that it's a guess. The page could ask for a second.
-6. Should the start that you chose have a reminder? They only begin after the first step.
-7. Should the last stage have "Chill it now" if the recipe allows it? There are no step buttons once the last step is recorded.
-8. Should an overdue chill say "now"? Today its time creeps with the clock, as in "Chill the dough from 9:55 PM".
-9. Should round times go by your own clock? They go by UTC, so in Nepal the dough comes out at 5:15 PM and not 5:00. Changing that would change plans that are clear today.
-10. What should a reading do once the device's clock has been put back? It's sorted in by its time, so it can become the starting height and move the mark.
-
 ## The rules that it keeps
 
 These are proved of every plan, for any recipe, hours, readings and forecast. They're defined in [promises.stet](site/src/promises.stet), and claimed in [advice.stet](site/src/advice.stet). Those about recording are in [bake.stet](site/src/bake.stet) and [kitchen.stet](site/src/kitchen.stet).
@@ -85,10 +70,16 @@ It's asked to come out only when you're free for the whole five minutes, as long
 
 Until the step is due, the fridge notice says how long to leave the dough in. Then it says "Take the dough out of the fridge now." Once the stay is past that stage's limit, it adds, say, "It has been in longer than the recipe's 16 hours."
 
+## Its limits
+
+- The start that you chose has no reminder. Reminders begin after the first step.
+- The last stage has no "Chill it now", since there are no step buttons once the last step is recorded.
+- Round times go by UTC, so in Nepal the dough comes out at 5:15 PM and not 5:00.
+- The five minutes in which you put the dough in don't count as a free time to take it out.
+
 ## What the spec left open
 
 - If dough that's in the fridge could come out at the edge of an absence with no warnings, that comes before a clear plan at round times that needs another chill, since the chill would lessen nothing.
-- The five minutes in which you put the dough in don't count as a free time to take it out, so "at once" is never before they're over.
 - A bake keeps the recipe that it began with. Changes to your hours apply at once.
 - Unavailable hours repeat weekly, and belong to the day on which they begin. Equal start and end times mean 24 hours.
 - A recorded time is when the step began. If the page asks whether you mean it, that's when you answer. An overdue step is due now, and pushes back those that follow.
