@@ -1,4 +1,5 @@
 // Helpers for the page tests. The simulated clock starts at 9:00 UTC on Monday, March 1, 2027.
+import tasks
 import test_tabs { BrowserTab, css, open_blank_tab, wait }
 import ./week { monday }
 
@@ -52,13 +53,7 @@ pub fn open_after_folds() -> BrowserTab {
 pub fn open_chilled_at_bedtime(minutes_to_mix: Int, minutes_to_folds: [Int]) -> BrowserTab {
   tab = open_in("Pacific/Noumea")
   wait(1m * minutes_to_mix)
-  tab.click("Mix now")
-  for minutes in minutes_to_folds {
-    wait(1m * minutes)
-    tab.click("Fold now")
-    if tab.is_visible("Go ahead") { tab.click("Go ahead") }
-  }
-
+  mix_and_fold(tab, minutes_to_folds)
   wait(2h + 55m - 1m * (minutes_to_mix + minutes_to_folds.sum()))
   tab.click("Chill it now")
   tab
@@ -66,3 +61,26 @@ pub fn open_chilled_at_bedtime(minutes_to_mix: Int, minutes_to_folds: [Int]) -> 
 
 // Mixes at 8:30 PM on a Monday, folds on time, and chills the dough at 10:55.
 pub fn put_to_bed() -> BrowserTab { open_chilled_at_bedtime(30, [45, 30, 30, 30]) }
+
+// Opens a test's first tab at one of the times in week.tests, in the week after `opened_at`.
+pub fn open_at(at: Int) -> BrowserTab {
+  _ = tasks.sleep(1m * (at + 9 * 7 * 24 * 60 - opened_at))
+  open_in("UTC")
+}
+
+// Mixes now, and waits this long for each fold, due or not.
+pub fn mix_and_fold(tab: BrowserTab, minutes_to_folds: [Int]) {
+  tab.click("Mix now")
+  for minutes in minutes_to_folds {
+    wait(1m * minutes)
+    tab.click("Fold now")
+    if tab.is_visible("Go ahead") { tab.click("Go ahead") }
+  }
+}
+
+// Mixes at this time, and folds on time. It's then 2 h 15 min later.
+pub fn open_folded(mixed: Int) -> BrowserTab {
+  tab = open_at(mixed)
+  mix_and_fold(tab, [45, 30, 30, 30])
+  tab
+}

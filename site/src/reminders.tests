@@ -1,5 +1,8 @@
-import test_tabs { wait }
-import ./baker { open_after_work, put_to_bed, steps, steps_to_do }
+import test_tabs { BrowserTab, wait }
+import ./baker {
+  log_height, mix_and_fold, open_after_work, open_at, open_folded, put_to_bed, steps, steps_to_do,
+}
+import ./week { monday, tuesday }
 
 with test_tabs
 
@@ -46,4 +49,72 @@ test "dough that's put to bed keeps its plan all night, and lets her sleep until
   }
 
   expect tab.browser_messages().has("Out of the fridge: Country loaf")
+}
+
+// The last fold is at 12:15 AM.
+fn open_folded_past_midnight() -> BrowserTab {
+  tab = open_at(monday(22, 45))
+  mix_and_fold(tab, [30, 15, 15, 30])
+  tab
+}
+
+test "after a last fold in the night, nothing wakes her until the Shape that was planned" {
+  set_time_limit(120s)
+  tab = open_folded_past_midnight()
+  tab.set_allowed(:notifications, true)
+  tab.click("Remind me while this page is open")
+  for minute in tuesday(0, 15)..tuesday(4) {
+    if minute == tuesday(1) { tab.reload() }
+    expect steps_to_do(tab) == ["4:00 AM Shape", "6:15 AM Preheat", "7:00 AM Bake"]
+    expect steps(tab, ".step.clash") == ["4:00 AM Shape", "6:15 AM Preheat"]
+    expect tab.browser_messages() == []
+    wait(1m)
+  }
+
+  expect tab.browser_messages() == ["Shape: Country loaf"]
+}
+
+test "a reading in the night shows that she's up, so the plan is made afresh" {
+  tab = open_folded_past_midnight()
+  wait(45m)
+  log_height(tab, 50)
+  expect steps_to_do(tab) == [
+    "1:00 AM Into the fridge",
+    "5:00 PM Out of the fridge",
+    "6:40 PM Shape",
+    "8:55 PM Preheat",
+    "9:40 PM Bake",
+  ]
+  expect steps(tab, ".step.clash") == ["1:00 AM Into the fridge"]
+}
+
+test "a fold that's planned for when she gets up doesn't come due before then" {
+  tab = open_at(monday(5, 15))
+  tab.click("Recipe")
+  tab.click("Edit Mix")
+  tab.type("Minutes to wait", "600")
+  tab.type("Minutes between folds", "45")
+  tab.click("Save stage")
+  tab.click("My bake")
+  mix_and_fold(tab, [60])
+  for _ in monday(6, 15)..monday(7) {
+    expect steps_to_do(tab)[0] == "7:00 AM Fold 2 of 4"
+    expect not steps(tab, ".step.clash").has("7:00 AM Fold 2 of 4")
+    wait(1m)
+  }
+}
+
+test "a chill that she's late for is still offered once she's unavailable" {
+  tab = open_folded(monday(20))
+  wait(55m)
+  expect steps_to_do(tab) == [
+    "11:10 PM Into the fridge",
+    "7:00 AM Out of the fridge",
+    "8:26 AM Shape",
+    "8:55 AM Into the fridge",
+    "5:00 PM Out of the fridge",
+    "6:06 PM Preheat",
+    "6:51 PM Bake",
+  ]
+  expect steps(tab, ".step.clash") == ["11:10 PM Into the fridge"]
 }
