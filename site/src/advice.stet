@@ -7,7 +7,7 @@ import ./plan { Entry, Plan, lay_out }
 import ./promises {
   agrees_with_timings, can_be_followed, chills_within_limits, ends_its_stay_well,
   follows_the_forecast, is_right_to_ask_for, keeps_the_rules, names_what_is_avoided,
-  proposes_chills, total_overrun,
+  proposes_chills, total_overrun, was_last_about,
 }
 import ./timing { Outlook }
 
@@ -43,6 +43,30 @@ pub fn advise(bake: Bake, hours: Hours, now: Int, start: Int, uses_fridge: Bool)
   overrun_saved = if chilled == plain { 0 } else { plain.overrun(hours) - chilled.overrun(hours) }
   if overrun_saved <= 0 { return Advice { plan: plain } }
   Advice { plan: chilled, avoided: avoided_by(chilled, plain), overrun_saved }
+}
+
+// Compares the advice that she left, when she was last `about`, with the advice `now`.
+pub proof fn lets_her_sleep(
+  bake: Bake,
+  hours: Hours,
+  uses_fridge: Bool,
+  about: Int,
+  now: Int,
+  starts: (Int, Int),
+) {
+  require bake.logs.first() is some(first) and first.began <= now
+  require was_last_about(about, bake, hours, now)
+
+  spec left = advise(bake, hours, about, starts.0, uses_fridge)
+  spec shown = advise(bake, hours, now, starts.1, uses_fridge)
+
+  // The plan that she left stands until its next step is due.
+  claim if left.plan.next() is some(planned) and now < planned.at { shown == left }
+
+  // The clock alone never brings a step due before then.
+  claim if shown.plan.next() is some(due) and due.at <= now {
+    left.plan.next() is some(planned) and planned.at <= now
+  }
 }
 
 fn avoided_by(chilled: Plan, plain: Plan) -> List<Entry> {

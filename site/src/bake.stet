@@ -30,6 +30,10 @@ pub fn StageLog.time_of(self, chore: Chore) -> Int? {
   }
 }
 
+spec fn StageLog.has_step_at(self, at: Int) -> Bool {
+  @began == at or @folds.has(at) or @chilled == at or @taken_out == at
+}
+
 pub fn StageLog.is_in_fridge(self) -> Bool { @chilled is not none and @taken_out is none }
 
 fn StageLog.last_chore(self) -> Chore {
@@ -63,6 +67,10 @@ pub fn Bake.time_of(self, step: Step) -> Int? { (try @logs.get(step.stage)).time
 
 spec fn Bake.has_reading(self, stage: Int, reading: Reading) -> Bool {
   @logs.get(stage) is some(log) and log.readings.has(reading)
+}
+
+pub spec fn Bake.has_record_at(self, at: Int) -> Bool {
+  @logs.any(log => log.has_step_at(at) or log.readings.any(reading => reading.at == at))
 }
 
 pub fn Bake.last_step(self) -> Step? {

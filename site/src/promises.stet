@@ -215,3 +215,14 @@ pub spec fn ends_its_stay_well(entry: Entry, bake: Bake, hours: Hours, now: Int)
   is_in_time = soonest <= entry.at <= max(limit, now)
   is_in_time and if has_free_time { hours.is_free(entry.at, 5) } else { entry.at == soonest }
 }
+
+// She's about in each free minute, and in any other in which she recorded a step or a reading.
+spec fn is_about(minute: Int, bake: Bake, hours: Hours) -> Bool {
+  not hours.is_unavailable(minute) or bake.has_record_at(minute)
+}
+
+pub spec fn was_last_about(about: Int, bake: Bake, hours: Hours, now: Int) -> Bool {
+  about <= now and is_about(about, bake, hours) and every minute: Int {
+    if about < minute <= now { not is_about(minute, bake, hours) }
+  }
+}
