@@ -18,11 +18,12 @@ A web page that fits a sourdough bake round your sleep and your work. It forecas
 These are proved of every plan, for any recipe, hours, readings and forecast. They're defined in [promises.stet](site/src/promises.stet), and claimed in [advice.stet](site/src/advice.stet). Those about recording are in [bake.stet](site/src/bake.stet) and [kitchen.stet](site/src/kitchen.stet).
 
 - **No step lands in unavailable hours without a warning.** A step that you haven't begun has a warning exactly when some minute of it is unavailable, however small its overrun. A jar reading is never scheduled for an unavailable minute. Learning the device's time zone, naming the absence, drawing the warning, and asking for readings at all are only tested.
+- **While you're unavailable, the clock alone never brings a step due before the next one that was planned when you were last about.** That whole plan stands until its next step is due or you're free. The reminders that follow from it are only tested.
 - **The plan has every step once, in order, and you can follow it.** Each stage has its first work, its folds, and both trips to the fridge or neither. Nothing that's still to do is in the past, or begins before the step ahead of it is over. The next step is always one that can be recorded, and there's none only when every stage is done.
 - **A stage ends when the forecast says that the dough is ready,** or when its own steps are over, if that's later. The next one begins then, or now if that has passed.
 - **Chilling is proposed only in stages that the recipe allows.** It can't be recorded in any other, either.
 - **A proposed chill lasts from an hour up to its stage's limit,** and by the forecast it leaves the dough no more than 45 counter minutes past ready. Once the dough is in, only the stage's limit still applies.
-- **A plan with proposed chills has less total overrun than the plan without them,** which is the one that you get by turning off "Propose chilling when it helps". The minutes saved are the difference between the two totals, with each step's overrun as defined below, and the steps that count as avoided are just those that lost their warning. That a chill is found when one would help is only tested.
+- **A plan with proposed chills has less total overrun than the plan without them,** made for the same moment. The minutes saved are the difference between the two totals, with each step's overrun as defined below, and the steps that count as avoided are just those that lost their warning. That a chill is found when one would help is only tested. So is, while you're unavailable, that turning off "Propose chilling when it helps" shows just that difference.
 - **Dough that's in the fridge is never forgotten.** Its trip out is always the next step.
 - **That dough is never asked to come out in your unavailable hours while a free five minutes is left within its limit.** If none is left, it's due at once. The fridge notice and the reminder that follow from the plan are only tested.
 - **The plan never keeps that dough in past its limit,** unless the limit has already passed, and then it's due now.
@@ -64,6 +65,10 @@ Before it settles for a warning, it also tries going in or out in the last five 
 
 A step's **overrun** is the fewest minutes that it would have to move, earlier or later, to be wholly outside your unavailable hours, counted up to a day at most. Finished steps have none. When the page finds no clear plan, it shows the one with the least total overrun of those that it tries, however many warnings that has. So a chill is proposed when it lessens the total, and if warnings remain, the fridge notice says by how much. A tie goes to the plan with no proposed chills, then to fewer warnings, and then to the earlier bread, with penalties for each chill, for hurried folds and for over-ripening.
 
+## While you're unavailable
+
+Once a bake has begun, the page shows the plan for the moment when you were last about. That's the later of your last free minute, and your last recorded step or reading. It goes by your present hours and fridge switch, and is the same after a reload. It stands until its next step is due or you're free again. From then on the plan follows the clock, so a chill that you're late for is still offered.
+
 ## Dough that's in the fridge
 
 It's asked to come out only when you're free for the whole five minutes, as long as such a time is left that begins within the stage's limit, its last minute included. That comes before lessening the overrun, in any absence, and whether or not "Propose chilling when it helps" is on. Among the free times, the page chooses as above. Only when none is left is the step due now in your unavailable hours, with its warning. You can press "Take it out now" at any time.
@@ -80,6 +85,7 @@ Until the step is due, the fridge notice says how long to leave the dough in. Th
 ## What the spec left open
 
 - If dough that's in the fridge could come out at the edge of an absence with no warnings, that comes before a clear plan at round times that needs another chill, since the chill would lessen nothing.
+- If the clock has been put back, a step or a reading that's now in the future doesn't count as your being about until the clock reaches it.
 - A bake keeps the recipe that it began with. Changes to your hours apply at once.
 - Unavailable hours repeat weekly, and belong to the day on which they begin. Equal start and end times mean 24 hours.
 - A recorded time is when the step began. If the page asks whether you mean it, that's when you answer. An overdue step is due now, and pushes back those that follow.

@@ -1,5 +1,5 @@
 // Puts the forecast, the search and the schedule together.
-import ./bake { Bake }
+import ./bake { Bake, Step }
 import ./fridge { Search }
 import ./hours { Hours }
 import ./jar { Jar, warm_minutes }
@@ -15,8 +15,62 @@ import ./timing { Outlook }
 // have landed. `overrun_saved` is the minutes by which those chills lessen the total overrun.
 pub data Advice { plan: Plan, avoided: List<Entry> = [], overrun_saved: Int = 0 }
 
+// While she's unavailable, the plan from when she was last about stands until its next step is due.
 // `start` only matters until the bake has begun.
 pub fn advise(bake: Bake, hours: Hours, now: Int, start: Int, uses_fridge: Bool) -> Advice {
+  claim keeps_the_rules(result.plan, bake, hours)
+  claim can_be_followed(result.plan.entries, now)
+  claim is_right_to_ask_for(result.plan.next()?.step, bake)
+  claim agrees_with_timings(result.plan.entries, result.plan.timings)
+  claim follows_the_forecast(result.plan.timings, bake, warm_minutes(bake), start, now)
+  claim chills_within_limits(result.plan.timings, bake, warm_minutes(bake))
+  claim every entry in result.plan.entries { ends_its_stay_well(entry, bake, hours, now) }
+
+  // It's always the best plan for one of those two moments, so it has what's claimed of that too.
+  spec origin = bake.logs.first()?.began else start
+  claim result == advise_afresh(bake, hours, now, origin, uses_fridge)
+    or result == advise_afresh(bake, hours, last_about(bake, hours, now), origin, uses_fridge)
+
+  began = bake.logs.first()?.began else start
+  about = last_about(bake, hours, now)
+  if about < now {
+    left = advise_afresh(bake, hours, about, began, uses_fridge)
+    if not left.plan.has_step_due(now) {
+      proof no_stage_begins_in_the_past(left.plan, bake, hours, now)
+      return left
+    }
+  }
+
+  advise_afresh(bake, hours, now, began, uses_fridge)
+}
+
+proof fn no_stage_begins_in_the_past(plan: Plan, bake: Bake, hours: Hours, now: Int) {
+  require keeps_the_rules(plan, bake, hours) and can_be_followed(plan.entries, now)
+  require agrees_with_timings(plan.entries, plan.timings)
+  claim every index, timing in plan.timings { index < bake.logs.size or timing.begin >= now }
+
+  prove every stage in 0..plan.timings.size {
+    promises.is_listed(Step { stage, chore: :begin }, plan.entries)
+  }
+}
+
+// The later of her last free minute and her last step or reading. It's now if there's no bake yet.
+fn last_about(bake: Bake, hours: Hours, now: Int) -> Int {
+  claim result <= now
+  claim if bake.logs.first() is some(first) and first.began <= now {
+    first.began <= result and was_last_about(result, bake, hours, now)
+  }
+
+  claim result == now or was_last_about(result, bake, hours, now)
+
+  recorded = bake.last_record_by(now) else return now
+  var about = now
+  while about > recorded and hours.is_away(about) { about -= 1 }
+  about
+}
+
+// The best plan from `now` on, whatever was planned before.
+fn advise_afresh(bake: Bake, hours: Hours, now: Int, start: Int, uses_fridge: Bool) -> Advice {
   claim keeps_the_rules(result.plan, bake, hours)
   claim can_be_followed(result.plan.entries, now)
   claim is_right_to_ask_for(result.plan.next()?.step, bake)
@@ -62,6 +116,11 @@ pub proof fn lets_her_sleep(
 
   // The plan that she left stands until its next step is due.
   claim if left.plan.next() is some(planned) and now < planned.at { shown == left }
+
+  // From then on it's made afresh, as it is whenever she's about.
+  claim if about == now or (left.plan.next() is some(planned) and planned.at <= now) {
+    shown == advise_afresh(bake, hours, now, bake.logs[0].began, uses_fridge)
+  }
 
   // The clock alone never brings a step due before then.
   claim if shown.plan.next() is some(due) and due.at <= now {

@@ -248,3 +248,14 @@ test "the plan stands in a drawn bake to which the clock alone would add a chill
   all_wednesday = Absence { label: "Away", from: 0, to: 0, days: [2] }
   leave_a_drawn_bake(Hours { absences: usual_absences + [all_wednesday] }, true, 1440)
 }
+
+test "a reading from before the clock was put back doesn't count as her being about yet" {
+  var bake = Bake(country_loaf)
+  for at in [monday(22, 45), monday(23, 15), monday(23, 30), monday(23, 45), tuesday(0, 15)] {
+    expect bake.record(bake.open_steps()[0], at)
+  }
+
+  bake.measure(Reading { at: tuesday(2), height: 50 })
+  expect advice_at(bake, tuesday(1, 59)) == advice_at(bake, tuesday(0, 15))
+  expect advice_at(bake, tuesday(1, 59)).plan.next()?.at == tuesday(4)
+}

@@ -34,6 +34,14 @@ spec fn StageLog.has_step_at(self, at: Int) -> Bool {
   @began == at or @folds.has(at) or @chilled == at or @taken_out == at
 }
 
+// The times of its steps and its readings.
+fn StageLog.times(self) -> List<Int> {
+  var times = [@began] + @folds + @readings.map(reading => reading.at)
+  if @chilled is some(at) { times.push(at) }
+  if @taken_out is some(at) { times.push(at) }
+  times
+}
+
 pub fn StageLog.is_in_fridge(self) -> Bool { @chilled is not none and @taken_out is none }
 
 fn StageLog.last_chore(self) -> Chore {
@@ -84,6 +92,17 @@ pub fn Bake.last_step(self) -> Step? {
 }
 
 pub fn Bake.last_time(self) -> Int? { @time_of(try @last_step()) }
+
+// The time of the latest step or reading. It leaves out any after `now`, which there can be if the
+// clock has been put back.
+pub fn Bake.last_record_by(self, now: Int) -> Int? {
+  claim if result is some(last) { last <= now and @has_record_at(last) }
+  claim every at: Int {
+    if at <= now and @has_record_at(at) { result is some(last) and at <= last }
+  }
+
+  @logs.flat_map(log => log.times()).filter(at => at <= now).max()
+}
 
 // The steps that the baker could do now, whether or not the plan proposes them.
 pub fn Bake.open_steps(self) -> List<Step> {

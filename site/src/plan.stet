@@ -37,6 +37,8 @@ pub fn Plan.overrun(self, hours: Hours) -> Int {
 
 pub fn Plan.next(self) -> Entry? { @entries.first_where(entry => not entry.is_done) }
 
+pub fn Plan.has_step_due(self, now: Int) -> Bool { @next() is some(next) and next.at <= now }
+
 pub fn Plan.finish(self) -> Int { @timings[@timings.size - 1].end }
 
 // Each wish is for a stay that has already begun.

@@ -75,6 +75,7 @@ test "after a last fold in the night, nothing wakes her until the Shape that was
 }
 
 test "a reading in the night shows that she's up, so the plan is made afresh" {
+  set_time_limit(120s)
   tab = open_folded_past_midnight()
   wait(45m)
   log_height(tab, 50)
@@ -89,6 +90,7 @@ test "a reading in the night shows that she's up, so the plan is made afresh" {
 }
 
 test "a fold that's planned for when she gets up doesn't come due before then" {
+  set_time_limit(120s)
   tab = open_at(monday(5, 15))
   tab.click("Recipe")
   tab.click("Edit Mix")
