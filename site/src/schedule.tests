@@ -3,10 +3,12 @@ import json
 import test_tabs { BrowserTab, css, wait }
 import time
 import ./baker {
-  log_height, open_after_work, open_chilled_at_bedtime, put_to_bed, shown, steps, steps_to_do,
+  log_height, mix_and_fold, open_after_work, open_at, open_chilled_at_bedtime, put_to_bed, shown,
+  steps, steps_to_do,
 }
 import ./clock { minute_of }
 import ./kitchen { Batch }
+import ./week { monday, tuesday }
 
 with test_tabs
 
@@ -186,4 +188,43 @@ test "dough waits for her to come home up to the last minute of its limit, and i
   tab.type("Work until", "15:00")
   tab.press("enter")
   expect shown(tab, ".warnings li")[0] == due_now
+}
+
+test "dough that's put to bed with a limit of 8 hours stays in until that limit" {
+  set_time_limit(120s)
+  tab = open_at(monday(20, 30))
+  tab.click("Recipe")
+  tab.click("Edit Mix")
+  tab.type("Most hours in the fridge", "8")
+  tab.click("Save stage")
+  tab.click("My bake")
+  mix_and_fold(tab, [45, 30, 30, 30])
+  wait(10m)
+  tab.click("Chill it now")
+  if tab.is_visible("Go ahead") { tab.click("Go ahead") }
+  plan: List<Text> = [
+    "6:55 AM Out of the fridge",
+    "9:05 AM Shape",
+    "9:20 AM Into the fridge",
+    "5:00 PM Out of the fridge",
+    "6:22 PM Preheat",
+    "7:07 PM Bake",
+  ]
+  for minute in monday(22, 55)..=tuesday(6, 55) {
+    expect steps_to_do(tab) == plan and steps(tab, ".step.clash") == plan[..3]
+    expect tab.is_visible("Due now") == (minute == tuesday(6, 55))
+    wait(1m)
+  }
+}
+
+test "dough that she has left in when she goes to work is due at its limit, and then now" {
+  set_time_limit(120s)
+  tab = put_to_bed()
+  wait(10h + 35m)
+  expect steps_to_do(tab)
+    == ["2:55 PM Out of the fridge", "4:25 PM Shape", "6:40 PM Preheat", "7:25 PM Bake"]
+  expect steps(tab, ".step.clash") == steps_to_do(tab)[..2]
+  expect shown(tab, ".fridge strong") == ["Leave the dough in the fridge until 2:55 PM today."]
+  wait(5h + 26m)
+  expect tab.is_visible("Due now") and steps_to_do(tab)[0] == "2:56 PM Out of the fridge"
 }
