@@ -139,9 +139,13 @@ test "whatever the baker does, the plan is one that she could follow" (
   for entry in plan.entries {
     if not entry.is_done { expect entry.at >= hands_free }
 
-    // A trip is only in unavailable hours straight after another step, or when it's due now.
+    // A trip is only in unavailable hours straight after another step, or when it's due now. But
+    // dough that's already in stays until its limit.
     if entry.warning is not none and entry.step.chore is :chill | :take_out {
-      expect entry.at == hands_free
+      limit = bake
+        .time_of(Step { ..entry.step, chore: :chill })
+        .map(at => at + bake.recipe.stages[entry.step.stage].max_fridge_hours * 60)
+      expect entry.at == max(limit else hands_free, hands_free)
     }
 
     hands_free = max(entry.at + entry.minutes, now)

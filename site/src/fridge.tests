@@ -24,8 +24,9 @@ fn handy_chills(outlook: Outlook, hours: Hours, index: Int, earliest: Int) -> Li
   longest = stage.max_fridge_hours * 60
   if not stage.can_chill { return [] }
   if outlook.bake.time_of(Step { stage: index, chore: :chill }) is some(from) {
-    return handy_times(hours, max(from + 5, outlook.now), from + longest)
-      .map(to => Chill { from, to })
+    return (handy_times(hours, max(from + 5, outlook.now), from + longest) + [from + longest]).map(
+      to => Chill { from, to }
+    )
   }
 
   counter = outlook.time_stage(index, earliest, none)
@@ -53,7 +54,7 @@ fn handy_plans(bake: Bake, hours: Hours, now: Int, wishes: List<Chill?> = []) ->
   plans
 }
 
-// Dough that's in the fridge comes out at a free time within its limit, or at once if none is left.
+// Dough that's in the fridge comes out at a free time within its limit, or else as late as it may.
 fn waits_for_her(plan: Plan, bake: Bake, hours: Hours, now: Int) -> Bool {
   log = bake.logs.last() else return true
   (some(chilled), none) = (log.chilled, log.taken_out) else return true
@@ -66,7 +67,7 @@ fn waits_for_her(plan: Plan, bake: Bake, hours: Hours, now: Int) -> Bool {
     }
   }
 
-  out == soonest
+  out == max(limit, now)
 }
 
 fn expect_none_better(bake: Bake, hours: Hours, now: Int) {
@@ -153,7 +154,7 @@ fn time_out(bake: Bake, hours: Hours, now: Int) -> Int? {
 test "dough that has just gone in isn't called straight out again, once she's in bed" {
   (hours, now) = (Hours { absences: usual_absences }, monday(22, each(51..=59)))
   expect time_out(chilled_loaf(1, now, 16), hours, now) == tuesday(7)
-  expect time_out(chilled_loaf(1, now, 8), hours, now) == now + 5
+  expect time_out(chilled_loaf(1, now, 8), hours, now) == now + 8 * 60
 }
 
 test "five free minutes between two absences are waited for, and four aren't" {
@@ -163,5 +164,5 @@ test "five free minutes between two absences are waited for, and four aren't" {
   hours.absences[1].from = 7 * 60 + 7
   expect time_out(bake, hours, tuesday(5)) == tuesday(7, 2)
   hours.absences[1].from = 7 * 60 + 6
-  expect time_out(bake, hours, tuesday(5)) == tuesday(5)
+  expect time_out(bake, hours, tuesday(5)) == tuesday(14, 55)
 }

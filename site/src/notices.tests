@@ -131,8 +131,8 @@ test "someone who oversleeps is told to take the dough out, and later that it's 
   expect steps(tab, ".step.clash")[0] == "9:28 AM Shape"
   expect shown(tab, ".fridge strong")[0] == "Take the dough out of the fridge now."
   wait(2h + 10m)
-  expect tab.is_visible("Due now")
-  expect shown(tab, ".warnings li")[0] == "Out of the fridge at 9:30 AM today runs into Work."
+  expect shown(tab, ".when") == ["In 5 h 25 min, at 2:55 PM today"]
+  expect shown(tab, ".warnings li")[0] == "Out of the fridge at 2:55 PM today runs into Work."
   wait(5h + 25m)
   expect steps_to_do(tab)[0] == "2:55 PM Out of the fridge"
   expect shown(tab, ".fridge strong")[0] == "Take the dough out of the fridge now."

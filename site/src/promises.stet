@@ -207,13 +207,14 @@ pub spec fn rest_of_stay(bake: Bake, index: Int, now: Int) -> (Int, Int)? {
   (max(chilled + 5, now), chilled + stage.max_fridge_hours * 60)
 }
 
-// Dough that's in the fridge comes out at a free time within its limit, or at once if none is left.
+// Dough that's in the fridge comes out at a free time within its limit. If none is left, it comes
+// out at the limit, or now if that has passed.
 pub spec fn ends_its_stay_well(entry: Entry, bake: Bake, hours: Hours, now: Int) -> Bool {
   if entry.step.chore != :take_out { return true }
   (soonest, limit) = rest_of_stay(bake, entry.step.stage, now) else return true
   has_free_time = any at: Int { soonest <= at <= limit and hours.is_free(at, 5) }
   is_in_time = soonest <= entry.at <= max(limit, now)
-  is_in_time and if has_free_time { hours.is_free(entry.at, 5) } else { entry.at == soonest }
+  is_in_time and if has_free_time { hours.is_free(entry.at, 5) } else { entry.at == max(limit, now) }
 }
 
 // She's about in each free minute, and in any other in which she recorded a step or a reading.

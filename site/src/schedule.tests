@@ -173,12 +173,12 @@ test "someone who's up at 6:10 can take the dough out then" {
   expect tab.count(css(".warnings")) == 0
 }
 
-test "dough waits for her to come home up to the last minute of its limit, and is otherwise due now" {
+test "dough waits for her to come home up to the last minute of its limit, and no longer" {
   set_time_limit(120s)
   tab = put_to_bed()
   wait(10h + 35m)
-  due_now = "Out of the fridge at 9:30 AM today runs into Work."
-  expect tab.is_visible("Due now") and shown(tab, ".warnings li")[0] == due_now
+  at_limit = "Out of the fridge at 2:55 PM today runs into Work."
+  expect shown(tab, ".warnings li")[0] == at_limit
   tab.click("My hours")
   tab.type("Work until", "14:55")
   tab.press("enter")
@@ -187,7 +187,7 @@ test "dough waits for her to come home up to the last minute of its limit, and i
   expect tab.count(css(".warnings")) == 0
   tab.type("Work until", "15:00")
   tab.press("enter")
-  expect shown(tab, ".warnings li")[0] == due_now
+  expect shown(tab, ".warnings li")[0] == at_limit
 }
 
 test "dough that's put to bed with a limit of 8 hours stays in until that limit" {
