@@ -25,7 +25,7 @@ These are proved of every plan, for any recipe, hours, readings and forecast. Th
 - **A proposed chill lasts from an hour up to its stage's limit,** and by the forecast it leaves the dough no more than 45 counter minutes past ready. Once the dough is in, only the stage's limit still applies.
 - **A plan with proposed chills has less total overrun than the plan without them,** made for the same moment. The minutes saved are the difference between the two totals, with each step's overrun as defined below, and the steps that count as avoided are just those that lost their warning. That a chill is found when one would help is only tested. So is, while you're unavailable, that turning off "Propose chilling when it helps" shows just that difference.
 - **Dough that's in the fridge is never forgotten.** Its trip out is always the next step.
-- **That dough is never asked to come out in your unavailable hours while a free five minutes is left within its limit.** If none is left, it's due at once. The fridge notice and the reminder that follow from the plan are only tested.
+- **That dough is never asked to come out in your unavailable hours while a free five minutes is left within its limit.** If none is left, it's due at its limit, or now if that has passed. The fridge notice and the reminder that follow from the plan are only tested.
 - **The plan never keeps that dough in past its limit,** unless the limit has already passed, and then it's due now.
 - **Finished steps keep their recorded times.** Each is in the plan at that time, even if that was in your unavailable hours. Recording another step or a reading doesn't change it, and Undo takes back only the last one. Which time a button records, and that a double click counts once, are only tested.
 - **The number of folds never changes when the forecast does.** Each stage has as many as the bake's recipe gives it, and recording, measuring and Undo leave that recipe alone, until you undo the first step.
@@ -40,7 +40,7 @@ Three smaller things are proved of the rules, though only tests show that the pa
 
 These are only tested:
 
-- that a proposed trip to the fridge is in unavailable hours only straight after another step, or when it's due now
+- that a proposed chill has a trip in unavailable hours only straight after another step, or when it's due now
 - that the search finds the least overrun, which is compared with a slow list of plans for one or two chills
 - the gaps between folds, the starts that are offered, and that readings are kept in order
 - how well the curve forecasts, and that only on made-up doughs; where the jar's marks go; and how far a proof stretches
@@ -71,7 +71,7 @@ Once a bake has begun, the page shows the plan for the moment when you were last
 
 ## Dough that's in the fridge
 
-It's asked to come out only when you're free for the whole five minutes, as long as such a time is left that begins within the stage's limit, its last minute included. That comes before lessening the overrun, in any absence, and whether or not "Propose chilling when it helps" is on. Among the free times, the page chooses as above. Only when none is left is the step due now in your unavailable hours, with its warning. You can press "Take it out now" at any time.
+It's asked to come out only when you're free for the whole five minutes, as long as such a time is left that begins within the stage's limit, its last minute included. That comes before lessening the overrun, in any absence, and whether or not "Propose chilling when it helps" is on. Among the free times, the page chooses as above. When none is left, the step is due at the limit, with its warning, or now if the limit has passed. You can press "Take it out now" at any time.
 
 Until the step is due, the fridge notice says how long to leave the dough in. Then it says "Take the dough out of the fridge now." Once the stay is past that stage's limit, it adds, say, "It has been in longer than the recipe's 16 hours."
 

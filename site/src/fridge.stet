@@ -216,15 +216,15 @@ fn Search.choices(
   found
 }
 
-// Dough that's in the fridge waits until she's free, whatever that adds to the overrun. Only if no
-// free time is left by its limit does it come out at once.
+// Dough that's in the fridge waits until she's free, whatever that adds to the overrun. If no free
+// time is left by its limit, it stays in for as long as it may.
 fn Search.times_to_take_out(self, chilled: Int, limit: Int, has_edges: Bool) -> List<Int> {
   soonest = max(chilled + quick_minutes, @outlook.now)
   later = @diary.trip_times(soonest + 1, limit, 30, has_edges)
+  if @hours.fits(soonest, quick_minutes) { return [soonest] + later }
 
   // Without the edges, a short stretch of free time may have been missed.
-  is_last_resort = has_edges and later.is_empty()
-  if is_last_resort or @hours.fits(soonest, quick_minutes) { [soonest] + later } else { later }
+  if has_edges and later.is_empty() { [max(limit, soonest)] } else { later }
 }
 
 // Dough can go in straight after its folds, whether or not they're hurried, or later when she's

@@ -28,7 +28,11 @@ spec fn Search.is_good_wish(self, wish: Chill?, index: Int) -> Bool {
   (soonest, limit) = rest_of_stay(@outlook.bake, index, @outlook.now) else return true
   to = wish?.to else return false
   has_free_time = any at: Int { soonest <= at <= limit and @diary.has_trip_at(at) }
-  if has_free_time { soonest <= to <= limit and @diary.has_trip_at(to) } else { to == soonest }
+  if has_free_time {
+    soonest <= to <= limit and @diary.has_trip_at(to)
+  } else {
+    to == max(limit, soonest)
+  }
 }
 
 // A chill that's wished for at `from` needn't be put off.
