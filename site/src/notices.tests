@@ -1,10 +1,13 @@
 import json
-import test_tabs { css, wait }
-import ./baker { open_after_work, open_in, opened_at, put_to_bed, shown, steps, steps_to_do }
+import test_tabs { BrowserTab, css, wait }
+import ./baker {
+  open_after_work, open_folded, open_in, opened_at, put_to_bed, shown, steps, steps_to_do,
+}
 import ./hours { Absence }
 import ./kitchen { Batch, Kitchen }
 import ./loaves { chilled_loaf }
 import ./recipe { FridgeHours, Recipe, Stage }
+import ./week { saturday }
 
 with test_tabs
 
@@ -211,4 +214,29 @@ test "all through a stay, the notice agrees with the prompt and with that stage'
   }
 
   expect shown(tab, ".fridge strong") == [expected]
+}
+
+// Mixes at 2:30 PM on a Saturday, and chills the dough at this time.
+fn chill_on_saturday(at: Int) -> BrowserTab {
+  tab = open_folded(saturday(14, 30))
+  wait(1m * (at - saturday(16, 45)))
+  tab.click("Chill it now")
+  if tab.is_visible("Go ahead") { tab.click("Go ahead") }
+  tab
+}
+
+test "dough that's chilled late is left until morning, and the notice says how over-ripe it'll be" {
+  set_time_limit(120s)
+  tab = chill_on_saturday(saturday(19, 15))
+  expect steps_to_do(tab)
+    == ["7:00 AM Out of the fridge", "7:05 AM Shape", "9:20 AM Preheat", "10:05 AM Bake"]
+  expect shown(tab, ".fridge p") == ["By the forecast, it will be 1 h 10 min past ready at Shape."]
+}
+
+test "the notice speaks of 46 minutes past ready, and not of 45" {
+  set_time_limit(120s)
+  minute = each(48, 49)
+  said: List<Text> = ["By the forecast, it will be 46 min past ready at Shape."]
+  expect shown(chill_on_saturday(saturday(18, minute)), ".fridge p")
+    == if minute == 49 { said } else { [] }
 }
