@@ -1,9 +1,11 @@
 import json
 import test_tabs { BrowserTab, css, wait }
+import ./advice { advise }
+import ./bake { Step }
 import ./baker {
   open_after_work, open_folded, open_in, opened_at, put_to_bed, shown, steps, steps_to_do,
 }
-import ./hours { Absence }
+import ./hours { Absence, Hours, usual_absences }
 import ./kitchen { Batch, Kitchen }
 import ./loaves { chilled_loaf }
 import ./recipe { FridgeHours, Recipe, Stage }
@@ -239,4 +241,34 @@ test "the notice speaks of 46 minutes past ready, and not of 45" {
   said: List<Text> = ["By the forecast, it will be 46 min past ready at Shape."]
   expect shown(chill_on_saturday(saturday(18, minute)), ".fridge p")
     == if minute == 49 { said } else { [] }
+}
+
+test "in any stay, the notice says when the next stage begins over 45 minutes past ready" (
+  is_shaped: Bool,
+  limit: FridgeHours,
+  drawn: u16,
+  uses_fridge: Bool,
+) {
+  set_time_limit(120s)
+  (stage, next, need) = if is_shaped { (1, "Preheat", 120) } else { (0, "Shape", 300) }
+  chilled = opened_at - 60 * (drawn % 72)
+  var bake = chilled_loaf(stage, chilled, limit)
+  tab = open_in("UTC")
+  tab.store(:local, "batch", json.encode(Batch { begun: bake, uses_fridge }))
+
+  // The dough is cold for as long as it's in, and that counts for a twelfth. It has woken up 45
+  // minutes after it comes out.
+  plan = advise(bake, Hours { absences: usual_absences }, opened_at, opened_at, uses_fridge).plan
+  [out, begin, ..] = plan.entries.filter(entry => not entry.is_done).map(entry => entry.at)
+    else panic("it comes out, and then the next stage begins")
+
+  cold = max(min(begin, out + 45) - (chilled + 45), 0)
+  past_ready = begin - (bake.logs[stage].began + 15) - cold + cold / 12 - need
+  said: List<Text> = ["By the forecast, it will be {span(past_ready)} past ready at {next}."]
+  expect shown(tab, ".fridge p").filter(line => line.contains("past ready"))
+    == if past_ready > 45 { said } else { [] }
+
+  expect bake.record(Step { stage, chore: :take_out }, opened_at)
+  tab.store(:local, "batch", json.encode(Batch { begun: bake, uses_fridge }))
+  expect not tab.screen().contains("past ready")
 }
