@@ -22,7 +22,7 @@ These are proved of every plan, for any recipe, hours, readings and forecast. Th
 - **The plan has every step once, in order, and you can follow it.** Each stage has its first work, its folds, and both trips to the fridge or neither. Nothing that's still to do is in the past, or begins before the step ahead of it is over. The next step is always one that can be recorded, and there's none only when every stage is done.
 - **A stage ends when the forecast says that the dough is ready,** or when its own steps are over, if that's later. The next one begins then, or now if that has passed.
 - **Chilling is proposed only in stages that the recipe allows.** It can't be recorded in any other, either.
-- **A proposed chill lasts from an hour up to its stage's limit,** and by the forecast it leaves the dough no more than 45 counter minutes past ready. Once the dough is in, only the stage's limit still applies.
+- **A proposed chill lasts from an hour up to its stage's limit,** and by the forecast it leaves the dough no more than 45 counter minutes past ready. Once the dough is in, only the stage's limit still applies. That the notice then tells of over-ripening is only tested.
 - **A plan with proposed chills has less total overrun than the plan without them,** made for the same moment. The minutes saved are the difference between the two totals, with each step's overrun as defined below, and the steps that count as avoided are just those that lost their warning. That a chill is found when one would help is only tested. So is, while you're unavailable, that turning off "Propose chilling when it helps" shows just that difference.
 - **Dough that's in the fridge is never forgotten.** Its trip out is always the next step.
 - **That dough is never asked to come out in your unavailable hours while a free five minutes is left within its limit.** If none is left, it's due at its limit, or now if that has passed. The fridge notice and the reminder that follow from the plan are only tested.
@@ -74,6 +74,8 @@ Once a bake has begun, the page shows the plan for the moment when you were last
 It's asked to come out only when you're free for the whole five minutes, as long as such a time is left that begins within the stage's limit, its last minute included. That comes before lessening the overrun, in any absence, and whether or not "Propose chilling when it helps" is on. Among the free times, the page chooses as above. When none is left, the step is due at the limit, with its warning, or now if the limit has passed. You can press "Take it out now" at any time.
 
 Until the step is due, the fridge notice says how long to leave the dough in. Then it says "Take the dough out of the fridge now." Once the stay is past that stage's limit, it adds, say, "It has been in longer than the recipe's 16 hours."
+
+If the plan begins the next stage more than 45 counter minutes past ready, the notice adds, say, "By the forecast, it will be 1 h 10 min past ready at Shape." That doesn't change the plan.
 
 ## Its limits
 

@@ -1,6 +1,6 @@
 // Puts the forecast, the search and the schedule together.
 import ./bake { Bake, Step }
-import ./fridge { Search }
+import ./fridge { Search, most_overripe }
 import ./hours { Hours }
 import ./jar { Jar, warm_minutes }
 import ./plan { Entry, Plan, lay_out }
@@ -138,6 +138,16 @@ fn avoided_by(chilled: Plan, plain: Plan) -> List<Entry> {
 proof fn nothing_is_avoided(plan: Plan) { claim names_what_is_avoided([], plan, plan) }
 
 fn outlook_for(bake: Bake, now: Int) -> Outlook { Outlook { bake, needs: warm_minutes(bake), now } }
+
+// The warm minutes past ready at which the plan begins the next stage, if the dough is in the
+// fridge and that's more than a proposed chill would be allowed.
+pub fn overripening(bake: Bake, plan: Plan) -> Int? {
+  if not (try bake.logs.last()).is_in_fridge() { return none }
+  stage = bake.logs.size - 1
+  next = try plan.timings.get(stage + 1)
+  minutes = plan.timings[stage].warmth.by(next.begin) - warm_minutes(bake)[stage]
+  if minutes > most_overripe { minutes } else { none }
+}
 
 // The first half hour in the day from `now` at which a bake could start without any warning.
 pub fn clear_start(bake: Bake, hours: Hours, now: Int, uses_fridge: Bool) -> Int? {

@@ -17,7 +17,7 @@ const cost_of_hurried_minute = 2
 const cost_of_overripe_minute = 3
 
 // No chill is proposed that would leave the dough more warm minutes than this past ready.
-const most_overripe = 45
+pub const most_overripe = 45
 const shortest_chill = 60
 
 // The search goes a stage at a time, and carries this many routes on to the next. The second pass

@@ -1,6 +1,7 @@
 // Warnings of steps that land badly, and what the fridge is doing about them.
 import icons { Icon }
 import locale
+import ./advice { overripening }
 import ./plan { Entry }
 import ./state
 import ./warmth { Chill }
@@ -55,6 +56,12 @@ fn direction_while_cold(stay: Chill, most_hours: Int) -> Text {
   "{take_out} It has been in longer than the recipe's {most_hours} hours."
 }
 
+fn overripe_note() -> Text? {
+  minutes = try overripening(state.bake, state.plan)
+  next = state.bake.recipe.stages[state.bake.logs.size]
+  "By the forecast, it will be {span(minutes)} past ready at {next.name}."
+}
+
 fn reason(avoided: [Entry]) -> Text? {
   first = try avoided.first()
   names = locale.list(avoided.map(entry => title(state.bake.recipe, entry.step)))
@@ -71,7 +78,11 @@ pub view FridgeAdvice() {
     <Icon name={icons.snowflake}/>
     <div>
       if directions.is_empty() { <strong>"The dough stays on the counter."</strong> }
-      for index, direction in directions key index { <strong>{direction}</strong> }
+      for index, direction in directions key index {
+        <strong>{direction}</strong>
+        // A stay that has begun is always the first.
+        if index == 0 and overripe_note() is some(note) { <p>{note}</p> }
+      }
       if reason(state.advice.avoided) is some(why) { <p>{why}</p> }
       // A chill may be worth it though it clears no step, or brings a new warning.
       if saved > 0 and not state.plan.warnings().is_empty() {
