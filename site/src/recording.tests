@@ -1,8 +1,9 @@
 import json
 import test_tabs { css, role, wait }
-import ./baker { log_height, open_after_work, shown, steps }
+import ./baker { log_height, open_after_work, open_at, shown, steps }
 import ./kitchen { Kitchen }
 import ./recipe { Recipe, Stage }
+import ./week { monday }
 
 with test_tabs
 
@@ -152,4 +153,22 @@ test "following every prompt gives the bread that was planned" {
   expect tab.is_visible("Country loaf: 25 h 35 min from flour to table.")
   tab.click("Plan another bake")
   expect tab.count(css(".done")) == 0
+}
+
+test "a Mix that runs past bedtime says so until it's over, though it's no longer warned of" {
+  tab = open_at(monday(22, 50))
+  tab.click("Mix now")
+  for _ in monday(22, 50)..=monday(23, 4) {
+    expect shown(tab, ".under-way strong") == ["Mix, until about 11:05 PM. That runs into Sleep."]
+    expect not shown(tab, ".warnings li").any(line => line.starts_with("Mix"))
+    wait(1m)
+  }
+
+  expect tab.count(css(".under-way")) == 0
+}
+
+test "a Mix that ends just at bedtime says nothing of Sleep" {
+  tab = open_at(monday(22, 45))
+  tab.click("Mix now")
+  expect shown(tab, ".under-way strong") == ["Mix, until about 11:00 PM."]
 }

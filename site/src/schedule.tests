@@ -160,7 +160,7 @@ test "someone who's up at 6:10 can take the dough out then" {
   tab = put_to_bed()
   wait(7h + 15m)
   tab.click("Take it out now")
-  expect tab.is_visible("It isn't due for another 50 min.")
+  expect tab.is_visible("It isn't due for another 50 min. It would run into Sleep.")
   tab.click("Go ahead")
   expect steps(tab, ".done").last() == "6:10 AM Out of the fridge"
   expect steps_to_do(tab) == [
