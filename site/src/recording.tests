@@ -1,7 +1,10 @@
 import json
 import test_tabs { css, role, wait }
-import ./baker { log_height, open_after_work, open_at, shown, steps }
-import ./kitchen { Kitchen }
+import ./bake { Bake }
+import ./baker { log_height, open_after_work, open_at, open_in, opened_at, shown, steps }
+import ./cookbook { country_loaf }
+import ./hours { Absence }
+import ./kitchen { Batch, Kitchen }
 import ./recipe { Recipe, Stage }
 import ./week { monday }
 
@@ -171,4 +174,41 @@ test "a Mix that ends just at bedtime says nothing of Sleep" {
   tab = open_at(monday(22, 45))
   tab.click("Mix now")
   expect shown(tab, ".under-way strong") == ["Mix, until about 11:00 PM."]
+}
+
+// Steps that the page asks about if they're pressed straight after so many others.
+table Hasty | steps_before: Int | label: Str     | minutes: Int {
+  fold      | 1                 | "Fold now"     | 5
+  chill     | 5                 | "Chill it now" | 5
+  shape     | 5                 | "Shape now"    | 15
+  bake      | 7                 | "Bake now"     | 45
+}
+
+test "the question, and the line of a step that's under way, name any absence that it meets" (
+  step: Hasty,
+  drawn_start: u8,
+  drawn_length: u8,
+) {
+  set_time_limit(120s)
+
+  // These count from 9:00 AM, when the step is pressed.
+  from = Int(drawn_start) % (step.minutes + 10) - 5
+  to = from + 1 + drawn_length % 10
+  nap = Absence { label: "Nap", from: 9 * 60 + from, to: 9 * 60 + to, days: [0] }
+  var bake = Bake(country_loaf)
+  for _ in 0..step.steps_before { expect bake.record(bake.open_steps()[0], opened_at) }
+  tab = open_in("UTC")
+  tab.store(:local, "kitchen", json.encode(Kitchen { absences: [nap] }))
+  tab.store(:local, "batch", json.encode(Batch { begun: bake, uses_fridge: false }))
+
+  tab.click(step.label)
+  expect shown(tab, "dialog p")[0].ends_with(". It would run into Nap.")
+    == (from < step.minutes and to > 0)
+  tab.click("Go ahead")
+  if step is :fold | :chill { return }
+  for minute in 0..step.minutes {
+    expect shown(tab, ".under-way strong")[0].ends_with("AM. That runs into Nap.")
+      == (from < step.minutes and to > minute)
+    wait(1m)
+  }
 }
