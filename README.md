@@ -17,7 +17,7 @@ A web page that fits a sourdough bake round your sleep and your work. It forecas
 
 These are proved of every plan, for any recipe, hours, readings and forecast. They're defined in [promises.stet](site/src/promises.stet), and claimed in [advice.stet](site/src/advice.stet). Those about recording are in [bake.stet](site/src/bake.stet) and [kitchen.stet](site/src/kitchen.stet).
 
-- **No step lands in unavailable hours without a warning.** A step that you haven't begun has a warning exactly when some minute of it is unavailable, however small its overrun. A jar reading is never scheduled for an unavailable minute. Learning the device's time zone, naming the absence, drawing the warning, and asking for readings at all are only tested.
+- **No step lands in unavailable hours without a warning.** A step that you haven't begun has a warning exactly when some minute of it is unavailable, however small its overrun. A jar reading is never scheduled for an unavailable minute. Learning the device's time zone, naming the absence, drawing the warning, what's said of a step that's questioned or under way, and asking for readings at all are only tested.
 - **While you're unavailable, the clock alone never brings a step due before the next one that was planned when you were last about.** That whole plan stands until its next step is due or you're free. The reminders that follow from it are only tested.
 - **The plan has every step once, in order, and you can follow it.** Each stage has its first work, its folds, and both trips to the fridge or neither. Nothing that's still to do is in the past, or begins before the step ahead of it is over. The next step is always one that can be recorded, and there's none only when every stage is done.
 - **A stage ends when the forecast says that the dough is ready,** or when its own steps are over, if that's later. The next one begins then, or now if that has passed.
@@ -68,6 +68,10 @@ A step's **overrun** is the fewest minutes that it would have to move, earlier o
 ## While you're unavailable
 
 Once a bake has begun, the page shows the plan for the moment when you were last about. That's the later of your last free minute, and your last recorded step or reading. It goes by your present hours and fridge switch, and is the same after a reload. It stands until its next step is due or you're free again. From then on the plan follows the clock, so a chill that you're late for is still offered.
+
+## A step that runs into your hours
+
+When the page asks whether you mean a step now, and any minute of it would be unavailable, the question adds, say, "It would run into Sleep." While a stage's first work is under way, and any minute that's left of it is unavailable, its line adds "That runs into Sleep." A recorded step has no overrun, and isn't in the list of warnings.
 
 ## Dough that's in the fridge
 

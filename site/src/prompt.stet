@@ -36,11 +36,15 @@ view Picture() {
 // A stage's note stays in sight while the baker is working through it.
 view UnderWay() {
   entry = state.plan.entries.last_where(entry => entry.is_done) else return
+  end = entry.at + entry.minutes
 
-  if entry.step.chore != :begin or state.now >= entry.at + entry.minutes { return }
+  if entry.step.chore != :begin or state.now >= end { return }
   <p class="under-way">
     <strong>
-      "{title(state.bake.recipe, entry.step)}, until about {clock_time(entry.at + entry.minutes)}. "
+      "{title(state.bake.recipe, entry.step)}, until about {clock_time(end)}. "
+      if state.hours.clash(max(entry.at, state.now), end) is some(absence) {
+        "That runs into {absence}. "
+      }
     </strong>
     {instructions(state.bake.recipe, entry.step)}
   </p>

@@ -6,6 +6,7 @@ import ./clock
 import ./kitchen { Batch }
 import ./plan { Entry }
 import ./state
+import ./timing { hands_on_minutes }
 import ./words { button_label, span, time_and_day, title }
 import ./zone { minutes_per_day }
 
@@ -26,6 +27,16 @@ fn doubt_about(step: Step) -> Text? {
   "It isn't due for another {span(planned.at - state.now)}."
 }
 
+// The device's clock may have been put back since the last step.
+fn time_to_record(bake: Bake) -> Int { max(state.now, bake.last_time() else state.now) }
+
+fn with_any_warning(doubt: Str, step: Step) -> Text {
+  at = time_to_record(state.bake)
+  minutes = hands_on_minutes(state.bake.recipe.stages[step.stage], step.chore)
+  absence = state.hours.clash(at, at + minutes) else return doubt
+  "{doubt} It would run into {absence}."
+}
+
 action record_now(step: Step) {
   skip if running
 
@@ -33,14 +44,14 @@ action record_now(step: Step) {
   seen = state.bake
   if doubt_about(step) is some(doubt) {
     question = "{button_label(seen.recipe, step)}?"
-    if not await dialog.confirm(question, detail: doubt, accept: "Go ahead") { return }
+    detail = with_any_warning(doubt, step)
+    if not await dialog.confirm(question, detail: detail, accept: "Go ahead") { return }
 
     // The device may have slept while the question was open.
     clock.catch_up()
   }
 
-  // The device's clock may have been put back since the last step.
-  record(seen, step, max(state.now, seen.last_time() else state.now))
+  record(seen, step, time_to_record(seen))
 }
 
 action undo(step: Step) {

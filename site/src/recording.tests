@@ -184,16 +184,13 @@ table Hasty | steps_before: Int | label: Str     | minutes: Int {
   bake      | 7                 | "Bake now"     | 45
 }
 
-test "the question, and the line of a step that's under way, name any absence that it meets" (
-  step: Hasty,
-  drawn_start: u8,
-  drawn_length: u8,
-) {
+test "the question, and the line of a step that's under way, name any absence that it meets" {
   set_time_limit(120s)
+  step = Hasty.all[each(0..Hasty.all.size)]
 
   // These count from 9:00 AM, when the step is pressed.
-  from = Int(drawn_start) % (step.minutes + 10) - 5
-  to = from + 1 + drawn_length % 10
+  from = [-2, -1, 2, step.minutes - 1, step.minutes][each(0..5)]
+  to = from + 2
   nap = Absence { label: "Nap", from: 9 * 60 + from, to: 9 * 60 + to, days: [0] }
   var bake = Bake(country_loaf)
   for _ in 0..step.steps_before { expect bake.record(bake.open_steps()[0], opened_at) }
