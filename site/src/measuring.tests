@@ -1,5 +1,8 @@
 import test_tabs { css, wait }
-import ./baker { log_height, open_after_folds, open_after_work, shown, steps }
+import ./baker {
+  log_height, open_after_folds, open_after_work, open_folded, shown, steps, steps_to_do,
+}
+import ./week { saturday }
 
 with test_tabs
 
@@ -62,4 +65,20 @@ test "the page owns up to guessing the start after a late first reading" {
   wait(165m)
   log_height(tab, 46)
   expect shown(tab, ".measure small")[0].contains("the start of 40 mm is a guess")
+}
+
+const cannot_show = "One late reading can't show how far it has risen. Go by the dough's look."
+
+test "one late reading isn't said to have reached its mark, though a second is" {
+  tab = open_folded(saturday(8))
+  wait(3h + 45m)
+  log_height(tab, 40)
+  expect shown(tab, ".measure p") == [cannot_show]
+  expect shown(tab, ".jar figcaption") == ["40 mm"]
+  expect tab.is_visible("Due now") and steps_to_do(tab)[0] == "2:00 PM Shape"
+
+  wait(10m)
+  log_height(tab, 41)
+  expect shown(tab, ".measure p") == ["The dough has reached its mark."]
+  expect shown(tab, ".jar figcaption")[0].ends_with("% at 41 mm")
 }
