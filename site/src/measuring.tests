@@ -1,7 +1,12 @@
+import json
 import test_tabs { css, wait }
+import ./bake { Step }
 import ./baker {
-  log_height, open_after_folds, open_after_work, open_folded, shown, steps, steps_to_do,
+  log_height, open_after_folds, open_after_work, open_folded, opened_at, shown, steps, steps_to_do,
 }
+import ./cookbook { usual_recipes }
+import ./jar { current_jar }
+import ./kitchen { Batch }
 import ./week { saturday }
 
 with test_tabs
@@ -70,6 +75,7 @@ test "the page owns up to guessing the start after a late first reading" {
 const cannot_show = "One late reading can't show how far it has risen. Go by the dough's look."
 
 test "one late reading isn't said to have reached its mark, though a second is" {
+  set_time_limit(120s)
   tab = open_folded(saturday(8))
   wait(3h + 45m)
   log_height(tab, 40)
@@ -81,4 +87,27 @@ test "one late reading isn't said to have reached its mark, though a second is" 
   log_height(tab, 41)
   expect shown(tab, ".measure p") == ["The dough has reached its mark."]
   expect shown(tab, ".jar figcaption")[0].ends_with("% at 41 mm")
+}
+
+test "no stage's only reading is said to show that the dough has risen enough" (
+  height: Millimeters,
+  minutes_ago: u16,
+  is_focaccia: Bool,
+) {
+  set_time_limit(120s)
+  recipe = usual_recipes[if is_focaccia { 1 } else { 0 }]
+  var batch = Batch { uses_fridge: false }
+  batch.record(recipe, Step { stage: 0, chore: :begin }, opened_at - minutes_ago % 720)
+  batch.measure(Reading { at: opened_at, height })
+  tab = open_after_work()
+  tab.store(:local, "batch", json.encode(batch))
+
+  (said, caption) = (shown(tab, ".measure strong")[0], shown(tab, ".jar figcaption")[0])
+  if current_jar(batch.bake(recipe))?.is_ready() == true {
+    expect said == cannot_show and caption == "{height} mm"
+    // It's right to call that reading late.
+    expect minutes_ago % 720 > 60
+  } else {
+    expect said.starts_with("Measure the jar") and caption.ends_with("% at {height} mm")
+  }
 }
