@@ -81,6 +81,10 @@ Until the step is due, the fridge notice says how long to leave the dough in. Th
 
 If the plan begins the next stage more than 45 counter minutes past ready, the notice adds, say, "By the forecast, it will be 1 h 10 min past ready at Shape." That doesn't change the plan.
 
+## Jar readings
+
+If a stage's only reading came so late that it's at the mark whatever its height, the page says "One late reading can't show how far it has risen. Go by the dough's look." The jar's caption then gives the height with no percentage. The plan still takes the dough to be ready.
+
 ## Its limits
 
 - The start that you chose has no reminder. Reminders begin after the first step.

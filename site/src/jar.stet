@@ -11,6 +11,9 @@ pub fn Jar.is_ready(self) -> Bool {
   @readings.any(reading => reading.height >= marks.target)
 }
 
+// A lone reading is only at the mark if it came so late that the start was guessed from it.
+pub fn Jar.is_ready_by_guess(self) -> Bool { @is_ready() and @readings.size == 1 }
+
 pub fn Jar.is_over(self, bake: Bake) -> Bool { @stage < bake.logs.size - 1 }
 
 // The warm minutes that the dough had had when a reading was taken.

@@ -43,7 +43,9 @@ pub view JarPicture(jar: Jar) {
       <rect class="lid" x="22" y="6" width="100" height="16" rx="5"/>
     </svg>
     <figcaption>
-      if height is some(latest) {
+      if height is some(latest) and jar.is_ready_by_guess() {
+        <strong>"{latest} mm"</strong>
+      } else if height is some(latest) {
         <strong>{growth(percent)}</strong> " at {latest} mm"
       } else {
         "Ready at " <strong>{growth(jar.curve.percent)}</strong>

@@ -1,5 +1,5 @@
 import json
-import test_tabs { css, wait }
+import test_tabs { BrowserTab, css, wait }
 import ./bake { Step }
 import ./baker {
   log_height, open_after_folds, open_after_work, open_folded, opened_at, shown, steps, steps_to_do,
@@ -7,6 +7,7 @@ import ./baker {
 import ./cookbook { usual_recipes }
 import ./jar { current_jar }
 import ./kitchen { Batch }
+import ./recipe { Recipe }
 import ./week { saturday }
 
 with test_tabs
@@ -89,25 +90,28 @@ test "one late reading isn't said to have reached its mark, though a second is" 
   expect shown(tab, ".jar figcaption")[0].ends_with("% at 41 mm")
 }
 
-test "no stage's only reading is said to show that the dough has risen enough" (
-  height: Millimeters,
-  minutes_ago: u16,
-  is_focaccia: Bool,
-) {
-  set_time_limit(120s)
-  recipe = usual_recipes[if is_focaccia { 1 } else { 0 }]
+fn try_an_only_reading(tab: BrowserTab, recipe: Recipe, minutes_in: Int, height: Millimeters) {
   var batch = Batch { uses_fridge: false }
-  batch.record(recipe, Step { stage: 0, chore: :begin }, opened_at - minutes_ago % 720)
+  batch.record(recipe, Step { stage: 0, chore: :begin }, opened_at - minutes_in)
   batch.measure(Reading { at: opened_at, height })
-  tab = open_after_work()
   tab.store(:local, "batch", json.encode(batch))
 
   (said, caption) = (shown(tab, ".measure strong")[0], shown(tab, ".jar figcaption")[0])
   if current_jar(batch.bake(recipe))?.is_ready() == true {
     expect said == cannot_show and caption == "{height} mm"
+
     // It's right to call that reading late.
-    expect minutes_ago % 720 > 60
+    expect minutes_in > 60
   } else {
     expect said.starts_with("Measure the jar") and caption.ends_with("% at {height} mm")
+  }
+}
+
+test "no stage's only reading is said to show that the dough has risen enough" {
+  set_time_limit(120s)
+  (tab, recipe) = (open_after_work(), usual_recipes[each(0, 1)])
+  try_an_only_reading(tab, recipe, 307, 6)
+  for minutes_in in 0..=720 by 45 {
+    for height in [5, 40, 500] { try_an_only_reading(tab, recipe, minutes_in, height) }
   }
 }
