@@ -9,7 +9,7 @@ import ./hours { Absence, Hours, usual_absences }
 import ./kitchen { Batch, Kitchen }
 import ./loaves { chilled_loaf }
 import ./recipe { FridgeHours, Recipe, Stage }
-import ./week { saturday }
+import ./week { monday, saturday }
 
 with test_tabs
 
@@ -271,4 +271,13 @@ test "in any stay, the notice says when the next stage begins over 45 minutes pa
   expect bake.record(Step { stage, chore: :take_out }, opened_at)
   tab.store(:local, "batch", json.encode(Batch { begun: bake, uses_fridge }))
   expect not tab.screen().contains("past ready")
+}
+
+test "a chill that's overdue is asked for now, and the next one by its time" {
+  tab = open_folded(monday(20))
+  wait(55m)
+  expect shown(tab, ".fridge strong") == [
+    "Chill the dough now, until 7:00 AM tomorrow.",
+    "Chill the dough from 8:55 AM tomorrow until 5:00 PM tomorrow.",
+  ]
 }
