@@ -281,3 +281,20 @@ test "a chill that's overdue is asked for now, and the next one by its time" {
     "Chill the dough from 8:55 AM tomorrow until 5:00 PM tomorrow.",
   ]
 }
+
+test "before, at and after its time, the notice of a chill agrees with the prompt" {
+  set_time_limit(120s)
+  tab = open_folded(each(monday(18), monday(20)))
+  var minutes_overdue = 0
+  while minutes_overdue < 10 {
+    expect shown(tab, ".prompt h2") == ["Into the fridge"]
+    opening = match shown(tab, ".when")[0].cut_text(", at ") {
+      (_, some(time)) => "Chill the dough from {time} until "
+      else => "Chill the dough now, until "
+    }
+
+    expect shown(tab, ".fridge strong")[0].starts_with(opening)
+    if tab.is_visible("Due now") { minutes_overdue += 1 }
+    wait(1m)
+  }
+}
