@@ -65,6 +65,8 @@ Before it settles for a warning, it also tries going in or out in the last five 
 
 A step's **overrun** is the fewest minutes that it would have to move, earlier or later, to be wholly outside your unavailable hours, counted up to a day at most. Finished steps have none. When the page finds no clear plan, it shows the one with the least total overrun of those that it tries, however many warnings that has. So a chill is proposed when it lessens the total, and if warnings remain, the fridge notice says by how much. A tie goes to the plan with no proposed chills, then to fewer warnings, and then to the earlier bread, with penalties for each chill, for hurried folds and for over-ripening.
 
+When a proposed chill is due, the fridge notice reads, say, "Chill the dough now, until 7:00 AM tomorrow."
+
 ## While you're unavailable
 
 Once a bake has begun, the page shows the plan for the moment when you were last about. That's the later of your last free minute, and your last recorded step or reading. It goes by your present hours and fridge switch, and is the same after a reload. It stands until its next step is due or you're free again. From then on the plan follows the clock, so a chill that you're late for is still offered.

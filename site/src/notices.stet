@@ -42,6 +42,7 @@ fn fridge_directions() -> List<Text> {
       )
     }
 
+    if chill.from <= state.now { return "Chill the dough now, until {when(chill.to)}." }
     "Chill the dough from {when(chill.from)} until {when(chill.to)}."
   })
 }
