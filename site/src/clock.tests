@@ -84,3 +84,39 @@ test "after the clock is put back, a step is recorded no earlier than the one be
   tab.click("Go ahead")
   expect steps(tab, ".done") == ["6:00 PM Mix", "6:00 PM Fold 1 of 4"]
 }
+
+const clock_is_early = "This device's clock is earlier than your last reading."
+
+// Logs 40 mm at 6:15 PM, and 43 mm at 8:15.
+fn measured_twice() -> BrowserTab {
+  tab = mixed_at_six()
+  WallClock.jump += 15m
+  log_height(tab, 40)
+  WallClock.jump += 2h
+  log_height(tab, 43)
+  tab
+}
+
+fn expect_refusal(tab: BrowserTab) {
+  tab.click("2 readings")
+  expect shown(tab, "td").filter(cell => not cell.is_empty())
+    == ["6:15 PM today", "40 mm", "+0%", "8:15 PM today", "43 mm", "+8%"]
+  expect tab.is_visible("It's ready at 70 mm.") and tab.is_visible(clock_is_early)
+}
+
+test "after the clock is put back to before the last reading, a new one is refused, unasked" {
+  tab = measured_twice()
+  WallClock.jump -= 2h + 10m
+  height = each(44, 90)
+  log_height(tab, height)
+  expect_refusal(tab)
+  expect tab.value("Height in the jar") == "{height}"
+}
+
+test "so is one that's confirmed after the clock was put back with the question open" {
+  tab = measured_twice()
+  log_height(tab, 90)
+  WallClock.jump -= 1m
+  tab.click("Yes, log it")
+  expect_refusal(tab)
+}
