@@ -142,8 +142,7 @@ test "whatever the baker does, the plan is one that she could follow" (
     // A trip is only in unavailable hours straight after another step, or when it's due now. But
     // dough that's already in stays until its limit.
     if entry.warning is not none and entry.step.chore is :chill | :take_out {
-      limit = bake
-        .time_of(Step { ..entry.step, chore: :chill })
+      limit = bake.time_of(Step { ..entry.step, chore: :chill })
         .map(at => at + bake.recipe.stages[entry.step.stage].max_fridge_hours * 60)
       expect entry.at == max(limit else hands_free, hands_free)
     }
@@ -265,7 +264,8 @@ test "a reading from before the clock was put back doesn't count as her being ab
 }
 
 test "dough that's chilled in the last stage has no next stage to be over-ripe for" {
-  var bake = Bake(Recipe { id: 1, name: "Any", stages: [Stage { id: 1, name: "Mix", can_chill: true }] })
+  var bake =
+    Bake(Recipe { id: 1, name: "Any", stages: [Stage { id: 1, name: "Mix", can_chill: true }] })
   expect bake.record(Step { stage: 0, chore: :begin }, saturday(9))
   expect bake.record(Step { stage: 0, chore: :chill }, saturday(12))
   expect overripening(bake, advice_at(bake, saturday(13)).plan) is none

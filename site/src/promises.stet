@@ -214,7 +214,8 @@ pub spec fn ends_its_stay_well(entry: Entry, bake: Bake, hours: Hours, now: Int)
   (soonest, limit) = rest_of_stay(bake, entry.step.stage, now) else return true
   has_free_time = any at: Int { soonest <= at <= limit and hours.is_free(at, 5) }
   is_in_time = soonest <= entry.at <= max(limit, now)
-  is_in_time and if has_free_time { hours.is_free(entry.at, 5) } else { entry.at == max(limit, now) }
+  is_in_time
+    and if has_free_time { hours.is_free(entry.at, 5) } else { entry.at == max(limit, now) }
 }
 
 // She's about in each free minute, and in any other in which she recorded a step or a reading.
