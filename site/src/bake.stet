@@ -192,10 +192,22 @@ pub fn Bake.is_rising(self) -> Bool {
 pub fn Bake.measure(edit self, reading: Reading) {
   claim every step: Step { @time_of(step) == (old self).time_of(step) }
   claim @recipe == old @recipe
+  spec is_in_order = every other: Reading {
+    not (old self).has_reading(old @logs.size - 1, other) or other.at <= reading.at
+  }
+
   claim every stage: Int, other: Reading {
-    is_logged = (old self).is_rising() and stage == @logs.size - 1 and other.at == reading.at
+    is_logged =
+      is_in_order and (old self).is_rising() and stage == @logs.size - 1 and other.at == reading.at
     @has_reading(stage, other)
       == if is_logged { other == reading } else { (old self).has_reading(stage, other) }
+  }
+
+  // The marks go by a stage's first reading, and none from another minute ever takes its place.
+  claim every stage, log in old @logs {
+    if log.readings.first() is some(first) and first.at != reading.at {
+      @logs[stage].readings.first() == first
+    }
   }
 
   if not @is_rising() { return }

@@ -41,9 +41,11 @@ test "a step can't be recorded twice, or before the one that it follows" {
 
 test "readings are kept in order, one to a minute, and only during a rise" {
   var bake = folded()
+  bake.measure(Reading { at: 15, height: 40 })
   bake.measure(Reading { at: 150, height: 480 })
   bake.measure(Reading { at: 150, height: 48 })
-  bake.measure(Reading { at: 15, height: 40 })
+  bake.measure(Reading { at: 149, height: 47 })
+  bake.measure(Reading { at: 14, height: 39 })
   expect bake.record(step(1, :begin), 300)
   bake.measure(Reading { at: 310, height: 70 })
   expect bake.logs.flat_map(log => log.readings.map(reading => Int(reading.height))) == [40, 48]
