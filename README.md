@@ -32,9 +32,10 @@ These are proved of every plan, for any recipe, hours, readings and forecast. Th
 
 It's also proved that the forecast agrees with the jar. A rise takes the recipe's time until the jar is read. Then it's over no later than the first reading at the mark, and otherwise after the last reading. A rest takes the recipe's time, and a proof from half of it to double.
 
-Three smaller things are proved of the rules, though only tests show that the page uses them:
+Four smaller things are proved of the rules, though only tests show that the page uses them:
 
 - A bake loses a reading only if it's removed, corrected in the same minute, or undone with its stage.
+- A reading from before the stage's last one is refused, and none from another minute takes the place of its first.
 - Saving or deleting a recipe, or removing some hours, is refused unless they're still as you saw them, and loses no other recipe or hours.
 - The strips show as much of the bake as fits in a week, with today or the nearest day to it.
 
@@ -86,6 +87,8 @@ If the plan begins the next stage more than 45 counter minutes past ready, the n
 ## Jar readings
 
 If a stage's only reading came so late that it's at the mark whatever its height, the page says "One late reading can't show how far it has risen. Go by the dough's look." The jar's caption then gives the height with no percentage. The plan still takes the dough to be ready.
+
+If the clock has been put back to before the stage's last reading, a new one is refused, with "This device's clock is earlier than your last reading."
 
 ## Its limits
 

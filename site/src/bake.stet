@@ -188,7 +188,12 @@ pub fn Bake.is_rising(self) -> Bool {
   @has_begun() and @recipe.stages[@logs.size - 1].wait == :rise
 }
 
-// A second reading in the same minute corrects the first.
+// Whether this stage has a reading later than `at`, as it can if the clock has been put back.
+pub fn Bake.is_measured_after(self, at: Int) -> Bool {
+  @logs.last() is some(log) and log.readings.any(reading => reading.at > at)
+}
+
+// A second reading in the same minute corrects the first, and one from before the last is refused.
 pub fn Bake.measure(edit self, reading: Reading) {
   claim every step: Step { @time_of(step) == (old self).time_of(step) }
   claim @recipe == old @recipe
@@ -210,11 +215,10 @@ pub fn Bake.measure(edit self, reading: Reading) {
     }
   }
 
-  if not @is_rising() { return }
+  if not @is_rising() or @is_measured_after(reading.at) { return }
   edit readings = @logs[@logs.size - 1].readings
   readings.retain(other => other.at != reading.at)
   readings.push(reading)
-  readings.sort_by(other => other.at)
 }
 
 pub fn Bake.remove_reading(edit self, stage: Int, at: Int) {

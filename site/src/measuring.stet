@@ -1,7 +1,7 @@
 // Asks for the height of the dough in the jar.
 import widgets/dialog
 import widgets/toasts
-import ./bake { Millimeters, Reading }
+import ./bake { Bake, Millimeters, Reading }
 import ./clock
 import ./jar { Jar }
 import ./state
@@ -30,6 +30,14 @@ fn is_surprising(height: Int, previous: Int) -> Bool {
   height * 5 < previous * 4 or height > previous * 2
 }
 
+// Reads the clock afresh, and tells her if it has been put back too far to take a reading.
+fn check_clock(bake: Bake) -> Bool {
+  clock.catch_up()
+  if not bake.is_measured_after(state.now) { return true }
+  toasts.show("This device's clock is earlier than your last reading.")
+  false
+}
+
 // The next stage and the time at which it begins, or else the end of the bake.
 fn what_follows(stage: Int) -> Text {
   name = state.bake.recipe.stages.get(stage + 1)?.name else "The finish"
@@ -46,6 +54,7 @@ pub view Measure(jar: Jar) {
 
     height = @typed else return
     seen = state.bake
+    if not check_clock(seen) { return }
     if jar.readings.last() is some(previous) and is_surprising(height, previous.height) {
       detail = "The last reading was {previous.height} mm."
       if not await dialog.confirm(
@@ -55,9 +64,11 @@ pub view Measure(jar: Jar) {
       ) {
         return
       }
+
+      // The device may have slept, or had its clock set, while the question was open.
+      if not check_clock(seen) { return }
     }
 
-    clock.catch_up()
     reading = Reading { at: state.now, height }
     if not state.change_bake_as_seen(seen, it => it.measure(reading)) { return }
     @typed = none
