@@ -62,6 +62,7 @@ pub fn Hours.clash(self, from: Int, to: Int) -> Text? {
   claim (result is not none) == any minute in from..to { @is_unavailable(minute) }
 
   for minute in from..to {
+    // No absence has been met so far.
     invariant every earlier in from..minute { not @is_unavailable(earlier) }
 
     local = @zone.local(minute)
