@@ -18,12 +18,12 @@ A web page that fits a sourdough bake round your sleep and your work. It forecas
 These are proved of every plan, for any recipe, hours, readings and forecast. They're defined in [promises.stet](site/src/promises.stet), and claimed in [advice.stet](site/src/advice.stet). Those about recording are in [bake.stet](site/src/bake.stet) and [kitchen.stet](site/src/kitchen.stet).
 
 - **No step lands in unavailable hours without a warning.** A step that you haven't begun has a warning exactly when some minute of it is unavailable, however small its overrun. A jar reading is never scheduled for an unavailable minute. Learning the device's time zone, naming the absence, drawing the warning, what's said of a step that's questioned or under way, and asking for readings at all are only tested.
-- **While you're unavailable, the clock alone never brings a step due before the next one that was planned when you were last about.** That whole plan stands until its next step is due or you're free. The reminders that follow from it are only tested.
+- **While you're unavailable, the clock alone never brings a step due before the next one that was planned when you were last about.** Once a bake has begun, that whole plan stands until its next step is due or you're free, and is then made afresh. The reminders that follow from it are only tested.
 - **The plan has every step once, in order, and you can follow it.** Each stage has its first work, its folds, and both trips to the fridge or neither. Nothing that's still to do is in the past, or begins before the step ahead of it is over. The next step is always one that can be recorded, and there's none only when every stage is done.
 - **A stage ends when the forecast says that the dough is ready,** or when its own steps are over, if that's later. The next one begins then, or now if that has passed.
 - **Chilling is proposed only in stages that the recipe allows.** It can't be recorded in any other, either.
 - **A proposed chill lasts from an hour up to its stage's limit,** and by the forecast it leaves the dough no more than 45 counter minutes past ready. Once the dough is in, only the stage's limit still applies. That the notice then tells of over-ripening is only tested.
-- **A plan with proposed chills has less total overrun than the plan without them,** made for the same moment. The minutes saved are the difference between the two totals, with each step's overrun as defined below, and the steps that count as avoided are just those that lost their warning. That a chill is found when one would help is only tested. So is, while you're unavailable, that turning off "Propose chilling when it helps" shows just that difference.
+- **A plan with proposed chills has less total overrun than the plan without them,** made for the same moment. That's the plan that you get by turning off "Propose chilling when it helps", though while you're unavailable this is only tested. The minutes saved are the difference between the two totals, with each step's overrun as defined below, and the steps that count as avoided are just those that lost their warning. That a chill is found when one would help is only tested too.
 - **Dough that's in the fridge is never forgotten.** Its trip out is always the next step.
 - **That dough is never asked to come out in your unavailable hours while a free five minutes is left within its limit.** If none is left, it's due at its limit, or now if that has passed. The fridge notice and the reminder that follow from the plan are only tested.
 - **The plan never keeps that dough in past its limit,** unless the limit has already passed, and then it's due now.
@@ -43,6 +43,7 @@ These are only tested:
 
 - that a proposed chill has a trip in unavailable hours only straight after another step, or when it's due now
 - that the search finds the least overrun, which is compared with a slow list of plans for one or two chills
+- what the page says of one late reading, and of a clock that was put back
 - the gaps between folds, the starts that are offered, and that readings are kept in order
 - how well the curve forecasts, and that only on made-up doughs; where the jar's marks go; and how far a proof stretches
 - that a step or a height is recorded at the real time, even if the device has just slept, or slept with a question open
@@ -86,7 +87,7 @@ If the plan begins the next stage more than 45 counter minutes past ready, the n
 
 ## Jar readings
 
-If a stage's only reading came so late that it's at the mark whatever its height, the page says "One late reading can't show how far it has risen. Go by the dough's look." The jar's caption then gives the height with no percentage. The plan still takes the dough to be ready.
+If a stage's only reading came so late that the guess at the start puts it at the mark, the page says "One late reading can't show how far it has risen. Go by the dough's look." The jar's caption then gives the height with no percentage. The plan, the jar's drawing, the chart and the table of readings still go by the guess.
 
 If the clock has been put back to before the stage's last reading, a new one is refused, with "This device's clock is earlier than your last reading."
 
