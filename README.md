@@ -69,9 +69,33 @@ A step's **overrun** is the fewest minutes that it would have to move, earlier o
 
 When a proposed chill is due, the fridge notice reads, say, "Chill the dough now, until 7:00 AM tomorrow."
 
+## When you want the bread
+
+**Ready by**, under My bake, takes an optional time for "Ready to eat", before or during a bake. It has to be after now, and at most seven days of 24 hours off. It's saved, survives Undo, and goes when you abandon the bake or plan another.
+
+With a time, the plans that the page tries are ranked by:
+
+1. Least total overrun.
+2. Least lateness.
+3. Fewest warnings.
+4. Bread nearest to an hour before your time. Each proposed chill counts as three hours further off, each minute by which the folds are hurried as two minutes, and each minute that chilled dough is past ready as three.
+5. Fewest chills, then the later start.
+
+So a chill may be proposed just to hold the bread, and the fridge notice then says, say, "Otherwise the bread would be ready at 6:00 PM today." The ranking also chooses when dough that's already in comes out, whatever the switch. The page tries the edges of your absences before it settles for late bread, as it does before it settles for a warning.
+
+A wanted time never adds to the total overrun. It never takes chilled dough more than 45 counter minutes past ready, nor any further if it would be past that anyway.
+
+One line, on every screen, reads, say, "Ready at 6:00 PM Saturday, 1 h before you want it.", or ends "just when you want it." or "2 h after you want it." The last looks like a warning, but isn't counted among the steps that land badly. Your time is marked on the day strips, and its day gets a strip if it had none.
+
+**The plan doesn't fidget.** It's made when you set the time, record a step or a reading, or come back from an absence, and stands until its next step is due. That step then stays due, and those after it follow the clock. It moves only if that lessens the overrun, keeps the bread from being late, or keeps to a limit on chilling.
+
+**The start.** Before a bake, the page picks the start by the same ranking, from now and each half hour up to your time or through the next 24 hours, whichever is longer. It picks again when you change the time, your hours, the recipe or the switch, or press "Find a start that fits my hours", which is also offered when the bread would be late. Otherwise the start stays, and is due now once it has passed. The slider covers twelve hours either side of the pick, but not the past, and the start has a reminder. Clearing the time brings back the start that you had without it.
+
 ## While you're unavailable
 
-Once a bake has begun, the page shows the plan for the moment when you were last about. That's the later of your last free minute, and your last recorded step or reading. It goes by your present hours and fridge switch, and is the same after a reload. It stands until its next step is due or you're free again. From then on the plan follows the clock, so a chill that you're late for is still offered.
+Once a bake has begun, the page shows the plan for the moment when you were last about. That's the later of your last free minute, and your last recorded step or reading. It goes by your present hours, fridge switch and wanted time, and is the same after a reload. It stands until its next step is due or you're free again. From then on the plan follows the clock, so a chill that you're late for is still offered.
+
+If the clock has been put back, a step or a reading that's now in the future doesn't count as your being about until the clock reaches it.
 
 ## A step that runs into your hours
 
@@ -87,13 +111,13 @@ If the plan begins the next stage more than 45 counter minutes past ready, the n
 
 ## Jar readings
 
-If a stage's only reading came so late that the guess at the start puts it at the mark, the page says "One late reading can't show how far it has risen. Go by the dough's look." The jar's caption then gives the height with no percentage. The plan, the jar's drawing, the chart and the table of readings still go by the guess.
+If a stage's only reading came so late that the guess at the start puts it at the mark, the page says "One late reading can't show how far it has risen. Go by the dough's look.", and gives that advice only once. The jar's caption then gives the height with no percentage. The plan, the jar's drawing, the chart and the table of readings still go by the guess.
 
 If the clock has been put back to before the stage's last reading, a new one is refused, with "This device's clock is earlier than your last reading."
 
 ## Its limits
 
-- The start that you chose has no reminder. Reminders begin after the first step.
+- Without a wanted time, the start that you chose has no reminder. Reminders then begin after the first step.
 - The last stage has no "Chill it now", since there are no step buttons once the last step is recorded.
 - Round times go by UTC, so in Nepal the dough comes out at 5:15 PM and not 5:00.
 - The five minutes in which you put the dough in don't count as a free time to take it out.
@@ -101,7 +125,6 @@ If the clock has been put back to before the stage's last reading, a new one is 
 ## What the spec left open
 
 - If dough that's in the fridge could come out at the edge of an absence with no warnings, that comes before a clear plan at round times that needs another chill, since the chill would lessen nothing.
-- If the clock has been put back, a step or a reading that's now in the future doesn't count as your being about until the clock reaches it.
 - A bake keeps the recipe that it began with. Changes to your hours apply at once.
 - Unavailable hours repeat weekly, and belong to the day on which they begin. Equal start and end times mean 24 hours.
 - A recorded time is when the step began. If the page asks whether you mean it, that's when you answer. An overdue step is due now, and pushes back those that follow.
