@@ -84,7 +84,8 @@ pub view Measure(jar: Jar) {
     </p>
     if jar.marks is some(marks) and marks.is_guess {
       <small>
-        "Your first reading came late, so the start of {marks.start} mm is a guess. Go by the dough's look too."
+        "Your first reading came late, so the start of {marks.start} mm is a guess."
+        if not jar.is_ready_by_guess() { " Go by the dough's look too." }
       </small>
     }
     <div class="row">

@@ -81,12 +81,14 @@ test "one late reading isn't said to have reached its mark, though a second is" 
   wait(3h + 45m)
   log_height(tab, 40)
   expect shown(tab, ".measure p") == [cannot_show]
+  expect shown(tab, ".measure small")[0].ends_with(" mm is a guess.")
   expect shown(tab, ".jar figcaption") == ["40 mm"]
   expect tab.is_visible("Due now") and steps_to_do(tab)[0] == "2:00 PM Shape"
 
   wait(10m)
   log_height(tab, 41)
   expect shown(tab, ".measure p") == ["The dough has reached its mark."]
+  expect shown(tab, ".measure small")[0].ends_with(" mm is a guess. Go by the dough's look too.")
   expect shown(tab, ".jar figcaption")[0].ends_with("% at 41 mm")
 }
 
@@ -97,6 +99,7 @@ fn try_an_only_reading(tab: BrowserTab, recipe: Recipe, minutes_in: Int, height:
   tab.store(:local, "batch", json.encode(batch))
 
   (said, caption) = (shown(tab, ".measure strong")[0], shown(tab, ".jar figcaption")[0])
+  expect tab.screen().split_text("Go by the dough's look").list().size <= 2
   if current_jar(batch.bake(recipe))?.is_ready() == true {
     expect said == cannot_show and caption == "{height} mm"
 
