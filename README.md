@@ -23,7 +23,7 @@ These are proved of every plan, for any recipe, hours, readings and forecast. Th
 - **A stage ends when the forecast says that the dough is ready,** or when its own steps are over, if that's later. The next one begins then, or now if that has passed.
 - **Chilling is proposed only in stages that the recipe allows.** It can't be recorded in any other, either.
 - **A proposed chill lasts from an hour up to its stage's limit,** and by the forecast it leaves the dough no more than 45 counter minutes past ready. Once the dough is in, only the stage's limit still applies. That the notice then tells of over-ripening is only tested.
-- **A plan with proposed chills has less total overrun than the plan without them,** made for the same moment. That's the plan that you get by turning off "Propose chilling when it helps", though while you're unavailable this is only tested. The minutes saved are the difference between the two totals, with each step's overrun as defined below, and the steps that count as avoided are just those that lost their warning. That a chill is found when one would help is only tested too.
+- **A plan with proposed chills has less total overrun than the plan without them,** made for the same moment. At any hour, the minutes saved are the difference between its total and that of the plan that you get by turning off "Propose chilling when it helps", with each step's overrun as defined below, and the steps that count as avoided are just those that lost their warning. That a chill is found when one would help is only tested too.
 - **Dough that's in the fridge is never forgotten.** Its trip out is always the next step.
 - **That dough is never asked to come out in your unavailable hours while a free five minutes is left within its limit.** If none is left, it's due at its limit, or now if that has passed. The fridge notice and the reminder that follow from the plan are only tested.
 - **The plan never keeps that dough in past its limit,** unless the limit has already passed, and then it's due now.

@@ -6,8 +6,8 @@ import ./jar { Jar, warm_minutes }
 import ./plan { Entry, Plan, lay_out }
 import ./promises {
   agrees_with_timings, can_be_followed, chills_within_limits, ends_its_stay_well,
-  follows_the_forecast, is_right_to_ask_for, keeps_the_rules, names_what_is_avoided,
-  proposes_chills, total_overrun, was_last_about,
+  follows_the_forecast, is_right_to_ask_for, keeps_its_promises, keeps_the_rules,
+  names_what_is_avoided, proposes_chills, total_overrun, was_last_about,
 }
 import ./timing { Outlook }
 
@@ -15,7 +15,6 @@ import ./timing { Outlook }
 // have landed. `overrun_saved` is the minutes by which those chills lessen the total overrun.
 pub data Advice { plan: Plan, avoided: List<Entry> = [], overrun_saved: Int = 0 }
 
-// While she's unavailable, the plan from when she was last about stands until its next step is due.
 // `start` only matters until the bake has begun.
 pub fn advise(bake: Bake, hours: Hours, now: Int, start: Int, uses_fridge: Bool) -> Advice {
   claim keeps_the_rules(result.plan, bake, hours)
@@ -25,23 +24,47 @@ pub fn advise(bake: Bake, hours: Hours, now: Int, start: Int, uses_fridge: Bool)
   claim follows_the_forecast(result.plan.timings, bake, warm_minutes(bake), start, now)
   claim chills_within_limits(result.plan.timings, bake, warm_minutes(bake))
   claim every entry in result.plan.entries { ends_its_stay_well(entry, bake, hours, now) }
+  claim result.plan == standing_plan(bake, hours, now, start, uses_fridge)
+
+  // What's said of the chills is just what turning the switch off would show, at any hour.
+  spec switched_off = standing_plan(bake, hours, now, start, false)
+  claim result.overrun_saved
+    == total_overrun(switched_off, bake, hours) - total_overrun(result.plan, bake, hours)
+
+  claim names_what_is_avoided(result.avoided, switched_off, result.plan)
+
+  plan = standing_plan(bake, hours, now, start, uses_fridge)
+  plain = if uses_fridge { standing_plan(bake, hours, now, start, false) } else { plan }
+  proof nothing_is_avoided(plan)
+  if plan == plain { return Advice { plan } }
+  Advice {
+    plan,
+    avoided: avoided_by(plan, plain),
+    overrun_saved: plain.overrun(hours) - plan.overrun(hours),
+  }
+}
+
+// While she's unavailable, the plan from when she was last about stands until its next step is due.
+fn standing_plan(bake: Bake, hours: Hours, now: Int, start: Int, uses_fridge: Bool) -> Plan {
+  claim keeps_its_promises(result, bake, hours, start, now)
+  claim uses_fridge or not proposes_chills(result)
 
   // It's always the best plan for one of those two moments, so it has what's claimed of that too.
   spec origin = bake.logs.first()?.began else start
-  claim result == advise_afresh(bake, hours, now, origin, uses_fridge)
-    or result == advise_afresh(bake, hours, last_about(bake, hours, now), origin, uses_fridge)
+  claim result == plan_afresh(bake, hours, now, origin, uses_fridge)
+    or result == plan_afresh(bake, hours, last_about(bake, hours, now), origin, uses_fridge)
 
   began = bake.logs.first()?.began else start
   about = last_about(bake, hours, now)
   if about < now {
-    left = advise_afresh(bake, hours, about, began, uses_fridge)
-    if not left.plan.has_step_due(now) {
-      proof no_stage_begins_in_the_past(left.plan, bake, hours, now)
+    left = plan_afresh(bake, hours, about, began, uses_fridge)
+    if not left.has_step_due(now) {
+      proof no_stage_begins_in_the_past(left, bake, hours, now)
       return left
     }
   }
 
-  advise_afresh(bake, hours, now, began, uses_fridge)
+  plan_afresh(bake, hours, now, began, uses_fridge)
 }
 
 proof fn no_stage_begins_in_the_past(plan: Plan, bake: Bake, hours: Hours, now: Int) {
@@ -70,33 +93,21 @@ fn last_about(bake: Bake, hours: Hours, now: Int) -> Int {
 }
 
 // The best plan from `now` on, whatever was planned before.
-fn advise_afresh(bake: Bake, hours: Hours, now: Int, start: Int, uses_fridge: Bool) -> Advice {
-  claim keeps_the_rules(result.plan, bake, hours)
-  claim can_be_followed(result.plan.entries, now)
-  claim is_right_to_ask_for(result.plan.next()?.step, bake)
-  claim agrees_with_timings(result.plan.entries, result.plan.timings)
-  claim follows_the_forecast(result.plan.timings, bake, warm_minutes(bake), start, now)
-  claim chills_within_limits(result.plan.timings, bake, warm_minutes(bake))
-  claim every entry in result.plan.entries { ends_its_stay_well(entry, bake, hours, now) }
+fn plan_afresh(bake: Bake, hours: Hours, now: Int, start: Int, uses_fridge: Bool) -> Plan {
+  claim keeps_its_promises(result, bake, hours, start, now)
 
   // A plan with proposed chills has less total overrun than the plan without them.
   spec without = Search(outlook_for(bake, now), hours, start).best_plan(adds_chills: false)
   claim not proposes_chills(without)
-  claim result.plan == without or (uses_fridge and result.overrun_saved > 0)
-  claim result.overrun_saved
-    == total_overrun(without, bake, hours) - total_overrun(result.plan, bake, hours)
-
-  claim names_what_is_avoided(result.avoided, without, result.plan)
+  claim result == without
+    or (uses_fridge and total_overrun(result, bake, hours) < total_overrun(without, bake, hours))
 
   search = Search(outlook_for(bake, now), hours, start)
   plain = search.best_plan(adds_chills: false)
-  proof nothing_is_avoided(plain)
-  if plain.warnings().is_empty() or not uses_fridge { return Advice { plan: plain } }
+  if plain.warnings().is_empty() or not uses_fridge { return plain }
 
   chilled = search.best_plan(adds_chills: true)
-  overrun_saved = if chilled == plain { 0 } else { plain.overrun(hours) - chilled.overrun(hours) }
-  if overrun_saved <= 0 { return Advice { plan: plain } }
-  Advice { plan: chilled, avoided: avoided_by(chilled, plain), overrun_saved }
+  if chilled != plain and chilled.overrun(hours) < plain.overrun(hours) { chilled } else { plain }
 }
 
 // Compares the advice that she left, when she was last `about`, with the advice `now`.
@@ -115,11 +126,17 @@ pub proof fn lets_her_sleep(
   spec shown = advise(bake, hours, now, starts.1, uses_fridge)
 
   // The plan that she left stands until its next step is due.
-  claim if left.plan.next() is some(planned) and now < planned.at { shown == left }
+  claim if left.plan.next() is some(planned) and now < planned.at { shown.plan == left.plan }
+
+  // So does what's said of its chills, for as long as the plan without them stands too.
+  spec plain = advise(bake, hours, about, starts.0, false).plan
+  claim if left.plan.next() is some(planned) and now < planned.at and not plain.has_step_due(now) {
+    shown == left
+  }
 
   // From then on it's made afresh, as it is whenever she's about.
   claim if about == now or (left.plan.next() is some(planned) and planned.at <= now) {
-    shown == advise_afresh(bake, hours, now, bake.logs[0].began, uses_fridge)
+    shown.plan == plan_afresh(bake, hours, now, bake.logs[0].began, uses_fridge)
   }
 
   // The clock alone never brings a step due before then.

@@ -1,9 +1,21 @@
 // What a plan promises the baker. Nothing here runs: `lay_out` and `advise` are proved against it.
 import ./bake { Bake, Chore, Step }
 import ./hours { Hours }
+import ./jar { warm_minutes }
 import ./plan { Entry, Plan }
 import ./recipe { Stage }
 import ./timing { Timing }
+
+// All that's promised of any plan that's shown at `now`.
+pub spec fn keeps_its_promises(plan: Plan, bake: Bake, hours: Hours, start: Int, now: Int) -> Bool {
+  keeps_the_rules(plan, bake, hours)
+    and can_be_followed(plan.entries, now)
+    and is_right_to_ask_for(plan.next()?.step, bake)
+    and agrees_with_timings(plan.entries, plan.timings)
+    and follows_the_forecast(plan.timings, bake, warm_minutes(bake), start, now)
+    and chills_within_limits(plan.timings, bake, warm_minutes(bake))
+    and every entry in plan.entries { ends_its_stay_well(entry, bake, hours, now) }
+}
 
 // Each entry is sound, no step is dropped, made up, repeated or out of order, and the bake and each
 // of its stages have as many folds as the recipe says.
