@@ -10,13 +10,21 @@ import ./promises {
   names_what_is_avoided, proposes_chills, total_overrun, was_last_about,
 }
 import ./timing { Outlook }
+import ./wanted { Wanted, timely_plan }
 
 // `avoided` has the steps that the plan's chills move out of unavailable hours, as they would
 // have landed. `overrun_saved` is the minutes by which those chills lessen the total overrun.
 pub data Advice { plan: Plan, avoided: List<Entry> = [], overrun_saved: Int = 0 }
 
 // `start` only matters until the bake has begun.
-pub fn advise(bake: Bake, hours: Hours, now: Int, start: Int, uses_fridge: Bool) -> Advice {
+pub fn advise(
+  bake: Bake,
+  hours: Hours,
+  now: Int,
+  start: Int,
+  uses_fridge: Bool,
+  wanted: Wanted? = none,
+) -> Advice {
   claim keeps_the_rules(result.plan, bake, hours)
   claim can_be_followed(result.plan.entries, now)
   claim is_right_to_ask_for(result.plan.next()?.step, bake)
@@ -24,17 +32,17 @@ pub fn advise(bake: Bake, hours: Hours, now: Int, start: Int, uses_fridge: Bool)
   claim follows_the_forecast(result.plan.timings, bake, warm_minutes(bake), start, now)
   claim chills_within_limits(result.plan.timings, bake, warm_minutes(bake))
   claim every entry in result.plan.entries { ends_its_stay_well(entry, bake, hours, now) }
-  claim result.plan == standing_plan(bake, hours, now, start, uses_fridge)
+  claim result.plan == standing_plan(bake, hours, now, start, uses_fridge, wanted)
 
   // What's said of the chills is just what turning the switch off would show, at any hour.
-  spec switched_off = standing_plan(bake, hours, now, start, false)
+  spec switched_off = standing_plan(bake, hours, now, start, false, wanted)
   claim result.overrun_saved
     == total_overrun(switched_off, bake, hours) - total_overrun(result.plan, bake, hours)
 
   claim names_what_is_avoided(result.avoided, switched_off, result.plan)
 
-  plan = standing_plan(bake, hours, now, start, uses_fridge)
-  plain = if uses_fridge { standing_plan(bake, hours, now, start, false) } else { plan }
+  plan = standing_plan(bake, hours, now, start, uses_fridge, wanted)
+  plain = if uses_fridge { standing_plan(bake, hours, now, start, false, wanted) } else { plan }
   proof nothing_is_avoided(plan)
   if plan == plain { return Advice { plan } }
   Advice {
@@ -45,26 +53,33 @@ pub fn advise(bake: Bake, hours: Hours, now: Int, start: Int, uses_fridge: Bool)
 }
 
 // While she's unavailable, the plan from when she was last about stands until its next step is due.
-fn standing_plan(bake: Bake, hours: Hours, now: Int, start: Int, uses_fridge: Bool) -> Plan {
+fn standing_plan(
+  bake: Bake,
+  hours: Hours,
+  now: Int,
+  start: Int,
+  uses_fridge: Bool,
+  wanted: Wanted?,
+) -> Plan {
   claim keeps_its_promises(result, bake, hours, start, now)
   claim uses_fridge or not proposes_chills(result)
 
   // It's always the best plan for one of those two moments, so it has what's claimed of that too.
   spec origin = bake.logs.first()?.began else start
-  claim result == plan_afresh(bake, hours, now, origin, uses_fridge)
-    or result == plan_afresh(bake, hours, last_about(bake, hours, now), origin, uses_fridge)
+  claim result == plan_at(bake, hours, now, origin, uses_fridge, wanted)
+    or result == plan_at(bake, hours, last_about(bake, hours, now), origin, uses_fridge, wanted)
 
   began = bake.logs.first()?.began else start
   about = last_about(bake, hours, now)
   if about < now {
-    left = plan_afresh(bake, hours, about, began, uses_fridge)
+    left = plan_at(bake, hours, about, began, uses_fridge, wanted)
     if not left.has_step_due(now) {
       proof no_stage_begins_in_the_past(left, bake, hours, now)
       return left
     }
   }
 
-  plan_afresh(bake, hours, now, began, uses_fridge)
+  plan_at(bake, hours, now, began, uses_fridge, wanted)
 }
 
 proof fn no_stage_begins_in_the_past(plan: Plan, bake: Bake, hours: Hours, now: Int) {
@@ -92,7 +107,21 @@ fn last_about(bake: Bake, hours: Hours, now: Int) -> Int {
   about
 }
 
-// The best plan from `now` on, whatever was planned before.
+// The plan for someone who's about at `now`.
+fn plan_at(
+  bake: Bake,
+  hours: Hours,
+  now: Int,
+  start: Int,
+  uses_fridge: Bool,
+  wanted: Wanted?,
+) -> Plan {
+  usual = plan_afresh(bake, hours, now, start, uses_fridge)
+  ready_by = wanted?.ready_by else return usual
+  timely_plan(outlook_for(bake, now), hours, start, uses_fridge, ready_by, usual)
+}
+
+// The best plan from `now` on when no time is wanted, whatever was planned before.
 fn plan_afresh(bake: Bake, hours: Hours, now: Int, start: Int, uses_fridge: Bool) -> Plan {
   claim keeps_its_promises(result, bake, hours, start, now)
 
@@ -115,6 +144,7 @@ pub proof fn lets_her_sleep(
   bake: Bake,
   hours: Hours,
   uses_fridge: Bool,
+  wanted: Wanted?,
   about: Int,
   now: Int,
   starts: (Int, Int),
@@ -122,21 +152,21 @@ pub proof fn lets_her_sleep(
   require bake.logs.first() is some(first) and first.began <= now
   require was_last_about(about, bake, hours, now)
 
-  spec left = advise(bake, hours, about, starts.0, uses_fridge)
-  spec shown = advise(bake, hours, now, starts.1, uses_fridge)
+  spec left = advise(bake, hours, about, starts.0, uses_fridge, wanted)
+  spec shown = advise(bake, hours, now, starts.1, uses_fridge, wanted)
 
   // The plan that she left stands until its next step is due.
   claim if left.plan.next() is some(planned) and now < planned.at { shown.plan == left.plan }
 
   // So does what's said of its chills, for as long as the plan without them stands too.
-  spec plain = advise(bake, hours, about, starts.0, false).plan
+  spec plain = advise(bake, hours, about, starts.0, false, wanted).plan
   claim if left.plan.next() is some(planned) and now < planned.at and not plain.has_step_due(now) {
     shown == left
   }
 
   // From then on it's made afresh, as it is whenever she's about.
   claim if about == now or (left.plan.next() is some(planned) and planned.at <= now) {
-    shown.plan == plan_afresh(bake, hours, now, bake.logs[0].began, uses_fridge)
+    shown.plan == plan_at(bake, hours, now, bake.logs[0].began, uses_fridge, wanted)
   }
 
   // The clock alone never brings a step due before then.

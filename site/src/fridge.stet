@@ -1,6 +1,6 @@
 // Searches for the stays in the fridge that suit the baker best. It only makes wishes, and
 // `plan.lay_out` keeps the spec's rules whatever they are. The limits on a stay are kept here.
-import ./bake { StageLog }
+import ./bake { StageLog, Step }
 import ./diary { Diary }
 import ./hours { Hours }
 import ./plan { Plan, lay_out, only_ends_stays }
@@ -8,6 +8,7 @@ import ./promises { chill_is_within_limits, chills_within_limits, ends_its_stay_
 import ./timing { Outlook, Timing, quick_minutes }
 import ./warmth { Chill }
 
+part ranking
 part proofs/fridge
 
 // Costs are in minutes of waiting for the bread. They only decide between equal overruns.
@@ -24,17 +25,18 @@ const shortest_chill = 60
 // keeps up to twice as many, and all of them where they won't branch.
 const routes_kept = 24
 
-// What's held against a route: the total overrun of its steps, and its costs.
-data Tally { overrun: Int = 0, cost: Int = 0 }
+// What's held against a route: the total overrun of its steps, their warnings, the chills that it
+// proposes, and its costs.
+data Tally { overrun: Int = 0, warnings: Int = 0, chills: Int = 0, cost: Int = 0 }
 
 fn Tally.add_step(edit self, diary: Diary, at: Int, minutes: Int) {
   overrun = diary.overrun(at, minutes)
   @overrun += overrun
-  if overrun > 0 { @cost += cost_of_clash }
+  if overrun > 0 { @warnings += 1 }
 }
 
 // The lowest is the best.
-fn Tally.score(self, end: Int) -> (Int, Int) { (@overrun, @cost + end) }
+fn Tally.score(self, end: Int) -> (Int, Int) { (@overrun, @warnings * cost_of_clash + @cost + end) }
 
 // A way through the stages so far. Only the proofs keep its timings.
 data Route {
@@ -150,7 +152,7 @@ fn Search.routes(self, adds_chills: Bool, pass: Pass) -> List<Route> {
     if pass == :round_and_clear {
       routes.truncate(routes_kept)
     } else if adds_chills and @outlook.bake.recipe.stages.get(index + 1)?.can_chill == true {
-      routes = most_promising(routes)
+      routes = most_promising(routes, routes_kept)
     }
   }
 
@@ -159,7 +161,8 @@ fn Search.routes(self, adds_chills: Bool, pass: Pass) -> List<Route> {
 
 // Thins sorted routes before they branch again. The best are often minutes apart and may all meet
 // the same trouble, so it also keeps the best from each of the leading half hours.
-fn most_promising(routes: [Route]) -> List<Route> {
+fn most_promising(routes: [Route], count: Int) -> List<Route> {
+  proved require count > 0
   claim every kept in result {
     any route in routes { identical(kept, route) }
   }
@@ -168,8 +171,8 @@ fn most_promising(routes: [Route]) -> List<Route> {
 
   var kept = List<Route>(), half_hours = Set<Int>()
   for rank, route in routes {
-    if half_hours.size == routes_kept { break }
-    if rank < routes_kept or not half_hours.has(route.end / 30) { kept.push(route) }
+    if half_hours.size == count { break }
+    if rank < count or not half_hours.has(route.end / 30) { kept.push(route) }
     half_hours.add(route.end / 30)
   }
 
@@ -256,6 +259,7 @@ fn Search.tally_stage(self, take tally: Tally, index: Int, timing: Timing) -> Ta
     if log?.chilled is none {
       if overripe > most_overripe { return none }
       tally.add_step(@diary, chill.from, quick_minutes)
+      tally.chills += 1
     }
 
     if log?.taken_out is none { tally.add_step(@diary, chill.to, quick_minutes) }

@@ -16,3 +16,10 @@ pub fn chilled_loaf(stage: Int, at: Int, max_fridge_hours: FridgeHours) -> Bake 
 
   bake
 }
+
+// A Country loaf that was mixed at `at`, and folded on time.
+pub fn folded_loaf(at: Int) -> Bake {
+  var bake = Bake(country_loaf)
+  for minutes in [0, 45, 75, 105, 135] { expect bake.record(bake.open_steps()[0], at + minutes) }
+  bake
+}

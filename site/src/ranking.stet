@@ -1,0 +1,159 @@
+// The search for the plan that best meets a wanted time. It tries the same stays as the search for
+// the earliest bread, and drops a route as soon as it can't beat the best plan that's known.
+part of fridge
+
+// The bread is aimed for this long before it's wanted, to allow for slow dough.
+const minutes_to_spare = 60
+
+// Dough that's in the fridge may get up to `most_overripe` warm minutes past ready.
+pub data Goal { ready_by: Int, most_overripe: Int = most_overripe }
+
+// The lowest is the best, and the first field counts most.
+pub data Rank { overrun: Int, lateness: Int, warnings: Int, distance: Int, chills: Int }
+pub Rank is Ordered
+
+// The least and the most time that some stages can take.
+data Leeway { least: Int = 0, most: Int = 0 }
+
+// For the stages from `index` on. It's none if the first of them has begun.
+fn Search.leeway(self, index: Int) -> Leeway? {
+  if index < @outlook.bake.logs.size { return none }
+  var leeway = Leeway {}
+  for later in index..@outlook.needs.size {
+    (stage, need) = (@outlook.bake.recipe.stages[later], @outlook.needs[later])
+    leeway.least += stage.work_minutes + need
+    leeway.most += stage.work_minutes + max(need, stage.folds * stage.fold_gap + quick_minutes)
+    if stage.can_chill { leeway.most += stage.max_fridge_hours * 60 + quick_minutes }
+  }
+
+  leeway
+}
+
+// The best rank that a route could come to, if it has got to `end` and has `rest` still to go. For
+// a whole route, that's its rank.
+fn Search.hope(self, goal: Goal, tally: Tally, end: Int, rest: Leeway?) -> Rank {
+  var lateness = 0, distance = tally.cost
+  if rest is some(left) {
+    from = if left.most > 0 { max(end, @outlook.now) } else { end }
+    target = goal.ready_by - minutes_to_spare
+    lateness = max(from + left.least - goal.ready_by, 0)
+    distance += (target.clamp(from + left.least, from + left.most) - target).abs()
+  }
+
+  Rank {
+    overrun: tally.overrun,
+    lateness,
+    warnings: tally.warnings,
+    distance,
+    chills: tally.chills,
+  }
+}
+
+fn Tally.with_chill(self) -> Tally {
+  Tally { ..self, chills: @chills + 1, cost: @cost + cost_of_chill }
+}
+
+pub fn Search.rank(self, goal: Goal, plan: Plan) -> Rank {
+  var tally = @tally_beginning(Tally {}, 0, @start)
+  for index, timing in plan.timings {
+    tally = @tally_stage(tally, index, timing) else panic("no plan has a chill that spoils")
+  }
+
+  @hope(goal, tally, plan.finish(), Leeway {})
+}
+
+// The best plan that ranks ahead of `to_beat`, if it finds one. It only tries the edges of her
+// absences before it settles for a warning or for late bread.
+pub fn Search.better_plan(self, goal: Goal, to_beat: Rank, adds_chills: Bool) -> Plan? {
+  // The plans without chills come first. Then those with one are quick to find, and rule out most
+  // of those with more.
+  rounds: List<List<Int>> = if adds_chills { [[0], [1, @outlook.needs.size]] } else { [[0]] }
+  var best: Route? = none, rank = to_beat
+  for counts in rounds {
+    for pass in Pass.all {
+      if pass == :with_edges and rank.overrun == 0 and rank.lateness == 0 { break }
+      for most_chills in counts {
+        route = @better_route(goal, rank, most_chills, pass) else continue
+        rank = @hope(goal, route.tally, route.end, Leeway {})
+        best = route
+      }
+    }
+  }
+
+  lay_out(@outlook, @hours, @start, (try best).wishes)
+}
+
+fn Search.better_route(self, goal: Goal, to_beat: Rank, most_chills: Int, pass: Pass) -> Route? {
+  var routes: List<Route> = [Route { end: @start, tally: @tally_beginning(Tally {}, 0, @start) }]
+  for index in 0..@outlook.needs.size {
+    (ahead, rest) = (@leeway(index), @leeway(index + 1))
+    branching = most_promising(
+      routes.filter(route => {
+        @outlook.can_chill(index)
+          and route.tally.chills < most_chills
+          and @hope(goal, route.tally.with_chill(), route.end, ahead) < to_beat
+      }),
+      @breadth(),
+    )
+
+    // Routes that end together have the same future, so only the best goes on.
+    var best = Map<Int, Route>()
+    for route in routes {
+      adds_chills = branching.any(other => other.end == route.end)
+      for next in @next_routes(goal, route, index, adds_chills, pass) {
+        hope = @hope(goal, next.tally, next.end, rest)
+        if hope >= to_beat { continue }
+        if best.get(next.end) is some(rival) and @hope(goal, rival.tally, rival.end, rest) <= hope {
+          continue
+        }
+
+        best[next.end] = next
+      }
+    }
+
+    routes = best.values().sorted_by(route => @hope(goal, route.tally, route.end, rest))
+  }
+
+  routes.first()
+}
+
+// How many routes may branch in a stage. It's fewer if many stages can, to keep the page quick.
+fn Search.breadth(self) -> Int {
+  stages = max(@outlook.bake.recipe.stages.count(stage => stage.can_chill), 2)
+  max(8 * routes_kept / (stages * stages), 3)
+}
+
+// The ways in which a route can go on through a stage.
+fn Search.next_routes(
+  self,
+  goal: Goal,
+  route: Route,
+  index: Int,
+  adds_chills: Bool,
+  pass: Pass,
+) -> List<Route> {
+  is_in_fridge = @outlook.bake.logs.get(index)?.is_in_fridge() == true
+  var found = List<Route>(), spoiled_from: Int? = none
+  for wish in @choices(index, route.end, adds_chills, has_edges: pass == :with_edges) {
+    if wish is some(chill) and spoiled_from == chill.from { continue }
+    timing = @outlook.time_stage(index, route.end, wish)
+    tally = @tally_stage(route.tally, index, timing) else {
+      spoiled_from = wish?.from
+      continue
+    }
+
+    if pass == :round_and_clear and tally.overrun > 0 { continue }
+    if is_in_fridge and timing.warmth.by(timing.end) > @outlook.needs[index] + goal.most_overripe {
+      continue
+    }
+
+    found.push(Route {
+      wishes: route.wishes + [wish],
+      end: timing.end,
+      tally,
+      timings: proof_only(route.timings + [timing]),
+    })
+  }
+
+  found
+}

@@ -1,0 +1,180 @@
+// Compares the plan for a wanted time with a slow list of plans, ranked as README.md says.
+import random
+import ./advice { advise }
+import ./bake { Bake, Step }
+import ./cookbook { country_loaf, usual_recipes }
+import ./hours { usual_absences }
+import ./jar { warm_minutes }
+import ./loaves { folded_loaf }
+import ./plan { lay_out }
+import ./recipe { Stage }
+import ./warmth { Chill }
+import ./week { friday, monday, saturday, sunday }
+
+const usual_hours = Hours { absences: usual_absences }
+
+// She asks at `now`, and any bake that hasn't begun begins then.
+fn plan_for(bake: Bake, hours: Hours, now: Int, ready_by: Int, uses_fridge: Bool = true) -> Plan {
+  advise(bake, hours, now, now, uses_fridge, Wanted { ready_by }).plan
+}
+
+fn chills(plan: Plan) -> List<Chill> { plan.timings.filter_map(timing => timing.warmth.chill) }
+
+fn past_ready(plan: Plan, bake: Bake, stage: Int) -> Int {
+  timing = plan.timings[stage]
+  if timing.warmth.chill is none { return 0 }
+  max(timing.warmth.by(timing.end) - warm_minutes(bake)[stage], 0)
+}
+
+pub fn model_rank(plan: Plan, bake: Bake, hours: Hours, ready_by: Int) -> List<Int> {
+  proposed = plan.entries.count(entry => entry.step.chore == :chill and not entry.is_done)
+  var off = (plan.finish() - (ready_by - 60)).abs() + 180 * proposed
+  for index, stage in bake.recipe.stages {
+    off += 3 * past_ready(plan, bake, index)
+    last_fold = plan.timings[index].folds.last() else continue
+    on_time = plan.timings[index].begin + stage.work_minutes + stage.folds * stage.fold_gap
+    off += 2 * max(on_time - last_fold, 0)
+  }
+
+  [plan.overrun(hours), max(plan.finish() - ready_by, 0), plan.warnings().size, off, proposed]
+}
+
+fn free_times(hours: Hours, from: Int, to: Int, spacing: Int) -> List<Int> {
+  List
+    .filled_by(max(to - from + 1, 0), minute => from + minute)
+    .filter(at => at % spacing == 0 and hours.fits(at, 5))
+}
+
+// Each way to spend a stage, with trips at multiples of `spacing`, or of half an hour to come out.
+fn stays(outlook: Outlook, hours: Hours, index: Int, earliest: Int, spacing: Int) -> List<Chill?> {
+  (bake, now, out_spacing) = (outlook.bake, outlook.now, max(spacing, 30))
+  longest = bake.recipe.stages[index].max_fridge_hours * 60
+  if bake.logs.get(index) is some(log) and log.chilled is some(from) {
+    if log.taken_out is not none { return [none] }
+    return free_times(hours, max(from + 5, now), from + longest, out_spacing)
+      .map(to => some(Chill { from, to }))
+  }
+
+  var found: List<Chill?> = [none]
+  if not bake.recipe.stages[index].can_chill or index < bake.logs.size - 1 { return found }
+  counter = outlook.time_stage(index, earliest, none)
+  soonest = max(counter.folded(), now)
+  for from in [soonest] + free_times(hours, soonest, counter.end, spacing) {
+    for to in free_times(hours, from + 60, from + longest, out_spacing) {
+      cold = outlook.time_stage(index, earliest, Chill { from, to })
+      if cold.warmth.by(cold.end) <= outlook.needs[index] + 45 { found.push(Chill { from, to }) }
+    }
+  }
+
+  found
+}
+
+fn every_plan(
+  outlook: Outlook,
+  hours: Hours,
+  spacing: Int,
+  wishes: List<Chill?> = [],
+) -> List<Plan> {
+  plan = lay_out(outlook, hours, outlook.now, wishes)
+  timing = plan.timings.get(wishes.size) else return [plan]
+  stays(outlook, hours, wishes.size, timing.begin, spacing)
+    .flat_map(stay => every_plan(outlook, hours, spacing, wishes + [stay]))
+}
+
+fn expect_none_better(
+  bake: Bake,
+  hours: Hours,
+  now: Int,
+  ready_by: Int,
+  spacing: Int,
+  uses_fridge: Bool = true,
+) {
+  shown = plan_for(bake, hours, now, ready_by, uses_fridge)
+  rank = model_rank(shown, bake, hours, ready_by)
+  usual = advise(bake, hours, now, now, uses_fridge).plan
+  expect rank <= model_rank(usual, bake, hours, ready_by)
+  expect uses_fridge or rank[4] == 0
+
+  stage = max(bake.logs.size - 1, 0)
+  allowed = max(past_ready(usual, bake, stage), 45)
+  expect past_ready(shown, bake, stage) <= allowed
+  for plan in every_plan(Outlook { bake, needs: warm_minutes(bake), now }, hours, spacing) {
+    if rank[0] == 0 and not plan.warnings().is_empty() { continue }
+    rival = model_rank(plan, bake, hours, ready_by)
+    if past_ready(plan, bake, stage) <= allowed and (uses_fridge or rival[4] == 0) {
+      expect rank <= rival
+    }
+  }
+}
+
+pub fn drawn_hours(edit draw: random.Rng) -> Hours {
+  var hours = usual_hours
+  for edit absence in hours.absences {
+    absence.from = absence.from - 90 + draw.below(150)
+    absence.to = absence.to - 90 + draw.below(180)
+  }
+
+  hours
+}
+
+test "with one stage to chill, no plan at round times ranks ahead, at any step" (
+  seed: u64,
+  uses_fridge: Bool,
+) {
+  set_time_limit(120s)
+  var draw = random.new(seed), recipe = country_loaf
+  hours = drawn_hours(edit draw)
+  recipe.put_stage(Stage { ..recipe.stages[0], wait_minutes: 180 + draw.below(200) })
+  recipe.put_stage(Stage { ..recipe.stages[draw.below(2)], can_chill: false })
+  var bake = Bake(recipe), now = monday(24 * draw.below(7) + 7, draw.below(15 * 60))
+  ready_by = now + 6 * 60 + draw.below(30 * 60)
+  while plan_for(bake, hours, now, ready_by).next() is some(next) {
+    if next.step.chore is not :fold(_) {
+      expect_none_better(bake, hours, now, ready_by, spacing: 15, uses_fridge)
+    }
+
+    now = next.at
+    expect bake.record(next.step, now)
+  }
+}
+
+test "with two stages to chill, no plan on the hour ranks ahead" (seed: u64) {
+  set_time_limit(120s)
+  var draw = random.new(seed)
+  bake = Bake(usual_recipes[draw.below(3)])
+  now = monday(24 * draw.below(7) + 17, draw.below(4 * 60))
+  expect_none_better(bake, usual_hours, now, now + 12 * 60 + draw.below(40 * 60), spacing: 60)
+}
+
+test "a loaf is held overnight for lunch, though nothing would land badly without that" {
+  plan = plan_for(folded_loaf(saturday(8)), usual_hours, saturday(10, 30), sunday(13))
+  expect chills(plan) == [Chill { from: saturday(13, 30), to: sunday(9, 30) }]
+  expect plan.finish() == sunday(12, 5)
+}
+
+fn chilled_at(mixed: Int, at: Int) -> Bake {
+  var bake = folded_loaf(mixed)
+  expect bake.record(Step { stage: 0, chore: :chill }, at)
+  bake
+}
+
+test "dough that's in is held until it's 44 minutes past ready, and no longer if it's past that" {
+  (mixed, now) = (saturday(14, 30), saturday(20))
+  for (chilled, out, minutes) in [
+    (saturday(18, 30), sunday(10), 44), (saturday(19, 15), sunday(7), 70),
+  ] {
+    bake = chilled_at(mixed, chilled)
+    plan = plan_for(bake, usual_hours, now, sunday(21), uses_fridge: false)
+    expect plan.next()?.at == out and past_ready(plan, bake, 0) == minutes
+  }
+}
+
+test "the edge of an absence is tried before the bread is late, and not just to come nearer" {
+  var hours = usual_hours
+  hours.absences[0].to = 6 * 60 + 40
+  bake = chilled_at(friday(20, 30), friday(22, 55))
+
+  // Out at 7:00, the bread is ready at 1:55 PM.
+  expect plan_for(bake, hours, friday(22, 55), saturday(13, 55)).next()?.at == saturday(7)
+  expect plan_for(bake, hours, friday(22, 55), saturday(13, 54)).next()?.at == saturday(6, 40)
+}
