@@ -10,7 +10,7 @@ import ./promises {
   names_what_is_avoided, proposes_chills, total_overrun, was_last_about,
 }
 import ./timing { Outlook }
-import ./wanted { Wanted, timely_plan }
+import ./wanted { Wanted, is_harmless, timely_plan }
 
 // `avoided` has the steps that the plan's chills move out of unavailable hours, as they would
 // have landed. `overrun_saved` is the minutes by which those chills lessen the total overrun.
@@ -107,7 +107,8 @@ fn last_about(bake: Bake, hours: Hours, now: Int) -> Int {
   about
 }
 
-// The plan for someone who's about at `now`.
+// The plan for someone who's about at `now`. Each passing minute might come a little nearer to a
+// wanted time, so that plan stands until its next step is due, and then the step stays due.
 fn plan_at(
   bake: Bake,
   hours: Hours,
@@ -117,8 +118,20 @@ fn plan_at(
   wanted: Wanted?,
 ) -> Plan {
   usual = plan_afresh(bake, hours, now, start, uses_fridge)
-  ready_by = wanted?.ready_by else return usual
-  timely_plan(outlook_for(bake, now), hours, start, uses_fridge, ready_by, usual)
+  time = wanted else return usual
+  (outlook, planned) = (outlook_for(bake, now), time.last_planned(bake, hours, now))
+  var due: Step? = none
+  if planned < now {
+    before = plan_afresh(bake, hours, planned, start, uses_fridge)
+    kept = timely_plan(outlook_for(bake, planned), hours, start, uses_fridge, time.ready_by, before)
+    if kept.has_step_due(now) {
+      due = kept.next()?.step
+    } else if is_harmless(kept, usual, outlook, hours) {
+      return kept
+    }
+  }
+
+  timely_plan(outlook, hours, start, uses_fridge, time.ready_by, usual, due)
 }
 
 // The best plan from `now` on when no time is wanted, whatever was planned before.

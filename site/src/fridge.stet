@@ -26,8 +26,14 @@ const shortest_chill = 60
 const routes_kept = 24
 
 // What's held against a route: the total overrun of its steps, their warnings, the chills that it
-// proposes, and its costs.
-data Tally { overrun: Int = 0, warnings: Int = 0, chills: Int = 0, cost: Int = 0 }
+// proposes, its costs, and whether it puts off a step that's due.
+data Tally {
+  overrun: Int = 0,
+  warnings: Int = 0,
+  chills: Int = 0,
+  cost: Int = 0,
+  puts_off: Bool = false,
+}
 
 fn Tally.add_step(edit self, diary: Diary, at: Int, minutes: Int) {
   overrun = diary.overrun(at, minutes)

@@ -5,12 +5,25 @@ part of fridge
 // The bread is aimed for this long before it's wanted, to allow for slow dough.
 const minutes_to_spare = 60
 
-// Dough that's in the fridge may get up to `most_overripe` warm minutes past ready.
-pub data Goal { ready_by: Int, most_overripe: Int = most_overripe }
+// Dough that's in the fridge may only get over-ripe if its stage is over by `usual_end`, as it
+// would be with no wanted time. `due` is a step that she has already been asked for.
+pub data Goal { ready_by: Int, usual_end: Int? = none, due: Step? = none }
 
-// The lowest is the best, and the first field counts most.
-pub data Rank { overrun: Int, lateness: Int, warnings: Int, distance: Int, chills: Int }
+// The lowest is the best, and the first field counts most. So a step that's due is only put off to
+// lessen the overrun, or to have the bread in time.
+pub data Rank {
+  overrun: Int,
+  is_late: Bool,
+  puts_off: Bool,
+  lateness: Int,
+  warnings: Int,
+  distance: Int,
+  chills: Int,
+}
+
 pub Rank is Ordered
+
+fn Rank.has_trouble(self) -> Bool { @overrun > 0 or @is_late or @puts_off }
 
 // The least and the most time that some stages can take.
 data Leeway { least: Int = 0, most: Int = 0 }
@@ -42,6 +55,8 @@ fn Search.hope(self, goal: Goal, tally: Tally, end: Int, rest: Leeway?) -> Rank 
 
   Rank {
     overrun: tally.overrun,
+    is_late: lateness > 0,
+    puts_off: tally.puts_off,
     lateness,
     warnings: tally.warnings,
     distance,
@@ -53,17 +68,23 @@ fn Tally.with_chill(self) -> Tally {
   Tally { ..self, chills: @chills + 1, cost: @cost + cost_of_chill }
 }
 
+// Whether this stage has the step that's due, and moves it or leaves it out.
+fn Search.puts_off(self, goal: Goal, index: Int, timing: Timing) -> Bool {
+  goal.due is some(due) and due.stage == index and timing.time_of(due.chore) != @outlook.now
+}
+
 pub fn Search.rank(self, goal: Goal, plan: Plan) -> Rank {
   var tally = @tally_beginning(Tally {}, 0, @start)
   for index, timing in plan.timings {
     tally = @tally_stage(tally, index, timing) else panic("no plan has a chill that spoils")
+    if @puts_off(goal, index, timing) { tally.puts_off = true }
   }
 
   @hope(goal, tally, plan.finish(), Leeway {})
 }
 
 // The best plan that ranks ahead of `to_beat`, if it finds one. It only tries the edges of her
-// absences before it settles for a warning or for late bread.
+// absences before it settles for trouble.
 pub fn Search.better_plan(self, goal: Goal, to_beat: Rank, adds_chills: Bool) -> Plan? {
   // The plans without chills come first. Then those with one are quick to find, and rule out most
   // of those with more.
@@ -71,7 +92,7 @@ pub fn Search.better_plan(self, goal: Goal, to_beat: Rank, adds_chills: Bool) ->
   var best: Route? = none, rank = to_beat
   for counts in rounds {
     for pass in Pass.all {
-      if pass == :with_edges and rank.overrun == 0 and rank.lateness == 0 { break }
+      if pass == :with_edges and not rank.has_trouble() { break }
       for most_chills in counts {
         route = @better_route(goal, rank, most_chills, pass) else continue
         rank = @hope(goal, route.tally, route.end, Leeway {})
@@ -132,21 +153,29 @@ fn Search.next_routes(
   adds_chills: Bool,
   pass: Pass,
 ) -> List<Route> {
-  is_in_fridge = @outlook.bake.logs.get(index)?.is_in_fridge() == true
+  usual_end = if @outlook.bake.logs.get(index)?.is_in_fridge() == true {
+    goal.usual_end
+  } else {
+    none
+  }
+
   var found = List<Route>(), spoiled_from: Int? = none
   for wish in @choices(index, route.end, adds_chills, has_edges: pass == :with_edges) {
     if wish is some(chill) and spoiled_from == chill.from { continue }
     timing = @outlook.time_stage(index, route.end, wish)
-    tally = @tally_stage(route.tally, index, timing) else {
+    var tally = @tally_stage(route.tally, index, timing) else {
       spoiled_from = wish?.from
       continue
     }
 
     if pass == :round_and_clear and tally.overrun > 0 { continue }
-    if is_in_fridge and timing.warmth.by(timing.end) > @outlook.needs[index] + goal.most_overripe {
+    if usual_end is some(end)
+        and timing.end > end
+        and timing.warmth.by(timing.end) > @outlook.needs[index] + most_overripe {
       continue
     }
 
+    if @puts_off(goal, index, timing) { tally.puts_off = true }
     found.push(Route {
       wishes: route.wishes + [wish],
       end: timing.end,

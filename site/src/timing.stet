@@ -22,6 +22,15 @@ pub data Timing { begin: Int, folds: List<Int>, warmth: Warmth, end: Int }
 // When the stage's first work and all of its folds are over.
 pub fn Timing.folded(self) -> Int { (@folds.last() else return @warmth.start) + quick_minutes }
 
+pub fn Timing.time_of(self, chore: Chore) -> Int? {
+  match chore {
+    :begin => @begin
+    :fold(number) => @folds.get(number)
+    :chill => @warmth.chill?.from
+    :take_out => @warmth.chill?.to
+  }
+}
+
 pub spec fn Timing.end_of_folds(self) -> Int { end_of(@folds, @warmth.start) }
 
 spec fn end_of(folds: [Int], start: Int) -> Int {

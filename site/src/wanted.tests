@@ -15,7 +15,7 @@ const usual_hours = Hours { absences: usual_absences }
 
 // She asks at `now`, and any bake that hasn't begun begins then.
 fn plan_for(bake: Bake, hours: Hours, now: Int, ready_by: Int, uses_fridge: Bool = true) -> Plan {
-  advise(bake, hours, now, now, uses_fridge, Wanted { ready_by }).plan
+  advise(bake, hours, now, now, uses_fridge, Wanted { ready_by, asked_at: now }).plan
 }
 
 fn chills(plan: Plan) -> List<Chill> { plan.timings.filter_map(timing => timing.warmth.chill) }
@@ -177,4 +177,103 @@ test "the edge of an absence is tried before the bread is late, and not just to 
   // Out at 7:00, the bread is ready at 1:55 PM.
   expect plan_for(bake, hours, friday(22, 55), saturday(13, 55)).next()?.at == saturday(7)
   expect plan_for(bake, hours, friday(22, 55), saturday(13, 54)).next()?.at == saturday(6, 40)
+}
+
+fn next_at(bake: Bake, now: Int, wanted: Wanted) -> Int? {
+  advise(bake, usual_hours, now, now, uses_fridge: true, wanted).plan.next()?.at
+}
+
+test "dough that's to come out at 9:30 isn't due before then, and stays due all morning" {
+  bake = chilled_at(friday(20, 30), friday(22, 55))
+  wanted = Wanted { ready_by: saturday(17), asked_at: friday(22, 55) }
+  for now in friday(22, 55)..saturday(12) {
+    expect next_at(bake, now, wanted) == max(now, saturday(9, 30))
+  }
+}
+
+test "a step that she missed in the evening isn't due in the morning before its new time" {
+  bake = chilled_at(saturday(12), saturday(15, 40))
+  wanted = Wanted { ready_by: sunday(16), asked_at: saturday(15, 40) }
+  expect next_at(bake, saturday(21), wanted) == saturday(21, 30)
+  expect next_at(bake, each(sunday(3), sunday(7), sunday(7, 20)), wanted) == sunday(7, 30)
+}
+
+// She waits for each step, and is then up to half an hour late for it.
+fn follow_a_drawn_bake(seed: u64, uses_fridge: Bool) {
+  var draw = random.new(seed), bake = Bake(usual_recipes[draw.below(3)])
+  hours = drawn_hours(edit draw)
+  var now = monday(24 * draw.below(7) + 7, draw.below(15 * 60))
+  wanted = Wanted { ready_by: now + 6 * 60 + draw.below(40 * 60), asked_at: now }
+  expect bake.record(bake.open_steps()[0], now)
+  var plan = advise(bake, hours, now, now, uses_fridge, wanted).plan
+  while plan.next() is some(next) {
+    gap = next.at - now
+    now += if gap > 60 { gap / 2 } else { 1 + draw.below(12) }
+    later = advise(bake, hours, now, now, uses_fridge, wanted).plan
+    usual = advise(bake, hours, now, now, uses_fridge).plan
+    expect later.overrun(hours) <= usual.overrun(hours)
+
+    // With no warning and no over-ripe dough, nothing calls for a change.
+    is_fine = plan.warnings().is_empty() and past_ready(plan, bake, bake.logs.size - 1) <= 45
+    if is_fine and now < next.at {
+      expect later.next() == next
+    } else if later.next()?.step != next.step or later.next()?.at != max(next.at, now) {
+      expect_a_reason_to_move(next.step, later, bake, hours, now, wanted, uses_fridge)
+    }
+
+    plan = later
+    if later.next() is some(due) and due.at <= now and draw.below(3) == 0 {
+      expect bake.record(due.step, now)
+      plan = advise(bake, hours, now, now, uses_fridge, wanted).plan
+    }
+  }
+}
+
+// No plan on the hour keeps `step` due, with no more overrun and the bread as much in time.
+fn expect_a_reason_to_move(
+  step: Step,
+  shown: Plan,
+  bake: Bake,
+  hours: Hours,
+  now: Int,
+  wanted: Wanted,
+  uses_fridge: Bool,
+) {
+  if hours.is_away(now) or shown.has_step_due(now) { return }
+  outlook = Outlook { bake, needs: warm_minutes(bake), now }
+  stage = bake.logs.size - 1
+  var wishes = List<Chill?>.filled(stage, none)
+  if step.chore == :take_out {
+    if not hours.fits(now, 5) { return }
+    wishes.push(Chill { from: now, to: now })
+  }
+
+  for plan in every_plan(outlook, hours, 60, wishes) {
+    if plan.next()?.step != step or not plan.has_step_due(now) { continue }
+    rival = model_rank(plan, bake, hours, wanted.ready_by)
+    rank = model_rank(shown, bake, hours, wanted.ready_by)
+    if uses_fridge or rival[4] == 0 { expect (rank[0], rank[1] > 0) < (rival[0], rival[1] > 0) }
+  }
+}
+
+test "as the clock goes on, the next step keeps its time, and then stays due" (
+  seed: u64,
+  uses_fridge: Bool,
+) {
+  set_time_limit(120s)
+  follow_a_drawn_bake(seed, uses_fridge)
+}
+
+test "the next step keeps its time in a drawn bake whose dough is over-ripe by morning" {
+  follow_a_drawn_bake(22, true)
+}
+
+test "over-ripe dough is due as soon as she's up, as it is with no time, and stays due" {
+  var hours = usual_hours
+  hours.absences[0].to = 6 * 60 + 40
+  bake = chilled_at(saturday(14, 30), saturday(19, 15))
+  wanted = Wanted { ready_by: sunday(21), asked_at: saturday(20) }
+  for now in sunday(6, 40)..sunday(8) {
+    expect advise(bake, hours, now, now, uses_fridge: false, wanted).plan.next()?.at == now
+  }
 }
