@@ -13,8 +13,14 @@ import ./timing { Outlook }
 import ./wanted { Wanted, is_harmless, timely_plan }
 
 // `avoided` has the steps that the plan's chills move out of unavailable hours, as they would
-// have landed. `overrun_saved` is the minutes by which those chills lessen the total overrun.
-pub data Advice { plan: Plan, avoided: List<Entry> = [], overrun_saved: Int = 0 }
+// have landed. `overrun_saved` is the minutes by which those chills lessen the total overrun, and
+// `ready_otherwise` is when the bread would be ready without them.
+pub data Advice {
+  plan: Plan,
+  avoided: List<Entry> = [],
+  overrun_saved: Int = 0,
+  ready_otherwise: Int,
+}
 
 // `start` only matters until the bake has begun.
 pub fn advise(
@@ -40,15 +46,17 @@ pub fn advise(
     == total_overrun(switched_off, bake, hours) - total_overrun(result.plan, bake, hours)
 
   claim names_what_is_avoided(result.avoided, switched_off, result.plan)
+  claim result.ready_otherwise == switched_off.timings.last()?.end
 
   plan = standing_plan(bake, hours, now, start, uses_fridge, wanted)
   plain = if uses_fridge { standing_plan(bake, hours, now, start, false, wanted) } else { plan }
   proof nothing_is_avoided(plan)
-  if plan == plain { return Advice { plan } }
+  if plan == plain { return Advice { plan, ready_otherwise: plan.finish() } }
   Advice {
     plan,
     avoided: avoided_by(plan, plain),
     overrun_saved: plain.overrun(hours) - plan.overrun(hours),
+    ready_otherwise: plain.finish(),
   }
 }
 

@@ -6,7 +6,7 @@ import widgets/toasts
 import ./clock { DeviceClock, WallClock }
 import ./days { Days }
 import ./hours_editor { HoursEditor }
-import ./notices { FridgeAdvice, Warnings }
+import ./notices { FridgeAdvice, ReadyLine, Warnings }
 import ./practice_bar { PracticeBar }
 import ./prompt { Prompt }
 import ./recipe_editor { RecipeEditor }
@@ -52,7 +52,7 @@ view Page() {
       <tabs.Panel id="screens" class="two-columns">
         <div class="stack"><MainColumn/></div>
         // The schedule is on every screen, so that an edit shows its effect at once.
-        <div class="stack"><Warnings/><FridgeAdvice/><Schedule/></div>
+        <div class="stack"><ReadyLine/><Warnings/><FridgeAdvice/><Schedule/></div>
       </tabs.Panel>
     </main>
     <dialog.ConfirmDialog/>

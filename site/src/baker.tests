@@ -1,6 +1,7 @@
 // Helpers for the page tests. The simulated clock starts at 9:00 UTC on Monday, March 1, 2027.
 import tasks
 import test_tabs { BrowserTab, css, open_blank_tab, wait }
+import ./clock { moment }
 import ./week { monday }
 
 // The page tests' clock starts eight weeks after the other tests' Monday.
@@ -83,4 +84,20 @@ pub fn open_folded(mixed: Int) -> BrowserTab {
   tab = open_at(mixed)
   mix_and_fold(tab, [45, 30, 30, 30])
   tab
+}
+
+// Asks for the bread by one of the times in week.tests, in a tab from `open_at`.
+pub fn ask_for(tab: BrowserTab, at: Int) {
+  tab.type("Ready by", "{moment(at + 9 * 7 * 24 * 60)}"[..16])
+  tab.click("Set time")
+}
+
+pub fn ready_line(tab: BrowserTab) -> Text { shown(tab, ".ready strong").join("\n") }
+
+// Mixes now, which is `mixed`, folds on time, and chills the dough at `chilled`.
+pub fn chill_at(tab: BrowserTab, mixed: Int, chilled: Int) {
+  mix_and_fold(tab, [45, 30, 30, 30])
+  wait(1m * (chilled - mixed - 135))
+  tab.click("Chill it now")
+  if tab.is_visible("Go ahead") { tab.click("Go ahead") }
 }

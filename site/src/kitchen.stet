@@ -5,6 +5,7 @@ import ./bake { Bake, Reading, Step }
 import ./cookbook { usual_recipes }
 import ./hours { Absence, Hours, usual_absences }
 import ./recipe { Recipe }
+import ./wanted { Wanted }
 
 pub type Recipes = List<Recipe> where it.size >= 1
 
@@ -65,7 +66,13 @@ pub fn Kitchen.remove_absence(edit self, seen: Absence) -> Bool {
 }
 
 // Until its first step is recorded, a batch has no bake, and follows whichever recipe is chosen.
-pub data Batch { begun: Bake? = none, planned_start: Int? = none, uses_fridge: Bool = true }
+pub data Batch {
+  begun: Bake? = none,
+  planned_start: Int? = none,
+  uses_fridge: Bool = true,
+  wanted: Wanted? = none,
+}
+
 pub Batch is Json
 
 pub fn Batch.bake(self, recipe: Recipe) -> Bake {
@@ -101,6 +108,7 @@ pub fn Batch.record(edit self, recipe: Recipe, step: Step, at: Int) {
   }
 
   claim if is_accepted { @begun?.recipe == so_far.recipe }
+  claim @wanted == old @wanted
 
   var bake = @bake(recipe)
   if bake.record(step, at) { @begun = bake }
@@ -114,6 +122,7 @@ pub fn Batch.undo(edit self, step: Step) {
   }
 
   claim @begun is none or @begun?.recipe == (old @begun)?.recipe
+  claim @wanted == old @wanted
 
   if edit @begun is some(bake) and bake.last_step() == step { bake.undo() }
   if @begun?.has_begun() == false { @begun = none }

@@ -13,5 +13,6 @@
 .notice li { margin: 0 }
 .notice label { margin-top: 0.4rem; font-size: 0.9rem }
 
-.warnings { --tone: var(--alarm) }
+.ready { --tone: var(--leaf) }
+.warnings, .late { --tone: var(--alarm) }
 .fridge { --tone: var(--cold) }

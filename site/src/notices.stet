@@ -1,4 +1,4 @@
-// Warnings of steps that land badly, and what the fridge is doing about them.
+// Whether the bread is in time, warnings of steps that land badly, and what the fridge is doing.
 import icons { Icon }
 import locale
 import ./advice { overripening }
@@ -8,6 +8,23 @@ import ./warmth { Chill }
 import ./words { span, time_and_day, title }
 
 fn when(at: Int) -> Text { time_and_day(at, state.now, state.hours.zone) }
+
+pub view ReadyLine() {
+  timeliness = state.timeliness else return
+  is_late = timeliness is :late(_)
+  ending = match timeliness {
+    :early(minutes) => "{span(minutes)} before"
+    :exact => "just when"
+    :late(minutes) => "{span(minutes)} after"
+  }
+
+  <section class="notice ready" class.late={is_late} aria-label="When it's ready">
+    <Icon name={if is_late { icons.triangle_alert } else { icons.clock }}/>
+    <div>
+      <strong role="status">"Ready at {when(state.plan.finish())}, {ending} you want it."</strong>
+    </div>
+  </section>
+}
 
 pub view Warnings() {
   warnings = state.plan.warnings()
@@ -88,6 +105,9 @@ pub view FridgeAdvice() {
       // A chill may be worth it though it clears no step, or brings a new warning.
       if saved > 0 and not state.plan.warnings().is_empty() {
         <p>"Chilling cuts the overrun into your unavailable hours by {span(saved)} in all."</p>
+      }
+      if saved <= 0 and state.plan.has_chill_to_do() {
+        <p>"Otherwise the bread would be ready at {when(state.advice.ready_otherwise)}."</p>
       }
       <label>
         <input

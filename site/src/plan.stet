@@ -39,6 +39,10 @@ pub fn Plan.next(self) -> Entry? { @entries.first_where(entry => not entry.is_do
 
 pub fn Plan.has_step_due(self, now: Int) -> Bool { @next() is some(next) and next.at <= now }
 
+pub fn Plan.has_chill_to_do(self) -> Bool {
+  @entries.any(entry => entry.step.chore == :chill and not entry.is_done)
+}
+
 pub fn Plan.finish(self) -> Int { @timings[@timings.size - 1].end }
 
 // Each wish is for a stay that has already begun.

@@ -13,7 +13,7 @@ pub data Practice { batch: Batch, now: Int }
 pub fn Practice.advance(edit self, recipe: Recipe, hours: Hours) {
   bake = @batch.bake(recipe)
   start = @batch.start(recipe, hours, @now)
-  plan = advise(bake, hours, @now, start, @batch.uses_fridge).plan
+  plan = advise(bake, hours, @now, start, @batch.uses_fridge, @batch.wanted).plan
   next_time = plan.next()?.at else max(plan.finish(), @now)
   if bake.is_rising()
       and current_jar(bake) is some(jar)

@@ -3,6 +3,7 @@ import ./jar_picture { JarPicture }
 import ./loaf_picture { LoafPicture }
 import ./measuring { Measure }
 import ./plan { Entry }
+import ./ready_by { ReadyBy }
 import ./recording { Corrections, StepButtons, clear_batch }
 import ./start_picker { StartPicker }
 import ./state
@@ -20,6 +21,7 @@ pub view Prompt() {
       </div>
       <Picture/>
     </div>
+    <ReadyBy/>
     <Corrections/>
   </section>
 }

@@ -27,8 +27,9 @@ live zone = clock.zone_around(@utc_day)
 pub live hours = Hours { absences: @kitchen.absences, zone: @zone }
 pub live bake = @batch.bake(@kitchen.recipe())
 pub live start = @batch.start(@kitchen.recipe(), @hours, @now)
-pub live advice = advise(@bake, @hours, @now, @start, @batch.uses_fridge)
+pub live advice = advise(@bake, @hours, @now, @start, @batch.uses_fridge, @batch.wanted)
 pub live plan = @advice.plan
+pub live timeliness = @batch.wanted.map(wanted => wanted.timeliness(@plan))
 pub live is_finished = @plan.next() is none and @plan.finish() <= @now
 pub live jar = current_jar(@bake)
 

@@ -4,6 +4,7 @@ const first_day = 20_822
 
 pub fn monday(hour: Int, minute: Int = 0) -> Int { (first_day * 24 + hour) * 60 + minute }
 pub fn tuesday(hour: Int, minute: Int = 0) -> Int { monday(24 + hour, minute) }
+pub fn wednesday(hour: Int, minute: Int = 0) -> Int { monday(2 * 24 + hour, minute) }
 pub fn friday(hour: Int, minute: Int = 0) -> Int { monday(4 * 24 + hour, minute) }
 pub fn saturday(hour: Int, minute: Int = 0) -> Int { monday(5 * 24 + hour, minute) }
 pub fn sunday(hour: Int, minute: Int = 0) -> Int { monday(6 * 24 + hour, minute) }
