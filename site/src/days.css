@@ -53,6 +53,19 @@
   border-top: 7px solid var(--foreground);
 }
 
+.wanted { inset-block: -2px; border-left: 2px dashed var(--leaf) }
+.wanted::before {
+  content: "";
+  position: absolute;
+  top: -2px;
+  left: -6px;
+  width: 10px;
+  height: 10px;
+  border-radius: 50%;
+  background: var(--leaf);
+}
+.key-wanted::before { width: 0.75rem; border-radius: 50%; background: var(--leaf) }
+
 @media (max-width: 40rem) {
   .days { grid-template-columns: minmax(0, 1fr); gap: 0.2rem }
 }

@@ -5,7 +5,7 @@ import ./hours { Hours }
 import ./plan { Plan }
 import ./state
 import ./words { clock_time, local_day_name, title }
-import ./zone { Zone, day_of, minutes_per_day }
+import ./zone { Zone, day_of, minute_of_day, minutes_per_day }
 
 const most_days = 7
 
@@ -21,6 +21,13 @@ fn days_to_show(begins: Int, ends: Int, today: Int) -> (Int, Int) {
 
   first = max(begins, min(today, ends - most_days + 1))
   (first, min(first + most_days - 1, ends))
+}
+
+// The day on which she wants the bread has a strip, even if the bake doesn't reach it.
+fn strip_days(first: Int, last: Int, wanted: Int?) -> List<Int> {
+  var days = List.filled_by(max(last - first + 1, 0), index => first + index)
+  if wanted is some(day) and not days.has(day) { days.push(day) }
+  days.sorted()
 }
 
 type Layer = away | counter | fridge
@@ -54,6 +61,8 @@ fn bars_in(day: Int, plan: Plan, hours: Hours) -> List<Bar> {
 
 fn percent_of_day(minutes: Int) -> F64 { F64(minutes * 10_000 / minutes_per_day) / 100.0 }
 
+live wanted_at = state.batch.wanted.map(wanted => state.hours.zone.local(wanted.ready_by))
+
 pub view Days() {
   zone = state.hours.zone
   today = day_of(zone.local(state.now))
@@ -70,7 +79,7 @@ pub view Days() {
           <span>{locale.time(time.TimeOfDay { hour, minute: 0, second: 0, ms: 0 })}</span>
         }
       </div>
-      for day in first..=last {
+      for day in strip_days(first, last, @wanted_at.map(day_of)) {
         <span class="name">{local_day_name(day, today)}</span>
         <Strip day={day}/>
       }
@@ -81,6 +90,7 @@ pub view Days() {
       <li class="key-counter">"On the counter"</li>
       <li class="key-fridge">"In the fridge"</li>
       <li class="key-away">"Unavailable"</li>
+      if @wanted_at is not none { <li class="key-wanted">"When you want it"</li> }
     </ul>
   </section>
 }
@@ -109,6 +119,9 @@ view Strip(day: Int) {
         style.width="{percent_of_day(min(entry.minutes, minutes_per_day - at))}%"
         title="{title(state.bake.recipe, entry.step)}, {clock_time(entry.at)}"
       ></span>
+    }
+    if @wanted_at is some(at) and day_of(at) == day {
+      <span class="wanted" style.left="{percent_of_day(minute_of_day(at))}%"></span>
     }
     if 0 <= now < minutes_per_day {
       <span class="now" style.left="{percent_of_day(now)}%"></span>

@@ -2,11 +2,12 @@ import json
 import test_tabs { css }
 import ./advice { advise }
 import ./bake { Bake }
-import ./baker { open_after_work, shown }
+import ./baker { open_after_work, opened_at, shown }
 import ./cookbook { country_loaf }
 import ./hours { usual_absences }
-import ./kitchen { Kitchen }
+import ./kitchen { Batch, Kitchen }
 import ./recipe { Recipe, Stage }
+import ./wanted { Wanted }
 import ./week { monday }
 
 test "a night in the fridge is cut at the kitchen's midnight" {
@@ -35,4 +36,24 @@ test "a recipe that takes ten days is shown from today" with test_tabs {
 
   expect shown(tab, ".days .name").map(name => name.lower_ascii())
     == ["today", "tomorrow", "wednesday", "thursday", "friday", "saturday", "sunday"]
+}
+
+test "her time is marked by the kitchen's clock, on a strip of its own if need be" with test_tabs {
+  tab = open_after_work()
+  expect tab.count(css(".wanted")) == 0
+  (hours_off, days, left) = each(
+    (27, "today tomorrow", "87.5%"),
+    (4 * 24 - 6, "today tomorrow friday", "50%"),
+    (-24, "yesterday today tomorrow", "75%"),
+  )
+
+  var batch = Batch {
+    uses_fridge: false,
+    wanted: Wanted { ready_by: opened_at + hours_off * 60, asked_at: opened_at - 48 * 60 },
+  }
+
+  batch.record(country_loaf, batch.bake(country_loaf).open_steps()[0], opened_at)
+  tab.store(:local, "batch", json.encode(batch))
+  expect shown(tab, ".days .name").join(" ").lower_ascii() == days
+  expect tab.attribute(css(".wanted"), "style")?.contains("left: {left}") == true
 }
