@@ -1,6 +1,6 @@
 // Puts the forecast, the search and the schedule together.
 import ./bake { Bake, Step }
-import ./fridge { Search, most_overripe }
+import ./fridge { Goal, Search, most_overripe }
 import ./hours { Hours }
 import ./jar { Jar, warm_minutes }
 import ./plan { Entry, Plan, lay_out }
@@ -11,6 +11,7 @@ import ./promises {
 }
 import ./timing { Outlook }
 import ./wanted { Wanted, is_harmless, timely_plan }
+import ./zone { minutes_per_day }
 
 // `avoided` has the steps that the plan's chills move out of unavailable hours, as they would
 // have landed. `overrun_saved` is the minutes by which those chills lessen the total overrun, and
@@ -238,9 +239,26 @@ pub fn likely_start(bake: Bake, hours: Hours, now: Int) -> Int {
   }) else now
 }
 
+// The start that best meets a wanted time, from now until then or through the next day.
+pub fn pick_start(bake: Bake, hours: Hours, now: Int, uses_fridge: Bool, ready_by: Int) -> Int {
+  last = max(ready_by, now + minutes_per_day)
+  search = Search(outlook_for(bake, now), hours, now, most_delay: last - now)
+  search.best_start(Goal { ready_by }, half_hours(now, last, now), uses_fridge)
+}
+
 // The starts that can be chosen: now, and each half hour of the next day.
-pub fn start_times(now: Int) -> List<Int> {
-  List.filled_by(49, index => max(now, (now / 30 + index) * 30))
+pub fn start_times(now: Int) -> List<Int> { half_hours(now, now + minutes_per_day, now) }
+
+// With a wanted time, they're those within twelve hours of the one that was picked.
+pub fn starts_around(pick: Int, now: Int) -> List<Int> {
+  half_hours(pick - 12 * 60, pick + 12 * 60, now)
+}
+
+// Each half hour from `first` to `last`, with `now` in place of any that have passed.
+fn half_hours(first: Int, last: Int, now: Int) -> List<Int> {
+  var times: List<Int> = if first <= now { [now] } else { [] }
+  for slot in max(first, now + 1).ceil_div(30)..=last.floor_div(30) { times.push(slot * 30) }
+  times
 }
 
 // When to ask for the jar's height: after mixing, then hourly, and once more when the dough should

@@ -66,9 +66,10 @@ pub type Search { outlook: Outlook, hours: Hours, start: Int, diary: Diary }
     }
   }
 
-pub fn Search.new(outlook: Outlook, hours: Hours, start: Int) -> Search {
+// The start can then be put back by up to `most_delay` minutes.
+pub fn Search.new(outlook: Outlook, hours: Hours, start: Int, most_delay: Int = 0) -> Search {
   // A chill delays the bake by no more than its own length and the trip that ends it.
-  var latest = start
+  var latest = start + most_delay
   for index, stage in outlook.bake.recipe.stages {
     invariant every earlier in 0..index {
       if rest_of_stay(outlook.bake, earlier, outlook.now) is some((_, limit)) { limit <= latest }

@@ -5,6 +5,10 @@ part of fridge
 // The bread is aimed for this long before it's wanted, to allow for slow dough.
 const minutes_to_spare = 60
 
+// Chills are tried from this many starts for each route that may branch. That's a whole week of
+// them, unless more than two stages can be chilled.
+const starts_per_route = 8
+
 // Dough that's in the fridge may only get over-ripe if its stage is over by `usual_end`, as it
 // would be with no wanted time. `due` is a step that she has already been asked for.
 pub data Goal { ready_by: Int, usual_end: Int? = none, due: Step? = none }
@@ -13,12 +17,13 @@ pub data Goal { ready_by: Int, usual_end: Int? = none, due: Step? = none }
 // lessen the overrun, or to have the bread in time.
 pub data Rank {
   overrun: Int,
-  is_late: Bool,
-  puts_off: Bool,
-  lateness: Int,
-  warnings: Int,
-  distance: Int,
-  chills: Int,
+  is_late: Bool = false,
+  puts_off: Bool = false,
+  lateness: Int = 0,
+  warnings: Int = 0,
+  distance: Int = 0,
+  chills: Int = 0,
+  earliness: Int = 0,
 }
 
 pub Rank is Ordered
@@ -61,6 +66,7 @@ fn Search.hope(self, goal: Goal, tally: Tally, end: Int, rest: Leeway?) -> Rank 
     warnings: tally.warnings,
     distance,
     chills: tally.chills,
+    earliness: -@start,
   }
 }
 
@@ -83,13 +89,13 @@ pub fn Search.rank(self, goal: Goal, plan: Plan) -> Rank {
   @hope(goal, tally, plan.finish(), Leeway {})
 }
 
-// The best plan that ranks ahead of `to_beat`, if it finds one. It only tries the edges of her
-// absences before it settles for trouble.
-pub fn Search.better_plan(self, goal: Goal, to_beat: Rank, adds_chills: Bool) -> Plan? {
+// The best plan that it finds within the goal's limit on over-ripening. It only tries the edges of
+// her absences before it settles for trouble.
+pub fn Search.best_plan_for(self, goal: Goal, adds_chills: Bool) -> Plan? {
   // The plans without chills come first. Then those with one are quick to find, and rule out most
   // of those with more.
   rounds: List<List<Int>> = if adds_chills { [[0], [1, @outlook.needs.size]] } else { [[0]] }
-  var best: Route? = none, rank = to_beat
+  var best: Route? = none, rank = Rank { overrun: Int.max_value() }
   for counts in rounds {
     for pass in Pass.all {
       if pass == :with_edges and not rank.has_trouble() { break }
@@ -102,6 +108,36 @@ pub fn Search.better_plan(self, goal: Goal, to_beat: Rank, adds_chills: Bool) ->
   }
 
   lay_out(@outlook, @hours, @start, (try best).wishes)
+}
+
+// The one of `starts` whose plan ranks best. The first of them is this search's own.
+pub fn Search.best_start(self, goal: Goal, starts: [Int], adds_chills: Bool) -> Int {
+  var best = @start, rank = @plain_rank(goal)
+  searches = starts.map(start => Search { ..self, start })
+  for search in searches {
+    plain = search.plain_rank(goal)
+    if plain < rank { (best, rank) = (search.start, plain) }
+  }
+
+  if not adds_chills { return best }
+  for tried, search in searches.sorted_by(search => search.hope_with_chill(goal)) {
+    if search.hope_with_chill(goal) >= rank or tried == starts_per_route * @breadth() { break }
+    counts = [1, @outlook.needs.size]
+    if counts.all(count => search.better_route(goal, rank, count, :with_edges) is none) { continue }
+
+    // A start is judged by the plan that the page would show for it, which may keep to round times.
+    plan = search.best_plan_for(goal, adds_chills) else continue
+    shown = search.rank(goal, plan)
+    if shown < rank { (best, rank) = (search.start, shown) }
+  }
+
+  best
+}
+
+fn Search.plain_rank(self, goal: Goal) -> Rank { @rank(goal, @best_plan(adds_chills: false)) }
+
+fn Search.hope_with_chill(self, goal: Goal) -> Rank {
+  @hope(goal, @tally_beginning(Tally {}, 0, @start).with_chill(), @start, @leeway(0))
 }
 
 fn Search.better_route(self, goal: Goal, to_beat: Rank, most_chills: Int, pass: Pass) -> Route? {

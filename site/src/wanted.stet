@@ -61,8 +61,9 @@ pub fn timely_plan(
 ) -> Plan {
   search = Search(outlook, hours, start)
   goal = Goal { ready_by, usual_end: usual.timings.get(outlook.bake.logs.size - 1)?.end, due }
-  found = search.better_plan(goal, search.rank(goal, usual), uses_fridge) else return usual
-  if is_harmless(found, usual, outlook, hours) { found } else { usual }
+  found = search.best_plan_for(goal, uses_fridge) else return usual
+  is_better = search.rank(goal, found) < search.rank(goal, usual)
+  if is_better and is_harmless(found, usual, outlook, hours) { found } else { usual }
 }
 
 // Whether a plan neither adds to the usual overrun, nor makes chilled dough more over-ripe.
