@@ -90,7 +90,11 @@ pub fn open_folded(mixed: Int) -> BrowserTab {
 pub fn ask_for(tab: BrowserTab, at: Int) {
   tab.type("Ready by", "{moment(at + 9 * 7 * 24 * 60)}"[..16])
   tab.click("Set time")
+  wait_for_pick()
 }
+
+// A worker takes 10 ms in a page test.
+pub fn wait_for_pick() { wait(50ms) }
 
 pub fn ready_line(tab: BrowserTab) -> Text { shown(tab, ".ready strong").join("\n") }
 

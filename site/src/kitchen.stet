@@ -65,12 +65,22 @@ pub fn Kitchen.remove_absence(edit self, seen: Absence) -> Bool {
   true
 }
 
+// All that she can change which the start is picked for.
+pub data Terms { ready_by: Int, recipe: Recipe, absences: List<Absence>, uses_fridge: Bool }
+pub Terms is Json
+
+// With a wanted time, the page picks the `best` start, and she may slide to another `start`. The
+// terms are none once she has asked for a new pick.
+pub data Pick { best: Int, start: Int, terms: Terms? }
+pub Pick is Json
+
 // Until its first step is recorded, a batch has no bake, and follows whichever recipe is chosen.
 pub data Batch {
   begun: Bake? = none,
   planned_start: Int? = none,
   uses_fridge: Bool = true,
   wanted: Wanted? = none,
+  pick: Pick? = none,
 }
 
 pub Batch is Json
@@ -88,7 +98,39 @@ pub fn Batch.bake(self, recipe: Recipe) -> Bake {
 spec fn Batch.time_of(self, step: Step) -> Int? { (try @begun).time_of(step) }
 
 pub fn Batch.start(self, recipe: Recipe, hours: Hours, now: Int) -> Int {
-  max(@planned_start else likely_start(@bake(recipe), hours, now), now)
+  max(@pick?.start else (@planned_start else likely_start(@bake(recipe), hours, now)), now)
+}
+
+pub fn Batch.choose_start(edit self, at: Int) {
+  if edit @pick is some(pick) { pick.start = at } else { @planned_start = at }
+}
+
+pub fn Batch.want(edit self, wanted: Wanted?) {
+  @wanted = wanted
+  if wanted is none { @pick = none } else { @pick_again() }
+}
+
+pub fn Batch.pick_again(edit self) {
+  if edit @pick is some(pick) { pick.terms = none }
+}
+
+// It's none unless a start has to be picked. Going by what's saved means that no change is missed,
+// whether it was made in another tab or just before this one closed.
+pub fn Batch.terms_to_pick_for(self, kitchen: Kitchen) -> Terms? {
+  if @begun is not none { return none }
+  terms = Terms {
+    ready_by: try @wanted?.ready_by,
+    recipe: kitchen.recipe(),
+    absences: kitchen.absences,
+    uses_fridge: @uses_fridge,
+  }
+
+  if @pick?.terms == terms { none } else { terms }
+}
+
+// Does nothing if the terms have changed since, or another tab has picked for them already.
+pub fn Batch.take_pick(edit self, kitchen: Kitchen, terms: Terms, best: Int) {
+  if @terms_to_pick_for(kitchen) == terms { @pick = Pick { best, start: best, terms } }
 }
 
 pub fn Batch.record(edit self, recipe: Recipe, step: Step, at: Int) {

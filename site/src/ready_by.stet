@@ -3,7 +3,7 @@ import ./clock
 import ./state
 import ./wanted { Wanted }
 
-fn clear() { state.change_batch(it => it.wanted = none) }
+fn clear() { state.change_batch(it => it.want(none)) }
 
 pub view ReadyBy() {
   var typed: Moment? = none
@@ -21,7 +21,7 @@ pub view ReadyBy() {
     ready_by = clock.minute_of(@typed else return clear())
     clock.catch_up()
     wanted = Wanted.ask(ready_by, state.now)
-    if wanted is none { @is_refused = true } else { state.change_batch(it => it.wanted = wanted) }
+    if wanted is none { @is_refused = true } else { state.change_batch(it => it.want(wanted)) }
   }
 
   <form class="ready-by" tabindex="-1" on.submit={submit()}>

@@ -9,6 +9,10 @@ var audio: AudioContext? = none
 
 live is_baking = state.bake.has_begun() and state.practice is none
 
+// With a wanted time, the start has a reminder too, once it has been picked.
+live awaits_start =
+  state.batch.wanted is not none and not state.is_picking and state.practice is none
+
 live due_step = if state.plan.next() is some(next) and next.at <= state.now {
   some(next.step)
 } else {
@@ -30,7 +34,7 @@ task remind_of_reading {
 }
 
 fn remind(what: Str) {
-  if not @is_baking or not state.kitchen.has_reminders { return }
+  if not (@is_baking or @awaits_start) or not state.kitchen.has_reminders { return }
   chime()
   if window.supports("Notification") and Notification.permission == :granted {
     // Phones refuse a notification from a page, and there the chime has to do.

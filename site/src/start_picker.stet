@@ -1,9 +1,9 @@
 // Before a bake begins, the baker can try out the times at which it might.
-import ./advice { clear_start, start_times }
+import ./advice { clear_start, start_times, starts_around }
 import ./state
 import ./words { time_and_day }
 
-fn start_at(at: Int) { state.change_batch(it => it.planned_start = at) }
+fn start_at(at: Int) { state.change_batch(it => it.choose_start(at)) }
 
 fn hint() -> Str {
   if not state.batch.uses_fridge { return "Try turning on “Propose chilling when it helps”." }
@@ -13,7 +13,12 @@ fn hint() -> Str {
 
 pub view StartPicker() {
   var has_no_clear_start = false
-  live times = start_times(state.now)
+  live times = if state.batch.pick is some(pick) {
+    starts_around(pick.best, state.now)
+  } else {
+    start_times(state.now)
+  }
+
   live position: Int = @times.count(at => at < state.start)
   live start_words = if state.start == state.now {
     "now"
@@ -48,7 +53,9 @@ pub view StartPicker() {
       "Start " <strong>{@start_words}</strong> ", and the bread is ready at "
       <strong>{time_and_day(state.plan.finish(), state.now, state.hours.zone)}</strong> "."
     </p>
-    if not state.plan.warnings().is_empty() {
+    if state.batch.wanted is not none {
+      <PickAgain/>
+    } else if not state.plan.warnings().is_empty() {
       if @has_no_clear_start {
         <p role="status">"No start in the next day is clear. {hint()}"</p>
       } else {
@@ -58,4 +65,24 @@ pub view StartPicker() {
       }
     }
   </div>
+}
+
+view PickAgain() {
+  var has_asked = false
+
+  fn ask() {
+    @has_asked = true
+    state.change_batch(it => it.pick_again())
+  }
+
+  has_trouble = not state.plan.warnings().is_empty() or state.timeliness is some(:late(_))
+
+  if has_trouble {
+    <button class="small" on.click={ask()}>"Find a start that fits my hours"</button>
+  }
+  if state.is_picking {
+    <small role="status">"Picking a start…"</small>
+  } else if has_trouble and @has_asked and state.batch.pick?.best == state.start {
+    <small role="status">"No better start was found for your time."</small>
+  }
 }

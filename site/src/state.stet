@@ -1,7 +1,8 @@
 // What the page knows, and all that it works out from that.
 import storage
+import worker
 import widgets/toasts
-import ./advice { advise, next_reading }
+import ./advice { advise, next_reading, pick_start }
 import ./bake { Bake }
 import ./clock
 import ./hours { Hours }
@@ -37,6 +38,23 @@ pub live reading_due = if @bake.is_rising() and @jar is some(jar) {
   next_reading(jar, @plan, @hours, @now)
 } else {
   none
+}
+
+live terms = @batch.terms_to_pick_for(@kitchen)
+live is_practicing = @practice is not none
+pub live is_picking = @terms is not none
+
+// Trying a week of starts can take a while, so it's done off the page's thread if it can be.
+task keep_start_picked {
+  restart on @terms, @is_practicing
+
+  asked = @terms else return
+  clock.catch_up()
+  (unbegun, away, at, choices) = (@bake, @hours, @now, @kitchen)
+  best = await worker.run(() => pick_start(unbegun, away, at, asked.uses_fridge, asked.ready_by))
+    else pick_start(unbegun, away, at, asked.uses_fridge, asked.ready_by)
+
+  change_batch(it => it.take_pick(choices, asked, best))
 }
 
 pub fn change_kitchen(make_change: pure fn(edit Kitchen)) { @saved_kitchen.change(make_change) }
