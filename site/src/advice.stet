@@ -5,7 +5,7 @@ import ./hours { Hours }
 import ./jar { Jar, warm_minutes }
 import ./plan { Entry, Plan, lay_out }
 import ./promises {
-  agrees_with_timings, can_be_followed, chills_within_limits, ends_its_stay_well,
+  agrees_with_timings, can_be_followed, chills_within_limits, does_no_harm, ends_its_stay_well,
   follows_the_forecast, is_right_to_ask_for, keeps_its_promises, keeps_the_rules,
   names_what_is_avoided, proposes_chills, total_overrun, was_last_about,
 }
@@ -75,20 +75,39 @@ fn standing_plan(
 
   // It's always the best plan for one of those two moments, so it has what's claimed of that too.
   spec origin = bake.logs.first()?.began else start
-  claim result == plan_at(bake, hours, now, origin, uses_fridge, wanted)
-    or result == plan_at(bake, hours, last_about(bake, hours, now), origin, uses_fridge, wanted)
+  spec as_left = plan_at(bake, hours, last_about(bake, hours, now), origin, uses_fridge, wanted)
+  claim if not as_left.has_step_due(now) { result == as_left }
+  claim if as_left.has_step_due(now) {
+    result == plan_at(bake, hours, now, origin, uses_fridge, wanted)
+  }
 
   began = bake.logs.first()?.began else start
   about = last_about(bake, hours, now)
   if about < now {
     left = plan_at(bake, hours, about, began, uses_fridge, wanted)
     if not left.has_step_due(now) {
-      proof no_stage_begins_in_the_past(left, bake, hours, now)
+      proof still_keeps_its_promises(left, bake, hours, began, about, now)
       return left
     }
   }
 
   plan_at(bake, hours, now, began, uses_fridge, wanted)
+}
+
+// A plan that was `made` earlier in a bake is still good while none of its steps is due.
+proof fn still_keeps_its_promises(
+  plan: Plan,
+  bake: Bake,
+  hours: Hours,
+  start: Int,
+  made: Int,
+  now: Int,
+) {
+  require keeps_its_promises(plan, bake, hours, start, made)
+  require bake.has_begun() and made <= now and not plan.has_step_due(now)
+  claim keeps_its_promises(plan, bake, hours, start, now)
+
+  no_stage_begins_in_the_past(plan, bake, hours, now)
 }
 
 proof fn no_stage_begins_in_the_past(plan: Plan, bake: Bake, hours: Hours, now: Int) {
@@ -108,7 +127,7 @@ fn last_about(bake: Bake, hours: Hours, now: Int) -> Int {
     first.began <= result and was_last_about(result, bake, hours, now)
   }
 
-  claim result == now or was_last_about(result, bake, hours, now)
+  claim result == now or (bake.has_begun() and was_last_about(result, bake, hours, now))
 
   recorded = bake.last_record_by(now) else return now
   var about = now
@@ -126,21 +145,27 @@ fn plan_at(
   uses_fridge: Bool,
   wanted: Wanted?,
 ) -> Plan {
+  claim keeps_its_promises(result, bake, hours, start, now)
+  claim uses_fridge or not proposes_chills(result)
+  claim wanted is not none or result == plan_afresh(bake, hours, now, start, uses_fridge)
+  claim does_no_harm(result, plan_afresh(bake, hours, now, start, uses_fridge), bake, hours)
+
   usual = plan_afresh(bake, hours, now, start, uses_fridge)
   time = wanted else return usual
-  (outlook, planned) = (outlook_for(bake, now), time.last_planned(bake, hours, now))
+  planned = time.last_planned(bake, hours, now)
   var due: Step? = none
   if planned < now {
     before = plan_afresh(bake, hours, planned, start, uses_fridge)
-    kept = timely_plan(outlook_for(bake, planned), hours, start, uses_fridge, time.ready_by, before)
+    kept = timely_plan(bake, hours, planned, start, uses_fridge, time.ready_by, before)
     if kept.has_step_due(now) {
       due = kept.next()?.step
-    } else if is_harmless(kept, usual, outlook, hours) {
+    } else if is_harmless(kept, usual, bake, hours) {
+      proof still_keeps_its_promises(kept, bake, hours, start, planned, now)
       return kept
     }
   }
 
-  timely_plan(outlook, hours, start, uses_fridge, time.ready_by, usual, due)
+  timely_plan(bake, hours, now, start, uses_fridge, time.ready_by, usual, due)
 }
 
 // The best plan from `now` on when no time is wanted, whatever was planned before.
@@ -173,6 +198,9 @@ pub proof fn lets_her_sleep(
 ) {
   require bake.logs.first() is some(first) and first.began <= now
   require was_last_about(about, bake, hours, now)
+  require advise(bake, hours, about, starts.0, uses_fridge, wanted) returns _
+  require advise(bake, hours, about, starts.0, false, wanted) returns _
+  require advise(bake, hours, now, starts.1, uses_fridge, wanted) returns _
 
   spec left = advise(bake, hours, about, starts.0, uses_fridge, wanted)
   spec shown = advise(bake, hours, now, starts.1, uses_fridge, wanted)
@@ -195,6 +223,40 @@ pub proof fn lets_her_sleep(
   claim if shown.plan.next() is some(due) and due.at <= now {
     left.plan.next() is some(planned) and planned.at <= now
   }
+
+  prove last_about(bake, hours, now) == about and last_about(bake, hours, about) == about
+  prove left.plan == plan_at(bake, hours, about, bake.logs[0].began, uses_fridge, wanted)
+  prove plain == plan_at(bake, hours, about, bake.logs[0].began, false, wanted)
+}
+
+// Compares the advice for a wanted time with the advice for none, from the same start.
+pub proof fn wanting_does_no_harm(
+  bake: Bake,
+  hours: Hours,
+  now: Int,
+  start: Int,
+  uses_fridge: Bool,
+  wanted: Wanted,
+) {
+  require advise(bake, hours, now, start, uses_fridge, wanted) returns _
+  require advise(bake, hours, now, start, uses_fridge, none) returns _
+
+  spec shown = advise(bake, hours, now, start, uses_fridge, wanted).plan
+  spec usual = advise(bake, hours, now, start, uses_fridge, none).plan
+  claim if not bake.has_begun() or not hours.is_unavailable(now) {
+    does_no_harm(shown, usual, bake, hours)
+  }
+
+  // While she's unavailable, it's compared with the usual plan for the moment that it was made for.
+  spec origin = bake.logs.first()?.began else start
+  spec about = last_about(bake, hours, now)
+  claim does_no_harm(shown, plan_afresh(bake, hours, now, origin, uses_fridge), bake, hours)
+    or does_no_harm(shown, plan_afresh(bake, hours, about, origin, uses_fridge), bake, hours)
+
+  prove shown == plan_at(bake, hours, now, origin, uses_fridge, wanted)
+    or shown == plan_at(bake, hours, about, origin, uses_fridge, wanted)
+  prove if about == now { usual == plan_afresh(bake, hours, now, origin, uses_fridge) }
+  prove about == now or (bake.has_begun() and hours.is_unavailable(now))
 }
 
 fn avoided_by(chilled: Plan, plain: Plan) -> List<Entry> {
@@ -206,7 +268,9 @@ fn avoided_by(chilled: Plan, plain: Plan) -> List<Entry> {
 
 proof fn nothing_is_avoided(plan: Plan) { claim names_what_is_avoided([], plan, plan) }
 
-fn outlook_for(bake: Bake, now: Int) -> Outlook { Outlook { bake, needs: warm_minutes(bake), now } }
+pub fn outlook_for(bake: Bake, now: Int) -> Outlook {
+  Outlook { bake, needs: warm_minutes(bake), now }
+}
 
 // The warm minutes past ready at which the plan begins the next stage, if the dough is in the
 // fridge and that's more than a proposed chill would be allowed.

@@ -59,6 +59,7 @@ fn Route.score(self) -> (Int, Int) { @tally.score(@end) }
 type Pass = round_and_clear | with_edges
 
 pub type Search { outlook: Outlook, hours: Hours, start: Int, diary: Diary }
+  claim @outlook.needs.size == @outlook.bake.recipe.stages.size
   claim every index: Int, at: Int {
     if rest_of_stay(@outlook.bake, index, @outlook.now) is some((soonest, limit))
         and soonest <= at <= limit {
@@ -68,6 +69,8 @@ pub type Search { outlook: Outlook, hours: Hours, start: Int, diary: Diary }
 
 // The start can then be put back by up to `most_delay` minutes.
 pub fn Search.new(outlook: Outlook, hours: Hours, start: Int, most_delay: Int = 0) -> Search {
+  proved require outlook.needs.size == outlook.bake.recipe.stages.size
+
   // A chill delays the bake by no more than its own length and the trip that ends it.
   var latest = start + most_delay
   for index, stage in outlook.bake.recipe.stages {
@@ -85,20 +88,22 @@ pub fn Search.new(outlook: Outlook, hours: Hours, start: Int, most_delay: Int = 
 
 // Without `adds_chills`, it only chooses when to end a stay that has already begun.
 pub fn Search.best_plan(self, adds_chills: Bool) -> Plan {
-  claim if @outlook.needs.size == @outlook.bake.recipe.stages.size {
-    every entry in result.entries {
-      ends_its_stay_well(entry, @outlook.bake, @hours, @outlook.now)
-    }
+  claim every entry in result.entries {
+    ends_its_stay_well(entry, @outlook.bake, @hours, @outlook.now)
   }
 
-  claim if @outlook.needs.size == @outlook.bake.recipe.stages.size {
-    chills_within_limits(result.timings, @outlook.bake, @outlook.needs)
-  }
+  claim chills_within_limits(result.timings, @outlook.bake, @outlook.needs)
 
   var routes = @routes(adds_chills, :round_and_clear)
   if routes.is_empty() { routes = @routes(adds_chills, :with_edges) }
-  plan = lay_out(@outlook, @hours, @start, routes[0].wishes)
-  proof wishes_decide_timings(@outlook, plan.timings, routes[0].timings, @start, routes[0].wishes)
+  @lay_out_route(routes[0])
+}
+
+fn Search.lay_out_route(self, route: Route) -> Plan {
+  proved require @has_wishes_for(route, @outlook.needs.size, true)
+
+  plan = lay_out(@outlook, @hours, @start, route.wishes)
+  proof wishes_decide_timings(@outlook, plan.timings, route.timings, @start, route.wishes)
   plan
 }
 

@@ -195,6 +195,21 @@ spec fn overrun_of(entry: Entry, bake: Bake, hours: Hours) -> Int {
   hours.shortest_way_out(entry.at, length_of(entry.step.chore, stage))
 }
 
+// Compares a plan for a wanted time with the `usual` one, which goes by none. It has no more
+// overrun, and its chilled dough is at most 45 warm minutes past ready, or else no riper.
+pub spec fn does_no_harm(plan: Plan, usual: Plan, bake: Bake, hours: Hours) -> Bool {
+  total_overrun(plan, bake, hours) <= total_overrun(usual, bake, hours)
+    and every index, timing in plan.timings {
+      ripens_no_further(timing, usual.timings.get(index), warm_minutes(bake).get(index))
+    }
+}
+
+pub spec fn ripens_no_further(timing: Timing, usual: Timing?, need: Int?) -> Bool {
+  (some(anyway), some(ready)) = (usual, need) else return false
+  timing.warmth.chill is none
+    or timing.warmth.ripeness(timing.end) <= max(ready + 45, anyway.warmth.ripeness(anyway.end))
+}
+
 // The notice names a step as avoided exactly when the chills took its warning away.
 pub spec fn names_what_is_avoided(avoided: [Entry], without: Plan, plan: Plan) -> Bool {
   opaque

@@ -55,7 +55,7 @@ fn Search.hope(self, goal: Goal, tally: Tally, end: Int, rest: Leeway?) -> Rank 
     from = if left.most > 0 { max(end, @outlook.now) } else { end }
     target = goal.ready_by - minutes_to_spare
     lateness = max(from + left.least - goal.ready_by, 0)
-    distance += (target.clamp(from + left.least, from + left.most) - target).abs()
+    distance += max(from + left.least - target, 0) + max(target - from - left.most, 0)
   }
 
   Rank {
@@ -80,6 +80,9 @@ fn Search.puts_off(self, goal: Goal, index: Int, timing: Timing) -> Bool {
 }
 
 pub fn Search.rank(self, goal: Goal, plan: Plan) -> Rank {
+  proved require plan.timings.size == @outlook.needs.size
+  proved require chills_within_limits(plan.timings, @outlook.bake, @outlook.needs)
+
   var tally = @tally_beginning(Tally {}, 0, @start)
   for index, timing in plan.timings {
     tally = @tally_stage(tally, index, timing) else panic("no plan has a chill that spoils")
@@ -92,14 +95,31 @@ pub fn Search.rank(self, goal: Goal, plan: Plan) -> Rank {
 // The best plan that it finds within the goal's limit on over-ripening. It only tries the edges of
 // her absences before it settles for trouble.
 pub fn Search.best_plan_for(self, goal: Goal, adds_chills: Bool) -> Plan? {
+  claim if result is some(plan) {
+    plan.timings.size == @outlook.needs.size
+      and chills_within_limits(plan.timings, @outlook.bake, @outlook.needs)
+  }
+
+  claim if result is some(plan) {
+    plan.entries.all(entry => ends_its_stay_well(entry, @outlook.bake, @hours, @outlook.now))
+  }
+
   // The plans without chills come first. Then those with one are quick to find, and rule out most
   // of those with more.
   rounds: List<List<Int>> = if adds_chills { [[0], [1, @outlook.needs.size]] } else { [[0]] }
   var best: Route? = none, rank = Rank { overrun: Int.max_value() }
   for counts in rounds {
+    invariant if best is some(found) { @has_wishes_for(found, @outlook.needs.size, adds_chills) }
+
     for pass in Pass.all {
+      invariant if best is some(found) { @has_wishes_for(found, @outlook.needs.size, adds_chills) }
+
       if pass == :with_edges and not rank.has_trouble() { break }
       for most_chills in counts {
+        invariant if best is some(found) {
+          @has_wishes_for(found, @outlook.needs.size, adds_chills)
+        }
+
         route = @better_route(goal, rank, most_chills, pass) else continue
         rank = @hope(goal, route.tally, route.end, Leeway {})
         best = route
@@ -107,7 +127,7 @@ pub fn Search.best_plan_for(self, goal: Goal, adds_chills: Bool) -> Plan? {
     }
   }
 
-  lay_out(@outlook, @hours, @start, (try best).wishes)
+  @lay_out_route(try best)
 }
 
 // The one of `starts` whose plan ranks best. The first of them is this search's own.
@@ -141,8 +161,12 @@ fn Search.hope_with_chill(self, goal: Goal) -> Rank {
 }
 
 fn Search.better_route(self, goal: Goal, to_beat: Rank, most_chills: Int, pass: Pass) -> Route? {
+  claim if result is some(route) { @has_wishes_for(route, @outlook.needs.size, most_chills > 0) }
+
   var routes: List<Route> = [Route { end: @start, tally: @tally_beginning(Tally {}, 0, @start) }]
   for index in 0..@outlook.needs.size {
+    invariant routes.all(route => @has_wishes_for(route, index, most_chills > 0))
+
     (ahead, rest) = (@leeway(index), @leeway(index + 1))
     branching = most_promising(
       routes.filter(route => {
@@ -156,8 +180,12 @@ fn Search.better_route(self, goal: Goal, to_beat: Rank, most_chills: Int, pass: 
     // Routes that end together have the same future, so only the best goes on.
     var best = Map<Int, Route>()
     for route in routes {
-      adds_chills = branching.any(other => other.end == route.end)
+      invariant every _, kept in best { @has_wishes_for(kept, index + 1, most_chills > 0) }
+
+      adds_chills = most_chills > 0 and branching.any(other => other.end == route.end)
       for next in @next_routes(goal, route, index, adds_chills, pass) {
+        invariant every _, kept in best { @has_wishes_for(kept, index + 1, most_chills > 0) }
+
         hope = @hope(goal, next.tally, next.end, rest)
         if hope >= to_beat { continue }
         if best.get(next.end) is some(rival) and @hope(goal, rival.tally, rival.end, rest) <= hope {
@@ -189,6 +217,11 @@ fn Search.next_routes(
   adds_chills: Bool,
   pass: Pass,
 ) -> List<Route> {
+  proved require 0 <= index < @outlook.needs.size
+  proved require @has_wishes_for(route, index, true)
+  spec may_chill = adds_chills or not @has_wishes_for(route, index, false)
+  claim result.all(next => @has_wishes_for(next, index + 1, may_chill))
+
   usual_end = if @outlook.bake.logs.get(index)?.is_in_fridge() == true {
     goal.usual_end
   } else {
@@ -197,6 +230,8 @@ fn Search.next_routes(
 
   var found = List<Route>(), spoiled_from: Int? = none
   for wish in @choices(index, route.end, adds_chills, has_edges: pass == :with_edges) {
+    invariant found.all(next => @has_wishes_for(next, index + 1, may_chill))
+
     if wish is some(chill) and spoiled_from == chill.from { continue }
     timing = @outlook.time_stage(index, route.end, wish)
     var tally = @tally_stage(route.tally, index, timing) else {
@@ -204,6 +239,8 @@ fn Search.next_routes(
       continue
     }
 
+    prove chill_is_within_limits(timing, index, @outlook.bake, @outlook.needs)
+    prove @outlook.gives(route.timings + [timing], @start, route.wishes + [wish])
     if pass == :round_and_clear and tally.overrun > 0 { continue }
     if usual_end is some(end)
         and timing.end > end

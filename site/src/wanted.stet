@@ -1,10 +1,12 @@
 // The time by which the baker wants her bread, and the plan that goes by it.
 import json { Json }
+import ./advice { outlook_for }
 import ./bake { Bake, Step }
 import ./fridge { Goal, Search, most_overripe }
 import ./hours { Hours }
+import ./jar { warm_minutes }
 import ./plan { Plan }
-import ./timing { Outlook }
+import ./promises { does_no_harm, keeps_its_promises, keeps_the_rules, proposes_chills }
 import ./zone { minutes_per_day }
 
 pub data Wanted { ready_by: Int, asked_at: Int }
@@ -42,6 +44,9 @@ pub fn Wanted.timeliness(self, plan: Plan) -> Timeliness {
 // When the plan was last made: as she asked for this time, at her last step or reading, or at the
 // end of her last absence. It's now if there's no bake yet.
 pub fn Wanted.last_planned(self, bake: Bake, hours: Hours, now: Int) -> Int {
+  claim result <= now
+  claim bake.has_begun() or result == now
+
   recorded = bake.last_record_by(now) else return now
   var planned = now
   while planned > max(recorded, @asked_at) and not hours.is_away(planned) { planned -= 1 }
@@ -51,26 +56,36 @@ pub fn Wanted.last_planned(self, bake: Bake, hours: Hours, now: Int) -> Int {
 // The best plan for a wanted time. `usual` is the plan that she'd have without one, and `due` is a
 // step that she has already been asked for.
 pub fn timely_plan(
-  outlook: Outlook,
+  bake: Bake,
   hours: Hours,
+  now: Int,
   start: Int,
   uses_fridge: Bool,
   ready_by: Int,
   usual: Plan,
   due: Step? = none,
 ) -> Plan {
-  search = Search(outlook, hours, start)
-  goal = Goal { ready_by, usual_end: usual.timings.get(outlook.bake.logs.size - 1)?.end, due }
+  proved require keeps_its_promises(usual, bake, hours, start, now)
+  claim keeps_its_promises(result, bake, hours, start, now)
+  claim result == usual or uses_fridge or not proposes_chills(result)
+  claim does_no_harm(result, usual, bake, hours)
+
+  search = Search(outlook_for(bake, now), hours, start)
+  goal = Goal { ready_by, usual_end: usual.timings.get(bake.logs.size - 1)?.end, due }
   found = search.best_plan_for(goal, uses_fridge) else return usual
   is_better = search.rank(goal, found) < search.rank(goal, usual)
-  if is_better and is_harmless(found, usual, outlook, hours) { found } else { usual }
+  if is_better and is_harmless(found, usual, bake, hours) { found } else { usual }
 }
 
 // Whether a plan neither adds to the usual overrun, nor makes chilled dough more over-ripe.
-pub fn is_harmless(plan: Plan, usual: Plan, outlook: Outlook, hours: Hours) -> Bool {
+pub fn is_harmless(plan: Plan, usual: Plan, bake: Bake, hours: Hours) -> Bool {
+  proved require keeps_the_rules(plan, bake, hours) and keeps_the_rules(usual, bake, hours)
+  claim if result { does_no_harm(plan, usual, bake, hours) }
+
+  needs = warm_minutes(bake)
   for stage, timing in plan.timings {
     (ripeness, anyway) = (timing.warmth.by(timing.end), usual.timings[stage])
-    if timing.warmth.chill is none or ripeness <= outlook.needs[stage] + most_overripe { continue }
+    if timing.warmth.chill is none or ripeness <= needs[stage] + most_overripe { continue }
 
     // A few more cold minutes count too, though they don't yet add up to a warm one.
     if ripeness > anyway.warmth.by(anyway.end) or timing.end > anyway.end { return false }

@@ -10,6 +10,7 @@ import ./plan { lay_out }
 import ./recipe { Recipe, Stage }
 import ./warmth { Chill }
 import ./week { friday, monday, saturday, sunday, wednesday }
+import ./timing { Outlook }
 
 const usual_hours = Hours { absences: usual_absences }
 
