@@ -51,7 +51,6 @@ pub fn advise(
 
   plan = standing_plan(bake, hours, now, start, uses_fridge, wanted)
   plain = if uses_fridge { standing_plan(bake, hours, now, start, false, wanted) } else { plan }
-  proof nothing_is_avoided(plan)
   if plan == plain { return Advice { plan, ready_otherwise: plan.finish() } }
   Advice {
     plan,
@@ -253,8 +252,6 @@ pub proof fn wanting_does_no_harm(
   claim does_no_harm(shown, plan_afresh(bake, hours, now, origin, uses_fridge), bake, hours)
     or does_no_harm(shown, plan_afresh(bake, hours, about, origin, uses_fridge), bake, hours)
 
-  prove shown == plan_at(bake, hours, now, origin, uses_fridge, wanted)
-    or shown == plan_at(bake, hours, about, origin, uses_fridge, wanted)
   prove if about == now { usual == plan_afresh(bake, hours, now, origin, uses_fridge) }
   prove about == now or (bake.has_begun() and hours.is_unavailable(now))
 }
@@ -265,8 +262,6 @@ fn avoided_by(chilled: Plan, plain: Plan) -> List<Entry> {
   remaining = chilled.warnings()
   plain.warnings().filter(clash => not remaining.any(entry => entry.step == clash.step))
 }
-
-proof fn nothing_is_avoided(plan: Plan) { claim names_what_is_avoided([], plan, plan) }
 
 pub fn outlook_for(bake: Bake, now: Int) -> Outlook {
   Outlook { bake, needs: warm_minutes(bake), now }

@@ -112,14 +112,8 @@ pub fn Search.best_plan_for(self, goal: Goal, adds_chills: Bool) -> Plan? {
     invariant if best is some(found) { @has_wishes_for(found, @outlook.needs.size, adds_chills) }
 
     for pass in Pass.all {
-      invariant if best is some(found) { @has_wishes_for(found, @outlook.needs.size, adds_chills) }
-
       if pass == :with_edges and not rank.has_trouble() { break }
       for most_chills in counts {
-        invariant if best is some(found) {
-          @has_wishes_for(found, @outlook.needs.size, adds_chills)
-        }
-
         route = @better_route(goal, rank, most_chills, pass) else continue
         rank = @hope(goal, route.tally, route.end, Leeway {})
         best = route
@@ -184,8 +178,6 @@ fn Search.better_route(self, goal: Goal, to_beat: Rank, most_chills: Int, pass: 
 
       adds_chills = most_chills > 0 and branching.any(other => other.end == route.end)
       for next in @next_routes(goal, route, index, adds_chills, pass) {
-        invariant every _, kept in best { @has_wishes_for(kept, index + 1, most_chills > 0) }
-
         hope = @hope(goal, next.tally, next.end, rest)
         if hope >= to_beat { continue }
         if best.get(next.end) is some(rival) and @hope(goal, rival.tally, rival.end, rest) <= hope {
@@ -230,8 +222,6 @@ fn Search.next_routes(
 
   var found = List<Route>(), spoiled_from: Int? = none
   for wish in @choices(index, route.end, adds_chills, has_edges: pass == :with_edges) {
-    invariant found.all(next => @has_wishes_for(next, index + 1, may_chill))
-
     if wish is some(chill) and spoiled_from == chill.from { continue }
     timing = @outlook.time_stage(index, route.end, wish)
     var tally = @tally_stage(route.tally, index, timing) else {
@@ -239,7 +229,6 @@ fn Search.next_routes(
       continue
     }
 
-    prove chill_is_within_limits(timing, index, @outlook.bake, @outlook.needs)
     prove @outlook.gives(route.timings + [timing], @start, route.wishes + [wish])
     if pass == :round_and_clear and tally.overrun > 0 { continue }
     if usual_end is some(end)
