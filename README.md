@@ -3,7 +3,7 @@
 A web page that fits a sourdough bake round your sleep and your work. It forecasts the rise from the height of some dough in a jar, moves the shaping and baking to match, and says when to use the fridge if they would land badly. It has no server, and saves everything in your browser. It's written in Stet, whose pages are experimental.
 
 1. Under **My hours**, say when you're unavailable. Under **Recipe**, pick a recipe or write your own stages.
-2. Under **My bake**, slide to a start that suits you, and press each step's button as you begin it.
+2. Under **My bake**, say when you want the bread or slide to a start that suits you, and press each step's button as you begin it.
 3. Log the jar's height when you're asked. From the second reading on, the plan follows your dough.
 
 **Try a practice bake** plays a whole day through in a minute, with a pretend clock and dough.
@@ -15,15 +15,19 @@ A web page that fits a sourdough bake round your sleep and your work. It forecas
 
 ## The rules that it keeps
 
-These are proved of every plan, for any recipe, hours, readings and forecast. They're defined in [promises.stet](site/src/promises.stet), and claimed in [advice.stet](site/src/advice.stet). Those about recording are in [bake.stet](site/src/bake.stet) and [kitchen.stet](site/src/kitchen.stet).
+These are proved of every plan, for any recipe, hours, readings, forecast and wanted time. They're defined in [promises.stet](site/src/promises.stet), and claimed in [advice.stet](site/src/advice.stet). Those about recording are in [bake.stet](site/src/bake.stet) and [kitchen.stet](site/src/kitchen.stet).
 
 - **No step lands in unavailable hours without a warning.** A step that you haven't begun has a warning exactly when some minute of it is unavailable, however small its overrun. A jar reading is never scheduled for an unavailable minute. Learning the device's time zone, naming the absence, drawing the warning, what's said of a step that's questioned or under way, and asking for readings at all are only tested.
-- **While you're unavailable, the clock alone never brings a step due before the next one that was planned when you were last about.** Once a bake has begun, that whole plan stands until its next step is due or you're free, and is then made afresh. The reminders that follow from it are only tested.
+- **While you're unavailable, the clock alone never brings a step due before the next one that was planned when you were last about.** Once a bake has begun, that whole plan stands until its next step is due or you're free, and is then made afresh. The reminders that follow from it are only tested, and so is that the fridge notice's figures stand with it.
 - **The plan has every step once, in order, and you can follow it.** Each stage has its first work, its folds, and both trips to the fridge or neither. Nothing that's still to do is in the past, or begins before the step ahead of it is over. The next step is always one that can be recorded, and there's none only when every stage is done.
 - **A stage ends when the forecast says that the dough is ready,** or when its own steps are over, if that's later. The next one begins then, or now if that has passed.
 - **Chilling is proposed only in stages that the recipe allows.** It can't be recorded in any other, either.
 - **A proposed chill lasts from an hour up to its stage's limit,** and by the forecast it leaves the dough no more than 45 counter minutes past ready. Once the dough is in, only the stage's limit still applies. That the notice then tells of over-ripening is only tested.
-- **A plan with proposed chills has less total overrun than the plan without them,** made for the same moment. At any hour, the minutes saved are the difference between its total and that of the plan that you get by turning off "Propose chilling when it helps", with each step's overrun as defined below, and the steps that count as avoided are just those that lost their warning. That a chill is found when one would help is only tested too.
+- **With no wanted time, a plan with proposed chills has less total overrun than the plan without them,** made for the same moment. With the switch off, none is proposed, whatever the time.
+- **The saving is just what the switch would show.** At any hour, the minutes saved are the difference between the plan's total overrun and that of the plan that you get from the same start by turning off "Propose chilling when it helps", with each step's overrun as defined below, and the steps that count as avoided are just those that lost their warning. The time after "Otherwise the bread would be ready at" is that plan's too. That a chill is found when one would help is only tested.
+- **From the same start, a wanted time never adds to the total overrun.** While you're unavailable, that's compared with the plan without one for the same moment, which is now or when you were last about.
+- **A wanted time never takes chilled dough more than 45 counter minutes past ready,** nor any further if it would be past that anyway, in the same comparison. These two are checked on every plan that the search finds, and one that failed would give way to the plan with no wanted time. That the search does better than that plan is only tested.
+- **Bread that's planned for after your time is always found to be late,** and by the right number of minutes. That's claimed in [wanted.stet](site/src/wanted.stet). The line that says so is only tested.
 - **Dough that's in the fridge is never forgotten.** Its trip out is always the next step.
 - **That dough is never asked to come out in your unavailable hours while a free five minutes is left within its limit.** If none is left, it's due at its limit, or now if that has passed. The fridge notice and the reminder that follow from the plan are only tested.
 - **The plan never keeps that dough in past its limit,** unless the limit has already passed, and then it's due now.
@@ -32,17 +36,20 @@ These are proved of every plan, for any recipe, hours, readings and forecast. Th
 
 It's also proved that the forecast agrees with the jar. A rise takes the recipe's time until the jar is read. Then it's over no later than the first reading at the mark, and otherwise after the last reading. A rest takes the recipe's time, and a proof from half of it to double.
 
-Four smaller things are proved of the rules, though only tests show that the page uses them:
+Five smaller things are proved of the rules, though only tests show that the page uses them:
 
 - A bake loses a reading only if it's removed, corrected in the same minute, or undone with its stage.
 - A reading from before the stage's last one is refused, and none from another minute takes the place of its first.
 - Saving or deleting a recipe, or removing some hours, is refused unless they're still as you saw them, and loses no other recipe or hours.
+- A wanted time is accepted just when it's in the next seven days, and neither a step nor Undo changes it.
 - The strips show as much of the bake as fits in a week, with today or the nearest day to it.
 
 These are only tested:
 
 - that a proposed chill has a trip in unavailable hours only straight after another step, or when it's due now
 - that the search finds the least overrun, which is compared with a slow list of plans for one or two chills
+- that the plan for a wanted time ranks best, which is compared with a slow list of plans, and that the start does, which is compared with every other start
+- that the plan for a wanted time doesn't fidget, and when the start is picked again
 - what the page says of one late reading, and of a clock that was put back
 - the gaps between folds, the starts that are offered, and that readings are kept in order
 - how well the curve forecasts, and that only on made-up doughs; where the jar's marks go; and how far a proof stretches
@@ -58,7 +65,7 @@ The proofs assume that the code returns, and so say nothing of times so large th
 
 ## How it chooses the chills
 
-The page first looks for a plan with no warnings at round times, and shows that if it finds one.
+This is how it goes with no wanted time, and the next section says what one changes. The page first looks for a plan with no warnings at round times, and shows that if it finds one.
 
 - **In:** straight after the stage's folds, hurried or not, or now if they're done. After that, each free quarter hour until the dough is ready, or each free hour if that takes over six hours.
 - **Out:** each free half hour, from an hour later up to the recipe's limit. Dough that's already in the fridge can come out sooner, or now if you're free.
@@ -83,13 +90,11 @@ With a time, the plans that the page tries are ranked by:
 
 So a chill may be proposed just to hold the bread, and the fridge notice then says, say, "Otherwise the bread would be ready at 6:00 PM today." The ranking also chooses when dough that's already in comes out, whatever the switch. The page tries the edges of your absences before it settles for late bread, as it does before it settles for a warning.
 
-A wanted time never adds to the total overrun. It never takes chilled dough more than 45 counter minutes past ready, nor any further if it would be past that anyway.
-
 One line, on every screen, reads, say, "Ready at 6:00 PM Saturday, 1 h before you want it.", or ends "just when you want it." or "2 h after you want it." The last looks like a warning, but isn't counted among the steps that land badly. Your time is marked on the day strips, and its day gets a strip if it had none.
 
-**The plan doesn't fidget.** It's made when you set the time, record a step or a reading, or come back from an absence, and stands until its next step is due. That step then stays due, and those after it follow the clock. It moves only if that lessens the overrun, keeps the bread from being late, or keeps to a limit on chilling.
+**The plan doesn't fidget.** It's made when you set the time, record a step or a reading, or come back from an absence, and stands until its next step is due. That step then stays due, and those after it follow the clock. It's put off or dropped only if that lessens the overrun, keeps the bread from being late, or keeps to a limit on chilling. Keeping overrun and over-ripening down comes first, so a step does come due early if waiting would add to either, compared with having no wanted time.
 
-**The start.** Before a bake, the page picks the start by the same ranking, from now and each half hour up to your time or through the next 24 hours, whichever is longer. It picks again when you change the time, your hours, the recipe or the switch, or press "Find a start that fits my hours", which is also offered when the bread would be late. Otherwise the start stays, and is due now once it has passed. The slider covers twelve hours either side of the pick, but not the past, and the start has a reminder. Clearing the time brings back the start that you had without it.
+**The start.** Before a bake, the page picks the start by the same ranking, from now and each half hour up to your time or through the next 24 hours, whichever is longer. It picks again when you change the time, your hours, the recipe or the switch, or press "Find a start that fits my hours", which is also offered when the bread would be late. Otherwise the start stays, and is due now once it has passed. The slider covers twelve hours either side of the pick, but not the past, and the start has a reminder. Clearing the time brings back the start that you had without it. Picking runs off the page's thread, and takes a few tenths of a second at most for the usual recipes, and a second or two for the largest.
 
 ## While you're unavailable
 
@@ -118,6 +123,8 @@ If the clock has been put back to before the stage's last reading, a new one is 
 ## Its limits
 
 - Without a wanted time, the start that you chose has no reminder. Reminders then begin after the first step.
+- With a wanted time, a step that you were late for, and that was then put off, can come due again before its new time, if it once more costs no overrun.
+- If more than two stages can be chilled, chills are tried from only the most promising starts.
 - The last stage has no "Chill it now", since there are no step buttons once the last step is recorded.
 - Round times go by UTC, so in Nepal the dough comes out at 5:15 PM and not 5:00.
 - The five minutes in which you put the dough in don't count as a free time to take it out.
