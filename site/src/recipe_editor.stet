@@ -15,7 +15,20 @@ fn change(seen: Recipe, make_change: fn(edit Recipe)) -> ignorable Bool {
   state.change_kitchen_as_seen(it => it.replace_recipe(seen, changed))
 }
 
+// A recipe's button shows its name as it's typed. If it only changed as the field was left, the
+// other buttons would move from under the click that left it.
+var renaming: (Int, Text)? = none
+
+fn typed_name(recipe: Recipe) -> Text {
+  if @renaming is some((id, name)) and id == recipe.id { name } else { recipe.name }
+}
+
+fn label_of(recipe: Recipe) -> Text {
+  if typed_name(recipe).is_blank() { recipe.name } else { typed_name(recipe) }
+}
+
 fn rename(name: Str) {
+  @renaming = none
   if not name.is_blank() { change(@recipe, it => it.name = name.trim()) }
 }
 
@@ -77,7 +90,7 @@ pub view RecipeEditor() {
           aria-pressed={is_chosen}
           on.click={state.change_kitchen(it => it.chosen_id = choice.id)}
         >
-          {choice.name}
+          {label_of(choice)}
         </button>
       }
     </div>
@@ -94,8 +107,17 @@ pub view RecipeEditor() {
 }
 
 view Stages(on.open: Stage) {
+  // A name that was half typed goes with its field.
+  task forget_renaming { @renaming = none }
+
   <label>
-    "Recipe name" <input maxlength="60" value={@recipe.name} on.change={rename(value)}/>
+    "Recipe name"
+    <input
+      maxlength="60"
+      value={typed_name(@recipe)}
+      on.input={@renaming = (@recipe.id, value)}
+      on.change={rename(value)}
+    />
   </label>
   <Sortable
     items={@recipe.stages}

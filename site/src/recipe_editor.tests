@@ -87,3 +87,14 @@ test "a recipe can be copied, renamed and deleted" {
   expect tab.value("Recipe name") == "Country loaf"
     and tab.count(css("[aria-label=Recipes] button")) == 3
 }
+
+test "a click on another recipe isn't missed when it also ends a renaming" {
+  tab = open_after_work()
+  tab.resize(1280, 800)
+  tab.click("Recipe")
+  tab.type("Recipe name", "Rye")
+  before = tab.bounding_box("Focaccia")
+  tab.click("Focaccia")
+  expect tab.bounding_box("Focaccia") == before
+  expect tab.value("Recipe name") == "Focaccia" and tab.is_visible("Rye")
+}
