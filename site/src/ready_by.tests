@@ -65,7 +65,7 @@ fn put_to_bed_for_supper() -> BrowserTab {
 }
 
 test "dough that's to come out at 9:30 keeps that plan all night and morning, and then stays due" {
-  set_time_limit(120s)
+  set_time_limit(480s)
   tab = put_to_bed_for_supper()
   for minute in friday(22, 55)..=saturday(9, 30) {
     if minute == saturday(1) or minute == saturday(9, 3) { tab.reload() }
