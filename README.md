@@ -74,7 +74,7 @@ Before it settles for a warning, it also tries going in or out in the last five 
 
 A step's **overrun** is the fewest minutes that it would have to move, earlier or later, to be wholly outside your unavailable hours, counted up to a day at most. Finished steps have none. When the page finds no clear plan, it shows the one with the least total overrun of those that it tries, however many warnings that has. So a chill is proposed when it lessens the total, and if warnings remain, the fridge notice says by how much. A tie goes to the plan with no proposed chills, then to fewer warnings, and then to the earlier bread, with penalties for each chill, for hurried folds and for over-ripening.
 
-When a proposed chill is due, the fridge notice reads, say, "Chill the dough now, until 7:00 AM tomorrow."
+When a proposed chill is due, the fridge notice reads, say, "Chill the dough now, until 7:00 AM tomorrow." When the notice has several stays, each after the first names its stage, as in "After Shape, chill the dough from…".
 
 ## When you want the bread
 
@@ -108,11 +108,28 @@ When the page asks whether you mean a step now, and any minute of it would be un
 
 ## Dough that's in the fridge
 
-It's asked to come out only when you're free for the whole five minutes, as long as such a time is left that begins within the stage's limit, its last minute included. That comes before lessening the overrun, in any absence, and whether or not "Propose chilling when it helps" is on. Among the free times, the page chooses as above. When none is left, the step is due at the limit, with its warning, or now if the limit has passed. You can press "Take it out now" at any time.
+It's asked to come out only when you're free for the whole five minutes, as long as such a time is left that begins within the stage's limit, its last minute included. That comes before lessening the overrun, in any absence, and whether or not "Propose chilling when it helps" is on. Among the free times, the page chooses as above, unless you have chosen. When none is left, the step is due at the limit, with its warning, or now if the limit has passed. You can press "Take it out now" at any time.
 
 Until the step is due, the fridge notice says how long to leave the dough in. Then it says "Take the dough out of the fridge now." Once the stay is past that stage's limit, it adds, say, "It has been in longer than the recipe's 16 hours."
 
 If the plan begins the next stage more than 45 counter minutes past ready, the notice adds, say, "By the forecast, it will be 1 h 10 min past ready at Shape." That doesn't change the plan.
+
+## Leaving it another hour
+
+While the dough is in the fridge, **Leave it another hour** puts off "Out of the fridge" by an hour from the time shown, or from now if that's due. You can press it again, with the switch on or off. The rest is planned from your time as usual, and readings and "Ready by" don't move it. When it comes, the step is due, and you can still take the dough out sooner.
+
+**Back to the plan's time** drops your choice. The choice is saved, and is forgotten once the dough is out or that chill is undone.
+
+The rules above for dough that's in the fridge outrank the button, so it never asks for the dough in your unavailable hours or past the stage's limit:
+
+- If you'd be unavailable an hour later, the dough waits for your first free five minutes after that.
+- If there are none by the limit, it waits for the last that there are, which is less than an hour later.
+- The notice says so before you press. If no later time is left at all, the button is disabled, and the notice says why.
+- Your time gives way in the same manner if you change your hours, or miss it and are then unavailable.
+
+## Countdowns
+
+From 48 hours up, the time left until a step is given in days and whole hours, rounded down, as in "In 5 days 21 h" or "In 3 days". That goes for the prompt, the tab's title and "It isn't due for another…". Other lengths of time stay in hours and minutes.
 
 ## Jar readings
 
