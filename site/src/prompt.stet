@@ -7,7 +7,7 @@ import ./ready_by { ReadyBy }
 import ./recording { Corrections, StepButtons, clear_batch }
 import ./start_picker { StartPicker }
 import ./state
-import ./words { clock_time, instructions, span, time_and_day, title }
+import ./words { clock_time, instructions, span, time_and_day, time_left, title }
 
 pub view Prompt() {
   <section class="panel lead prompt" aria-label="What to do">
@@ -57,7 +57,7 @@ fn countdown(at: Int) -> Text {
     return if state.bake.has_begun() { "Due now" } else { "First step" }
   }
 
-  "In {span(at - state.now)}, at {time_and_day(at, state.now, state.hours.zone)}"
+  "In {time_left(at - state.now)}, at {time_and_day(at, state.now, state.hours.zone)}"
 }
 
 view NextStep(next: Entry) {

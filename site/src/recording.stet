@@ -7,7 +7,7 @@ import ./kitchen { Batch }
 import ./plan { Entry }
 import ./state
 import ./timing { hands_on_minutes }
-import ./words { button_label, span, time_and_day, title }
+import ./words { button_label, time_and_day, time_left, title }
 import ./zone { minutes_per_day }
 
 // A step that's pressed earlier than this may be a slip, such as a double click.
@@ -24,7 +24,7 @@ fn doubt_about(step: Step) -> Text? {
     else return "The plan doesn't call for it."
 
   if planned.at - state.now <= early_minutes { return none }
-  "It isn't due for another {span(planned.at - state.now)}."
+  "It isn't due for another {time_left(planned.at - state.now)}."
 }
 
 // The device's clock may have been put back since the last step.

@@ -1,7 +1,7 @@
 // Gets the baker's attention when something comes due, for as long as the page is open.
 import browser
 import ./state
-import ./words { span, title }
+import ./words { time_left, title }
 
 const page_name = "Sourdough Day Guide"
 
@@ -84,7 +84,7 @@ fn tab_title() -> Text {
   next = state.plan.next() else return page_name
   name = title(state.bake.recipe, next.step)
   if @due_step is not none { return "Now: {name}" }
-  if @is_reading_due { "Now: Measure the jar" } else { "{span(next.at - state.now)}: {name}" }
+  if @is_reading_due { "Now: Measure the jar" } else { "{time_left(next.at - state.now)}: {name}" }
 }
 
 pub view TabTitle() { <title>{tab_title()}</title> }

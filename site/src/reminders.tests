@@ -1,7 +1,12 @@
+import json
 import test_tabs { BrowserTab, wait }
 import ./baker {
-  log_height, mix_and_fold, open_after_work, open_at, open_folded, put_to_bed, steps, steps_to_do,
+  log_height, mix_and_fold, open_after_work, open_at, open_folded, opened_at, put_to_bed, shown,
+  steps, steps_to_do,
 }
+import ./hours { Absence }
+import ./kitchen { Batch, Kitchen }
+import ./loaves { chilled_loaf }
 import ./week { monday, tuesday }
 
 with test_tabs
@@ -16,6 +21,19 @@ test "the tab's title counts down to the next step" {
   expect tab.title() == "Now: Measure the jar"
   wait(30m)
   expect tab.title() == "Now: Fold 1 of 4"
+}
+
+test "the title, the prompt and the question all count a wait of 48 hours in days" {
+  tab = open_after_work()
+  gone = Absence { label: "Gone", from: 0, to: 0, days: [0, 1, 2, 3, 4, 5, 6] }
+  tab.store(:local, "kitchen", json.encode(Kitchen { absences: [gone] }))
+  tab.store(:local, "batch", json.encode(Batch { begun: chilled_loaf(0, opened_at, 48) }))
+  expect tab.title() == "2 days: Out of the fridge"
+  expect shown(tab, ".when") == ["In 2 days, at 6:00 PM Wednesday"]
+  tab.click("Take it out now")
+  expect tab.screen().contains("It isn't due for another 2 days.")
+  wait(1m)
+  expect tab.title() == "47 h 59 min: Out of the fridge"
 }
 
 test "each thing that comes due is announced once, if that was asked for" {

@@ -38,6 +38,12 @@ test "a time that's days off picks a start, which outlasts a reload" {
   expect start(tab) == "now" and tab.attribute("Start time", "max") == "48"
 }
 
+test "a start that's days off is counted down to in days and hours" {
+  tab = open_at(wednesday(20))
+  ask_for(tab, wednesday(7 * 24 + 20))
+  expect shown(tab, ".when") == ["In 5 days 21 h, at 5:00 PM Tuesday"]
+}
+
 test "the first reminder is for the start, which is then due and isn't picked again" {
   set_time_limit(120s)
   asking = open_at(wednesday(20))

@@ -4,7 +4,7 @@ import time
 import ./bake { Step }
 import ./clock { moment }
 import ./recipe { Recipe }
-import ./zone { Zone, day_of }
+import ./zone { Zone, day_of, minutes_per_day }
 
 pub fn title(recipe: Recipe, step: Step) -> Text {
   stage = recipe.stages[step.stage]
@@ -68,6 +68,18 @@ pub fn span(minutes: Int) -> Text {
 }
 
 expect [0, 59, 60, 135].map(span) == ["0 min", "59 min", "1 h", "2 h 15 min"]
+
+// The time that's left until something, which goes by days and whole hours from 48 hours up.
+pub fn time_left(minutes: Int) -> Text {
+  match (minutes / minutes_per_day, minutes % minutes_per_day / 60) {
+    (days, _) if days < 2 => span(minutes)
+    (days, 0) => "{days} days"
+    (days, hours) => "{days} days {hours} h"
+  }
+}
+
+expect [48 * 60 - 1, 48 * 60, 49 * 60 - 1, 49 * 60, 72 * 60, 142 * 60 - 1].map(time_left)
+  == ["47 h 59 min", "2 days", "2 days", "2 days 1 h", "3 days", "5 days 21 h"]
 
 pub fn growth(percent: Int) -> Text {
   if percent < 0 { "−{-percent}%" } else { "+{percent}%" }
