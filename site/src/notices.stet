@@ -49,19 +49,22 @@ pub view Warnings() {
 
 // What to do about each stay in the fridge that isn't over.
 fn fridge_directions() -> List<Text> {
-  state.plan.entries.filter_map(entry => {
-    if entry.is_done or entry.step.chore != :take_out { return none }
-    chill = try state.plan.timings[entry.step.stage].warmth.chill
+  var directions = List<Text>()
+  for entry in state.plan.entries {
+    if entry.is_done or entry.step.chore != :take_out { continue }
+    stage = state.bake.recipe.stages[entry.step.stage]
+    chill = state.plan.timings[entry.step.stage].warmth.chill else continue
     if state.bake.logs.get(entry.step.stage)?.chilled is not none {
-      return direction_while_cold(
-        chill,
-        state.bake.recipe.stages[entry.step.stage].max_fridge_hours,
-      )
+      directions.push(direction_while_cold(chill, stage.max_fridge_hours))
+    } else if chill.from <= state.now {
+      directions.push("Chill the dough now, until {when(chill.to)}.")
+    } else {
+      opening = if directions.is_empty() { "Chill" } else { "After {stage.name}, chill" }
+      directions.push("{opening} the dough from {when(chill.from)} until {when(chill.to)}.")
     }
+  }
 
-    if chill.from <= state.now { return "Chill the dough now, until {when(chill.to)}." }
-    "Chill the dough from {when(chill.from)} until {when(chill.to)}."
-  })
+  directions
 }
 
 fn direction_while_cold(stay: Chill, most_hours: Int) -> Text {

@@ -3,13 +3,14 @@ import test_tabs { BrowserTab, css, wait }
 import ./advice { advise }
 import ./bake { Step }
 import ./baker {
-  open_after_work, open_folded, open_in, opened_at, put_to_bed, shown, steps, steps_to_do,
+  ask_for, open_after_work, open_at, open_folded, open_in, opened_at, put_to_bed, shown, steps,
+  steps_to_do,
 }
 import ./hours { Absence, Hours, usual_absences }
 import ./kitchen { Batch, Kitchen }
 import ./loaves { chilled_loaf }
 import ./recipe { FridgeHours, Recipe, Stage }
-import ./week { monday, saturday }
+import ./week { friday, monday, saturday, wednesday }
 
 with test_tabs
 
@@ -17,12 +18,32 @@ test "the page says when to chill the dough, and why" {
   tab = open_after_work()
   expect shown(tab, ".fridge strong") == [
     "Chill the dough from 9:45 PM today until 7:00 AM tomorrow.",
-    "Chill the dough from 8:30 AM tomorrow until 5:00 PM tomorrow.",
+    "After Shape, chill the dough from 8:30 AM tomorrow until 5:00 PM tomorrow.",
   ]
   expect shown(tab, ".fridge p") == [
     "Otherwise Shape, Preheat, and Bake would land when you're unavailable, from 11:15 PM today.",
   ]
   expect tab.count(css(".warnings")) == 0
+}
+
+test "the second of two stays that hold the bread names its stage" {
+  tab = open_at(wednesday(20))
+  ask_for(tab, friday(12))
+  expect shown(tab, ".fridge strong") == [
+    "Chill the dough from 8:45 AM tomorrow until 5:30 PM tomorrow.",
+    "After Shape, chill the dough from 9:00 PM tomorrow until 7:00 AM Friday.",
+  ]
+}
+
+test "a stay names its stage if it follows one that's under way, and not once it's the only one" {
+  set_time_limit(120s)
+  tab = put_to_bed()
+  times = "the dough from 9:25 AM tomorrow until 5:00 PM tomorrow."
+  expect shown(tab, ".fridge strong")
+    == ["Leave the dough in the fridge until 7:00 AM tomorrow.", "After Shape, chill {times}"]
+  wait(8h + 5m)
+  tab.click("Take it out now")
+  expect shown(tab, ".fridge strong") == ["Chill {times.replace("tomorrow", "today")}"]
 }
 
 test "a chill that only brings a step nearer to free time says how much it saves" {
@@ -278,7 +299,7 @@ test "a chill that's overdue is asked for now, and the next one by its time" {
   wait(55m)
   expect shown(tab, ".fridge strong") == [
     "Chill the dough now, until 7:00 AM tomorrow.",
-    "Chill the dough from 8:55 AM tomorrow until 5:00 PM tomorrow.",
+    "After Shape, chill the dough from 8:55 AM tomorrow until 5:00 PM tomorrow.",
   ]
 }
 
