@@ -20,7 +20,7 @@
   --alarm: light-dark(#c2261f, #ff8a80);
 }
 
-body { background: var(--linen) }
+body { min-height: 100dvh; background: var(--linen) }
 
 .page { max-width: 74rem; margin: 0 auto; padding: 1.25rem 1.5rem 4rem; overflow-wrap: anywhere }
 

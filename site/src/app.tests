@@ -1,5 +1,5 @@
 import json
-import test_tabs { css, wait }
+import test_tabs { BoundingBox, css, wait }
 import time
 import ./bake { Step }
 import ./baker { open_after_work, open_in, shown, steps }
@@ -96,6 +96,15 @@ test "every screen fits a phone" {
     tab.click(screen)
     expect not tab.overflows_horizontally(css("html"))
   }
+}
+
+test "the page's background reaches the bottom of a tall window" {
+  tab = open_in("UTC")
+  tab.resize(1280, 1100)
+  tab.click("My hours")
+  expect tab.bounding_box(css(".page")).height < 1100.0
+  expect tab.bounding_box(css("body"))
+    == BoundingBox { x: 0.0, y: 0.0, width: 1280.0, height: 1100.0 }
 }
 
 test "clicking at random never breaks the page" {
