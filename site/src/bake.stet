@@ -50,8 +50,13 @@ fn StageLog.last_chore(self) -> Chore {
   if @folds.is_empty() { :begin } else { :fold(@folds.size - 1) }
 }
 
-// A bake has its own copy of the recipe, and a log for each stage that has begun.
-pub type Bake { pub readonly recipe: Recipe, pub readonly logs: List<StageLog> }
+// A bake has its own copy of the recipe, and a log for each stage that has begun. `left_until` is
+// the time that the baker has chosen for the dough to come out of the fridge.
+pub type Bake {
+  pub readonly recipe: Recipe,
+  pub readonly logs: List<StageLog>,
+  pub readonly left_until: Int? = none,
+}
   claim @logs.size <= @recipe.stages.size
   claim every index, log in @logs { log.folds.size <= @recipe.stages[index].folds }
   // No stage is left, and no dough is chilled, before all of that stage's folds are done.
@@ -64,12 +69,16 @@ pub type Bake { pub readonly recipe: Recipe, pub readonly logs: List<StageLog> }
   claim every log in @logs { log.taken_out is none or log.chilled is not none }
   // No stage is left with its dough still in the fridge.
   claim every index, log in @logs { index == @logs.size - 1 or not log.is_in_fridge() }
+  // Her choice never outlasts the stay that it was made for.
+  claim @left_until is none or @logs.last()?.is_in_fridge() == true
 
 pub Bake is Json
 
 pub fn Bake.new(recipe: Recipe) -> Bake { Bake { recipe, logs: [] } }
 
 pub fn Bake.has_begun(self) -> Bool { not @logs.is_empty() }
+
+pub fn Bake.is_in_fridge(self) -> Bool { @logs.last()?.is_in_fridge() == true }
 
 pub fn Bake.time_of(self, step: Step) -> Int? { (try @logs.get(step.stage)).time_of(step.chore) }
 
@@ -139,7 +148,7 @@ pub fn Bake.is_open(self, step: Step) -> Bool {
 pub fn Bake.record(edit self, step: Step, at: Int) -> Bool {
   claim result == ((old self).is_open(step) and at >= ((old self).last_time() else at))
   claim if result {
-    @time_of(step) == at and (old self).time_of(step) is none
+    @time_of(step) == at and (old self).time_of(step) is none and @left_until is none
   } else {
     identical(self, old self)
   }
@@ -154,6 +163,7 @@ pub fn Bake.record(edit self, step: Step, at: Int) -> Bool {
   }
 
   if not @is_open(step) or at < (@last_time() else at) { return false }
+  @left_until = none
   match step.chore {
     :begin => @logs.push(StageLog { began: at })
     :fold(_) => @logs[step.stage].folds.push(at)
@@ -175,13 +185,24 @@ pub fn Bake.undo(edit self) {
     @has_reading(stage, reading) == ((old self).has_reading(stage, reading) and stage < @logs.size)
   }
 
+  claim @left_until is none
+
   step = @last_step() else return
+  @left_until = none
   match step.chore {
     :begin => _ = @logs.pop()
     :fold(_) => _ = @logs[step.stage].folds.pop()
     :chill => @logs[step.stage].chilled = none
     :take_out => @logs[step.stage].taken_out = none
   }
+}
+
+// Chooses when the dough that's in the fridge comes out, or with none, leaves that to the plan.
+pub fn Bake.leave_until(edit self, at: Int?) {
+  claim @left_until == if @is_in_fridge() { at } else { none }
+  claim identical(self, Bake { ..old self, left_until: @left_until })
+
+  if @is_in_fridge() { @left_until = at }
 }
 
 pub fn Bake.is_rising(self) -> Bool {
@@ -197,6 +218,7 @@ pub fn Bake.is_measured_after(self, at: Int) -> Bool {
 pub fn Bake.measure(edit self, reading: Reading) {
   claim every step: Step { @time_of(step) == (old self).time_of(step) }
   claim @recipe == old @recipe
+  claim @left_until == old @left_until
   spec is_in_order = every other: Reading {
     not (old self).has_reading(old @logs.size - 1, other) or other.at <= reading.at
   }
@@ -224,6 +246,7 @@ pub fn Bake.measure(edit self, reading: Reading) {
 pub fn Bake.remove_reading(edit self, stage: Int, at: Int) {
   claim every step: Step { @time_of(step) == (old self).time_of(step) }
   claim @recipe == old @recipe
+  claim @left_until == old @left_until
   claim every index: Int, reading: Reading {
     @has_reading(index, reading)
       == ((old self).has_reading(index, reading) and (index, reading.at) != (stage, at))

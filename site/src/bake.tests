@@ -65,3 +65,36 @@ test "a saved bake that went on to the next stage with its dough in the fridge i
   expect json.try_decode<Bake>(saved) == bake
   expect json.try_decode<Bake>(saved.replace("700", "null")) is none
 }
+
+fn left_in_the_fridge() -> Bake {
+  var bake = folded()
+  expect bake.record(step(0, :chill), 200)
+  bake.leave_until(700)
+  bake
+}
+
+test "her time outlasts readings and a refused step, but not the dough's coming out or Undo" {
+  var bake = left_in_the_fridge()
+  bake.measure(Reading { at: 300, height: 50 })
+  bake.remove_reading(0, 300)
+  expect not bake.record(step(1, :begin), 400) and bake.left_until == 700
+
+  if each(true, false) {
+    expect bake.record(step(0, :take_out), 600)
+    bake.undo()
+  } else {
+    bake.undo()
+    bake.leave_until(700)
+    expect bake.record(step(0, :chill), 200)
+  }
+
+  expect bake.is_in_fridge() and bake.left_until is none
+}
+
+test "her time is saved, and a bake that was saved before there was one has none" {
+  var bake = left_in_the_fridge()
+  saved = json.encode(bake)
+  expect json.try_decode<Bake>(saved) == bake
+  bake.leave_until(none)
+  expect json.try_decode<Bake>(saved.replace(`,"left_until":700`, "")) == bake
+}

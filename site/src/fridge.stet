@@ -3,8 +3,11 @@
 import ./bake { StageLog, Step }
 import ./diary { Diary }
 import ./hours { Hours }
+import ./lie_in { free_time_for }
 import ./plan { Plan, lay_out, only_ends_stays }
-import ./promises { chill_is_within_limits, chills_within_limits, ends_its_stay_well, rest_of_stay }
+import ./promises {
+  chill_is_within_limits, chills_within_limits, ends_its_stay_well, keeps_to_her_time, rest_of_stay,
+}
 import ./timing { Outlook, Timing, quick_minutes }
 import ./warmth { Chill }
 
@@ -232,9 +235,14 @@ fn Search.choices(
 }
 
 // Dough that's in the fridge waits until she's free, whatever that adds to the overrun. If no free
-// time is left by its limit, it stays in for as long as it may.
+// time is left by its limit, it stays in for as long as it may. Once she has chosen a time, no
+// other is tried.
 fn Search.times_to_take_out(self, chilled: Int, limit: Int, has_edges: Bool) -> List<Int> {
   soonest = max(chilled + quick_minutes, @outlook.now)
+  if @outlook.bake.left_until is some(chosen) {
+    return [free_time_for(chosen, @hours, soonest, limit) else max(limit, soonest)]
+  }
+
   later = @diary.trip_times(soonest + 1, limit, 30, has_edges)
   if @hours.fits(soonest, quick_minutes) { return [soonest] + later }
 

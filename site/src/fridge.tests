@@ -5,9 +5,10 @@ import ./bake { Bake, Step }
 import ./cookbook { country_loaf }
 import ./hours { Absence, Hours, usual_absences }
 import ./jar { warm_minutes }
-import ./loaves { chilled_loaf }
+import ./loaves { chilled_loaf, folded_loaf }
 import ./plan { Plan, lay_out }
 import ./recipe { FridgeHours, Stage }
+import ./wanted { Wanted }
 import ./week { monday, tuesday }
 
 // She'd go to the fridge on the hour, on her way out, or as soon as she's back.
@@ -55,12 +56,20 @@ fn handy_plans(bake: Bake, hours: Hours, now: Int, wishes: List<Chill?> = []) ->
 }
 
 // Dough that's in the fridge comes out at a free time within its limit, or else as late as it may.
+// If she has chosen a time, it's the first free one from then on, or else the last.
 fn waits_for_her(plan: Plan, bake: Bake, hours: Hours, now: Int) -> Bool {
   log = bake.logs.last() else return true
   (some(chilled), none) = (log.chilled, log.taken_out) else return true
   out = plan.next()?.at else return false
   soonest = max(chilled + 5, now)
   limit = chilled + bake.recipe.stages[bake.logs.size - 1].max_fridge_hours * 60
+  if bake.left_until is some(chosen) {
+    free = List
+      .filled_by(max(limit - soonest + 1, 0), minute => soonest + minute)
+      .filter(at => hours.clash(at, at + 5) is none)
+    return out == (free.first_where(at => at >= chosen) else (free.last() else max(limit, now)))
+  }
+
   for at in soonest..=limit {
     if hours.clash(at, at + 5) is none {
       return at <= out <= limit and hours.clash(out, out + 5) is none
@@ -141,6 +150,48 @@ test "all through a stay, the dough waits for the best of her free times, whatev
 ) {
   set_time_limit(120s)
   try_a_drawn_stay(Hours { absences: usual_absences + [absence] }, limit, seed)
+}
+
+test "all through a stay, the dough keeps to her time as far as her hours and its limit allow" (
+  absence: Absence,
+  limit: FridgeHours,
+  seed: u64,
+) {
+  set_time_limit(120s)
+  var draw = random.new(seed)
+  hours = Hours { absences: usual_absences + [absence] }
+  chilled = monday(0, draw.below(7 * 24 * 60))
+  chosen = chilled + draw.below(limit * 60 + 60)
+  var bake = chilled_loaf(draw.below(2), chilled, limit)
+  bake.leave_until(chosen)
+  wanted = Wanted { ready_by: chilled + draw.below(60 * 60), asked_at: chilled }
+  for now in [
+    chilled,
+    chilled + draw.below(limit * 60),
+    chosen,
+    chosen + 1,
+    chilled + limit * 60 + 1,
+  ] {
+    uses_fridge = draw.below(2) == 0
+    expect waits_for_her(advise(bake, hours, now, now, uses_fridge).plan, bake, hours, now)
+    expect waits_for_her(advise(bake, hours, now, now, uses_fridge, wanted).plan, bake, hours, now)
+  }
+}
+
+test "the rest is planned from her time, and no handy plan from then beats the advice" {
+  set_time_limit(120s)
+  var bake = folded_loaf(monday(20))
+  expect bake.record(Step { stage: 0, chore: :chill }, monday(22, 45))
+  chosen = tuesday(7, each(0, 25, 60, 115))
+  bake.leave_until(chosen)
+  (hours, now) = (Hours { absences: usual_absences }, monday(22, 45))
+  shown = advise(bake, hours, now, now, uses_fridge: true).plan
+  expect shown.next()?.at == chosen and shown.has_chill_to_do()
+
+  // Dough that came out just then has the same choices left.
+  expect bake.record(Step { stage: 0, chore: :take_out }, chosen)
+  expect advise(bake, hours, chosen, chosen, uses_fridge: true).plan.timings == shown.timings
+  expect_none_better(bake, hours, chosen)
 }
 
 test "the dough waits in a drawn stay that a search by overrun alone gets wrong" {

@@ -235,7 +235,7 @@ pub spec fn rest_of_stay(bake: Bake, index: Int, now: Int) -> (Int, Int)? {
 }
 
 // Dough that's in the fridge comes out at a free time within its limit. If none is left, it comes
-// out at the limit, or now if that has passed.
+// out at the limit, or now if that has passed. Any time that she chose decides among the free ones.
 pub spec fn ends_its_stay_well(entry: Entry, bake: Bake, hours: Hours, now: Int) -> Bool {
   if entry.step.chore != :take_out { return true }
   (soonest, limit) = rest_of_stay(bake, entry.step.stage, now) else return true
@@ -243,6 +243,25 @@ pub spec fn ends_its_stay_well(entry: Entry, bake: Bake, hours: Hours, now: Int)
   is_in_time = soonest <= entry.at <= max(limit, now)
   is_in_time
     and if has_free_time { hours.is_free(entry.at, 5) } else { entry.at == max(limit, now) }
+    and if bake.left_until is some(chosen) {
+      keeps_to_her_time(entry.at, chosen, hours, soonest, limit)
+    }
+}
+
+// Of the free times from `soonest` to `limit`, none from the `chosen` one on is passed over, and
+// the dough only comes out before that if there's no later one.
+pub spec fn keeps_to_her_time(
+  out: Int,
+  chosen: Int,
+  hours: Hours,
+  soonest: Int,
+  limit: Int,
+) -> Bool {
+  every at: Int {
+    if soonest <= at <= limit and hours.is_free(at, 5) {
+      not (chosen <= at < out or out < min(at, chosen))
+    }
+  }
 }
 
 // She's about in each free minute, and in any other in which she recorded a step or a reading.

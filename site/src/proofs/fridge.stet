@@ -27,6 +27,11 @@ proof fn wishes_decide_timings(
 spec fn Search.is_good_wish(self, wish: Chill?, index: Int) -> Bool {
   (soonest, limit) = rest_of_stay(@outlook.bake, index, @outlook.now) else return true
   to = wish?.to else return false
+  if @outlook.bake.left_until is some(chosen)
+      and not keeps_to_her_time(to, chosen, @hours, soonest, limit) {
+    return false
+  }
+
   has_free_time = any at: Int { soonest <= at <= limit and @diary.has_trip_at(at) }
   if has_free_time {
     soonest <= to <= limit and @diary.has_trip_at(to)

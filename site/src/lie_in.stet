@@ -1,0 +1,28 @@
+// Leaving the dough in the fridge for longer than the plan would.
+import ./hours { Hours }
+import ./promises { keeps_to_her_time }
+import ./timing { quick_minutes }
+
+// The first time from `chosen` on at which she's free for a trip to the fridge, or else the last
+// one before it. It only looks from `soonest` to `limit`.
+pub fn free_time_for(chosen: Int, hours: Hours, soonest: Int, limit: Int) -> Int? {
+  claim if result is some(out) {
+    soonest <= out <= limit
+      and hours.is_free(out, 5)
+      and keeps_to_her_time(out, chosen, hours, soonest, limit)
+  } else {
+    every at: Int {
+      if soonest <= at <= limit { not hours.is_free(at, 5) }
+    }
+  }
+
+  for at in max(chosen, soonest)..=limit {
+    if hours.fits(at, quick_minutes) { return at }
+  }
+
+  for at in reverse soonest..=min(chosen, limit) {
+    if hours.fits(at, quick_minutes) { return at }
+  }
+
+  none
+}
