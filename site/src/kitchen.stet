@@ -1,9 +1,10 @@
 // The two things that the page saves: the baker's standing choices, and the batch in hand.
 import json { Json }
-import ./advice { likely_start }
+import ./advice { advise, likely_start }
 import ./bake { Bake, Reading, Step }
 import ./cookbook { usual_recipes }
 import ./hours { Absence, Hours, usual_absences }
+import ./lie_in { later_time_out }
 import ./recipe { Recipe }
 import ./wanted { Wanted }
 
@@ -175,4 +176,15 @@ pub fn Batch.measure(edit self, reading: Reading) {
   claim @begun?.recipe == (old @begun)?.recipe
 
   if edit @begun is some(bake) { bake.measure(reading) }
+}
+
+// It goes by this batch's own plan, since another tab may have changed the one that she was shown.
+pub fn Batch.leave_another_hour(edit self, hours: Hours, now: Int) {
+  edit bake = @begun else return
+  next = advise(bake, hours, now, now, @uses_fridge, @wanted).plan.next() else return
+  if later_time_out(bake, hours, next.at) is some(later) { bake.leave_until(later) }
+}
+
+pub fn Batch.go_back_to_plan(edit self) {
+  if edit @begun is some(bake) { bake.leave_until(none) }
 }

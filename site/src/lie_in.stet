@@ -1,7 +1,19 @@
 // Leaving the dough in the fridge for longer than the plan would.
+import ./bake { Bake }
 import ./hours { Hours }
 import ./promises { keeps_to_her_time }
 import ./timing { quick_minutes }
+
+pub const minutes_per_press = 60
+
+// When the dough would come out if it were left another hour from the time that's `shown`. It's
+// none if it isn't in the fridge, or she has no later free time within the stage's limit.
+pub fn later_time_out(bake: Bake, hours: Hours, shown: Int) -> Int? {
+  if not bake.is_in_fridge() { return none }
+  stage = bake.logs.size - 1
+  limit = (try bake.logs[stage].chilled) + bake.recipe.stages[stage].max_fridge_hours * 60
+  free_time_for(shown + minutes_per_press, hours, shown + 1, limit)
+}
 
 // The first time from `chosen` on at which she's free for a trip to the fridge, or else the last
 // one before it. It only looks from `soonest` to `limit`.

@@ -2,6 +2,8 @@
 import icons { Icon }
 import locale
 import ./advice { overripening }
+import ./clock
+import ./lie_in { later_time_out, minutes_per_press }
 import ./plan { Entry }
 import ./state
 import ./warmth { Chill }
@@ -83,6 +85,42 @@ fn overripe_note() -> Text? {
   "By the forecast, it will be {span(minutes)} past ready at {next.name}."
 }
 
+fn leave_another_hour() {
+  clock.catch_up()
+  (away, at) = (state.hours, state.now)
+  state.change_bake_as_seen(state.bake, it => it.leave_another_hour(away, at))
+}
+
+// Says so if a press wouldn't move the time that's `shown` by just an hour.
+fn lie_in_note(shown: Int, later: Int?) -> Text? {
+  most_hours = state.bake.recipe.stages[state.bake.logs.size - 1].max_fridge_hours
+  within_limit = "within the recipe's {most_hours} hours"
+  at = later else return "You have no later free time {within_limit}."
+  if at == shown + minutes_per_press { return none }
+  if at > shown + minutes_per_press {
+    return "You're unavailable an hour later, so it would wait until {when(at)}."
+  }
+
+  "It can only wait until {when(at)}, your last free time {within_limit}."
+}
+
+view LieIn() {
+  shown = state.plan.next()?.at else return
+  later = later_time_out(state.bake, state.hours, shown)
+
+  <div class="row lie-in" tabindex="-1">
+    <button class="small" disabled={later is none} on.click={leave_another_hour()}>
+      "Leave it another hour"
+    </button>
+    if state.bake.left_until is not none {
+      <button class="small" on.click={state.change_bake_as_seen(state.bake, it => it.go_back_to_plan())}>
+        "Back to the plan's time"
+      </button>
+    }
+  </div>
+  if lie_in_note(shown, later) is some(note) { <small>{note}</small> }
+}
+
 fn reason(avoided: [Entry]) -> Text? {
   first = try avoided.first()
   names = locale.list(avoided.map(entry => title(state.bake.recipe, entry.step)))
@@ -102,7 +140,10 @@ pub view FridgeAdvice() {
       for index, direction in directions key index {
         <strong>{direction}</strong>
         // A stay that has begun is always the first.
-        if index == 0 and overripe_note() is some(note) { <p>{note}</p> }
+        if index == 0 and state.bake.is_in_fridge() {
+          <LieIn/>
+          if overripe_note() is some(note) { <p>{note}</p> }
+        }
       }
       if reason(state.advice.avoided) is some(why) { <p>{why}</p> }
       // A chill may be worth it though it clears no step, or brings a new warning.

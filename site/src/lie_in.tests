@@ -1,0 +1,191 @@
+// Leaving the dough in the fridge another hour, on the page.
+import json
+import test_tabs { BrowserTab, css, wait }
+import ./baker {
+  ask_for, chill_at, log_height, open_at, open_folded, open_after_work, opened_at, put_to_bed,
+  ready_line, shown, steps, steps_to_do,
+}
+import ./kitchen { Batch }
+import ./loaves { chilled_loaf }
+import ./recipe { FridgeHours }
+import ./week { friday, saturday }
+
+with test_tabs
+
+const leave_it = "Leave it another hour"
+const go_back = "Back to the plan's time"
+
+// The Country loaf's last four steps, at these times.
+fn plan_of(out: Str, shape: Str, preheat: Str, bake: Str) -> List<Text> {
+  ["{out} Out of the fridge", "{shape} Shape", "{preheat} Preheat", "{bake} Bake"]
+}
+
+fn notice(tab: BrowserTab) -> Text { shown(tab, ".fridge strong")[0] }
+
+fn time_out(tab: BrowserTab) -> Text? { steps_to_do(tab)[0].strip_suffix(" Out of the fridge") }
+
+// Mixes at 8:30 PM on a Friday, folds on time, and chills the dough at 10:55.
+fn open_on_friday_night() -> BrowserTab {
+  tab = open_at(friday(20, 30))
+  chill_at(tab, friday(20, 30), friday(22, 55))
+  expect steps_to_do(tab) == plan_of("7:00 AM", "9:10 AM", "11:25 AM", "12:10 PM")
+  tab
+}
+
+test "a press moves the plan, the notice and the strips, after a reload and with the switch off" {
+  set_time_limit(120s)
+  tab = open_on_friday_night()
+  expect not tab.is_visible(go_back)
+  tab.click(leave_it)
+  match each(0..3) {
+    1 => tab.reload()
+    2 => tab.click("Propose chilling when it helps")
+    else => {}
+  }
+
+  expect steps_to_do(tab) == plan_of("8:00 AM", "10:05 AM", "12:20 PM", "1:05 PM")
+  expect steps(tab, ".finish") == ["2:50 PM Ready to eat"]
+  expect notice(tab) == "Leave the dough in the fridge until 8:00 AM tomorrow."
+  expect tab.attribute(css(".pin[title^=Out]"), "style")?.contains("left: 33.3") == true
+  expect tab.is_visible(go_back) and shown(tab, ".fridge small") == []
+}
+
+test "the reminder comes at her time, and not at the plan's" {
+  set_time_limit(120s)
+  tab = open_on_friday_night()
+  tab.set_allowed(:notifications, true)
+  tab.click("Remind me while this page is open")
+  tab.click(leave_it)
+  wait(9h + 4m)
+  expect tab.browser_messages() == []
+  wait(1m)
+  expect tab.browser_messages().has("Out of the fridge: Country loaf")
+}
+
+test "three presses make three hours, and going back drops them all" {
+  tab = open_on_friday_night()
+  for _ in 0..3 { tab.click(leave_it) }
+  expect steps_to_do(tab) == plan_of("10:00 AM", "11:55 AM", "2:10 PM", "2:55 PM")
+  tab.click(go_back)
+  expect steps_to_do(tab) == plan_of("7:00 AM", "9:10 AM", "11:25 AM", "12:10 PM")
+  expect not tab.is_visible(go_back)
+}
+
+test "a step that's due is put off from now, is announced again, and then stays due" {
+  set_time_limit(120s)
+  tab = open_on_friday_night()
+  tab.set_allowed(:notifications, true)
+  tab.click("Remind me while this page is open")
+  wait(8h + 25m)
+  expect tab.is_visible("Due now")
+  tab.click(leave_it)
+  expect steps_to_do(tab) == plan_of("8:20 AM", "10:23 AM", "12:38 PM", "1:23 PM")
+  wait(1h)
+  expect notice(tab) == "Take the dough out of the fridge now."
+  wait(10m)
+  expect tab.is_visible("Due now")
+  expect steps_to_do(tab)[..2] == ["8:30 AM Out of the fridge", "10:33 AM Shape"]
+  expect tab.browser_messages().count(message => message.starts_with("Out of the fridge")) == 2
+}
+
+test "a wanted time doesn't move her time, and a press goes on from the time that it gave" {
+  tab = open_on_friday_night()
+  tab.click(leave_it)
+  ask_for(tab, saturday(17))
+  expect time_out(tab) == "8:00 AM"
+  expect ready_line(tab) == "Ready at 2:50 PM tomorrow, 2 h 10 min before you want it."
+  tab.click(go_back)
+  expect time_out(tab) == "9:30 AM"
+  tab.click(leave_it)
+  expect time_out(tab) == "10:30 AM"
+}
+
+test "a reading moves the shaping, and not her time" {
+  set_time_limit(120s)
+  tab = open_on_friday_night()
+  tab.click(leave_it)
+  log_height(tab, 50)
+  wait(3m)
+  log_height(tab, 58)
+  if tab.is_visible("Yes, log it") { tab.click("Yes, log it") }
+  expect time_out(tab) == "8:00 AM" and steps_to_do(tab)[1] != "10:05 AM Shape"
+}
+
+test "she can take the dough out sooner, and her time is then forgotten" {
+  set_time_limit(120s)
+  tab = open_on_friday_night()
+  tab.click(leave_it)
+  wait(8h + 35m)
+  tab.click("Take it out now")
+  tab.click("Go ahead")
+  expect steps(tab, ".done").last() == "7:30 AM Out of the fridge"
+  expect steps_to_do(tab)[0] == "9:38 AM Shape"
+  expect not tab.is_visible(leave_it) and not tab.is_visible(go_back)
+  tab.click("Undo “Out of the fridge”")
+  expect tab.is_visible("Due now") and time_out(tab) == "7:30 AM"
+  expect tab.is_visible(leave_it) and not tab.is_visible(go_back)
+}
+
+test "her time is forgotten when its chill is undone" {
+  tab = open_on_friday_night()
+  tab.click(leave_it)
+  tab.click("Undo “Into the fridge”")
+  tab.click("Chill it now")
+  expect time_out(tab) == "7:00 AM" and not tab.is_visible(go_back)
+}
+
+test "a shaped loaf can be left another hour, but not while its chill is only proposed" {
+  set_time_limit(120s)
+  tab = open_folded(saturday(15))
+  wait(3h)
+  tab.click("Shape now")
+  wait(15m)
+  expect notice(tab).starts_with("Chill the dough") and not tab.is_visible(leave_it)
+  tab.click("Chill it now")
+  if tab.is_visible("Go ahead") { tab.click("Go ahead") }
+  expect steps_to_do(tab) == ["7:00 AM Out of the fridge", "8:08 AM Preheat", "8:53 AM Bake"]
+  tab.click(leave_it)
+  expect steps_to_do(tab) == ["8:00 AM Out of the fridge", "9:03 AM Preheat", "9:48 AM Bake"]
+}
+
+// It's 6:00 PM on a Monday, and the dough went in this long ago.
+fn open_chilled(minutes_ago: Int, limit: FridgeHours, left_until: Int? = none) -> BrowserTab {
+  var bake = chilled_loaf(0, opened_at - minutes_ago, limit)
+  bake.leave_until(left_until)
+  tab = open_after_work()
+  tab.store(:local, "batch", json.encode(Batch { begun: bake }))
+  tab
+}
+
+test "presses pass over her sleep and her work, and the notice says so beforehand" {
+  tab = open_chilled(0, 30, left_until: opened_at + 4 * 60)
+  expect time_out(tab) == "10:00 PM"
+  expect shown(tab, ".fridge small")
+    == ["You're unavailable an hour later, so it would wait until 7:00 AM tomorrow."]
+  for time in ["7:00 AM", "8:00 AM", "5:00 PM"] {
+    tab.click(leave_it)
+    expect time_out(tab) == time
+  }
+}
+
+test "presses stop at her last free time, if she's away from then until the limit" {
+  set_time_limit(120s)
+  tab = put_to_bed()
+  tab.click(leave_it)
+  expect time_out(tab) == "8:00 AM"
+  expect shown(tab, ".fridge small") == [
+    "It can only wait until 8:55 AM tomorrow, your last free time within the recipe's 16 hours.",
+  ]
+  tab.click(leave_it)
+  expect time_out(tab) == "8:55 AM" and tab.is_disabled(leave_it) and tab.is_enabled(go_back)
+  expect shown(tab, ".fridge small")
+    == ["You have no later free time within the recipe's 16 hours."]
+}
+
+test "a press goes as far as the limit, and dough that's at it or past it stays due" {
+  minutes_left = each(20, 1, 0, -1)
+  tab = open_chilled(120 - minutes_left, 2)
+  if minutes_left > 0 { tab.click(leave_it) }
+  expect time_out(tab) == "6:{max(minutes_left, 0).zero_pad(2)} PM" and tab.is_disabled(leave_it)
+  expect tab.is_visible("Due now") == (minutes_left <= 0)
+}
