@@ -1,6 +1,9 @@
 // A device that sleeps runs no timers, so it wakes with the page still showing the old time.
+import json
 import test_tabs { BrowserTab, css, role, wait }
 import ./baker { log_height, open_after_work, opened_at, shown, steps }
+import ./kitchen { Batch }
+import ./loaves { chilled_loaf }
 
 with test_tabs, WallClock = JumpingClock {}
 
@@ -65,6 +68,15 @@ test "a height is logged at the real time, whether or not it's questioned" {
   if is_questioned { tab.click("Yes, log it") } else { log_height(tab, 41) }
   tab.click("2 readings")
   expect shown(tab, "td:first-child") == ["6:15 PM today", "7:05 PM today"]
+}
+
+test "dough that came due while the device slept is left an hour from the real time" {
+  tab = open_after_work()
+  tab.store(:local, "batch", json.encode(Batch { begun: chilled_loaf(0, opened_at, 16) }))
+  WallClock.jump += 20m
+  expect shown(tab, ".when") == ["In 5 min, at 6:05 PM today"]
+  tab.click("Leave it another hour")
+  expect shown(tab, ".when") == ["In 1 h, at 7:20 PM today"]
 }
 
 test "the page catches up when it's looked at again, or else within a minute" {

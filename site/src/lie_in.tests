@@ -8,6 +8,7 @@ import ./baker {
 import ./kitchen { Batch }
 import ./loaves { chilled_loaf }
 import ./recipe { FridgeHours }
+import ./wanted { Wanted }
 import ./week { friday, saturday }
 
 with test_tabs
@@ -188,4 +189,54 @@ test "a press goes as far as the limit, and dough that's at it or past it stays 
   if minutes_left > 0 { tab.click(leave_it) }
   expect time_out(tab) == "6:{max(minutes_left, 0).zero_pad(2)} PM" and tab.is_disabled(leave_it)
   expect tab.is_visible("Due now") == (minutes_left <= 0)
+}
+
+test "two tabs' presses add up, and either can go back" {
+  (one, other) = (open_chilled(0, 16, left_until: opened_at + 60), open_after_work())
+  one.click(leave_it)
+  other.click(leave_it)
+  expect time_out(one) == "9:00 PM" and time_out(other) == "9:00 PM"
+  other.click(go_back)
+  expect time_out(one) == "6:05 PM" and not one.is_visible(go_back)
+}
+
+test "a frozen tab neither shortens nor drops the time that another has chosen" {
+  tab = open_chilled(0, 16, left_until: opened_at + 60)
+  var bake = chilled_loaf(0, opened_at, 16)
+  bake.leave_until(opened_at + 4 * 60)
+  tab.store(:local, "batch", json.encode(Batch { begun: bake }), is_heard: false)
+  tab.click(each(leave_it, go_back))
+  expect time_out(tab) == "10:00 PM" and tab.count(css(".toast"), showing: "another tab") == 1
+}
+
+test "a frozen tab's press goes on from the later time that another's wanted time gave" {
+  tab = open_on_friday_night()
+  var batch = json.decode<Batch>(tab.stored(:local, "batch") else "")
+  chilled = batch.begun?.last_time() else panic("the dough is in")
+  batch.want(Wanted.ask(chilled + saturday(17) - friday(22, 55), chilled))
+  tab.store(:local, "batch", json.encode(batch), is_heard: false)
+  expect time_out(tab) == "7:00 AM"
+  tab.click(leave_it)
+  expect time_out(tab) == "10:30 AM"
+}
+
+test "her time gives way to a change in her hours, and comes back with them" {
+  tab = open_chilled(0, 16, left_until: opened_at + 14 * 60)
+  tab.click("My hours")
+  for (awake, out) in [("08:20", "8:20 AM"), ("07:00", "8:00 AM")] {
+    tab.type("Sleep until", awake)
+    tab.press("enter")
+    expect time_out(tab) == out
+  }
+}
+
+test "a practice bake follows her time, and saves nothing" {
+  tab = open_after_work()
+  tab.click("Try a practice bake")
+  while not tab.is_visible(leave_it) { tab.click("Do the next thing") }
+  expect time_out(tab) == "7:00 AM"
+  tab.click(leave_it)
+  while tab.is_visible(leave_it) { tab.click("Do the next thing") }
+  expect steps(tab, ".done").last() == "8:00 AM Out of the fridge"
+  expect tab.stored(:local, "batch") is none
 }

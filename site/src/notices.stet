@@ -113,7 +113,10 @@ view LieIn() {
       "Leave it another hour"
     </button>
     if state.bake.left_until is not none {
-      <button class="small" on.click={state.change_bake_as_seen(state.bake, it => it.go_back_to_plan())}>
+      <button
+        class="small"
+        on.click={state.change_bake_as_seen(state.bake, it => it.go_back_to_plan())}
+      >
         "Back to the plan's time"
       </button>
     }
