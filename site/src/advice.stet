@@ -7,7 +7,7 @@ import ./plan { Entry, Plan, lay_out }
 import ./promises {
   agrees_with_timings, can_be_followed, chills_within_limits, does_no_harm, ends_its_stay_well,
   follows_the_forecast, is_right_to_ask_for, keeps_its_promises, keeps_the_rules,
-  names_what_is_avoided, proposes_chills, total_overrun, was_last_about,
+  names_what_is_avoided, proposes_chills, rest_of_stay, total_overrun, was_last_about,
 }
 import ./timing { Outlook }
 import ./wanted { Wanted, is_harmless, timely_plan }
@@ -254,6 +254,28 @@ pub proof fn wanting_does_no_harm(
 
   prove if about == now { usual == plan_afresh(bake, hours, now, origin, uses_fridge) }
   prove about == now or (bake.has_begun() and hours.is_unavailable(now))
+}
+
+// Whatever the readings, the switch and the wanted time are, the dough comes out at the time that
+// she chose, or now once that has come, if she's free then and it's within the limit.
+pub proof fn her_time_stands(
+  bake: Bake,
+  hours: Hours,
+  now: Int,
+  start: Int,
+  uses_fridge: Bool,
+  wanted: Wanted?,
+) {
+  require advise(bake, hours, now, start, uses_fridge, wanted) returns _
+
+  spec next = advise(bake, hours, now, start, uses_fridge, wanted).plan.next()
+  claim if bake.left_until is some(chosen) {
+    rest_of_stay(bake, bake.logs.size - 1, now) is some((soonest, limit))
+      and next?.step.chore == :take_out
+      and if max(chosen, soonest) <= limit and hours.is_free(max(chosen, soonest), 5) {
+        next?.at == max(chosen, soonest)
+      }
+  }
 }
 
 fn avoided_by(chilled: Plan, plain: Plan) -> List<Entry> {

@@ -1,10 +1,11 @@
 // The two things that the page saves: the baker's standing choices, and the batch in hand.
 import json { Json }
 import ./advice { advise, likely_start }
-import ./bake { Bake, Reading, Step }
+import ./bake { Bake, Reading, StageLog, Step }
 import ./cookbook { usual_recipes }
 import ./hours { Absence, Hours, usual_absences }
-import ./lie_in { later_time_out }
+import ./lie_in { a_press_puts_it_off, later_time_out }
+import ./promises { is_put_off }
 import ./recipe { Recipe }
 import ./wanted { Wanted }
 
@@ -178,13 +179,43 @@ pub fn Batch.measure(edit self, reading: Reading) {
   if edit @begun is some(bake) { bake.measure(reading) }
 }
 
+spec fn Batch.without_her_time(self) -> (Batch, Recipe?, List<StageLog>?) {
+  (Batch { ..self, begun: none }, @begun?.recipe, @begun?.logs)
+}
+
 // It goes by this batch's own plan, since another tab may have changed the one that she was shown.
 pub fn Batch.leave_another_hour(edit self, hours: Hours, now: Int) {
+  claim @without_her_time() == (old self).without_her_time()
+  claim if (old @begun, @begun) is (some(before), some(after)) and before.is_in_fridge() {
+    if advise(after, hours, now, now, @uses_fridge, @wanted) returns advice {
+      is_put_off(
+        advise(before, hours, now, now, @uses_fridge, @wanted).plan,
+        advice.plan,
+        before,
+        hours,
+        now,
+      )
+    }
+  }
+
   edit bake = @begun else return
-  next = advise(bake, hours, now, now, @uses_fridge, @wanted).plan.next() else return
+  spec before = bake
+  shown = advise(bake, hours, now, now, @uses_fridge, @wanted).plan
+  next = shown.next() else return
   if later_time_out(bake, hours, next.at) is some(later) { bake.leave_until(later) }
+  proof a_press_puts_it_off(
+    before,
+    shown,
+    bake,
+    advise(bake, hours, now, now, @uses_fridge, @wanted).plan,
+    hours,
+    now,
+  )
 }
 
 pub fn Batch.go_back_to_plan(edit self) {
+  claim @without_her_time() == (old self).without_her_time()
+  claim @begun?.left_until is none
+
   if edit @begun is some(bake) { bake.leave_until(none) }
 }

@@ -264,6 +264,20 @@ pub spec fn keeps_to_her_time(
   }
 }
 
+// Compares the plans before and after "Leave it another hour". The dough never comes out sooner. It
+// comes out an hour later if she's free then, within the limit, and otherwise keeps to that time as
+// it would to any other of hers.
+pub spec fn is_put_off(before: Plan, after: Plan, bake: Bake, hours: Hours, now: Int) -> Bool {
+  (some(shown), some(out)) = (before.next(), after.next()) else return false
+  (soonest, limit) = rest_of_stay(bake, shown.step.stage, now) else return false
+  asked = shown.at + 60
+  shown.step.chore == :take_out
+    and out.step == shown.step
+    and out.at >= shown.at
+    and (if asked <= limit and hours.is_free(asked, 5) { out.at == asked })
+    and keeps_to_her_time(out.at, asked, hours, soonest, limit)
+}
+
 // She's about in each free minute, and in any other in which she recorded a step or a reading.
 spec fn is_about(minute: Int, bake: Bake, hours: Hours) -> Bool {
   not hours.is_unavailable(minute) or bake.has_record_at(minute)
