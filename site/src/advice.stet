@@ -252,7 +252,6 @@ pub proof fn wanting_does_no_harm(
   claim does_no_harm(shown, plan_afresh(bake, hours, now, origin, uses_fridge), bake, hours)
     or does_no_harm(shown, plan_afresh(bake, hours, about, origin, uses_fridge), bake, hours)
 
-  prove if about == now { usual == plan_afresh(bake, hours, now, origin, uses_fridge) }
   prove about == now or (bake.has_begun() and hours.is_unavailable(now))
 }
 
