@@ -111,6 +111,17 @@ fn stage_entries(
     entries.push(entry_for(bake, hours, Step { stage, chore: :take_out }, chill.to))
   }
 
+  prove promises.are_in_order(entries)
+  prove begins_its_stage(entries, stage, timing, bake, hours, now)
+  prove every step: Step {
+    promises.is_listed(step, entries)
+      == (step.stage == stage and promises.has_chore(step.chore, bake.recipe.stages[stage], timing))
+  }
+
+  prove every step: Step {
+    step.stage != stage or promises.is_listed_if_recorded(step, entries, bake)
+  }
+
   entries
 }
 
