@@ -1,13 +1,14 @@
 // Leaving the dough in the fridge another hour, on the page.
 import json
 import test_tabs { BrowserTab, css, wait }
+import ./bake { Bake, Step }
 import ./baker {
   ask_for, chill_at, log_height, open_at, open_folded, open_after_work, opened_at, put_to_bed,
   ready_line, shown, steps, steps_to_do,
 }
 import ./kitchen { Batch }
 import ./loaves { chilled_loaf }
-import ./recipe { FridgeHours }
+import ./recipe { FridgeHours, Recipe, Stage }
 import ./wanted { Wanted }
 import ./week { friday, saturday }
 
@@ -239,4 +240,31 @@ test "a practice bake follows her time, and saves nothing" {
   while tab.is_visible(leave_it) { tab.click("Do the next thing") }
   expect steps(tab, ".done").last() == "8:00 AM Out of the fridge"
   expect tab.stored(:local, "batch") is none
+}
+
+test "the longest recipe that can be entered can be left another hour" {
+  set_time_limit(120s)
+  stages = List.filled_by(12, id => Stage {
+    id,
+    name: "Stage {id}",
+    work_minutes: 180,
+    wait: :rise,
+    wait_minutes: 1440,
+    folds: 10,
+    can_chill: true,
+    max_fridge_hours: 48,
+  })
+
+  var bake = Bake(Recipe { id: 1, name: "Saga", stages }), at = opened_at - 11 * 60
+  while not bake.record(Step { stage: 0, chore: :chill }, at) {
+    expect bake.record(bake.open_steps()[0], at)
+    at += 60
+  }
+
+  bake.leave_until(opened_at + 60)
+  tab = open_after_work()
+  wanted = Wanted.ask(opened_at + 7 * 24 * 60, opened_at)
+  tab.store(:local, "batch", json.encode(Batch { begun: bake, wanted }))
+  tab.click(leave_it)
+  expect time_out(tab) == "8:00 PM"
 }
