@@ -31,6 +31,9 @@ These are proved of every plan, for any recipe, hours, readings, forecast and wa
 - **Dough that's in the fridge is never forgotten.** Its trip out is always the next step.
 - **That dough is never asked to come out in your unavailable hours while a free five minutes is left within its limit.** If none is left, it's due at its limit, or now if that has passed. The fridge notice and the reminder that follow from the plan are only tested.
 - **The plan never keeps that dough in past its limit,** unless the limit has already passed, and then it's due now.
+- **"Leave it another hour" never makes the dough come out sooner.** The plan after a press has it out an hour later than the plan before, if you're free then and that's within the limit. Otherwise it's at the first free time after that hour, or else the last within the limit. That's claimed in [kitchen.stet](site/src/kitchen.stet). That the button uses it, and what the notice says beforehand, are only tested.
+- **Your time stands, whatever the readings, the switch and "Ready by".** If you're free then, within the limit, the dough comes out at your time, and once that has come it's due whenever you're free, up to the limit. The choice lasts through readings, and is gone after any step or Undo. The reminder that follows from it is only tested.
+- **A press changes nothing that's saved but your time, and "Back to the plan's time" only drops that.** So the plan is then as if you had never pressed it.
 - **Finished steps keep their recorded times.** Each is in the plan at that time, even if that was in your unavailable hours. Recording another step or a reading doesn't change it, and Undo takes back only the last one. Which time a button records, and that a double click counts once, are only tested.
 - **The number of folds never changes when the forecast does.** Each stage has as many as the bake's recipe gives it, and recording, measuring and Undo leave that recipe alone, until you undo the first step.
 
@@ -53,7 +56,8 @@ These are only tested:
 - what the page says of one late reading, and of a clock that was put back
 - the gaps between folds, the starts that are offered, and that readings are kept in order
 - how well the curve forecasts, and that only on made-up doughs; where the jar's marks go; and how far a proof stretches
-- that a step or a height is recorded at the real time, even if the device has just slept, or slept with a question open
+- that the rest of the plan from a time that you chose is the one that you'd get by taking the dough out then
+- that a step, a height or another hour goes by the real time, even if the device has just slept, or slept with a question open
 - that editing a recipe leaves a bake that's under way alone
 - that each question and form changes only what it was about, whatever another tab has done
 - that the page plans from the saved bake, your hours and the clock
@@ -88,7 +92,7 @@ With a time, the plans that the page tries are ranked by:
 4. Bread nearest to an hour before your time. Each proposed chill counts as three hours further off, each minute by which the folds are hurried as two minutes, and each minute that chilled dough is past ready as three.
 5. Fewest chills, then the later start.
 
-So a chill may be proposed just to hold the bread, and the fridge notice then says, say, "Otherwise the bread would be ready at 6:00 PM today." The ranking also chooses when dough that's already in comes out, whatever the switch. The page tries the edges of your absences before it settles for late bread, as it does before it settles for a warning.
+So a chill may be proposed just to hold the bread, and the fridge notice then says, say, "Otherwise the bread would be ready at 6:00 PM today." The ranking also chooses when dough that's already in comes out, whatever the switch, unless you have chosen. The page tries the edges of your absences before it settles for late bread, as it does before it settles for a warning.
 
 One line, on every screen, reads, say, "Ready at 6:00 PM Saturday, 1 h before you want it.", or ends "just when you want it." or "2 h after you want it." The last looks like a warning, but isn't counted among the steps that land badly. Your time is marked on the day strips, and its day gets a strip if it had none.
 
@@ -98,7 +102,7 @@ One line, on every screen, reads, say, "Ready at 6:00 PM Saturday, 1 h before yo
 
 ## While you're unavailable
 
-Once a bake has begun, the page shows the plan for the moment when you were last about. That's the later of your last free minute, and your last recorded step or reading. It goes by your present hours, fridge switch and wanted time, and is the same after a reload. It stands until its next step is due or you're free again. From then on the plan follows the clock, so a chill that you're late for is still offered.
+Once a bake has begun, the page shows the plan for the moment when you were last about. That's the later of your last free minute, and your last recorded step or reading. It goes by your present hours, fridge switch, wanted time and any time that you chose for the dough to come out, and is the same after a reload. It stands until its next step is due or you're free again. From then on the plan follows the clock, so a chill that you're late for is still offered.
 
 If the clock has been put back, a step or a reading that's now in the future doesn't count as your being about until the clock reaches it.
 
@@ -127,6 +131,8 @@ The rules above for dough that's in the fridge outrank the button, so it never a
 - The notice says so before you press. If no later time is left at all, the button is disabled, and the notice says why.
 - Your time gives way in the same manner if you change your hours, or miss it and are then unavailable.
 
+If another tab has changed the bake or your time and this one hasn't heard yet, either button does nothing, and the page says so. A press doesn't count as your being about.
+
 ## Countdowns
 
 From 48 hours up, the time left until a step is given in days and whole hours, rounded down, as in "In 5 days 21 h" or "In 3 days". That goes for the prompt, the tab's title and "It isn't due for another…". Other lengths of time stay in hours and minutes.
@@ -142,12 +148,14 @@ If the clock has been put back to before the stage's last reading, a new one is 
 - Without a wanted time, the start that you chose has no reminder. Reminders then begin after the first step.
 - With a wanted time, a step that you were late for, and that was then put off, can come due again before its new time, if it once more costs no overrun.
 - If more than two stages can be chilled, chills are tried from only the most promising starts.
+- "Leave it another hour" works out the plan before the press as well as after it. For the largest recipe, that holds the page up for three or four seconds.
 - The last stage has no "Chill it now", since there are no step buttons once the last step is recorded.
 - Round times go by UTC, so in Nepal the dough comes out at 5:15 PM and not 5:00.
 - The five minutes in which you put the dough in don't count as a free time to take it out.
 
 ## What the spec left open
 
+- **For the owner:** should "Leave it another hour" be able to go into your unavailable hours, with a warning, or past the recipe's limit? For now it can't, since the page promises that neither happens.
 - If dough that's in the fridge could come out at the edge of an absence with no warnings, that comes before a clear plan at round times that needs another chill, since the chill would lessen nothing.
 - A bake keeps the recipe that it began with. Changes to your hours apply at once.
 - Unavailable hours repeat weekly, and belong to the day on which they begin. Equal start and end times mean 24 hours.
