@@ -15,51 +15,73 @@ A web page that fits a sourdough bake round your sleep and your work. It forecas
 
 ## The rules that it keeps
 
-These are proved of every plan, for any recipe, hours, readings, forecast and wanted time. They're defined in [promises.stet](site/src/promises.stet), and claimed in [advice.stet](site/src/advice.stet). Those about recording are in [bake.stet](site/src/bake.stet) and [kitchen.stet](site/src/kitchen.stet).
+These are proved for any recipe, hours, readings and wanted time. The proofs are about the plan and the saved bake. **That the page shows the plan faithfully is only tested,** which covers its notices, questions, buttons and reminders, and learning the device's time zone.
 
-- **No step lands in unavailable hours without a warning.** A step that you haven't begun has a warning exactly when some minute of it is unavailable, however small its overrun. A jar reading is never scheduled for an unavailable minute. Learning the device's time zone, naming the absence, drawing the warning, what's said of a step that's questioned or under way, and asking for readings at all are only tested.
-- **While you're unavailable, the clock alone never brings a step due before the next one that was planned when you were last about.** Once a bake has begun, that whole plan stands until its next step is due or you're free, and is then made afresh. The reminders that follow from it are only tested, and so is that the fridge notice's figures stand with it.
-- **The plan has every step once, in order, and you can follow it.** Each stage has its first work, its folds, and both trips to the fridge or neither. Nothing that's still to do is in the past, or begins before the step ahead of it is over. The next step is always one that can be recorded, and there's none only when every stage is done.
+A step's *overrun* is how far it would have to move to be clear of your unavailable hours. A *counter minute* is as much rising as the dough does in a minute out of the fridge. *The switch* is "Propose chilling when it helps", and a *wanted time* is one that you give under "Ready by".
+
+**The plan**
+
+- **No step lands in unavailable hours without a warning.** A step that you haven't begun has a warning exactly when some minute of it is unavailable. A jar reading is never scheduled for such a minute.
+- **The plan has every step once, in order, and you can follow it.** Nothing that's still to do is in the past, or begins before the step ahead of it is over. There's always a next step that you can record, until every stage is done.
 - **A stage ends when the forecast says that the dough is ready,** or when its own steps are over, if that's later. The next one begins then, or now if that has passed.
-- **Chilling is proposed only in stages that the recipe allows.** It can't be recorded in any other, either.
-- **A proposed chill lasts from an hour up to its stage's limit,** and by the forecast it leaves the dough no more than 45 counter minutes past ready. Once the dough is in, only the stage's limit still applies. That the notice then tells of over-ripening is only tested.
-- **With no wanted time, a plan with proposed chills has less total overrun than the plan without them,** made for the same moment. With the switch off, none is proposed, whatever the time.
-- **The saving is just what the switch would show.** At any hour, the minutes saved are the difference between the plan's total overrun and that of the plan that you get from the same start by turning off "Propose chilling when it helps", with each step's overrun as defined below, and the steps that count as avoided are just those that lost their warning. The time after "Otherwise the bread would be ready at" is that plan's too. That a chill is found when one would help is only tested.
-- **From the same start, a wanted time never adds to the total overrun.** While you're unavailable, that's compared with the plan without one for the same moment, which is now or when you were last about.
-- **A wanted time never takes chilled dough more than 45 counter minutes past ready,** nor any further if it would be past that anyway, in the same comparison. These two are checked on every plan that the search finds, and one that failed would give way to the plan with no wanted time. That the search does better than that plan is only tested.
-- **Bread that's planned for after your time is always found to be late,** and by the right number of minutes. That's claimed in [wanted.stet](site/src/wanted.stet). The line that says so is only tested.
-- **Dough that's in the fridge is never forgotten.** Its trip out is always the next step.
-- **That dough is never asked to come out in your unavailable hours while a free five minutes is left within its limit.** If none is left, it's due at its limit, or now if that has passed. The fridge notice and the reminder that follow from the plan are only tested.
-- **The plan never keeps that dough in past its limit,** unless the limit has already passed, and then it's due now.
-- **"Leave it another hour" never makes the dough come out sooner.** The plan after a press has it out an hour later than the plan before, if you're free then and that's within the limit. Otherwise it's at the first free time after that hour, or else the last within the limit. That's claimed in [kitchen.stet](site/src/kitchen.stet). That the button uses it, and what the notice says beforehand, are only tested.
-- **Your time stands, whatever the readings, the switch and "Ready by".** If you're free then, within the limit, the dough comes out at your time, and once that has come it's due whenever you're free, up to the limit. The choice lasts through readings, and is gone after any step or Undo. The reminder that follows from it is only tested.
-- **A press changes nothing that's saved but your time, and "Back to the plan's time" only drops that.** So the plan is then as if you had never pressed it.
-- **Finished steps keep their recorded times.** Each is in the plan at that time, even if that was in your unavailable hours. Recording another step or a reading doesn't change it, and Undo takes back only the last one. Which time a button records, and that a double click counts once, are only tested.
-- **The number of folds never changes when the forecast does.** Each stage has as many as the bake's recipe gives it, and recording, measuring and Undo leave that recipe alone, until you undo the first step.
+- **During a bake, the plan holds still while you're unavailable.** The plan from your last free minute, or from any later step or reading, stands until its next step is due or you're free. So the clock alone never calls you any sooner.
+- **Finished steps keep their recorded times.** Recording another step or a reading doesn't change them, and Undo takes back only the last one.
+- **The number of folds never changes when the forecast does.** Each stage has as many as the bake's recipe gives it.
 
-It's also proved that the forecast agrees with the jar. A rise takes the recipe's time until the jar is read. Then it's over no later than the first reading at the mark, and otherwise after the last reading. A rest takes the recipe's time, and a proof from half of it to double.
+**The forecast**
 
-Five smaller things are proved of the rules, though only tests show that the page uses them:
+- **A rise takes the recipe's time until the jar is read.** Then it's over no later than the first reading at the jar's mark, and otherwise after the last reading.
+- A rest takes the recipe's time, and a proof from half of that to double.
 
-- A bake loses a reading only if it's removed, corrected in the same minute, or undone with its stage.
-- A reading from before the stage's last one is refused, and none from another minute takes the place of its first.
-- Saving or deleting a recipe, or removing some hours, is refused unless they're still as you saw them, and loses no other recipe or hours.
+Where the mark goes isn't proved. If your first reading came over half an hour after mixing, the mark is a guess that moves with each reading, and dough that has hardly risen can be called ready. See [REVIEWS.md](REVIEWS.md).
+
+**Proposed chills**
+
+- **Chilling is proposed only in stages that the recipe allows,** and never with the switch off. It can't be recorded in any other stage, either.
+- **A proposed chill lasts from an hour up to its stage's limit.** By the forecast, it leaves the dough at most 45 counter minutes past ready. Once the dough is in, only the limit still applies.
+- **With no wanted time, chills are proposed only if they lessen the total overrun.**
+- **What chilling saves is just what you'd see by turning the switch off,** with the same start. That goes for the minutes saved, the steps that lose their warnings, and when the bread would otherwise be ready.
+
+**Dough that's in the fridge**
+
+- **It's never forgotten.** Taking it out is always the next step.
+- **It's asked to come out when you're free, and within its limit.** If no free five minutes are left by then, it's due at the limit, or now if that has passed.
+- **"Leave it another hour" never makes it come out sooner.** It comes out an hour later if you're free then, within the limit. Otherwise it waits for your first free time after that hour, or else your last one within the limit.
+- **The time that you chose stands, whatever the readings, the switch and "Ready by",** if you're free then and it's within the limit. Once it has come, the step is due whenever you have five free minutes for it, up to the limit. Any step or Undo drops your choice.
+- **A press saves only your choice, and "Back to the plan's time" only drops it.** The plan is then as if you had never pressed.
+
+**A wanted time**
+
+- **Bread that's planned for after your time is always found to be late,** and by the right number of minutes.
+- **A wanted time never adds to the total overrun,** compared with the plan from the same start that has none.
+- **It never takes chilled dough more than 45 counter minutes past ready,** nor any further if it would be past that anyway.
+
+Those last two are checked on every plan that the search finds, and one that failed would give way to the plan with no wanted time. While you're unavailable, the plan with no wanted time may be the one from your last free minute, step or reading.
+
+**Smaller things**
+
+- A bake loses a reading only if you remove it, correct it in the same minute, or undo its stage.
+- A reading from before the stage's last one is refused, so it can't take the place of the first.
+- Saving or deleting a recipe, or removing some hours, is refused if they've changed since you saw them, and loses no other recipe or hours. Editing hours has no such check.
 - A wanted time is accepted just when it's in the next seven days, and neither a step nor Undo changes it.
-- The strips show as much of the bake as fits in a week, with today or the nearest day to it.
+- The day strips show as much of the bake as fits in a week, including today or the nearest day to it.
+
+The rules are defined in [promises.stet](site/src/promises.stet). Most are claimed in [advice.stet](site/src/advice.stet), [bake.stet](site/src/bake.stet) and [kitchen.stet](site/src/kitchen.stet).
 
 These are only tested:
 
 - that a proposed chill has a trip in unavailable hours only straight after another step, or when it's due now
-- that the search finds the least overrun, which is compared with a slow list of plans for one or two chills
+- that a chill is found when one would help, and that the search finds the least overrun, which is compared with a slow list of plans for one or two chills
 - that the plan for a wanted time ranks best, which is compared with a slow list of plans, and that the start does, which is compared with every other start
 - that the plan for a wanted time doesn't fidget, and when the start is picked again
 - what the page says of one late reading, and of a clock that was put back
+- that readings are asked for at all, and which absence a warning names
 - the gaps between folds, the starts that are offered, and that readings are kept in order
 - how well the curve forecasts, and that only on made-up doughs; where the jar's marks go; and how far a proof stretches
 - that the rest of the plan from a time that you chose is the one that you'd get by taking the dough out then
 - that a step, a height or another hour goes by the real time, even if the device has just slept, or slept with a question open
 - that editing a recipe leaves a bake that's under way alone
-- that each question and form changes only what it was about, whatever another tab has done
+- that each question, and the form for a stage, changes only what it was about, whatever another tab has done
 - that the page plans from the saved bake, your hours and the clock
 - all that the page draws, its controls, saving, two tabs at once, and reminders
 
