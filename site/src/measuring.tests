@@ -73,23 +73,67 @@ test "the page owns up to guessing the start after a late first reading" {
   expect shown(tab, ".measure small")[0].contains("the start of 40 mm is a guess")
 }
 
-const cannot_show = "One late reading can't show how far it has risen. Go by the dough's look."
+fn guessed_at(start: Int) -> Text {
+  "Your first reading came late, so the start of {start} mm is a guess."
+}
 
-test "one late reading isn't said to have reached its mark, though a second is" {
+test "dough that hardly moves after a late first reading keeps its marks, and is slow" {
   set_time_limit(120s)
   tab = open_folded(saturday(8))
-  wait(3h + 45m)
-  log_height(tab, 40)
-  expect shown(tab, ".measure p") == [cannot_show]
-  expect shown(tab, ".measure small")[0].ends_with(" mm is a guess.")
-  expect shown(tab, ".jar figcaption") == ["40 mm"]
-  expect tab.is_visible("Due now") and steps_to_do(tab)[0] == "2:00 PM Shape"
+  wait(15m)
+  for (height, percent) in [(45, 29), (46, 31), (47, 34), (48, 37), (50, 43)] {
+    wait(1h)
+    log_height(tab, height)
+    expect shown(tab, ".measure p")[0].ends_with(" It's ready at 62 mm.")
+    expect shown(tab, ".measure small") == ["{guessed_at(35)} Go by the dough's look too."]
+    expect shown(tab, ".jar figcaption") == ["+{percent}% at {height} mm"]
+    if height == 47 {
+      expect shown(tab, ".verdict")[0].starts_with("Your dough is running slow")
+      expect steps_to_do(tab)[0].strip_suffix(" PM Shape") is some(time) and time > "3:00"
+    }
+  }
+}
 
-  wait(10m)
-  log_height(tab, 41)
+test "so does dough that doesn't move at all" {
+  set_time_limit(120s)
+  tab = open_folded(saturday(8))
+  wait(45m)
+  for _ in 0..2 {
+    wait(1h)
+    log_height(tab, 45)
+    expect shown(tab, ".measure p")[0].ends_with(" It's ready at 56 mm.")
+    expect shown(tab, ".jar figcaption") == ["+41% at 45 mm"]
+  }
+}
+
+const cannot_show = "A late first reading can't show how far it has risen. Go by the dough's look."
+
+test "a first reading that's only at the mark by a guess isn't said to be, however many follow" {
+  set_time_limit(120s)
+  tab = open_folded(saturday(8))
+  wait(3h + 15m)
+  for (height, time) in [(45, "2:00"), (45, "2:30"), (46, "3:00")] {
+    wait(30m)
+    log_height(tab, height)
+    expect shown(tab, ".measure p") == [cannot_show]
+    expect shown(tab, ".measure small") == [guessed_at(24)]
+    expect shown(tab, ".jar figcaption") == ["{height} mm"]
+    expect not tab.screen().contains("reached its mark")
+    expect tab.is_visible("Due now") and steps_to_do(tab)[0] == "{time} PM Shape"
+  }
+}
+
+test "dough that climbs to a mark that was guessed has reached it" {
+  set_time_limit(120s)
+  tab = open_folded(saturday(8))
+  for height in [45, 62] {
+    wait(75m)
+    log_height(tab, height)
+  }
+
   expect shown(tab, ".measure p") == ["The dough has reached its mark."]
-  expect shown(tab, ".measure small")[0].ends_with(" mm is a guess. Go by the dough's look too.")
-  expect shown(tab, ".jar figcaption")[0].ends_with("% at 41 mm")
+  expect shown(tab, ".measure small") == ["{guessed_at(35)} Go by the dough's look too."]
+  expect shown(tab, ".jar figcaption") == ["+77% at 62 mm"]
 }
 
 fn try_an_only_reading(tab: BrowserTab, recipe: Recipe, minutes_in: Int, height: Millimeters) {
