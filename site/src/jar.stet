@@ -12,7 +12,14 @@ pub fn Jar.is_ready(self) -> Bool {
 }
 
 // A lone reading is only at the mark if it came so late that the start was guessed from it.
-pub fn Jar.is_ready_by_guess(self) -> Bool { @is_ready() and @readings.size == 1 }
+pub fn Jar.is_ready_by_guess(self) -> Bool {
+  // Dough is never taken to have reached its mark unless it was seen to grow.
+  claim if @is_ready() and not result {
+    @readings.any(reading => reading.height > @readings[0].height)
+  }
+
+  @is_ready() and @readings.size == 1
+}
 
 pub fn Jar.is_over(self, bake: Bake) -> Bool { @stage < bake.logs.size - 1 }
 
@@ -57,6 +64,15 @@ fn jar_in(bake: Bake, index: Int) -> Jar {
 
   fit = rise.fit(expected, samples)
   Jar { stage: index, readings: log.readings, expected, curve: fit.curve, marks: fit.marks }
+}
+
+// Each jar that had been read by a minute before `at` has the same marks `after` as `before`.
+pub spec fn keeps_its_marks(before: Bake, after: Bake, at: Int) -> Bool {
+  every stage, log in before.logs {
+    if log.readings.first() is some(first) and first.at < at {
+      jar_in(after, stage).marks == jar_in(before, stage).marks
+    }
+  }
 }
 
 // The jar of the latest rise that has begun, or else of the first one to come.

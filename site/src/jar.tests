@@ -1,4 +1,5 @@
-import ./bake { Step }
+import ./bake { Chore, Millimeters, Step }
+import ./loaves { folded_loaf }
 import ./recipe { Recipe, Stage }
 
 test "each rise has its own jar, and a proof keeps the pace of the last one that was measured" {
@@ -16,4 +17,20 @@ test "each rise has its own jar, and a proof keeps the pace of the last one that
   _ = bake.record(Step { stage: 1, chore: :begin }, 110)
   expect current_jar(bake)?.stage == 1 and current_jar(bake)?.is_ready() == false
   expect warm_minutes(bake) == [100, 300, 60]
+}
+
+test "whatever follows the first reading, and in the fridge or out, the marks stay where it put them" (
+  first: (u8, Millimeters),
+  later: List<(u8, Millimeters, Bool)>,
+) {
+  var bake = folded_loaf(0), at = 135 + Int(first.0)
+  bake.measure(Reading { at, height: first.1 })
+  marks = current_jar(bake)?.marks else panic("the jar has been read")
+  for (minutes, height, moves_dough) in later {
+    at += 1 + Int(minutes)
+    chore: Chore = if bake.is_in_fridge() { :take_out } else { :chill }
+    if moves_dough { _ = bake.record(Step { stage: 0, chore }, at) }
+    bake.measure(Reading { at, height })
+    expect current_jar(bake)?.marks == marks
+  }
 }

@@ -4,6 +4,7 @@ import ./advice { advise, likely_start }
 import ./bake { Bake, Reading, StageLog, Step }
 import ./cookbook { usual_recipes }
 import ./hours { Absence, Hours, usual_absences }
+import ./jar { keeps_its_marks }
 import ./lie_in { a_press_puts_it_off, later_time_out }
 import ./promises { is_put_off }
 import ./recipe { Recipe }
@@ -175,6 +176,9 @@ pub fn Batch.undo(edit self, step: Step) {
 pub fn Batch.measure(edit self, reading: Reading) {
   claim every step: Step { @time_of(step) == (old self).time_of(step) }
   claim @begun?.recipe == (old @begun)?.recipe
+  claim if (old @begun, @begun) is (some(before), some(after)) {
+    keeps_its_marks(before, after, reading.at)
+  }
 
   if edit @begun is some(bake) { bake.measure(reading) }
 }
