@@ -31,9 +31,8 @@ A step's *overrun* is how far it would have to move to be clear of your unavaila
 **The forecast**
 
 - **A rise takes the recipe's time until the jar is read.** Then it's over no later than the first reading at the jar's mark, and otherwise after the last reading.
+- **A later reading never moves the jar's marks,** which are its start and the height at which it's ready. Where the first reading puts them is only tested.
 - A rest takes the recipe's time, and a proof from half of that to double.
-
-Where the mark goes isn't proved. If your first reading came over half an hour after mixing, the mark is a guess that moves with each reading, and dough that has hardly risen can be called ready. See [REVIEWS.md](REVIEWS.md).
 
 **Proposed chills**
 
@@ -74,7 +73,7 @@ These are only tested:
 - that a chill is found when one would help, and that the search finds the least overrun, which is compared with a slow list of plans for one or two chills
 - that the plan for a wanted time ranks best, which is compared with a slow list of plans, and that the start does, which is compared with every other start
 - that the plan for a wanted time doesn't fidget, and when the start is picked again
-- what the page says of one late reading, and of a clock that was put back
+- what the page says of a late first reading, and of a clock that was put back
 - that readings are asked for at all, and which absence a warning names
 - the gaps between folds, the starts that are offered, and that readings are kept in order
 - how well the curve forecasts, and that only on made-up doughs; where the jar's marks go; and how far a proof stretches
@@ -161,7 +160,9 @@ From 48 hours up, the time left until a step is given in days and whole hours, r
 
 ## Jar readings
 
-If a stage's only reading came so late that the guess at the start puts it at the mark, the page says "One late reading can't show how far it has risen. Go by the dough's look.", and gives that advice only once. The jar's caption then gives the height with no percentage. The plan, the jar's drawing, the chart and the table of readings still go by the guess.
+If a stage's first reading comes over half an hour after mixing, the start is guessed once, from that reading and the recipe's curve, and the page says so. The mark and the forecast go from that start. **The guess can be wrong,** since it takes the dough to have kept the recipe's pace until then. Slow dough gets too low a mark and fast dough too high a one, and later readings don't mend that.
+
+If the guess puts the first reading itself at the mark, then however many follow, the page says "A late first reading can't show how far it has risen. Go by the dough's look.", and gives that advice only once. The jar's caption then gives the height with no percentage. The plan, the jar's drawing, the chart and the table of readings still go by the guess.
 
 If the clock has been put back to before the stage's last reading, a new one is refused, with "This device's clock is earlier than your last reading."
 
@@ -186,7 +187,6 @@ If the clock has been put back to before the stage's last reading, a new one is 
 - Dough is chilled at most once in a stage, after its folds. A proposed chill takes the dough no more than 45 counter minutes past ready.
 - Chilled dough rises at a twelfth of its pace, and takes 45 minutes to go cold or to wake up. Those are rules of thumb, and weren't measured.
 - A proof stretches or shrinks as the last measured rise did, by up to a factor of two.
-- If the first reading comes over half an hour after mixing, the starting height is a guess, and the page says so.
 - If another tab changes a bake, a recipe or some hours while a question or a form about them is open, the answer does nothing, and the page says so. A stage that you were writing stays in its form until you cancel.
 - If the device changes its time zone, the times and the warnings follow together, within a minute. That was only tried by hand, in Chromium.
 - A browser that's killed can lose the last minute of what was saved.

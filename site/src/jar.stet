@@ -11,14 +11,17 @@ pub fn Jar.is_ready(self) -> Bool {
   @readings.any(reading => reading.height >= marks.target)
 }
 
-// A lone reading is only at the mark if it came so late that the start was guessed from it.
+// The first reading is only at the mark if it came so late that the start was guessed from it.
 pub fn Jar.is_ready_by_guess(self) -> Bool {
+  claim not result or @is_ready()
+
   // Dough is never taken to have reached its mark unless it was seen to grow.
   claim if @is_ready() and not result {
     @readings.any(reading => reading.height > @readings[0].height)
   }
 
-  @is_ready() and @readings.size == 1
+  (some(first), some(marks)) = (@readings.first(), @marks) else return false
+  first.height >= marks.target
 }
 
 pub fn Jar.is_over(self, bake: Bake) -> Bool { @stage < bake.logs.size - 1 }
@@ -35,7 +38,7 @@ spec fn ripeness_at(reading: Reading, log: StageLog, stage: Stage) -> Int {
   max(reading.at - start, 0) - cold + cold / 12
 }
 
-fn jar_in(bake: Bake, index: Int) -> Jar {
+pub fn jar_in(bake: Bake, index: Int) -> Jar {
   // The recipe's time stands until the jar is read. Then the rise is over by the first reading at
   // the mark, and otherwise goes on past the last one.
   claim match (bake.logs.get(index), result.marks) {
@@ -64,15 +67,6 @@ fn jar_in(bake: Bake, index: Int) -> Jar {
 
   fit = rise.fit(expected, samples)
   Jar { stage: index, readings: log.readings, expected, curve: fit.curve, marks: fit.marks }
-}
-
-// Each jar that had been read by a minute before `at` has the same marks `after` as `before`.
-pub spec fn keeps_its_marks(before: Bake, after: Bake, at: Int) -> Bool {
-  every stage, log in before.logs {
-    if log.readings.first() is some(first) and first.at < at {
-      jar_in(after, stage).marks == jar_in(before, stage).marks
-    }
-  }
 }
 
 // The jar of the latest rise that has begun, or else of the first one to come.

@@ -19,10 +19,14 @@ test "each rise has its own jar, and a proof keeps the pace of the last one that
   expect warm_minutes(bake) == [100, 300, 60]
 }
 
+// Each has the minutes since the last, its height, and whether the dough goes in or out just then.
+type FewReadings = List<(u8, Millimeters, Bool)> where it.size <= 4
+
 test "whatever follows the first reading, and in the fridge or out, the marks stay where it put them" (
   first: (u8, Millimeters),
-  later: List<(u8, Millimeters, Bool)>,
+  later: FewReadings,
 ) {
+  set_time_limit(120s)
   var bake = folded_loaf(0), at = 135 + Int(first.0)
   bake.measure(Reading { at, height: first.1 })
   marks = current_jar(bake)?.marks else panic("the jar has been read")

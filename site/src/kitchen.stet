@@ -4,7 +4,7 @@ import ./advice { advise, likely_start }
 import ./bake { Bake, Reading, StageLog, Step }
 import ./cookbook { usual_recipes }
 import ./hours { Absence, Hours, usual_absences }
-import ./jar { keeps_its_marks }
+import ./jar { jar_in }
 import ./lie_in { a_press_puts_it_off, later_time_out }
 import ./promises { is_put_off }
 import ./recipe { Recipe }
@@ -176,8 +176,16 @@ pub fn Batch.undo(edit self, step: Step) {
 pub fn Batch.measure(edit self, reading: Reading) {
   claim every step: Step { @time_of(step) == (old self).time_of(step) }
   claim @begun?.recipe == (old @begun)?.recipe
+
+  // A later reading never moves a jar's marks.
   claim if (old @begun, @begun) is (some(before), some(after)) {
-    keeps_its_marks(before, after, reading.at)
+    every stage, log in before.logs {
+      if log.readings.first() is some(first) and first.at < reading.at {
+        if jar_in(before, stage) returns was and jar_in(after, stage) returns jar {
+          jar.marks == was.marks
+        }
+      }
+    }
   }
 
   if edit @begun is some(bake) { bake.measure(reading) }

@@ -9,7 +9,7 @@ import ./words { time_and_day }
 
 fn request(jar: Jar) -> Text {
   if jar.is_ready_by_guess() {
-    return "One late reading can't show how far it has risen. Go by the dough's look."
+    return "A late first reading can't show how far it has risen. Go by the dough's look."
   }
 
   if jar.is_ready() { return "The dough has reached its mark." }

@@ -50,7 +50,8 @@ fn Curve.marks(self, first: Sample) -> Marks {
 // There are no marks until the jar has been read.
 pub data Fit { curve: Curve, marks: Marks? = none }
 
-// Fits a curve to samples that are in order, leaning on the recipe's while they say little.
+// Fits a curve to samples that are in order, leaning on the recipe's while they say little. The
+// marks go by the first sample and the recipe alone, and the curve rises from their start.
 pub fn fit(expected: Curve, samples: [Sample]) -> Fit {
   claim (result.marks is none) == samples.is_empty()
   claim if samples.is_empty() { result.curve.minutes == expected.minutes }
@@ -64,8 +65,8 @@ pub fn fit(expected: Curve, samples: [Sample]) -> Fit {
   }
 
   first = samples.first() else return Fit { curve: expected }
-  var curve = closest_curve(expected, samples)
-  marks = curve.marks(first)
+  marks = expected.marks(first)
+  var curve = closest_curve(expected, marks.start, samples)
   match samples.first_where(sample => sample.height >= marks.target) {
     some(ready) => curve.minutes = min(curve.minutes, ready.minutes)
     none => curve.minutes = max(curve.minutes, samples[samples.size - 1].minutes + 5)
@@ -75,14 +76,14 @@ pub fn fit(expected: Curve, samples: [Sample]) -> Fit {
 }
 
 // Tries rises from a fifth of the recipe's length to five times it, each 1% longer than the last.
-fn closest_curve(expected: Curve, samples: [Sample]) -> Curve {
+fn closest_curve(expected: Curve, start: Int, samples: [Sample]) -> Curve {
   if samples.size < 2 { return expected }
-  var best = expected, least = misfit(expected, expected, samples)
+  var best = expected, least = misfit(expected, expected, start, samples)
   for notch in -160..=160 {
     minutes = (F64(expected.minutes) * (F64(notch) / 100.0).exp()).to_int_clamped(1, 100_000)
     for steepness in steepnesses {
       curve = Curve { ..expected, minutes, steepness }
-      error = misfit(curve, expected, samples)
+      error = misfit(curve, expected, start, samples)
       if error < least { (best, least) = (curve, error) }
     }
   }
@@ -92,8 +93,8 @@ fn closest_curve(expected: Curve, samples: [Sample]) -> Curve {
 
 // A sum of squares: how far the curve is from each sample, and how far it strays from the recipe.
 // A sample's weight halves every two hours, since a kitchen warms and cools through the day.
-fn misfit(curve: Curve, expected: Curve, samples: [Sample]) -> F64 {
-  baseline = curve.baseline(samples[0])
+fn misfit(curve: Curve, expected: Curve, start: Int, samples: [Sample]) -> F64 {
+  baseline = F64(start)
   ruler_error = 0.5 + 0.02 * baseline
   latest = samples[samples.size - 1].minutes
   var total = squared((F64(max(curve.minutes, 1)) / F64(max(expected.minutes, 1))).ln() / 0.35)
