@@ -1,0 +1,83 @@
+// A jar whose latest reading is well under its highest, on the page.
+import test_tabs { BrowserTab, css, wait }
+import ./baker { log_height, open_at, shown, steps, steps_to_do }
+import ./week { saturday }
+
+with test_tabs
+
+const check_them = "Check the readings"
+
+fn fallen_from(peak: Str) -> Text {
+  "The jar has fallen from {peak}. Either a reading was a slip, or the dough has peaked and shouldn't wait."
+}
+
+fn says_it_fell(tab: BrowserTab) -> Bool {
+  tab.screen().contains("has fallen") or tab.is_visible(check_them)
+}
+
+// Mixes at 8:00 AM on a Saturday, logs 40 mm at 8:15, and makes so many folds on time.
+fn open_marked(folds: Int) -> BrowserTab {
+  tab = open_at(saturday(8))
+  tab.click("Mix now")
+  wait(15m)
+  log_height(tab, 40)
+  for _ in 0..folds {
+    wait(30m)
+    tab.click("Fold now")
+  }
+
+  tab
+}
+
+test "dough that peaks under its mark and sinks 5 mm has fallen, and isn't slow" {
+  set_time_limit(240s)
+  tab = open_marked(4)
+  for height in [46, 52, 60, 66, 68, 68, 66] {
+    wait(1h)
+    log_height(tab, height)
+    expect not says_it_fell(tab)
+  }
+
+  // A reading in the same minute takes the place of the one before.
+  wait(1h)
+  log_height(tab, 64)
+  expect not says_it_fell(tab) and shown(tab, ".verdict")[0].contains("running slow")
+  for height in [63, 62] {
+    log_height(tab, height)
+    said = shown(tab, ".measure p")[0]
+    expect said.starts_with("Measure the jar at ") and not said.contains("ready at")
+    expect said.ends_with(fallen_from("68 mm at 3:15 PM today")) and tab.is_visible(check_them)
+    expect not shown(tab, ".verdict")[0].contains("slow")
+  }
+
+  tab.click("Shape now")
+  tab.click("Go ahead")
+  expect steps_to_do(tab) == ["8:30 PM Preheat", "9:15 PM Bake"]
+  expect steps(tab, ".finish") == ["11:00 PM Ready to eat"]
+  expect not shown(tab, ".verdict")[0].contains("slow")
+}
+
+test "a slip that's put right a minute later is pointed out, and can be removed on a phone" {
+  set_time_limit(120s)
+  tab = open_marked(2)
+  tab.resize(390, 700)
+  log_height(tab, 72)
+  wait(1m)
+  log_height(tab, 42)
+  tab.click("Yes, log it")
+  expect shown(tab, ".measure p") == [fallen_from("72 mm at 9:15 AM today")]
+  expect not tab.screen().contains("reached its mark")
+
+  // It opens the list again after she has closed it.
+  for is_last in [false, true] {
+    tab.click(check_them)
+    rows = tab.bounding_boxes(css("tbody tr"))
+    expect rows.size == 3 and rows.all(row => row.y >= 0.0 and row.y + row.height <= 700.0)
+    expect tab.is_focused("3 readings")
+    if not is_last { tab.click("3 readings") }
+  }
+
+  tab.click("Remove the reading of 72 mm")
+  expect not says_it_fell(tab) and tab.is_visible("It's ready at 70 mm.")
+  expect steps_to_do(tab).has("12:43 PM Shape")
+}
