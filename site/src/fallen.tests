@@ -1,6 +1,10 @@
 // A jar whose latest reading is well under its highest, on the page.
+import json
 import test_tabs { BrowserTab, css, wait }
-import ./baker { log_height, open_at, shown, steps, steps_to_do }
+import ./bake { Reading, Step }
+import ./baker { log_height, open_after_work, open_at, opened_at, shown, steps, steps_to_do }
+import ./cookbook { country_loaf }
+import ./kitchen { Batch }
 import ./week { saturday }
 
 with test_tabs
@@ -80,4 +84,41 @@ test "a slip that's put right a minute later is pointed out, and can be removed 
   tab.click("Remove the reading of 72 mm")
   expect not says_it_fell(tab) and tab.is_visible("It's ready at 70 mm.")
   expect steps_to_do(tab).has("12:43 PM Shape")
+}
+
+// They're a few millimeters apart, so that ties and falls of 4 and 5 are common.
+type Height = Int where 60 <= it <= 72
+type Heights = List<Height> where 1 <= it.size <= 5
+
+// Only a first reading that's prompt puts the mark at 70 mm, and one that's very late is at its
+// own.
+table FirstReading | minutes_in: Int | height: Int {
+  prompt           | 15              | 40
+  late             | 210             | 60
+  very_late        | 360             | 66
+}
+
+test "a jar has fallen just when its latest reading is 5 mm under its highest, whatever its mark" (
+  first: FirstReading,
+  later: Heights,
+) {
+  set_time_limit(240s)
+
+  // It's 6:00 PM, and the readings are hourly up to now.
+  heights = [first.height] + later.map(height => Int(height))
+  first_at = opened_at - 60 * later.size
+  var batch = Batch { uses_fridge: false }
+  batch.record(country_loaf, Step { stage: 0, chore: :begin }, first_at - first.minutes_in)
+  for hour, height in heights { batch.measure(Reading { at: first_at + 60 * hour, height }) }
+  tab = open_after_work()
+  tab.store(:local, "batch", json.encode(batch))
+
+  highest = heights.max() else panic("there are readings")
+  hour = 6 - later.size + (heights.find(highest) else panic("it's one of them"))
+  has_fallen = highest - heights[later.size] >= 5
+  (said, verdict) = (shown(tab, ".measure p")[0], shown(tab, ".verdict")[0])
+  expect says_it_fell(tab) == has_fallen and tab.is_visible(check_them) == has_fallen
+  expect said.ends_with(fallen_from("{highest} mm at {hour}:00 PM today")) == has_fallen
+  expect ["ready at", "its mark", "can't show"].any(words => said.contains(words)) != has_fallen
+  expect ["fast", "slow", "on time"].any(pace => verdict.contains(pace)) != has_fallen
 }

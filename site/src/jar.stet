@@ -81,6 +81,9 @@ pub fn current_jar(bake: Bake) -> Jar? {
 pub fn warm_minutes(bake: Bake) -> List<Int> {
   claim result.size == bake.recipe.stages.size
   claim every index, need in result { is_forecast(need, bake, index) }
+  claim every index, stage in bake.recipe.stages {
+    if stage.wait == :proof and follows_a_fall(bake, index) { result[index] <= stage.wait_minutes }
+  }
 
   var needs = List<Int>(), pace_percent = 100
   for index, stage in bake.recipe.stages {
@@ -109,4 +112,20 @@ spec fn is_forecast(need: Int, bake: Bake, index: Int) -> Bool {
     :proof => stage.wait_minutes / 2 <= need <= stage.wait_minutes * 2
     :rise => need == jar_in(bake, index).curve.minutes
   }
+}
+
+// Whether the last rise that was measured before this stage has fallen.
+spec fn follows_a_fall(bake: Bake, index: Int) -> Bool {
+  if index <= 0 { return false }
+  if bake.recipe.stages.get(index - 1)?.wait == :rise
+      and bake.logs.get(index - 1) is some(log)
+      and log.readings.size >= 2 {
+    return has_fallen(log.readings)
+  }
+
+  follows_a_fall(bake, index - 1)
+}
+
+spec fn has_fallen(readings: [Reading]) -> Bool {
+  readings.last() is some(latest) and readings.any(reading => reading.height >= latest.height + 5)
 }
