@@ -33,6 +33,7 @@ A step's *overrun* is how far it would have to move to be clear of your unavaila
 - **A rise takes the recipe's time until the jar is read.** Then it's over no later than the first reading at the jar's mark, and otherwise after the last reading.
 - **A later reading never moves the jar's marks,** which are its start and the height at which it's ready. Where the first reading puts them is only tested.
 - A rest takes the recipe's time, and a proof from half of that to double.
+- **A proof takes no longer than the recipe's time if the last jar that was measured before it has fallen.**
 
 **Proposed chills**
 
@@ -73,7 +74,7 @@ These are only tested:
 - that a chill is found when one would help, and that the search finds the least overrun, which is compared with a slow list of plans for one or two chills
 - that the plan for a wanted time ranks best, which is compared with a slow list of plans, and that the start does, which is compared with every other start
 - that the plan for a wanted time doesn't fidget, and when the start is picked again
-- what the page says of a late first reading, and of a clock that was put back
+- what the page says of a late first reading, of a jar that has fallen, and of a clock that was put back
 - that readings are asked for at all, and which absence a warning names
 - the gaps between folds, the starts that are offered, and that readings are kept in order
 - how well the curve forecasts, and that only on made-up doughs; where the jar's marks go; and how far a proof stretches
@@ -164,6 +165,15 @@ If a stage's first reading comes over half an hour after mixing, the start is gu
 
 If the guess puts the first reading itself at the mark, then however many follow, the page says "A late first reading can't show how far it has risen. Go by the dough's look.", and gives that advice only once. The jar's caption then gives the height with no percentage. The plan, the jar's drawing, the chart and the table of readings still go by the guess.
 
+The jar has **fallen** while a stage's latest reading is 5 mm or more under its highest. Then:
+
+- In place of what it says of the mark, or of a late first reading's being at it, the prompt names the earliest of the highest readings: "The jar has fallen from 68 mm at 3:15 PM today. Either a reading was a slip, or the dough has peaked and shouldn't wait."
+- **Check the readings** opens the list of readings, where a slip can be removed, and brings it into view.
+- "The rise" doesn't call the dough fast, slow or on time.
+- A proof that follows that rise takes no longer than the recipe's time.
+
+The page can't tell a slip from a peak, so the forecast of the rise still goes by every reading. A slip at the mark ends the rise until you remove it, and dough that peaked under its mark is still forecast to reach it, so it's for you to shape it sooner. A fall of under 5 mm isn't noticed.
+
 If the clock has been put back to before the stage's last reading, a new one is refused, with "This device's clock is earlier than your last reading."
 
 ## Its limits
@@ -186,7 +196,7 @@ If the clock has been put back to before the stage's last reading, a new one is 
 - A fold or a trip to the fridge takes five minutes. Folds can't be skipped. They close up to 15 minutes apart if the dough races or has to be chilled.
 - Dough is chilled at most once in a stage, after its folds. A proposed chill takes the dough no more than 45 counter minutes past ready.
 - Chilled dough rises at a twelfth of its pace, and takes 45 minutes to go cold or to wake up. Those are rules of thumb, and weren't measured.
-- A proof stretches or shrinks as the last measured rise did, by up to a factor of two.
+- A proof stretches or shrinks as the last measured rise did, by up to a factor of two. It doesn't stretch if that jar has fallen.
 - If another tab changes a bake, a recipe or some hours while a question or a form about them is open, the answer does nothing, and the page says so. A stage that you were writing stays in its form until you cancel.
 - If the device changes its time zone, the times and the warnings follow together, within a minute. That was only tried by hand, in Chromium.
 - A browser that's killed can lose the last minute of what was saved.

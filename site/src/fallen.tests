@@ -1,5 +1,6 @@
 // A jar whose latest reading is well under its highest, on the page.
 import json
+import random
 import test_tabs { BrowserTab, css, wait }
 import ./bake { Reading, Step }
 import ./baker { log_height, open_after_work, open_at, opened_at, shown, steps, steps_to_do }
@@ -77,6 +78,7 @@ test "a slip that's put right a minute later is pointed out, and can be removed 
     tab.click(check_them)
     rows = tab.bounding_boxes(css("tbody tr"))
     expect rows.size == 3 and rows.all(row => row.y >= 0.0 and row.y + row.height <= 700.0)
+    expect tab.bounding_boxes(css("tbody button")).all(button => button.x + button.width <= 390.0)
     expect tab.is_focused("3 readings")
     if not is_last { tab.click("3 readings") }
   }
@@ -86,10 +88,6 @@ test "a slip that's put right a minute later is pointed out, and can be removed 
   expect steps_to_do(tab).has("12:43 PM Shape")
 }
 
-// They're a few millimeters apart, so that ties and falls of 4 and 5 are common.
-type Height = Int where 60 <= it <= 72
-type Heights = List<Height> where 1 <= it.size <= 5
-
 // Only a first reading that's prompt puts the mark at 70 mm, and one that's very late is at its
 // own.
 table FirstReading | minutes_in: Int | height: Int {
@@ -98,19 +96,13 @@ table FirstReading | minutes_in: Int | height: Int {
   very_late        | 360             | 66
 }
 
-test "a jar has fallen just when its latest reading is 5 mm under its highest, whatever its mark" (
-  first: FirstReading,
-  later: Heights,
-) {
-  set_time_limit(240s)
-
-  // It's 6:00 PM, and the readings are hourly up to now.
-  heights = [first.height] + later.map(height => Int(height))
+// It's 6:00 PM, and the readings are hourly up to now.
+fn try_readings(tab: BrowserTab, first: FirstReading, later: List<Int>) {
+  heights = [first.height] + later
   first_at = opened_at - 60 * later.size
   var batch = Batch { uses_fridge: false }
   batch.record(country_loaf, Step { stage: 0, chore: :begin }, first_at - first.minutes_in)
   for hour, height in heights { batch.measure(Reading { at: first_at + 60 * hour, height }) }
-  tab = open_after_work()
   tab.store(:local, "batch", json.encode(batch))
 
   highest = heights.max() else panic("there are readings")
@@ -121,4 +113,17 @@ test "a jar has fallen just when its latest reading is 5 mm under its highest, w
   expect said.ends_with(fallen_from("{highest} mm at {hour}:00 PM today")) == has_fallen
   expect ["ready at", "its mark", "can't show"].any(words => said.contains(words)) != has_fallen
   expect ["fast", "slow", "on time"].any(pace => verdict.contains(pace)) != has_fallen
+}
+
+test "a jar has fallen just when its latest reading is 5 mm under its highest, whatever its mark" {
+  set_time_limit(120s)
+  index = each(0..FirstReading.all.size)
+  tab = open_after_work()
+  var draw = random.new(u64(index))
+
+  // The heights are a few millimeters apart, so that ties and falls of 4 and 5 are common.
+  for _ in 0..60 {
+    later = List.filled_by(1 + draw.below(5), _ => 60 + draw.below(13))
+    try_readings(tab, FirstReading.all[index], later)
+  }
 }

@@ -4,6 +4,9 @@ import ./recipe { Stage }
 import ./rise { Curve, Marks, Sample }
 import ./warmth { Chill, Warmth }
 
+// A jar has fallen while its latest reading is this many millimeters under its highest, or more.
+const least_fall = 5
+
 pub data Jar { stage: Int, readings: List<Reading>, expected: Curve, curve: Curve, marks: Marks? }
 
 pub fn Jar.is_ready(self) -> Bool {
@@ -22,6 +25,17 @@ pub fn Jar.is_ready_by_guess(self) -> Bool {
 
   (some(first), some(marks)) = (@readings.first(), @marks) else return false
   first.height >= marks.target
+}
+
+// The earliest of the highest readings, if the jar has fallen. Either a reading was a slip or the
+// dough has peaked, and the readings can't tell which.
+pub fn Jar.fallen_from(self) -> Reading? {
+  claim (result is not none) == has_fallen(@readings)
+
+  latest = try @readings.last()
+  highest = try @readings.map(reading => reading.height).max()
+  if highest - latest.height < least_fall { return none }
+  @readings.first_where(reading => reading.height == highest)
 }
 
 pub fn Jar.is_over(self, bake: Bake) -> Bool { @stage < bake.logs.size - 1 }
@@ -77,7 +91,7 @@ pub fn current_jar(bake: Bake) -> Jar? {
 }
 
 // The warm minutes that each stage's wait needs. A proof stretches or shrinks as the last rise that
-// was measured did, but by no more than a factor of two.
+// was measured did, but by no more than a factor of two. It doesn't stretch if that jar has fallen.
 pub fn warm_minutes(bake: Bake) -> List<Int> {
   claim result.size == bake.recipe.stages.size
   claim every index, need in result { is_forecast(need, bake, index) }
@@ -88,6 +102,7 @@ pub fn warm_minutes(bake: Bake) -> List<Int> {
   var needs = List<Int>(), pace_percent = 100
   for index, stage in bake.recipe.stages {
     invariant needs.size == index and 50 <= pace_percent <= 200
+    invariant if follows_a_fall(bake, index) { pace_percent <= 100 }
 
     match stage.wait {
       :rest => needs.push(stage.wait_minutes)
@@ -96,7 +111,8 @@ pub fn warm_minutes(bake: Bake) -> List<Int> {
         jar = jar_in(bake, index)
         needs.push(jar.curve.minutes)
         if jar.readings.size >= 2 {
-          pace_percent = (100 * jar.curve.minutes / max(stage.wait_minutes, 1)).clamp(50, 200)
+          slowest = if jar.fallen_from() is none { 200 } else { 100 }
+          pace_percent = (100 * jar.curve.minutes / max(stage.wait_minutes, 1)).clamp(50, slowest)
         }
       }
     }

@@ -4,15 +4,25 @@ import widgets/toasts
 import ./bake { Bake, Millimeters, Reading }
 import ./clock
 import ./jar { Jar }
+import ./readings { show_readings }
 import ./state
 import ./words { time_and_day }
 
-fn request(jar: Jar) -> Text {
-  if jar.is_ready_by_guess() {
-    return "A late first reading can't show how far it has risen. Go by the dough's look."
-  }
+fn word_of_fall(jar: Jar) -> Text? {
+  peak = try jar.fallen_from()
+  when = time_and_day(peak.at, state.now, state.hours.zone)
+  "The jar has fallen from {peak.height} mm at {when}. Either a reading was a slip, or the dough has peaked and shouldn't wait."
+}
 
-  if jar.is_ready() { return "The dough has reached its mark." }
+fn word_of_readiness(jar: Jar) -> Text {
+  if jar.is_ready_by_guess() {
+    "A late first reading can't show how far it has risen. Go by the dough's look."
+  } else {
+    "The dough has reached its mark."
+  }
+}
+
+fn request(jar: Jar) -> Text {
   due = state.reading_due else return "Measure the jar whenever you can."
   if due > state.now {
     return "Measure the jar at {time_and_day(due, state.now, state.hours.zone)}."
@@ -77,11 +87,20 @@ pub view Measure(jar: Jar) {
 
   <form class="measure" class.due={@is_due} on.submit={log_height()}>
     <p>
-      <strong>{request(jar)}</strong>
-      if not jar.is_ready() and jar.marks is some(marks) {
+      if not jar.is_ready() { <strong>{request(jar)}</strong> }
+      if word_of_fall(jar) is some(fall) {
+        <strong>" {fall}"</strong>
+      } else if jar.is_ready() {
+        <strong>{word_of_readiness(jar)}</strong>
+      } else if jar.marks is some(marks) {
         <span>" It's ready at {marks.target} mm."</span>
       }
     </p>
+    if jar.fallen_from() is not none {
+      <div class="row">
+        <button type="button" class="small" on.click={show_readings()}>"Check the readings"</button>
+      </div>
+    }
     if jar.marks is some(marks) and marks.is_guess {
       <small>
         "Your first reading came late, so the start of {marks.start} mm is a guess."

@@ -11,6 +11,10 @@ fn verdict(jar: Jar) -> Text {
     return "The recipe expects {growth(jar.curve.percent)} after {expected} on the counter. From your second reading on, the curve follows your dough."
   }
 
+  if jar.fallen_from() is not none {
+    return "The jar has fallen, so its readings can't show your dough's pace. The recipe says {expected} on the counter."
+  }
+
   gap = jar.curve.minutes - jar.expected.minutes
   pace = if gap.abs() <= 15 { "on time" } else if gap > 0 { "slow" } else { "fast" }
   runs = if jar.is_over(state.bake) { "ran" } else { "is running" }
