@@ -7,7 +7,7 @@ import ./baker {
 import ./hours { Absence }
 import ./kitchen { Batch, Kitchen }
 import ./loaves { chilled_loaf }
-import ./week { monday, tuesday }
+import ./week { monday, saturday, tuesday }
 
 with test_tabs
 
@@ -137,4 +137,61 @@ test "a chill that she's late for is still offered once she's unavailable" {
     "6:51 PM Bake",
   ]
   expect steps(tab, ".step.clash") == ["11:10 PM Into the fridge"]
+}
+
+// Mixes at 7:30 AM on a Monday, hurries the folds, chills the dough at 8:50, and is home at 5:00.
+fn come_home_to_cold_dough() -> BrowserTab {
+  tab = open_at(monday(7, 30))
+  tab.set_allowed(:notifications, true)
+  tab.click("Remind me while this page is open")
+  mix_and_fold(tab, [30, 15, 15, 15])
+  wait(5m)
+  tab.click("Chill it now")
+  wait(8h + 10m)
+  tab
+}
+
+test "dough that's due out after work stays due, with one reminder, and after a reload" {
+  set_time_limit(120s)
+  tab = come_home_to_cold_dough()
+  for _ in monday(17)..monday(19) {
+    expect shown(tab, ".fridge strong")[0] == "Take the dough out of the fridge now."
+    wait(1m)
+  }
+
+  expect tab.browser_messages().count(message => message.starts_with("Out of the fridge")) == 1
+  tab.reload()
+  expect shown(tab, ".fridge strong")[0] == "Take the dough out of the fridge now."
+}
+
+test "she isn't questioned for answering that reminder three minutes late" {
+  set_time_limit(120s)
+  tab = come_home_to_cold_dough()
+  wait(3m)
+  tab.click("Take it out now")
+  expect steps(tab, ".done").last() == "5:03 PM Out of the fridge"
+  expect steps_to_do(tab)[0] == "8:17 PM Shape"
+}
+
+test "a chill keeps its time until it comes, and then stays due" {
+  set_time_limit(120s)
+  tab = open_folded(saturday(16))
+  wait(3h)
+  tab.click("Shape now")
+  for minute in saturday(21, 15)..=saturday(22, 15) {
+    expect steps_to_do(tab) == [
+      "10:15 PM Into the fridge",
+      "7:00 AM Out of the fridge",
+      "7:05 AM Preheat",
+      "7:50 AM Bake",
+    ]
+    if minute == saturday(22, 1) {
+      expect shown(tab, ".when") == ["In 14 min, at 10:15 PM today"]
+    }
+
+    wait(1m)
+  }
+
+  wait(4m)
+  expect tab.is_visible("Due now") and steps_to_do(tab)[0] == "10:20 PM Into the fridge"
 }
