@@ -8,6 +8,7 @@ import ./promises {
   agrees_with_timings, can_be_followed, chills_within_limits, does_no_harm, ends_its_stay_well,
   follows_the_forecast, is_right_to_ask_for, keeps_its_promises, keeps_the_rules,
   names_what_is_avoided, proposes_chills, rest_of_stay, total_overrun, was_last_about,
+  was_last_time_to_plan,
 }
 import ./timing { Outlook }
 import ./wanted { Wanted, is_harmless, timely_plan }
@@ -226,6 +227,28 @@ pub proof fn lets_her_sleep(
   prove last_about(bake, hours, now) == about and last_about(bake, hours, about) == about
   prove left.plan == plan_at(bake, hours, about, bake.logs[0].began, uses_fridge, wanted)
   prove plain == plan_at(bake, hours, about, bake.logs[0].began, false, wanted)
+}
+
+// With no wanted time, compares the advice when a new plan was last `made` with the advice `now`.
+pub proof fn a_new_plan_stands(
+  bake: Bake,
+  hours: Hours,
+  uses_fridge: Bool,
+  made: Int,
+  now: Int,
+  starts: (Int, Int),
+) {
+  require bake.logs.first() is some(first) and first.began <= made
+  require was_last_time_to_plan(made, bake, hours, now)
+  require advise(bake, hours, made, starts.0, uses_fridge, none) returns _
+  require advise(bake, hours, now, starts.1, uses_fridge, none) returns _
+
+  spec new = advise(bake, hours, made, starts.0, uses_fridge, none).plan
+  spec shown = advise(bake, hours, now, starts.1, uses_fridge, none).plan
+  claim new == plan_afresh(bake, hours, made, bake.logs[0].began, uses_fridge)
+
+  // The clock alone never changes it before its next step is due.
+  claim if now <= (new.next()?.at else now) { shown == new }
 }
 
 // Compares the advice for a wanted time with the advice for none, from the same start.

@@ -2,14 +2,14 @@
 import random
 import ./advice { advise }
 import ./bake { Bake, Step }
-import ./cookbook { country_loaf }
+import ./cookbook { country_loaf, usual_recipes }
 import ./hours { Absence, Hours, usual_absences }
 import ./jar { warm_minutes }
 import ./loaves { chilled_loaf, folded_loaf }
 import ./plan { Plan, lay_out }
 import ./recipe { FridgeHours, Stage }
 import ./wanted { Wanted }
-import ./week { monday, tuesday }
+import ./week { drawn_hours, monday, tuesday }
 
 // She'd go to the fridge on the hour, on her way out, or as soon as she's back.
 fn handy_times(hours: Hours, from: Int, to: Int) -> List<Int> {
@@ -89,13 +89,8 @@ fn expect_none_better(bake: Bake, hours: Hours, now: Int) {
 }
 
 fn try_a_drawn_bake(seed: u64) {
-  var draw = random.new(seed), hours = Hours { absences: usual_absences }
-  for edit absence in hours.absences {
-    absence.from = absence.from - 90 + draw.below(150)
-    absence.to = absence.to - 90 + draw.below(180)
-  }
-
-  var recipe = country_loaf
+  var draw = random.new(seed), recipe = country_loaf
+  hours = drawn_hours(edit draw)
   cold = draw.below(2)
   recipe.put_stage(Stage { ..recipe.stages[0], wait_minutes: 180 + draw.below(480) })
   recipe.put_stage(Stage { ..recipe.stages[1 - cold], can_chill: false })
@@ -216,4 +211,62 @@ test "five free minutes between two absences are waited for, and four aren't" {
   expect time_out(bake, hours, tuesday(5)) == tuesday(7, 2)
   hours.absences[1].from = 7 * 60 + 6
   expect time_out(bake, hours, tuesday(5)) == tuesday(14, 55)
+}
+
+// Every handy plan that has `step` due now has more overrun than the one that's `shown`.
+fn expect_a_reason_to_move(
+  step: Step,
+  shown: Plan,
+  bake: Bake,
+  hours: Hours,
+  now: Int,
+  uses_fridge: Bool,
+) {
+  var wishes = List<Chill?>.filled(bake.logs.size - 1, none)
+  if bake.logs[wishes.size].chilled is not none { wishes.push(Chill { from: now, to: now }) }
+  for plan in handy_plans(bake, hours, now, wishes) {
+    is_allowed =
+      waits_for_her(plan, bake, hours, now) and (uses_fridge or not plan.has_chill_to_do())
+    if is_allowed and plan.next()?.step == step and plan.has_step_due(now) {
+      expect shown.overrun(hours) < plan.overrun(hours)
+    }
+  }
+}
+
+// She records a step at `made`, and then nothing, up to the end of her next absence.
+fn watch_a_new_plan(bake: Bake, hours: Hours, made: Int, uses_fridge: Bool, edit draw: random.Rng) {
+  new = advise(bake, hours, made, made, uses_fridge).plan
+  next = new.next() else return
+  var back = made + 1
+  while hours.is_away(back) or not hours.is_away(back - 1) { back += 1 }
+  early = List.filled_by(3, _ => next.at - draw.below(min(next.at - made, 90) + 1))
+  late = List.filled_by(4, _ => next.at + 1 + draw.below(75))
+  for now in (early + late).filter(at => at < back) {
+    shown = advise(bake, hours, now, now, uses_fridge).plan
+    if now <= next.at {
+      expect shown == new
+    } else if shown.next()?.step != next.step or not shown.has_step_due(now) {
+      // While she's unavailable, the plan that moved the step may be standing from before.
+      if not hours.is_away(now) or advise(bake, hours, now - 1, now, uses_fridge).plan != shown {
+        expect_a_reason_to_move(next.step, shown, bake, hours, now, uses_fridge)
+      }
+    }
+  }
+
+  // She comes back to a new plan.
+  if back <= next.at { watch_a_new_plan(bake, hours, back, uses_fridge, edit draw) }
+}
+
+test "a new plan stands until its next step is due, and that only moves to lessen the overrun" (
+  seed: u64,
+) {
+  set_time_limit(120s)
+  var draw = random.new(seed), bake = Bake(usual_recipes[draw.below(3)])
+  (hours, uses_fridge) = (drawn_hours(edit draw), draw.below(4) > 0)
+  var now = monday(24 * draw.below(7) + 7, draw.below(15 * 60))
+  while advise(bake, hours, now, now, uses_fridge).plan.next() is some(next) {
+    now = next.at + draw.below(10)
+    expect bake.record(next.step, now)
+    watch_a_new_plan(bake, hours, now, uses_fridge, edit draw)
+  }
 }

@@ -288,3 +288,15 @@ pub spec fn was_last_about(about: Int, bake: Bake, hours: Hours, now: Int) -> Bo
     if about < minute <= now { not is_about(minute, bake, hours) }
   }
 }
+
+// A new plan is made at each step or reading, and in the first free minute after each absence.
+spec fn is_time_to_plan(minute: Int, bake: Bake, hours: Hours) -> Bool {
+  bake.has_record_at(minute)
+    or (hours.is_unavailable(minute - 1) and not hours.is_unavailable(minute))
+}
+
+pub spec fn was_last_time_to_plan(made: Int, bake: Bake, hours: Hours, now: Int) -> Bool {
+  made <= now and is_time_to_plan(made, bake, hours) and every minute: Int {
+    if made < minute <= now { not is_time_to_plan(minute, bake, hours) }
+  }
+}

@@ -9,7 +9,7 @@ import ./loaves { folded_loaf }
 import ./plan { lay_out }
 import ./recipe { Recipe, Stage }
 import ./warmth { Chill }
-import ./week { friday, monday, saturday, sunday, wednesday }
+import ./week { drawn_hours, friday, monday, saturday, sunday, wednesday }
 import ./timing { Outlook }
 
 const usual_hours = Hours { absences: usual_absences }
@@ -106,16 +106,6 @@ fn expect_none_better(
       expect rank <= rival
     }
   }
-}
-
-fn drawn_hours(edit draw: random.Rng) -> Hours {
-  var hours = usual_hours
-  for edit absence in hours.absences {
-    absence.from = absence.from - 90 + draw.below(150)
-    absence.to = absence.to - 90 + draw.below(180)
-  }
-
-  hours
 }
 
 test "with one stage to chill, no plan at round times ranks ahead, at any step" (

@@ -1,4 +1,6 @@
 // Times for tests, in UTC, in the week that begins on Monday, January 4, 2027.
+import random
+import ./hours { Hours, usual_absences }
 
 const first_day = 20_822
 
@@ -8,3 +10,14 @@ pub fn wednesday(hour: Int, minute: Int = 0) -> Int { monday(2 * 24 + hour, minu
 pub fn friday(hour: Int, minute: Int = 0) -> Int { monday(4 * 24 + hour, minute) }
 pub fn saturday(hour: Int, minute: Int = 0) -> Int { monday(5 * 24 + hour, minute) }
 pub fn sunday(hour: Int, minute: Int = 0) -> Int { monday(6 * 24 + hour, minute) }
+
+// The usual hours, with each end moved by up to an hour and a half.
+pub fn drawn_hours(edit draw: random.Rng) -> Hours {
+  var hours = Hours { absences: usual_absences }
+  for edit absence in hours.absences {
+    absence.from = absence.from - 90 + draw.below(150)
+    absence.to = absence.to - 90 + draw.below(180)
+  }
+
+  hours
+}
