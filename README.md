@@ -24,6 +24,7 @@ A step's *overrun* is how far it would have to move to be clear of your unavaila
 - **No step lands in unavailable hours without a warning.** A step that you haven't begun has a warning exactly when some minute of it is unavailable. A jar reading is never scheduled for such a minute.
 - **The plan has every step once, in order, and you can follow it.** Nothing that's still to do is in the past, or begins before the step ahead of it is over. There's always a next step that you can record, until every stage is done.
 - **A stage ends when the forecast says that the dough is ready,** or when its own steps are over, if that's later. The next one begins then, or now if that has passed.
+- **With no wanted time, the clock alone never changes a new plan** before its next step is due or an absence ends. During a bake, a new plan is made at each step or reading, and as each absence ends.
 - **During a bake, the plan holds still while you're unavailable.** The plan from your last free minute, or from any later step or reading, stands until its next step is due or you're free. So the clock alone never calls you any sooner.
 - **Finished steps keep their recorded times.** Recording another step or a reading doesn't change them, and Undo takes back only the last one.
 - **The number of folds never changes when the forecast does.** Each stage has as many as the bake's recipe gives it.
@@ -39,7 +40,7 @@ A step's *overrun* is how far it would have to move to be clear of your unavaila
 
 - **Chilling is proposed only in stages that the recipe allows,** and never with the switch off. It can't be recorded in any other stage, either.
 - **A proposed chill lasts from an hour up to its stage's limit.** By the forecast, it leaves the dough at most 45 counter minutes past ready. Once the dough is in, only the limit still applies.
-- **With no wanted time, chills are proposed only if they lessen the total overrun.**
+- **With no wanted time, a new plan proposes chills only if they lessen the total overrun.** So does any plan before a bake.
 - **What chilling saves is just what you'd see by turning the switch off,** with the same start. That goes for the minutes saved, the steps that lose their warnings, and when the bread would otherwise be ready.
 
 **Dough that's in the fridge**
@@ -73,6 +74,7 @@ These are only tested:
 - that a proposed chill has a trip in unavailable hours only straight after another step, or when it's due now
 - that a chill is found when one would help, and that the search finds the least overrun, which is compared with a slow list of plans for one or two chills
 - that the plan for a wanted time ranks best, which is compared with a slow list of plans, and that the start does, which is compared with every other start
+- that with no wanted time, a step that's due stays due, which is compared with a slow list of plans
 - that the plan for a wanted time doesn't fidget, and when the start is picked again
 - what the page says of a late first reading, of a jar that has fallen, and of a clock that was put back
 - that readings are asked for at all, and which absence a warning names
@@ -100,6 +102,8 @@ Before it settles for a warning, it also tries going in or out in the last five 
 
 A step's **overrun** is the fewest minutes that it would have to move, earlier or later, to be wholly outside your unavailable hours, counted up to a day at most. Finished steps have none. When the page finds no clear plan, it shows the one with the least total overrun of those that it tries, however many warnings that has. So a chill is proposed when it lessens the total, and if warnings remain, the fridge notice says by how much. A tie goes to the plan with no proposed chills, then to fewer warnings, and then to the earlier bread, with penalties for each chill, for hurried folds and for over-ripening.
 
+**During a bake, the plan stands.** It's made when you record a step or a reading, or come back from an absence, and stands until its next step is due. That step then stays due, with one reminder, and the rest follow the clock. It's put off or dropped only if that lessens the overrun, or if a rule about chills requires it. So once a step is overdue, the plan may have a chill that lessens nothing, if that's what keeps the step due. The plan goes by your present hours and fridge switch, as if you'd had them when it was made, and is the same after a reload.
+
 When a proposed chill is due, the fridge notice reads, say, "Chill the dough now, until 7:00 AM tomorrow." When the notice has several stays, each after the first names its stage, as in "After Shape, chill the dough from…".
 
 ## When you want the bread
@@ -118,7 +122,7 @@ So a chill may be proposed just to hold the bread, and the fridge notice then sa
 
 One line, on every screen, reads, say, "Ready at 6:00 PM Saturday, 1 h before you want it.", or ends "just when you want it." or "2 h after you want it." The last looks like a warning, but isn't counted among the steps that land badly. Your time is marked on the day strips, and its day gets a strip if it had none.
 
-**The plan doesn't fidget.** It's made when you set the time, record a step or a reading, or come back from an absence, and stands until its next step is due. That step then stays due, and those after it follow the clock. It's put off or dropped only if that lessens the overrun, keeps the bread from being late, or keeps to a limit on chilling. Keeping overrun and over-ripening down comes first, so a step does come due early if waiting would add to either, compared with having no wanted time.
+**This plan doesn't fidget either.** It's made when you set the time, record a step or a reading, or come back from an absence, and stands until its next step is due. That step then stays due, and those after it follow the clock. It's put off or dropped only if that lessens the overrun, keeps the bread from being late, or keeps to a limit on chilling. Keeping overrun and over-ripening down comes first, so a step does come due early if waiting would add to either, compared with having no wanted time.
 
 **The start.** Before a bake, the page picks the start by the same ranking, from now and each half hour up to your time or through the next 24 hours, whichever is longer. It picks again when you change the time, your hours, the recipe or the switch, or press "Find a start that fits my hours", which is also offered when the bread would be late. Otherwise the start stays, and is due now once it has passed. The slider covers twelve hours either side of the pick, but not the past, and the start has a reminder. Clearing the time brings back the start that you had without it. Picking runs off the page's thread, and takes a few tenths of a second at most for the usual recipes, and a second or two for the largest.
 
@@ -179,7 +183,7 @@ If the clock has been put back to before the stage's last reading, a new one is 
 ## Its limits
 
 - Without a wanted time, the start that you chose has no reminder. Reminders then begin after the first step.
-- With a wanted time, a step that you were late for, and that was then put off, can come due again before its new time, if it once more costs no overrun.
+- With or without a wanted time, a step that you were late for, and that was then put off, can come due again before its new time, if it once more costs no overrun.
 - If more than two stages can be chilled, chills are tried from only the most promising starts.
 - "Leave it another hour" works out the plan before the press as well as after it. For the largest recipe, that holds the page up for three or four seconds.
 - The last stage has no "Chill it now", since there are no step buttons once the last step is recorded.

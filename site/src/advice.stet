@@ -94,7 +94,7 @@ fn standing_plan(
   plan_at(bake, hours, now, began, uses_fridge, wanted)
 }
 
-// A plan that was `made` earlier in a bake is still good while none of its steps is due.
+// A plan that was `made` earlier in a bake is still good while none of its steps is overdue.
 proof fn still_keeps_its_promises(
   plan: Plan,
   bake: Bake,
@@ -104,7 +104,7 @@ proof fn still_keeps_its_promises(
   now: Int,
 ) {
   require keeps_its_promises(plan, bake, hours, start, made)
-  require bake.has_begun() and made <= now and not plan.has_step_due(now)
+  require bake.has_begun() and made <= now and plan.overdue_step(now) is none
   claim keeps_its_promises(plan, bake, hours, start, now)
 
   no_stage_begins_in_the_past(plan, bake, hours, now)
@@ -147,15 +147,15 @@ fn plan_at(
 ) -> Plan {
   claim keeps_its_promises(result, bake, hours, start, now)
   claim uses_fridge or not proposes_chills(result)
-  claim wanted is not none or result == plan_afresh(bake, hours, now, start, uses_fridge)
-  claim does_no_harm(result, plan_afresh(bake, hours, now, start, uses_fridge), bake, hours)
+  claim wanted is not none or result == usual_plan(bake, hours, now, start, uses_fridge)
+  claim does_no_harm(result, usual_plan(bake, hours, now, start, uses_fridge), bake, hours)
 
-  usual = plan_afresh(bake, hours, now, start, uses_fridge)
+  usual = usual_plan(bake, hours, now, start, uses_fridge)
   time = wanted else return usual
   planned = time.last_planned(bake, hours, now)
   var due: Step? = none
   if planned < now {
-    before = plan_afresh(bake, hours, planned, start, uses_fridge)
+    before = usual_plan(bake, hours, planned, start, uses_fridge)
     kept = timely_plan(bake, hours, planned, start, uses_fridge, time.ready_by, before)
     if kept.has_step_due(now) {
       due = kept.next()?.step
@@ -166,6 +166,67 @@ fn plan_at(
   }
 
   timely_plan(bake, hours, now, start, uses_fridge, time.ready_by, usual, due)
+}
+
+// The plan when no time is wanted. A new one stands until its next step is due, and that step then
+// stays due, unless moving it lessens the overrun or the rules about chills leave no choice.
+fn usual_plan(bake: Bake, hours: Hours, now: Int, start: Int, uses_fridge: Bool) -> Plan {
+  claim keeps_its_promises(result, bake, hours, start, now)
+  claim uses_fridge or not proposes_chills(result)
+  spec as_made = plan_afresh(bake, hours, last_time_to_plan(bake, hours, now), start, uses_fridge)
+  claim if now <= (as_made.next()?.at else now) { result == as_made }
+
+  planned = last_time_to_plan(bake, hours, now)
+  new = plan_afresh(bake, hours, planned, start, uses_fridge)
+  due = new.overdue_step(now) else {
+    if planned < now {
+      proof still_keeps_its_promises(new, bake, hours, start, planned, now)
+    }
+
+    return new
+  }
+
+  best = plan_afresh(bake, hours, now, start, uses_fridge)
+  if best.has_step_due(now) and best.next()?.step == due { return best }
+  kept = plan_keeping(due, bake, hours, now, start, uses_fridge) else return best
+  if best.overrun(hours) < kept.overrun(hours) { best } else { kept }
+}
+
+// Her last step or reading, or the end of her last absence if that's later. It's now if there's no
+// bake yet.
+fn last_time_to_plan(bake: Bake, hours: Hours, now: Int) -> Int {
+  claim result <= now
+  claim bake.has_begun() or result == now
+  claim if bake.logs.first() is some(first) and first.began <= now {
+    was_last_time_to_plan(result, bake, hours, now)
+  }
+
+  recorded = bake.last_record_by(now) else return now
+  var made = now
+  while made > recorded and (hours.is_away(made) or not hours.is_away(made - 1)) { made -= 1 }
+  made
+}
+
+// The best plan in which a step that's `due` is done now. It has further chills only if they lessen
+// its overrun.
+fn plan_keeping(
+  due: Step,
+  bake: Bake,
+  hours: Hours,
+  now: Int,
+  start: Int,
+  uses_fridge: Bool,
+) -> Plan? {
+  claim if result is some(plan) {
+    keeps_its_promises(plan, bake, hours, start, now) and (uses_fridge or not proposes_chills(plan))
+  }
+
+  search = Search(outlook_for(bake, now), hours, start)
+  plain = search.best_plan_keeping(due, adds_chills: false)
+  if plain?.warnings().is_empty() == true or not uses_fridge { return plain }
+
+  chilled = search.best_plan_keeping(due, adds_chills: true) else return plain
+  if plain is some(plan) and plan.overrun(hours) <= chilled.overrun(hours) { plan } else { chilled }
 }
 
 // The best plan from `now` on when no time is wanted, whatever was planned before.
@@ -272,8 +333,8 @@ pub proof fn wanting_does_no_harm(
   // While she's unavailable, it's compared with the usual plan for the moment that it was made for.
   spec origin = bake.logs.first()?.began else start
   spec about = last_about(bake, hours, now)
-  claim does_no_harm(shown, plan_afresh(bake, hours, now, origin, uses_fridge), bake, hours)
-    or does_no_harm(shown, plan_afresh(bake, hours, about, origin, uses_fridge), bake, hours)
+  claim does_no_harm(shown, usual_plan(bake, hours, now, origin, uses_fridge), bake, hours)
+    or does_no_harm(shown, usual_plan(bake, hours, about, origin, uses_fridge), bake, hours)
 
   prove about == now or (bake.has_begun() and hours.is_unavailable(now))
 }

@@ -162,9 +162,11 @@ test "whatever the baker does, the plan is one that she could follow" (
     }
   }
 
-  // The fridge notice has a reason exactly when a chill is proposed.
-  is_proposed = plan.entries.any(entry => entry.step.chore == :chill and not entry.is_done)
-  expect is_proposed == (advice.overrun_saved > 0)
+  // When the plan is made, chilling saves some overrun exactly when a chill is proposed.
+  made = last_time_to_plan(bake, hours, now)
+  new = advise(bake, hours, made, made, uses_fridge: true)
+  is_proposed = new.plan.entries.any(entry => entry.step.chore == :chill and not entry.is_done)
+  expect is_proposed == (new.overrun_saved > 0)
 }
 
 fn chills(plan: Plan) -> List<Chill> { plan.timings.filter_map(timing => timing.warmth.chill) }

@@ -102,6 +102,26 @@ pub fn Search.best_plan(self, adds_chills: Bool) -> Plan {
   @lay_out_route(routes[0])
 }
 
+// The same, among the plans in which a step that's `due` is done now. It's none if the rules about
+// chills leave no such plan.
+pub fn Search.best_plan_keeping(self, due: Step, adds_chills: Bool) -> Plan? {
+  claim if result is some(plan) {
+    plan.entries.all(entry => ends_its_stay_well(entry, @outlook.bake, @hours, @outlook.now))
+      and chills_within_limits(plan.timings, @outlook.bake, @outlook.needs)
+  }
+
+  var routes = @routes(adds_chills, :round_and_clear, due)
+  if routes.is_empty() { routes = @routes(adds_chills, :with_edges, due) }
+  @lay_out_route(try routes.first())
+}
+
+// Whether a stage's timing moves the step that's due, or leaves it out.
+fn Search.puts_off(self, due: Step?, index: Int, timing: Timing) -> Bool {
+  step = due else return false
+  if step.stage == index + 1 { return timing.end > @outlook.now }
+  step.stage == index and timing.time_of(step.chore) != @outlook.now
+}
+
 fn Search.lay_out_route(self, route: Route) -> Plan {
   proved require @has_wishes_for(route, @outlook.needs.size, true)
 
@@ -110,12 +130,13 @@ fn Search.lay_out_route(self, route: Route) -> Plan {
   plan
 }
 
-// Routes through the whole bake, with the best first.
-fn Search.routes(self, adds_chills: Bool, pass: Pass) -> List<Route> {
+// Routes through the whole bake that put off no step that's `due`, with the best first.
+fn Search.routes(self, adds_chills: Bool, pass: Pass, due: Step? = none) -> List<Route> {
   claim result.all(route => @has_wishes_for(route, @outlook.needs.size, adds_chills))
 
-  // The second pass never gives up, so there's always a plan to show.
-  claim pass == :round_and_clear or not result.is_empty()
+  // With no step to keep due, the second pass never gives up, so there's always a plan to show.
+  spec may_give_up = pass == :round_and_clear or due is not none
+  claim may_give_up or not result.is_empty()
 
   var routes: List<Route> = [Route { end: @start, tally: @tally_beginning(Tally {}, 0, @start) }]
   for index in 0..@outlook.needs.size {
@@ -126,22 +147,19 @@ fn Search.routes(self, adds_chills: Bool, pass: Pass) -> List<Route> {
     // the same half hour is near enough.
     var best = Map<Int, Route>()
     for routes_tried, route in routes {
-      invariant pass == :round_and_clear or routes_tried == 0 or best.size > 0
+      invariant may_give_up or routes_tried == 0 or best.size > 0
       invariant every _, kept in best { @has_wishes_for(kept, index + 1, adds_chills) }
 
       // Stays that begin together come shortest first, so once one spoils the dough, the rest do.
       var spoiled_from: Int? = none
       for tried, wish in @choices(index, route.end, adds_chills, has_edges: pass == :with_edges) {
-        invariant if tried == 0 {
-          spoiled_from is none
-        } else {
-          pass == :round_and_clear or best.size > 0
-        }
+        invariant if tried == 0 { spoiled_from is none } else { may_give_up or best.size > 0 }
 
         invariant every _, kept in best { @has_wishes_for(kept, index + 1, adds_chills) }
 
         if wish is some(chill) and spoiled_from == chill.from { continue }
         timing = @outlook.time_stage(index, route.end, wish)
+        if @puts_off(due, index, timing) { continue }
         tally = @tally_stage(route.tally, index, timing) else {
           spoiled_from = wish?.from
           continue

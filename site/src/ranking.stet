@@ -74,11 +74,6 @@ fn Tally.with_chill(self) -> Tally {
   Tally { ..self, chills: @chills + 1, cost: @cost + cost_of_chill }
 }
 
-// Whether this stage has the step that's due, and moves it or leaves it out.
-fn Search.puts_off(self, goal: Goal, index: Int, timing: Timing) -> Bool {
-  goal.due is some(due) and due.stage == index and timing.time_of(due.chore) != @outlook.now
-}
-
 pub fn Search.rank(self, goal: Goal, plan: Plan) -> Rank {
   proved require plan.timings.size == @outlook.needs.size
   proved require chills_within_limits(plan.timings, @outlook.bake, @outlook.needs)
@@ -86,7 +81,7 @@ pub fn Search.rank(self, goal: Goal, plan: Plan) -> Rank {
   var tally = @tally_beginning(Tally {}, 0, @start)
   for index, timing in plan.timings {
     tally = @tally_stage(tally, index, timing) else panic("no plan has a chill that spoils")
-    if @puts_off(goal, index, timing) { tally.puts_off = true }
+    if @puts_off(goal.due, index, timing) { tally.puts_off = true }
   }
 
   @hope(goal, tally, plan.finish(), Leeway {})
@@ -237,7 +232,7 @@ fn Search.next_routes(
       continue
     }
 
-    if @puts_off(goal, index, timing) { tally.puts_off = true }
+    if @puts_off(goal.due, index, timing) { tally.puts_off = true }
     found.push(Route {
       wishes: route.wishes + [wish],
       end: timing.end,
