@@ -1,5 +1,8 @@
-import test_tabs { css }
+import json
+import test_tabs { BrowserTab, css }
 import ./baker { open_after_work, shown, steps }
+import ./hours { usual_absences }
+import ./kitchen { Kitchen }
 
 with test_tabs
 
@@ -49,4 +52,46 @@ test "hours can be removed" {
   tab.click("Remove Work")
   tab.click("Remove")
   expect tab.is_visible("You're free round the clock.")
+}
+
+fn open_hours() -> BrowserTab {
+  tab = open_after_work()
+  tab.click("My hours")
+  tab
+}
+
+fn save_hours(tab: BrowserTab, absences: List<Absence>, is_heard: Bool) {
+  tab.store(:local, "kitchen", json.encode(Kitchen { absences }), is_heard: is_heard)
+}
+
+fn saved_hours(tab: BrowserTab) -> List<Absence> {
+  json.decode<Kitchen>(tab.stored(:local, "kitchen") else "").absences
+}
+
+fn says_why(tab: BrowserTab) -> Bool {
+  tab.is_visible("That has changed in another tab, so nothing was done.")
+}
+
+test "an edit to Sleep, in a tab that hasn't heard that it's gone, leaves Work alone" {
+  tab = open_hours()
+  save_hours(tab, [usual_absences[1]], is_heard: false)
+  match each(0..3) {
+    0 => tab.type("Sleep until", "06:00")
+    1 => tab.type("Name of Sleep", "Bed")
+    else => tab.click("Sleep on Monday")
+  }
+
+  tab.press("enter")
+  expect saved_hours(tab) == [usual_absences[1]] and says_why(tab)
+  expect tab.value("Work until") == "17:00" and tab.count(css(".absence")) == 1
+}
+
+test "a name that's half typed when another tab removes its hours isn't given to the next" {
+  (typing, other) = (open_hours(), open_hours())
+  typing.type("Name of Sleep", "Sleepin")
+  other.click("Remove Sleep")
+  other.click("Remove")
+  typing.press("enter")
+  expect saved_hours(typing) == [usual_absences[1]] and says_why(typing)
+  expect typing.value("Name of Work") == "Work"
 }
