@@ -1,5 +1,5 @@
 import json
-import test_tabs { BrowserTab, css }
+import test_tabs { BrowserTab, css, wait }
 import ./baker { open_after_work, shown, steps }
 import ./hours { usual_absences }
 import ./kitchen { Kitchen }
@@ -94,4 +94,64 @@ test "a name that's half typed when another tab removes its hours isn't given to
   typing.press("enter")
   expect saved_hours(typing) == [usual_absences[1]] and says_why(typing)
   expect typing.value("Name of Work") == "Work"
+}
+
+// Every control that edits some hours.
+table Edit | control: Str           | typed: Str {
+  name     | ".label"               | "Choir"
+  from     | "[aria-label$=from]"   | "05:00"
+  until    | "[aria-label$=until]"  | "06:00"
+  day      | "[aria-label$=Sunday]" | ""
+}
+
+fn Edit.applied_to(self, absence: Absence) -> Absence {
+  match self {
+    :name => Absence { ..absence, label: "Choir" }
+    :from => Absence { ..absence, from: 5 * 60 }
+    :until => Absence { ..absence, to: 6 * 60 }
+    :day if absence.days.has(6) => Absence { ..absence, days: absence.days.filter(day => day != 6) }
+    :day => Absence { ..absence, days: absence.days + [6] }
+  }
+}
+
+// The first four are shown at first, and two of those are alike. Another tab may save the others.
+const numbered_hours: List<Absence> = usual_absences + [
+  new_absence,
+  new_absence,
+  Absence { ..new_absence, label: "Gym" },
+  Absence { ..usual_absences[1], to: 18 * 60 },
+]
+
+// What another tab leaves: the same, each one removed, one added, and some replaced.
+const later_lists: List<List<Int>> = [
+  [0, 1, 2, 3], [1, 2, 3], [0, 2, 3], [0, 1, 3], [0, 1, 2], [], [0, 1, 2, 3, 4], [1, 2, 3, 4],
+  [0, 5, 2, 3], [0, 1, 4, 3],
+]
+
+test "whatever another tab does, an edit changes just its own hours, or nothing and says why" {
+  set_time_limit(120s)
+  (change, row, is_heard) = (Edit.all[each(0..Edit.all.size)], each(0..4), each(false, true))
+  control = css(".absence:nth-of-type({row + 1}) {change.control}")
+
+  // A press takes no time, so nothing can be heard in the middle of it.
+  if change == :day and is_heard { return }
+  tab = open_hours()
+  for numbers in later_lists {
+    save_hours(tab, numbered_hours[..4], is_heard: true)
+    if change != :day { tab.type(control, change.typed) }
+    var expected = numbers.map(number => numbered_hours[number])
+    save_hours(tab, expected, is_heard)
+    if change == :day { tab.click(control) } else { tab.press("enter") }
+
+    // Only hours that are alike can't be found again in a list that has changed.
+    is_same = numbers == [0, 1, 2, 3]
+    place = if is_same or row < 2 { numbers.find(row) } else { none }
+    if place is some(index) { expected[index] = change.applied_to(expected[index]) }
+    expect saved_hours(tab) == expected and says_why(tab) == (place is none)
+    expect tab.count(css(".absence")) == numbers.size
+
+    // Her next keys can't go to other hours either.
+    expect tab.count(css(".absence :focus")) == if is_same { 1 } else { 0 }
+    wait(6s)
+  }
 }
