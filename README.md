@@ -63,7 +63,8 @@ Those last two are checked on every plan that the search finds, and one that fai
 
 - A bake loses a reading only if you remove it, correct it in the same minute, or undo its stage.
 - A reading from before the stage's last one is refused, so it can't take the place of the first.
-- Saving or deleting a recipe, or removing some hours, is refused if they've changed since you saw them, and loses no other recipe or hours. Editing hours has no such check.
+- Saving or deleting a recipe, or removing some hours, is refused if they've changed since you saw them, and loses no other recipe or hours.
+- **An edit to some hours never changes other hours.** It's saved if the list is as you saw it, or if those hours are unchanged and no others are or were just like them. Otherwise nothing changes.
 - A wanted time is accepted just when it's in the next seven days, and neither a step nor Undo changes it.
 - The day strips show as much of the bake as fits in a week, including today or the nearest day to it.
 
@@ -83,7 +84,7 @@ These are only tested:
 - that the rest of the plan from a time that you chose is the one that you'd get by taking the dough out then
 - that a step, a height or another hour goes by the real time, even if the device has just slept, or slept with a question open
 - that editing a recipe leaves a bake that's under way alone
-- that each question, and the form for a stage, changes only what it was about, whatever another tab has done
+- that each question, the form for a stage, and each field and day under My hours changes only what it was about, whatever another tab has done
 - that the page plans from the saved bake, your hours and the clock
 - all that the page draws, its controls, saving, two tabs at once, and reminders
 
@@ -201,7 +202,7 @@ If the clock has been put back to before the stage's last reading, a new one is 
 - Dough is chilled at most once in a stage, after its folds. A proposed chill takes the dough no more than 45 counter minutes past ready.
 - Chilled dough rises at a twelfth of its pace, and takes 45 minutes to go cold or to wake up. Those are rules of thumb, and weren't measured.
 - A proof stretches or shrinks as the last measured rise did, by up to a factor of two. It doesn't stretch if that jar has fallen.
-- If another tab changes a bake, a recipe or some hours while a question or a form about them is open, the answer does nothing, and the page says so. A stage that you were writing stays in its form until you cancel.
+- If another tab changes a bake, a recipe or some hours while a question or a form about them is open, the answer does nothing, and the page says so. A stage that you were writing stays in its form until you cancel. An edit to hours that another tab has changed or removed does nothing either, and the page says so. While you're typing a name there, the list doesn't follow other tabs.
 - If the device changes its time zone, the times and the warnings follow together, within a minute. That was only tried by hand, in Chromium.
 - A browser that's killed can lose the last minute of what was saved.
 - Reminders only come while the page is open, and a phone may put it to sleep.

@@ -41,6 +41,18 @@ spec fn Absence.includes(self, local: Int) -> Bool {
     and (@from == @to or minutes_in < (@to - @from).floor_mod(1440))
 }
 
+// Where the hours that were `seen` at `index` are in the `latest` list. If that has changed, they're
+// known by their name, times and days, so they're lost if they've changed or others are just alike.
+pub fn find_again(seen: [Absence], index: Int, latest: [Absence]) -> Int? {
+  if latest == seen { return index }
+  sought = seen[index]
+  if seen.count(other => other == sought) > 1 or latest.count(other => other == sought) > 1 {
+    return none
+  }
+
+  latest.find(sought)
+}
+
 pub data Hours { absences: List<Absence>, zone: Zone = Zone {} }
 
 // What the claims mean by unavailable. It shares no code with the page, so a slip there can't hide.

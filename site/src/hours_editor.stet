@@ -3,7 +3,7 @@ import icons { Icon }
 import locale
 import time { TimeOfDay }
 import widgets/dialog
-import ./hours { Absence, MinuteOfDay, Weekday }
+import ./hours { Absence, MinuteOfDay, Weekday, find_again }
 import ./state
 import ./words { span }
 
@@ -13,10 +13,38 @@ fn time_of(minute: Int) -> TimeOfDay { TimeOfDay.from_ms_since_midnight(minute *
 
 fn minute_of(at: TimeOfDay) -> MinuteOfDay { at.hour * 60 + at.minute }
 
-fn change(index: Int, make_change: pure fn(edit Absence)) {
-  state.change_kitchen(it => if edit it.absences.get(index) is some(absence) {
-    make_change(edit absence)
-  })
+// A row's fields stay with its hours, or go with them, so the focus never passes to other hours.
+data Row { key id: Int, absence: Absence }
+
+var rows: List<Row> = []
+var next_id = 0
+var is_typing = false
+
+live listed = @rows.map(row => row.absence)
+
+// The rows hold still while she types, so that her edit is judged by the hours that she made it on.
+task follow_saved_hours {
+  run while @listed != state.kitchen.absences and not @is_typing
+
+  saved = state.kitchen.absences
+  var fresh =
+    List.filled_by(saved.size, place => Row { id: @next_id + place, absence: saved[place] })
+  for index, row in @rows {
+    if find_again(@listed, index, saved) is some(place) { fresh[place] = row }
+  }
+
+  @rows = fresh
+  @next_id += saved.size
+}
+
+fn change(index: Int, make_change: fn(edit Absence)) {
+  @is_typing = false
+  seen = @listed
+  var changed = seen[index]
+  make_change(edit changed)
+  if state.change_kitchen_as_seen(it => it.replace_absence(seen, index, changed)) {
+    @rows[index].absence = changed
+  }
 }
 
 // A blank name would make a warning that says nothing, so the old one stays.
@@ -46,14 +74,17 @@ fn summary(absence: Absence) -> Text {
 }
 
 pub view HoursEditor() {
+  // A name that was half typed goes with its field.
+  task forget_typing { @is_typing = false }
+
   <section class="panel lead" aria-label="Unavailable hours" tabindex="-1">
     <h2>"When are you unavailable?"</h2>
     <p class="muted">
       "The plan keeps hands-on steps out of these hours, or warns you if it can't."
     </p>
-    if state.kitchen.absences.is_empty() { <p>"You're free round the clock."</p> }
-    for index, absence in state.kitchen.absences key index {
-      <AbsenceFields index={index} absence={absence}/>
+    if @rows.is_empty() { <p>"You're free round the clock."</p> }
+    for index, row in @rows {
+      <AbsenceFields index={index} absence={row.absence}/>
     }
     <div class="row">
       <button on.click={state.change_kitchen(it => it.absences.push(new_absence))}>
@@ -66,7 +97,13 @@ pub view HoursEditor() {
 view AbsenceFields(index: Int, absence: Absence) {
   name = absence.label
 
-  <div class="absence" role="group" aria-label={name}>
+  <div
+    class="absence"
+    role="group"
+    aria-label={name}
+    on.input={@is_typing = true}
+    on.focusout={@is_typing = false}
+  >
     <div class="row">
       <input
         class="label"

@@ -96,19 +96,19 @@ test "a name that's half typed when another tab removes its hours isn't given to
   expect typing.value("Name of Work") == "Work"
 }
 
-// Every control that edits some hours.
-table Edit | control: Str           | typed: Str {
-  name     | ".label"               | "Choir"
-  from     | "[aria-label$=from]"   | "05:00"
-  until    | "[aria-label$=until]"  | "06:00"
-  day      | "[aria-label$=Sunday]" | ""
+// Every control that edits some hours, and the key that saves the edit.
+table Edit | control: Str           | last_key: Str {
+  name     | ".label"               | "enter"
+  from     | "[aria-label$=from]"   | "down"
+  until    | "[aria-label$=until]"  | "down"
+  day      | "[aria-label$=Sunday]" | "enter"
 }
 
 fn Edit.applied_to(self, absence: Absence) -> Absence {
   match self {
     :name => Absence { ..absence, label: "Choir" }
-    :from => Absence { ..absence, from: 5 * 60 }
-    :until => Absence { ..absence, to: 6 * 60 }
+    :from => Absence { ..absence, from: absence.from - 60 }
+    :until => Absence { ..absence, to: absence.to - 60 }
     :day if absence.days.has(6) => Absence { ..absence, days: absence.days.filter(day => day != 6) }
     :day => Absence { ..absence, days: absence.days + [6] }
   }
@@ -133,25 +133,27 @@ test "whatever another tab does, an edit changes just its own hours, or nothing 
   (change, row, is_heard) = (Edit.all[each(0..Edit.all.size)], each(0..4), each(false, true))
   control = css(".absence:nth-of-type({row + 1}) {change.control}")
 
-  // A press takes no time, so nothing can be heard in the middle of it.
-  if change == :day and is_heard { return }
+  // Only a name waits for Enter, so nothing can be heard in the middle of the others.
+  if is_heard and change != :name { return }
   tab = open_hours()
   for numbers in later_lists {
     save_hours(tab, numbered_hours[..4], is_heard: true)
-    if change != :day { tab.type(control, change.typed) }
+    if change == :name { tab.type(control, "Choir") } else { tab.focus(control) }
     var expected = numbers.map(number => numbered_hours[number])
     save_hours(tab, expected, is_heard)
-    if change == :day { tab.click(control) } else { tab.press("enter") }
+    tab.press(change.last_key)
 
     // Only hours that are alike can't be found again in a list that has changed.
-    is_same = numbers == [0, 1, 2, 3]
-    place = if is_same or row < 2 { numbers.find(row) } else { none }
+    place = if numbers == [0, 1, 2, 3] or row < 2 { numbers.find(row) } else { none }
     if place is some(index) { expected[index] = change.applied_to(expected[index]) }
     expect saved_hours(tab) == expected and says_why(tab) == (place is none)
     expect tab.count(css(".absence")) == numbers.size
 
-    // Her next keys can't go to other hours either.
-    expect tab.count(css(".absence :focus")) == if is_same { 1 } else { 0 }
+    // Her next keys go to the same hours, or nowhere.
+    for index in 0..numbers.size {
+      expect (tab.count(css(".absence:nth-of-type({index + 1}) :focus")) == 1) == (place == index)
+    }
+
     wait(6s)
   }
 }

@@ -3,7 +3,7 @@ import json { Json }
 import ./advice { advise, likely_start }
 import ./bake { Bake, Reading, StageLog, Step }
 import ./cookbook { usual_recipes }
-import ./hours { Absence, Hours, usual_absences }
+import ./hours { Absence, Hours, find_again, usual_absences }
 import ./jar { jar_in }
 import ./lie_in { a_press_puts_it_off, later_time_out }
 import ./promises { is_put_off }
@@ -65,6 +65,27 @@ pub fn Kitchen.remove_absence(edit self, seen: Absence) -> Bool {
 
   index = @absences.find(seen) else return false
   _ = @absences.remove(index)
+  true
+}
+
+// Replaces the hours at `index` in the list that she has `seen`, if they can be found again.
+pub fn Kitchen.replace_absence(edit self, seen: [Absence], index: Int, changed: Absence) -> Bool {
+  require 0 <= index < seen.size
+  spec before = old @absences
+  spec has_one_match =
+    seen.count(other => other == seen[index]) == 1 and before.count(other => other == seen[index]) == 1
+  claim result == (before == seen or has_one_match)
+  claim result or identical(self, old self)
+
+  // An edit to some hours never changes other hours.
+  claim @absences.size == before.size
+  claim every place, absence in before {
+    is_hers = if before == seen { place == index } else { absence == seen[index] }
+    @absences[place] == if result and is_hers { changed } else { absence }
+  }
+
+  place = find_again(seen, index, @absences) else return false
+  @absences[place] = changed
   true
 }
 
