@@ -40,7 +40,7 @@ A step's *overrun* is how far it would have to move to be clear of your unavaila
 
 - **Chilling is proposed only in stages that the recipe allows,** and never with the switch off. It can't be recorded in any other stage, either.
 - **A proposed chill lasts from an hour up to its stage's limit.** By the forecast, it leaves the dough at most 45 counter minutes past ready. Once the dough is in, only the limit still applies.
-- **With no wanted time, a new plan proposes chills only if they lessen the total overrun.** So does any plan before a bake.
+- **With no wanted time, chills are proposed only if they lessen the total overrun when the plan is made.** That leaves out a plan whose step is overdue, since keeping that step due comes first.
 - **What chilling saves is just what you'd see by turning the switch off,** with the same start. That goes for the minutes saved, the steps that lose their warnings, and when the bread would otherwise be ready.
 
 **Dough that's in the fridge**
@@ -184,7 +184,7 @@ If the clock has been put back to before the stage's last reading, a new one is 
 ## Its limits
 
 - Without a wanted time, the start that you chose has no reminder. Reminders then begin after the first step.
-- With or without a wanted time, a step that you were late for, and that was then put off, can come due again before its new time, if it once more costs no overrun.
+- With or without a wanted time, a step that you were late for, and that was then put off or dropped, can come due again sooner than the plan said, if it once more costs no overrun.
 - If more than two stages can be chilled, chills are tried from only the most promising starts.
 - "Leave it another hour" works out the plan before the press as well as after it. For the largest recipe, that holds the page up for three or four seconds.
 - The last stage has no "Chill it now", since there are no step buttons once the last step is recorded.
@@ -193,12 +193,11 @@ If the clock has been put back to before the stage's last reading, a new one is 
 
 ## What the spec left open
 
-- **For the owner:** should "Leave it another hour" be able to go into your unavailable hours, with a warning, or past the recipe's limit? For now it can't, since the page promises that neither happens.
 - If dough that's in the fridge could come out at the edge of an absence with no warnings, that comes before a clear plan at round times that needs another chill, since the chill would lessen nothing.
 - A bake keeps the recipe that it began with. Changes to your hours apply at once.
 - Unavailable hours repeat weekly, and belong to the day on which they begin. Equal start and end times mean 24 hours.
 - A recorded time is when the step began. If the page asks whether you mean it, that's when you answer. An overdue step is due now, and pushes back those that follow.
-- A fold or a trip to the fridge takes five minutes. Folds can't be skipped. They close up to 15 minutes apart if the dough races or has to be chilled.
+- A fold or a trip to the fridge takes five minutes. Folds can't be skipped. They close up to 15 minutes apart if the dough races or has to be chilled, or to fit a wait that's too short for them.
 - Dough is chilled at most once in a stage, after its folds. A proposed chill takes the dough no more than 45 counter minutes past ready.
 - Chilled dough rises at a twelfth of its pace, and takes 45 minutes to go cold or to wake up. Those are rules of thumb, and weren't measured.
 - A proof stretches or shrinks as the last measured rise did, by up to a factor of two. It doesn't stretch if that jar has fallen.
