@@ -41,8 +41,9 @@ spec fn Absence.includes(self, local: Int) -> Bool {
     and (@from == @to or minutes_in < (@to - @from).floor_mod(1440))
 }
 
-// Where the hours that were `seen` at `index` are in the `latest` list. If that has changed, they're
-// known by their name, times and days, so they're lost if they've changed or others are just alike.
+// Where the hours that were `seen` at `index` are in the `latest` list. If that has changed,
+// they're known by their name, times and days, so they're lost if they've changed or others are
+// just alike.
 pub fn find_again(seen: [Absence], index: Int, latest: [Absence]) -> Int? {
   if latest == seen { return index }
   sought = seen[index]

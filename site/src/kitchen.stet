@@ -72,8 +72,8 @@ pub fn Kitchen.remove_absence(edit self, seen: Absence) -> Bool {
 pub fn Kitchen.replace_absence(edit self, seen: [Absence], index: Int, changed: Absence) -> Bool {
   require 0 <= index < seen.size
   spec before = old @absences
-  spec has_one_match =
-    seen.count(other => other == seen[index]) == 1 and before.count(other => other == seen[index]) == 1
+  spec has_one_match = seen.count(other => other == seen[index]) == 1
+    and before.count(other => other == seen[index]) == 1
   claim result == (before == seen or has_one_match)
   claim result or identical(self, old self)
 
