@@ -125,7 +125,7 @@ One line, on every screen, reads, say, "Ready at 6:00 PM Saturday, 1 h before yo
 
 **This plan doesn't fidget either.** It's made when you set the time, record a step or a reading, or come back from an absence, and stands until its next step is due. That step then stays due, and those after it follow the clock. It's put off or dropped only if that lessens the overrun, keeps the bread from being late, or keeps to a limit on chilling. Keeping overrun and over-ripening down comes first, so a step does come due early if waiting would add to either, compared with having no wanted time.
 
-**The start.** Before a bake, the page picks the start by the same ranking, from now and each half hour up to your time or through the next 24 hours, whichever is longer. It picks again when you change the time, your hours, the recipe or the switch, or press "Find a start that fits my hours", which is also offered when the bread would be late. Otherwise the start stays, and is due now once it has passed. The slider covers twelve hours either side of the pick, but not the past, and the start has a reminder. Clearing the time brings back the start that you had without it. Picking runs off the page's thread, and takes a few tenths of a second at most for the usual recipes, and a second or two for the largest.
+**The start.** Before a bake, the page picks the start by the same ranking, from now and each half hour up to your time or through the next 24 hours, whichever is longer. It picks again when you change the time, your hours, the recipe or the switch, or press "Find a start that fits my hours", which is also offered when the bread would be late. Otherwise the start stays, and is due now once it has passed. The slider covers twelve hours either side of the pick, but not the past, and the start has a reminder. Clearing the time brings back the start that you had without it. Picking runs off the page's thread.
 
 ## While you're unavailable
 
@@ -190,6 +190,12 @@ If the clock has been put back to before the stage's last reading, a new one is 
 - The last stage has no "Chill it now", since there are no step buttons once the last step is recorded.
 - Round times go by UTC, so in Nepal the dough comes out at 5:15 PM and not 5:00.
 - The five minutes in which you put the dough in don't count as a free time to take it out.
+- A minute after your last free five minutes begin, chilled dough waits for its limit, even if that's in an absence.
+- A reading is removed with no question, and can't be entered again.
+- After a reload, the chime may be silent until you click in the page.
+- The fridge switch is on again for each new bake.
+- When the clocks go back, a step can't be backdated into the second of the repeated hour.
+- Picking a start takes a few tenths of a second at most for the usual recipes, but it took 8 seconds for one recipe with two long chills and a time a week off.
 
 ## What the spec left open
 
