@@ -184,6 +184,17 @@ test "presses stop at her last free time, if she's away from then until the limi
     == ["You have no later free time within the recipe's 16 hours."]
 }
 
+test "a minute after her last free five minutes begin, the dough waits for its limit, in Work" {
+  set_time_limit(120s)
+  tab = put_to_bed()
+  for _ in 0..2 { tab.click(leave_it) }
+  wait(10h)
+  expect notice(tab) == "Take the dough out of the fridge now."
+  wait(1m)
+  expect notice(tab) == "Leave the dough in the fridge until 2:55 PM today."
+  expect shown(tab, ".warnings li")[0] == "Out of the fridge at 2:55 PM today runs into Work."
+}
+
 test "a press goes as far as the limit, and dough that's at it or past it stays due" {
   minutes_left = each(20, 1, 0, -1)
   tab = open_chilled(120 - minutes_left, 2)

@@ -88,6 +88,19 @@ test "without the fridge, each step in the night is warned of, in a notice and i
   expect tab.count(css(".warnings")) == 0
 }
 
+test "the fridge switch is on again once a bake is abandoned" {
+  tab = open_after_work()
+  tab.click("Propose chilling when it helps")
+  tab.click("Mix now")
+  expect shown(tab, ".fridge strong") == ["The dough stays on the counter."]
+  expect tab.count(css(".step.clash")) == 3 and not tab.is_checked("Propose chilling when it helps")
+  tab.click("Abandon this bake")
+  tab.click("Abandon")
+  expect tab.count(css(".step.clash")) == 0 and tab.is_checked("Propose chilling when it helps")
+  expect shown(tab, ".fridge strong")[0]
+    == "Chill the dough from 9:45 PM today until 7:00 AM tomorrow."
+}
+
 test "a warning appears by itself when neglected folds slide into the night" {
   tab = open_after_work()
   tab.click("Mix now")

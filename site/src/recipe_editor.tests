@@ -1,5 +1,6 @@
 import test_tabs { css }
-import ./baker { open_after_work, shown, steps }
+import ./baker { open_after_work, open_at, shown, steps, steps_to_do }
+import ./week { saturday }
 
 with test_tabs
 
@@ -16,6 +17,24 @@ test "an edited stage changes the schedule, and is saved" {
   tab.reload()
   expect steps(tab)[..4]
     == ["6:00 PM Mix", "6:35 PM Fold 1 of 2", "6:55 PM Fold 2 of 2", "7:15 PM Shape"]
+}
+
+test "folds close up to fit a wait that's too short for them" {
+  tab = open_at(saturday(8))
+  tab.click("Recipe")
+  tab.click("Edit Mix")
+  tab.type("Minutes to wait", "60")
+  tab.click("Save stage")
+  expect steps_to_do(tab) == [
+    "8:00 AM Mix",
+    "8:30 AM Fold 1 of 4",
+    "8:45 AM Fold 2 of 4",
+    "9:00 AM Fold 3 of 4",
+    "9:15 AM Fold 4 of 4",
+    "9:20 AM Shape",
+    "11:35 AM Preheat",
+    "12:20 PM Bake",
+  ]
 }
 
 test "a recipe that forbids the fridge gets warnings in place of chills" {

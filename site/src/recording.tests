@@ -1,12 +1,14 @@
 import json
 import test_tabs { css, role, wait }
 import ./bake { Bake }
-import ./baker { log_height, open_after_work, open_at, open_in, opened_at, shown, steps }
+import ./baker {
+  log_height, open_after_work, open_at, open_folded, open_in, opened_at, shown, steps, steps_to_do,
+}
 import ./cookbook { country_loaf }
 import ./hours { Absence }
 import ./kitchen { Batch, Kitchen }
 import ./recipe { Recipe, Stage }
-import ./week { monday }
+import ./week { monday, saturday }
 
 with test_tabs
 
@@ -208,4 +210,35 @@ test "the question, and the line of a step that's under way, name any absence th
       == (from < step.minutes and to > minute)
     wait(1m)
   }
+}
+
+test "a Mix can be backdated by a week and no more, and what's left is planned for today" {
+  tab = open_at(saturday(8))
+  tab.click("I did it earlier…")
+  tab.type("Started at", "2027-03-06T07:59")
+  tab.click("Record it")
+  expect shown(tab, "dialog p") == ["That's more than a week ago."] and steps(tab, ".done") == []
+  tab.type("Started at", "2027-03-06T08:00")
+  tab.click("Record it")
+  expect steps(tab, ".done") == ["8:00 AM Mix"]
+  expect shown(tab, ".schedule .day").map(day => day.lower_ascii()) == ["mar 6", "today"]
+  expect steps_to_do(tab) == [
+    "8:00 AM Fold 1 of 4",
+    "8:15 AM Fold 2 of 4",
+    "8:30 AM Fold 3 of 4",
+    "8:45 AM Fold 4 of 4",
+    "8:50 AM Shape",
+    "11:05 AM Preheat",
+    "11:50 AM Bake",
+  ]
+}
+
+test "a chill that the plan doesn't call for is questioned, and then ended as soon as it can be" {
+  tab = open_folded(saturday(8))
+  wait(45m)
+  tab.click("Chill it now")
+  expect shown(tab, "dialog p") == ["The plan doesn't call for it."]
+  tab.click("Go ahead")
+  expect steps_to_do(tab)
+    == ["11:05 AM Out of the fridge", "1:20 PM Shape", "3:35 PM Preheat", "4:20 PM Bake"]
 }

@@ -47,6 +47,33 @@ test "each thing that comes due is announced once, if that was asked for" {
   expect tab.browser_messages() == if is_asked { expected } else { [] }
 }
 
+test "a missed chill that's put off comes due again with a second reminder, and is then dropped" {
+  set_time_limit(120s)
+  tab = open_at(monday(15))
+  tab.set_allowed(:notifications, true)
+  tab.click("Remind me while this page is open")
+  tab.click("Recipe")
+  tab.click("Focaccia")
+  tab.click("My bake")
+  mix_and_fold(tab, [40, 30, 30])
+  wait(2h + 4m)
+  for minute in monday(18, 44)..=monday(20, 22) {
+    (next, reminders) = match minute {
+      _ if minute < monday(18, 45) => ("6:45 PM Into the fridge", 0)
+      _ if minute < monday(19, 27) => ("now", 1)
+      _ if minute < monday(19, 31) => ("7:45 PM Into the fridge", 1)
+      _ if minute < monday(20, 22) => ("now", 2)
+      else => ("9:10 PM Pan", 2)
+    }
+
+    expect tab.is_visible("Due now") == (next == "now")
+    expect steps_to_do(tab)[0].ends_with(if next == "now" { "Into the fridge" } else { next })
+    expect tab.browser_messages().count(message => message == "Into the fridge: Focaccia")
+      == reminders
+    wait(1m)
+  }
+}
+
 test "dough that's put to bed keeps its plan all night, and lets her sleep until seven" {
   set_time_limit(120s)
   tab = put_to_bed()
