@@ -197,6 +197,9 @@ fn follow_a_drawn_bake(seed: u64, uses_fridge: Bool) {
   wanted = Wanted { ready_by: now + 6 * 60 + draw.below(40 * 60), asked_at: now }
   expect bake.record(bake.open_steps()[0], now)
   var plan = advise(bake, hours, now, now, uses_fridge, wanted).plan
+
+  // The steps that she was late for, and that were then put off or dropped, since her last one.
+  var missed = List<Step>()
   while plan.next() is some(next) {
     gap = next.at - now
     now += if gap > 60 { gap / 2 } else { 1 + draw.below(12) }
@@ -207,14 +210,18 @@ fn follow_a_drawn_bake(seed: u64, uses_fridge: Bool) {
     // With no warning and no over-ripe dough, nothing calls for a change.
     is_fine = plan.warnings().is_empty() and past_ready(plan, bake, bake.logs.size - 1) <= 45
     if is_fine and now < next.at {
-      expect later.next() == next
+      // A step that she missed may come due again, if it once more costs no overrun.
+      is_back = later.next() is some(due) and due.at == now and missed.has(due.step)
+      expect later.next() == next or (is_back and later.overrun(hours) == 0)
     } else if later.next()?.step != next.step or later.next()?.at != max(next.at, now) {
+      if next.at < now { missed.push(next.step) }
       expect_a_reason_to_move(next.step, later, bake, hours, now, wanted, uses_fridge)
     }
 
     plan = later
     if later.next() is some(due) and due.at <= now and draw.below(3) == 0 {
       expect bake.record(due.step, now)
+      missed.clear()
       plan = advise(bake, hours, now, now, uses_fridge, wanted).plan
     }
   }
@@ -257,6 +264,10 @@ test "as the clock goes on, the next step keeps its time, and then stays due" (
 
 test "the next step keeps its time in a drawn bake whose dough is over-ripe by morning" {
   follow_a_drawn_bake(22, true)
+}
+
+test "in a drawn bake, a chill that was missed and dropped comes due again, and nothing else moves" {
+  follow_a_drawn_bake(373, true)
 }
 
 test "over-ripe dough is due as soon as she's up, as it is with no time, and stays due" {
