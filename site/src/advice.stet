@@ -1,9 +1,9 @@
 // Puts the forecast, the search and the schedule together.
 import ./bake { Bake, Step }
-import ./fridge { Goal, Search, most_overripe }
+import ./fridge { Search, most_overripe }
 import ./hours { Hours }
-import ./jar { Jar, warm_minutes }
-import ./plan { Entry, Plan, lay_out }
+import ./jar { warm_minutes }
+import ./plan { Entry, Plan }
 import ./promises {
   agrees_with_timings, can_be_followed, chills_within_limits, does_no_harm, ends_its_stay_well,
   follows_the_forecast, is_right_to_ask_for, keeps_its_promises, keeps_the_rules,
@@ -12,7 +12,6 @@ import ./promises {
 }
 import ./timing { Outlook }
 import ./wanted { Wanted, is_harmless, timely_plan }
-import ./zone { minutes_per_day }
 
 // `avoided` has the steps that the plan's chills move out of unavailable hours, as they would
 // have landed. `overrun_saved` is the minutes by which those chills lessen the total overrun, and
@@ -221,7 +220,7 @@ fn plan_keeping(
     keeps_its_promises(plan, bake, hours, start, now) and (uses_fridge or not proposes_chills(plan))
   }
 
-  search = Search(outlook_for(bake, now), hours, start)
+  search = Search(Outlook(bake, now), hours, start)
   plain = search.best_plan_keeping(due, adds_chills: false)
   if plain?.warnings().is_empty() == true or not uses_fridge { return plain }
 
@@ -234,12 +233,12 @@ fn plan_afresh(bake: Bake, hours: Hours, now: Int, start: Int, uses_fridge: Bool
   claim keeps_its_promises(result, bake, hours, start, now)
 
   // A plan with proposed chills has less total overrun than the plan without them.
-  spec without = Search(outlook_for(bake, now), hours, start).best_plan(adds_chills: false)
+  spec without = Search(Outlook(bake, now), hours, start).best_plan(adds_chills: false)
   claim not proposes_chills(without)
   claim result == without
     or (uses_fridge and total_overrun(result, bake, hours) < total_overrun(without, bake, hours))
 
-  search = Search(outlook_for(bake, now), hours, start)
+  search = Search(Outlook(bake, now), hours, start)
   plain = search.best_plan(adds_chills: false)
   if plain.warnings().is_empty() or not uses_fridge { return plain }
 
@@ -368,10 +367,6 @@ fn avoided_by(chilled: Plan, plain: Plan) -> List<Entry> {
   plain.warnings().filter(clash => not remaining.any(entry => entry.step == clash.step))
 }
 
-pub fn outlook_for(bake: Bake, now: Int) -> Outlook {
-  Outlook { bake, needs: warm_minutes(bake), now }
-}
-
 // The warm minutes past ready at which the plan begins the next stage, if the dough is in the
 // fridge and that's more than a proposed chill would be allowed.
 pub fn overripening(bake: Bake, plan: Plan) -> Int? {
@@ -380,64 +375,4 @@ pub fn overripening(bake: Bake, plan: Plan) -> Int? {
   next = try plan.timings.get(stage + 1)
   minutes = plan.timings[stage].warmth.by(next.begin) - warm_minutes(bake)[stage]
   if minutes > most_overripe { minutes } else { none }
-}
-
-// The first half hour in the day from `now` at which a bake could start without any warning.
-pub fn clear_start(bake: Bake, hours: Hours, now: Int, uses_fridge: Bool) -> Int? {
-  start_times(now).first_where(start => {
-    if hours.clash(start, start + bake.recipe.stages[0].work_minutes) is not none { return false }
-    search = Search(outlook_for(bake, now), hours, start)
-    search.best_plan(adds_chills: false).warnings().is_empty()
-      or (uses_fridge and search.best_plan(adds_chills: true).warnings().is_empty())
-  })
-}
-
-// The start that's offered until the baker picks one. It's the first that's clear until the fridge
-// could take over, which is cheap enough to work out every minute.
-pub fn likely_start(bake: Bake, hours: Hours, now: Int) -> Int {
-  if bake.has_begun() { return now }
-  outlook = outlook_for(bake, now)
-  first_cold = bake.recipe.stages.find_where(stage => stage.can_chill) else bake.recipe.stages.size
-  start_times(now).first_where(start => {
-    lay_out(outlook, hours, start, []).warnings().all(entry => entry.step.stage > first_cold)
-  }) else now
-}
-
-// The start that best meets a wanted time, from now until then or through the next day.
-pub fn pick_start(bake: Bake, hours: Hours, now: Int, uses_fridge: Bool, ready_by: Int) -> Int {
-  last = max(ready_by, now + minutes_per_day)
-  search = Search(outlook_for(bake, now), hours, now, most_delay: last - now)
-  search.best_start(Goal { ready_by }, half_hours(now, last, now), uses_fridge)
-}
-
-// The starts that can be chosen: now, and each half hour of the next day.
-pub fn start_times(now: Int) -> List<Int> { half_hours(now, now + minutes_per_day, now) }
-
-// With a wanted time, they're those within twelve hours of the one that was picked.
-pub fn starts_around(pick: Int, now: Int) -> List<Int> {
-  half_hours(pick - 12 * 60, pick + 12 * 60, now)
-}
-
-// Each half hour from `first` to `last`, with `now` in place of any that have passed.
-fn half_hours(first: Int, last: Int, now: Int) -> List<Int> {
-  var times: List<Int> = if first <= now { [now] } else { [] }
-  for slot in max(first, now + 1).ceil_div(30)..=last.floor_div(30) { times.push(slot * 30) }
-  times
-}
-
-// When to ask for the jar's height: after mixing, then hourly, and once more when the dough should
-// be ready. A reading can wait, so it's put off while the baker is away or the jar is in the
-// fridge.
-pub fn next_reading(jar: Jar, plan: Plan, hours: Hours, now: Int) -> Int? {
-  claim if result is some(at) { at >= now and not hours.is_unavailable(at) }
-
-  if jar.is_ready() { return none }
-  timing = plan.timings[jar.stage]
-  due = jar.readings.last().map(last => min(last.at + 60, timing.end)) else timing.warmth.start
-  for minute in max(due, now)..=max(timing.end, now) {
-    is_cold = timing.warmth.chill is some(chill) and chill.from < minute < chill.to
-    if not is_cold and not hours.is_away(minute) { return minute }
-  }
-
-  none
 }

@@ -69,21 +69,6 @@ test "dough that's been forgotten in the fridge comes out now" {
   expect next?.step == Step { stage: 1, chore: :take_out } and next?.at == sunday(60)
 }
 
-test "the first clear start on a workday is after work, and someone who's never home has none" {
-  expect clear_start(Bake(country_loaf), usual, monday(10, 10), uses_fridge: true) == monday(17)
-  gone = Hours {
-    absences: [Absence { label: "Gone", from: 0, to: 0, days: [0, 1, 2, 3, 4, 5, 6] }],
-  }
-
-  expect clear_start(Bake(country_loaf), gone, monday(10), uses_fridge: true) is none
-}
-
-test "a start that's only clear with a chill at bedtime is found, if the fridge may be used" {
-  expect clear_start(Bake(country_loaf), usual, monday(20), uses_fridge: true) == monday(20)
-  expect clear_start(Bake(country_loaf), usual, monday(20), uses_fridge: false) is none
-  expect clear_start(Bake(country_loaf), usual, friday(20), uses_fridge: false) == saturday(7)
-}
-
 test "someone who follows a clear plan on time is never warned later" {
   set_time_limit(120s)
   var bake = Bake(usual_recipes[each(0..3)])

@@ -1,6 +1,6 @@
 // The two things that the page saves: the baker's standing choices, and the batch in hand.
 import json { Json }
-import ./advice { advise, likely_start }
+import ./advice { advise }
 import ./bake { Bake, Reading, StageLog, Step }
 import ./cookbook { usual_recipes }
 import ./hours { Absence, Hours, find_again, usual_absences }
@@ -8,6 +8,7 @@ import ./jar { jar_in }
 import ./lie_in { a_press_puts_it_off, later_time_out }
 import ./promises { is_put_off }
 import ./recipe { Recipe }
+import ./starts { likely_start }
 import ./wanted { Wanted }
 
 pub type Recipes = List<Recipe> where it.size >= 1

@@ -1,6 +1,7 @@
 // The schedule that the page shows. `lay_out` claims the rules that are in promises.stet.
 import ./bake { Bake, Step }
 import ./hours { Hours }
+import ./jar { Jar }
 import ./promises {
   agrees_with_timings, can_be_followed, follows_the_forecast, is_right_to_ask_for, is_sound,
   keeps_the_rules, proposes_chills, rest_of_stay, total_overrun,
@@ -49,6 +50,23 @@ pub fn Plan.has_chill_to_do(self) -> Bool {
 }
 
 pub fn Plan.finish(self) -> Int { @timings[@timings.size - 1].end }
+
+// When to ask for the jar's height: after mixing, then hourly, and once more when the dough should
+// be ready. A reading can wait, so it's put off while the baker is away or the jar is in the
+// fridge.
+pub fn Plan.next_reading(self, jar: Jar, hours: Hours, now: Int) -> Int? {
+  claim if result is some(at) { at >= now and not hours.is_unavailable(at) }
+
+  if jar.is_ready() { return none }
+  timing = @timings[jar.stage]
+  due = jar.readings.last().map(last => min(last.at + 60, timing.end)) else timing.warmth.start
+  for minute in max(due, now)..=max(timing.end, now) {
+    is_cold = timing.warmth.chill is some(chill) and chill.from < minute < chill.to
+    if not is_cold and not hours.is_away(minute) { return minute }
+  }
+
+  none
+}
 
 // Each wish is for a stay that has already begun.
 pub spec fn only_ends_stays(wishes: [Chill?], bake: Bake) -> Bool {

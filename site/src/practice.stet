@@ -1,5 +1,5 @@
 // A pretend bake with a clock of its own, so that a day's baking can be tried in a minute.
-import ./advice { advise, next_reading }
+import ./advice { advise }
 import ./bake { Millimeters, Reading }
 import ./hours { Hours }
 import ./jar { Jar, current_jar }
@@ -17,7 +17,7 @@ pub fn Practice.advance(edit self, recipe: Recipe, hours: Hours) {
   next_time = plan.next()?.at else max(plan.finish(), @now)
   if bake.is_rising()
       and current_jar(bake) is some(jar)
-      and next_reading(jar, plan, hours, @now) is some(at)
+      and plan.next_reading(jar, hours, @now) is some(at)
       and at <= next_time {
     @now = at
     @batch.measure(Reading {

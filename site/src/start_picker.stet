@@ -1,5 +1,5 @@
 // Before a bake begins, the baker can try out the times at which it might.
-import ./advice { clear_start, start_times, starts_around }
+import ./starts { clear_start, start_times, starts_around }
 import ./state
 import ./words { time_and_day }
 

@@ -2,13 +2,14 @@
 import storage
 import worker
 import widgets/toasts
-import ./advice { advise, next_reading, pick_start }
+import ./advice { advise }
 import ./bake { Bake }
 import ./clock
 import ./hours { Hours }
 import ./jar { current_jar }
 import ./kitchen { Batch, Kitchen }
 import ./practice { Practice }
+import ./starts { pick_start }
 import ./zone { day_of }
 
 live saved_kitchen = storage.slot("kitchen", Kitchen {})
@@ -35,7 +36,7 @@ pub live is_finished = @plan.next() is none and @plan.finish() <= @now
 pub live jar = current_jar(@bake)
 
 pub live reading_due = if @bake.is_rising() and @jar is some(jar) {
-  next_reading(jar, @plan, @hours, @now)
+  @plan.next_reading(jar, @hours, @now)
 } else {
   none
 }

@@ -1,5 +1,6 @@
 // Works out the times within one stage, going on from whatever has been recorded.
 import ./bake { Bake, Chore, StageLog }
+import ./jar { warm_minutes }
 import ./promises { ends_when_ready }
 import ./recipe { Stage }
 import ./warmth { Chill, Warmth }
@@ -87,6 +88,10 @@ spec fn goes_on(at: Int, recorded: Int?, hands_free: Int, now: Int) -> Bool {
 
 // A bake as it stands now, with the warm minutes that each of its stages needs.
 pub data Outlook { bake: Bake, needs: List<Int>, now: Int }
+
+pub fn Outlook.new(bake: Bake, now: Int) -> Outlook {
+  Outlook { bake, needs: warm_minutes(bake), now }
+}
 
 // Times a stage that can begin at `earliest`. `wish` is a stay in the fridge, which is followed as
 // far as the recipe and the log allow.

@@ -1,12 +1,12 @@
 // The time by which the baker wants her bread, and the plan that goes by it.
 import json { Json }
-import ./advice { outlook_for }
 import ./bake { Bake, Step }
 import ./fridge { Goal, Search, most_overripe }
 import ./hours { Hours }
 import ./jar { warm_minutes }
 import ./plan { Plan }
 import ./promises { does_no_harm, keeps_its_promises, keeps_the_rules, proposes_chills }
+import ./timing { Outlook }
 import ./zone { minutes_per_day }
 
 pub data Wanted { ready_by: Int, asked_at: Int }
@@ -70,7 +70,7 @@ pub fn timely_plan(
   claim result == usual or uses_fridge or not proposes_chills(result)
   claim does_no_harm(result, usual, bake, hours)
 
-  search = Search(outlook_for(bake, now), hours, start)
+  search = Search(Outlook(bake, now), hours, start)
   goal = Goal { ready_by, usual_end: usual.timings.get(bake.logs.size - 1)?.end, due }
   found = search.best_plan_for(goal, uses_fridge) else return usual
   is_better = search.rank(goal, found) < search.rank(goal, usual)

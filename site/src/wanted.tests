@@ -1,6 +1,6 @@
 // Compares the plan for a wanted time with a slow list of plans, ranked as README.md says.
 import random
-import ./advice { advise, pick_start }
+import ./advice { advise }
 import ./bake { Bake, Step }
 import ./cookbook { country_loaf, usual_recipes }
 import ./hours { Absence, usual_absences }
@@ -8,9 +8,9 @@ import ./jar { warm_minutes }
 import ./loaves { folded_loaf }
 import ./plan { lay_out }
 import ./recipe { Recipe, Stage }
-import ./warmth { Chill }
-import ./week { drawn_hours, friday, monday, saturday, sunday, wednesday }
 import ./timing { Outlook }
+import ./warmth { Chill }
+import ./week { drawn_hours, friday, monday, saturday, sunday }
 
 const usual_hours = Hours { absences: usual_absences }
 
@@ -27,7 +27,7 @@ fn past_ready(plan: Plan, bake: Bake, stage: Int) -> Int {
   max(timing.warmth.by(timing.end) - warm_minutes(bake)[stage], 0)
 }
 
-fn model_rank(plan: Plan, bake: Bake, hours: Hours, ready_by: Int) -> List<Int> {
+pub fn model_rank(plan: Plan, bake: Bake, hours: Hours, ready_by: Int) -> List<Int> {
   proposed = plan.entries.count(entry => entry.step.chore == :chill and not entry.is_done)
   var off = (plan.finish() - (ready_by - 60)).abs() + 180 * proposed
   for index, stage in bake.recipe.stages {
@@ -299,33 +299,4 @@ test "if she's only free at odd times, the ranking chooses among those" {
   expect bake.record(Step { stage: 0, chore: :chill }, monday(2))
   expect plan_for(bake, out, monday(2), monday(15)).next()?.at == monday(12, 2)
   expect plan_for(bake, out, monday(2), monday(12)).next()?.at == monday(7, 2)
-}
-
-test "of two starts that are as near, the later is picked" {
-  ready_by = saturday(18, each(45, 60))
-  expect pick_start(Bake(country_loaf), usual_hours, wednesday(20), true, ready_by) == saturday(8)
-}
-
-test "a start can be picked after the time, if that's within a day and lessens the overrun" {
-  expect pick_start(Bake(country_loaf), usual_hours, friday(20), false, friday(21)) == saturday(7)
-}
-
-test "no start that she could slide to ranks ahead of the pick" (seed: u64, uses_fridge: Bool) {
-  set_time_limit(120s)
-  var draw = random.new(seed)
-  (hours, bake) = (drawn_hours(edit draw), Bake(usual_recipes[draw.below(3)]))
-  now = monday(0, draw.below(7 * 24 * 60))
-  wanted = Wanted { ready_by: now + 1 + draw.below(48 * 60), asked_at: now }
-  var best: (List<Int>, Int)? = none
-  for start in now..=max(wanted.ready_by, now + 24 * 60) {
-    if start != now and start % 30 != 0 { continue }
-
-    // Once a plan is clear, a start at which she's unavailable can't rank ahead of it.
-    if hours.is_away(start) and best is some((rank, _)) and rank[0] == 0 { continue }
-    plan = advise(bake, hours, now, start, uses_fridge, wanted).plan
-    rival = (model_rank(plan, bake, hours, wanted.ready_by), -start)
-    if rival < (best else (rival.0, 0)) { best = rival }
-  }
-
-  expect best?.1 == -pick_start(bake, hours, now, uses_fridge, wanted.ready_by)
 }
