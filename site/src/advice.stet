@@ -1,6 +1,5 @@
 // Puts the forecast, the search and the schedule together.
 import ./bake { Bake, Step }
-import ./fridge { Search, most_overripe }
 import ./hours { Hours }
 import ./jar { warm_minutes }
 import ./plan { Entry, Plan }
@@ -10,6 +9,7 @@ import ./promises {
   names_what_is_avoided, proposes_chills, rest_of_stay, total_overrun, was_last_about,
   was_last_time_to_plan,
 }
+import ./search { Search, most_overripe }
 import ./timing { Outlook }
 import ./wanted { Wanted, is_harmless, timely_plan }
 

@@ -1,6 +1,6 @@
 // The search for the plan that best meets a wanted time. It tries the same stays as the search for
 // the earliest bread, and drops a route as soon as it can't beat the best plan that's known.
-part of fridge
+part of search
 
 // The bread is aimed for this long before it's wanted, to allow for slow dough.
 const minutes_to_spare = 60

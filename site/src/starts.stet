@@ -1,8 +1,8 @@
 // The times at which a bake could start, and which of them to offer.
 import ./bake { Bake }
-import ./fridge { Goal, Search }
 import ./hours { Hours }
 import ./plan { lay_out }
+import ./search { Goal, Search }
 import ./timing { Outlook }
 import ./zone { minutes_per_day }
 

@@ -1,11 +1,11 @@
 // The time by which the baker wants her bread, and the plan that goes by it.
 import json { Json }
 import ./bake { Bake, Step }
-import ./fridge { Goal, Search, most_overripe }
 import ./hours { Hours }
 import ./jar { warm_minutes }
 import ./plan { Plan }
 import ./promises { does_no_harm, keeps_its_promises, keeps_the_rules, proposes_chills }
+import ./search { Goal, Search, most_overripe }
 import ./timing { Outlook }
 import ./zone { minutes_per_day }
 

@@ -12,7 +12,7 @@ import ./timing { Outlook, Timing, quick_minutes }
 import ./warmth { Chill }
 
 part ranking
-part proofs/fridge
+part proofs/search
 
 // Costs are in minutes of waiting for the bread. They only decide between equal overruns.
 const cost_of_clash = 100_000

@@ -1,5 +1,5 @@
 // What the search knows of its routes and its choices.
-part of fridge
+part of search
 
 spec fn Search.has_wishes_for(self, route: Route, stages: Int, adds_chills: Bool) -> Bool {
   route.wishes.size == stages
