@@ -187,7 +187,7 @@ fn usual_plan(bake: Bake, hours: Hours, now: Int, start: Int, uses_fridge: Bool)
 
   best = plan_afresh(bake, hours, now, start, uses_fridge)
   if best.has_step_due(now) and best.next()?.step == due { return best }
-  kept = plan_keeping(due, bake, hours, now, start, uses_fridge) else return best
+  kept = Search(Outlook(bake, now), hours, start, due).earliest_plan(uses_fridge) else return best
   if best.overrun(hours) < kept.overrun(hours) { best } else { kept }
 }
 
@@ -206,44 +206,19 @@ fn last_time_to_plan(bake: Bake, hours: Hours, now: Int) -> Int {
   made
 }
 
-// The best plan in which a step that's `due` is done now. It has further chills only if they lessen
-// its overrun.
-fn plan_keeping(
-  due: Step,
-  bake: Bake,
-  hours: Hours,
-  now: Int,
-  start: Int,
-  uses_fridge: Bool,
-) -> Plan? {
-  claim if result is some(plan) {
-    keeps_its_promises(plan, bake, hours, start, now) and (uses_fridge or not proposes_chills(plan))
-  }
-
-  search = Search(Outlook(bake, now), hours, start)
-  plain = search.best_plan_keeping(due, adds_chills: false)
-  if plain?.warnings().is_empty() == true or not uses_fridge { return plain }
-
-  chilled = search.best_plan_keeping(due, adds_chills: true) else return plain
-  if plain is some(plan) and plan.overrun(hours) <= chilled.overrun(hours) { plan } else { chilled }
-}
-
 // The best plan from `now` on when no time is wanted, whatever was planned before.
 fn plan_afresh(bake: Bake, hours: Hours, now: Int, start: Int, uses_fridge: Bool) -> Plan {
   claim keeps_its_promises(result, bake, hours, start, now)
 
   // A plan with proposed chills has less total overrun than the plan without them.
-  spec without = Search(Outlook(bake, now), hours, start).best_plan(adds_chills: false)
-  claim not proposes_chills(without)
-  claim result == without
-    or (uses_fridge and total_overrun(result, bake, hours) < total_overrun(without, bake, hours))
+  spec plain = Search(Outlook(bake, now), hours, start).earliest_plan(uses_fridge: false)
+  claim plain is some(without)
+    and not proposes_chills(without)
+    and (result == without
+      or (uses_fridge and total_overrun(result, bake, hours) < total_overrun(without, bake, hours)))
 
-  search = Search(Outlook(bake, now), hours, start)
-  plain = search.best_plan(adds_chills: false)
-  if plain.warnings().is_empty() or not uses_fridge { return plain }
-
-  chilled = search.best_plan(adds_chills: true)
-  if chilled != plain and chilled.overrun(hours) < plain.overrun(hours) { chilled } else { plain }
+  Search(Outlook(bake, now), hours, start).earliest_plan(uses_fridge)
+    else panic("with no step due, there's always a plan")
 }
 
 // Compares the advice that she left, when she was last `about`, with the advice `now`.

@@ -1,17 +1,31 @@
-// The search for the plan that best meets a wanted time. It tries the same stays as the search for
-// the earliest bread, and drops a route as soon as it can't beat the best plan that's known.
+// The search for the plan that best meets a wanted time. It drops a route as soon as that can't
+// beat the best plan that's known.
 part of search
 
 // The bread is aimed for this long before it's wanted, to allow for slow dough.
 const minutes_to_spare = 60
 
-// Chills are tried from this many starts for each route that may branch. That's a whole week of
-// them, unless more than two stages can be chilled.
-const starts_per_route = 8
+// How many `routes` may add a chill in each stage, and how many `starts` are tried with chills.
+data Effort { routes: Int, starts: Int }
+
+// To keep the page quick, the more stages a recipe can chill, the less is tried. The first row
+// covers a whole week of starts.
+table effort_for(stages_to_chill: Int) -> Effort {
+  0..=2 => Effort { routes: 48, starts: 384 }
+  3     => Effort { routes: 21, starts: 168 }
+  4     => Effort { routes: 12, starts: 96 }
+  5     => Effort { routes: 7, starts: 56 }
+  6     => Effort { routes: 5, starts: 40 }
+  else  => Effort { routes: 3, starts: 24 }
+}
+
+fn Search.effort(self) -> Effort {
+  effort_for(@outlook.bake.recipe.stages.count(stage => stage.can_chill))
+}
 
 // Dough that's in the fridge may only get over-ripe if its stage is over by `usual_end`, as it
-// would be with no wanted time. `due` is a step that she has already been asked for.
-pub data Goal { ready_by: Int, usual_end: Int? = none, due: Step? = none }
+// would be with no wanted time.
+pub data Goal { ready_by: Int, usual_end: Int? = none }
 
 // The lowest is the best, and the first field counts most. So a step that's due is only put off to
 // lessen the overrun, or to have the bread in time.
@@ -78,45 +92,51 @@ pub fn Search.rank(self, goal: Goal, plan: Plan) -> Rank {
   proved require plan.timings.size == @outlook.needs.size
   proved require chills_within_limits(plan.timings, @outlook.bake, @outlook.needs)
 
-  var tally = @tally_beginning(Tally {}, 0, @start)
+  var tally = @empty_route().tally
   for index, timing in plan.timings {
     tally = @tally_stage(tally, index, timing) else panic("no plan has a chill that spoils")
-    if @puts_off(goal.due, index, timing) { tally.puts_off = true }
   }
 
   @hope(goal, tally, plan.finish(), Leeway {})
 }
 
-// The best plan that it finds within the goal's limit on over-ripening. It only tries the edges of
-// her absences before it settles for trouble.
-pub fn Search.best_plan_for(self, goal: Goal, adds_chills: Bool) -> Plan? {
+// The best route so far, and the rank that another has to beat.
+data Leader { route: Route? = none, rank: Rank = Rank { overrun: Int.max_value() } }
+
+// The best plan that it finds within the goal's limit on over-ripening.
+pub fn Search.timely_plan(self, goal: Goal, uses_fridge: Bool) -> Plan? {
   claim if result is some(plan) {
-    plan.timings.size == @outlook.needs.size
-      and chills_within_limits(plan.timings, @outlook.bake, @outlook.needs)
+    plan.timings.size == @outlook.needs.size and @keeps_the_limits(plan)
   }
 
-  claim if result is some(plan) {
-    plan.entries.all(entry => ends_its_stay_well(entry, @outlook.bake, @hours, @outlook.now))
+  plain = @challenge(Leader {}, goal, adds_chills: false)
+  best = if uses_fridge { @challenge(plain, goal, adds_chills: true) } else { plain }
+  @lay_out_route(try best.route)
+}
+
+// It only tries the edges of her absences before it settles for trouble.
+fn Search.challenge(self, take leader: Leader, goal: Goal, adds_chills: Bool) -> Leader {
+  proved require if leader.route is some(route) {
+    @has_wishes_for(route, @outlook.needs.size, adds_chills)
   }
 
-  // The plans without chills come first. Then those with one are quick to find, and rule out most
-  // of those with more.
-  rounds: List<List<Int>> = if adds_chills { [[0], [1, @outlook.needs.size]] } else { [[0]] }
-  var best: Route? = none, rank = Rank { overrun: Int.max_value() }
-  for counts in rounds {
-    invariant if best is some(found) { @has_wishes_for(found, @outlook.needs.size, adds_chills) }
+  claim if result.route is some(route) { @has_wishes_for(route, @outlook.needs.size, adds_chills) }
 
-    for pass in Pass.all {
-      if pass == :with_edges and not rank.has_trouble() { break }
-      for most_chills in counts {
-        route = @better_route(goal, rank, most_chills, pass) else continue
-        rank = @hope(goal, route.tally, route.end, Leeway {})
-        best = route
-      }
+  for pass in Pass.all {
+    if pass == :with_edges and not leader.rank.has_trouble() { break }
+    for most_chills in @chills_to_allow(adds_chills) {
+      route = @better_route(goal, leader.rank, most_chills, pass) else continue
+      leader = Leader { rank: @hope(goal, route.tally, route.end, Leeway {}), route }
     }
   }
 
-  @lay_out_route(try best)
+  leader
+}
+
+// Routes with one chill come first, since they're quick to find and rule out most of those with
+// more.
+fn Search.chills_to_allow(self, adds_chills: Bool) -> List<Int> {
+  if adds_chills { [1, @outlook.needs.size] } else { [0] }
 }
 
 // The one of `starts` whose plan ranks best. The first of them is this search's own.
@@ -130,12 +150,12 @@ pub fn Search.best_start(self, goal: Goal, starts: [Int], adds_chills: Bool) -> 
 
   if not adds_chills { return best }
   for tried, search in searches.sorted_by(search => search.hope_with_chill(goal)) {
-    if search.hope_with_chill(goal) >= rank or tried == starts_per_route * @breadth() { break }
-    counts = [1, @outlook.needs.size]
+    if search.hope_with_chill(goal) >= rank or tried == @effort().starts { break }
+    counts = @chills_to_allow(adds_chills)
     if counts.all(count => search.better_route(goal, rank, count, :with_edges) is none) { continue }
 
     // A start is judged by the plan that the page would show for it, which may keep to round times.
-    plan = search.best_plan_for(goal, adds_chills) else continue
+    plan = search.timely_plan(goal, adds_chills) else continue
     shown = search.rank(goal, plan)
     if shown < rank { (best, rank) = (search.start, shown) }
   }
@@ -143,16 +163,18 @@ pub fn Search.best_start(self, goal: Goal, starts: [Int], adds_chills: Bool) -> 
   best
 }
 
-fn Search.plain_rank(self, goal: Goal) -> Rank { @rank(goal, @best_plan(adds_chills: false)) }
+fn Search.plain_rank(self, goal: Goal) -> Rank {
+  @rank(goal, @best_plan(adds_chills: false) else panic("no step is due before the start"))
+}
 
 fn Search.hope_with_chill(self, goal: Goal) -> Rank {
-  @hope(goal, @tally_beginning(Tally {}, 0, @start).with_chill(), @start, @leeway(0))
+  @hope(goal, @empty_route().tally.with_chill(), @start, @leeway(0))
 }
 
 fn Search.better_route(self, goal: Goal, to_beat: Rank, most_chills: Int, pass: Pass) -> Route? {
   claim if result is some(route) { @has_wishes_for(route, @outlook.needs.size, most_chills > 0) }
 
-  var routes: List<Route> = [Route { end: @start, tally: @tally_beginning(Tally {}, 0, @start) }]
+  var routes: List<Route> = [@empty_route()]
   for index in 0..@outlook.needs.size {
     invariant routes.all(route => @has_wishes_for(route, index, most_chills > 0))
 
@@ -163,7 +185,7 @@ fn Search.better_route(self, goal: Goal, to_beat: Rank, most_chills: Int, pass: 
           and route.tally.chills < most_chills
           and @hope(goal, route.tally.with_chill(), route.end, ahead) < to_beat
       }),
-      @breadth(),
+      @effort().routes,
     )
 
     // Routes that end together have the same future, so only the best goes on.
@@ -172,14 +194,12 @@ fn Search.better_route(self, goal: Goal, to_beat: Rank, most_chills: Int, pass: 
       invariant every _, kept in best { @has_wishes_for(kept, index + 1, most_chills > 0) }
 
       adds_chills = most_chills > 0 and branching.any(other => other.end == route.end)
-      for next in @next_routes(goal, route, index, adds_chills, pass) {
-        hope = @hope(goal, next.tally, next.end, rest)
-        if hope >= to_beat { continue }
-        if best.get(next.end) is some(rival) and @hope(goal, rival.tally, rival.end, rest) <= hope {
-          continue
-        }
-
-        best[next.end] = next
+      for leg in @legs(route, index, adds_chills, pass) {
+        end = leg.timing.end
+        hope = @hope(goal, leg.tally, end, rest)
+        if hope >= to_beat or @holds_too_long(goal, index, leg.timing) { continue }
+        if best.get(end) is some(rival) and @hope(goal, rival.tally, end, rest) <= hope { continue }
+        best[end] = route.followed_by(leg)
       }
     }
 
@@ -189,57 +209,10 @@ fn Search.better_route(self, goal: Goal, to_beat: Rank, most_chills: Int, pass: 
   routes.first()
 }
 
-// How many routes may branch in a stage. It's fewer if many stages can, to keep the page quick.
-fn Search.breadth(self) -> Int {
-  stages = max(@outlook.bake.recipe.stages.count(stage => stage.can_chill), 2)
-  max(8 * routes_kept / (stages * stages), 3)
-}
-
-// The ways in which a route can go on through a stage.
-fn Search.next_routes(
-  self,
-  goal: Goal,
-  route: Route,
-  index: Int,
-  adds_chills: Bool,
-  pass: Pass,
-) -> List<Route> {
-  proved require 0 <= index < @outlook.needs.size
-  proved require @has_wishes_for(route, index, true)
-  spec may_chill = adds_chills or not @has_wishes_for(route, index, false)
-  claim result.all(next => @has_wishes_for(next, index + 1, may_chill))
-
-  usual_end = if @outlook.bake.logs.get(index)?.is_in_fridge() == true {
-    goal.usual_end
-  } else {
-    none
-  }
-
-  var found = List<Route>(), spoiled_from: Int? = none
-  for wish in @choices(index, route.end, adds_chills, has_edges: pass == :with_edges) {
-    if wish is some(chill) and spoiled_from == chill.from { continue }
-    timing = @outlook.time_stage(index, route.end, wish)
-    var tally = @tally_stage(route.tally, index, timing) else {
-      spoiled_from = wish?.from
-      continue
-    }
-
-    prove @outlook.gives(route.timings + [timing], @start, route.wishes + [wish])
-    if pass == :round_and_clear and tally.overrun > 0 { continue }
-    if usual_end is some(end)
-        and timing.end > end
-        and timing.warmth.by(timing.end) > @outlook.needs[index] + most_overripe {
-      continue
-    }
-
-    if @puts_off(goal.due, index, timing) { tally.puts_off = true }
-    found.push(Route {
-      wishes: route.wishes + [wish],
-      end: timing.end,
-      tally,
-      timings: proof_only(route.timings + [timing]),
-    })
-  }
-
-  found
+// Whether dough that's in the fridge would get over-ripe just for the sake of the wanted time.
+fn Search.holds_too_long(self, goal: Goal, index: Int, timing: Timing) -> Bool {
+  usual_end = goal.usual_end else return false
+  @outlook.bake.logs.get(index)?.is_in_fridge() == true
+    and timing.end > usual_end
+    and timing.warmth.by(timing.end) > @outlook.needs[index] + most_overripe
 }

@@ -1,5 +1,8 @@
 // Searches for the stays in the fridge that suit the baker best. It only makes wishes, and
 // `plan.lay_out` keeps the spec's rules whatever they are. The limits on a stay are kept here.
+//
+// This file has the ways through one stage, and what's held against each. earliest.stet goes
+// through the stages for the earliest bread, and ranking.stet for a wanted time.
 import ./bake { StageLog, Step }
 import ./diary { Diary }
 import ./hours { Hours }
@@ -11,11 +14,11 @@ import ./promises {
 import ./timing { Outlook, Timing, quick_minutes }
 import ./warmth { Chill }
 
+part earliest
 part ranking
 part proofs/search
 
 // Costs are in minutes of waiting for the bread. They only decide between equal overruns.
-const cost_of_clash = 100_000
 const cost_of_chill = 180
 const cost_of_hurried_minute = 2
 const cost_of_overripe_minute = 3
@@ -23,10 +26,6 @@ const cost_of_overripe_minute = 3
 // No chill is proposed that would leave the dough more warm minutes than this past ready.
 pub const most_overripe = 45
 const shortest_chill = 60
-
-// The search goes a stage at a time, and carries this many routes on to the next. The second pass
-// keeps up to twice as many, and all of them where they won't branch.
-const routes_kept = 24
 
 // What's held against a route: the total overrun of its steps, their warnings, the chills that it
 // proposes, its costs, and whether it puts off a step that's due.
@@ -44,9 +43,6 @@ fn Tally.add_step(edit self, diary: Diary, at: Int, minutes: Int) {
   if overrun > 0 { @warnings += 1 }
 }
 
-// The lowest is the best.
-fn Tally.score(self, end: Int) -> (Int, Int) { (@overrun, @warnings * cost_of_clash + @cost + end) }
-
 // A way through the stages so far. Only the proofs keep its timings.
 data Route {
   wishes: List<Chill?> = [],
@@ -55,13 +51,25 @@ data Route {
   timings: ProofOnly<List<Timing>> = proof_only([]),
 }
 
-fn Route.score(self) -> (Int, Int) { @tally.score(@end) }
+// One way for a route to go on through its next stage. The tally is the whole route's by then.
+data Leg { wish: Chill?, timing: Timing, tally: Tally }
+
+fn Route.followed_by(self, leg: Leg) -> Route {
+  Route {
+    wishes: @wishes + [leg.wish],
+    end: leg.timing.end,
+    tally: leg.tally,
+    timings: proof_only(@timings + [leg.timing]),
+  }
+}
 
 // The first pass only takes a clear plan at round times. If it finds none, the second tries the
 // edges of each absence too, and settles for the least overrun.
 type Pass = round_and_clear | with_edges
 
-pub type Search { outlook: Outlook, hours: Hours, start: Int, diary: Diary }
+// `due` is a step that she has already been asked for. A route *puts it off* if it doesn't have
+// that step done now.
+pub type Search { outlook: Outlook, hours: Hours, start: Int, due: Step?, diary: Diary }
   claim @outlook.needs.size == @outlook.bake.recipe.stages.size
   claim every index: Int, at: Int {
     if rest_of_stay(@outlook.bake, index, @outlook.now) is some((soonest, limit))
@@ -71,7 +79,13 @@ pub type Search { outlook: Outlook, hours: Hours, start: Int, diary: Diary }
   }
 
 // The start can then be put back by up to `most_delay` minutes.
-pub fn Search.new(outlook: Outlook, hours: Hours, start: Int, most_delay: Int = 0) -> Search {
+pub fn Search.new(
+  outlook: Outlook,
+  hours: Hours,
+  start: Int,
+  due: Step? = none,
+  most_delay: Int = 0,
+) -> Search {
   proved require outlook.needs.size == outlook.bake.recipe.stages.size
 
   // A chill delays the bake by no more than its own length and the trip that ends it.
@@ -86,40 +100,11 @@ pub fn Search.new(outlook: Outlook, hours: Hours, start: Int, most_delay: Int = 
   }
 
   soonest = max(outlook.bake.last_time() else start, outlook.now)
-  Search { outlook, hours, start, diary: Diary(hours, soonest, latest) }
+  Search { outlook, hours, start, due, diary: Diary(hours, soonest, latest) }
 }
 
-// Without `adds_chills`, it only chooses when to end a stay that has already begun.
-pub fn Search.best_plan(self, adds_chills: Bool) -> Plan {
-  claim every entry in result.entries {
-    ends_its_stay_well(entry, @outlook.bake, @hours, @outlook.now)
-  }
-
-  claim chills_within_limits(result.timings, @outlook.bake, @outlook.needs)
-
-  var routes = @routes(adds_chills, :round_and_clear)
-  if routes.is_empty() { routes = @routes(adds_chills, :with_edges) }
-  @lay_out_route(routes[0])
-}
-
-// The same, among the plans in which a step that's `due` is done now. It's none if the rules about
-// chills leave no such plan.
-pub fn Search.best_plan_keeping(self, due: Step, adds_chills: Bool) -> Plan? {
-  claim if result is some(plan) {
-    plan.entries.all(entry => ends_its_stay_well(entry, @outlook.bake, @hours, @outlook.now))
-      and chills_within_limits(plan.timings, @outlook.bake, @outlook.needs)
-  }
-
-  var routes = @routes(adds_chills, :round_and_clear, due)
-  if routes.is_empty() { routes = @routes(adds_chills, :with_edges, due) }
-  @lay_out_route(try routes.first())
-}
-
-// Whether a stage's timing moves the step that's due, or leaves it out.
-fn Search.puts_off(self, due: Step?, index: Int, timing: Timing) -> Bool {
-  step = due else return false
-  if step.stage == index + 1 { return timing.end > @outlook.now }
-  step.stage == index and timing.time_of(step.chore) != @outlook.now
+fn Search.empty_route(self) -> Route {
+  Route { end: @start, tally: @tally_beginning(Tally {}, 0, @start) }
 }
 
 fn Search.lay_out_route(self, route: Route) -> Plan {
@@ -128,68 +113,6 @@ fn Search.lay_out_route(self, route: Route) -> Plan {
   plan = lay_out(@outlook, @hours, @start, route.wishes)
   proof wishes_decide_timings(@outlook, plan.timings, route.timings, @start, route.wishes)
   plan
-}
-
-// Routes through the whole bake that put off no step that's `due`, with the best first.
-fn Search.routes(self, adds_chills: Bool, pass: Pass, due: Step? = none) -> List<Route> {
-  claim result.all(route => @has_wishes_for(route, @outlook.needs.size, adds_chills))
-
-  // With no step to keep due, the second pass never gives up, so there's always a plan to show.
-  spec may_give_up = pass == :round_and_clear or due is not none
-  claim may_give_up or not result.is_empty()
-
-  var routes: List<Route> = [Route { end: @start, tally: @tally_beginning(Tally {}, 0, @start) }]
-  for index in 0..@outlook.needs.size {
-    // Each route has one of the choices for each stage so far.
-    invariant routes.all(route => @has_wishes_for(route, index, adds_chills))
-
-    // Routes that end together have the same future, so only the best goes on. For the first pass,
-    // the same half hour is near enough.
-    var best = Map<Int, Route>()
-    for routes_tried, route in routes {
-      invariant may_give_up or routes_tried == 0 or best.size > 0
-      invariant every _, kept in best { @has_wishes_for(kept, index + 1, adds_chills) }
-
-      // Stays that begin together come shortest first, so once one spoils the dough, the rest do.
-      var spoiled_from: Int? = none
-      for tried, wish in @choices(index, route.end, adds_chills, has_edges: pass == :with_edges) {
-        invariant if tried == 0 { spoiled_from is none } else { may_give_up or best.size > 0 }
-
-        invariant every _, kept in best { @has_wishes_for(kept, index + 1, adds_chills) }
-
-        if wish is some(chill) and spoiled_from == chill.from { continue }
-        timing = @outlook.time_stage(index, route.end, wish)
-        if @puts_off(due, index, timing) { continue }
-        tally = @tally_stage(route.tally, index, timing) else {
-          spoiled_from = wish?.from
-          continue
-        }
-
-        // The choices keep to the limits on a stay's length, and the tally to that on
-        // over-ripening.
-        prove chill_is_within_limits(timing, index, @outlook.bake, @outlook.needs)
-        prove @outlook.gives(route.timings + [timing], @start, route.wishes + [wish])
-        if pass == :round_and_clear and tally.overrun > 0 { continue }
-        slot = if pass == :round_and_clear { timing.end / 30 } else { timing.end }
-        if best.get(slot) is some(rival) and rival.score() <= tally.score(timing.end) { continue }
-        best[slot] = Route {
-          wishes: route.wishes + [wish],
-          end: timing.end,
-          tally,
-          timings: proof_only(route.timings + [timing]),
-        }
-      }
-    }
-
-    routes = best.values().sorted_by(route => route.score())
-    if pass == :round_and_clear {
-      routes.truncate(routes_kept)
-    } else if adds_chills and @outlook.bake.recipe.stages.get(index + 1)?.can_chill == true {
-      routes = most_promising(routes, routes_kept)
-    }
-  }
-
-  routes
 }
 
 // Thins sorted routes before they branch again. The best are often minutes apart and may all meet
@@ -210,6 +133,37 @@ fn most_promising(routes: [Route], count: Int) -> List<Route> {
   }
 
   kept
+}
+
+// The ways in which a route can go on through a stage without spoiling the dough.
+fn Search.legs(self, route: Route, index: Int, adds_chills: Bool, pass: Pass) -> List<Leg> {
+  proved require 0 <= index < @outlook.needs.size
+  proved require @has_wishes_for(route, index, true)
+  claim result.all(leg => @is_good_leg(leg, route, index, adds_chills))
+  claim pass == :round_and_clear or not result.is_empty()
+
+  // Stays that begin together come shortest first, so once one spoils the dough, the rest do.
+  var found = List<Leg>(), spoiled_from: Int? = none
+  for tried, wish in @choices(index, route.end, adds_chills, has_edges: pass == :with_edges) {
+    invariant if tried == 0 {
+      spoiled_from is none
+    } else {
+      pass == :round_and_clear or not found.is_empty()
+    }
+
+    if wish is some(chill) and spoiled_from == chill.from { continue }
+    timing = @outlook.time_stage(index, route.end, wish)
+    tally = @tally_stage(route.tally, index, timing) else {
+      spoiled_from = wish?.from
+      continue
+    }
+
+    // The choices keep to the limits on a stay's length, and the tally to that on over-ripening.
+    prove chill_is_within_limits(timing, index, @outlook.bake, @outlook.needs)
+    if pass == :with_edges or tally.overrun == 0 { found.push(Leg { wish, timing, tally }) }
+  }
+
+  found
 }
 
 fn Search.choices(
@@ -290,6 +244,8 @@ fn Search.tally_stage(self, take tally: Tally, index: Int, timing: Timing) -> Ta
       and @outlook.bake.logs.get(index)?.chilled is none
       and timing.warmth.ripeness(timing.end) > @outlook.needs[index] + 45)
 
+  claim if result is some(sum) and @due is none { sum.puts_off == old tally.puts_off }
+
   stage = @outlook.bake.recipe.stages[index]
   log: read StageLog? = @outlook.bake.logs.get(index)
   if timing.warmth.chill is some(chill) {
@@ -312,7 +268,15 @@ fn Search.tally_stage(self, take tally: Tally, index: Int, timing: Timing) -> Ta
     tally.cost += max(unhurried - last, 0) * cost_of_hurried_minute
   }
 
+  if @puts_off(index, timing) { tally.puts_off = true }
   @tally_beginning(tally, index + 1, timing.end)
+}
+
+// Whether a stage's timing moves the step that's due, or leaves it out.
+fn Search.puts_off(self, index: Int, timing: Timing) -> Bool {
+  step = @due else return false
+  if step.stage == index + 1 { return timing.end > @outlook.now }
+  step.stage == index and timing.time_of(step.chore) != @outlook.now
 }
 
 fn Search.tally_beginning(self, take tally: Tally, index: Int, earliest: Int) -> Tally {

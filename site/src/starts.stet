@@ -10,9 +10,7 @@ import ./zone { minutes_per_day }
 pub fn clear_start(bake: Bake, hours: Hours, now: Int, uses_fridge: Bool) -> Int? {
   start_times(now).first_where(start => {
     if hours.clash(start, start + bake.recipe.stages[0].work_minutes) is not none { return false }
-    search = Search(Outlook(bake, now), hours, start)
-    search.best_plan(adds_chills: false).warnings().is_empty()
-      or (uses_fridge and search.best_plan(adds_chills: true).warnings().is_empty())
+    Search(Outlook(bake, now), hours, start).has_clear_plan(uses_fridge)
   })
 }
 

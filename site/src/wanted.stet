@@ -70,9 +70,9 @@ pub fn timely_plan(
   claim result == usual or uses_fridge or not proposes_chills(result)
   claim does_no_harm(result, usual, bake, hours)
 
-  search = Search(Outlook(bake, now), hours, start)
-  goal = Goal { ready_by, usual_end: usual.timings.get(bake.logs.size - 1)?.end, due }
-  found = search.best_plan_for(goal, uses_fridge) else return usual
+  search = Search(Outlook(bake, now), hours, start, due)
+  goal = Goal { ready_by, usual_end: usual.timings.get(bake.logs.size - 1)?.end }
+  found = search.timely_plan(goal, uses_fridge) else return usual
   is_better = search.rank(goal, found) < search.rank(goal, usual)
   if is_better and is_harmless(found, usual, bake, hours) { found } else { usual }
 }

@@ -11,6 +11,20 @@ spec fn Search.has_wishes_for(self, route: Route, stages: Int, adds_chills: Bool
     and chills_within_limits(route.timings, @outlook.bake, @outlook.needs)
 }
 
+spec fn Search.is_good_leg(self, leg: Leg, route: Route, index: Int, adds_chills: Bool) -> Bool {
+  @is_good_wish(leg.wish, index)
+    and (adds_chills or leg.wish is none or @outlook.bake.logs.get(index)?.chilled is not none)
+    and @outlook.time_stage(index, route.end, leg.wish) == leg.timing
+    and chill_is_within_limits(leg.timing, index, @outlook.bake, @outlook.needs)
+    and (@due is not none or leg.tally.puts_off == route.tally.puts_off)
+}
+
+// The two promises that are up to the search, and not to `lay_out`.
+spec fn Search.keeps_the_limits(self, plan: Plan) -> Bool {
+  chills_within_limits(plan.timings, @outlook.bake, @outlook.needs)
+    and plan.entries.all(entry => ends_its_stay_well(entry, @outlook.bake, @hours, @outlook.now))
+}
+
 // So the plan that's laid out has the timings that the search judged.
 proof fn wishes_decide_timings(
   outlook: Outlook,
