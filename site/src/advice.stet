@@ -9,7 +9,7 @@ import ./promises {
   names_what_is_avoided, proposes_chills, rest_of_stay, total_overrun, was_last_about,
   was_last_time_to_plan,
 }
-import ./search { Search, most_overripe }
+import ./search { Search }
 import ./timing { Outlook }
 import ./wanted { Wanted, is_harmless, timely_plan }
 
@@ -340,14 +340,4 @@ fn avoided_by(chilled: Plan, plain: Plan) -> List<Entry> {
 
   remaining = chilled.warnings()
   plain.warnings().filter(clash => not remaining.any(entry => entry.step == clash.step))
-}
-
-// The warm minutes past ready at which the plan begins the next stage, if the dough is in the
-// fridge and that's more than a proposed chill would be allowed.
-pub fn overripening(bake: Bake, plan: Plan) -> Int? {
-  if not (try bake.logs.last()).is_in_fridge() { return none }
-  stage = bake.logs.size - 1
-  next = try plan.timings.get(stage + 1)
-  minutes = plan.timings[stage].warmth.by(next.begin) - warm_minutes(bake)[stage]
-  if minutes > most_overripe { minutes } else { none }
 }

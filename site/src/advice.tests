@@ -249,11 +249,3 @@ test "a reading from before the clock was put back doesn't count as her being ab
   expect advice_at(bake, tuesday(1, 59)) == advice_at(bake, tuesday(0, 15))
   expect advice_at(bake, tuesday(1, 59)).plan.next()?.at == tuesday(4)
 }
-
-test "dough that's chilled in the last stage has no next stage to be over-ripe for" {
-  var bake =
-    Bake(Recipe { id: 1, name: "Any", stages: [Stage { id: 1, name: "Mix", can_chill: true }] })
-  expect bake.record(Step { stage: 0, chore: :begin }, saturday(9))
-  expect bake.record(Step { stage: 0, chore: :chill }, saturday(12))
-  expect overripening(bake, advice_at(bake, saturday(13)).plan) is none
-}

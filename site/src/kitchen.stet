@@ -5,10 +5,10 @@ import ./bake { Bake, Reading, StageLog, Step }
 import ./cookbook { usual_recipes }
 import ./hours { Absence, Hours, find_again, usual_absences }
 import ./jar { jar_in }
-import ./lie_in { a_press_puts_it_off, later_time_out }
-import ./promises { is_put_off }
+import ./promises { is_left_longer }
 import ./recipe { Recipe }
 import ./starts { likely_start }
+import ./stay { a_press_leaves_it_longer, later_time_out }
 import ./wanted { Wanted }
 
 pub type Recipes = List<Recipe> where it.size >= 1
@@ -222,7 +222,7 @@ pub fn Batch.leave_another_hour(edit self, hours: Hours, now: Int) {
   claim @without_her_time() == (old self).without_her_time()
   claim if (old @begun, @begun) is (some(before), some(after)) and before.is_in_fridge() {
     if advise(after, hours, now, now, @uses_fridge, @wanted) returns advice {
-      is_put_off(
+      is_left_longer(
         advise(before, hours, now, now, @uses_fridge, @wanted).plan,
         advice.plan,
         before,
@@ -237,7 +237,7 @@ pub fn Batch.leave_another_hour(edit self, hours: Hours, now: Int) {
   shown = advise(bake, hours, now, now, @uses_fridge, @wanted).plan
   next = shown.next() else return
   if later_time_out(bake, hours, next.at) is some(later) { bake.leave_until(later) }
-  proof a_press_puts_it_off(
+  proof a_press_leaves_it_longer(
     before,
     shown,
     bake,

@@ -1,63 +1,44 @@
-// Leaving the dough in the fridge for longer than the plan would.
-import ./bake { Bake }
-import ./hours { Hours }
-import ./plan { Plan }
-import ./promises { ends_its_stay_well, is_put_off, is_right_to_ask_for, keeps_to_her_time }
-import ./timing { quick_minutes }
+// The buttons for leaving the dough in the fridge for longer than the plan would.
+import ./clock
+import ./state
+import ./stay { Stay, later_time_out, minutes_per_press }
+import ./words { time_and_day }
 
-pub const minutes_per_press = 60
-
-// When the dough would come out if it were left another hour from the time that's `shown`. It's
-// none if it isn't in the fridge, or she has no later free time within the stage's limit.
-pub fn later_time_out(bake: Bake, hours: Hours, shown: Int) -> Int? {
-  if not bake.is_in_fridge() { return none }
-  stage = bake.logs.size - 1
-  limit = (try bake.logs[stage].chilled) + bake.recipe.stages[stage].max_fridge_hours * 60
-  free_time_for(shown + minutes_per_press, hours, shown + 1, limit)
+fn leave_another_hour() {
+  clock.catch_up()
+  (away, at) = (state.hours, state.now)
+  state.change_bake_as_seen(state.bake, it => it.leave_another_hour(away, at))
 }
 
-// The plan that was `shown` and the one `after` a press both end the stay as any plan promises to.
-pub proof fn a_press_puts_it_off(
-  bake: Bake,
-  shown: Plan,
-  pressed: Bake,
-  after: Plan,
-  hours: Hours,
-  now: Int,
-) {
-  require pressed.recipe == bake.recipe and pressed.logs == bake.logs
-  require is_right_to_ask_for(shown.next()?.step, bake)
-    and is_right_to_ask_for(after.next()?.step, pressed)
-  require shown.next() is some(next) and ends_its_stay_well(next, bake, hours, now)
-  require if after.next() is some(next) { ends_its_stay_well(next, pressed, hours, now) }
-  require shown.next() is some(next) and match later_time_out(bake, hours, next.at) {
-    some(later) => pressed.left_until == later
-    none => after == shown
+// Says so if a press wouldn't move the time that's `shown` by just an hour.
+fn lie_in_note(stay: Stay, shown: Int, later: Int?) -> Text? {
+  within_limit = "within the recipe's {stay.most_hours} hours"
+  at = later else return "You have no later free time {within_limit}."
+  if at == shown + minutes_per_press { return none }
+  when = time_and_day(at, state.now, state.hours.zone)
+  if at > shown + minutes_per_press {
+    return "You're unavailable an hour later, so it would wait until {when}."
   }
 
-  claim if bake.is_in_fridge() { is_put_off(shown, after, bake, hours, now) }
+  "It can only wait until {when}, your last free time {within_limit}."
 }
 
-// The first time from `chosen` on at which she's free for a trip to the fridge, or else the last
-// one before it. It only looks from `soonest` to `limit`.
-pub fn free_time_for(chosen: Int, hours: Hours, soonest: Int, limit: Int) -> Int? {
-  claim if result is some(out) {
-    soonest <= out <= limit
-      and hours.is_free(out, 5)
-      and keeps_to_her_time(out, chosen, hours, soonest, limit)
-  } else {
-    every at: Int {
-      if soonest <= at <= limit { not hours.is_free(at, 5) }
+pub view LieIn(stay: Stay) {
+  shown = state.plan.next()?.at else return
+  later = later_time_out(state.bake, state.hours, shown)
+
+  <div class="row lie-in" tabindex="-1">
+    <button class="small" disabled={later is none} on.click={leave_another_hour()}>
+      "Leave it another hour"
+    </button>
+    if state.bake.left_until is not none {
+      <button
+        class="small"
+        on.click={state.change_bake_as_seen(state.bake, it => it.go_back_to_plan())}
+      >
+        "Back to the plan's time"
+      </button>
     }
-  }
-
-  for at in max(chosen, soonest)..=limit {
-    if hours.fits(at, quick_minutes) { return at }
-  }
-
-  for at in reverse soonest..=min(chosen, limit) {
-    if hours.fits(at, quick_minutes) { return at }
-  }
-
-  none
+  </div>
+  if lie_in_note(stay, shown, later) is some(note) { <small>{note}</small> }
 }

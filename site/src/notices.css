@@ -12,7 +12,6 @@
 .notice p, .notice ul { margin: 0; padding: 0; list-style: none }
 .notice li { margin: 0 }
 .notice label { margin-top: 0.4rem; font-size: 0.9rem }
-.lie-in { --gap: 0.4rem; --secondary: var(--frost); margin: 0.2rem 0 }
 
 .ready { --tone: var(--leaf) }
 .warnings, .late { --tone: var(--alarm) }

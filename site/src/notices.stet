@@ -1,12 +1,10 @@
 // Whether the bread is in time, warnings of steps that land badly, and what the fridge is doing.
 import icons { Icon }
 import locale
-import ./advice { overripening }
-import ./clock
-import ./lie_in { later_time_out, minutes_per_press }
+import ./lie_in { LieIn }
 import ./plan { Entry }
 import ./state
-import ./warmth { Chill }
+import ./stay { Stay, current_stay, overripening }
 import ./words { span, time_and_day, title }
 
 fn when(at: Int) -> Text { time_and_day(at, state.now, state.hours.zone) }
@@ -56,8 +54,8 @@ fn fridge_directions() -> List<Text> {
     if entry.is_done or entry.step.chore != :take_out { continue }
     stage = state.bake.recipe.stages[entry.step.stage]
     chill = state.plan.timings[entry.step.stage].warmth.chill else continue
-    if state.bake.logs.get(entry.step.stage)?.chilled is not none {
-      directions.push(direction_while_cold(chill, stage.max_fridge_hours))
+    if current_stay(state.bake) is some(stay) and stay.stage == entry.step.stage {
+      directions.push(direction_while_cold(stay, chill.to))
     } else if chill.from <= state.now {
       directions.push("Chill the dough now, until {when(chill.to)}.")
     } else {
@@ -69,59 +67,18 @@ fn fridge_directions() -> List<Text> {
   directions
 }
 
-fn direction_while_cold(stay: Chill, most_hours: Int) -> Text {
-  if state.now < stay.to {
-    return "Leave the dough in the fridge until {when(stay.to)}."
-  }
+fn direction_while_cold(stay: Stay, out: Int) -> Text {
+  if state.now < out { return "Leave the dough in the fridge until {when(out)}." }
 
   take_out = "Take the dough out of the fridge now."
-  if state.now <= stay.from + most_hours * 60 { return take_out }
-  "{take_out} It has been in longer than the recipe's {most_hours} hours."
+  if state.now <= stay.limit { return take_out }
+  "{take_out} It has been in longer than the recipe's {stay.most_hours} hours."
 }
 
 fn overripe_note() -> Text? {
   minutes = try overripening(state.bake, state.plan)
   next = state.bake.recipe.stages[state.bake.logs.size]
   "By the forecast, it will be {span(minutes)} past ready at {next.name}."
-}
-
-fn leave_another_hour() {
-  clock.catch_up()
-  (away, at) = (state.hours, state.now)
-  state.change_bake_as_seen(state.bake, it => it.leave_another_hour(away, at))
-}
-
-// Says so if a press wouldn't move the time that's `shown` by just an hour.
-fn lie_in_note(shown: Int, later: Int?) -> Text? {
-  most_hours = state.bake.recipe.stages[state.bake.logs.size - 1].max_fridge_hours
-  within_limit = "within the recipe's {most_hours} hours"
-  at = later else return "You have no later free time {within_limit}."
-  if at == shown + minutes_per_press { return none }
-  if at > shown + minutes_per_press {
-    return "You're unavailable an hour later, so it would wait until {when(at)}."
-  }
-
-  "It can only wait until {when(at)}, your last free time {within_limit}."
-}
-
-view LieIn() {
-  shown = state.plan.next()?.at else return
-  later = later_time_out(state.bake, state.hours, shown)
-
-  <div class="row lie-in" tabindex="-1">
-    <button class="small" disabled={later is none} on.click={leave_another_hour()}>
-      "Leave it another hour"
-    </button>
-    if state.bake.left_until is not none {
-      <button
-        class="small"
-        on.click={state.change_bake_as_seen(state.bake, it => it.go_back_to_plan())}
-      >
-        "Back to the plan's time"
-      </button>
-    }
-  </div>
-  if lie_in_note(shown, later) is some(note) { <small>{note}</small> }
 }
 
 fn reason(avoided: [Entry]) -> Text? {
@@ -143,8 +100,8 @@ pub view FridgeAdvice() {
       for index, direction in directions key index {
         <strong>{direction}</strong>
         // A stay that has begun is always the first.
-        if index == 0 and state.bake.is_in_fridge() {
-          <LieIn/>
+        if index == 0 and current_stay(state.bake) is some(stay) {
+          <LieIn stay={stay}/>
           if overripe_note() is some(note) { <p>{note}</p> }
         }
       }

@@ -267,7 +267,7 @@ pub spec fn keeps_to_her_time(
 // Compares the plans before and after "Leave it another hour". The dough never comes out sooner. It
 // comes out an hour later if she's free then, within the limit, and otherwise keeps to that time as
 // it would to any other of hers.
-pub spec fn is_put_off(before: Plan, after: Plan, bake: Bake, hours: Hours, now: Int) -> Bool {
+pub spec fn is_left_longer(before: Plan, after: Plan, bake: Bake, hours: Hours, now: Int) -> Bool {
   (some(shown), some(out)) = (before.next(), after.next()) else return false
   (soonest, limit) = rest_of_stay(bake, shown.step.stage, now) else return false
   asked = shown.at + 60

@@ -55,7 +55,7 @@ fn Search.leeway(self, index: Int) -> Leeway? {
     (stage, need) = (@outlook.bake.recipe.stages[later], @outlook.needs[later])
     leeway.least += stage.work_minutes + need
     leeway.most += stage.work_minutes + max(need, stage.folds * stage.fold_gap + quick_minutes)
-    if stage.can_chill { leeway.most += stage.max_fridge_hours * 60 + quick_minutes }
+    if stage.can_chill { leeway.most += longest_stay(stage) + quick_minutes }
   }
 
   leeway
@@ -214,5 +214,5 @@ fn Search.holds_too_long(self, goal: Goal, index: Int, timing: Timing) -> Bool {
   usual_end = goal.usual_end else return false
   @outlook.bake.logs.get(index)?.is_in_fridge() == true
     and timing.end > usual_end
-    and timing.warmth.by(timing.end) > @outlook.needs[index] + most_overripe
+    and is_overripe(past_ready(timing, @outlook.needs[index]))
 }

@@ -6,11 +6,11 @@
 import ./bake { StageLog, Step }
 import ./diary { Diary }
 import ./hours { Hours }
-import ./lie_in { free_time_for }
 import ./plan { Plan, lay_out, only_ends_stays }
 import ./promises {
   chill_is_within_limits, chills_within_limits, ends_its_stay_well, keeps_to_her_time, rest_of_stay,
 }
+import ./stay { Stay, current_stay, free_time_for, is_overripe, longest_stay, past_ready }
 import ./timing { Outlook, Timing, quick_minutes }
 import ./warmth { Chill }
 
@@ -23,8 +23,6 @@ const cost_of_chill = 180
 const cost_of_hurried_minute = 2
 const cost_of_overripe_minute = 3
 
-// No chill is proposed that would leave the dough more warm minutes than this past ready.
-pub const most_overripe = 45
 const shortest_chill = 60
 
 // What's held against a route: the total overrun of its steps, their warnings, the chills that it
@@ -96,7 +94,7 @@ pub fn Search.new(
     }
 
     latest = max(outlook.time_stage(index, latest, none).end, outlook.now)
-    if outlook.can_chill(index) { latest += stage.max_fridge_hours * 60 + quick_minutes }
+    if outlook.can_chill(index) { latest += longest_stay(stage) + quick_minutes }
   }
 
   soonest = max(outlook.bake.last_time() else start, outlook.now)
@@ -190,12 +188,12 @@ fn Search.choices(
 
   var found: List<Chill?> = [none]
   if not @outlook.can_chill(index) { return found }
-  longest = @outlook.bake.recipe.stages[index].max_fridge_hours * 60
-  if @outlook.bake.logs.get(index) is some(log) and log.chilled is some(from) {
-    if log.is_in_fridge() {
-      return @times_to_take_out(from, from + longest, has_edges).map(to => some(Chill { from, to }))
+  if @outlook.bake.logs.get(index)?.chilled is not none {
+    if current_stay(@outlook.bake) is some(stay) {
+      return @times_to_take_out(stay, has_edges).map(to => some(Chill { from: stay.chilled, to }))
     }
   } else if adds_chills {
+    longest = longest_stay(@outlook.bake.recipe.stages[index])
     for from in @times_to_chill(index, earliest, has_edges) {
       for to in @diary.trip_times(from + shortest_chill, from + longest, 30, has_edges) {
         found.push(Chill { from, to })
@@ -209,8 +207,8 @@ fn Search.choices(
 // Dough that's in the fridge waits until she's free, whatever that adds to the overrun. If no free
 // time is left by its limit, it stays in for as long as it may. Once she has chosen a time, no
 // other is tried.
-fn Search.times_to_take_out(self, chilled: Int, limit: Int, has_edges: Bool) -> List<Int> {
-  soonest = max(chilled + quick_minutes, @outlook.now)
+fn Search.times_to_take_out(self, stay: Stay, has_edges: Bool) -> List<Int> {
+  (soonest, limit) = (max(stay.chilled + quick_minutes, @outlook.now), stay.limit)
   if @outlook.bake.left_until is some(chosen) {
     return [free_time_for(chosen, @hours, soonest, limit) else max(limit, soonest)]
   }
@@ -249,9 +247,9 @@ fn Search.tally_stage(self, take tally: Tally, index: Int, timing: Timing) -> Ta
   stage = @outlook.bake.recipe.stages[index]
   log: read StageLog? = @outlook.bake.logs.get(index)
   if timing.warmth.chill is some(chill) {
-    overripe = max(timing.warmth.by(timing.end) - @outlook.needs[index], 0)
+    overripe = past_ready(timing, @outlook.needs[index])
     if log?.chilled is none {
-      if overripe > most_overripe { return none }
+      if is_overripe(overripe) { return none }
       tally.add_step(@diary, chill.from, quick_minutes)
       tally.chills += 1
     }

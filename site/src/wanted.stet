@@ -5,7 +5,8 @@ import ./hours { Hours }
 import ./jar { warm_minutes }
 import ./plan { Plan }
 import ./promises { does_no_harm, keeps_its_promises, keeps_the_rules, proposes_chills }
-import ./search { Goal, Search, most_overripe }
+import ./search { Goal, Search }
+import ./stay
 import ./timing { Outlook }
 import ./zone { minutes_per_day }
 
@@ -84,11 +85,11 @@ pub fn is_harmless(plan: Plan, usual: Plan, bake: Bake, hours: Hours) -> Bool {
 
   needs = warm_minutes(bake)
   for stage, timing in plan.timings {
-    (ripeness, anyway) = (timing.warmth.by(timing.end), usual.timings[stage])
-    if timing.warmth.chill is none or ripeness <= needs[stage] + most_overripe { continue }
+    (minutes, anyway) = (stay.past_ready(timing, needs[stage]), usual.timings[stage])
+    if timing.warmth.chill is none or not stay.is_overripe(minutes) { continue }
 
     // A few more cold minutes count too, though they don't yet add up to a warm one.
-    if ripeness > anyway.warmth.by(anyway.end) or timing.end > anyway.end { return false }
+    if minutes > stay.past_ready(anyway, needs[stage]) or timing.end > anyway.end { return false }
   }
 
   plan.overrun(hours) <= usual.overrun(hours)
