@@ -148,7 +148,7 @@ test "whatever the baker does, the plan is one that she could follow" (
   }
 
   // When the plan is made, chilling saves some overrun exactly when a chill is proposed.
-  made = last_time_to_plan(bake, hours, now)
+  made = Planner(bake, hours, now, true, none).last_return(now)
   new = advise(bake, hours, made, made, uses_fridge: true)
   is_proposed = new.plan.entries.any(entry => entry.step.chore == :chill and not entry.is_done)
   expect is_proposed == (new.overrun_saved > 0)

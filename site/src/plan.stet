@@ -40,11 +40,6 @@ pub fn Plan.next(self) -> Entry? { @entries.first_where(entry => not entry.is_do
 
 pub fn Plan.has_step_due(self, now: Int) -> Bool { @next() is some(next) and next.at <= now }
 
-// The next step, if its time has passed since the plan was made.
-pub fn Plan.overdue_step(self, now: Int) -> Step? {
-  if @next() is some(next) and next.at < now { next.step } else { none }
-}
-
 pub fn Plan.has_chill_to_do(self) -> Bool {
   @entries.any(entry => entry.step.chore == :chill and not entry.is_done)
 }

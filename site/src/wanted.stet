@@ -1,13 +1,6 @@
-// The time by which the baker wants her bread, and the plan that goes by it.
+// The time by which the baker wants her bread, and how a plan compares with it.
 import json { Json }
-import ./bake { Bake, Step }
-import ./hours { Hours }
-import ./jar { warm_minutes }
 import ./plan { Plan }
-import ./promises { does_no_harm, keeps_its_promises, keeps_the_rules, proposes_chills }
-import ./search { Goal, Search }
-import ./stay
-import ./timing { Outlook }
 import ./zone { minutes_per_day }
 
 pub data Wanted { ready_by: Int, asked_at: Int }
@@ -40,57 +33,4 @@ pub fn Wanted.timeliness(self, plan: Plan) -> Timeliness {
 
   spare = @ready_by - plan.finish()
   if spare > 0 { :early(spare) } else if spare == 0 { :exact } else { :late(-spare) }
-}
-
-// When the plan was last made: as she asked for this time, at her last step or reading, or at the
-// end of her last absence. It's now if there's no bake yet.
-pub fn Wanted.last_planned(self, bake: Bake, hours: Hours, now: Int) -> Int {
-  claim result <= now
-  claim bake.has_begun() or result == now
-
-  recorded = bake.last_record_by(now) else return now
-  var planned = now
-  while planned > max(recorded, @asked_at) and not hours.is_away(planned) { planned -= 1 }
-  planned
-}
-
-// The best plan for a wanted time. `usual` is the plan that she'd have without one, and `due` is a
-// step that she has already been asked for.
-pub fn timely_plan(
-  bake: Bake,
-  hours: Hours,
-  now: Int,
-  start: Int,
-  uses_fridge: Bool,
-  ready_by: Int,
-  usual: Plan,
-  due: Step? = none,
-) -> Plan {
-  proved require keeps_its_promises(usual, bake, hours, start, now)
-  claim keeps_its_promises(result, bake, hours, start, now)
-  claim result == usual or uses_fridge or not proposes_chills(result)
-  claim does_no_harm(result, usual, bake, hours)
-
-  search = Search(Outlook(bake, now), hours, start, due)
-  goal = Goal { ready_by, usual_end: usual.timings.get(bake.logs.size - 1)?.end }
-  found = search.timely_plan(goal, uses_fridge) else return usual
-  is_better = search.rank(goal, found) < search.rank(goal, usual)
-  if is_better and is_harmless(found, usual, bake, hours) { found } else { usual }
-}
-
-// Whether a plan neither adds to the usual overrun, nor makes chilled dough more over-ripe.
-pub fn is_harmless(plan: Plan, usual: Plan, bake: Bake, hours: Hours) -> Bool {
-  proved require keeps_the_rules(plan, bake, hours) and keeps_the_rules(usual, bake, hours)
-  claim if result { does_no_harm(plan, usual, bake, hours) }
-
-  needs = warm_minutes(bake)
-  for stage, timing in plan.timings {
-    (minutes, anyway) = (stay.past_ready(timing, needs[stage]), usual.timings[stage])
-    if timing.warmth.chill is none or not stay.is_overripe(minutes) { continue }
-
-    // A few more cold minutes count too, though they don't yet add up to a warm one.
-    if minutes > stay.past_ready(anyway, needs[stage]) or timing.end > anyway.end { return false }
-  }
-
-  plan.overrun(hours) <= usual.overrun(hours)
 }

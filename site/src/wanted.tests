@@ -3,7 +3,7 @@ import random
 import ./advice { advise }
 import ./bake { Bake, Step }
 import ./cookbook { country_loaf, usual_recipes }
-import ./hours { Absence, usual_absences }
+import ./hours { Absence, Hours, usual_absences }
 import ./jar { warm_minutes }
 import ./loaves { folded_loaf }
 import ./plan { lay_out }
@@ -180,6 +180,15 @@ test "dough that's to come out at 9:30 isn't due before then, and stays due all 
   for now in friday(22, 55)..saturday(12) {
     expect next_at(bake, now, wanted) == max(now, saturday(9, 30))
   }
+}
+
+test "getting up at 6:40 brings the dough out at once with no wanted time, and not with one" {
+  var hours = usual_hours
+  hours.absences[0].to = 6 * 60 + 40
+  (bake, now) = (chilled_at(friday(20, 30), friday(22, 55)), saturday(6, 40))
+  wanted = Wanted { ready_by: saturday(14), asked_at: friday(22, 55) }
+  expect advise(bake, hours, now, now, uses_fridge: true).plan.next()?.at == now
+  expect advise(bake, hours, now, now, uses_fridge: true, wanted).plan.next()?.at == saturday(7)
 }
 
 test "a step that she missed in the evening isn't due in the morning before its new time" {
