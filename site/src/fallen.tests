@@ -110,6 +110,14 @@ test "a first reading is removed with no question, and the start is then a guess
   expect steps_to_do(tab)[0] == "1:15 PM Shape"
 }
 
+test "a fall from a first reading at the mark is reported, and the caption still has no percentage" {
+  tab = open_after_work()
+  try_readings(tab, :very_late, [60])
+  expect shown(tab, ".measure p") == [fallen_from("66 mm at 5:00 PM today")]
+  expect shown(tab, ".jar figcaption") == ["60 mm"]
+  expect shown(tab, ".measure small")[0].ends_with("is a guess.")
+}
+
 // Only a first reading that's prompt puts the mark at 70 mm, and one that's very late is at its
 // own.
 table FirstReading | minutes_in: Int | height: Int {

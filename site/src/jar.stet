@@ -15,7 +15,7 @@ pub fn Jar.is_ready(self) -> Bool {
 }
 
 // The first reading is only at the mark if it came so late that the start was guessed from it.
-pub fn Jar.is_ready_by_guess(self) -> Bool {
+fn Jar.is_ready_by_guess(self) -> Bool {
   claim not result or @is_ready()
 
   // Dough is never taken to have reached its mark unless it was seen to grow.
@@ -29,13 +29,47 @@ pub fn Jar.is_ready_by_guess(self) -> Bool {
 
 // The earliest of the highest readings, if the jar has fallen. Either a reading was a slip or the
 // dough has peaked, and the readings can't tell which.
-pub fn Jar.fallen_from(self) -> Reading? {
+fn Jar.fallen_from(self) -> Reading? {
   claim (result is not none) == has_fallen(@readings)
 
   latest = try @readings.last()
   highest = try @readings.map(reading => reading.height).max()
   if highest - latest.height < least_fall { return none }
   @readings.first_where(reading => reading.height == highest)
+}
+
+// The one thing that the readings have to say about the dough.
+pub type Finding = unread | under_mark(Int) | at_mark | at_mark_by_guess | fallen_from(Reading)
+
+// All that the page shows of a jar is decided here, and the views only put it into words. The other
+// fields go by the marks alone, whether or not the jar has fallen.
+pub data Report {
+  finding: Finding,
+  wants_readings: Bool,
+  // It's false if the first reading was at the mark, since the growth is then all guess.
+  shows_growth: Bool,
+  guessed_start: Int?,
+}
+
+pub fn Jar.report(self) -> Report {
+  // A fall outranks whatever the marks say.
+  claim (result.finding is :fallen_from(_)) == has_fallen(@readings)
+
+  (is_ready, is_by_guess) = (@is_ready(), @is_ready_by_guess())
+  Report {
+    finding: finding_for(@fallen_from(), @marks, is_ready, is_by_guess),
+    wants_readings: not is_ready,
+    shows_growth: not is_by_guess,
+    guessed_start: if @marks is some(marks) and marks.is_guess { marks.start } else { none },
+  }
+}
+
+table finding_for(fall: Reading?, marks: Marks?, is_ready: Bool, is_by_guess: Bool) -> Finding {
+  some(peak) | _           | _     | _     => :fallen_from(peak)
+  none       | none        | _     | _     => :unread
+  none       | some(known) | false | _     => :under_mark(known.target)
+  none       | some(_)     | true  | false => :at_mark
+  none       | some(_)     | true  | true  => :at_mark_by_guess
 }
 
 pub fn Jar.is_over(self, bake: Bake) -> Bool { @stage < bake.logs.size - 1 }

@@ -43,7 +43,7 @@ pub view JarPicture(jar: Jar) {
       <rect class="lid" x="22" y="6" width="100" height="16" rx="5"/>
     </svg>
     <figcaption>
-      if height is some(latest) and jar.is_ready_by_guess() {
+      if height is some(latest) and not jar.report().shows_growth {
         <strong>"{latest} mm"</strong>
       } else if height is some(latest) {
         <strong>{growth(percent)}</strong> " at {latest} mm"

@@ -8,18 +8,9 @@ import ./readings { show_readings }
 import ./state
 import ./words { time_and_day }
 
-fn word_of_fall(jar: Jar) -> Text? {
-  peak = try jar.fallen_from()
+fn word_of_fall(peak: Reading) -> Text {
   when = time_and_day(peak.at, state.now, state.hours.zone)
   "The jar has fallen from {peak.height} mm at {when}. Either a reading was a slip, or the dough has peaked and shouldn't wait."
-}
-
-fn word_of_readiness(jar: Jar) -> Text {
-  if jar.is_ready_by_guess() {
-    "A late first reading can't show how far it has risen. Go by the dough's look."
-  } else {
-    "The dough has reached its mark."
-  }
 }
 
 fn request(jar: Jar) -> Text {
@@ -57,6 +48,7 @@ fn what_follows(stage: Int) -> Text {
 
 pub view Measure(jar: Jar) {
   var typed: Millimeters? = none
+  live report = jar.report()
   live is_due = state.reading_due is some(due) and due <= state.now
 
   action log_height() {
@@ -87,24 +79,26 @@ pub view Measure(jar: Jar) {
 
   <form class="measure" class.due={@is_due} on.submit={log_height()}>
     <p>
-      if not jar.is_ready() { <strong>{request(jar)}</strong> }
-      if word_of_fall(jar) is some(fall) {
-        <strong>" {fall}"</strong>
-      } else if jar.is_ready() {
-        <strong>{word_of_readiness(jar)}</strong>
-      } else if jar.marks is some(marks) {
-        <span>" It's ready at {marks.target} mm."</span>
+      if @report.wants_readings { <strong>{request(jar)}</strong> }
+      match @report.finding {
+        :unread => {}
+        :under_mark(target) => <span>" It's ready at {target} mm."</span>
+        :at_mark => <strong>"The dough has reached its mark."</strong>
+        :at_mark_by_guess => <strong>
+          "A late first reading can't show how far it has risen. Go by the dough's look."
+        </strong>
+        :fallen_from(peak) => <strong>" {word_of_fall(peak)}"</strong>
       }
     </p>
-    if jar.fallen_from() is not none {
+    if @report.finding is :fallen_from(_) {
       <div class="row">
         <button type="button" class="small" on.click={show_readings()}>"Check the readings"</button>
       </div>
     }
-    if jar.marks is some(marks) and marks.is_guess {
+    if @report.guessed_start is some(start) {
       <small>
-        "Your first reading came late, so the start of {marks.start} mm is a guess."
-        if not jar.is_ready_by_guess() { " Go by the dough's look too." }
+        "Your first reading came late, so the start of {start} mm is a guess."
+        if @report.shows_growth { " Go by the dough's look too." }
       </small>
     }
     <div class="row">

@@ -11,7 +11,7 @@ fn verdict(jar: Jar) -> Text {
     return "The recipe expects {growth(jar.curve.percent)} after {expected} on the counter. From your second reading on, the curve follows your dough."
   }
 
-  if jar.fallen_from() is not none {
+  if jar.report().finding is :fallen_from(_) {
     return "The jar has fallen, so its readings can't show your dough's pace. The recipe says {expected} on the counter."
   }
 
