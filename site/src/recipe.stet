@@ -38,8 +38,6 @@ pub type Stages = List<Stage> where 1 <= it.size <= max_stages
 pub data Recipe { key id: Int, name: Text, stages: Stages }
 pub Recipe is Json
 
-pub fn Recipe.fold_count(self) -> Int { @stages.sum(stage => Int(stage.folds)) }
-
 pub fn Recipe.unused_stage_id(self) -> Int { (@stages.map(stage => stage.id).max() else 0) + 1 }
 
 // Replaces the stage that has the same id, or else adds this one at the end if there's room.

@@ -5,7 +5,7 @@ test "a stage is changed where it stands, and a new one goes last" {
   recipe.put_stage(Stage { id: 2, name: "Laminate", folds: 1 })
   recipe.put_stage(Stage { id: recipe.unused_stage_id(), name: "Slice" })
   expect recipe.stages.map(stage => stage.name) == ["Mix", "Laminate", "Preheat", "Bake", "Slice"]
-  expect recipe.fold_count() == 5
+  expect recipe.stages.map(stage => Int(stage.folds)) == [4, 1, 0, 0, 0]
 }
 
 test "a recipe keeps from one to twelve stages" {
