@@ -5,11 +5,11 @@ import ./hours { Absence, usual_absences }
 import ./jar { warm_minutes }
 import ./recipe { Recipe, Stage }
 import ./warmth { Chill }
-import ./week { friday, monday, saturday, sunday, tuesday }
+import ./week { friday, hours_of, monday, saturday, sunday, tuesday, usual_hours }
 
-const usual = Hours { absences: usual_absences }
-
-fn advice_at(bake: Bake, now: Int) -> Advice { advise(bake, usual, now, now, uses_fridge: true) }
+fn advice_at(bake: Bake, now: Int) -> Advice {
+  advise(bake, usual_hours, now, now, uses_fridge: true)
+}
 
 fn chilled_stages(plan: Plan) -> List<Int> {
   plan.entries.filter(entry => entry.step.chore == :chill).map(entry => entry.step.stage)
@@ -38,8 +38,13 @@ test "an afternoon's dough spends the night in whichever stage allows it" {
 test "with no stage to chill, or the fridge turned down, there are warnings instead" {
   forbidden = advice_at(loaf_chilled_in([]), saturday(16)).plan
   expect chilled_stages(forbidden).is_empty() and forbidden.warnings().size == 2
-  expect advise(Bake(country_loaf), usual, saturday(16), saturday(16), uses_fridge: false).plan
-    == forbidden
+  expect advise(
+    Bake(country_loaf),
+    usual_hours,
+    saturday(16),
+    saturday(16),
+    uses_fridge: false,
+  ).plan == forbidden
 }
 
 test "a chill that would spoil the dough isn't proposed, even to save a night's sleep" {
@@ -116,7 +121,7 @@ test "whatever the baker does, the plan is one that she could follow" (
     }
   }
 
-  hours = Hours { absences: [usual_absences[0], absence] }
+  hours = hours_of([usual_absences[0], absence])
   advice = advise(bake, hours, now, now, uses_fridge: true)
   plan = advice.plan
   if plan.next() is some(next) { expect bake.open_steps().has(next.step) }
@@ -157,7 +162,7 @@ test "whatever the baker does, the plan is one that she could follow" (
 fn chills(plan: Plan) -> List<Chill> { plan.timings.filter_map(timing => timing.warmth.chill) }
 
 test "a clear plan at round times is kept, though a trip at the edge of an absence would be quicker" {
-  var hours = usual
+  var hours = usual_hours
   hours.absences[0].to = 6 * 60 + 40
   plan = advise(Bake(country_loaf), hours, saturday(20), saturday(20), uses_fridge: true).plan
   expect chills(plan) == [Chill { from: saturday(22, 45), to: sunday(7) }]
@@ -166,11 +171,11 @@ test "a clear plan at round times is kept, though a trip at the edge of an absen
 test "five minutes past bedtime are better than ten more past nine, though that's a third warning" {
   plan = advice_at(Bake(country_loaf), monday(20, 40)).plan
   expect plan.warnings().map(entry => entry.at) == [monday(23), tuesday(9, 15), tuesday(9, 30)]
-  expect plan.overrun(usual) == 5 + 30 + 35
+  expect plan.overrun(usual_hours) == 5 + 30 + 35
 }
 
 test "no second chill is proposed if taking the dough out as soon as she's home is enough" {
-  var hours = usual, bake = Bake(country_loaf)
+  var hours = usual_hours, bake = Bake(country_loaf)
   hours.absences[1].to = 17 * 60 + 10
   _ = bake.record(Step { stage: 0, chore: :begin }, monday(7))
   for number in 0..4 {
@@ -186,7 +191,7 @@ test "no second chill is proposed if taking the dough out as soon as she's home 
 
 test "a chill that leaves the overrun as it was isn't proposed" {
   plan = advice_at(Bake(country_loaf), saturday(6, 50)).plan
-  expect plan.overrun(usual) == 10 and chills(plan) == []
+  expect plan.overrun(usual_hours) == 10 and chills(plan) == []
 }
 
 // She mixes at any hour, does some steps early or late, perhaps reads the jar, and then leaves it.
@@ -231,12 +236,12 @@ test "whenever she leaves a bake, its plan stands until a step is due or she's b
   seed: u64,
 ) {
   set_time_limit(120s)
-  leave_a_drawn_bake(Hours { absences: usual_absences + [absence] }, uses_fridge, seed)
+  leave_a_drawn_bake(hours_of(usual_absences + [absence]), uses_fridge, seed)
 }
 
 test "the plan stands in a drawn bake to which the clock alone would add a chill" {
   all_wednesday = Absence { label: "Away", from: 0, to: 0, days: [2] }
-  leave_a_drawn_bake(Hours { absences: usual_absences + [all_wednesday] }, true, 1440)
+  leave_a_drawn_bake(hours_of(usual_absences + [all_wednesday]), true, 1440)
 }
 
 test "a reading from before the clock was put back doesn't count as her being about yet" {

@@ -1,12 +1,11 @@
-import json
 import test_tabs { BoundingBox, css, wait }
 import time
 import ./bake { Step }
-import ./baker { open_after_work, open_in, shown, steps }
+import ./baker { open_after_work, open_in, press_anyway, shown, steps, store_batch, store_kitchen }
 import ./clock { minute_of }
 import ./cookbook { country_loaf }
 import ./kitchen { Batch, Kitchen }
-import ./recipe { Recipe, Stage }
+import ./loaves { saga }
 import ./week { monday }
 
 with test_tabs
@@ -51,22 +50,8 @@ test "the schedule keeps up with the clock" {
 
 test "the longest recipe that can be entered is planned in full" {
   set_time_limit(120s)
-  stages = List.filled_by(12, id => Stage {
-    id,
-    name: "Stage {id}",
-    work_minutes: 180,
-    wait: :rise,
-    wait_minutes: 1440,
-    folds: 10,
-    can_chill: true,
-    max_fridge_hours: 48,
-  })
-
   tab = open_after_work()
-  tab.store(:local, "kitchen", json.encode(Kitchen {
-    recipes: [Recipe { id: 1, name: "Saga", stages }],
-  }))
-
+  store_kitchen(tab, Kitchen { recipes: [saga] })
   expect tab.count(css(".step.minor")) == 120
 }
 
@@ -75,7 +60,7 @@ test "sleep follows the device's clock when that goes forward" {
 
   // That's 6:30 AM on the first morning of summer time, so the first fold is after she wakes.
   start = minute_of(time.parse("2027-03-14T10:30:00Z") else panic("it's a valid time"))
-  tab.store(:local, "batch", json.encode(Batch { planned_start: start }))
+  store_batch(tab, Batch { planned_start: start })
   expect steps(tab, ".step.clash") == ["6:30 AM Mix"]
 }
 
@@ -83,9 +68,8 @@ test "a bake from last year, or from a clock that was wrong, can still be carrie
   tab = open_after_work()
   var batch = Batch {}
   batch.record(country_loaf, Step { stage: 0, chore: :begin }, monday(each(-365, 365) * 24))
-  tab.store(:local, "batch", json.encode(batch))
-  tab.click("Fold now")
-  if tab.is_visible("Go ahead") { tab.click("Go ahead") }
+  store_batch(tab, batch)
+  press_anyway(tab, "Fold now")
   expect tab.count(css(".step.done")) == 2 and tab.count(css(".strip")) <= 7
 }
 

@@ -1,7 +1,9 @@
 // Helpers for the page tests. The simulated clock starts at 9:00 UTC on Monday, March 1, 2027.
+import json
 import tasks
 import test_tabs { BrowserTab, css, open_blank_tab, wait }
 import ./clock { moment }
+import ./kitchen { Batch, Kitchen }
 import ./week { monday }
 
 // The page tests' clock starts eight weeks after the other tests' Monday.
@@ -29,6 +31,47 @@ pub fn steps(tab: BrowserTab, selector: Str = ".step") -> List<Text> {
 }
 
 pub fn steps_to_do(tab: BrowserTab) -> List<Text> { steps(tab, ".step:not(.done):not(.finish)") }
+
+// The page hears these two as another tab's writes, unless it's frozen.
+pub fn store_batch(tab: BrowserTab, batch: Batch, is_heard: Bool = true) {
+  tab.store(:local, "batch", json.encode(batch), is_heard: is_heard)
+}
+
+pub fn store_kitchen(tab: BrowserTab, kitchen: Kitchen, is_heard: Bool = true) {
+  tab.store(:local, "kitchen", json.encode(kitchen), is_heard: is_heard)
+}
+
+pub fn stored_batch(tab: BrowserTab) -> Batch {
+  json.decode<Batch>(tab.stored(:local, "batch") else "")
+}
+
+pub fn stored_kitchen(tab: BrowserTab) -> Kitchen {
+  json.decode<Kitchen>(tab.stored(:local, "kitchen") else "")
+}
+
+pub fn turn_on_reminders(tab: BrowserTab) {
+  tab.set_allowed(:notifications, true)
+  tab.click("Remind me while this page is open")
+}
+
+pub fn count_reminders(tab: BrowserTab, of: Str) -> Int {
+  tab.browser_messages().count(message => message.starts_with(of))
+}
+
+// Presses a step's button, and goes ahead if the page asks whether she means it.
+pub fn press_anyway(tab: BrowserTab, label: Str) {
+  tab.click(label)
+  if tab.is_visible("Go ahead") { tab.click("Go ahead") }
+}
+
+// Types each value into the field that has its label, and goes back to My bake.
+pub fn edit_stage(tab: BrowserTab, name: Str, fields: [(Str, Str)]) {
+  tab.click("Recipe")
+  tab.click("Edit {name}")
+  for (label, value) in fields { tab.type(label, value) }
+  tab.click("Save stage")
+  tab.click("My bake")
+}
 
 pub fn log_height(tab: BrowserTab, height: Int) {
   tab.type("Height in the jar", "{height}")
@@ -74,8 +117,7 @@ pub fn mix_and_fold(tab: BrowserTab, minutes_to_folds: [Int]) {
   tab.click("Mix now")
   for minutes in minutes_to_folds {
     wait(1m * minutes)
-    tab.click("Fold now")
-    if tab.is_visible("Go ahead") { tab.click("Go ahead") }
+    press_anyway(tab, "Fold now")
   }
 }
 
@@ -102,6 +144,5 @@ pub fn ready_line(tab: BrowserTab) -> Text { shown(tab, ".ready strong").join("\
 pub fn chill_at(tab: BrowserTab, mixed: Int, chilled: Int) {
   mix_and_fold(tab, [45, 30, 30, 30])
   wait(1m * (chilled - mixed - 135))
-  tab.click("Chill it now")
-  if tab.is_visible("Go ahead") { tab.click("Go ahead") }
+  press_anyway(tab, "Chill it now")
 }

@@ -1,7 +1,6 @@
 // A device that sleeps runs no timers, so it wakes with the page still showing the old time.
-import json
-import test_tabs { BrowserTab, css, role, wait }
-import ./baker { log_height, open_after_work, opened_at, shown, steps }
+import test_tabs { BrowserTab, role, wait }
+import ./baker { log_height, open_after_work, opened_at, shown, steps, store_batch }
 import ./kitchen { Batch }
 import ./loaves { chilled_loaf }
 
@@ -72,7 +71,7 @@ test "a height is logged at the real time, whether or not it's questioned" {
 
 test "dough that came due while the device slept is left an hour from the real time" {
   tab = open_after_work()
-  tab.store(:local, "batch", json.encode(Batch { begun: chilled_loaf(0, opened_at, 16) }))
+  store_batch(tab, Batch { begun: chilled_loaf(0, opened_at, 16) })
   WallClock.jump += 20m
   expect shown(tab, ".when") == ["In 5 min, at 6:05 PM today"]
   tab.click("Leave it another hour")

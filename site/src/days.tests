@@ -1,8 +1,7 @@
-import json
 import test_tabs { css }
 import ./advice { advise }
 import ./bake { Bake }
-import ./baker { open_after_work, opened_at, shown }
+import ./baker { open_after_work, opened_at, shown, store_batch, store_kitchen }
 import ./cookbook { country_loaf }
 import ./hours { usual_absences }
 import ./kitchen { Batch, Kitchen }
@@ -30,10 +29,7 @@ test "each step has a pin at its time of day, which is marked if it lands badly"
 test "a recipe that takes ten days is shown from today" with test_tabs {
   stages = List.filled_by(10, id => Stage { id, name: "Feed", wait_minutes: 1430 })
   tab = open_after_work()
-  tab.store(:local, "kitchen", json.encode(Kitchen {
-    recipes: [Recipe { id: 1, name: "Starter", stages }],
-  }))
-
+  store_kitchen(tab, Kitchen { recipes: [Recipe { id: 1, name: "Starter", stages }] })
   expect shown(tab, ".days .name").map(name => name.lower_ascii())
     == ["today", "tomorrow", "wednesday", "thursday", "friday", "saturday", "sunday"]
 }
@@ -53,7 +49,7 @@ test "her time is marked by the kitchen's clock, on a strip of its own if need b
   }
 
   batch.record(country_loaf, batch.bake(country_loaf).open_steps()[0], opened_at)
-  tab.store(:local, "batch", json.encode(batch))
+  store_batch(tab, batch)
   expect shown(tab, ".days .name").join(" ").lower_ascii() == days
   expect tab.attribute(css(".wanted"), "style")?.contains("left: {left}") == true
 }

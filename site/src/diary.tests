@@ -1,6 +1,6 @@
 import ./hours { Absence, usual_absences }
 import ./recipe { WorkMinutes }
-import ./week { monday, saturday, sunday, tuesday }
+import ./week { hours_of, monday, saturday, sunday, tuesday }
 import ./zone { Shift, Zone }
 
 test "a trip's times are the round ones, and on request the edges of each absence" {
@@ -10,7 +10,7 @@ test "a trip's times are the round ones, and on request the edges of each absenc
     (22 * 60 + 7, 22 * 60 + 20),
     (22 * 60 + 24, 22 * 60 + 30),
   ].map(((from, to)) => Absence { label: "Call", from, to, days: [0] })
-  diary = Diary(Hours { absences: usual_absences + calls }, monday(21), tuesday(8))
+  diary = Diary(hours_of(usual_absences + calls), monday(21), tuesday(8))
   expect diary.trip_times(monday(21, 1), tuesday(7, 29), 30, has_edges: false)
     == [monday(21, 30), monday(22, 30), tuesday(7)]
   expect diary.trip_times(monday(21, 1), tuesday(7, 29), 30, has_edges: true)

@@ -1,9 +1,10 @@
 // A jar whose latest reading is well under its highest, on the page.
-import json
 import random
 import test_tabs { BrowserTab, css, role, wait }
 import ./bake { Reading, Step }
-import ./baker { log_height, open_after_work, open_at, opened_at, shown, steps, steps_to_do }
+import ./baker {
+  log_height, open_after_work, open_at, opened_at, shown, steps, steps_to_do, store_batch,
+}
 import ./cookbook { country_loaf }
 import ./kitchen { Batch }
 import ./week { saturday }
@@ -133,7 +134,7 @@ fn try_readings(tab: BrowserTab, first: FirstReading, later: List<Int>) {
   var batch = Batch { uses_fridge: false }
   batch.record(country_loaf, Step { stage: 0, chore: :begin }, first_at - first.minutes_in)
   for hour, height in heights { batch.measure(Reading { at: first_at + 60 * hour, height }) }
-  tab.store(:local, "batch", json.encode(batch))
+  store_batch(tab, batch)
 
   highest = heights.max() else panic("there are readings")
   hour = 6 - later.size + (heights.find(highest) else panic("it's one of them"))

@@ -1,6 +1,5 @@
-import json
 import test_tabs { BrowserTab, css, wait }
-import ./baker { open_after_work, shown, steps }
+import ./baker { open_after_work, shown, steps, store_kitchen, stored_kitchen }
 import ./hours { usual_absences }
 import ./kitchen { Kitchen }
 
@@ -61,12 +60,10 @@ fn open_hours() -> BrowserTab {
 }
 
 fn save_hours(tab: BrowserTab, absences: List<Absence>, is_heard: Bool) {
-  tab.store(:local, "kitchen", json.encode(Kitchen { absences }), is_heard: is_heard)
+  store_kitchen(tab, Kitchen { absences }, is_heard)
 }
 
-fn saved_hours(tab: BrowserTab) -> List<Absence> {
-  json.decode<Kitchen>(tab.stored(:local, "kitchen") else "").absences
-}
+fn saved_hours(tab: BrowserTab) -> List<Absence> { stored_kitchen(tab).absences }
 
 fn says_why(tab: BrowserTab) -> Bool {
   tab.is_visible("That has changed in another tab, so nothing was done.")

@@ -1,7 +1,7 @@
 import random
 import ./loaves { chilled_loaf }
 import ./recipe { FridgeHours }
-import ./week { monday }
+import ./week { hours_of, monday }
 
 fn next_time(batch: Batch, hours: Hours, now: Int) -> Int {
   advice = advise(batch.bake(usual_recipes[0]), hours, now, now, batch.uses_fridge, batch.wanted)
@@ -17,7 +17,7 @@ test "at any hour, a press goes to her next free time an hour on, and going back
 ) {
   set_time_limit(120s)
   var draw = random.new(seed)
-  hours = Hours { absences: usual_absences + [absence] }
+  hours = hours_of(usual_absences + [absence])
   chilled = monday(0, draw.below(7 * 24 * 60))
   wanted = if is_wanted { Wanted.ask(chilled + 1 + draw.below(48 * 60), chilled) } else { none }
   untouched = Batch { begun: chilled_loaf(draw.below(2), chilled, limit), uses_fridge, wanted }

@@ -1,14 +1,14 @@
 // Leaving the dough in the fridge another hour, on the page.
-import json
 import test_tabs { BrowserTab, css, wait }
 import ./bake { Bake, Step }
 import ./baker {
-  ask_for, chill_at, log_height, open_at, open_folded, open_after_work, opened_at, put_to_bed,
-  ready_line, shown, steps, steps_to_do,
+  ask_for, chill_at, count_reminders, log_height, open_after_work, open_at, open_folded, opened_at,
+  press_anyway, put_to_bed, ready_line, shown, steps, steps_to_do, store_batch, stored_batch,
+  turn_on_reminders,
 }
 import ./kitchen { Batch }
-import ./loaves { chilled_loaf }
-import ./recipe { FridgeHours, Recipe, Stage }
+import ./loaves { chilled_loaf, saga }
+import ./recipe { FridgeHours }
 import ./wanted { Wanted }
 import ./week { friday, saturday }
 
@@ -55,8 +55,7 @@ test "a press moves the plan, the notice and the strips, after a reload and with
 test "the reminder comes at her time, and not at the plan's" {
   set_time_limit(120s)
   tab = open_on_friday_night()
-  tab.set_allowed(:notifications, true)
-  tab.click("Remind me while this page is open")
+  turn_on_reminders(tab)
   tab.click(leave_it)
   wait(9h + 4m)
   expect tab.browser_messages() == []
@@ -76,8 +75,7 @@ test "three presses make three hours, and going back drops them all" {
 test "a step that's due is put off from now, is announced again, and then stays due" {
   set_time_limit(120s)
   tab = open_on_friday_night()
-  tab.set_allowed(:notifications, true)
-  tab.click("Remind me while this page is open")
+  turn_on_reminders(tab)
   wait(8h + 25m)
   expect tab.is_visible("Due now")
   tab.click(leave_it)
@@ -87,7 +85,7 @@ test "a step that's due is put off from now, is announced again, and then stays 
   wait(10m)
   expect tab.is_visible("Due now")
   expect steps_to_do(tab)[..2] == ["8:30 AM Out of the fridge", "10:33 AM Shape"]
-  expect tab.browser_messages().count(message => message.starts_with("Out of the fridge")) == 2
+  expect count_reminders(tab, "Out of the fridge") == 2
 }
 
 test "a wanted time doesn't move her time, and a press goes on from the time that it gave" {
@@ -143,8 +141,7 @@ test "a shaped loaf can be left another hour, but not while its chill is only pr
   tab.click("Shape now")
   wait(15m)
   expect notice(tab).starts_with("Chill the dough") and not tab.is_visible(leave_it)
-  tab.click("Chill it now")
-  if tab.is_visible("Go ahead") { tab.click("Go ahead") }
+  press_anyway(tab, "Chill it now")
   expect steps_to_do(tab) == ["7:00 AM Out of the fridge", "8:08 AM Preheat", "8:53 AM Bake"]
   tab.click(leave_it)
   expect steps_to_do(tab) == ["8:00 AM Out of the fridge", "9:03 AM Preheat", "9:48 AM Bake"]
@@ -155,7 +152,7 @@ fn open_chilled(minutes_ago: Int, limit: FridgeHours, left_until: Int? = none) -
   var bake = chilled_loaf(0, opened_at - minutes_ago, limit)
   bake.leave_until(left_until)
   tab = open_after_work()
-  tab.store(:local, "batch", json.encode(Batch { begun: bake }))
+  store_batch(tab, Batch { begun: bake })
   tab
 }
 
@@ -216,17 +213,17 @@ test "a frozen tab neither shortens nor drops the time that another has chosen" 
   tab = open_chilled(0, 16, left_until: opened_at + 60)
   var bake = chilled_loaf(0, opened_at, 16)
   bake.leave_until(opened_at + 4 * 60)
-  tab.store(:local, "batch", json.encode(Batch { begun: bake }), is_heard: false)
+  store_batch(tab, Batch { begun: bake }, is_heard: false)
   tab.click(each(leave_it, go_back))
   expect time_out(tab) == "10:00 PM" and tab.count(css(".toast"), showing: "another tab") == 1
 }
 
 test "a frozen tab's press goes on from the later time that another's wanted time gave" {
   tab = open_on_friday_night()
-  var batch = json.decode<Batch>(tab.stored(:local, "batch") else "")
+  var batch = stored_batch(tab)
   chilled = batch.begun?.last_time() else panic("the dough is in")
   batch.want(Wanted.ask(chilled + saturday(17) - friday(22, 55), chilled))
-  tab.store(:local, "batch", json.encode(batch), is_heard: false)
+  store_batch(tab, batch, is_heard: false)
   expect time_out(tab) == "7:00 AM"
   tab.click(leave_it)
   expect time_out(tab) == "10:30 AM"
@@ -255,18 +252,7 @@ test "a practice bake follows her time, and saves nothing" {
 
 test "the longest recipe that can be entered can be left another hour" {
   set_time_limit(120s)
-  stages = List.filled_by(12, id => Stage {
-    id,
-    name: "Stage {id}",
-    work_minutes: 180,
-    wait: :rise,
-    wait_minutes: 1440,
-    folds: 10,
-    can_chill: true,
-    max_fridge_hours: 48,
-  })
-
-  var bake = Bake(Recipe { id: 1, name: "Saga", stages }), at = opened_at - 11 * 60
+  var bake = Bake(saga), at = opened_at - 11 * 60
   while not bake.record(Step { stage: 0, chore: :chill }, at) {
     expect bake.record(bake.open_steps()[0], at)
     at += 60
@@ -275,7 +261,7 @@ test "the longest recipe that can be entered can be left another hour" {
   bake.leave_until(opened_at + 60)
   tab = open_after_work()
   wanted = Wanted.ask(opened_at + 7 * 24 * 60, opened_at)
-  tab.store(:local, "batch", json.encode(Batch { begun: bake, wanted }))
+  store_batch(tab, Batch { begun: bake, wanted })
   tab.click(leave_it)
   expect time_out(tab) == "8:00 PM"
 }

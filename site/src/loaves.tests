@@ -1,7 +1,23 @@
-// Bakes that are under way, for tests.
+// Recipes, and bakes that are under way, for tests.
 import ./bake { Bake, Step }
 import ./cookbook { country_loaf }
-import ./recipe { FridgeHours, Stage }
+import ./recipe { FridgeHours, Recipe, Stage }
+
+// The longest recipe that can be entered.
+pub const saga = Recipe {
+  id: 1,
+  name: "Saga",
+  stages: List.filled_by(12, id => Stage {
+    id,
+    name: "Stage {id}",
+    work_minutes: 180,
+    wait: :rise,
+    wait_minutes: 1440,
+    folds: 10,
+    can_chill: true,
+    max_fridge_hours: 48,
+  }),
+}
 
 // A Country loaf that went into the fridge at `at`, in the only stage that allows it.
 pub fn chilled_loaf(stage: Int, at: Int, max_fridge_hours: FridgeHours) -> Bake {

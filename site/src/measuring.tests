@@ -1,8 +1,8 @@
-import json
 import test_tabs { BrowserTab, css, wait }
 import ./bake { Step }
 import ./baker {
   log_height, open_after_folds, open_after_work, open_folded, opened_at, shown, steps, steps_to_do,
+  store_batch,
 }
 import ./cookbook { usual_recipes }
 import ./jar { current_jar }
@@ -140,7 +140,7 @@ fn try_an_only_reading(tab: BrowserTab, recipe: Recipe, minutes_in: Int, height:
   var batch = Batch { uses_fridge: false }
   batch.record(recipe, Step { stage: 0, chore: :begin }, opened_at - minutes_in)
   batch.measure(Reading { at: opened_at, height })
-  tab.store(:local, "batch", json.encode(batch))
+  store_batch(tab, batch)
 
   (said, caption) = (shown(tab, ".measure strong")[0], shown(tab, ".jar figcaption")[0])
   expect tab.screen().split_text("Go by the dough's look").list().size <= 2

@@ -1,16 +1,14 @@
-import json
 import test_tabs { BrowserTab, css, wait }
 import ./advice { advise }
 import ./bake { Step }
 import ./baker {
-  ask_for, open_after_work, open_at, open_folded, open_in, opened_at, put_to_bed, shown, steps,
-  steps_to_do,
+  ask_for, edit_stage, open_after_work, open_at, open_folded, open_in, opened_at, press_anyway,
+  put_to_bed, shown, steps, steps_to_do, store_batch, store_kitchen,
 }
-import ./hours { Absence, Hours, usual_absences }
 import ./kitchen { Batch, Kitchen }
 import ./loaves { chilled_loaf }
 import ./recipe { FridgeHours, Recipe, Stage }
-import ./week { friday, monday, saturday, wednesday }
+import ./week { friday, gone, monday, saturday, usual_hours, wednesday }
 
 with test_tabs
 
@@ -48,12 +46,7 @@ test "a stay names its stage if it follows one that's under way, and not once it
 
 test "a chill that only brings a step nearer to free time says how much it saves" {
   tab = open_after_work()
-  tab.click("Recipe")
-  tab.click("Edit Mix")
-  tab.type("Minutes to wait", "630")
-  tab.type("Most hours in the fridge", "2")
-  tab.click("Save stage")
-  tab.click("My bake")
+  edit_stage(tab, "Mix", [("Minutes to wait", "630"), ("Most hours in the fridge", "2")])
   expect shown(tab, ".warnings li") == ["Shape at 6:35 AM tomorrow runs into Sleep."]
   expect shown(tab, ".fridge p")
     == ["Chilling cuts the overrun into your unavailable hours by 1 h 50 min in all."]
@@ -128,13 +121,12 @@ test "if no start is clear because chilling is turned off, the page says to turn
 
 test "when no start is clear, each hint lets the fridge do more, until it can't do any more" {
   tab = open_after_work()
-  gone = Absence { label: "Gone", from: 0, to: 0, days: [0, 1, 2, 3, 4, 5, 6] }
   var uses_fridge = each(false, true), allowed = each(0..=2)
   loop {
     stages = List.filled_by(2, id => Stage { id, name: "Stage {id}", can_chill: id < allowed })
     kitchen = Kitchen { recipes: [Recipe { id: 1, name: "Any", stages }], absences: [gone] }
-    tab.store(:local, "kitchen", json.encode(kitchen))
-    tab.store(:local, "batch", json.encode(Batch { uses_fridge }))
+    store_kitchen(tab, kitchen)
+    store_batch(tab, Batch { uses_fridge })
     tab.click("Find a start that fits my hours")
     hint = shown(tab, ".start-picker [role=status]")[0]
     if hint.contains("turning on") {
@@ -186,11 +178,10 @@ test "someone who oversleeps is told to take the dough out, and later that it's 
 
 test "someone who's never free sees a warning on every kind of step that's left, and on no other" {
   tab = open_after_work()
-  gone = Absence { label: "Gone", from: 0, to: 0, days: [0, 1, 2, 3, 4, 5, 6] }
-  tab.store(:local, "kitchen", json.encode(Kitchen { absences: [gone] }))
+  store_kitchen(tab, Kitchen { absences: [gone] })
   is_chilled = each(false, true)
   left: List<Text> = if is_chilled {
-    tab.store(:local, "batch", json.encode(Batch { begun: chilled_loaf(0, opened_at - 60, 16) }))
+    store_batch(tab, Batch { begun: chilled_loaf(0, opened_at - 60, 16) })
     ["Out of the fridge", "Shape", "Preheat", "Bake"]
   } else {
     tab.click("Mix now")
@@ -206,7 +197,7 @@ test "someone who's never free sees a warning on every kind of step that's left,
 
 test "a shaped loaf is held to its own stage's limit, to the minute" {
   tab = open_after_work()
-  tab.store(:local, "batch", json.encode(Batch { begun: chilled_loaf(1, opened_at - 120, 2) }))
+  store_batch(tab, Batch { begun: chilled_loaf(1, opened_at - 120, 2) })
   expect shown(tab, ".fridge strong") == ["Take the dough out of the fridge now."]
   wait(1m)
   expect shown(tab, ".fridge strong")
@@ -241,7 +232,7 @@ test "all through a stay, the notice agrees with the prompt and with that stage'
 
   tab = open_in(baker.zone)
   bake = chilled_loaf(if is_shaped { 1 } else { 0 }, opened_at - minutes, limit)
-  tab.store(:local, "batch", json.encode(Batch { begun: bake, uses_fridge }))
+  store_batch(tab, Batch { begun: bake, uses_fridge })
   expected = match shown(tab, ".when")[0].cut_text(", at ") {
     (_, some(time)) => "Leave the dough in the fridge until {time}."
     _ if minutes <= limit * 60 => "Take the dough out of the fridge now."
@@ -256,8 +247,7 @@ test "all through a stay, the notice agrees with the prompt and with that stage'
 fn chill_on_saturday(at: Int) -> BrowserTab {
   tab = open_folded(saturday(14, 30))
   wait(1m * (at - saturday(16, 45)))
-  tab.click("Chill it now")
-  if tab.is_visible("Go ahead") { tab.click("Go ahead") }
+  press_anyway(tab, "Chill it now")
   tab
 }
 
@@ -288,11 +278,11 @@ test "in any stay, the notice says when the next stage begins over 45 minutes pa
   chilled = opened_at - 60 * (drawn % 72)
   var bake = chilled_loaf(stage, chilled, limit)
   tab = open_in("UTC")
-  tab.store(:local, "batch", json.encode(Batch { begun: bake, uses_fridge }))
+  store_batch(tab, Batch { begun: bake, uses_fridge })
 
   // The dough is cold for as long as it's in, and that counts for a twelfth. It has woken up 45
   // minutes after it comes out.
-  plan = advise(bake, Hours { absences: usual_absences }, opened_at, opened_at, uses_fridge).plan
+  plan = advise(bake, usual_hours, opened_at, opened_at, uses_fridge).plan
   [out, begin, ..] = plan.entries.filter(entry => not entry.is_done).map(entry => entry.at)
     else panic("it comes out, and then the next stage begins")
 
@@ -303,7 +293,7 @@ test "in any stay, the notice says when the next stage begins over 45 minutes pa
     == if past_ready > 45 { said } else { [] }
 
   expect bake.record(Step { stage, chore: :take_out }, opened_at)
-  tab.store(:local, "batch", json.encode(Batch { begun: bake, uses_fridge }))
+  store_batch(tab, Batch { begun: bake, uses_fridge })
   expect not tab.screen().contains("past ready")
 }
 

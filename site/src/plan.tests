@@ -1,17 +1,11 @@
 import ./bake { Reading }
 import ./cookbook { country_loaf }
-import ./hours { usual_absences }
 import ./jar { warm_minutes }
 import ./recipe { Recipe, Stage }
-import ./week { saturday }
+import ./week { saturday, usual_hours }
 
 fn plan_at(bake: Bake, now: Int, wishes: [Chill?] = []) -> Plan {
-  lay_out(
-    Outlook { bake, needs: warm_minutes(bake), now },
-    Hours { absences: usual_absences },
-    now,
-    wishes,
-  )
+  lay_out(Outlook { bake, needs: warm_minutes(bake), now }, usual_hours, now, wishes)
 }
 
 fn clock_times(plan: Plan) -> Text {
@@ -39,9 +33,9 @@ test "a step that only ends in the night has a warning too" {
 
 test "a plan's overrun is the sum of its steps', and a finished step has none" {
   var bake = Bake(country_loaf)
-  expect plan_at(bake, saturday(6)).overrun(Hours { absences: usual_absences }) == 60 + 15
+  expect plan_at(bake, saturday(6)).overrun(usual_hours) == 60 + 15
   _ = bake.record(Step { stage: 0, chore: :begin }, saturday(6))
-  expect plan_at(bake, saturday(6)).overrun(Hours { absences: usual_absences }) == 15
+  expect plan_at(bake, saturday(6)).overrun(usual_hours) == 15
 }
 
 test "an overdue fold is due now, and pushes back the folds after it" {

@@ -1,12 +1,11 @@
 import test_tabs { css, role }
 import ./baker { open_after_work, shown, steps }
 import ./cookbook { usual_recipes }
-import ./hours { usual_absences }
-import ./week { friday, monday, saturday }
+import ./week { friday, monday, saturday, usual_hours }
 
 test "a slow dough is learned and baked without one step in unavailable hours" {
   recipe = usual_recipes[each(0..3)]
-  hours = Hours { absences: usual_absences }
+  hours = usual_hours
   var practice = Practice {
     batch: Batch {},
     now: each(monday(17), friday(19), saturday(9), saturday(14)),

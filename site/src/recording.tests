@@ -1,8 +1,8 @@
-import json
 import test_tabs { css, role, wait }
 import ./bake { Bake }
 import ./baker {
   log_height, open_after_work, open_at, open_folded, open_in, opened_at, shown, steps, steps_to_do,
+  store_batch, store_kitchen,
 }
 import ./cookbook { country_loaf }
 import ./hours { Absence }
@@ -73,10 +73,7 @@ test "all through a bake and back, a double click records or takes back just one
     Stage { id: 3, name: "Bake" },
   ]
   tab = open_after_work()
-  tab.store(:local, "kitchen", json.encode(Kitchen {
-    recipes: [Recipe { id: 1, name: "Quick", stages }],
-  }))
-
+  store_kitchen(tab, Kitchen { recipes: [Recipe { id: 1, name: "Quick", stages }] })
   labels = ["Mix", "Fold", "Fold", "Chill it", "Take it out", "Score", "Bake"]
   var history = List<List<Text>>()
   for done, label in labels {
@@ -197,8 +194,8 @@ test "the question, and the line of a step that's under way, name any absence th
   var bake = Bake(country_loaf)
   for _ in 0..step.steps_before { expect bake.record(bake.open_steps()[0], opened_at) }
   tab = open_in("UTC")
-  tab.store(:local, "kitchen", json.encode(Kitchen { absences: [nap] }))
-  tab.store(:local, "batch", json.encode(Batch { begun: bake, uses_fridge: false }))
+  store_kitchen(tab, Kitchen { absences: [nap] })
+  store_batch(tab, Batch { begun: bake, uses_fridge: false })
 
   tab.click(step.label)
   expect shown(tab, "dialog p")[0].ends_with(". It would run into Nap.")

@@ -1,13 +1,11 @@
-import json
 import test_tabs { BrowserTab, wait }
 import ./baker {
-  log_height, mix_and_fold, open_after_work, open_at, open_folded, opened_at, put_to_bed, shown,
-  steps, steps_to_do,
+  count_reminders, edit_stage, log_height, mix_and_fold, open_after_work, open_at, open_folded,
+  opened_at, put_to_bed, shown, steps, steps_to_do, store_batch, store_kitchen, turn_on_reminders,
 }
-import ./hours { Absence }
 import ./kitchen { Batch, Kitchen }
 import ./loaves { chilled_loaf }
-import ./week { monday, saturday, tuesday }
+import ./week { gone, monday, saturday, tuesday }
 
 with test_tabs
 
@@ -25,9 +23,8 @@ test "the tab's title counts down to the next step" {
 
 test "the title, the prompt and the question all count a wait of 48 hours in days" {
   tab = open_after_work()
-  gone = Absence { label: "Gone", from: 0, to: 0, days: [0, 1, 2, 3, 4, 5, 6] }
-  tab.store(:local, "kitchen", json.encode(Kitchen { absences: [gone] }))
-  tab.store(:local, "batch", json.encode(Batch { begun: chilled_loaf(0, opened_at, 48) }))
+  store_kitchen(tab, Kitchen { absences: [gone] })
+  store_batch(tab, Batch { begun: chilled_loaf(0, opened_at, 48) })
   expect tab.title() == "2 days: Out of the fridge"
   expect shown(tab, ".when") == ["In 2 days, at 6:00 PM Wednesday"]
   tab.click("Take it out now")
@@ -39,8 +36,7 @@ test "the title, the prompt and the question all count a wait of 48 hours in day
 test "each thing that comes due is announced once, if that was asked for" {
   is_asked = each(true, false)
   tab = open_after_work()
-  tab.set_allowed(:notifications, true)
-  if is_asked { tab.click("Remind me while this page is open") }
+  if is_asked { turn_on_reminders(tab) } else { tab.set_allowed(:notifications, true) }
   tab.click("Mix now")
   wait(1h)
   expected: List<Text> = ["Measure the jar: Country loaf", "Fold 1 of 4: Country loaf"]
@@ -50,8 +46,7 @@ test "each thing that comes due is announced once, if that was asked for" {
 test "a missed chill that's put off comes due again with a second reminder, and is then dropped" {
   set_time_limit(120s)
   tab = open_at(monday(15))
-  tab.set_allowed(:notifications, true)
-  tab.click("Remind me while this page is open")
+  turn_on_reminders(tab)
   tab.click("Recipe")
   tab.click("Focaccia")
   tab.click("My bake")
@@ -68,8 +63,7 @@ test "a missed chill that's put off comes due again with a second reminder, and 
 
     expect tab.is_visible("Due now") == (next == "now")
     expect steps_to_do(tab)[0].ends_with(if next == "now" { "Into the fridge" } else { next })
-    expect tab.browser_messages().count(message => message == "Into the fridge: Focaccia")
-      == reminders
+    expect count_reminders(tab, "Into the fridge: Focaccia") == reminders
     wait(1m)
   }
 }
@@ -77,8 +71,7 @@ test "a missed chill that's put off comes due again with a second reminder, and 
 test "dough that's put to bed keeps its plan all night, and lets her sleep until seven" {
   set_time_limit(120s)
   tab = put_to_bed()
-  tab.set_allowed(:notifications, true)
-  tab.click("Remind me while this page is open")
+  turn_on_reminders(tab)
   for _ in 0..8 * 60 + 5 {
     expect steps_to_do(tab) == [
       "7:00 AM Out of the fridge",
@@ -106,8 +99,7 @@ fn open_folded_past_midnight() -> BrowserTab {
 test "after a last fold in the night, nothing wakes her until the Shape that was planned" {
   set_time_limit(120s)
   tab = open_folded_past_midnight()
-  tab.set_allowed(:notifications, true)
-  tab.click("Remind me while this page is open")
+  turn_on_reminders(tab)
   for minute in tuesday(0, 15)..tuesday(4) {
     if minute == tuesday(1) { tab.reload() }
     expect steps_to_do(tab) == ["4:00 AM Shape", "6:15 AM Preheat", "7:00 AM Bake"]
@@ -137,12 +129,7 @@ test "a reading in the night shows that she's up, so the plan is made afresh" {
 test "a fold that's planned for when she gets up doesn't come due before then" {
   set_time_limit(120s)
   tab = open_at(monday(5, 15))
-  tab.click("Recipe")
-  tab.click("Edit Mix")
-  tab.type("Minutes to wait", "600")
-  tab.type("Minutes between folds", "45")
-  tab.click("Save stage")
-  tab.click("My bake")
+  edit_stage(tab, "Mix", [("Minutes to wait", "600"), ("Minutes between folds", "45")])
   mix_and_fold(tab, [60])
   for _ in monday(6, 15)..monday(7) {
     expect steps_to_do(tab)[0] == "7:00 AM Fold 2 of 4"
@@ -169,8 +156,7 @@ test "a chill that she's late for is still offered once she's unavailable" {
 // Mixes at 7:30 AM on a Monday, hurries the folds, chills the dough at 8:50, and is home at 5:00.
 fn come_home_to_cold_dough() -> BrowserTab {
   tab = open_at(monday(7, 30))
-  tab.set_allowed(:notifications, true)
-  tab.click("Remind me while this page is open")
+  turn_on_reminders(tab)
   mix_and_fold(tab, [30, 15, 15, 15])
   wait(5m)
   tab.click("Chill it now")
@@ -186,7 +172,7 @@ test "dough that's due out after work stays due, with one reminder, and after a 
     wait(1m)
   }
 
-  expect tab.browser_messages().count(message => message.starts_with("Out of the fridge")) == 1
+  expect count_reminders(tab, "Out of the fridge") == 1
   tab.reload()
   expect shown(tab, ".fridge strong")[0] == "Take the dough out of the fridge now."
 }

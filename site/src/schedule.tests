@@ -1,10 +1,9 @@
 // What the page plans for a Country loaf that's begun in the evening.
-import json
 import test_tabs { BrowserTab, css, wait }
 import time
 import ./baker {
-  log_height, mix_and_fold, open_after_work, open_at, open_chilled_at_bedtime, put_to_bed, shown,
-  steps, steps_to_do,
+  edit_stage, log_height, mix_and_fold, open_after_work, open_at, open_chilled_at_bedtime,
+  press_anyway, put_to_bed, shown, steps, steps_to_do, store_batch,
 }
 import ./clock { minute_of }
 import ./kitchen { Batch }
@@ -17,7 +16,7 @@ fn open_starting_at(hour: Int, minute: Int = 0, day: Int = 0) -> BrowserTab {
   midnight = minute_of(time.parse("2027-03-01T00:00:00+09:00") else panic("it's a valid time"))
   tab = open_after_work()
   batch = Batch { planned_start: midnight + (day * 24 + hour) * 60 + minute }
-  tab.store(:local, "batch", json.encode(batch))
+  store_batch(tab, batch)
   tab
 }
 
@@ -41,10 +40,7 @@ test "dough that's mixed at eight goes into the fridge on the way to bed" {
 
 test "a seven-hour rise that's mixed at six goes in then too" {
   tab = open_after_work()
-  tab.click("Recipe")
-  tab.click("Edit Mix")
-  tab.type("Minutes to wait", "420")
-  tab.click("Save stage")
+  edit_stage(tab, "Mix", [("Minutes to wait", "420")])
   expect steps(tab)[0] == "6:00 PM Mix"
   expect after_folds(tab) == chilled_at_bedtime and tab.count(css(".warnings")) == 0
 }
@@ -193,15 +189,10 @@ test "dough waits for her to come home up to the last minute of its limit, and n
 test "dough that's put to bed with a limit of 8 hours stays in until that limit" {
   set_time_limit(120s)
   tab = open_at(monday(20, 30))
-  tab.click("Recipe")
-  tab.click("Edit Mix")
-  tab.type("Most hours in the fridge", "8")
-  tab.click("Save stage")
-  tab.click("My bake")
+  edit_stage(tab, "Mix", [("Most hours in the fridge", "8")])
   mix_and_fold(tab, [45, 30, 30, 30])
   wait(10m)
-  tab.click("Chill it now")
-  if tab.is_visible("Go ahead") { tab.click("Go ahead") }
+  press_anyway(tab, "Chill it now")
   plan: List<Text> = [
     "6:55 AM Out of the fridge",
     "9:05 AM Shape",

@@ -9,7 +9,7 @@ import ./loaves { chilled_loaf, folded_loaf }
 import ./plan { Plan, lay_out }
 import ./recipe { FridgeHours, Stage }
 import ./wanted { Wanted }
-import ./week { drawn_hours, monday, tuesday }
+import ./week { drawn_hours, hours_of, monday, tuesday, usual_hours }
 
 // She'd go to the fridge on the hour, on her way out, or as soon as she's back.
 fn handy_times(hours: Hours, from: Int, to: Int) -> List<Int> {
@@ -116,11 +116,7 @@ test "no handy plan beats the advice for three drawn bakes that a cruder search 
 
 test "with two stages to chill, no handy plan beats the advice on a Monday evening" {
   set_time_limit(120s)
-  expect_none_better(
-    Bake(country_loaf),
-    Hours { absences: usual_absences },
-    monday(17, 10 * each(0..36)),
-  )
+  expect_none_better(Bake(country_loaf), usual_hours, monday(17, 10 * each(0..36)))
 }
 
 fn try_a_drawn_stay(hours: Hours, limit: FridgeHours, seed: u64) {
@@ -144,7 +140,7 @@ test "all through a stay, the dough waits for the best of her free times, whatev
   seed: u64,
 ) {
   set_time_limit(120s)
-  try_a_drawn_stay(Hours { absences: usual_absences + [absence] }, limit, seed)
+  try_a_drawn_stay(hours_of(usual_absences + [absence]), limit, seed)
 }
 
 test "all through a stay, the dough keeps to her time as far as her hours and its limit allow" (
@@ -154,7 +150,7 @@ test "all through a stay, the dough keeps to her time as far as her hours and it
 ) {
   set_time_limit(120s)
   var draw = random.new(seed)
-  hours = Hours { absences: usual_absences + [absence] }
+  hours = hours_of(usual_absences + [absence])
   chilled = monday(0, draw.below(7 * 24 * 60))
   chosen = chilled + draw.below(limit * 60 + 60)
   var bake = chilled_loaf(draw.below(2), chilled, limit)
@@ -179,7 +175,7 @@ test "the rest is planned from her time, and no handy plan from then beats the a
   expect bake.record(Step { stage: 0, chore: :chill }, monday(22, 45))
   chosen = tuesday(7, each(0, 25, 60, 115))
   bake.leave_until(chosen)
-  (hours, now) = (Hours { absences: usual_absences }, monday(22, 45))
+  (hours, now) = (usual_hours, monday(22, 45))
   shown = advise(bake, hours, now, now, uses_fridge: true).plan
   expect shown.next()?.at == chosen and shown.has_chill_to_do()
 
@@ -190,7 +186,7 @@ test "the rest is planned from her time, and no handy plan from then beats the a
 }
 
 test "the dough waits in a drawn stay that a search by overrun alone gets wrong" {
-  try_a_drawn_stay(Hours { absences: usual_absences }, 5, 11_242_827_593_838_759_427)
+  try_a_drawn_stay(usual_hours, 5, 11_242_827_593_838_759_427)
 }
 
 fn time_out(bake: Bake, hours: Hours, now: Int) -> Int? {
@@ -198,13 +194,13 @@ fn time_out(bake: Bake, hours: Hours, now: Int) -> Int? {
 }
 
 test "dough that has just gone in isn't called straight out again, once she's in bed" {
-  (hours, now) = (Hours { absences: usual_absences }, monday(22, each(51..=59)))
+  (hours, now) = (usual_hours, monday(22, each(51..=59)))
   expect time_out(chilled_loaf(1, now, 16), hours, now) == tuesday(7)
   expect time_out(chilled_loaf(1, now, 8), hours, now) == now + 8 * 60
 }
 
 test "five free minutes between two absences are waited for, and four aren't" {
-  var hours = Hours { absences: usual_absences }
+  var hours = usual_hours
   bake = chilled_loaf(0, monday(22, 55), 16)
   hours.absences[0].to = 7 * 60 + 2
   hours.absences[1].from = 7 * 60 + 7

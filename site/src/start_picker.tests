@@ -1,9 +1,11 @@
 // The start that's picked for a wanted time.
-import json
 import test_tabs { BrowserTab, css, wait }
-import ./baker { ask_for, open_at, open_in, ready_line, shown, steps, wait_for_pick }
+import ./baker {
+  ask_for, open_at, open_in, ready_line, shown, steps, store_kitchen, turn_on_reminders,
+  wait_for_pick,
+}
 import ./kitchen { Kitchen }
-import ./recipe { Recipe, Stage }
+import ./loaves { saga }
 import ./week { friday, saturday, sunday, wednesday }
 
 with test_tabs
@@ -47,8 +49,7 @@ test "a start that's days off is counted down to in days and hours" {
 test "the first reminder is for the start, which is then due and isn't picked again" {
   set_time_limit(120s)
   asking = open_at(wednesday(20))
-  asking.set_allowed(:notifications, true)
-  asking.click("Remind me while this page is open")
+  turn_on_reminders(asking)
   ask_for(asking, saturday(19))
   wait(4h)
   expect asking.browser_messages() == []
@@ -91,7 +92,7 @@ test "the start is picked again when her hours or her recipe change, in any tab"
   (tab, other) = (open_for_saturday_supper(), open_in("UTC"))
   var kitchen = Kitchen {}
   kitchen.absences[0].to = 8 * 60 + 30
-  other.store(:local, "kitchen", json.encode(kitchen))
+  store_kitchen(other, kitchen)
   wait_for_pick()
   expect start(tab) == "at 8:30 AM Saturday" and start(other) == start(tab)
   expect ready_line(tab) == "Ready at 6:30 PM Saturday, 30 min before you want it."
@@ -160,22 +161,8 @@ test "the bread is late before she's asked to bake in the night" {
 
 test "a start is picked for the longest recipe, and the page answers meanwhile" {
   set_time_limit(120s)
-  stages = List.filled_by(12, id => Stage {
-    id,
-    name: "Stage {id}",
-    work_minutes: 180,
-    wait: :rise,
-    wait_minutes: 1440,
-    folds: 10,
-    can_chill: true,
-    max_fridge_hours: 48,
-  })
-
   tab = open_at(wednesday(20))
-  tab.store(:local, "kitchen", json.encode(Kitchen {
-    recipes: [Recipe { id: 1, name: "Saga", stages }],
-  }))
-
+  store_kitchen(tab, Kitchen { recipes: [saga] })
   tab.type("Ready by", "2027-03-17T20:00")
   tab.click("Set time")
   tab.click("My hours")

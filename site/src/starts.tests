@@ -1,20 +1,13 @@
 import random
 import ./advice { advise }
 import ./cookbook { country_loaf, usual_recipes }
-import ./hours { Absence, usual_absences }
 import ./wanted { Wanted, model_rank }
-import ./week { drawn_hours, friday, monday, saturday, wednesday }
-
-const usual_hours = Hours { absences: usual_absences }
+import ./week { drawn_hours, friday, gone, hours_of, monday, saturday, usual_hours, wednesday }
 
 test "the first clear start on a workday is after work, and someone who's never home has none" {
   expect clear_start(Bake(country_loaf), usual_hours, monday(10, 10), uses_fridge: true)
     == monday(17)
-  gone = Hours {
-    absences: [Absence { label: "Gone", from: 0, to: 0, days: [0, 1, 2, 3, 4, 5, 6] }],
-  }
-
-  expect clear_start(Bake(country_loaf), gone, monday(10), uses_fridge: true) is none
+  expect clear_start(Bake(country_loaf), hours_of([gone]), monday(10), uses_fridge: true) is none
 }
 
 test "a start that's only clear with a chill at bedtime is found, if the fridge may be used" {

@@ -2,7 +2,10 @@
 import json
 import test_tabs { BrowserTab, css, wait }
 import ./bake { Reading, Step }
-import ./baker { log_height, open_after_work, opened_at, shown, steps }
+import ./baker {
+  edit_stage, log_height, open_after_work, opened_at, shown, steps, store_batch, store_kitchen,
+  stored_batch, stored_kitchen,
+}
 import ./cookbook { country_loaf, usual_recipes }
 import ./recipe { Recipe, Stage }
 
@@ -61,15 +64,12 @@ test "a stage that's being written outlasts another tab's choice of recipe" {
 data Saved { kitchen: Kitchen, batch: Batch }
 
 fn saved_in(tab: BrowserTab) -> Saved {
-  Saved {
-    kitchen: json.decode<Kitchen>(tab.stored(:local, "kitchen") else ""),
-    batch: json.decode<Batch>(tab.stored(:local, "batch") else ""),
-  }
+  Saved { kitchen: stored_kitchen(tab), batch: stored_batch(tab) }
 }
 
 fn save_in(tab: BrowserTab, saved: Saved, is_heard: Bool) {
-  tab.store(:local, "kitchen", json.encode(saved.kitchen), is_heard: is_heard)
-  tab.store(:local, "batch", json.encode(saved.batch), is_heard: is_heard)
+  store_kitchen(tab, saved.kitchen, is_heard)
+  store_batch(tab, saved.batch, is_heard)
 }
 
 fn mixed_and_marked(minutes_ago: Int) -> Batch {

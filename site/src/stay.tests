@@ -1,10 +1,7 @@
 import ./advice { advise }
 import ./bake { Step }
-import ./hours { usual_absences }
 import ./recipe { Recipe }
-import ./week { saturday }
-
-const usual_hours = Hours { absences: usual_absences }
+import ./week { saturday, usual_hours }
 
 test "dough that's chilled in the last stage has no next stage to be over-ripe for" {
   var bake =

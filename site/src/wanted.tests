@@ -3,16 +3,14 @@ import random
 import ./advice { advise }
 import ./bake { Bake, Step }
 import ./cookbook { country_loaf, usual_recipes }
-import ./hours { Absence, Hours, usual_absences }
+import ./hours { Absence, Hours }
 import ./jar { warm_minutes }
 import ./loaves { folded_loaf }
 import ./plan { lay_out }
 import ./recipe { Recipe, Stage }
 import ./timing { Outlook }
 import ./warmth { Chill }
-import ./week { drawn_hours, friday, monday, saturday, sunday }
-
-const usual_hours = Hours { absences: usual_absences }
+import ./week { drawn_hours, friday, hours_of, monday, saturday, sunday, usual_hours }
 
 // She asks at `now`, and any bake that hasn't begun begins then.
 fn plan_for(bake: Bake, hours: Hours, now: Int, ready_by: Int, uses_fridge: Bool = true) -> Plan {
@@ -291,12 +289,10 @@ test "over-ripe dough is due as soon as she's up, as it is with no time, and sta
 
 test "if she's only free at odd times, the ranking chooses among those" {
   days: List<hours.Weekday> = [0, 1, 2, 3, 4, 5, 6]
-  out = Hours {
-    absences: [
-      Absence { label: "Morning", from: 7 * 60 + 7, to: 12 * 60 + 2, days },
-      Absence { label: "Evening", from: 12 * 60 + 7, to: 7 * 60 + 2, days },
-    ],
-  }
+  out = hours_of([
+    Absence { label: "Morning", from: 7 * 60 + 7, to: 12 * 60 + 2, days },
+    Absence { label: "Evening", from: 12 * 60 + 7, to: 7 * 60 + 2, days },
+  ])
 
   var bake = Bake(Recipe {
     id: 1,

@@ -1,6 +1,6 @@
 // Times for tests, in UTC, in the week that begins on Monday, January 4, 2027.
 import random
-import ./hours { Hours, usual_absences }
+import ./hours { Absence, Hours, usual_absences }
 
 const first_day = 20_822
 
@@ -11,9 +11,16 @@ pub fn friday(hour: Int, minute: Int = 0) -> Int { monday(4 * 24 + hour, minute)
 pub fn saturday(hour: Int, minute: Int = 0) -> Int { monday(5 * 24 + hour, minute) }
 pub fn sunday(hour: Int, minute: Int = 0) -> Int { monday(6 * 24 + hour, minute) }
 
+pub fn hours_of(absences: List<Absence>) -> Hours { Hours { absences } }
+
+pub const usual_hours = hours_of(usual_absences)
+
+// Someone with these hours is never free.
+pub const gone = Absence { label: "Gone", from: 0, to: 0, days: [0, 1, 2, 3, 4, 5, 6] }
+
 // The usual hours, with each end moved by up to an hour and a half.
 pub fn drawn_hours(edit draw: random.Rng) -> Hours {
-  var hours = Hours { absences: usual_absences }
+  var hours = usual_hours
   for edit absence in hours.absences {
     absence.from = absence.from - 90 + draw.below(150)
     absence.to = absence.to - 90 + draw.below(180)
