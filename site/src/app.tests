@@ -1,7 +1,7 @@
 import test_tabs { BoundingBox, css, wait }
 import time
 import ./bake { Step }
-import ./baker { open_after_work, open_in, press_anyway, shown, steps, store_batch, store_kitchen }
+import ./baker { open_after_work, open_at, press_anyway, shown, steps, store_batch, store_kitchen }
 import ./clock { minute_of }
 import ./cookbook { country_loaf }
 import ./kitchen { Batch, Kitchen }
@@ -55,8 +55,20 @@ test "the longest recipe that can be entered is planned in full" {
   expect tab.count(css(".step.minor")) == 120
 }
 
+test "the plan goes by the device's time zone, east or west of Greenwich" {
+  // It's then 9:00 AM in London, 4:00 AM in New York and 8:00 PM in Nouméa.
+  (zone, start) = each(
+    ("Europe/London", "In 8 h, at 5:00 PM today"),
+    ("America/New_York", "In 13 h, at 5:00 PM today"),
+    ("Pacific/Noumea", "First step"),
+  )
+
+  tab = open_at(monday(18), zone)
+  expect shown(tab, ".when") == [start] and tab.count(css(".warnings")) == 0
+}
+
 test "sleep follows the device's clock when that goes forward" {
-  tab = open_in("America/New_York")
+  tab = open_at(monday(18), zone: "America/New_York")
 
   // That's 6:30 AM on the first morning of summer time, so the first fold is after she wakes.
   start = minute_of(time.parse("2027-03-14T10:30:00Z") else panic("it's a valid time"))
@@ -83,7 +95,7 @@ test "every screen fits a phone" {
 }
 
 test "the page's background reaches the bottom of a tall window" {
-  tab = open_in("UTC")
+  tab = open_at(monday(9))
   tab.resize(1280, 1100)
   tab.click("My hours")
   expect tab.bounding_box(css(".page")).height < 1100.0

@@ -1,15 +1,23 @@
-// Helpers for the page tests. The simulated clock starts at 9:00 UTC on Monday, March 1, 2027.
+// Helpers for the page tests. Their times are those of week.tests.
 import json
 import tasks
 import test_tabs { BrowserTab, css, open_blank_tab, wait }
-import ./clock { moment }
+import ./clock { minute_of, moment }
 import ./kitchen { Batch, Kitchen }
-import ./week { monday }
+import ./week { monday, tokyo }
 
-// The page tests' clock starts eight weeks after the other tests' Monday.
-pub const opened_at = monday(8 * 7 * 24 + 9)
+fn time_until(at: Int) -> Duration {
+  minutes = at - minute_of(Clock.now())
+  expect minutes >= 0
+  1m * minutes
+}
 
-pub fn open_in(zone: Str) -> BrowserTab {
+pub fn wait_until(at: Int) { wait(time_until(at)) }
+
+// Opens the page at this time. Only a test's first tab can skip ahead, so wait until it's time for
+// any other. Only a test about time zones needs to give one.
+pub fn open_at(at: Int, zone: Str = "Asia/Tokyo") -> BrowserTab {
+  _ = tasks.sleep(time_until(at))
   tab = open_blank_tab()
   tab.set_time_zone(zone)
   tab.visit("/")
@@ -17,7 +25,11 @@ pub fn open_in(zone: Str) -> BrowserTab {
 }
 
 // Opens the page at 6:00 PM on a Monday, with five hours to go until bed.
-pub fn open_after_work() -> BrowserTab { open_in("Asia/Tokyo") }
+pub fn open_after_work() -> BrowserTab { open_at(monday(18)) }
+
+pub fn type_time(tab: BrowserTab, label: Str, at: Int) {
+  tab.type(label, "{moment(tokyo.local(at))}"[..16])
+}
 
 // Browsers differ in the kind of space that they put before AM and PM.
 pub fn shown(tab: BrowserTab, selector: Str) -> List<Text> {
@@ -95,7 +107,7 @@ pub fn open_after_folds() -> BrowserTab {
 // From 8:00 PM on a Monday, waits this long to mix and then for each fold, due or not. It chills
 // the dough at 10:55.
 pub fn open_chilled_at_bedtime(minutes_to_mix: Int, minutes_to_folds: [Int]) -> BrowserTab {
-  tab = open_in("Pacific/Noumea")
+  tab = open_at(monday(20))
   wait(1m * minutes_to_mix)
   mix_and_fold(tab, minutes_to_folds)
   wait(2h + 55m - 1m * (minutes_to_mix + minutes_to_folds.sum()))
@@ -105,12 +117,6 @@ pub fn open_chilled_at_bedtime(minutes_to_mix: Int, minutes_to_folds: [Int]) -> 
 
 // Mixes at 8:30 PM on a Monday, folds on time, and chills the dough at 10:55.
 pub fn put_to_bed() -> BrowserTab { open_chilled_at_bedtime(30, [45, 30, 30, 30]) }
-
-// Opens a test's first tab at one of the times in week.tests, in the week after `opened_at`.
-pub fn open_at(at: Int) -> BrowserTab {
-  _ = tasks.sleep(1m * (at + 9 * 7 * 24 * 60 - opened_at))
-  open_in("UTC")
-}
 
 // Mixes now, and waits this long for each fold, due or not.
 pub fn mix_and_fold(tab: BrowserTab, minutes_to_folds: [Int]) {
@@ -128,9 +134,9 @@ pub fn open_folded(mixed: Int) -> BrowserTab {
   tab
 }
 
-// Asks for the bread by one of the times in week.tests, in a tab from `open_at`.
+// Asks for the bread by this time.
 pub fn ask_for(tab: BrowserTab, at: Int) {
-  tab.type("Ready by", "{moment(at + 9 * 7 * 24 * 60)}"[..16])
+  type_time(tab, "Ready by", at)
   tab.click("Set time")
   wait_for_pick()
 }

@@ -1,8 +1,9 @@
 // A device that sleeps runs no timers, so it wakes with the page still showing the old time.
 import test_tabs { BrowserTab, role, wait }
-import ./baker { log_height, open_after_work, opened_at, shown, steps, store_batch }
+import ./baker { log_height, open_after_work, shown, steps, store_batch, type_time }
 import ./kitchen { Batch }
 import ./loaves { chilled_loaf }
+import ./week { monday }
 
 with test_tabs, WallClock = JumpingClock {}
 
@@ -11,7 +12,7 @@ with test_tabs, WallClock = JumpingClock {}
 shared type JumpingClock { jump: Duration = 0s }
 
 JumpingClock is WallClock {
-  fn now(self) -> Moment { moment(opened_at) + @jump }
+  fn now(self) -> Moment { moment(monday(18)) + @jump }
 }
 
 fn mixed_at_six() -> BrowserTab {
@@ -41,10 +42,10 @@ test "a step can be backdated to a time at which the device was asleep" {
   tab = mixed_at_six()
   tab.click("I did it earlier…")
   WallClock.jump += 50m
-  tab.type("Started at", "2027-03-01T18:51")
+  type_time(tab, "Started at", monday(18, 51))
   tab.click("Record it")
   expect tab.texts(role(:alert)).has("That time hasn't come yet.")
-  tab.type("Started at", "2027-03-01T18:40")
+  type_time(tab, "Started at", monday(18, 40))
   tab.click("Record it")
   expect steps(tab, ".done") == ["6:00 PM Mix", "6:40 PM Fold 1 of 4"]
 }
@@ -71,7 +72,7 @@ test "a height is logged at the real time, whether or not it's questioned" {
 
 test "dough that came due while the device slept is left an hour from the real time" {
   tab = open_after_work()
-  store_batch(tab, Batch { begun: chilled_loaf(0, opened_at, 16) })
+  store_batch(tab, Batch { begun: chilled_loaf(0, monday(18), 16) })
   WallClock.jump += 20m
   expect shown(tab, ".when") == ["In 5 min, at 6:05 PM today"]
   tab.click("Leave it another hour")

@@ -1,6 +1,6 @@
 import ./hours { Absence, usual_absences }
 import ./recipe { WorkMinutes }
-import ./week { hours_of, monday, saturday, sunday, tuesday }
+import ./week { hours_of, monday, saturday, sunday, tokyo, tuesday }
 import ./zone { Shift, Zone }
 
 test "a trip's times are the round ones, and on request the edges of each absence" {
@@ -25,7 +25,8 @@ test "a diary agrees with the hours, even across a change of the clocks" (
   length: u8,
   minutes: WorkMinutes,
 ) {
-  zone = Zone { offset, shifts: [Shift { at: sunday(1), offset: Int(offset) + jump }] }
+  ahead = tokyo.offset + offset
+  zone = Zone { offset: ahead, shifts: [Shift { at: sunday(1), offset: ahead + jump }] }
   hours = Hours { absences: usual_absences + absences, zone }
   from = saturday(12, Int(first) * 5)
   to = from + Int(length) * 7

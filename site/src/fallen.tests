@@ -2,12 +2,10 @@
 import random
 import test_tabs { BrowserTab, css, role, wait }
 import ./bake { Reading, Step }
-import ./baker {
-  log_height, open_after_work, open_at, opened_at, shown, steps, steps_to_do, store_batch,
-}
+import ./baker { log_height, open_after_work, open_at, shown, steps, steps_to_do, store_batch }
 import ./cookbook { country_loaf }
 import ./kitchen { Batch }
-import ./week { saturday }
+import ./week { monday, saturday }
 
 with test_tabs
 
@@ -130,7 +128,7 @@ table FirstReading | minutes_in: Int | height: Int {
 // It's 6:00 PM, and the readings are hourly up to now.
 fn try_readings(tab: BrowserTab, first: FirstReading, later: List<Int>) {
   heights = [first.height] + later
-  first_at = opened_at - 60 * later.size
+  first_at = monday(18) - 60 * later.size
   var batch = Batch { uses_fridge: false }
   batch.record(country_loaf, Step { stage: 0, chore: :begin }, first_at - first.minutes_in)
   for hour, height in heights { batch.measure(Reading { at: first_at + 60 * hour, height }) }

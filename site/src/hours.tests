@@ -1,4 +1,4 @@
-import ./week { friday, hours_of, monday, saturday, sunday, tuesday, usual_hours }
+import ./week { friday, hours_of, monday, saturday, sunday, tokyo, tuesday, usual_hours }
 import ./zone { Shift }
 
 test "a step may end as an absence begins, and begin as it ends" {
@@ -14,19 +14,20 @@ test "a step clashes with an absence that's wholly inside it" {
 }
 
 test "a night belongs to the day on which it begins" {
-  shift = Absence { label: "Night shift", from: 22 * 60, to: 6 * 60, days: [4] }
-  expect shift.covers(friday(22)) and shift.covers(saturday(5, 59))
-  expect not shift.covers(friday(5)) and not shift.covers(saturday(22))
+  shift = hours_of([Absence { label: "Night shift", from: 22 * 60, to: 6 * 60, days: [4] }])
+  expect shift.is_away(friday(22)) and shift.is_away(saturday(5, 59))
+  expect not shift.is_away(friday(5)) and not shift.is_away(saturday(22))
 }
 
 test "an absence that ends when it begins lasts a whole day" {
-  trip = Absence { label: "Trip", from: 0, to: 0, days: [5] }
-  expect trip.covers(saturday(0)) and trip.covers(saturday(23, 59))
-  expect not trip.covers(friday(23, 59)) and not trip.covers(sunday(0))
+  trip = hours_of([Absence { label: "Trip", from: 0, to: 0, days: [5] }])
+  expect trip.is_away(saturday(0)) and trip.is_away(saturday(23, 59))
+  expect not trip.is_away(friday(23, 59)) and not trip.is_away(sunday(0))
 }
 
 test "sleep ends by the kitchen clock on the night that it goes forward" {
-  hours = Hours { ..usual_hours, zone: Zone { shifts: [Shift { at: sunday(1), offset: 60 }] } }
+  var hours = usual_hours
+  hours.zone.shifts = [Shift { at: sunday(1), offset: tokyo.offset + 60 }]
   expect not hours.is_away(saturday(22, 59)) and hours.is_away(saturday(23))
   expect hours.is_away(sunday(5, 59)) and not hours.is_away(sunday(6))
 }

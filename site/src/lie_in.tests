@@ -2,7 +2,7 @@
 import test_tabs { BrowserTab, css, wait }
 import ./bake { Bake, Step }
 import ./baker {
-  ask_for, chill_at, count_reminders, log_height, open_after_work, open_at, open_folded, opened_at,
+  ask_for, chill_at, count_reminders, log_height, open_after_work, open_at, open_folded,
   press_anyway, put_to_bed, ready_line, shown, steps, steps_to_do, store_batch, stored_batch,
   turn_on_reminders,
 }
@@ -10,7 +10,7 @@ import ./kitchen { Batch }
 import ./loaves { chilled_loaf, saga }
 import ./recipe { FridgeHours }
 import ./wanted { Wanted }
-import ./week { friday, saturday }
+import ./week { friday, monday, saturday, tuesday }
 
 with test_tabs
 
@@ -149,7 +149,7 @@ test "a shaped loaf can be left another hour, but not while its chill is only pr
 
 // It's 6:00 PM on a Monday, and the dough went in this long ago.
 fn open_chilled(minutes_ago: Int, limit: FridgeHours, left_until: Int? = none) -> BrowserTab {
-  var bake = chilled_loaf(0, opened_at - minutes_ago, limit)
+  var bake = chilled_loaf(0, monday(18) - minutes_ago, limit)
   bake.leave_until(left_until)
   tab = open_after_work()
   store_batch(tab, Batch { begun: bake })
@@ -157,7 +157,7 @@ fn open_chilled(minutes_ago: Int, limit: FridgeHours, left_until: Int? = none) -
 }
 
 test "presses pass over her sleep and her work, and the notice says so beforehand" {
-  tab = open_chilled(0, 30, left_until: opened_at + 4 * 60)
+  tab = open_chilled(0, 30, left_until: monday(22))
   expect time_out(tab) == "10:00 PM"
   expect shown(tab, ".fridge small")
     == ["You're unavailable an hour later, so it would wait until 7:00 AM tomorrow."]
@@ -201,7 +201,7 @@ test "a press goes as far as the limit, and dough that's at it or past it stays 
 }
 
 test "two tabs' presses add up, and either can go back" {
-  (one, other) = (open_chilled(0, 16, left_until: opened_at + 60), open_after_work())
+  (one, other) = (open_chilled(0, 16, left_until: monday(19)), open_after_work())
   one.click(leave_it)
   other.click(leave_it)
   expect time_out(one) == "9:00 PM" and time_out(other) == "9:00 PM"
@@ -210,9 +210,9 @@ test "two tabs' presses add up, and either can go back" {
 }
 
 test "a frozen tab neither shortens nor drops the time that another has chosen" {
-  tab = open_chilled(0, 16, left_until: opened_at + 60)
-  var bake = chilled_loaf(0, opened_at, 16)
-  bake.leave_until(opened_at + 4 * 60)
+  tab = open_chilled(0, 16, left_until: monday(19))
+  var bake = chilled_loaf(0, monday(18), 16)
+  bake.leave_until(monday(22))
   store_batch(tab, Batch { begun: bake }, is_heard: false)
   tab.click(each(leave_it, go_back))
   expect time_out(tab) == "10:00 PM" and tab.count(css(".toast"), showing: "another tab") == 1
@@ -221,8 +221,7 @@ test "a frozen tab neither shortens nor drops the time that another has chosen" 
 test "a frozen tab's press goes on from the later time that another's wanted time gave" {
   tab = open_on_friday_night()
   var batch = stored_batch(tab)
-  chilled = batch.begun?.last_time() else panic("the dough is in")
-  batch.want(Wanted.ask(chilled + saturday(17) - friday(22, 55), chilled))
+  batch.want(Wanted.ask(saturday(17), friday(22, 55)))
   store_batch(tab, batch, is_heard: false)
   expect time_out(tab) == "7:00 AM"
   tab.click(leave_it)
@@ -230,7 +229,7 @@ test "a frozen tab's press goes on from the later time that another's wanted tim
 }
 
 test "her time gives way to a change in her hours, and comes back with them" {
-  tab = open_chilled(0, 16, left_until: opened_at + 14 * 60)
+  tab = open_chilled(0, 16, left_until: tuesday(8))
   tab.click("My hours")
   for (awake, out) in [("08:20", "8:20 AM"), ("07:00", "8:00 AM")] {
     tab.type("Sleep until", awake)
@@ -252,15 +251,15 @@ test "a practice bake follows her time, and saves nothing" {
 
 test "the longest recipe that can be entered can be left another hour" {
   set_time_limit(120s)
-  var bake = Bake(saga), at = opened_at - 11 * 60
+  var bake = Bake(saga), at = monday(7)
   while not bake.record(Step { stage: 0, chore: :chill }, at) {
     expect bake.record(bake.open_steps()[0], at)
     at += 60
   }
 
-  bake.leave_until(opened_at + 60)
+  bake.leave_until(monday(19))
   tab = open_after_work()
-  wanted = Wanted.ask(opened_at + 7 * 24 * 60, opened_at)
+  wanted = Wanted.ask(monday(7 * 24 + 18), monday(18))
   store_batch(tab, Batch { begun: bake, wanted })
   tab.click(leave_it)
   expect time_out(tab) == "8:00 PM"

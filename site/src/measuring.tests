@@ -1,14 +1,14 @@
 import test_tabs { BrowserTab, css, wait }
 import ./bake { Step }
 import ./baker {
-  log_height, open_after_folds, open_after_work, open_folded, opened_at, shown, steps, steps_to_do,
+  log_height, open_after_folds, open_after_work, open_folded, shown, steps, steps_to_do,
   store_batch,
 }
 import ./cookbook { usual_recipes }
 import ./jar { current_jar }
 import ./kitchen { Batch }
 import ./recipe { Recipe }
-import ./week { saturday }
+import ./week { monday, saturday }
 
 with test_tabs
 
@@ -138,8 +138,8 @@ test "dough that climbs to a mark that was guessed has reached it" {
 
 fn try_an_only_reading(tab: BrowserTab, recipe: Recipe, minutes_in: Int, height: Millimeters) {
   var batch = Batch { uses_fridge: false }
-  batch.record(recipe, Step { stage: 0, chore: :begin }, opened_at - minutes_in)
-  batch.measure(Reading { at: opened_at, height })
+  batch.record(recipe, Step { stage: 0, chore: :begin }, monday(18) - minutes_in)
+  batch.measure(Reading { at: monday(18), height })
   store_batch(tab, batch)
 
   (said, caption) = (shown(tab, ".measure strong")[0], shown(tab, ".jar figcaption")[0])

@@ -2,8 +2,8 @@ import test_tabs { BrowserTab, css, wait }
 import ./advice { advise }
 import ./bake { Step }
 import ./baker {
-  ask_for, edit_stage, open_after_work, open_at, open_folded, open_in, opened_at, press_anyway,
-  put_to_bed, shown, steps, steps_to_do, store_batch, store_kitchen,
+  ask_for, edit_stage, open_after_work, open_at, open_folded, press_anyway, put_to_bed, shown,
+  steps, steps_to_do, store_batch, store_kitchen,
 }
 import ./kitchen { Batch, Kitchen }
 import ./loaves { chilled_loaf }
@@ -103,7 +103,7 @@ test "a warning appears by itself when neglected folds slide into the night" {
 }
 
 test "someone at work is offered the first start that fits" {
-  tab = open_in("UTC")
+  tab = open_at(monday(9))
   expect steps(tab)[0] == "5:00 PM Mix"
   tab.type("Start time", "0")
   expect shown(tab, ".warnings li")[0] == "Mix at 9:00 AM today runs into Work."
@@ -181,7 +181,7 @@ test "someone who's never free sees a warning on every kind of step that's left,
   store_kitchen(tab, Kitchen { absences: [gone] })
   is_chilled = each(false, true)
   left: List<Text> = if is_chilled {
-    store_batch(tab, Batch { begun: chilled_loaf(0, opened_at - 60, 16) })
+    store_batch(tab, Batch { begun: chilled_loaf(0, monday(17), 16) })
     ["Out of the fridge", "Shape", "Preheat", "Bake"]
   } else {
     tab.click("Mix now")
@@ -197,18 +197,18 @@ test "someone who's never free sees a warning on every kind of step that's left,
 
 test "a shaped loaf is held to its own stage's limit, to the minute" {
   tab = open_after_work()
-  store_batch(tab, Batch { begun: chilled_loaf(1, opened_at - 120, 2) })
+  store_batch(tab, Batch { begun: chilled_loaf(1, monday(16), 2) })
   expect shown(tab, ".fridge strong") == ["Take the dough out of the fridge now."]
   wait(1m)
   expect shown(tab, ".fridge strong")
     == ["Take the dough out of the fridge now. It has been in longer than the recipe's 2 hours."]
 }
 
-// The page opens at 6:00 PM, 9:00 AM or 4:00 AM there.
-table Whereabouts | zone: Str {
-  at_home         | "Asia/Tokyo"
-  at_work         | "UTC"
-  asleep          | "America/New_York"
+// Where she is at this hour of a Monday.
+table Whereabouts | hour: Int {
+  at_home         | 18
+  at_work         | 9
+  asleep          | 4
 }
 
 type Progress = just_in | partway | at_limit | just_over | long_over
@@ -230,8 +230,8 @@ test "all through a stay, the notice agrees with the prompt and with that stage'
     :long_over => limit * 60 + drawn
   }
 
-  tab = open_in(baker.zone)
-  bake = chilled_loaf(if is_shaped { 1 } else { 0 }, opened_at - minutes, limit)
+  tab = open_at(monday(baker.hour))
+  bake = chilled_loaf(if is_shaped { 1 } else { 0 }, monday(baker.hour) - minutes, limit)
   store_batch(tab, Batch { begun: bake, uses_fridge })
   expected = match shown(tab, ".when")[0].cut_text(", at ") {
     (_, some(time)) => "Leave the dough in the fridge until {time}."
@@ -275,14 +275,15 @@ test "in any stay, the notice says when the next stage begins over 45 minutes pa
 ) {
   set_time_limit(120s)
   (stage, next, need) = if is_shaped { (1, "Preheat", 120) } else { (0, "Shape", 300) }
-  chilled = opened_at - 60 * (drawn % 72)
+  now = monday(9)
+  chilled = now - 60 * (drawn % 72)
   var bake = chilled_loaf(stage, chilled, limit)
-  tab = open_in("UTC")
+  tab = open_at(now)
   store_batch(tab, Batch { begun: bake, uses_fridge })
 
   // The dough is cold for as long as it's in, and that counts for a twelfth. It has woken up 45
   // minutes after it comes out.
-  plan = advise(bake, usual_hours, opened_at, opened_at, uses_fridge).plan
+  plan = advise(bake, usual_hours, now, now, uses_fridge).plan
   [out, begin, ..] = plan.entries.filter(entry => not entry.is_done).map(entry => entry.at)
     else panic("it comes out, and then the next stage begins")
 
@@ -292,7 +293,7 @@ test "in any stay, the notice says when the next stage begins over 45 minutes pa
   expect shown(tab, ".fridge p").filter(line => line.contains("past ready"))
     == if past_ready > 45 { said } else { [] }
 
-  expect bake.record(Step { stage, chore: :take_out }, opened_at)
+  expect bake.record(Step { stage, chore: :take_out }, now)
   store_batch(tab, Batch { begun: bake, uses_fridge })
   expect not tab.screen().contains("past ready")
 }

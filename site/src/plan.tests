@@ -2,14 +2,15 @@ import ./bake { Reading }
 import ./cookbook { country_loaf }
 import ./jar { warm_minutes }
 import ./recipe { Recipe, Stage }
-import ./week { saturday, usual_hours }
+import ./week { saturday, tokyo, usual_hours }
 
 fn plan_at(bake: Bake, now: Int, wishes: [Chill?] = []) -> Plan {
   lay_out(Outlook { bake, needs: warm_minutes(bake), now }, usual_hours, now, wishes)
 }
 
 fn clock_times(plan: Plan) -> Text {
-  plan.entries.map(entry => "{entry.at / 60 % 24}:{(entry.at % 60).zero_pad(2)}").join(" ")
+  times = plan.entries.map(entry => tokyo.local(entry.at))
+  times.map(local => "{local / 60 % 24}:{(local % 60).zero_pad(2)}").join(" ")
 }
 
 fn mixed_at_nine() -> Bake {

@@ -162,7 +162,7 @@ test "a bake that was saved before there were wanted times opens with none" {
   tab.store(
     :local,
     "batch",
-    `{"begun":{"recipe":{"id":1,"name":"Old","stages":[{"id":1,"name":"Mix"}]},"logs":[{"began":30075480}]},"planned_start":null,"uses_fridge":true}`,
+    `{"begun":{"recipe":{"id":1,"name":"Old","stages":[{"id":1,"name":"Mix"}]},"logs":[{"began":30074940}]},"planned_start":null,"uses_fridge":true}`,
   )
   tab.reload()
   expect tab.count(css(".step.done")) == 1 and tab.count(css(".alert")) == 0

@@ -1,8 +1,8 @@
 import test_tabs { css, role, wait }
 import ./bake { Bake }
 import ./baker {
-  log_height, open_after_work, open_at, open_folded, open_in, opened_at, shown, steps, steps_to_do,
-  store_batch, store_kitchen,
+  log_height, open_after_work, open_at, open_folded, shown, steps, steps_to_do, store_batch,
+  store_kitchen, type_time,
 }
 import ./cookbook { country_loaf }
 import ./hours { Absence }
@@ -97,13 +97,13 @@ test "a step can be recorded afterward, at a time that makes sense" {
   tab.click("Mix now")
   wait(1h)
   tab.click("I did it earlier…")
-  tab.type("Started at", "2027-03-01T19:01")
+  type_time(tab, "Started at", monday(19, 1))
   tab.click("Record it")
   expect tab.texts(role(:alert)).has("That time hasn't come yet.")
-  tab.type("Started at", "2027-03-01T17:59")
+  type_time(tab, "Started at", monday(17, 59))
   tab.click("Record it")
   expect shown(tab, "dialog p") == ["The step before it was at 6:00 PM today."]
-  tab.type("Started at", "2027-03-01T18:40")
+  type_time(tab, "Started at", monday(18, 40))
   tab.click("Record it")
   expect steps(tab)[1..3] == ["6:40 PM Fold 1 of 4", "7:10 PM Fold 2 of 4"]
 }
@@ -113,7 +113,7 @@ test "two tabs that record the same fold count it once" {
   phone.click("Mix now")
   wait(50m)
   laptop.click("I did it earlier…")
-  laptop.type("Started at", "2027-03-01T18:50")
+  type_time(laptop, "Started at", monday(18, 50))
   phone.click("Fold now")
   laptop.click("Record it")
   expect steps(laptop, ".done") == ["6:00 PM Mix", "6:50 PM Fold 1 of 4"]
@@ -192,8 +192,8 @@ test "the question, and the line of a step that's under way, name any absence th
   to = from + 2
   nap = Absence { label: "Nap", from: 9 * 60 + from, to: 9 * 60 + to, days: [0] }
   var bake = Bake(country_loaf)
-  for _ in 0..step.steps_before { expect bake.record(bake.open_steps()[0], opened_at) }
-  tab = open_in("UTC")
+  for _ in 0..step.steps_before { expect bake.record(bake.open_steps()[0], monday(9)) }
+  tab = open_at(monday(9))
   store_kitchen(tab, Kitchen { absences: [nap] })
   store_batch(tab, Batch { begun: bake, uses_fridge: false })
 
@@ -212,10 +212,11 @@ test "the question, and the line of a step that's under way, name any absence th
 test "a Mix can be backdated by a week and no more, and what's left is planned for today" {
   tab = open_at(saturday(8))
   tab.click("I did it earlier…")
-  tab.type("Started at", "2027-03-06T07:59")
+  week_ago = saturday(8 - 7 * 24)
+  type_time(tab, "Started at", week_ago - 1)
   tab.click("Record it")
   expect shown(tab, "dialog p") == ["That's more than a week ago."] and steps(tab, ".done") == []
-  tab.type("Started at", "2027-03-06T08:00")
+  type_time(tab, "Started at", week_ago)
   tab.click("Record it")
   expect steps(tab, ".done") == ["8:00 AM Mix"]
   expect shown(tab, ".schedule .day").map(day => day.lower_ascii()) == ["mar 6", "today"]

@@ -1,7 +1,7 @@
 import test_tabs { BrowserTab, wait }
 import ./baker {
   count_reminders, edit_stage, log_height, mix_and_fold, open_after_work, open_at, open_folded,
-  opened_at, put_to_bed, shown, steps, steps_to_do, store_batch, store_kitchen, turn_on_reminders,
+  put_to_bed, shown, steps, steps_to_do, store_batch, store_kitchen, turn_on_reminders,
 }
 import ./kitchen { Batch, Kitchen }
 import ./loaves { chilled_loaf }
@@ -24,7 +24,7 @@ test "the tab's title counts down to the next step" {
 test "the title, the prompt and the question all count a wait of 48 hours in days" {
   tab = open_after_work()
   store_kitchen(tab, Kitchen { absences: [gone] })
-  store_batch(tab, Batch { begun: chilled_loaf(0, opened_at, 48) })
+  store_batch(tab, Batch { begun: chilled_loaf(0, monday(18), 48) })
   expect tab.title() == "2 days: Out of the fridge"
   expect shown(tab, ".when") == ["In 2 days, at 6:00 PM Wednesday"]
   tab.click("Take it out now")

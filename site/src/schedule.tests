@@ -1,22 +1,17 @@
 // What the page plans for a Country loaf that's begun in the evening.
 import test_tabs { BrowserTab, css, wait }
-import time
 import ./baker {
   edit_stage, log_height, mix_and_fold, open_after_work, open_at, open_chilled_at_bedtime,
   press_anyway, put_to_bed, shown, steps, steps_to_do, store_batch,
 }
-import ./clock { minute_of }
 import ./kitchen { Batch }
-import ./week { monday, tuesday }
+import ./week { monday, saturday, tuesday }
 
 with test_tabs
 
-// The days count from Monday.
-fn open_starting_at(hour: Int, minute: Int = 0, day: Int = 0) -> BrowserTab {
-  midnight = minute_of(time.parse("2027-03-01T00:00:00+09:00") else panic("it's a valid time"))
+fn open_starting_at(planned_start: Int) -> BrowserTab {
   tab = open_after_work()
-  batch = Batch { planned_start: midnight + (day * 24 + hour) * 60 + minute }
-  store_batch(tab, batch)
+  store_batch(tab, Batch { planned_start })
   tab
 }
 
@@ -34,7 +29,7 @@ const chilled_at_bedtime: List<Text> = [
 ]
 
 test "dough that's mixed at eight goes into the fridge on the way to bed" {
-  tab = open_starting_at(20)
+  tab = open_starting_at(monday(20))
   expect after_folds(tab) == chilled_at_bedtime and tab.count(css(".warnings")) == 0
 }
 
@@ -46,7 +41,7 @@ test "a seven-hour rise that's mixed at six goes in then too" {
 }
 
 test "someone who gets up at 6:40 takes the dough out then" {
-  tab = open_starting_at(20, 15)
+  tab = open_starting_at(monday(20, 15))
   tab.click("My hours")
   tab.type("Sleep until", "06:40")
   tab.press("enter")
@@ -88,7 +83,7 @@ test "dough that turns out a little slow is still chilled at bedtime" {
 }
 
 test "a start at 8:30 makes her late for work, and lets her sleep" {
-  tab = open_starting_at(20, 30)
+  tab = open_starting_at(monday(20, 30))
   expect after_folds(tab) == [
     "10:55 PM Into the fridge",
     "7:00 AM Out of the fridge",
@@ -106,7 +101,7 @@ test "a start at 8:30 makes her late for work, and lets her sleep" {
 }
 
 test "a rise that may not be chilled ends in the night, with a warning" {
-  tab = open_starting_at(20)
+  tab = open_starting_at(monday(20))
   tab.click("Recipe")
   tab.click("Edit Mix")
   tab.click("The dough may be chilled in this stage")
@@ -115,14 +110,14 @@ test "a rise that may not be chilled ends in the night, with a warning" {
 }
 
 test "with the fridge turned down, the last three steps are in the night" {
-  tab = open_starting_at(20)
+  tab = open_starting_at(monday(20))
   tab.click("Propose chilling when it helps")
   expect steps(tab, ".step.cold") == []
   expect steps(tab, ".step.clash") == ["1:15 AM Shape", "3:30 AM Preheat", "4:15 AM Bake"]
 }
 
 test "a Saturday's dough needs just one chill, at round times" {
-  tab = open_starting_at(20, day: 5)
+  tab = open_starting_at(saturday(20))
   expect after_folds(tab)[..5] == [
     "10:45 PM Into the fridge",
     "7:00 AM Out of the fridge",

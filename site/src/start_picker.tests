@@ -1,8 +1,8 @@
 // The start that's picked for a wanted time.
 import test_tabs { BrowserTab, css, wait }
 import ./baker {
-  ask_for, open_at, open_in, ready_line, shown, steps, store_kitchen, turn_on_reminders,
-  wait_for_pick,
+  ask_for, open_at, ready_line, shown, steps, store_kitchen, turn_on_reminders, type_time,
+  wait_for_pick, wait_until,
 }
 import ./kitchen { Kitchen }
 import ./loaves { saga }
@@ -56,8 +56,8 @@ test "the first reminder is for the start, which is then due and isn't picked ag
   asking.close()
 
   // The page is closed until 6:00 AM on Saturday, since each minute of it takes time to test.
-  wait(54h)
-  tab = open_in("UTC")
+  wait_until(saturday(6))
+  tab = open_at(saturday(6))
   tab.set_allowed(:notifications, true)
   wait(119m)
   expect tab.browser_messages() == [] and start(tab) == "at 8:00 AM today"
@@ -89,7 +89,7 @@ test "the slider covers twelve hours either side, and a late start can be picked
 }
 
 test "the start is picked again when her hours or her recipe change, in any tab" {
-  (tab, other) = (open_for_saturday_supper(), open_in("UTC"))
+  (tab, other) = (open_for_saturday_supper(), open_at(wednesday(20)))
   var kitchen = Kitchen {}
   kitchen.absences[0].to = 8 * 60 + 30
   store_kitchen(other, kitchen)
@@ -108,7 +108,7 @@ test "the start is picked again when her hours or her recipe change, in any tab"
 
 test "a pick that's cut short by a reload is made afterward" {
   tab = open_at(wednesday(20))
-  tab.type("Ready by", "2027-03-13T19:00")
+  type_time(tab, "Ready by", saturday(19))
   tab.click("Set time")
   expect tab.is_visible("Picking a start…")
   tab.reload()
@@ -163,7 +163,7 @@ test "a start is picked for the longest recipe, and the page answers meanwhile" 
   set_time_limit(120s)
   tab = open_at(wednesday(20))
   store_kitchen(tab, Kitchen { recipes: [saga] })
-  tab.type("Ready by", "2027-03-17T20:00")
+  type_time(tab, "Ready by", wednesday(7 * 24 + 20))
   tab.click("Set time")
   tab.click("My hours")
   tab.click("My bake")

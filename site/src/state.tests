@@ -3,11 +3,12 @@ import json
 import test_tabs { BrowserTab, css, wait }
 import ./bake { Reading, Step }
 import ./baker {
-  edit_stage, log_height, open_after_work, opened_at, shown, steps, store_batch, store_kitchen,
-  stored_batch, stored_kitchen,
+  edit_stage, log_height, open_after_work, shown, steps, store_batch, store_kitchen, stored_batch,
+  stored_kitchen,
 }
 import ./cookbook { country_loaf, usual_recipes }
 import ./recipe { Recipe, Stage }
+import ./week { monday }
 
 with test_tabs
 
@@ -74,8 +75,8 @@ fn save_in(tab: BrowserTab, saved: Saved, is_heard: Bool) {
 
 fn mixed_and_marked(minutes_ago: Int) -> Batch {
   var mixed = Batch {}
-  mixed.record(country_loaf, Step { stage: 0, chore: :begin }, opened_at - minutes_ago)
-  mixed.measure(Reading { at: opened_at - minutes_ago, height: 40 })
+  mixed.record(country_loaf, Step { stage: 0, chore: :begin }, monday(18) - minutes_ago)
+  mixed.measure(Reading { at: monday(18) - minutes_ago, height: 40 })
   mixed
 }
 
@@ -132,7 +133,7 @@ type Meanwhile =
 
 fn Saved.go_on(edit self, meanwhile: Meanwhile) {
   match meanwhile {
-    :measures => @batch.measure(Reading { at: opened_at - 1, height: 41 })
+    :measures => @batch.measure(Reading { at: monday(17, 59), height: 41 })
     :begins_another_bake => @batch = mixed_and_marked(5)
     :chooses_another_recipe => @kitchen.chosen_id = 2
     :adds_a_stage => @kitchen.recipes[2].put_stage(Stage { id: 6, name: "Slice" })

@@ -1,17 +1,24 @@
-// Times for tests, in UTC, in the week that begins on Monday, January 4, 2027.
+// The tests' calendar, which is the week that begins on Monday, March 8, 2027. The kitchen is in
+// Tokyo, so that a slip between its clock and UTC shows.
 import random
 import ./hours { Absence, Hours, usual_absences }
+import ./zone { Zone }
 
-const first_day = 20_822
+const first_day = 20_885
 
-pub fn monday(hour: Int, minute: Int = 0) -> Int { (first_day * 24 + hour) * 60 + minute }
+pub const tokyo = Zone { offset: 9 * 60 }
+
+pub fn monday(hour: Int, minute: Int = 0) -> Int {
+  (first_day * 24 + hour) * 60 + minute - tokyo.offset
+}
+
 pub fn tuesday(hour: Int, minute: Int = 0) -> Int { monday(24 + hour, minute) }
 pub fn wednesday(hour: Int, minute: Int = 0) -> Int { monday(2 * 24 + hour, minute) }
 pub fn friday(hour: Int, minute: Int = 0) -> Int { monday(4 * 24 + hour, minute) }
 pub fn saturday(hour: Int, minute: Int = 0) -> Int { monday(5 * 24 + hour, minute) }
 pub fn sunday(hour: Int, minute: Int = 0) -> Int { monday(6 * 24 + hour, minute) }
 
-pub fn hours_of(absences: List<Absence>) -> Hours { Hours { absences } }
+pub fn hours_of(absences: List<Absence>) -> Hours { Hours { absences, zone: tokyo } }
 
 pub const usual_hours = hours_of(usual_absences)
 
