@@ -2,6 +2,7 @@
 import json
 import tasks
 import test_tabs { BrowserTab, css, open_blank_tab, wait }
+import ./bake { Bake }
 import ./clock { minute_of, moment }
 import ./kitchen { Batch, Kitchen }
 import ./week { monday, tokyo }
@@ -90,50 +91,6 @@ pub fn log_height(tab: BrowserTab, height: Int) {
   tab.click("Log height")
 }
 
-// Mixes at 6:00 PM, marks the jar at 40 mm at 6:15, and folds on time. It's then 8:15.
-pub fn open_after_folds() -> BrowserTab {
-  tab = open_after_work()
-  tab.click("Mix now")
-  wait(15m)
-  log_height(tab, 40)
-  for _ in 0..4 {
-    wait(30m)
-    tab.click("Fold now")
-  }
-
-  tab
-}
-
-// From 8:00 PM on a Monday, waits this long to mix and then for each fold, due or not. It chills
-// the dough at 10:55.
-pub fn open_chilled_at_bedtime(minutes_to_mix: Int, minutes_to_folds: [Int]) -> BrowserTab {
-  tab = open_at(monday(20))
-  wait(1m * minutes_to_mix)
-  mix_and_fold(tab, minutes_to_folds)
-  wait(2h + 55m - 1m * (minutes_to_mix + minutes_to_folds.sum()))
-  tab.click("Chill it now")
-  tab
-}
-
-// Mixes at 8:30 PM on a Monday, folds on time, and chills the dough at 10:55.
-pub fn put_to_bed() -> BrowserTab { open_chilled_at_bedtime(30, [45, 30, 30, 30]) }
-
-// Mixes now, and waits this long for each fold, due or not.
-pub fn mix_and_fold(tab: BrowserTab, minutes_to_folds: [Int]) {
-  tab.click("Mix now")
-  for minutes in minutes_to_folds {
-    wait(1m * minutes)
-    press_anyway(tab, "Fold now")
-  }
-}
-
-// Mixes at this time, and folds on time. It's then 2 h 15 min later.
-pub fn open_folded(mixed: Int) -> BrowserTab {
-  tab = open_at(mixed)
-  mix_and_fold(tab, [45, 30, 30, 30])
-  tab
-}
-
 // Asks for the bread by this time.
 pub fn ask_for(tab: BrowserTab, at: Int) {
   type_time(tab, "Ready by", at)
@@ -146,9 +103,51 @@ pub fn wait_for_pick() { wait(50ms) }
 
 pub fn ready_line(tab: BrowserTab) -> Text { shown(tab, ".ready strong").join("\n") }
 
-// Mixes now, which is `mixed`, folds on time, and chills the dough at `chilled`.
-pub fn chill_at(tab: BrowserTab, mixed: Int, chilled: Int) {
-  mix_and_fold(tab, [45, 30, 30, 30])
-  wait(1m * (chilled - mixed - 135))
+// The Country loaf's folds are then 45, 75, 105 and 135 minutes after mixing.
+const on_time: List<Int> = [45, 30, 30, 30]
+
+// Mixes now, and waits this long for each fold, due or not.
+pub fn mix_and_fold(tab: BrowserTab, minutes_to_folds: [Int] = on_time) {
+  tab.click("Mix now")
+  for minutes in minutes_to_folds {
+    wait(1m * minutes)
+    press_anyway(tab, "Fold now")
+  }
+}
+
+pub fn open_folded(mixed: Int, minutes_to_folds: [Int] = on_time) -> BrowserTab {
+  tab = open_at(mixed)
+  mix_and_fold(tab, minutes_to_folds)
+  tab
+}
+
+// Marks the jar at 40 mm a quarter of an hour after mixing, and makes so many folds on time.
+pub fn open_marked(mixed: Int, folds: Int = 4) -> BrowserTab {
+  tab = open_at(mixed)
+  tab.click("Mix now")
+  wait(15m)
+  log_height(tab, 40)
+  for _ in 0..folds {
+    wait(30m)
+    tab.click("Fold now")
+  }
+
+  tab
+}
+
+pub fn open_chilled(mixed: Int, chilled: Int, minutes_to_folds: [Int] = on_time) -> BrowserTab {
+  tab = open_folded(mixed, minutes_to_folds)
+  wait_until(chilled)
   press_anyway(tab, "Chill it now")
+  tab
+}
+
+// Mixes at 8:30 PM on a day such as `monday`, and chills the dough at 10:55.
+pub fn put_to_bed(day: fn(Int, Int) -> Int) -> BrowserTab { open_chilled(day(20, 30), day(22, 55)) }
+
+// Opens the page after work, with a bake that was saved before.
+pub fn open_with(bake: Bake) -> BrowserTab {
+  tab = open_after_work()
+  store_batch(tab, Batch { begun: bake })
+  tab
 }

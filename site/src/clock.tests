@@ -1,7 +1,6 @@
 // A device that sleeps runs no timers, so it wakes with the page still showing the old time.
 import test_tabs { BrowserTab, role, wait }
-import ./baker { log_height, open_after_work, shown, steps, store_batch, type_time }
-import ./kitchen { Batch }
+import ./baker { log_height, open_after_work, open_with, shown, steps, type_time }
 import ./loaves { chilled_loaf }
 import ./week { monday }
 
@@ -71,8 +70,7 @@ test "a height is logged at the real time, whether or not it's questioned" {
 }
 
 test "dough that came due while the device slept is left an hour from the real time" {
-  tab = open_after_work()
-  store_batch(tab, Batch { begun: chilled_loaf(0, monday(18), 16) })
+  tab = open_with(chilled_loaf(0, monday(18), 16))
   WallClock.jump += 20m
   expect shown(tab, ".when") == ["In 5 min, at 6:05 PM today"]
   tab.click("Leave it another hour")

@@ -2,7 +2,7 @@
 import random
 import test_tabs { BrowserTab, css, role, wait }
 import ./bake { Reading, Step }
-import ./baker { log_height, open_after_work, open_at, shown, steps, steps_to_do, store_batch }
+import ./baker { log_height, open_after_work, open_marked, shown, steps, steps_to_do, store_batch }
 import ./cookbook { country_loaf }
 import ./kitchen { Batch }
 import ./week { monday, saturday }
@@ -19,23 +19,9 @@ fn says_it_fell(tab: BrowserTab) -> Bool {
   tab.screen().contains("has fallen") or tab.is_visible(check_them)
 }
 
-// Mixes at 8:00 AM on a Saturday, logs 40 mm at 8:15, and makes so many folds on time.
-fn open_marked(folds: Int) -> BrowserTab {
-  tab = open_at(saturday(8))
-  tab.click("Mix now")
-  wait(15m)
-  log_height(tab, 40)
-  for _ in 0..folds {
-    wait(30m)
-    tab.click("Fold now")
-  }
-
-  tab
-}
-
 test "dough that peaks under its mark and sinks 5 mm has fallen, and isn't slow" {
   set_time_limit(240s)
-  tab = open_marked(4)
+  tab = open_marked(saturday(8))
   for height in [46, 52, 60, 66, 68, 68, 66] {
     wait(1h)
     log_height(tab, height)
@@ -63,7 +49,7 @@ test "dough that peaks under its mark and sinks 5 mm has fallen, and isn't slow"
 
 test "a slip that's put right a minute later is pointed out, and can be removed on a phone" {
   set_time_limit(120s)
-  tab = open_marked(2)
+  tab = open_marked(saturday(8), folds: 2)
   tab.resize(390, 700)
   log_height(tab, 72)
   wait(1m)
@@ -88,7 +74,7 @@ test "a slip that's put right a minute later is pointed out, and can be removed 
 }
 
 test "a jar that's 2 mm under its start shows a loss, and hasn't fallen" {
-  tab = open_marked(1)
+  tab = open_marked(saturday(8), folds: 1)
   log_height(tab, 38)
   expect shown(tab, ".jar figcaption") == ["−5% at 38 mm"]
   expect shown(tab, ".measure p") == ["Measure the jar at 9:45 AM today. It's ready at 70 mm."]
@@ -96,7 +82,7 @@ test "a jar that's 2 mm under its start shows a loss, and hasn't fallen" {
 }
 
 test "a first reading is removed with no question, and the start is then a guess" {
-  tab = open_marked(4)
+  tab = open_marked(saturday(8))
   log_height(tab, 44)
   expect shown(tab, ".verdict")
     == ["Your dough is running on time: 4 h 51 min on the counter, where the recipe says 5 h."]

@@ -2,13 +2,11 @@
 import test_tabs { BrowserTab, css, wait }
 import ./bake { Bake, Step }
 import ./baker {
-  ask_for, chill_at, count_reminders, log_height, open_after_work, open_at, open_folded,
-  press_anyway, put_to_bed, ready_line, shown, steps, steps_to_do, store_batch, stored_batch,
-  turn_on_reminders,
+  ask_for, count_reminders, log_height, open_after_work, open_folded, open_with, press_anyway,
+  put_to_bed, ready_line, shown, steps, steps_to_do, store_batch, stored_batch, turn_on_reminders,
 }
 import ./kitchen { Batch }
 import ./loaves { chilled_loaf, saga }
-import ./recipe { FridgeHours }
 import ./wanted { Wanted }
 import ./week { friday, monday, saturday, tuesday }
 
@@ -26,17 +24,10 @@ fn notice(tab: BrowserTab) -> Text { shown(tab, ".fridge strong")[0] }
 
 fn time_out(tab: BrowserTab) -> Text? { steps_to_do(tab)[0].strip_suffix(" Out of the fridge") }
 
-// Mixes at 8:30 PM on a Friday, folds on time, and chills the dough at 10:55.
-fn open_on_friday_night() -> BrowserTab {
-  tab = open_at(friday(20, 30))
-  chill_at(tab, friday(20, 30), friday(22, 55))
-  expect steps_to_do(tab) == plan_of("7:00 AM", "9:10 AM", "11:25 AM", "12:10 PM")
-  tab
-}
-
 test "a press moves the plan, the notice and the strips, after a reload and with the switch off" {
   set_time_limit(120s)
-  tab = open_on_friday_night()
+  tab = put_to_bed(friday)
+  expect steps_to_do(tab) == plan_of("7:00 AM", "9:10 AM", "11:25 AM", "12:10 PM")
   expect not tab.is_visible(go_back)
   tab.click(leave_it)
   match each(0..3) {
@@ -54,7 +45,7 @@ test "a press moves the plan, the notice and the strips, after a reload and with
 
 test "the reminder comes at her time, and not at the plan's" {
   set_time_limit(120s)
-  tab = open_on_friday_night()
+  tab = put_to_bed(friday)
   turn_on_reminders(tab)
   tab.click(leave_it)
   wait(9h + 4m)
@@ -64,7 +55,7 @@ test "the reminder comes at her time, and not at the plan's" {
 }
 
 test "three presses make three hours, and going back drops them all" {
-  tab = open_on_friday_night()
+  tab = put_to_bed(friday)
   for _ in 0..3 { tab.click(leave_it) }
   expect steps_to_do(tab) == plan_of("10:00 AM", "11:55 AM", "2:10 PM", "2:55 PM")
   tab.click(go_back)
@@ -74,7 +65,7 @@ test "three presses make three hours, and going back drops them all" {
 
 test "a step that's due is put off from now, is announced again, and then stays due" {
   set_time_limit(120s)
-  tab = open_on_friday_night()
+  tab = put_to_bed(friday)
   turn_on_reminders(tab)
   wait(8h + 25m)
   expect tab.is_visible("Due now")
@@ -89,7 +80,7 @@ test "a step that's due is put off from now, is announced again, and then stays 
 }
 
 test "a wanted time doesn't move her time, and a press goes on from the time that it gave" {
-  tab = open_on_friday_night()
+  tab = put_to_bed(friday)
   tab.click(leave_it)
   ask_for(tab, saturday(17))
   expect time_out(tab) == "8:00 AM"
@@ -102,7 +93,7 @@ test "a wanted time doesn't move her time, and a press goes on from the time tha
 
 test "a reading moves the shaping, and not her time" {
   set_time_limit(120s)
-  tab = open_on_friday_night()
+  tab = put_to_bed(friday)
   tab.click(leave_it)
   log_height(tab, 50)
   wait(3m)
@@ -113,7 +104,7 @@ test "a reading moves the shaping, and not her time" {
 
 test "she can take the dough out sooner, and her time is then forgotten" {
   set_time_limit(120s)
-  tab = open_on_friday_night()
+  tab = put_to_bed(friday)
   tab.click(leave_it)
   wait(8h + 35m)
   tab.click("Take it out now")
@@ -127,7 +118,7 @@ test "she can take the dough out sooner, and her time is then forgotten" {
 }
 
 test "her time is forgotten when its chill is undone" {
-  tab = open_on_friday_night()
+  tab = put_to_bed(friday)
   tab.click(leave_it)
   tab.click("Undo “Into the fridge”")
   tab.click("Chill it now")
@@ -147,17 +138,8 @@ test "a shaped loaf can be left another hour, but not while its chill is only pr
   expect steps_to_do(tab) == ["8:00 AM Out of the fridge", "9:03 AM Preheat", "9:48 AM Bake"]
 }
 
-// It's 6:00 PM on a Monday, and the dough went in this long ago.
-fn open_chilled(minutes_ago: Int, limit: FridgeHours, left_until: Int? = none) -> BrowserTab {
-  var bake = chilled_loaf(0, monday(18) - minutes_ago, limit)
-  bake.leave_until(left_until)
-  tab = open_after_work()
-  store_batch(tab, Batch { begun: bake })
-  tab
-}
-
 test "presses pass over her sleep and her work, and the notice says so beforehand" {
-  tab = open_chilled(0, 30, left_until: monday(22))
+  tab = open_with(chilled_loaf(0, monday(18), 30, left_until: monday(22)))
   expect time_out(tab) == "10:00 PM"
   expect shown(tab, ".fridge small")
     == ["You're unavailable an hour later, so it would wait until 7:00 AM tomorrow."]
@@ -169,7 +151,7 @@ test "presses pass over her sleep and her work, and the notice says so beforehan
 
 test "presses stop at her last free time, if she's away from then until the limit" {
   set_time_limit(120s)
-  tab = put_to_bed()
+  tab = put_to_bed(monday)
   tab.click(leave_it)
   expect time_out(tab) == "8:00 AM"
   expect shown(tab, ".fridge small") == [
@@ -183,7 +165,7 @@ test "presses stop at her last free time, if she's away from then until the limi
 
 test "a minute after her last free five minutes begin, the dough waits for its limit, in Work" {
   set_time_limit(120s)
-  tab = put_to_bed()
+  tab = put_to_bed(monday)
   for _ in 0..2 { tab.click(leave_it) }
   wait(10h)
   expect notice(tab) == "Take the dough out of the fridge now."
@@ -194,14 +176,15 @@ test "a minute after her last free five minutes begin, the dough waits for its l
 
 test "a press goes as far as the limit, and dough that's at it or past it stays due" {
   minutes_left = each(20, 1, 0, -1)
-  tab = open_chilled(120 - minutes_left, 2)
+  tab = open_with(chilled_loaf(0, monday(16, minutes_left), 2))
   if minutes_left > 0 { tab.click(leave_it) }
   expect time_out(tab) == "6:{max(minutes_left, 0).zero_pad(2)} PM" and tab.is_disabled(leave_it)
   expect tab.is_visible("Due now") == (minutes_left <= 0)
 }
 
 test "two tabs' presses add up, and either can go back" {
-  (one, other) = (open_chilled(0, 16, left_until: monday(19)), open_after_work())
+  one = open_with(chilled_loaf(0, monday(18), 16, left_until: monday(19)))
+  other = open_after_work()
   one.click(leave_it)
   other.click(leave_it)
   expect time_out(one) == "9:00 PM" and time_out(other) == "9:00 PM"
@@ -210,16 +193,15 @@ test "two tabs' presses add up, and either can go back" {
 }
 
 test "a frozen tab neither shortens nor drops the time that another has chosen" {
-  tab = open_chilled(0, 16, left_until: monday(19))
-  var bake = chilled_loaf(0, monday(18), 16)
-  bake.leave_until(monday(22))
+  tab = open_with(chilled_loaf(0, monday(18), 16, left_until: monday(19)))
+  bake = chilled_loaf(0, monday(18), 16, left_until: monday(22))
   store_batch(tab, Batch { begun: bake }, is_heard: false)
   tab.click(each(leave_it, go_back))
   expect time_out(tab) == "10:00 PM" and tab.count(css(".toast"), showing: "another tab") == 1
 }
 
 test "a frozen tab's press goes on from the later time that another's wanted time gave" {
-  tab = open_on_friday_night()
+  tab = put_to_bed(friday)
   var batch = stored_batch(tab)
   batch.want(Wanted.ask(saturday(17), friday(22, 55)))
   store_batch(tab, batch, is_heard: false)
@@ -229,7 +211,7 @@ test "a frozen tab's press goes on from the later time that another's wanted tim
 }
 
 test "her time gives way to a change in her hours, and comes back with them" {
-  tab = open_chilled(0, 16, left_until: tuesday(8))
+  tab = open_with(chilled_loaf(0, monday(18), 16, left_until: tuesday(8)))
   tab.click("My hours")
   for (awake, out) in [("08:20", "8:20 AM"), ("07:00", "8:00 AM")] {
     tab.type("Sleep until", awake)

@@ -20,7 +20,12 @@ pub const saga = Recipe {
 }
 
 // A Country loaf that went into the fridge at `at`, in the only stage that allows it.
-pub fn chilled_loaf(stage: Int, at: Int, max_fridge_hours: FridgeHours) -> Bake {
+pub fn chilled_loaf(
+  stage: Int,
+  at: Int,
+  max_fridge_hours: FridgeHours,
+  left_until: Int? = none,
+) -> Bake {
   var recipe = country_loaf
   recipe.put_stage(Stage { ..recipe.stages[stage], max_fridge_hours })
   recipe.put_stage(Stage { ..recipe.stages[1 - stage], can_chill: false })
@@ -30,12 +35,14 @@ pub fn chilled_loaf(stage: Int, at: Int, max_fridge_hours: FridgeHours) -> Bake 
     earlier += 30
   }
 
+  bake.leave_until(left_until)
   bake
 }
 
-// A Country loaf that was mixed at `at`, and folded on time.
-pub fn folded_loaf(at: Int) -> Bake {
+// A Country loaf that was mixed at `at`, folded on time, and perhaps then `chilled`.
+pub fn folded_loaf(at: Int, chilled: Int? = none) -> Bake {
   var bake = Bake(country_loaf)
   for minutes in [0, 45, 75, 105, 135] { expect bake.record(bake.open_steps()[0], at + minutes) }
+  if chilled is some(time) { expect bake.record(Step { stage: 0, chore: :chill }, time) }
   bake
 }

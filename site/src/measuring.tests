@@ -1,8 +1,7 @@
 import test_tabs { BrowserTab, css, wait }
 import ./bake { Step }
 import ./baker {
-  log_height, open_after_folds, open_after_work, open_folded, shown, steps, steps_to_do,
-  store_batch,
+  log_height, open_after_work, open_folded, open_marked, shown, steps, steps_to_do, store_batch,
 }
 import ./cookbook { usual_recipes }
 import ./jar { current_jar }
@@ -23,7 +22,7 @@ test "the jar is asked for after mixing, and then hourly" {
 }
 
 test "nobody is asked to measure in the night" {
-  tab = open_after_folds()
+  tab = open_marked(monday(18))
   wait(90m)
   log_height(tab, 54)
   tab.click("Chill it now")
@@ -32,7 +31,7 @@ test "nobody is asked to measure in the night" {
 }
 
 test "dough at its mark is shaped once the last fold is over, and finished steps stay put" {
-  tab = open_after_folds()
+  tab = open_marked(monday(18))
   finished = steps(tab, ".done")
   log_height(tab, 70)
   expect steps(tab)[..6] == finished + ["8:20 PM Shape"]
@@ -43,7 +42,7 @@ test "dough at its mark is shaped once the last fold is over, and finished steps
 }
 
 test "an unlikely height is questioned, and an impossible one is refused" {
-  tab = open_after_folds()
+  tab = open_marked(monday(18))
   log_height(tab, 450)
   expect tab.is_visible("Is it really 450 mm?")
   tab.click("Cancel")

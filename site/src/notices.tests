@@ -1,9 +1,9 @@
-import test_tabs { BrowserTab, css, wait }
+import test_tabs { css, wait }
 import ./advice { advise }
 import ./bake { Step }
 import ./baker {
-  ask_for, edit_stage, open_after_work, open_at, open_folded, press_anyway, put_to_bed, shown,
-  steps, steps_to_do, store_batch, store_kitchen,
+  ask_for, edit_stage, open_after_work, open_at, open_chilled, open_folded, open_with, put_to_bed,
+  shown, steps, steps_to_do, store_batch, store_kitchen,
 }
 import ./kitchen { Batch, Kitchen }
 import ./loaves { chilled_loaf }
@@ -35,7 +35,7 @@ test "the second of two stays that hold the bread names its stage" {
 
 test "a stay names its stage if it follows one that's under way, and not once it's the only one" {
   set_time_limit(120s)
-  tab = put_to_bed()
+  tab = put_to_bed(monday)
   times = "the dough from 9:25 AM tomorrow until 5:00 PM tomorrow."
   expect shown(tab, ".fridge strong")
     == ["Leave the dough in the fridge until 7:00 AM tomorrow.", "After Shape, chill {times}"]
@@ -156,7 +156,7 @@ test "a start that's chosen stays put until it has passed" {
 
 test "someone who oversleeps is told to take the dough out, and later that it's past its limit" {
   set_time_limit(120s)
-  tab = put_to_bed()
+  tab = put_to_bed(monday)
   wait(8h + 25m)
   expect tab.is_visible("Due now") and steps_to_do(tab)[0] == "7:20 AM Out of the fridge"
   expect steps(tab, ".step.clash")[0] == "9:28 AM Shape"
@@ -196,8 +196,7 @@ test "someone who's never free sees a warning on every kind of step that's left,
 }
 
 test "a shaped loaf is held to its own stage's limit, to the minute" {
-  tab = open_after_work()
-  store_batch(tab, Batch { begun: chilled_loaf(1, monday(16), 2) })
+  tab = open_with(chilled_loaf(1, monday(16), 2))
   expect shown(tab, ".fridge strong") == ["Take the dough out of the fridge now."]
   wait(1m)
   expect shown(tab, ".fridge strong")
@@ -243,17 +242,9 @@ test "all through a stay, the notice agrees with the prompt and with that stage'
   expect shown(tab, ".fridge strong") == [expected]
 }
 
-// Mixes at 2:30 PM on a Saturday, and chills the dough at this time.
-fn chill_on_saturday(at: Int) -> BrowserTab {
-  tab = open_folded(saturday(14, 30))
-  wait(1m * (at - saturday(16, 45)))
-  press_anyway(tab, "Chill it now")
-  tab
-}
-
 test "dough that's chilled late is left until morning, and the notice says how over-ripe it'll be" {
   set_time_limit(120s)
-  tab = chill_on_saturday(saturday(19, 15))
+  tab = open_chilled(saturday(14, 30), saturday(19, 15))
   expect steps_to_do(tab)
     == ["7:00 AM Out of the fridge", "7:05 AM Shape", "9:20 AM Preheat", "10:05 AM Bake"]
   expect shown(tab, ".fridge p") == ["By the forecast, it will be 1 h 10 min past ready at Shape."]
@@ -263,7 +254,7 @@ test "the notice speaks of 46 minutes past ready, and not of 45" {
   set_time_limit(120s)
   minute = each(48, 49)
   said: List<Text> = ["By the forecast, it will be 46 min past ready at Shape."]
-  expect shown(chill_on_saturday(saturday(18, minute)), ".fridge p")
+  expect shown(open_chilled(saturday(14, 30), saturday(18, minute)), ".fridge p")
     == if minute == 49 { said } else { [] }
 }
 

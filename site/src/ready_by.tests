@@ -1,6 +1,7 @@
 import test_tabs { BrowserTab, css, wait }
 import ./baker {
-  ask_for, chill_at, log_height, open_at, open_folded, ready_line, shown, steps_to_do,
+  ask_for, log_height, open_at, open_chilled, open_folded, put_to_bed, ready_line, shown,
+  steps_to_do, wait_until,
 }
 import ./week { friday, monday, saturday, sunday, wednesday }
 
@@ -56,17 +57,10 @@ test "slow dough isn't hurried, and every screen warns that it's late, apart fro
   }
 }
 
-// It's 10:55 PM on a Friday, the dough has just gone in, and she wants it by 5:00 PM tomorrow.
-fn put_to_bed_for_supper() -> BrowserTab {
-  tab = open_at(friday(20, 30))
-  chill_at(tab, friday(20, 30), friday(22, 55))
-  ask_for(tab, saturday(17))
-  tab
-}
-
 test "dough that's to come out at 9:30 keeps that plan all night and morning, and then stays due" {
   set_time_limit(480s)
-  tab = put_to_bed_for_supper()
+  tab = put_to_bed(friday)
+  ask_for(tab, saturday(17))
   for minute in friday(22, 55)..=saturday(9, 30) {
     if minute == saturday(1) or minute == saturday(9, 3) { tab.reload() }
     expect steps_to_do(tab)
@@ -81,7 +75,8 @@ test "dough that's to come out at 9:30 keeps that plan all night and morning, an
 
 test "a time that's cleared or changed in the night applies at once" {
   set_time_limit(120s)
-  tab = put_to_bed_for_supper()
+  tab = put_to_bed(friday)
+  ask_for(tab, saturday(17))
   wait(2h + 5m)
   tab.click("Clear time")
   expect steps_to_do(tab)
@@ -93,10 +88,9 @@ test "a time that's cleared or changed in the night applies at once" {
 
 // With the switch off, she chills the dough at this time, and at 8:00 PM asks for 9:00 PM Sunday.
 fn chill_for_sunday_evening(chilled: Int) -> BrowserTab {
-  tab = open_at(saturday(14, 30))
+  tab = open_chilled(saturday(14, 30), chilled)
   tab.click("Propose chilling when it helps")
-  chill_at(tab, saturday(14, 30), chilled)
-  wait(1m * (saturday(20) - chilled))
+  wait_until(saturday(20))
   ask_for(tab, sunday(21))
   tab
 }

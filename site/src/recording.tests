@@ -2,7 +2,7 @@ import test_tabs { css, role, wait }
 import ./bake { Bake }
 import ./baker {
   log_height, open_after_work, open_at, open_folded, shown, steps, steps_to_do, store_batch,
-  store_kitchen, type_time,
+  store_kitchen, type_time, wait_until,
 }
 import ./cookbook { country_loaf }
 import ./hours { Absence }
@@ -229,6 +229,18 @@ test "a Mix can be backdated by a week and no more, and what's left is planned f
     "11:05 AM Preheat",
     "11:50 AM Bake",
   ]
+}
+
+test "a chill at the plan's time is recorded with no question, after hurried folds too" {
+  (tab, chilled, time) = match each(0..3) {
+    0 => (open_folded(monday(20, 30)), monday(22, 55), "10:55 PM")
+    1 => (open_folded(monday(21, 30), [31, 16, 16, 17]), monday(22, 55), "10:55 PM")
+    else => (open_folded(monday(7, 30), [30, 15, 15, 15]), monday(8, 50), "8:50 AM")
+  }
+
+  wait_until(chilled)
+  tab.click("Chill it now")
+  expect steps(tab, ".done").last() == "{time} Into the fridge"
 }
 
 test "a chill that the plan doesn't call for is questioned, and then ended as soon as it can be" {

@@ -1,7 +1,8 @@
 import test_tabs { BrowserTab, wait }
 import ./baker {
-  count_reminders, edit_stage, log_height, mix_and_fold, open_after_work, open_at, open_folded,
-  put_to_bed, shown, steps, steps_to_do, store_batch, store_kitchen, turn_on_reminders,
+  count_reminders, edit_stage, log_height, mix_and_fold, open_after_work, open_at, open_chilled,
+  open_folded, put_to_bed, shown, steps, steps_to_do, store_batch, store_kitchen, turn_on_reminders,
+  wait_until,
 }
 import ./kitchen { Batch, Kitchen }
 import ./loaves { chilled_loaf }
@@ -70,7 +71,7 @@ test "a missed chill that's put off comes due again with a second reminder, and 
 
 test "dough that's put to bed keeps its plan all night, and lets her sleep until seven" {
   set_time_limit(120s)
-  tab = put_to_bed()
+  tab = put_to_bed(monday)
   turn_on_reminders(tab)
   for _ in 0..8 * 60 + 5 {
     expect steps_to_do(tab) == [
@@ -89,16 +90,12 @@ test "dough that's put to bed keeps its plan all night, and lets her sleep until
   expect tab.browser_messages().has("Out of the fridge: Country loaf")
 }
 
-// The last fold is at 12:15 AM.
-fn open_folded_past_midnight() -> BrowserTab {
-  tab = open_at(monday(22, 45))
-  mix_and_fold(tab, [30, 15, 15, 30])
-  tab
-}
+// From a Mix at 10:45 PM, the last of these folds is at 12:15 AM.
+const until_past_midnight: List<Int> = [30, 15, 15, 30]
 
 test "after a last fold in the night, nothing wakes her until the Shape that was planned" {
   set_time_limit(120s)
-  tab = open_folded_past_midnight()
+  tab = open_folded(monday(22, 45), until_past_midnight)
   turn_on_reminders(tab)
   for minute in tuesday(0, 15)..tuesday(4) {
     if minute == tuesday(1) { tab.reload() }
@@ -113,7 +110,7 @@ test "after a last fold in the night, nothing wakes her until the Shape that was
 
 test "a reading in the night shows that she's up, so the plan is made afresh" {
   set_time_limit(120s)
-  tab = open_folded_past_midnight()
+  tab = open_folded(monday(22, 45), until_past_midnight)
   wait(45m)
   log_height(tab, 50)
   expect steps_to_do(tab) == [
@@ -155,12 +152,9 @@ test "a chill that she's late for is still offered once she's unavailable" {
 
 // Mixes at 7:30 AM on a Monday, hurries the folds, chills the dough at 8:50, and is home at 5:00.
 fn come_home_to_cold_dough() -> BrowserTab {
-  tab = open_at(monday(7, 30))
+  tab = open_chilled(monday(7, 30), monday(8, 50), [30, 15, 15, 15])
   turn_on_reminders(tab)
-  mix_and_fold(tab, [30, 15, 15, 15])
-  wait(5m)
-  tab.click("Chill it now")
-  wait(8h + 10m)
+  wait_until(monday(17))
   tab
 }
 

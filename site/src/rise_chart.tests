@@ -1,5 +1,6 @@
 import test_tabs { css }
-import ./baker { log_height, open_after_folds, open_after_work, shown, steps }
+import ./baker { log_height, open_after_work, open_marked, shown, steps }
+import ./week { monday }
 
 with test_tabs
 
@@ -16,7 +17,7 @@ test "the recipe's curve meets its target five hours after mixing" {
 }
 
 test "a slow reading bends the curve and moves shaping and baking, until it's removed" {
-  tab = open_after_folds()
+  tab = open_marked(monday(18))
   tab.click("Propose chilling when it helps")
   before = steps(tab)
   log_height(tab, 42)
@@ -44,7 +45,7 @@ test "the curve flattens while the dough is in the fridge" {
 }
 
 test "the chart follows a dough that was ready in two hours" {
-  tab = open_after_folds()
+  tab = open_marked(monday(18))
   log_height(tab, 70)
   expect shown(tab, ".ready-label") == ["Ready at 8:15 PM"]
   expect tab.is_visible(

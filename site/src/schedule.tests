@@ -1,8 +1,8 @@
 // What the page plans for a Country loaf that's begun in the evening.
 import test_tabs { BrowserTab, css, wait }
 import ./baker {
-  edit_stage, log_height, mix_and_fold, open_after_work, open_at, open_chilled_at_bedtime,
-  press_anyway, put_to_bed, shown, steps, steps_to_do, store_batch,
+  edit_stage, log_height, mix_and_fold, open_after_work, open_at, open_chilled, press_anyway,
+  put_to_bed, shown, steps, steps_to_do, store_batch,
 }
 import ./kitchen { Batch }
 import ./week { monday, saturday, tuesday }
@@ -130,7 +130,7 @@ test "a Saturday's dough needs just one chill, at round times" {
 
 test "a late start stays in the fridge until she's up, though it's then shaped in her work hours" {
   set_time_limit(120s)
-  tab = open_chilled_at_bedtime(90, [31, 16, 16, 17])
+  tab = open_chilled(monday(21, 30), monday(22, 55), [31, 16, 16, 17])
   wait(5h + 10m)
   expect shown(tab, ".fridge strong")[0] == "Leave the dough in the fridge until 7:00 AM today."
   expect steps(tab, ".step.clash")[0] == "10:10 AM Shape"
@@ -138,7 +138,7 @@ test "a late start stays in the fridge until she's up, though it's then shaped i
 
 test "dough stays in the fridge until she's up, even with further chills turned down" {
   set_time_limit(120s)
-  tab = put_to_bed()
+  tab = put_to_bed(monday)
   tab.click("Propose chilling when it helps")
   wait(2h + 35m)
   expect steps_to_do(tab)
@@ -148,7 +148,7 @@ test "dough stays in the fridge until she's up, even with further chills turned 
 
 test "someone who's up at 6:10 can take the dough out then" {
   set_time_limit(120s)
-  tab = put_to_bed()
+  tab = put_to_bed(monday)
   wait(7h + 15m)
   tab.click("Take it out now")
   expect tab.is_visible("It isn't due for another 50 min. It would run into Sleep.")
@@ -166,7 +166,7 @@ test "someone who's up at 6:10 can take the dough out then" {
 
 test "dough waits for her to come home up to the last minute of its limit, and no longer" {
   set_time_limit(120s)
-  tab = put_to_bed()
+  tab = put_to_bed(monday)
   wait(10h + 35m)
   at_limit = "Out of the fridge at 2:55 PM today runs into Work."
   expect shown(tab, ".warnings li")[0] == at_limit
@@ -185,7 +185,7 @@ test "dough that's put to bed with a limit of 8 hours stays in until that limit"
   set_time_limit(120s)
   tab = open_at(monday(20, 30))
   edit_stage(tab, "Mix", [("Most hours in the fridge", "8")])
-  mix_and_fold(tab, [45, 30, 30, 30])
+  mix_and_fold(tab)
   wait(10m)
   press_anyway(tab, "Chill it now")
   plan: List<Text> = [
@@ -205,7 +205,7 @@ test "dough that's put to bed with a limit of 8 hours stays in until that limit"
 
 test "dough that she has left in when she goes to work is due at its limit, and then now" {
   set_time_limit(120s)
-  tab = put_to_bed()
+  tab = put_to_bed(monday)
   wait(10h + 35m)
   expect steps_to_do(tab)
     == ["2:55 PM Out of the fridge", "4:25 PM Shape", "6:40 PM Preheat", "7:25 PM Bake"]

@@ -153,8 +153,7 @@ test "all through a stay, the dough keeps to her time as far as her hours and it
   hours = hours_of(usual_absences + [absence])
   chilled = monday(0, draw.below(7 * 24 * 60))
   chosen = chilled + draw.below(limit * 60 + 60)
-  var bake = chilled_loaf(draw.below(2), chilled, limit)
-  bake.leave_until(chosen)
+  bake = chilled_loaf(draw.below(2), chilled, limit, left_until: chosen)
   wanted = Wanted { ready_by: chilled + draw.below(60 * 60), asked_at: chilled }
   for now in [
     chilled,
@@ -171,8 +170,7 @@ test "all through a stay, the dough keeps to her time as far as her hours and it
 
 test "the rest is planned from her time, and no handy plan from then beats the advice" {
   set_time_limit(120s)
-  var bake = folded_loaf(monday(20))
-  expect bake.record(Step { stage: 0, chore: :chill }, monday(22, 45))
+  var bake = folded_loaf(monday(20), chilled: monday(22, 45))
   chosen = tuesday(7, each(0, 25, 60, 115))
   bake.leave_until(chosen)
   (hours, now) = (usual_hours, monday(22, 45))

@@ -141,18 +141,12 @@ test "a loaf is held overnight for lunch, though nothing would land badly withou
   expect plan.finish() == sunday(12, 5)
 }
 
-fn chilled_at(mixed: Int, at: Int) -> Bake {
-  var bake = folded_loaf(mixed)
-  expect bake.record(Step { stage: 0, chore: :chill }, at)
-  bake
-}
-
 test "dough that's in is held until it's 44 minutes past ready, and no longer if it's past that" {
   (mixed, now) = (saturday(14, 30), saturday(20))
   for (chilled, out, minutes) in [
     (saturday(18, 30), sunday(10), 44), (saturday(19, 15), sunday(7), 70),
   ] {
-    bake = chilled_at(mixed, chilled)
+    bake = folded_loaf(mixed, chilled)
     plan = plan_for(bake, usual_hours, now, sunday(21), uses_fridge: false)
     expect plan.next()?.at == out and past_ready(plan, bake, 0) == minutes
   }
@@ -161,7 +155,7 @@ test "dough that's in is held until it's 44 minutes past ready, and no longer if
 test "the edge of an absence is tried before the bread is late, and not just to come nearer" {
   var hours = usual_hours
   hours.absences[0].to = 6 * 60 + 40
-  bake = chilled_at(friday(20, 30), friday(22, 55))
+  bake = folded_loaf(friday(20, 30), chilled: friday(22, 55))
 
   // Out at 7:00, the bread is ready at 1:55 PM.
   expect plan_for(bake, hours, friday(22, 55), saturday(13, 55)).next()?.at == saturday(7)
@@ -173,7 +167,7 @@ fn next_at(bake: Bake, now: Int, wanted: Wanted) -> Int? {
 }
 
 test "dough that's to come out at 9:30 isn't due before then, and stays due all morning" {
-  bake = chilled_at(friday(20, 30), friday(22, 55))
+  bake = folded_loaf(friday(20, 30), chilled: friday(22, 55))
   wanted = Wanted { ready_by: saturday(17), asked_at: friday(22, 55) }
   for now in friday(22, 55)..saturday(12) {
     expect next_at(bake, now, wanted) == max(now, saturday(9, 30))
@@ -183,14 +177,14 @@ test "dough that's to come out at 9:30 isn't due before then, and stays due all 
 test "getting up at 6:40 brings the dough out at once with no wanted time, and not with one" {
   var hours = usual_hours
   hours.absences[0].to = 6 * 60 + 40
-  (bake, now) = (chilled_at(friday(20, 30), friday(22, 55)), saturday(6, 40))
+  (bake, now) = (folded_loaf(friday(20, 30), chilled: friday(22, 55)), saturday(6, 40))
   wanted = Wanted { ready_by: saturday(14), asked_at: friday(22, 55) }
   expect advise(bake, hours, now, now, uses_fridge: true).plan.next()?.at == now
   expect advise(bake, hours, now, now, uses_fridge: true, wanted).plan.next()?.at == saturday(7)
 }
 
 test "a step that she missed in the evening isn't due in the morning before its new time" {
-  bake = chilled_at(saturday(12), saturday(15, 40))
+  bake = folded_loaf(saturday(12), chilled: saturday(15, 40))
   wanted = Wanted { ready_by: sunday(16), asked_at: saturday(15, 40) }
   expect next_at(bake, saturday(21), wanted) == saturday(21, 30)
   expect next_at(bake, each(sunday(3), sunday(7), sunday(7, 20)), wanted) == sunday(7, 30)
@@ -280,7 +274,7 @@ test "in a drawn bake, a chill that was missed and dropped comes due again, and 
 test "over-ripe dough is due as soon as she's up, as it is with no time, and stays due" {
   var hours = usual_hours
   hours.absences[0].to = 6 * 60 + 40
-  bake = chilled_at(saturday(14, 30), saturday(19, 15))
+  bake = folded_loaf(saturday(14, 30), chilled: saturday(19, 15))
   wanted = Wanted { ready_by: sunday(21), asked_at: saturday(20) }
   for now in sunday(6, 40)..sunday(8) {
     expect advise(bake, hours, now, now, uses_fridge: false, wanted).plan.next()?.at == now
