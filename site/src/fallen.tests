@@ -1,6 +1,6 @@
 // A jar whose latest reading is well under its highest, on the page.
 import random
-import test_tabs { BrowserTab, css, role, wait }
+import test_tabs { BrowserTab, css, wait }
 import ./bake { Reading, Step }
 import ./baker { log_height, open_after_work, open_marked, shown, steps, steps_to_do, store_batch }
 import ./cookbook { country_loaf }
@@ -79,20 +79,6 @@ test "a jar that's 2 mm under its start shows a loss, and hasn't fallen" {
   expect shown(tab, ".jar figcaption") == ["−5% at 38 mm"]
   expect shown(tab, ".measure p") == ["Measure the jar at 9:45 AM today. It's ready at 70 mm."]
   expect not says_it_fell(tab)
-}
-
-test "a first reading is removed with no question, and the start is then a guess" {
-  tab = open_marked(saturday(8))
-  log_height(tab, 44)
-  expect shown(tab, ".verdict")
-    == ["Your dough is running on time: 4 h 51 min on the counter, where the recipe says 5 h."]
-  expect steps_to_do(tab)[..2] == ["1:06 PM Shape", "3:17 PM Preheat"]
-  expect shown(tab, ".measure small") == []
-  tab.click("2 readings")
-  tab.click("Remove the reading of 40 mm")
-  expect tab.count(role(:dialog)) == 0
-  expect shown(tab, ".measure small")[0].contains("the start of 40 mm is a guess")
-  expect steps_to_do(tab)[0] == "1:15 PM Shape"
 }
 
 test "a fall from a first reading at the mark is reported, and the caption still has no percentage" {

@@ -1,4 +1,4 @@
-import test_tabs { BrowserTab, css, wait }
+import test_tabs { BrowserTab, css, role, wait }
 import ./bake { Step }
 import ./baker {
   log_height, open_after_work, open_folded, open_marked, shown, steps, steps_to_do, store_batch,
@@ -160,4 +160,18 @@ test "no stage's only reading is said to show that the dough has risen enough" {
   for minutes_in in 0..=720 by 45 {
     for height in [5, 40, 500] { try_an_only_reading(tab, recipe, minutes_in, height) }
   }
+}
+
+test "a first reading is removed with no question, and the start is then a guess" {
+  tab = open_marked(saturday(8))
+  log_height(tab, 44)
+  expect shown(tab, ".verdict")
+    == ["Your dough is running on time: 4 h 51 min on the counter, where the recipe says 5 h."]
+  expect steps_to_do(tab)[..2] == ["1:06 PM Shape", "3:17 PM Preheat"]
+  expect shown(tab, ".measure small") == []
+  tab.click("2 readings")
+  tab.click("Remove the reading of 40 mm")
+  expect tab.count(role(:dialog)) == 0
+  expect shown(tab, ".measure small")[0].contains("the start of 40 mm is a guess")
+  expect steps_to_do(tab)[0] == "1:15 PM Shape"
 }

@@ -7,7 +7,7 @@ import ./baker {
 }
 import ./kitchen { Batch, Kitchen }
 import ./loaves { chilled_loaf }
-import ./recipe { FridgeHours, Recipe, Stage }
+import ./recipe { FridgeHours }
 import ./week { friday, gone, monday, saturday, usual_hours, wednesday }
 
 with test_tabs
@@ -100,58 +100,6 @@ test "a warning appears by itself when neglected folds slide into the night" {
   wait(270m)
   expect shown(tab, ".warnings li")[0] == "Fold 3 of 4 at 11:00 PM today runs into Sleep."
   expect tab.count(css(".step.minor")) == 4
-}
-
-test "someone at work is offered the first start that fits" {
-  tab = open_at(monday(9))
-  expect steps(tab)[0] == "5:00 PM Mix"
-  tab.type("Start time", "0")
-  expect shown(tab, ".warnings li")[0] == "Mix at 9:00 AM today runs into Work."
-  tab.click("Find a start that fits my hours")
-  expect shown(tab, ".when") == ["In 8 h, at 5:00 PM today"] and tab.count(css(".warnings")) == 0
-}
-
-test "if no start is clear because chilling is turned off, the page says to turn it on" {
-  tab = open_after_work()
-  tab.click("Propose chilling when it helps")
-  tab.click("Find a start that fits my hours")
-  expect shown(tab, ".start-picker [role=status]")
-    == ["No start in the next day is clear. Try turning on “Propose chilling when it helps”."]
-}
-
-test "when no start is clear, each hint lets the fridge do more, until it can't do any more" {
-  tab = open_after_work()
-  var uses_fridge = each(false, true), allowed = each(0..=2)
-  loop {
-    stages = List.filled_by(2, id => Stage { id, name: "Stage {id}", can_chill: id < allowed })
-    kitchen = Kitchen { recipes: [Recipe { id: 1, name: "Any", stages }], absences: [gone] }
-    store_kitchen(tab, kitchen)
-    store_batch(tab, Batch { uses_fridge })
-    tab.click("Find a start that fits my hours")
-    hint = shown(tab, ".start-picker [role=status]")[0]
-    if hint.contains("turning on") {
-      expect not uses_fridge
-      uses_fridge = true
-    } else if hint.contains("more stages") {
-      expect uses_fridge and allowed < 2
-      allowed += 1
-    } else {
-      break
-    }
-  }
-
-  expect uses_fridge and allowed == 2
-}
-
-test "a start that's chosen stays put until it has passed" {
-  tab = open_after_work()
-  expect shown(tab, ".start-picker p") == ["Start now, and the bread is ready at 7:35 PM tomorrow."]
-  tab.type("Start time", "2")
-  wait(40m)
-  tab.reload()
-  expect steps(tab)[0] == "7:00 PM Mix" and tab.value("Start time") == "1"
-  wait(25m)
-  expect steps(tab)[0] == "7:05 PM Mix"
 }
 
 test "someone who oversleeps is told to take the dough out, and later that it's past its limit" {

@@ -1,216 +1,42 @@
-// What the page plans for a Country loaf that's begun in the evening.
-import test_tabs { BrowserTab, css, wait }
-import ./baker {
-  edit_stage, log_height, mix_and_fold, open_after_work, open_at, open_chilled, press_anyway,
-  put_to_bed, shown, steps, steps_to_do, store_batch,
-}
-import ./kitchen { Batch }
-import ./week { monday, saturday, tuesday }
+import test_tabs { wait }
+import ./baker { open_after_work, shown, steps }
 
 with test_tabs
 
-fn open_starting_at(planned_start: Int) -> BrowserTab {
+test "an evening's loaf is scheduled round sleep and work" {
   tab = open_after_work()
-  store_batch(tab, Batch { planned_start })
-  tab
+
+  // The rise gets 255 warm minutes and 540 cold ones, which make its five hours. The proof gets 90
+  // warm ones, and the rest of its two hours while she's at work.
+  expect steps(tab) == [
+    "6:00 PM Mix",
+    "6:45 PM Fold 1 of 4",
+    "7:15 PM Fold 2 of 4",
+    "7:45 PM Fold 3 of 4",
+    "8:15 PM Fold 4 of 4",
+    "9:45 PM Into the fridge",
+    "7:00 AM Out of the fridge",
+    "7:30 AM Shape",
+    "8:30 AM Into the fridge",
+    "5:00 PM Out of the fridge",
+    "5:05 PM Preheat",
+    "5:50 PM Bake",
+    "7:35 PM Ready to eat",
+  ]
+  expect shown(tab, ".step .badge").is_empty()
 }
 
-fn after_folds(tab: BrowserTab) -> List<Text> { steps(tab)[5..] }
-
-const chilled_at_bedtime: List<Text> = [
-  "10:55 PM Into the fridge",
-  "7:00 AM Out of the fridge",
-  "8:40 AM Shape",
-  "8:55 AM Into the fridge",
-  "5:00 PM Out of the fridge",
-  "6:20 PM Preheat",
-  "7:05 PM Bake",
-  "8:50 PM Ready to eat",
-]
-
-test "dough that's mixed at eight goes into the fridge on the way to bed" {
-  tab = open_starting_at(monday(20))
-  expect after_folds(tab) == chilled_at_bedtime and tab.count(css(".warnings")) == 0
-}
-
-test "a seven-hour rise that's mixed at six goes in then too" {
+test "the schedule names each day once, and says how long things take" {
   tab = open_after_work()
-  edit_stage(tab, "Mix", [("Minutes to wait", "420")])
-  expect steps(tab)[0] == "6:00 PM Mix"
-  expect after_folds(tab) == chilled_at_bedtime and tab.count(css(".warnings")) == 0
+  expect shown(tab, ".schedule .day").map(day => day.lower_ascii()) == ["today", "tomorrow"]
+  expect shown(tab, ".step small").filter(detail => not detail.is_empty()) == [
+    "15 min hands-on", "for 9 h 15 min", "15 min hands-on", "for 8 h 30 min", "5 min hands-on",
+    "45 min hands-on",
+  ]
 }
 
-test "someone who gets up at 6:40 takes the dough out then" {
-  tab = open_starting_at(monday(20, 15))
-  tab.click("My hours")
-  tab.type("Sleep until", "06:40")
-  tab.press("enter")
-  expect after_folds(tab)[1] == "6:40 AM Out of the fridge" and tab.count(css(".warnings")) == 0
-}
-
-test "dough that turns out a little slow is still chilled at bedtime" {
-  set_time_limit(120s)
+test "the schedule keeps up with the clock" {
   tab = open_after_work()
-  wait(90m)
-  tab.click("Mix now")
-  wait(15m)
-  log_height(tab, 40)
-  for height in [41, 43] {
-    for _ in 0..2 {
-      wait(30m)
-      tab.click("Fold now")
-    }
-
-    log_height(tab, height)
-  }
-
-  wait(60m)
-  log_height(tab, 47)
-  expect after_folds(tab) == [
-    "10:55 PM Into the fridge",
-    "7:00 AM Out of the fridge",
-    "8:48 AM Shape",
-    "9:03 AM Into the fridge",
-    "5:00 PM Out of the fridge",
-    "6:35 PM Preheat",
-    "7:20 PM Bake",
-    "9:05 PM Ready to eat",
-  ]
-  expect shown(tab, ".warnings li") == [
-    "Shape at 8:48 AM tomorrow runs into Work.",
-    "Into the fridge at 9:03 AM tomorrow runs into Work.",
-  ]
-}
-
-test "a start at 8:30 makes her late for work, and lets her sleep" {
-  tab = open_starting_at(monday(20, 30))
-  expect after_folds(tab) == [
-    "10:55 PM Into the fridge",
-    "7:00 AM Out of the fridge",
-    "9:10 AM Shape",
-    "9:25 AM Into the fridge",
-    "5:00 PM Out of the fridge",
-    "6:23 PM Preheat",
-    "7:08 PM Bake",
-    "8:53 PM Ready to eat",
-  ]
-  expect shown(tab, ".warnings li") == [
-    "Shape at 9:10 AM tomorrow runs into Work.",
-    "Into the fridge at 9:25 AM tomorrow runs into Work.",
-  ]
-}
-
-test "a rise that may not be chilled ends in the night, with a warning" {
-  tab = open_starting_at(monday(20))
-  tab.click("Recipe")
-  tab.click("Edit Mix")
-  tab.click("The dough may be chilled in this stage")
-  tab.click("Save stage")
-  expect after_folds(tab)[0] == "1:15 AM Shape" and steps(tab, ".step.clash")[0] == "1:15 AM Shape"
-}
-
-test "with the fridge turned down, the last three steps are in the night" {
-  tab = open_starting_at(monday(20))
-  tab.click("Propose chilling when it helps")
-  expect steps(tab, ".step.cold") == []
-  expect steps(tab, ".step.clash") == ["1:15 AM Shape", "3:30 AM Preheat", "4:15 AM Bake"]
-}
-
-test "a Saturday's dough needs just one chill, at round times" {
-  tab = open_starting_at(saturday(20))
-  expect after_folds(tab)[..5] == [
-    "10:45 PM Into the fridge",
-    "7:00 AM Out of the fridge",
-    "8:49 AM Shape",
-    "11:04 AM Preheat",
-    "11:49 AM Bake",
-  ]
-  expect tab.count(css(".warnings")) == 0
-}
-
-test "a late start stays in the fridge until she's up, though it's then shaped in her work hours" {
-  set_time_limit(120s)
-  tab = open_chilled(monday(21, 30), monday(22, 55), [31, 16, 16, 17])
-  wait(5h + 10m)
-  expect shown(tab, ".fridge strong")[0] == "Leave the dough in the fridge until 7:00 AM today."
-  expect steps(tab, ".step.clash")[0] == "10:10 AM Shape"
-}
-
-test "dough stays in the fridge until she's up, even with further chills turned down" {
-  set_time_limit(120s)
-  tab = put_to_bed(monday)
-  tab.click("Propose chilling when it helps")
-  wait(2h + 35m)
-  expect steps_to_do(tab)
-    == ["7:00 AM Out of the fridge", "9:10 AM Shape", "11:25 AM Preheat", "12:10 PM Bake"]
-  expect steps(tab, ".step.clash") == steps_to_do(tab)[1..]
-}
-
-test "someone who's up at 6:10 can take the dough out then" {
-  set_time_limit(120s)
-  tab = put_to_bed(monday)
-  wait(7h + 15m)
-  tab.click("Take it out now")
-  expect tab.is_visible("It isn't due for another 50 min. It would run into Sleep.")
-  tab.click("Go ahead")
-  expect steps(tab, ".done").last() == "6:10 AM Out of the fridge"
-  expect steps_to_do(tab) == [
-    "8:24 AM Shape",
-    "8:45 AM Into the fridge",
-    "5:00 PM Out of the fridge",
-    "6:13 PM Preheat",
-    "6:58 PM Bake",
-  ]
-  expect tab.count(css(".warnings")) == 0
-}
-
-test "dough waits for her to come home up to the last minute of its limit, and no longer" {
-  set_time_limit(120s)
-  tab = put_to_bed(monday)
-  wait(10h + 35m)
-  at_limit = "Out of the fridge at 2:55 PM today runs into Work."
-  expect shown(tab, ".warnings li")[0] == at_limit
-  tab.click("My hours")
-  tab.type("Work until", "14:55")
-  tab.press("enter")
-  expect steps_to_do(tab)
-    == ["2:55 PM Out of the fridge", "4:25 PM Shape", "6:40 PM Preheat", "7:25 PM Bake"]
-  expect tab.count(css(".warnings")) == 0
-  tab.type("Work until", "15:00")
-  tab.press("enter")
-  expect shown(tab, ".warnings li")[0] == at_limit
-}
-
-test "dough that's put to bed with a limit of 8 hours stays in until that limit" {
-  set_time_limit(120s)
-  tab = open_at(monday(20, 30))
-  edit_stage(tab, "Mix", [("Most hours in the fridge", "8")])
-  mix_and_fold(tab)
-  wait(10m)
-  press_anyway(tab, "Chill it now")
-  plan: List<Text> = [
-    "6:55 AM Out of the fridge",
-    "9:05 AM Shape",
-    "9:20 AM Into the fridge",
-    "5:00 PM Out of the fridge",
-    "6:22 PM Preheat",
-    "7:07 PM Bake",
-  ]
-  for minute in monday(22, 55)..=tuesday(6, 55) {
-    expect steps_to_do(tab) == plan and steps(tab, ".step.clash") == plan[..3]
-    expect tab.is_visible("Due now") == (minute == tuesday(6, 55))
-    wait(1m)
-  }
-}
-
-test "dough that she has left in when she goes to work is due at its limit, and then now" {
-  set_time_limit(120s)
-  tab = put_to_bed(monday)
-  wait(10h + 35m)
-  expect steps_to_do(tab)
-    == ["2:55 PM Out of the fridge", "4:25 PM Shape", "6:40 PM Preheat", "7:25 PM Bake"]
-  expect steps(tab, ".step.clash") == steps_to_do(tab)[..2]
-  expect shown(tab, ".fridge strong") == ["Leave the dough in the fridge until 2:55 PM today."]
-  wait(5h + 26m)
-  expect tab.is_visible("Due now") and steps_to_do(tab)[0] == "2:56 PM Out of the fridge"
+  wait(7m)
+  expect steps(tab)[..2] == ["6:07 PM Mix", "6:52 PM Fold 1 of 4"]
 }

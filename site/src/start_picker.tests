@@ -1,12 +1,13 @@
-// The start that's picked for a wanted time.
+// The start that's offered, chosen, or picked for a wanted time.
 import test_tabs { BrowserTab, css, wait }
 import ./baker {
-  ask_for, open_at, ready_line, shown, steps, store_kitchen, turn_on_reminders, type_time,
-  wait_for_pick, wait_until,
+  ask_for, open_after_work, open_at, ready_line, shown, steps, store_batch, store_kitchen,
+  turn_on_reminders, type_time, wait_for_pick, wait_until,
 }
-import ./kitchen { Kitchen }
+import ./kitchen { Batch, Kitchen }
 import ./loaves { saga }
-import ./week { friday, saturday, sunday, wednesday }
+import ./recipe { Recipe, Stage }
+import ./week { friday, gone, monday, saturday, sunday, wednesday }
 
 with test_tabs
 
@@ -15,6 +16,58 @@ const find_a_start = "Find a start that fits my hours"
 fn start(tab: BrowserTab) -> Text { shown(tab, ".start-picker strong")[0] }
 
 fn main_steps(tab: BrowserTab) -> List<Text> { steps(tab, ".step:not(.minor):not(.finish)") }
+
+test "someone at work is offered the first start that fits" {
+  tab = open_at(monday(9))
+  expect steps(tab)[0] == "5:00 PM Mix"
+  tab.type("Start time", "0")
+  expect shown(tab, ".warnings li")[0] == "Mix at 9:00 AM today runs into Work."
+  tab.click(find_a_start)
+  expect shown(tab, ".when") == ["In 8 h, at 5:00 PM today"] and tab.count(css(".warnings")) == 0
+}
+
+test "if no start is clear because chilling is turned off, the page says to turn it on" {
+  tab = open_after_work()
+  tab.click("Propose chilling when it helps")
+  tab.click(find_a_start)
+  expect shown(tab, ".start-picker [role=status]")
+    == ["No start in the next day is clear. Try turning on “Propose chilling when it helps”."]
+}
+
+test "when no start is clear, each hint lets the fridge do more, until it can't do any more" {
+  tab = open_after_work()
+  var uses_fridge = each(false, true), allowed = each(0..=2)
+  loop {
+    stages = List.filled_by(2, id => Stage { id, name: "Stage {id}", can_chill: id < allowed })
+    kitchen = Kitchen { recipes: [Recipe { id: 1, name: "Any", stages }], absences: [gone] }
+    store_kitchen(tab, kitchen)
+    store_batch(tab, Batch { uses_fridge })
+    tab.click(find_a_start)
+    hint = shown(tab, ".start-picker [role=status]")[0]
+    if hint.contains("turning on") {
+      expect not uses_fridge
+      uses_fridge = true
+    } else if hint.contains("more stages") {
+      expect uses_fridge and allowed < 2
+      allowed += 1
+    } else {
+      break
+    }
+  }
+
+  expect uses_fridge and allowed == 2
+}
+
+test "a start that's chosen stays put until it has passed" {
+  tab = open_after_work()
+  expect shown(tab, ".start-picker p") == ["Start now, and the bread is ready at 7:35 PM tomorrow."]
+  tab.type("Start time", "2")
+  wait(40m)
+  tab.reload()
+  expect steps(tab)[0] == "7:00 PM Mix" and tab.value("Start time") == "1"
+  wait(25m)
+  expect steps(tab)[0] == "7:05 PM Mix"
+}
 
 // It's 8:00 PM on a Wednesday, and she wants the bread by 7:00 PM on Saturday.
 fn open_for_saturday_supper() -> BrowserTab {
