@@ -1,4 +1,3 @@
-import random
 import ./bake { Reading, Step }
 import ./cookbook { country_loaf, usual_recipes }
 import ./hours { Absence, usual_absences }
@@ -7,7 +6,7 @@ import ./recipe { Recipe, Stage }
 import ./warmth { Chill }
 import ./week { friday, hours_of, monday, saturday, sunday, tuesday, usual_hours }
 
-fn advice_at(bake: Bake, now: Int) -> Advice {
+pub fn advice_at(bake: Bake, now: Int) -> Advice {
   advise(bake, usual_hours, now, now, uses_fridge: true)
 }
 
@@ -84,17 +83,6 @@ test "someone who follows a clear plan on time is never warned later" {
     expect plan.warnings().is_empty()
     next = plan.next() else break
     now = next.at
-    expect bake.record(next.step, now)
-  }
-}
-
-test "a step that has come due is still due two minutes later" {
-  var bake = Bake(usual_recipes[each(0..3)])
-  var now = each(monday(17), monday(18), monday(19, 7), friday(20, 10), saturday(15, 20))
-  while advice_at(bake, now).plan.next() is some(next) {
-    now = next.at + 2
-    expect advice_at(bake, now).plan.next()?.step == next.step
-    expect advice_at(bake, now).plan.next()?.at == now
     expect bake.record(next.step, now)
   }
 }
@@ -192,65 +180,4 @@ test "no second chill is proposed if taking the dough out as soon as she's home 
 test "a chill that leaves the overrun as it was isn't proposed" {
   plan = advice_at(Bake(country_loaf), saturday(6, 50)).plan
   expect plan.overrun(usual_hours) == 10 and chills(plan) == []
-}
-
-// She mixes at any hour, does some steps early or late, perhaps reads the jar, and then leaves it.
-fn leave_a_drawn_bake(hours: Hours, uses_fridge: Bool, seed: u64) {
-  var draw = random.new(seed), recipe = usual_recipes[draw.below(3)]
-  rising = recipe.stages.first_where(stage => stage.wait == :rise) else panic("each has a rise")
-  recipe.put_stage(Stage { ..rising, wait_minutes: 180 + draw.below(480), fold_gap: 45 })
-  var bake = Bake(recipe), about = monday(0, draw.below(7 * 24 * 60))
-  for _ in 0..=draw.below(7) {
-    next = advise(bake, hours, about, about, uses_fridge).plan.next() else break
-    about = max(next.at - 15 + draw.below(30), about)
-    expect bake.record(next.step, about)
-  }
-
-  if bake.is_rising() and draw.below(3) == 0 {
-    about += draw.below(30)
-    bake.measure(Reading { at: about, height: 40 })
-  }
-
-  // If she's free, she's about until her next absence.
-  while not hours.is_away(about + 1) { about += 1 }
-
-  left = advise(bake, hours, about, about, uses_fridge)
-  planned = left.plan.next() else return
-  var until = about + 1
-  while until < planned.at and hours.is_away(until) { until += 1 }
-  for now in reverse about + 1..until by 7 {
-    expect advise(bake, hours, now, now, uses_fridge) == left
-  }
-
-  // Before and after that plan lapses, the minutes saved are those that the switch would show.
-  for now in [until - 1, until, until + 20] {
-    shown = advise(bake, hours, now, now, uses_fridge: true)
-    without = advise(bake, hours, now, now, uses_fridge: false).plan
-    expect shown.overrun_saved == without.overrun(hours) - shown.plan.overrun(hours)
-  }
-}
-
-test "whenever she leaves a bake, its plan stands until a step is due or she's back" (
-  absence: Absence,
-  uses_fridge: Bool,
-  seed: u64,
-) {
-  set_time_limit(120s)
-  leave_a_drawn_bake(hours_of(usual_absences + [absence]), uses_fridge, seed)
-}
-
-test "the plan stands in a drawn bake to which the clock alone would add a chill" {
-  all_wednesday = Absence { label: "Away", from: 0, to: 0, days: [2] }
-  leave_a_drawn_bake(hours_of(usual_absences + [all_wednesday]), true, 1440)
-}
-
-test "a reading from before the clock was put back doesn't count as her being about yet" {
-  var bake = Bake(country_loaf)
-  for at in [monday(22, 45), monday(23, 15), monday(23, 30), monday(23, 45), tuesday(0, 15)] {
-    expect bake.record(bake.open_steps()[0], at)
-  }
-
-  bake.measure(Reading { at: tuesday(2), height: 50 })
-  expect advice_at(bake, tuesday(1, 59)) == advice_at(bake, tuesday(0, 15))
-  expect advice_at(bake, tuesday(1, 59)).plan.next()?.at == tuesday(4)
 }
