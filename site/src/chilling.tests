@@ -30,7 +30,7 @@ test "dough that's mixed at eight goes into the fridge on the way to bed" {
   expect after_folds(tab) == chilled_at_bedtime and tab.count(css(".warnings")) == 0
 }
 
-test "a seven-hour rise that's mixed at six goes in then too" {
+test "a seven-hour rise that's mixed at six goes into the fridge on the way to bed" {
   tab = open_after_work()
   edit_stage(tab, "Mix", [("Minutes to wait", "420")])
   expect steps(tab)[0] == "6:00 PM Mix"

@@ -28,7 +28,7 @@ test "a step that's pressed as the device wakes is recorded at the real time" {
   expect steps(tab, ".done") == ["6:00 PM Mix", "6:50 PM Fold 1 of 4"]
 }
 
-test "so is a step that's confirmed after the device slept with the question open" {
+test "a step that's confirmed after the device slept on the question is recorded at the real time" {
   tab = mixed_at_six()
   tab.click("Fold now")
   expect tab.is_visible("It isn't due for another 45 min.")
@@ -123,7 +123,7 @@ test "after the clock is put back to before the last reading, a new one is refus
   expect tab.value("Height in the jar") == "{height}"
 }
 
-test "so is one that's confirmed after the clock was put back with the question open" {
+test "a reading is refused if the clock was put back while its question was open" {
   tab = measured_twice()
   log_height(tab, 90)
   WallClock.jump -= 1m

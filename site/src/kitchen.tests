@@ -8,7 +8,7 @@ fn next_time(batch: Batch, hours: Hours, now: Int) -> Int {
   advice.plan.next()?.at else panic("the dough has yet to come out")
 }
 
-test "at any hour, a press goes to her next free time an hour on, and going back undoes them all" (
+test "another hour always goes to her next free time an hour on, and going back undoes them all" (
   absence: Absence,
   limit: FridgeHours,
   uses_fridge: Bool,

@@ -24,7 +24,7 @@ fn notice(tab: BrowserTab) -> Text { shown(tab, ".fridge strong")[0] }
 
 fn time_out(tab: BrowserTab) -> Text? { steps_to_do(tab)[0].strip_suffix(" Out of the fridge") }
 
-test "a press moves the plan, the notice and the strips, after a reload and with the switch off" {
+test "another hour moves the plan, the notice and the strips, after a reload or with the switch off" {
   set_time_limit(120s)
   tab = put_to_bed(friday)
   expect steps_to_do(tab) == plan_of("7:00 AM", "9:10 AM", "11:25 AM", "12:10 PM")
@@ -54,7 +54,7 @@ test "the reminder comes at her time, and not at the plan's" {
   expect tab.browser_messages().has("Out of the fridge: Country loaf")
 }
 
-test "three presses make three hours, and going back drops them all" {
+test "the dough can be left three more hours, and going back to the plan drops them all" {
   tab = put_to_bed(friday)
   for _ in 0..3 { tab.click(leave_it) }
   expect steps_to_do(tab) == plan_of("10:00 AM", "11:55 AM", "2:10 PM", "2:55 PM")
@@ -63,7 +63,7 @@ test "three presses make three hours, and going back drops them all" {
   expect not tab.is_visible(go_back)
 }
 
-test "a step that's due is put off from now, is announced again, and then stays due" {
+test "dough that's due out is left an hour from now, is announced again, and then stays due" {
   set_time_limit(120s)
   tab = put_to_bed(friday)
   turn_on_reminders(tab)
@@ -138,7 +138,7 @@ test "a shaped loaf can be left another hour, but not while its chill is only pr
   expect steps_to_do(tab) == ["8:00 AM Out of the fridge", "9:03 AM Preheat", "9:48 AM Bake"]
 }
 
-test "presses pass over her sleep and her work, and the notice says so beforehand" {
+test "another hour passes over her sleep and her work, and the notice says so beforehand" {
   tab = open_with(chilled_loaf(0, monday(18), 30, left_until: monday(22)))
   expect time_out(tab) == "10:00 PM"
   expect shown(tab, ".fridge small")
@@ -149,7 +149,7 @@ test "presses pass over her sleep and her work, and the notice says so beforehan
   }
 }
 
-test "presses stop at her last free time, if she's away from then until the limit" {
+test "another hour stops at her last free time, if she's away from then until the limit" {
   set_time_limit(120s)
   tab = put_to_bed(monday)
   tab.click(leave_it)
@@ -174,7 +174,7 @@ test "a minute after her last free five minutes begin, the dough waits for its l
   expect shown(tab, ".warnings li")[0] == "Out of the fridge at 2:55 PM today runs into Work."
 }
 
-test "a press goes as far as the limit, and dough that's at it or past it stays due" {
+test "another hour goes as far as the limit, and dough that's at it or past it stays due" {
   minutes_left = each(20, 1, 0, -1)
   tab = open_with(chilled_loaf(0, monday(16, minutes_left), 2))
   if minutes_left > 0 { tab.click(leave_it) }
@@ -182,7 +182,7 @@ test "a press goes as far as the limit, and dough that's at it or past it stays 
   expect tab.is_visible("Due now") == (minutes_left <= 0)
 }
 
-test "two tabs' presses add up, and either can go back" {
+test "another hour in each of two tabs adds up, and either can go back to the plan" {
   one = open_with(chilled_loaf(0, monday(18), 16, left_until: monday(19)))
   other = open_after_work()
   one.click(leave_it)

@@ -93,7 +93,7 @@ test "dough that hardly moves after a late first reading keeps its marks, and is
   }
 }
 
-test "so does dough that doesn't move at all" {
+test "dough that doesn't move at all after a late first reading keeps its marks" {
   set_time_limit(120s)
   tab = open_folded(saturday(8))
   wait(45m)

@@ -198,7 +198,7 @@ test "dough that's chilled late is left until morning, and the notice says how o
   expect shown(tab, ".fridge p") == ["By the forecast, it will be 1 h 10 min past ready at Shape."]
 }
 
-test "the notice speaks of 46 minutes past ready, and not of 45" {
+test "the fridge notice speaks of dough that's 46 minutes past ready, and not 45" {
   set_time_limit(120s)
   minute = each(48, 49)
   said: List<Text> = ["By the forecast, it will be 46 min past ready at Shape."]

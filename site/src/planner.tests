@@ -186,7 +186,7 @@ test "after a last fold in the night, nothing wakes her until the Shape that was
   expect tab.browser_messages() == ["Shape: Country loaf"]
 }
 
-test "a reading in the night shows that she's up, so the plan is made afresh" with test_tabs {
+test "a reading in the night shows that she's up, so a new plan is made" with test_tabs {
   set_time_limit(120s)
   tab = open_folded(monday(22, 45), until_past_midnight)
   wait(45m)
@@ -250,7 +250,8 @@ test "dough that's due out after work stays due, with one reminder, and after a 
   expect shown(tab, ".fridge strong")[0] == "Take the dough out of the fridge now."
 }
 
-test "she isn't questioned for answering that reminder three minutes late" with test_tabs {
+test "she isn't questioned for taking the dough out three minutes after it came due"
+    with test_tabs {
   set_time_limit(120s)
   tab = come_home_to_cold_dough()
   wait(3m)

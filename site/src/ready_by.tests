@@ -103,7 +103,7 @@ test "with the switch off, dough that's in is held for as long as it won't be ov
   expect shown(tab, ".fridge p") == []
 }
 
-test "dough that will be over-ripe anyway isn't held any longer" {
+test "dough that will be over-ripe anyway isn't held longer for a wanted time" {
   tab = chill_for_sunday_evening(saturday(19, 15))
   expect steps_to_do(tab)[0] == "7:00 AM Out of the fridge"
   expect shown(tab, ".fridge p") == ["By the forecast, it will be 1 h 10 min past ready at Shape."]
