@@ -1,14 +1,62 @@
 import test_tabs { BoundingBox, css }
 import time
 import ./bake { Step }
-import ./baker { open_after_work, open_at, press_anyway, shown, steps, store_batch, store_kitchen }
+import ./baker {
+  log_height, open_after_work, open_at, press_anyway, shown, steps, store_batch, store_kitchen,
+  wait_until,
+}
 import ./clock { minute_of }
 import ./cookbook { country_loaf }
 import ./kitchen { Batch, Kitchen }
 import ./loaves { saga }
-import ./week { monday }
+import ./week { monday, tuesday }
 
 with test_tabs
+
+test "the bake in README.md comes out as it's shown there" {
+  set_time_limit(120s)
+  tab = open_after_work()
+  expect steps(tab)[5..] == [
+    "9:45 PM Into the fridge",
+    "7:00 AM Out of the fridge",
+    "7:30 AM Shape",
+    "8:30 AM Into the fridge",
+    "5:00 PM Out of the fridge",
+    "5:05 PM Preheat",
+    "5:50 PM Bake",
+    "7:35 PM Ready to eat",
+  ]
+  tab.click("Mix now")
+  wait_until(monday(18, 15))
+  log_height(tab, 40)
+  expect tab.is_visible("It's ready at 70 mm.")
+  for at in [monday(18, 45), monday(19, 15), monday(19, 45), monday(20, 15)] {
+    wait_until(at)
+    tab.click("Fold now")
+  }
+
+  log_height(tab, 42)
+  expect shown(tab, ".verdict")[0].starts_with("Your dough is running slow")
+  for at in [
+    monday(22, 45), tuesday(7), tuesday(7, 51), tuesday(8, 45), tuesday(17), tuesday(18, 4),
+    tuesday(18, 49),
+  ] {
+    expect steps(tab)[5..] == [
+      "10:45 PM Into the fridge",
+      "7:00 AM Out of the fridge",
+      "7:51 AM Shape",
+      "8:45 AM Into the fridge",
+      "5:00 PM Out of the fridge",
+      "6:04 PM Preheat",
+      "6:49 PM Bake",
+      "8:34 PM Ready to eat",
+    ]
+    wait_until(at)
+    tab.click(css(".step-buttons .primary"))
+  }
+
+  expect steps(tab, ".finish") == ["8:34 PM Ready to eat"] and tab.is_visible("Nearly there")
+}
 
 test "the longest recipe that can be entered is planned in full" {
   set_time_limit(120s)
